@@ -1,0 +1,71 @@
+// The family's side of the server: lines of text over TCP. An empty line ends each reply.
+import net
+import server/auth_throttle
+import server/config
+import server/listener
+import ./horse { Collar, Name }
+import ./refusal { Refusal }
+import ./state
+
+const max_line_size = 256
+
+pub const options: listener.Options = listener.Options { shutdown_timeout: 4s }
+
+type Command = add(Collar, Name) | remove(Collar)
+
+fn parse_command(line: [u8]) -> Command? {
+  words = (try line.utf8()).words().list()
+  match words {
+    ["ADD", collar, ..] => :add(try Collar.of(collar), try Name.of(words[2..].join(" ")))
+    ["REMOVE", collar] => :remove(try Collar.of(collar))
+    else => none
+  }
+}
+
+fn run_command(command: Command) -> Text fails Refusal {
+  match command {
+    :add(collar, name) => state.change(herd => herd.add_horse(collar, name))
+    :remove(collar) => state.change(herd => herd.remove_horse(collar))
+  }
+
+  "OK"
+}
+
+fn sign_in(socket: net.Conn, line: [u8], family_token: config.Tokens) fails Refusal {
+  token = line.utf8()?.strip_prefix("HELLO ") else fail :bad_token
+  match auth_throttle.verify_token_text(socket, token, family_token) {
+    :valid(_) => {}
+    :invalid => fail :bad_token
+    :try_later => fail :try_again
+  }
+}
+
+fn refused(refusal: Refusal) -> Text { "ERR {refusal.name}" }
+
+fn reply(edit connection: listener.Connection, message: Str) { connection.send("{message}\n\n") }
+
+pub fn handle_connection(edit connection: listener.Connection, family_token: config.Tokens) {
+  greeting = connection.read_line(max_line_size)
+  sign_in(connection.socket, greeting, family_token) catch refusal {
+    return reply(edit connection, refused(refusal))
+  }
+
+  reply(edit connection, "OK")
+  loop {
+    connection.mark_idle()  // A shutdown doesn't wait for a connection that is between requests.
+    line = connection.read_line(max_line_size)
+
+    // A bad line closes the connection, since the client may be speaking some other protocol.
+    command = parse_command(line) else return reply(edit connection, refused(:bad_request))
+    message = run_command(command) catch refusal { refused(refusal) }
+    reply(edit connection, message)
+  }
+}
+
+pub fn send_goodbye(socket: net.Conn, reason: listener.EndReason) {
+  match reason {
+    :full => _ = Net.write(socket, "{refused(:try_again)}\n\n")
+    :too_long => _ = Net.write(socket, "{refused(:bad_request)}\n\n")
+    :draining | :idle | :stopped(_) | :closed | :aborted => {}
+  }
+}

@@ -1,0 +1,12 @@
+// A horse, as the server keeps it.
+
+const collar_letters = ascii_set_where(c => c is 'a'..='z' | 'A'..='Z' | '0'..='9' | '-' | '_')
+
+// What the gateway calls a collar.
+pub type Collar = Text where 1 <= it.size <= 32 and it.bytes.all(c => collar_letters.has(c))
+
+// What the family calls a horse. Messages put commas between names, so a name has none.
+pub type Name = Text
+  where 1 <= it.size <= 80 and not it.has(',') and not it.chars.any(c => c.is_unsafe_to_print())
+
+pub data Horse { name: Name }

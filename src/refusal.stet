@@ -1,0 +1,9 @@
+// Why a request was refused. The reply is `ERR` and the case's name.
+pub type Refusal =
+  | bad_request
+  | bad_token
+  | unknown_collar
+  | collar_in_use
+  | name_in_use
+  | herd_full
+  | try_again  // The change may or may not have been saved. Every request is safe to repeat.

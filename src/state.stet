@@ -1,0 +1,50 @@
+// The saved herd, and the changes that can be made to it.
+import error
+import unicode
+import server/rules
+import server/saved_state
+import server/store
+import ./horse { Collar, Horse, Name }
+import ./refusal { Refusal }
+
+const max_horses = 1_000
+
+pub type State {
+  pub readonly horses: store.Table<Collar, Horse> = store.Table(max_rows: max_horses),
+}
+
+pub State is store.Tables
+
+pub const database = saved_state.Database<State>.new()
+
+pub State is saved_state.Stored {
+  fn rules(_before: State, _after: State, edit _tx: saved_state.Tx) {}
+}
+
+// Runs `apply` on a draft of the State, and waits until its edits are on disk.
+pub fn change(apply: pure fn(edit State) fails Refusal uses nothing) fails Refusal {
+  database.change(rules.no_caller(), (state, _) => apply(edit state)) catch error.Error(failure) {
+    Log.line("can't save a change: {failure}")
+    fail Refusal.try_again
+  }
+}
+
+pub fn State.add_horse(edit self, collar: Collar, name: Name) fails Refusal {
+  if @horses.get(collar) is some(wearer) {
+    if wearer.name == name { return }
+    fail :collar_in_use
+  }
+
+  key = unicode.name_key(name)
+  for row in @horses.all() {
+    if unicode.name_key(row.value().name) == key { fail :name_in_use }
+  }
+
+  if @horses.size() >= max_horses { fail :herd_full }
+  @horses.insert(collar, Horse { name })
+}
+
+pub fn State.remove_horse(edit self, collar: Collar) fails Refusal {
+  if not @horses.has(collar) { fail :unknown_collar }
+  @horses.remove(collar)
+}
