@@ -6,4 +6,7 @@ pub type Refusal =
   | collar_in_use
   | name_in_use
   | herd_full
+  | in_future
+  | too_old
+  | too_soon
   | try_again  // The change may or may not have been saved. Every request is safe to repeat.

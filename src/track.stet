@@ -1,0 +1,46 @@
+// The positions that one collar has sent.
+import bytes { Bytes }
+import json { Json }
+import ./geo { Place }
+import ./refusal { Refusal }
+
+pub const day = 24h
+pub const days_kept = 30
+
+// A receiver's errors come in bursts, so positions that are closer in time aren't separate
+// evidence.
+const min_spacing = 30m
+
+// How far a collar's clock may run ahead of ours.
+const max_clock_error = 5m
+
+// A fix is where a collar was at one time.
+pub data Fix { at: Moment, place: Place }
+
+pub type Track { pub readonly fixes: List<Fix> = [] }
+  // The fixes are in order of time, and none is there twice.
+  claim every i in 1..@fixes.size { @fixes[i].at - @fixes[i - 1].at >= min_spacing }
+
+pub Track is Bytes, Json
+
+pub fn Track.new() -> Track { Track {} }
+
+// Fixes may arrive in any order, and more than once.
+pub fn Track.add(edit self, fix: Fix, now: Moment) fails Refusal {
+  claim if succeeds { @fixes.has(fix) and fix.at <= now + max_clock_error }
+  claim if fails or (old @fixes).has(fix) { @fixes == old @fixes }
+  claim every kept in @fixes { kept == fix or (old @fixes).has(kept) }
+
+  // Nothing is forgotten until it's 30 days old, so a late fix never replaces a newer one.
+  claim every known in old @fixes { known.at < now - day * days_kept or @fixes.has(known) }
+
+  oldest = now - day * days_kept
+  if fix.at > now + max_clock_error { fail :in_future }
+  if fix.at < oldest { fail :too_old }
+  if @fixes.has(fix) { return }
+  if @fixes.any(known => (known.at - fix.at).abs() < min_spacing) { fail :too_soon }
+
+  // Old fixes go only when another comes, so a silent collar keeps its last position.
+  @fixes.insert(@fixes.partition_point(known => known.at < fix.at), fix)
+  @fixes.remove_range(0, @fixes.partition_point(known => known.at < oldest))
+}
