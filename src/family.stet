@@ -40,14 +40,12 @@ fn sign_in(socket: net.Conn, line: [u8], family_token: config.Tokens) fails Refu
   }
 }
 
-fn refused(refusal: Refusal) -> Text { "ERR {refusal.name}" }
-
 fn reply(edit connection: listener.Connection, message: Str) { connection.send("{message}\n\n") }
 
 pub fn handle_connection(edit connection: listener.Connection, family_token: config.Tokens) {
   greeting = connection.read_line(max_line_size)
   sign_in(connection.socket, greeting, family_token) catch refusal {
-    return reply(edit connection, refused(refusal))
+    return reply(edit connection, refusal.reply())
   }
 
   reply(edit connection, "OK")
@@ -56,16 +54,16 @@ pub fn handle_connection(edit connection: listener.Connection, family_token: con
     line = connection.read_line(max_line_size)
 
     // A bad line closes the connection, since the client may be speaking some other protocol.
-    command = parse_command(line) else return reply(edit connection, refused(:bad_request))
-    message = run_command(command) catch refusal { refused(refusal) }
+    command = parse_command(line) else return reply(edit connection, Refusal.bad_request.reply())
+    message = run_command(command) catch refusal { refusal.reply() }
     reply(edit connection, message)
   }
 }
 
 pub fn send_goodbye(socket: net.Conn, reason: listener.EndReason) {
   match reason {
-    :full => _ = Net.write(socket, "{refused(:try_again)}\n\n")
-    :too_long => _ = Net.write(socket, "{refused(:bad_request)}\n\n")
+    :full => _ = Net.write(socket, "{Refusal.try_again.reply()}\n\n")
+    :too_long => _ = Net.write(socket, "{Refusal.bad_request.reply()}\n\n")
     :draining | :idle | :stopped(_) | :closed | :aborted => {}
   }
 }

@@ -1,4 +1,5 @@
 // A horse, as the server keeps it.
+import ./track { Track }
 
 const collar_letters = ascii_set_where(c => c is 'a'..='z' | 'A'..='Z' | '0'..='9' | '-' | '_')
 
@@ -9,4 +10,4 @@ pub type Collar = Text where 1 <= it.size <= 32 and it.bytes.all(c => collar_let
 pub type Name = Text
   where 1 <= it.size <= 80 and not it.has(',') and not it.chars.any(c => c.is_unsafe_to_print())
 
-pub data Horse { name: Name }
+pub data Horse { name: Name, track: Track = Track() }

@@ -2,6 +2,7 @@
 //
 // Follows a family's horses by their collars. README.md describes the protocol.
 import cli
+import keys
 import net
 import system
 import tasks
@@ -9,14 +10,21 @@ import server/config
 import server/listener
 import server/saved_state
 import ./family
+import ./gateway
 import ./state { database }
 
 data Options is cli.Cli {
-  listen: net.Address,  // where the family connects
+  listen: net.Address,  // for the family over TCP, and the gateway over UDP
   data: cli.File?,      // the folder that holds the herd (data by default)
 }
 
-fn serve(address: net.Address, family_token: config.Tokens) {
+fn read_gateway_key() -> keys.Key {
+  if Keys.get("GATEWAY_KEY") is some(key) and keys.has_min_size(key, 16) { return key }
+  fail config.exit_error(2, "set GATEWAY_KEY to a secret of at least 16 bytes")
+}
+
+fn serve(address: net.Address, family_token: config.Tokens, gateway_key: keys.Key) {
+  socket = net.listen_udp(address.host, address.port)
   has_listened = listener.serve(
     address.host,
     address.port,
@@ -24,6 +32,7 @@ fn serve(address: net.Address, family_token: config.Tokens) {
     port => Console.line("listening on {address.line_with_port(port)}"),
     connection => family.handle_connection(edit connection, family_token),
     family.send_goodbye,
+    background: () => gateway.serve(socket, gateway_key),
   )
   if not has_listened { tasks.quit(1) }
 }
@@ -34,8 +43,9 @@ fn main() {
   system.private_file_modes()
   options = cli.read<Options>("herd")
   family_token = config.token_from_env("FAMILY_TOKEN", "family")
+  gateway_key = read_gateway_key()
   data: Path = options.data?.path() else "data"
   with saved_state.Store = database.open_in(data, saved_state.Options {}) {
-    database.upkeep().run(() => serve(options.listen, family_token))
+    database.upkeep().run(() => serve(options.listen, family_token, gateway_key))
   }
 }

@@ -1,14 +1,17 @@
 // These tests run the real main on a simulated network, disk and clock.
+import codec
+import sha256
 import server/scenarios { checkpoint, power_loss, send_sigterm, start, write_bytes }
 
 with scenarios
 
 const test_token = "family-token-for-tests"
+const test_key = "gateway-key-for-tests"
 
 fn with_server(scenario: fn()) {
   scenarios.run(
     main,
-    settings: ["--listen", "127.0.0.1:8090", "FAMILY_TOKEN={test_token}"],
+    settings: ["--listen", "127.0.0.1:8090", "FAMILY_TOKEN={test_token}", "GATEWAY_KEY={test_key}"],
     scenario,
   )
 }
@@ -24,6 +27,18 @@ fn ask(command: Str, client: Str = "phone") -> Text {
   scenarios.close(client)
   reply.bytes().utf8_lossy().trim_prefix("OK\n\n").trim_end()
 }
+
+fn signed(message: Str, key: Str = test_key) -> Text {
+  "{message} {codec.hex(sha256.hmac(key, message).to_send())}"
+}
+
+// Returns the reply, which is empty if there wasn't one.
+fn send_datagram(datagram: Str, client: Str = "gateway") -> Text {
+  scenarios.udp_connect_to(client, 8090)
+  write_bytes(client, datagram, 5s).bytes().utf8_lossy().trim_end()
+}
+
+fn seconds_ago(age: Duration) -> Int { (Clock.now() - age).seconds() }
 
 test "each horse has its own collar and its own name" {
   with_server(() => {
@@ -69,5 +84,77 @@ test "a shutdown doesn't wait for an idle client" {
     since = checkpoint()
     send_sigterm()
     expect since.exit_codes() == [0] and checkpoint().at - since.at < 1000
+  })
+}
+
+test "the gateway is told what became of each fix" {
+  with_server(() => {
+    expect ask("ADD c1 Bor") == "OK"
+    at = seconds_ago(1h)
+    for _ in 0..2 {
+      expect send_datagram(signed("FIX c1 {at} 47 106")) == "OK c1 {at}"
+    }
+
+    expect send_datagram(signed("FIX c1 {at} 48 106")) == "ERR too_soon c1 {at}"
+    expect send_datagram(signed("FIX c2 {at} 47 106")) == "ERR unknown_collar c2 {at}"
+    expect send_datagram(signed("FIX c1 5 47 106")) == "ERR too_old c1 5"
+    expect send_datagram(signed("FIX c1 99999999999 47 106")) == "ERR in_future c1 99999999999"
+    for message in ["FIX c1 {at} 0 0", "FIX c1 {at} 47", "FIX c1 {Int.max_value()} 47 106", ""] {
+      expect send_datagram(signed(message)) == "ERR bad_request"
+    }
+  })
+}
+
+test "a datagram that the gateway didn't sign is ignored" {
+  with_server(() => {
+    expect ask("ADD c1 Bor") == "OK"
+    at = seconds_ago(1h)
+    forged = "FIX c1 {at} 48 106"
+    real = signed("FIX c1 {at} 47 106")
+    for datagram in [
+      forged,
+      "{forged} ",
+      signed(forged, key: test_token),
+      real.replace(" 47 ", " 48 "),
+      signed(forged).first_bytes(forged.size + 33),
+    ] {
+      expect send_datagram(datagram) == ""
+    }
+
+    expect send_datagram(real) == "OK c1 {at}"
+  })
+}
+
+test "of two fixes for one time that arrive at once, only one is kept" {
+  with_server(() => {
+    expect ask("ADD c1 Bor") == "OK"
+    at = seconds_ago(1h)
+    replies = simulate(only: [], () => {
+      tasks.map_index(2, i => send_datagram(signed("FIX c1 {at} 47 10{i}"), "gateway-{i}"))
+    })
+
+    expect replies.sorted() == ["ERR too_soon c1 {at}", "OK c1 {at}"]
+  })
+}
+
+test "whatever fails, a fix that was acknowledged is kept" {
+  with_server(() => {
+    expect ask("ADD c1 Bor") == "OK"
+    at = seconds_ago(1h)
+    reply = simulate(() => send_datagram(signed("FIX c1 {at} 47 106")))
+    power_loss()
+    start([])
+
+    is_kept = send_datagram(signed("FIX c1 {at} 48 106"), "later") == "ERR too_soon c1 {at}"
+    expect is_kept or reply != "OK c1 {at}"
+  })
+}
+
+test "the server doesn't start with a key that could be guessed" {
+  with_server(() => {
+    send_sigterm()
+    since = checkpoint()
+    start(["GATEWAY_KEY=short"])
+    expect since.exit_codes() == [2]
   })
 }

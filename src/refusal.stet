@@ -1,4 +1,4 @@
-// Why a request was refused. The reply is `ERR` and the case's name.
+// Why a request was refused. README.md explains each case.
 pub type Refusal =
   | bad_request
   | bad_token
@@ -10,3 +10,5 @@ pub type Refusal =
   | too_old
   | too_soon
   | try_again  // The change may or may not have been saved. Every request is safe to repeat.
+
+pub fn Refusal.reply(self) -> Text { "ERR {@name}" }

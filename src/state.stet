@@ -6,6 +6,7 @@ import server/saved_state
 import server/store
 import ./horse { Collar, Horse, Name }
 import ./refusal { Refusal }
+import ./track { Fix }
 
 const max_horses = 1_000
 
@@ -47,4 +48,9 @@ pub fn State.add_horse(edit self, collar: Collar, name: Name) fails Refusal {
 pub fn State.remove_horse(edit self, collar: Collar) fails Refusal {
   if not @horses.has(collar) { fail :unknown_collar }
   @horses.remove(collar)
+}
+
+pub fn State.add_fix(edit self, collar: Collar, fix: Fix, now: Moment) fails Refusal {
+  edit wearer = @horses.get_to_edit(collar) else fail :unknown_collar
+  wearer.track.add(fix, now)
 }
