@@ -1,0 +1,54 @@
+// Whether two horses were together, when their collars never report at the same time.
+//
+// A fix is compared with where the other horse was at that time, which is somewhere between the
+// other's fixes before and after it. The further in time those are, the more room there is.
+import ./track { Fix }
+
+// In meters. Two horses that are this close at one time are together.
+pub const band_spread = 1_000
+
+const grazing_meters_per_hour = 400
+
+// A horse's fixes on each side of some time. `before` is none if its track hadn't begun.
+pub data Stretch { before: Fix?, after: Fix }
+
+pub data Comparison {
+  is_together: Bool,
+  time_gap: Duration,  // To the nearest fix of the other horse. The less, the surer the answer.
+  miss: Int,           // Meters from where a steady walk would have put the other horse.
+}
+
+// Returns none if the track ends before that time.
+pub fn stretch_around(fixes: [Fix], at: Moment) -> Stretch? {
+  earlier = fixes.find_last_where(fix => fix.at < at)
+    else return Stretch { before: none, after: try fixes.first() }
+  Stretch { before: fixes[earlier], after: try fixes.get(earlier + 1) }
+}
+
+// How far from a fix a horse's grazing band may be found, this long before or after it.
+pub fn grazing_reach(time: Duration) -> Int {
+  band_spread + time.abs().seconds() * grazing_meters_per_hour / 3_600
+}
+
+pub fn compare(fix: Fix, other: Stretch) -> Comparison {
+  to_after = fix.place.distance_to(other.after.place)
+  until = other.after.at - fix.at
+  before = other.before else {
+    is_together = to_after <= grazing_reach(until)
+    return Comparison { is_together, time_gap: until, miss: to_after }
+  }
+
+  to_before = fix.place.distance_to(before.place)
+  since = fix.at - before.at
+  length = before.place.distance_to(other.after.place)
+  walked = length * since.seconds() / (other.after.at - before.at).seconds()
+  left = length - walked
+
+  // A horse that travels also rests, so it may have gone at twice its average pace.
+  Comparison {
+    is_together: to_before <= grazing_reach(since) + 2 * walked
+      and to_after <= grazing_reach(until) + 2 * left,
+    time_gap: min(since, until),
+    miss: max(to_before - walked, to_after - left),
+  }
+}

@@ -1,0 +1,89 @@
+// Sorts horses into bands. A horse is its position in the list of tracks.
+import ./closeness { band_spread, Comparison }
+import ./track { Fix }
+
+// Fixes that are this close in time show one moment.
+const same_moment = 1h
+
+pub data Grouping { bands: List<List<Size>>, alone: List<Size>, unheard: List<Size> }
+
+// A group while it's being formed. `heard` is the time of its freshest fix.
+data Group { members: List<Size>, heard: Moment }
+
+data Candidate { group: Size, miss: Int }
+
+// Give an empty track for a horse that is unheard.
+pub fn group(tracks: [[Fix]]) -> Grouping {
+  var labels = List.filled_by(tracks.size, horse => Size(horse))
+  for found in form_groups(tracks) {
+    for horse in found.members { labels[horse] = found.members[0] }
+  }
+
+  var grouping = Grouping { bands: [], alone: [], unheard: [] }
+  for label in 0..tracks.size {
+    var members = List<Size>()
+    for horse in 0..tracks.size {
+      if labels[horse] == label and not tracks[horse].is_empty() { members.push(horse) }
+    }
+
+    if members.size >= 2 { grouping.bands.push(members) } else { grouping.alone.extend(members) }
+    if tracks[label].is_empty() { grouping.unheard.push(label) }
+  }
+
+  grouping
+}
+
+// Takes the horses from the freshest to the stalest, so that old news can add a horse to a group,
+// but can't join two groups that newer fixes show apart.
+fn form_groups(tracks: [[Fix]]) -> List<Group> {
+  var latest = List<(Size, Fix)>()
+  for horse, fixes in tracks {
+    if fixes.last() is some(fix) { latest.push((horse, fix)) }
+  }
+
+  latest.sort_with((a, b) => a.1.at > b.1.at)
+  var groups = List<Group>()
+  for (horse, fix) in latest {
+    var candidates = List<Candidate>()
+    for index, each_group in groups {
+      comparison = surest_comparison(fix, each_group, tracks)
+      if comparison.is_together {
+        candidates.push(Candidate { group: index, miss: comparison.miss })
+      }
+    }
+
+    join(edit groups, horse, fix.at, candidates)
+  }
+
+  groups
+}
+
+// The members that reported nearest in time speak for the group. The others leave so much room
+// that a neighboring band would fit in it.
+fn surest_comparison(fix: Fix, group: Group, tracks: [[Fix]]) -> Comparison {
+  comparisons = group.members.map(member => {
+    stretch = closeness.stretch_around(tracks[member], fix.at) else panic("members are fresher")
+    closeness.compare(fix, stretch)
+  })
+
+  comparisons.min_by(one => (one.time_gap / same_moment, not one.is_together, one.miss))
+    else panic("a group has a member")
+}
+
+// A horse that was right beside several groups has most likely stayed with the largest.
+fn join(edit groups: List<Group>, horse: Size, heard: Moment, candidates: [Candidate]) {
+  best = candidates.min_by(one => (max(one.miss, band_spread), -groups[one.group].members.size))
+    else return groups.push(Group { members: [horse], heard })
+
+  groups[best.group].members.push(horse)
+  for other in candidates {
+    is_linked = other.miss <= band_spread and groups[other.group].heard - heard <= same_moment
+    if is_linked and other.group != best.group {
+      linked = replace(edit groups[other.group].members, [])
+      groups[best.group].members.append(linked)
+      groups[best.group].heard = max(groups[best.group].heard, groups[other.group].heard)
+    }
+  }
+
+  groups.retain(each_group => not each_group.members.is_empty())
+}
