@@ -4,20 +4,22 @@ import server/auth_throttle
 import server/config
 import server/listener
 import ./horse { Collar, Name }
+import ./messages
 import ./refusal { Refusal }
-import ./state
+import ./state { database }
 
 const max_line_size = 256
 
 pub const options: listener.Options = listener.Options { shutdown_timeout: 4s }
 
-type Command = add(Collar, Name) | remove(Collar)
+type Command = add(Collar, Name) | remove(Collar) | bands
 
 fn parse_command(line: [u8]) -> Command? {
   words = (try line.utf8()).words().list()
   match words {
     ["ADD", collar, ..] => :add(try Collar.of(collar), try Name.of(words[2..].join(" ")))
     ["REMOVE", collar] => :remove(try Collar.of(collar))
+    ["BANDS"] => :bands
     else => none
   }
 }
@@ -26,6 +28,7 @@ fn run_command(command: Command) -> Text fails Refusal {
   match command {
     :add(collar, name) => state.change(herd => herd.add_horse(collar, name))
     :remove(collar) => state.change(herd => herd.remove_horse(collar))
+    :bands => return messages.bands(database.state().census(Clock.now()))
   }
 
   "OK"

@@ -1,4 +1,5 @@
 // A horse, as the server keeps it.
+import ./following { BandNumber }
 import ./track { Track }
 
 const collar_letters = ascii_set_where(c => c is 'a'..='z' | 'A'..='Z' | '0'..='9' | '-' | '_')
@@ -10,4 +11,17 @@ pub type Collar = Text where 1 <= it.size <= 32 and it.bytes.all(c => collar_let
 pub type Name = Text
   where 1 <= it.size <= 80 and not it.has(',') and not it.chars.any(c => c.is_unsafe_to_print())
 
-pub data Horse { name: Name, track: Track = Track() }
+// A collar is unheard once its latest fix is older than this.
+pub const heard_for = 24h
+
+pub data Horse {
+  name: Name,
+  track: Track = Track(),
+  last_band: BandNumber? = none,  // It's kept while the horse is alone or unheard.
+}
+
+pub fn Horse.is_heard(self, now: Moment) -> Bool {
+  claim result == @track.fixes.any(fix => now - fix.at <= 24h)
+
+  @track.fixes.any(fix => now - fix.at <= heard_for)
+}

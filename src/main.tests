@@ -2,6 +2,7 @@
 import codec
 import sha256
 import server/scenarios { checkpoint, power_loss, send_sigterm, start, write_bytes }
+import ./steppe
 
 with scenarios
 
@@ -39,6 +40,13 @@ fn send_datagram(datagram: Str, client: Str = "gateway") -> Text {
 }
 
 fn seconds_ago(age: Duration) -> Int { (Clock.now() - age).seconds() }
+
+// Reports that a collar is this many kilometers east of 47,106.
+fn report_fix(collar: Str, east: F64, age: Duration = 0s) {
+  at = seconds_ago(age)
+  place = steppe.place(east).coordinates().replace(",", " ")
+  expect send_datagram(signed("FIX {collar} {at} {place}")) == "OK {collar} {at}"
+}
 
 test "each horse has its own collar and its own name" {
   with_server(() => {
@@ -156,5 +164,15 @@ test "the server doesn't start with a key that could be guessed" {
     since = checkpoint()
     start(["GATEWAY_KEY=short"])
     expect since.exit_codes() == [2]
+  })
+}
+
+test "a horse is listed alone until its collar falls silent, and then as unheard" {
+  with_server(() => {
+    expect ask("ADD c1 Bor") == "OK"
+    report_fix("c1", 0.0, age: 3h)
+    expect ask("BANDS") == "Alone: Bor, at 47.0000,106.0000, 3 h ago."
+    scenarios.move_clock(22h)
+    expect ask("BANDS") == "Unheard: Bor, last at 47.0000,106.0000, 25 h ago."
   })
 }

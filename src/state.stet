@@ -4,6 +4,8 @@ import unicode
 import server/rules
 import server/saved_state
 import server/store
+import ./census { Census }
+import ./following { BandNumber }
 import ./horse { Collar, Horse, Name }
 import ./refusal { Refusal }
 import ./track { Fix }
@@ -12,6 +14,7 @@ const max_horses = 1_000
 
 pub type State {
   pub readonly horses: store.Table<Collar, Horse> = store.Table(max_rows: max_horses),
+  next_band: BandNumber = 1,
 }
 
 pub State is store.Tables
@@ -54,3 +57,5 @@ pub fn State.add_fix(edit self, collar: Collar, fix: Fix, now: Moment) fails Ref
   edit wearer = @horses.get_to_edit(collar) else fail :unknown_collar
   wearer.track.add(fix, now)
 }
+
+pub fn State.census(self, now: Moment) -> Census { Census(@horses.all().values(), @next_band, now) }

@@ -14,6 +14,9 @@ const min_spacing = 30m
 // How far a collar's clock may run ahead of ours.
 const max_clock_error = 5m
 
+// Horses can't keep up this pace from one fix to the next.
+const gallop_meters_per_hour = 20_000
+
 // A fix is where a collar was at one time.
 pub data Fix { at: Moment, place: Place }
 
@@ -43,4 +46,21 @@ pub fn Track.add(edit self, fix: Fix, now: Moment) fails Refusal {
   // Old fixes go only when another comes, so a silent collar keeps its last position.
   @fixes.insert(@fixes.partition_point(known => known.at < fix.at), fix)
   @fixes.remove_range(0, @fixes.partition_point(known => known.at < oldest))
+}
+
+fn could_gallop(from: Fix, to: Fix) -> Bool {
+  time = (to.at - from.at).abs()
+  from.place.distance_to(to.place) <= time.seconds() * gallop_meters_per_hour / 3_600
+}
+
+// Leaves out each fix that no horse could have reached from the two before it or the two after it.
+// If that's all of them, nothing says which are wrong, and they all stay.
+pub fn Track.believable(self) -> List<Fix> {
+  var kept = List<Fix>()
+  for index, fix in @fixes {
+    nearby = @fixes[max(index - 2, 0)..min(index + 3, @fixes.size)]
+    if nearby.any(other => other != fix and could_gallop(other, fix)) { kept.push(fix) }
+  }
+
+  if kept.is_empty() { @fixes } else { kept }
 }

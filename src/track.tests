@@ -33,3 +33,19 @@ test "fixes are forgotten after 30 days" {
   track.add(fix(-2, 0.0), now + 2h)
   expect track.fixes == [fix(718, 0.0), fix(-2, 0.0)]
 }
+
+test "a fix that no horse could have reached isn't believed, wherever it comes" {
+  wild = each(0..4)
+  var track = Track()
+  for i in 0..4 {
+    track.add(fix(6 * i, if i == wild { 400.0 } else { 30.0 * F64(i) }), now)
+  }
+
+  expect track.believable() == track.fixes.filter(one => one != fix(6 * wild, 400.0))
+}
+
+test "of two fixes that disagree, neither can be ruled out" {
+  var track = Track()
+  for one in [fix(6, 0.0), fix(0, 400.0)] { track.add(one, now) }
+  expect track.believable() == track.fixes
+}
