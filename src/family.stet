@@ -7,12 +7,13 @@ import ./horse { Collar, Name }
 import ./messages
 import ./refusal { Refusal }
 import ./state { database }
+import ./survey
 
 const max_line_size = 256
 
 pub const options: listener.Options = listener.Options { shutdown_timeout: 4s }
 
-type Command = add(Collar, Name) | remove(Collar) | bands
+type Command = add(Collar, Name) | remove(Collar) | bands | history
 
 fn parse_command(line: [u8]) -> Command? {
   words = (try line.utf8()).words().list()
@@ -20,6 +21,7 @@ fn parse_command(line: [u8]) -> Command? {
     ["ADD", collar, ..] => :add(try Collar.of(collar), try Name.of(words[2..].join(" ")))
     ["REMOVE", collar] => :remove(try Collar.of(collar))
     ["BANDS"] => :bands
+    ["HISTORY"] => :history
     else => none
   }
 }
@@ -28,7 +30,11 @@ fn run_command(command: Command) -> Text fails Refusal {
   match command {
     :add(collar, name) => state.change(herd => herd.add_horse(collar, name))
     :remove(collar) => state.change(herd => herd.remove_horse(collar))
-    :bands => return messages.bands(database.state().census(Clock.now()))
+    :bands => return messages.bands(survey.take_census())
+    :history => {
+      survey.follow_bands()
+      return messages.history(database.state().history(), Clock.now())
+    }
   }
 
   "OK"

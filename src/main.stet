@@ -12,6 +12,7 @@ import server/saved_state
 import ./family
 import ./gateway
 import ./state { database }
+import ./survey
 
 data Options is cli.Cli {
   listen: net.Address,  // for the family over TCP, and the gateway over UDP
@@ -32,7 +33,9 @@ fn serve(address: net.Address, family_token: config.Tokens, gateway_key: keys.Ke
     port => Console.line("listening on {address.line_with_port(port)}"),
     connection => family.handle_connection(edit connection, family_token),
     family.send_goodbye,
-    background: () => gateway.serve(socket, gateway_key),
+    background: () => {
+      _ = tasks.all(() => gateway.serve(socket, gateway_key), survey.repeat)
+    },
   )
   if not has_listened { tasks.quit(1) }
 }

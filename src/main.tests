@@ -48,6 +48,17 @@ fn report_fix(collar: Str, east: F64, age: Duration = 0s) {
   expect send_datagram(signed("FIX {collar} {at} {place}")) == "OK {collar} {at}"
 }
 
+const herd = ["Bor", "Khar", "Saaral", "Sharga", "Zeerd"]
+
+// Each horse's collar has its name.
+fn add_herd() {
+  for name in herd { expect ask("ADD {name} {name}") == "OK" }
+}
+
+fn report_herd(easts: [F64], age: Duration = 0s) {
+  for index, east in easts { report_fix(herd[index], east, age) }
+}
+
 test "each horse has its own collar and its own name" {
   with_server(() => {
     expect ask("ADD c1 Хүрэн халзан") == "OK"
@@ -174,5 +185,44 @@ test "a horse is listed alone until its collar falls silent, and then as unheard
     expect ask("BANDS") == "Alone: Bor, at 47.0000,106.0000, 3 h ago."
     scenarios.move_clock(22h)
     expect ask("BANDS") == "Unheard: Bor, last at 47.0000,106.0000, 25 h ago."
+  })
+}
+
+test "a split and a reunion are followed while nobody asks, and across a restart" {
+  with_server(() => {
+    add_herd()
+    expect ask("HISTORY") == "No bands have formed."
+    for east in [0.0, 8.0, 0.0] {
+      report_herd([east, east, 0.0, 0.0, 0.0])
+      scenarios.wait(11m, jumps: 2)
+      power_loss()
+      scenarios.move_clock(6h)
+      start([])
+    }
+
+    expect ask("HISTORY") == """
+      Band 1 formed 18 h ago: Bor, Khar, Saaral, Sharga, Zeerd.
+      Band 2 split from band 1 12 h ago: Bor, Khar.
+      Band 2 joined band 1 6 h ago: Bor, Khar.
+      """
+  })
+}
+
+test "phones that ask at once get the same bands, and each event is recorded once" {
+  with_server(() => {
+    add_herd()
+    report_herd([0.0, 0.0, 8.0, 8.0, 8.0])
+    replies = simulate(only: [], () => tasks.map_index(2, i => ask("BANDS", "phone-{i}")))
+    expect replies[0] == replies[1] and ask("HISTORY").lines().size == 2
+  })
+}
+
+test "the family still gets an answer when the disk is full" {
+  with_server(() => {
+    add_herd()
+    report_herd([0.0, 0.0, 0.0, 0.0, 0.0])
+    scenarios.set_disk_fault(:full)
+    expect ask("ADD c6 Ulaan") == "ERR try_again"
+    expect ask("BANDS") == "Band 1: {herd.join(", ")}, at 47.0000,106.0000, just now."
   })
 }

@@ -1,5 +1,6 @@
 // What the family reads.
 import ./census { Census }
+import ./state { Event }
 import ./track { day, Fix }
 
 // Rounds down. A collar's clock may be a little ahead of ours, which gives a negative age.
@@ -46,4 +47,20 @@ pub fn bands(census: Census) -> Text {
   for horse in census.grouping.alone { lines.push(alone_line(census, horse)) }
   for horse in census.grouping.unheard { lines.push(unheard_line(census, horse)) }
   lines.join("\n")
+}
+
+pub fn history(events: [Event], now: Moment) -> Text {
+  if events.is_empty() { return "No bands have formed." }
+
+  events
+    .map(event => {
+      what = match event.turn {
+        :formed(band) => "Band {band} formed"
+        :split(band, from) => "Band {band} split from band {from}"
+        :joined(band, into) => "Band {band} joined band {into}"
+      }
+
+      "{what} {how_long_ago(event.at, now)}: {event.horses.join(", ")}."
+    })
+    .join("\n")
 }

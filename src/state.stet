@@ -5,16 +5,22 @@ import server/rules
 import server/saved_state
 import server/store
 import ./census { Census }
-import ./following { BandNumber }
+import ./following { BandNumber, Turn }
 import ./horse { Collar, Horse, Name }
 import ./refusal { Refusal }
 import ./track { Fix }
 
 const max_horses = 1_000
+const max_events = 100
+
+// A band formed, split or joined another. `at` is when the server noticed.
+pub data Event { at: Moment, turn: Turn, horses: List<Name> }
 
 pub type State {
   pub readonly horses: store.Table<Collar, Horse> = store.Table(max_rows: max_horses),
   next_band: BandNumber = 1,
+  events: store.Table<Int, Event> = store.Table(max_rows: max_events),
+  events_recorded: Int = 0,
 }
 
 pub State is store.Tables
@@ -59,3 +65,31 @@ pub fn State.add_fix(edit self, collar: Collar, fix: Fix, now: Moment) fails Ref
 }
 
 pub fn State.census(self, now: Moment) -> Census { Census(@horses.all().values(), @next_band, now) }
+
+// Saves which band each horse is in now, and what has happened to the bands since last time.
+pub fn State.follow_bands(edit self, now: Moment) {
+  current = @census(now)
+  collars = @horses.all().keys()
+  for band, members in current.grouping.bands {
+    number = current.following.numbers[band]
+    for member in members {
+      if current.horses[member].last_band != number {
+        @horses.put(collars[member], Horse { ..current.horses[member], last_band: number })
+      }
+    }
+  }
+
+  @next_band = current.following.next_number
+  for (turn, members) in current.following.turns {
+    @record(Event { at: now, turn, horses: members.map(member => current.horses[member].name) })
+  }
+}
+
+fn State.record(edit self, take event: Event) {
+  @events.remove(@events_recorded - max_events)
+  @events.insert(@events_recorded, event)
+  @events_recorded += 1
+}
+
+// The latest events, with the oldest first.
+pub fn State.history(self) -> List<Event> { @events.all().values() }
