@@ -7,10 +7,27 @@ const same_moment = 1h
 
 pub data Grouping { bands: List<List<Size>>, alone: List<Size>, unheard: List<Size> }
 
+// `in_band` holds a position in `bands`.
+pub type Standing = in_band(Size) | alone | unheard
+
 // A group while it's being formed. `heard` is the time of its freshest fix.
 data Group { members: List<Size>, heard: Moment }
 
 data Candidate { group: Size, miss: Int }
+
+pub fn Standing.is_with(self, other: Standing) -> Bool { self is :in_band(_) and self == other }
+
+// Returns each horse's standing.
+pub fn Grouping.standings(self) -> List<Standing> {
+  count = @bands.sum(band => band.size) + @alone.size + @unheard.size
+  var standings = List.filled(count, Standing.unheard)
+  for horse in @alone { standings[horse] = :alone }
+  for band, horses in @bands {
+    for horse in horses { standings[horse] = :in_band(band) }
+  }
+
+  standings
+}
 
 // Give an empty track for a horse that is unheard.
 pub fn group(tracks: [[Fix]]) -> Grouping {

@@ -1,0 +1,37 @@
+import ./steppe { fix, now }
+
+// One letter a day, ending yesterday. A digit is a pasture, 10 km from the next, and - is silence.
+fn days_at(pastures: Str) -> List<Fix> {
+  var fixes = List<Fix>()
+  for index, pasture in pastures.bytes {
+    if pasture.to_digit(10) is some(digit) {
+      fixes.push(fix(24 * (pastures.size - index), 10.0 * F64(digit)))
+    }
+  }
+
+  fixes
+}
+
+fn learned(horses: [Str]) -> List<List<Size>> { learn(horses.map(days_at), now) }
+
+test "it takes three days together to become companions" {
+  expect learned(["11", "11"]) == [[], []]
+  expect learned(["121", "121", "555"]) == [[1], [0], []]
+}
+
+test "bands that meet now and then aren't companions" {
+  expect learned(["111111", "111111", "212121", "212121"]) == [[1], [0], [3], [2]]
+}
+
+test "silent days count neither way" {
+  expect learned(["1-----11", "11111111"]) == [[1], [0]]
+  expect learned(["1------1", "11111111"]) == [[], []]
+}
+
+test "a horse that is alone keeps its companions" {
+  expect learned(["1115555555", "1111111111", "1111111111"]) == [[1, 2], [2], [1]]
+}
+
+test "a horse that settles in another band gets new companions" {
+  expect learned(["1115555", "1111111", "1111111", "5555555", "5555555"])[0] == [3, 4]
+}
