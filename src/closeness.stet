@@ -18,11 +18,13 @@ pub data Comparison {
   miss: Int,           // Meters from where a steady walk would have put the other horse.
 }
 
-// Returns none if the track ends before that time.
-pub fn stretch_around(fixes: [Fix], at: Moment) -> Stretch? {
-  earlier = fixes.find_last_where(fix => fix.at < at)
-    else return Stretch { before: none, after: try fixes.first() }
-  Stretch { before: fixes[earlier], after: try fixes.get(earlier + 1) }
+// Returns none if the track ends before that time. An ignored fix is as if it had never been sent.
+pub fn stretch_around(fixes: [Fix], at: Moment, ignored: Fix? = none) -> Stretch? {
+  later = if fixes.find_last_where(fix => fix.at < at) is some(index) { index + 1 } else { 0 }
+  Stretch {
+    before: fixes[..later].last_where(fix => fix != ignored),
+    after: try fixes[later..].first_where(fix => fix != ignored),
+  }
 }
 
 // How far from a fix a horse's grazing band may be found, this long before or after it.
