@@ -10,8 +10,8 @@ SPEC.md is a brief, so these are guesses that a herder should check.
 ## Rules that must always hold
 1. One wild position never declares a stray, whichever horse's collar sent it.
 2. Every recently heard horse is in exactly one band, or is listed alone.
-3. A silent collar is reported as unheard, with its last position and its age. Silence never makes
-   a horse a stray.
+3. A silent collar is reported as unheard, with its last position and its age, and never as a
+   stray.
 4. A position that arrives late or twice never replaces a newer one, and never counts twice.
 5. A position that the server has acknowledged survives a crash.
 6. Only our gateway can report positions, and only our family can see where the horses are.

@@ -1,0 +1,51 @@
+// Finds the horses that have left their usual companions.
+import ./census { Census }
+import ./grouping { Standing }
+import ./parting
+
+// `has_left` is the most companions that it has parted from and that are in one place.
+pub data Stray { horse: Size, has_left: List<Size> }
+
+// `companions` has each horse's usual companions.
+pub fn find(census: Census, companions: [List<Size>]) -> List<Stray> {
+  standings = census.grouping.standings()
+  var strays = List<Stray>()
+  for horse in 0..census.horses.size {
+    if as_stray(census, standings, horse, companions[horse]) is some(stray) { strays.push(stray) }
+  }
+
+  strays
+}
+
+// A horse is a stray if it has parted from all of its companions that are heard, or from a band
+// with more of them than its own side has. So when a band splits, the smaller part is fetched.
+fn as_stray(census: Census, standings: [Standing], horse: Size, companions: [Size]) -> Stray? {
+  if standings[horse] is :unheard { return none }
+
+  // These are the tracks as they were sent. Sifting them first would let a wild fix unseat another.
+  fixes = census.horses[horse].track.fixes
+  heard = companions.filter(other => standings[other] is not :unheard)
+  parted = heard.filter(other => {
+    not standings[horse].is_with(standings[other])
+      and parting.have_parted(fixes, census.horses[other].track.fixes)
+  })
+
+  has_left = try largest_party(standings, parted)
+  own_side = 1 + heard.size - parted.size
+  if own_side == 1 or has_left.size > own_side { Stray { horse, has_left } } else { none }
+}
+
+// The most of these horses that are in one band, or just the first if no two are.
+fn largest_party(standings: [Standing], horses: [Size]) -> List<Size>? {
+  var band_sizes = List.filled(standings.size, 0), leader = try horses.first(), most = 1
+  for horse in horses {
+    :in_band(band) = standings[horse] else continue
+    band_sizes[band] += 1
+    if band_sizes[band] > most {
+      leader = horse
+      most = band_sizes[band]
+    }
+  }
+
+  horses.filter(horse => horse == leader or standings[horse].is_with(standings[leader]))
+}
