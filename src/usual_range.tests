@@ -1,0 +1,44 @@
+import ./steppe { fix, named, now, place }
+
+// A fix every six hours: at the camp for some days, and then at each of `easts`.
+fn walk(days_at_home: Size, easts: [F64]) -> List<Fix> {
+  path = List.filled(4 * days_at_home, 0.0) + easts
+  List.filled_by(path.size, i => fix(6 * (path.size - 1 - i), path[i]))
+}
+
+fn excursions_of(tracks: [List<Fix>], camp: Place? = none) -> List<Excursion> {
+  find_excursions(Census(tracks.map(fixes => named("Bor", fixes)), 1, now), camp)
+}
+
+fn trend_of_pair(fixes: [Fix], camp: Place? = none) -> Trend? {
+  excursions_of([fixes, fixes], camp).first()?.trend
+}
+
+test "a band more than 5 km from its usual ground is heading out, staying out or coming back" {
+  expect trend_of_pair(walk(8, [2.0, 4.9])) is none
+  expect trend_of_pair(walk(8, [2.0, 5.1])) == :heading_out
+  expect trend_of_pair(walk(8, [9.0, 9.5])) == :staying_out
+  expect trend_of_pair(walk(8, [9.0, 7.0])) == :coming_back
+  expect excursions_of(List.filled(2, walk(8, [9.0])))
+    == [Excursion { band: 0, distance: 9_000, trend: :heading_out }]
+}
+
+test "new collars have no usual range yet" { expect trend_of_pair(walk(2, [9.0, 20.0])) is none }
+
+test "a band that stays out is reported for two weeks" {
+  expect trend_of_pair(walk(14, List.filled(4 * 15, 30.0))) == :staying_out
+  expect trend_of_pair(walk(11, List.filled(4 * 18, 30.0))) is none
+}
+
+test "one earlier trip doesn't make ground usual" {
+  expect trend_of_pair(walk(1, [20.0, 20.0] + List.filled(40, 0.0) + [20.0])) == :heading_out
+}
+
+test "ground near the camp is usual at once" {
+  expect trend_of_pair(walk(8, [30.0, 60.0]), camp: place(58.0)) is none
+}
+
+test "one wild position doesn't put a band out of range" {
+  earlier = walk(8, []).filter(one => one.at < now)
+  expect excursions_of([earlier, earlier + [fix(0, 40.0)]]) == []
+}
