@@ -1,0 +1,67 @@
+// Decides which horses need fetching, and where to begin.
+import ./census { Census }
+import ./companions
+import ./geo { Place }
+import ./strays
+import ./usual_range { Excursion }
+
+// Strays that are together, and the companions that the first of them has left.
+pub data StrayParty { horses: List<Size>, has_left: List<Size> }
+
+pub data Report {
+  strays: List<StrayParty>,
+  excursions: List<Excursion>,
+  to_fetch: Set<Size>,
+  begin_with: List<Size>?,
+  knows_companions: Bool,
+}
+
+// Horses that can be fetched in one ride.
+data Errand { horses: List<Size>, is_heading_out: Bool }
+
+pub fn prepare(census: Census, camp: Place?) -> Report {
+  learned = companions.learn(census.believable, census.now)
+  parties = into_parties(census, strays.find(census, learned))
+  excursions = usual_range.find_excursions(census, camp)
+
+  var errands = parties.map(party => Errand { horses: party.horses, is_heading_out: false })
+  for excursion in excursions {
+    if excursion.trend is :coming_back { continue }
+    horses = census.grouping.bands[excursion.band]
+    errands.push(Errand { horses, is_heading_out: excursion.trend is :heading_out })
+  }
+
+  Report {
+    strays: parties,
+    excursions,
+    to_fetch: Set.of(errands.flat_map(errand => errand.horses)),
+    begin_with: most_urgent(census, errands) else freshest_unheard(census),
+    knows_companions: learned.any(found => not found.is_empty()),
+  }
+}
+
+fn into_parties(census: Census, found: [strays.Stray]) -> List<StrayParty> {
+  standings = census.grouping.standings()
+  var parties = List<StrayParty>()
+  for stray in found {
+    match parties.find_where(party => standings[party.horses[0]].is_with(standings[stray.horse])) {
+      some(index) => parties[index].horses.push(stray.horse)
+      none => parties.push(StrayParty { horses: [stray.horse], has_left: stray.has_left })
+    }
+  }
+
+  parties
+}
+
+// A band that's heading out gets harder to catch by the hour, so it comes first. After that it's
+// the most horses, and then the freshest trail.
+fn most_urgent(census: Census, errands: [Errand]) -> List<Size>? {
+  errands.min_by(errand => {
+    (not errand.is_heading_out, -errand.horses.size, census.now - census.locate(errand.horses).at)
+  })?.horses
+}
+
+fn freshest_unheard(census: Census) -> List<Size>? {
+  located = census.grouping.unheard.filter(horse => not census.believable[horse].is_empty())
+  [try located.min_by(horse => census.now - census.locate([horse]).at)]
+}

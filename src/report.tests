@@ -1,0 +1,35 @@
+import ./horse { Horse }
+import ./steppe { fix, named, now }
+
+// Grazes at `home` for ten days, and then goes to each of `easts`, with a fix every six hours.
+fn grazer(home: F64, easts: [F64], lag: Int = 0) -> Horse {
+  path = List.filled(40, home) + easts
+  named("Bor", List.filled_by(path.size, i => fix(lag + 6 * (path.size - 1 - i), path[i])))
+}
+
+fn report_on(horses: [Horse]) -> Report { prepare(Census(horses, 1, now), none) }
+
+test "a band that's heading out comes before a larger party of strays" {
+  strayed = List.filled(4, grazer(0.0, [0.0, 0.0])) + List.filled(3, grazer(0.0, [4.0, 4.0]))
+  expect report_on(strayed).begin_with == [4, 5, 6]
+
+  found = report_on(strayed + List.filled(2, grazer(50.0, [55.0, 60.0])))
+  expect found.begin_with == [7, 8] and found.to_fetch == Set.of([4, 5, 6, 7, 8])
+}
+
+test "more strays come before fewer, and then a fresher trail before a staler one" {
+  band = List.filled(4, grazer(0.0, [0.0, 0.0, 0.0]))
+  loners = [grazer(0.0, [9.0, 9.0, 9.0], lag: 6), grazer(0.0, [20.0, 20.0, 20.0])]
+  expect report_on(band + loners).begin_with == [5]
+  expect report_on(band + loners + [loners[0]]).begin_with == [4, 6]
+}
+
+test "a band that's coming back needs no fetching" {
+  found = report_on(List.filled(2, grazer(0.0, [20.0, 10.0])))
+  expect found.excursions.size == 1 and found.to_fetch.is_empty() and found.begin_with is none
+}
+
+test "with nothing to fetch, the search begins with the collar that fell silent last" {
+  horses = [named("Khar", []), grazer(0.0, [], lag: 90), grazer(0.0, [], lag: 30), grazer(0.0, [])]
+  expect report_on(horses).begin_with == [2]
+}
