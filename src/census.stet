@@ -23,12 +23,18 @@ pub fn Census.new(take horses: List<Horse>, next_band: BandNumber, now: Moment) 
   Census { now, horses, believable, grouping: found, following: followed }
 }
 
-// The best fix to ride to for these horses, which have all sent one. Of the three freshest it's the
-// one nearest the others, so that a wild position doesn't mislead.
-pub fn Census.locate(self, horses: [Size]) -> Fix {
-  var latest = horses.map(one => @believable[one].last() else panic("the horse has sent a fix"))
-  latest.sort_with((a, b) => a.at > b.at)
-  freshest = latest.first_items(3)
-  freshest.min_by(fix => freshest.sum(other => fix.place.distance_to(other.place)))
-    else panic("there is a horse to locate")
+fn Census.latest(self, horse: Size) -> Fix {
+  @believable[horse].last() else panic("the horse has sent a fix")
 }
+
+// The one to ride toward, among horses that have all sent a fix. Of the three freshest it's the one
+// nearest the others, so that a wild position doesn't mislead.
+pub fn Census.guide(self, horses: [Size]) -> Size {
+  by_age = horses.sorted_by(one => @now - @latest(one).at)
+  freshest = by_age.first_items(3)
+  freshest.min_by(
+    one => freshest.sum(other => @latest(one).place.distance_to(@latest(other).place))
+  ) else panic("there is a horse to choose")
+}
+
+pub fn Census.locate(self, horses: [Size]) -> Fix { @latest(@guide(horses)) }

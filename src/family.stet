@@ -1,8 +1,10 @@
 // The family's side of the server: lines of text over TCP. An empty line ends each reply.
+import cores
 import net
 import server/auth_throttle
 import server/config
 import server/listener
+import ./geo { Place }
 import ./horse { Collar, Name }
 import ./messages
 import ./refusal { Refusal }
@@ -13,13 +15,15 @@ const max_line_size = 256
 
 pub const options: listener.Options = listener.Options { shutdown_timeout: 4s }
 
-type Command = add(Collar, Name) | remove(Collar) | bands | history
+type Command = add(Collar, Name) | remove(Collar) | camp(Place) | report | bands | history
 
 fn parse_command(line: [u8]) -> Command? {
   words = (try line.utf8()).words().list()
   match words {
     ["ADD", collar, ..] => :add(try Collar.of(collar), try Name.of(words[2..].join(" ")))
     ["REMOVE", collar] => :remove(try Collar.of(collar))
+    ["CAMP", latitude, longitude] => :camp(try geo.parse_place(latitude, longitude))
+    ["REPORT"] => :report
     ["BANDS"] => :bands
     ["HISTORY"] => :history
     else => none
@@ -30,6 +34,8 @@ fn run_command(command: Command) -> Text fails Refusal {
   match command {
     :add(collar, name) => state.change(herd => herd.add_horse(collar, name))
     :remove(collar) => state.change(herd => herd.remove_horse(collar))
+    :camp(place) => state.change(herd => { herd.camp = place })
+    :report => return write_report()
     :bands => return messages.bands(survey.take_census())
     :history => {
       survey.follow_bands()
@@ -38,6 +44,13 @@ fn run_command(command: Command) -> Text fails Refusal {
   }
 
   "OK"
+}
+
+// A large herd's report takes a while, so it's written on another thread while fixes keep arriving.
+fn write_report() -> Text fails Refusal {
+  census = survey.take_census()
+  camp = database.state().camp
+  cores.compute(() => messages.short_report(census, camp)) else fail :try_again
 }
 
 fn sign_in(socket: net.Conn, line: [u8], family_token: config.Tokens) fails Refusal {

@@ -226,3 +226,27 @@ test "the family still gets an answer when the disk is full" {
     expect ask("BANDS") == "Band 1: {herd.join(", ")}, at 47.0000,106.0000, just now."
   })
 }
+
+test "a horse is reported as a stray at its second position away, until it's back" {
+  with_server(() => {
+    add_herd()
+    expect ask("CAMP 47 106") == "OK"
+    for days in reverse 1..=5 { report_herd([0.0, 0.0, 0.0, 0.0, 0.0], age: 24h * days) }
+
+    report_herd([9.0, 0.0, 0.0, 0.0, 0.0], age: 12h)
+    expect ask("REPORT") == """
+      5 of 5 horses heard, 0 to fetch.
+      Alone: Bor, at 47.0000,106.1187, 12 h ago.
+      """
+
+    report_herd([9.0, 0.0, 0.0, 0.0, 0.0], age: 6h)
+    expect ask("REPORT") == """
+      5 of 5 horses heard, 1 to fetch.
+      Begin with Bor, 9 km east of camp, at 47.0000,106.1187, 6 h ago. Search 3 km around.
+      Stray: Bor, 9 km east of band 1, at 47.0000,106.1187, 6 h ago.
+      """
+
+    report_herd([0.0, 0.0, 0.0, 0.0, 0.0])
+    expect ask("REPORT") == "5 of 5 horses heard, 0 to fetch."
+  })
+}

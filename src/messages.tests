@@ -1,3 +1,4 @@
+import ./horse { Horse }
 import ./steppe { fix, named, now }
 
 test "ages are rounded down" {
@@ -44,4 +45,45 @@ test "a collar whose last position was impossible is shown with the one before i
   expect bands(census)
     == "Unheard: Bor, last at 57.0000,106.0000, 30 h ago. That looks wrong. "
       + "Before it, at 47.0000,106.0000, 36 h ago."
+}
+
+// Grazes at `home` for ten days, and then goes to each of `easts`. Its last fix is two hours old.
+fn grazer(name: Str, home: F64, easts: [F64]) -> Horse {
+  path = List.filled(40, home) + easts
+  named(name, List.filled_by(path.size, i => fix(2 + 6 * (path.size - 1 - i), path[i])))
+}
+
+test "the report names what needs attention, and where to begin" {
+  horses = [
+    grazer("Alag", 0.0, [0.0, 0.0]),
+    grazer("Bor", 0.0, [-7.0, -9.0]),
+    grazer("Khaliun", 0.0, [0.0, 0.0]),
+    grazer("Khar", 20.0, [24.0, 28.0]),
+    grazer("Khul", 20.0, [24.0, 28.0]),
+    grazer("Saaral", 10.0, [10.0, 10.0]),
+    named("Zeerd", [fix(31, 0.0)]),
+  ]
+
+  expect short_report(Census(horses, 1, now), steppe.place(0.0, -28.0)) == """
+    6 of 7 horses heard, 3 to fetch.
+    Begin with Khar and 1 more, 40 km northeast of camp, at 47.0000,106.3692, 2 h ago. Had come 4 km east in 6 h. Search 2 km around.
+    Heading out: band 2 (Khar, Khul), 8 km from its usual ground, at 47.0000,106.3692, 2 h ago.
+    Stray: Bor, 9 km west of band 1, at 47.0000,105.8813, 2 h ago.
+    Alone: Saaral, at 47.0000,106.1319, 2 h ago.
+    Unheard: Zeerd, last at 47.0000,106.0000, 31 h ago.
+    """
+}
+
+test "a quiet day takes one line" {
+  horses = [grazer("Bor", 0.0, []), grazer("Khar", 0.0, [])]
+  expect short_report(Census(horses, 1, now), none) == "2 of 2 horses heard, 0 to fetch."
+}
+
+test "a new server says that it can't know of strays yet" {
+  expect short_report(Census([named("Bor", [fix(30, 0.0)])], 1, now), none) == """
+    0 of 1 horse heard, 0 to fetch.
+    Begin with Bor, at 47.0000,106.0000, 30 h ago.
+    Unheard: Bor, last at 47.0000,106.0000, 30 h ago.
+    Still learning which horses stay together.
+    """
 }

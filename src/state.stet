@@ -6,6 +6,7 @@ import server/saved_state
 import server/store
 import ./census { Census }
 import ./following { BandNumber, Turn }
+import ./geo { Place }
 import ./horse { Collar, Horse, Name }
 import ./refusal { Refusal }
 import ./track { Fix }
@@ -18,6 +19,7 @@ pub data Event { at: Moment, turn: Turn, horses: List<Name> }
 
 pub type State {
   pub readonly horses: store.Table<Collar, Horse> = store.Table(max_rows: max_horses),
+  pub camp: Place? = none,
   next_band: BandNumber = 1,
   events: store.Table<Int, Event> = store.Table(max_rows: max_events),
   events_recorded: Int = 0,
