@@ -19,7 +19,7 @@ pub fn Census.new(take horses: List<Horse>, next_band: BandNumber, now: Moment) 
     if horses[i].is_heard(now) { believable[i][..] } else { believable[i][..0] }
   }))
 
-  followed = following.follow(found.bands, horses.map(one => one.last_band), next_band)
+  followed = following.follow(found, horses.map(one => one.last_band), next_band)
   Census { now, horses, believable, grouping: found, following: followed }
 }
 

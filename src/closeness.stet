@@ -7,7 +7,10 @@ import ./track { Fix }
 // In meters. Two horses that are this close at one time are together.
 pub const band_spread = 1_000
 
-const grazing_meters_per_hour = 400
+// A band may walk off to water and be back before its next fix. Beyond such a walk it only drifts.
+const walking_meters_per_hour = 3_000
+const longest_walk = 80m
+const drifting_meters_per_hour = 300
 
 // A horse's fixes on each side of some time. `before` is none if its track hadn't begun.
 pub data Stretch { before: Fix?, after: Fix }
@@ -29,7 +32,16 @@ pub fn stretch_around(fixes: [Fix], at: Moment, ignored: Fix? = none) -> Stretch
 
 // How far from a fix a horse's grazing band may be found, this long before or after it.
 pub fn grazing_reach(time: Duration) -> Int {
-  band_spread + time.abs().seconds() * grazing_meters_per_hour / 3_600
+  walking = min(time.abs(), longest_walk)
+  drifting = time.abs() - walking
+  band_spread
+    + walking.seconds() * walking_meters_per_hour / 3_600
+    + drifting.seconds() * drifting_meters_per_hour / 3_600
+}
+
+// Whether both fixes could be of one grazing band.
+pub fn are_in_reach(a: Fix, b: Fix) -> Bool {
+  a.place.distance_to(b.place) <= grazing_reach(a.at - b.at)
 }
 
 pub fn compare(fix: Fix, other: Stretch) -> Comparison {

@@ -1,5 +1,6 @@
 // Gives each band a number that stays with it as horses come and go, and notices when bands split
 // and rejoin.
+import ./grouping { Grouping }
 
 pub type BandNumber = Int where it >= 1
 
@@ -9,8 +10,9 @@ pub type Turn =
   | joined(band: BandNumber, into: BandNumber)
 
 pub data Following {
-  numbers: List<BandNumber>,        // One for each band, in the order that they were given.
-  turns: List<(Turn, List<Size>)>,  // What happened, and to which horses.
+  numbers: List<BandNumber>,        // One for each band of the grouping.
+  turns: List<(Turn, List<Size>)>,  // What happened, and which horses showed it.
+  last_numbers: List<BandNumber?>,  // What to pass to `follow` next time.
   next_number: BandNumber,
 }
 
@@ -18,50 +20,30 @@ pub data Following {
 data Share { band: Size, old_number: BandNumber, horses: List<Size> }
 
 // `last_numbers` has the band that each horse was last in, even if it has been alone or unheard
-// since. An old number goes to the band with the most of its horses, and a band that could have
-// several takes the one that most of its horses had.
-pub fn follow(
-  bands: [List<Size>],
-  last_numbers: [BandNumber?],
-  next_number: BandNumber,
-) -> Following {
-  shares = largest_shares_first(bands, last_numbers)
-  var inherited = List.filled<BandNumber?>(bands.size, none)
-  for share in shares {
-    if inherited[share.band] is none and not inherited.has(share.old_number) {
-      inherited[share.band] = share.old_number
-    }
-  }
-
-  var following = Following { numbers: [], turns: [], next_number }
-  for band, horses in bands {
-    if inherited[band] is some(number) {
-      following.numbers.push(number)
-      continue
-    }
-
-    number = following.next_number
-    following.next_number += 1
+// since.
+pub fn follow(found: Grouping, last_numbers: [BandNumber?], next_number: BandNumber) -> Following {
+  shares = largest_shares_first(found.bands, last_numbers)
+  var following = Following { numbers: [], turns: [], last_numbers, next_number }
+  for band, inherited in inherit_numbers(found.bands.size, shares) {
+    number = inherited else following.begin_band(band, found.bands[band], shares)
     following.numbers.push(number)
-    turn: Turn = match shares.first_where(share => share.band == band) {
-      some(parent) => :split(number, parent.old_number)
-      none => :formed(number)
-    }
-
-    following.turns.push((turn, horses))
+    for horse in found.bands[band] { following.last_numbers[horse] = number }
   }
 
+  // Collars report one by one, so a reunion often ends with a single horse. But that's no reunion
+  // while another horse of its band is known to be elsewhere.
+  var settled = Set.of(following.numbers)
+  awaited = Set.of(found.alone.filter_map(horse => last_numbers[horse]))
   for share in shares {
-    if not following.numbers.has(share.old_number) {
-      following.turns.push((:joined(share.old_number, following.numbers[share.band]), share.horses))
-    }
+    is_reunion = share.is_band() or not awaited.has(share.old_number)
+    if is_reunion and settled.add(share.old_number) { following.end_band(share) }
   }
 
   following
 }
 
-// One horse doesn't make a band, so a share has at least two. Otherwise a horse that was unheard
-// during its band's reunion would bring about a second one.
+fn Share.is_band(self) -> Bool { @horses.size >= 2 }
+
 fn largest_shares_first(bands: [List<Size>], last_numbers: [BandNumber?]) -> List<Share> {
   var shares = List<Share>()
   for band, horses in bands {
@@ -71,9 +53,42 @@ fn largest_shares_first(bands: [List<Size>], last_numbers: [BandNumber?]) -> Lis
     }
 
     for old_number, sharing in by_number {
-      if sharing.size >= 2 { shares.push(Share { band, old_number, horses: sharing }) }
+      shares.push(Share { band, old_number, horses: sharing })
     }
   }
 
   shares.sorted_by(share => (-share.horses.size, share.old_number))
+}
+
+// An old number goes to the band with the most of its horses, and a band that could have several
+// takes the one that most of its horses had.
+fn inherit_numbers(band_count: Size, shares: [Share]) -> List<BandNumber?> {
+  var inherited = List.filled<BandNumber?>(band_count, none)
+  for share in shares {
+    if share.is_band() and inherited[share.band] is none and not inherited.has(share.old_number) {
+      inherited[share.band] = share.old_number
+    }
+  }
+
+  inherited
+}
+
+fn Following.begin_band(edit self, band: Size, horses: [Size], shares: [Share]) -> BandNumber {
+  number = @next_number
+  @next_number += 1
+  turn: Turn = match shares.first_where(share => share.band == band and share.is_band()) {
+    some(parent) => :split(number, parent.old_number)
+    none => :formed(number)
+  }
+
+  @turns.push((turn, horses))
+  number
+}
+
+// The horses that missed the reunion lose the number, or they'd bring about a second one.
+fn Following.end_band(edit self, share: Share) {
+  @turns.push((:joined(share.old_number, @numbers[share.band]), share.horses))
+  for edit last in @last_numbers {
+    if last == share.old_number { last = none }
+  }
 }

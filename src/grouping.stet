@@ -1,5 +1,5 @@
 // Sorts horses into bands. A horse is its position in the list of tracks.
-import ./closeness { band_spread, Comparison }
+import ./closeness { band_spread }
 import ./track { Fix }
 
 // Fixes that are this close in time show one moment.
@@ -32,7 +32,7 @@ pub fn Grouping.standings(self) -> List<Standing> {
 // Give an empty track for a horse that is unheard.
 pub fn group(tracks: [[Fix]]) -> Grouping {
   var labels = List.filled_by(tracks.size, horse => Size(horse))
-  for found in form_groups(tracks) {
+  for found in form_groups(without_lone_leaps(tracks)) {
     for horse in found.members { labels[horse] = found.members[0] }
   }
 
@@ -50,6 +50,32 @@ pub fn group(tracks: [[Fix]]) -> Grouping {
   grouping
 }
 
+// A latest fix that's far from the horse's last two, and from every other horse, may be wild. It
+// waits for the next one, or it would take the horse out of its band, and stale companions with it.
+fn without_lone_leaps(tracks: [[Fix]]) -> List<[Fix]> {
+  List.filled_by(tracks.size, horse => {
+    if is_lone_leap(tracks, horse) {
+      tracks[horse][..tracks[horse].size - 1]
+    } else {
+      tracks[horse]
+    }
+  })
+}
+
+fn is_lone_leap(tracks: [[Fix]], horse: Size) -> Bool {
+  [.., _, latest] = tracks[horse] else return false
+  earlier = tracks[horse][..tracks[horse].size - 1].last_items(2)
+  if earlier.any(fix => closeness.are_in_reach(fix, latest)) { return false }
+
+  for other, fixes in tracks {
+    if other != horse and fixes.last() is some(fix) and closeness.are_in_reach(fix, latest) {
+      return false
+    }
+  }
+
+  true
+}
+
 // Takes the horses from the freshest to the stalest, so that old news can add a horse to a group,
 // but can't join two groups that newer fixes show apart.
 fn form_groups(tracks: [[Fix]]) -> List<Group> {
@@ -63,9 +89,8 @@ fn form_groups(tracks: [[Fix]]) -> List<Group> {
   for (horse, fix) in latest {
     var candidates = List<Candidate>()
     for index, each_group in groups {
-      comparison = surest_comparison(fix, each_group, tracks)
-      if comparison.is_together {
-        candidates.push(Candidate { group: index, miss: comparison.miss })
+      if least_miss(fix, each_group, tracks) is some(miss) {
+        candidates.push(Candidate { group: index, miss })
       }
     }
 
@@ -75,16 +100,22 @@ fn form_groups(tracks: [[Fix]]) -> List<Group> {
   groups
 }
 
-// The members that reported nearest in time speak for the group. The others leave so much room
-// that a neighboring band would fit in it.
-fn surest_comparison(fix: Fix, group: Group, tracks: [[Fix]]) -> Comparison {
+// Returns none if the fix doesn't fit the group. The members that reported nearest in time speak
+// for it, since the others leave room for a neighboring band. Two at least are asked, as one may be
+// wild.
+fn least_miss(fix: Fix, group: Group, tracks: [[Fix]]) -> Int? {
   comparisons = group.members.map(member => {
     stretch = closeness.stretch_around(tracks[member], fix.at) else panic("members are fresher")
     closeness.compare(fix, stretch)
   })
 
-  comparisons.min_by(one => (one.time_gap / same_moment, not one.is_together, one.miss))
-    else panic("a group has a member")
+  if not comparisons.any(one => one.is_together) { return none }
+  gaps = comparisons.map(one => one.time_gap / same_moment).sorted()
+  widest_gap = gaps[min(1, gaps.size - 1)]
+  comparisons
+    .filter(one => one.is_together and one.time_gap / same_moment <= widest_gap)
+    .map(one => one.miss)
+    .min()
 }
 
 // A horse that was right beside several groups has most likely stayed with the largest.

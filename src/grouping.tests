@@ -9,8 +9,8 @@ test "horses are in a band, alone or unheard" {
 
 test "an older position is allowed more distance" {
   expect group_of([[fix(0, 0.0)], [fix(0, 1.1)]]).alone == [0, 1]
-  expect group_of([[fix(0, 0.0)], [fix(5, 2.9)]]).bands == [[0, 1]]
-  expect group_of([[fix(0, 0.0)], [fix(5, 3.1)]]).alone == [0, 1]
+  expect group_of([[fix(0, 0.0)], [fix(5, 6.0)]]).bands == [[0, 1]]
+  expect group_of([[fix(0, 0.0)], [fix(5, 6.2)]]).alone == [0, 1]
 }
 
 test "a traveling band stays whole, though its last positions are strung out over 12 km" {
@@ -22,7 +22,7 @@ test "a traveling band stays whole, though its last positions are strung out ove
 }
 
 test "a horse that was somewhere else at the time isn't in the band that came later" {
-  expect group_of([[fix(6, 9.0), fix(0, 0.0)], [fix(6, 0.0)]]).alone == [0, 1]
+  expect group_of([[fix(6, 5.0), fix(0, 0.0)], [fix(6, 0.0)]]).alone == [0, 1]
 }
 
 test "a stale position doesn't hide a split, and goes with the larger part" {
@@ -36,6 +36,20 @@ test "bands 2 km apart are told apart by the collars that reported nearest in ti
     ((lag, east)) => List.filled_by(2, i => fix(lag + 6 - 6 * i, east))
   )
   expect group_of(tracks).bands == [[0, 1], [2, 3]]
+}
+
+test "a leap counts once the next fix or another horse bears it out" {
+  home = [fix(6, 0.0), fix(0, 0.0)]
+  leap = [fix(6, 0.0), fix(0, 20.0)]
+  expect group_of([home, home, leap]).bands == [[0, 1, 2]]
+  expect group_of([home, home, leap + [fix(-6, 20.0)]]).alone == [2]
+  expect group_of([home, home, leap, leap]).bands == [[0, 1], [2, 3]]
+}
+
+test "one member's wild fix doesn't keep other horses out of a band" {
+  wild = [fix(8, 0.0), fix(2, 3.0)]
+  sound = [fix(8, 0.0), fix(2, 0.0)]
+  expect group_of([[fix(7, 0.0), fix(1, 0.0)], wild, sound, sound]).bands == [[0, 1, 2, 3]]
 }
 
 // In steps of 300 m, so three steps are within a band's spread and four aren't.

@@ -201,9 +201,9 @@ test "a split and a reunion are followed while nobody asks, and across a restart
     }
 
     expect ask("HISTORY") == """
-      Band 1 formed 18 h ago: Bor, Khar, Saaral, Sharga, Zeerd.
-      Band 2 split from band 1 12 h ago: Bor, Khar.
-      Band 2 joined band 1 6 h ago: Bor, Khar.
+      Band 1 formed 18 h ago, beginning with Bor, Khar, Saaral, Sharga, Zeerd.
+      Band 2 split from band 1 12 h ago, beginning with Bor, Khar.
+      Band 2 joined band 1 6 h ago.
       """
   })
 }
@@ -242,7 +242,7 @@ test "a horse is reported as a stray at its second position away, until it's bac
     report_herd([9.0, 0.0, 0.0, 0.0, 0.0], age: 6h)
     expect ask("REPORT") == """
       5 of 5 horses heard, 1 to fetch.
-      Begin with Bor, 9 km east of camp, at 47.0000,106.1187, 6 h ago. Search 3 km around.
+      Begin with Bor, 9 km east of camp, at 47.0000,106.1187, 6 h ago. Search 6 km around.
       Stray: Bor, 9 km east of band 1, at 47.0000,106.1187, 6 h ago.
       """
 

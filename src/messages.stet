@@ -70,13 +70,13 @@ pub fn history(events: [Event], now: Moment) -> Text {
 
   events
     .map(event => {
-      what = match event.turn {
-        :formed(band) => "Band {band} formed"
-        :split(band, from) => "Band {band} split from band {from}"
-        :joined(band, into) => "Band {band} joined band {into}"
+      when = how_long_ago(event.at, now)
+      first = "beginning with {event.horses.join(", ")}"
+      match event.turn {
+        :formed(band) => "Band {band} formed {when}, {first}."
+        :split(band, from) => "Band {band} split from band {from} {when}, {first}."
+        :joined(band, into) => "Band {band} joined band {into} {when}."
       }
-
-      "{what} {how_long_ago(event.at, now)}: {event.horses.join(", ")}."
     })
     .join("\n")
 }

@@ -58,16 +58,16 @@ test "the report names what needs attention, and where to begin" {
     grazer("Alag", 0.0, [0.0, 0.0]),
     grazer("Bor", 0.0, [-7.0, -9.0]),
     grazer("Khaliun", 0.0, [0.0, 0.0]),
-    grazer("Khar", 20.0, [24.0, 28.0]),
-    grazer("Khul", 20.0, [24.0, 28.0]),
+    grazer("Khar", 20.0, [28.0, 32.0]),
+    grazer("Khul", 20.0, [28.0, 32.0]),
     grazer("Saaral", 10.0, [10.0, 10.0]),
     named("Zeerd", [fix(31, 0.0)]),
   ]
 
-  expect short_report(Census(horses, 1, now), steppe.place(0.0, -28.0)) == """
+  expect short_report(Census(horses, 1, now), steppe.place(8.0, -32.0)) == """
     6 of 7 horses heard, 3 to fetch.
-    Begin with Khar and 1 more, 40 km northeast of camp, at 47.0000,106.3692, 2 h ago. Had come 4 km east in 6 h. Search 2 km around.
-    Heading out: band 2 (Khar, Khul), 8 km from its usual ground, at 47.0000,106.3692, 2 h ago.
+    Begin with Khar and 1 more, 40 km northeast of camp, at 47.0000,106.4220, 2 h ago. Had come 4 km east in 6 h. Search 5 km around.
+    Heading out: band 2 (Khar, Khul), 12 km from its usual ground, at 47.0000,106.4220, 2 h ago.
     Stray: Bor, 9 km west of band 1, at 47.0000,105.8813, 2 h ago.
     Alone: Saaral, at 47.0000,106.1319, 2 h ago.
     Unheard: Zeerd, last at 47.0000,106.0000, 31 h ago.

@@ -13,7 +13,7 @@ test "a band that's heading out comes before a larger party of strays" {
   strayed = List.filled(4, grazer(0.0, [0.0, 0.0])) + List.filled(3, grazer(0.0, [4.0, 4.0]))
   expect report_on(strayed).begin_with == [4, 5, 6]
 
-  found = report_on(strayed + List.filled(2, grazer(50.0, [55.0, 60.0])))
+  found = report_on(strayed + List.filled(2, grazer(50.0, [56.0, 62.0])))
   expect found.begin_with == [7, 8] and found.to_fetch == Set.of([4, 5, 6, 7, 8])
 }
 

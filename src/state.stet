@@ -27,6 +27,8 @@ pub type State {
 
 pub State is store.Tables
 
+pub fn State.new() -> State { State {} }
+
 pub const database = saved_state.Database<State>.new()
 
 pub State is saved_state.Stored {
@@ -72,12 +74,9 @@ pub fn State.census(self, now: Moment) -> Census { Census(@horses.all().values()
 pub fn State.follow_bands(edit self, now: Moment) {
   current = @census(now)
   collars = @horses.all().keys()
-  for band, members in current.grouping.bands {
-    number = current.following.numbers[band]
-    for member in members {
-      if current.horses[member].last_band != number {
-        @horses.put(collars[member], Horse { ..current.horses[member], last_band: number })
-      }
+  for index, last_band in current.following.last_numbers {
+    if current.horses[index].last_band != last_band {
+      @horses.put(collars[index], Horse { ..current.horses[index], last_band })
     }
   }
 

@@ -22,12 +22,11 @@ pub fn find(census: Census, companions: [List<Size>]) -> List<Stray> {
 fn as_stray(census: Census, standings: [Standing], horse: Size, companions: [Size]) -> Stray? {
   if standings[horse] is :unheard { return none }
 
-  // These are the tracks as they were sent. Sifting them first would let a wild fix unseat another.
-  fixes = census.horses[horse].track.fixes
+  fixes = census.believable[horse]
   heard = companions.filter(other => standings[other] is not :unheard)
   parted = heard.filter(other => {
     not standings[horse].is_with(standings[other])
-      and parting.have_parted(fixes, census.horses[other].track.fixes)
+      and parting.have_parted(fixes, census.believable[other])
   })
 
   has_left = try largest_party(standings, parted)

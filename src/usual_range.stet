@@ -3,8 +3,14 @@ import ./census { Census }
 import ./geo { Meters, Place }
 import ./track { day, Fix }
 
-// Ground is usual if the horse was near it on this many days, so one wild fix or one trip isn't.
+// Ground is usual if the band was near it on this many days, so one wild fix or one trip isn't.
 const min_days_visited = 3
+
+const min_track_length = day * 6
+
+// A collar that reports at the same hours each day may never see the band at water, so several
+// tracks are pooled. More than this would add time and little ground.
+const max_teachers = 8
 
 // In meters, how far from usual ground is still inside the range.
 const margin = 5_000
@@ -20,14 +26,21 @@ pub type Trend = heading_out | staying_out | coming_back
 // `distance` is from usual ground.
 pub data Excursion { band: Size, distance: Meters, trend: Trend }
 
-data Reading { distance: Meters, progress: Int }
+// How far a horse is from usual ground, and how far it was some hours before.
+data Reading { distance: Meters, before: Meters }
 
-// A band is out if at least two of its horses are, and most of those whose range is known.
+// One fix a little way out may be a walk to water.
+fn Reading.is_outside(self) -> Bool { @distance > 2 * margin or min(@distance, @before) > margin }
+
+fn Reading.progress(self) -> Int { @distance - @before }
+
+// A band is out if most of its horses are, and at least two.
 pub fn find_excursions(census: Census, camp: Place?) -> List<Excursion> {
   var excursions = List<Excursion>()
   for band, horses in census.grouping.bands {
-    readings = horses.filter_map(horse => reading(census.believable[horse], camp))
-    outside = readings.filter(one => one.distance > margin)
+    usual = usual_fixes(census, horses)
+    readings = horses.filter_map(horse => reading(census.believable[horse], usual, camp))
+    outside = readings.filter(one => one.is_outside())
     if outside.size < 2 or 2 * outside.size <= readings.size { continue }
 
     distance = outside.map(one => one.distance).sorted()[(outside.size - 1) / 2]
@@ -38,23 +51,43 @@ pub fn find_excursions(census: Census, camp: Place?) -> List<Excursion> {
 }
 
 fn trend_of(readings: [Reading]) -> Trend {
-  if 2 * readings.count(one => one.progress >= min_progress) > readings.size { return :heading_out }
-  if 2 * readings.count(one => one.progress <= -min_progress) > readings.size {
+  if 2 * readings.count(one => one.progress() >= min_progress) > readings.size {
+    return :heading_out
+  }
+
+  if 2 * readings.count(one => one.progress() <= -min_progress) > readings.size {
     return :coming_back
   }
 
   :staying_out
 }
 
-// Only the older half of a track teaches, or a band that ran off would soon make that usual.
-// Returns none until that half has enough days.
-fn reading(fixes: [Fix], camp: Place?) -> Reading? {
+// Returns these horses' old fixes in order of time. Only the older half of a track teaches, or a
+// band that ran off would soon make that usual.
+fn usual_fixes(census: Census, horses: [Size]) -> List<Fix> {
+  halves = horses.filter_map(horse => older_half(census.believable[horse]))
+  longest_first = halves.sorted_by(fixes => -fixes.size)
+  var pooled = List<Fix>()
+  for fixes in longest_first.first_items(max_teachers) { pooled.extend(fixes) }
+
+  pooled.sorted_by(fix => fix.at)
+}
+
+fn older_half(fixes: [Fix]) -> [Fix]? {
   (first, last) = (try fixes.first(), try fixes.last())
+  if last.at - first.at < min_track_length { return none }
   halfway = first.at + (last.at - first.at) / 2
-  older = fixes[..fixes.partition_point(fix => fix.at <= halfway)]
+  fixes[..fixes.partition_point(fix => fix.at <= halfway)]
+}
+
+// Returns none while the range is unknown.
+fn reading(fixes: [Fix], usual: [Fix], camp: Place?) -> Reading? {
+  last = try fixes.last()
   previous = try fixes.last_where(fix => last.at - fix.at >= progress_time)
-  distance = try distance_to_usual(last.place, older, camp)
-  Reading { distance, progress: distance - try distance_to_usual(previous.place, older, camp) }
+  Reading {
+    distance: try distance_to_usual(last.place, usual, camp),
+    before: try distance_to_usual(previous.place, usual, camp),
+  }
 }
 
 // The camp is always usual ground, so the horses aren't out of range when the family moves them.

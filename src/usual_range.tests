@@ -15,15 +15,16 @@ fn trend_of_pair(fixes: [Fix], camp: Place? = none) -> Trend? {
 }
 
 test "a band more than 5 km from its usual ground is heading out, staying out or coming back" {
-  expect trend_of_pair(walk(8, [2.0, 4.9])) is none
-  expect trend_of_pair(walk(8, [2.0, 5.1])) == :heading_out
+  expect trend_of_pair(walk(8, [4.9, 9.9])) is none
+  expect trend_of_pair(walk(8, [5.1, 6.2])) == :heading_out
+  expect trend_of_pair(walk(8, [0.0, 10.1])) == :heading_out
   expect trend_of_pair(walk(8, [9.0, 9.5])) == :staying_out
   expect trend_of_pair(walk(8, [9.0, 7.0])) == :coming_back
-  expect excursions_of(List.filled(2, walk(8, [9.0])))
-    == [Excursion { band: 0, distance: 9_000, trend: :heading_out }]
+  expect excursions_of(List.filled(2, walk(8, [12.0])))
+    == [Excursion { band: 0, distance: 12_000, trend: :heading_out }]
 }
 
-test "new collars have no usual range yet" { expect trend_of_pair(walk(2, [9.0, 20.0])) is none }
+test "new collars have no usual range yet" { expect trend_of_pair(walk(5, [9.0, 20.0])) is none }
 
 test "a band that stays out is reported for two weeks" {
   expect trend_of_pair(walk(14, List.filled(4 * 15, 30.0))) == :staying_out
@@ -41,4 +42,10 @@ test "ground near the camp is usual at once" {
 test "one wild position doesn't put a band out of range" {
   earlier = walk(8, []).filter(one => one.at < now)
   expect excursions_of([earlier, earlier + [fix(0, 40.0)]]) == []
+}
+
+test "ground is usual for a band even if only one of its collars reports while it's there" {
+  at_water = List.filled_by(40, i => if i % 4 == 0 { 12.0 } else { 0.0 })
+  tracks = [walk(0, at_water + [12.0]), walk(10, [12.0]), walk(10, [12.0])]
+  expect excursions_of(tracks) == []
 }
