@@ -86,8 +86,9 @@ pub fn short_report(census: Census, camp: Place?) -> Text {
   found = report.prepare(census, camp)
   total = census.horses.size
   heard = total - census.grouping.unheard.size
+  to_fetch = found.to_fetch.size.with_commas()
   var lines: List<Text> = [
-    "{heard} of {total.with_noun("horse", "horses")} heard, {found.to_fetch.size} to fetch.",
+    "{heard} of {total.with_noun("horse", "horses")} heard, {to_fetch} to fetch.",
   ]
   if found.begin_with is some(horses) { lines.push(begin_line(census, horses, camp)) }
   for excursion in found.excursions { lines.push(excursion_line(census, excursion)) }

@@ -1,0 +1,101 @@
+#!/usr/bin/env python3
+# Runs the built server with the largest herd: 1,000 horses in 50 bands, with a month of fixes. It
+# checks the report, and that it's the same after a kill.
+#
+# FIXES_A_DAY may be up to 48, the most that a collar may send.
+import hashlib, hmac, os, socket, subprocess, time
+
+PORT = int(os.environ["PORT"])
+FIXES_A_DAY = int(os.environ.get("FIXES_A_DAY", "2"))
+TOKEN, KEY = "family-token-for-tests", "gateway-key-for-tests"
+HORSES, BAND_SIZE, STRAY, SILENT = 1000, 20, 7, 30
+
+
+def start():
+    server = subprocess.Popen(
+        [os.environ["PROGRAM"], "--listen", f"127.0.0.1:{PORT}"],
+        env={**os.environ, "FAMILY_TOKEN": TOKEN, "GATEWAY_KEY": KEY},
+        stdout=subprocess.PIPE,
+    )
+    assert server.stdout.readline().startswith(b"listening")
+    return server
+
+
+def ask(*commands):
+    with socket.create_connection(("127.0.0.1", PORT), timeout=120) as connection:
+        connection.sendall("\n".join([f"HELLO {TOKEN}", *commands, ""]).encode())
+        lines = connection.makefile(encoding="utf-8")
+        replies = []
+        for _ in range(len(commands) + 1):
+            reply = []
+            while line := lines.readline().rstrip("\n"):
+                reply.append(line)
+            replies.append(reply)
+        return replies[1:]
+
+
+# Sends each fix until it's acknowledged, as a gateway does.
+def send_fixes(gateway, fixes):
+    waiting = {f"OK {collar} {at}\n".encode(): f"FIX {collar} {at} {place}" for collar, at, place in fixes}
+    for _ in range(30):
+        for message in waiting.values():
+            signature = hmac.new(KEY.encode(), message.encode(), hashlib.sha256).hexdigest()
+            gateway.send(f"{message} {signature}".encode())
+        try:
+            while waiting:
+                reply = gateway.recv(256)
+                assert reply.startswith(b"OK "), reply
+                waiting.pop(reply, None)
+            return
+        except socket.timeout:
+            pass
+    raise AssertionError("the fixes were never acknowledged")
+
+
+def send_month():
+    gateway = socket.socket(socket.AF_INET, socket.SOCK_DGRAM)
+    gateway.connect(("127.0.0.1", PORT))
+    gateway.settimeout(2)
+    now = int(time.time())
+    for turn in reversed(range(30 * FIXES_A_DAY - FIXES_A_DAY // 2)):
+        age = 3600 + turn * 86400 // FIXES_A_DAY
+        fixes = []
+        for horse in range(HORSES):
+            north = 47.2 if horse == STRAY and age < 2 * 86400 else 47 + horse % BAND_SIZE * 0.0002
+            if horse != SILENT or age > 3 * 86400:
+                fixes.append((f"c{horse}", now - age, f"{north:.4f} {100 + horse // BAND_SIZE * 0.2:.4f}"))
+        for first in range(0, len(fixes), 100):
+            send_fixes(gateway, fixes[first : first + 100])
+
+
+def timed(name, work):
+    began = time.monotonic()
+    result = work()
+    print(f"{name}: {time.monotonic() - began:.1f} s")
+    return result
+
+
+server = start()
+try:
+    added = ask(*(f"ADD c{horse} horse {horse}" for horse in range(HORSES + 1)))
+    assert added == [["OK"]] * HORSES + [["ERR herd_full"]]
+    timed("fixes", send_month)
+
+    [report] = timed("REPORT", lambda: ask("REPORT"))
+    assert report[0] == "999 of 1,000 horses heard, 1 to fetch.", report
+    assert report[1].startswith("Begin with horse 7, at 47.2000,100.0000, 1 h ago."), report
+    assert report[2].startswith("Stray: horse 7, 22 km north of band "), report
+    assert report[3:] == ["Unheard: horse 30, last at 47.0020,100.2000, 3 days ago."], report
+
+    [bands] = timed("BANDS", lambda: ask("BANDS"))
+    assert len(bands) == 52 and sum(line.count("horse ") for line in bands) == HORSES, bands
+
+    server.kill()
+    server.wait()
+    server = timed("restart", start)
+    assert ask("REPORT", "BANDS") == [report, bands]
+
+    server.terminate()
+    assert server.wait(30) == 0
+finally:
+    server.kill()
