@@ -17,6 +17,11 @@ data Candidate { group: Size, miss: Int }
 
 pub fn Standing.is_with(self, other: Standing) -> Bool { self is :in_band(_) and self == other }
 
+// How many times the horse is in a band or alone.
+pub spec fn Grouping.times_placed(self, horse: Int) -> Int {
+  @bands.sum(band => band.count(one => one == horse)) + @alone.count(one => one == horse)
+}
+
 // Returns each horse's standing.
 pub fn Grouping.standings(self) -> List<Standing> {
   count = @bands.sum(band => band.size) + @alone.size + @unheard.size
@@ -31,15 +36,43 @@ pub fn Grouping.standings(self) -> List<Standing> {
 
 // Give an empty track for a horse that is unheard.
 pub fn group(tracks: [[Fix]]) -> Grouping {
+  claim every band in result.bands { band.size >= 2 }
+  claim every horse in 0..tracks.size {
+    result.times_placed(horse) == if tracks[horse].is_empty() { 0 } else { 1 }
+  }
+
+  claim every horse in 0..tracks.size {
+    result.unheard.count(one => one == horse) == if tracks[horse].is_empty() { 1 } else { 0 }
+  }
+
   var labels = List.filled_by(tracks.size, horse => Size(horse))
   for found in form_groups(without_lone_leaps(tracks)) {
-    for horse in found.members { labels[horse] = found.members[0] }
+    for horse in found.members { labels[horse] = labels[found.members[0]] }
   }
 
   var grouping = Grouping { bands: [], alone: [], unheard: [] }
   for label in 0..tracks.size {
+    invariant every horse in 0..tracks.size {
+      grouping.times_placed(horse)
+        == if not tracks[horse].is_empty() and labels[horse] < label { 1 } else { 0 }
+    }
+
+    invariant every horse in 0..tracks.size {
+      grouping.unheard.count(one => one == horse)
+        == if tracks[horse].is_empty() and horse < label { 1 } else { 0 }
+    }
+
     var members = List<Size>()
     for horse in 0..tracks.size {
+      invariant every other in 0..tracks.size {
+        members.count(one => one == other)
+          == if other < horse and labels[other] == label and not tracks[other].is_empty() {
+            1
+          } else {
+            0
+          }
+      }
+
       if labels[horse] == label and not tracks[horse].is_empty() { members.push(horse) }
     }
 

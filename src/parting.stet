@@ -16,14 +16,30 @@ pub fn are_apart_without(a: [Fix], b: [Fix], ignored: Fix) -> Bool {
   evidence(a, b, ignored) is not none or evidence(b, a, ignored) is not none
 }
 
+// Whether they still look apart with each fix of the evidence ignored in turn.
+fn Evidence.is_confirmed(self, a: [Fix], b: [Fix]) -> Bool {
+  if @other.before is some(before) and not are_apart_without(a, b, before) { return false }
+  are_apart_without(a, b, @fix) and are_apart_without(a, b, @other.after)
+}
+
 pub fn have_parted(a: [Fix], b: [Fix]) -> Bool {
   // Whichever fix is wild, the others still show the horses apart.
-  claim if result {
-    every wild: Fix { are_apart_without(a, b, wild) }
+  claim every wild: Fix {
+    if are_apart_without(a, b, wild) returns are_apart { are_apart or not result }
+  } by {
+    other_fixes_do_not_matter(a, b, wild)
+    other_fixes_do_not_matter(b, a, wild)
   }
 
-  // Only the three fixes of the evidence matter, since ignoring any other leaves it as it is.
   found = evidence(a, b, none) else evidence(b, a, none) else return false
-  if found.other.before is some(before) and not are_apart_without(a, b, before) { return false }
-  are_apart_without(a, b, found.fix) and are_apart_without(a, b, found.other.after)
+  found.is_confirmed(a, b)
+}
+
+proof fn other_fixes_do_not_matter(a: [Fix], b: [Fix], wild: Fix) {
+  claim if evidence(a, b, none) is some(found)
+      and wild != found.fix
+      and wild != found.other.after
+      and found.other.before != wild {
+    evidence(a, b, wild) == found
+  }
 }
