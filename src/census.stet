@@ -14,6 +14,13 @@ pub type Census {
 }
 
 pub fn Census.new(take horses: List<Horse>, next_band: BandNumber, now: Moment) -> Census {
+  // Every recently heard horse is in exactly one band or is alone, and every other is unheard.
+  claim result.horses == old horses
+  claim every i in 0..result.horses.size {
+    (result.grouping.times_placed(i), result.grouping.unheard.count(one => one == i))
+      == if result.horses[i].is_heard(now) { (1, 0) } else { (0, 1) }
+  }
+
   believable = horses.map(one => one.track.believable())
   found = grouping.group(List.filled_by(horses.size, i => {
     if horses[i].is_heard(now) { believable[i][..] } else { believable[i][..0] }

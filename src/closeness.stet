@@ -23,6 +23,11 @@ pub data Comparison {
 
 // Returns none if the track ends before that time. An ignored fix is as if it had never been sent.
 pub fn stretch_around(fixes: [Fix], at: Moment, ignored: Fix? = none) -> Stretch? {
+  claim if result is some(found) { fixes.has(found.after) and found.after != ignored }
+  claim if result is some(found) and found.before is some(before) {
+    fixes.has(before) and before != ignored
+  }
+
   later = if fixes.find_last_where(fix => fix.at < at) is some(index) { index + 1 } else { 0 }
   Stretch {
     before: fixes[..later].last_where(fix => fix != ignored),
@@ -45,6 +50,12 @@ pub fn are_in_reach(a: Fix, b: Fix) -> Bool {
 }
 
 pub fn compare(fix: Fix, other: Stretch) -> Comparison {
+  require fix.at <= other.after.at
+  require if other.before is some(before) { before.at <= fix.at }
+  claim result.is_together
+    or fix.place.distance_to(other.after.place) > 1_000
+    or (other.before is some(before) and fix.place.distance_to(before.place) > 1_000)
+
   to_after = fix.place.distance_to(other.after.place)
   until = other.after.at - fix.at
   before = other.before else {

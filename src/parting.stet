@@ -6,6 +6,13 @@ import ./track { Fix }
 data Evidence { fix: Fix, other: Stretch }
 
 fn evidence(fixes: [Fix], other_fixes: [Fix], ignored: Fix?) -> Evidence? {
+  // It takes a fix of each horse, neither of them ignored, that are more than 1 km apart.
+  claim if result is some(found) {
+    fixes.has(found.fix) and found.fix != ignored and any distant in other_fixes {
+      distant != ignored and found.fix.place.distance_to(distant.place) > 1_000
+    }
+  }
+
   fix = try fixes.last_where(one => one != ignored)
   other = try closeness.stretch_around(other_fixes, fix.at, ignored)
   if closeness.compare(fix, other).is_together { none } else { Evidence { fix, other } }

@@ -8,6 +8,15 @@ pub data Stray { horse: Size, has_left: List<Size> }
 
 // `companions` has each horse's usual companions.
 pub fn find(census: Census, companions: [List<Size>]) -> List<Stray> {
+  // A stray has left a companion, and has parted from each one that it's said to have left.
+  claim every stray in result {
+    stray.has_left.size > 0 and every other in stray.has_left {
+      stray.horse < companions.size
+        and companions[stray.horse].has(other)
+        and have_parted(census, stray.horse, other)
+    }
+  }
+
   standings = census.grouping.standings()
   var strays = List<Stray>()
   for horse in 0..census.horses.size {
@@ -17,16 +26,24 @@ pub fn find(census: Census, companions: [List<Size>]) -> List<Stray> {
   strays
 }
 
+fn have_parted(census: Census, a: Size, b: Size) -> Bool {
+  parting.have_parted(census.believable[a], census.believable[b])
+}
+
 // A horse is a stray if it has parted from all of its companions that are heard, or from a band
 // with more of them than its own side has. So when a band splits, the smaller part is fetched.
 fn as_stray(census: Census, standings: [Standing], horse: Size, companions: [Size]) -> Stray? {
+  claim if result is some(stray) {
+    stray.horse == horse and stray.has_left.size > 0 and every other in stray.has_left {
+      companions.has(other) and have_parted(census, horse, other)
+    }
+  }
+
   if standings[horse] is :unheard { return none }
 
-  fixes = census.believable[horse]
   heard = companions.filter(other => standings[other] is not :unheard)
   parted = heard.filter(other => {
-    not standings[horse].is_with(standings[other])
-      and parting.have_parted(fixes, census.believable[other])
+    not standings[horse].is_with(standings[other]) and have_parted(census, horse, other)
   })
 
   has_left = try largest_party(standings, parted)
@@ -36,6 +53,10 @@ fn as_stray(census: Census, standings: [Standing], horse: Size, companions: [Siz
 
 // The most of these horses that are in one band, or just the first if no two are.
 fn largest_party(standings: [Standing], horses: [Size]) -> List<Size>? {
+  claim if result is some(party) {
+    party.size > 0 and every horse in party { horses.has(horse) }
+  }
+
   var band_sizes = List.filled(standings.size, 0), leader = try horses.first(), most = 1
   for horse in horses {
     :in_band(band) = standings[horse] else continue

@@ -56,6 +56,9 @@ fn could_gallop(from: Fix, to: Fix) -> Bool {
 // Leaves out each fix that no horse could have reached from the two before it or the two after it.
 // If that's all of them, nothing says which are wrong, and they all stay.
 pub fn Track.believable(self) -> List<Fix> {
+  claim result.is_empty() == @fixes.is_empty()
+  claim every fix in result { @fixes.has(fix) }
+
   var kept = List<Fix>()
   for index, fix in @fixes {
     nearby = @fixes[max(index - 2, 0)..min(index + 3, @fixes.size)]
