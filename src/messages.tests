@@ -87,3 +87,38 @@ test "a new server says that it can't know of strays yet" {
     Still learning which horses stay together.
     """
 }
+
+type Slot = Int where 0 <= it <= 16
+type Spot = pasture(Slot) | anywhere(Place)
+
+// Slots are 12 hours apart, so a horse is heard if it has a fix in one of the first three.
+fn wanderer(name: Str, visits: [(Slot, Spot)]) -> Horse {
+  var fixes = List<Fix>()
+  for slot, spot in Map.of_pairs(visits) {
+    place = match spot {
+      :pasture(east) => steppe.place(F64(east))
+      :anywhere(place) => place
+    }
+
+    fixes.push(Fix { at: now - 12h * slot, place })
+  }
+
+  named(name, fixes)
+}
+
+test "whatever the collars send, each horse is listed once, and no silent one goes unreported" (
+  herd: List<List<(Slot, Spot)>>,
+) {
+  census = Census(List.filled_by(herd.size, i => wanderer("<{i}>", herd[i])), 1, now)
+  listing = bands(census)
+  message = short_report(census, steppe.place(0.0))
+  for i, visits in herd {
+    expect listing.count("<{i}>") == 1
+    is_silent = visits.all(visit => visit.0 > 2)
+    expect listing.contains("Unheard: <{i}>") == is_silent
+    expect message.contains("Unheard: <{i}>") == is_silent
+    expect not (is_silent and message.lines().any(line => {
+      line.starts_with("Stray: <{i}>") or (line.starts_with("Stray") and line.contains(", <{i}>"))
+    }))
+  }
+}

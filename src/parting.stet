@@ -35,13 +35,14 @@ pub fn have_parted(a: [Fix], b: [Fix]) -> Bool {
     if are_apart_without(a, b, wild) returns are_apart { are_apart or not result }
   } by {
     other_fixes_do_not_matter(a, b, wild)
-    other_fixes_do_not_matter(b, a, wild)
+    other_fixes_do_not_matter(b, a, wild)  // The evidence may be either horse's latest fix.
   }
 
   found = evidence(a, b, none) else evidence(b, a, none) else return false
   found.is_confirmed(a, b)
 }
 
+// This is why only the three fixes of the evidence have to be tried.
 proof fn other_fixes_do_not_matter(a: [Fix], b: [Fix], wild: Fix) {
   claim if evidence(a, b, none) is some(found)
       and wild != found.fix
