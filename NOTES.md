@@ -2,8 +2,12 @@
 
 ## Open questions
 SPEC.md is a brief, so these are guesses that a herder should check.
-- **Are the distances and times right for real horses?** Collars are heard for 24 hours, a band
-  spreads over 1 km, and grazing horses drift 400 m an hour. None of that came from real collars.
+- **Are the distances and times right for real horses?** None of the numbers below came from real
+  collars. They assume that a band may walk 4 km to water between two positions, so unless the
+  collars report at the same time, a horse or a band within about 6 km of another may be taken to
+  be with it.
+- **When is a change the new normal?** After about two weeks, a band that stays out has a new range,
+  and strays that keep together or join another band have new companions. They're no longer named.
 - **Does one server serve one family?** It does here.
 - **Which language does the family read?** The message is in English. Names can be in any script.
 
@@ -15,3 +19,41 @@ SPEC.md is a brief, so these are guesses that a herder should check.
 4. A position that arrives late or twice never replaces a newer one, and never counts twice.
 5. A position that the server has acknowledged survives a crash.
 6. Only our gateway can report positions, and only our family can see where the horses are.
+
+## Other rules
+### Positions and bands
+- A position is impossible if no horse could reach it, at 20 km/h, from the two before it or the two
+  after it. It's kept but not used. An unheard horse whose last position is one is shown with both.
+- Horses are together within 1 km at one time. Between positions they're allowed 3 km/h for 80
+  minutes and 300 m an hour after that, and more if they were traveling. The search radius is the
+  same allowance.
+- A position that leaps beyond that allowance, to where no other horse is, moves the horse out of
+  its band only when the next one arrives.
+- A band has at least two horses. In a split the larger part keeps the number, and in a reunion the
+  smaller part loses its own.
+- Bands are followed every ten minutes and whenever the family asks. HISTORY gives the time when a
+  change was noticed, and the horses that showed it first. Old positions that arrive late add no
+  history.
+- A position that's wrong by a few kilometers, or two bands that pass close by, can put a brief
+  split in HISTORY.
+
+### Strays
+- A horse's companions are those in its band at midnight UTC on at least three of the last 30 days,
+  and on most of those when both were heard. The days since it was last in a band don't count.
+- A stray has parted from all of its heard companions, or from a band that has more of them than its
+  own side has horses. So an even split has no strays, and when a pair parts both are.
+- It takes two positions to become a stray, and one with the companions to stop being one. So a wild
+  position can turn a stray into a horse that's only listed alone, for some hours.
+- A horse that has been alone for about four weeks has no companions left. The report still lists
+  it as alone.
+
+### Range and report
+- Usual ground is the camp, and wherever the band was on three days in the older half of its horses'
+  tracks. There's no range until a collar has reported for six days.
+- A band is out when most of its horses, and at least two, are over 10 km from usual ground, or over
+  5 km both now and at least five hours before. It's heading out or coming back if that distance
+  changed by 1 km. One that's coming back is named, but isn't counted as needing fetching.
+- The search begins with a band that's heading out, then with the most horses, and then with the
+  freshest position. If nothing needs fetching, it begins with the collar that fell silent last.
+- The report never leaves out a stray or an unheard horse to stay short.
+- Names that differ only in case are the same name. To move a collar, remove it and add it again.
