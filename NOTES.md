@@ -43,7 +43,7 @@ SPEC.md is a brief, so these are guesses that a herder should check.
 - A stray has parted from all of its heard companions, or from a band that has more of them than its
   own side has horses. So an even split has no strays, and when a pair parts both are.
 - It takes two positions to become a stray, and one with the companions to stop being one. So a wild
-  position can turn a stray into a horse that's only listed alone, for some hours.
+  position can hide a stray for some hours.
 - A horse that has been alone for about four weeks has no companions left. The report still lists
   it as alone.
 
