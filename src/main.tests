@@ -250,3 +250,107 @@ test "a horse is reported as a stray at its second position away, until it's bac
     expect ask("REPORT") == "5 of 5 horses heard, 0 to fetch."
   })
 }
+
+// A horse that grazes at this latitude, at longitude 106.
+type Grazer { name: Text, latitude: Text }
+
+const line_of_five: List<Grazer> = [
+  Grazer { name: "Bor", latitude: "47.0000" },
+  Grazer { name: "Khar", latitude: "47.0060" },
+  Grazer { name: "Saaral", latitude: "47.0120" },
+  Grazer { name: "Zeerd", latitude: "47.0130" },
+  Grazer { name: "Kheer", latitude: "47.0140" },
+]
+
+// A position that isn't the horse's own place. It's none if it never arrives.
+type Exception { name: Text, hours_ago: Int, place: Text? }
+
+// Every collar reports every six hours, from 127 hours ago to 1 hour ago.
+fn graze_for_five_days(grazers: [Grazer], exceptions: [Exception]) {
+  expect ask("CAMP 47.00 105.95") == "OK"
+  for grazer in grazers { expect ask("ADD {grazer.name} {grazer.name}") == "OK" }
+
+  now = Clock.now()
+  for round in reverse 0..22 {
+    hours_ago = 1 + 6 * round
+    at = (now - 1h * hours_ago).seconds()
+    for grazer in grazers {
+      exception =
+        exceptions.first_where(one => one.name == grazer.name and one.hours_ago == hours_ago)
+      place = if exception is some(one) { one.place else continue } else { "{grazer.latitude} 106" }
+      expect send_datagram(signed("FIX {grazer.name} {at} {place}")) == "OK {grazer.name} {at}"
+    }
+  }
+}
+
+fn expect_quiet_report(horses: Int) {
+  lines = ask("REPORT").lines().map(line => copy line)
+  expect lines[0] == "{horses} of {horses} horses heard, 0 to fetch."
+  expect not lines.any(line => line.starts_with("Stray") or line.starts_with("Begin"))
+}
+
+test "horses that graze in a long line are one band" {
+  with_server(() => {
+    graze_for_five_days(line_of_five, [])
+    expect ask("REPORT") == "5 of 5 horses heard, 0 to fetch."
+    expect ask("BANDS") == "Band 1: Bor, Khar, Kheer, Saaral, Zeerd, at 47.0060,106.0000, 1 h ago."
+  })
+}
+
+test "one position that's wild or lost makes no stray in a line of five" {
+  exception = each(
+    Exception { name: "Bor", hours_ago: 1, place: "46.9600 106.0000" },
+    Exception { name: "Khar", hours_ago: 1, place: "47.0060 106.0600" },
+    Exception { name: "Khar", hours_ago: 1, place: none },
+  )
+
+  with_server(() => {
+    graze_for_five_days(line_of_five, [exception])
+    expect_quiet_report(5)
+  })
+}
+
+test "one wild position makes no stray in a line of eight, whichever collar sends it" {
+  grazers =
+    List.filled_by(8, i => Grazer { name: "H{i + 1}", latitude: "47.{(60 * i).zero_pad(4)}" })
+  wild = grazers[each(0..8)]
+  with_server(() => {
+    place = "{wild.latitude} 106.0600"
+    graze_for_five_days(grazers, [Exception { name: wild.name, hours_ago: 1, place }])
+    expect_quiet_report(8)
+  })
+}
+
+const bor_leaves: List<Exception> = [
+  Exception { name: "Bor", hours_ago: 7, place: "46.9600 106.0000" },
+  Exception { name: "Bor", hours_ago: 1, place: "46.9500 106.0000" },
+]
+
+test "a horse that leaves a long line is a stray at its second position away" {
+  with_server(() => {
+    graze_for_five_days(line_of_five, bor_leaves)
+    expect ask("REPORT") == """
+      5 of 5 horses heard, 1 to fetch.
+      Begin with Bor, 7 km southeast of camp, at 46.9500,106.0000, 1 h ago. Had come 1 km south in 6 h. Search 4 km around.
+      Stray: Bor, 7 km south of band 1, at 46.9500,106.0000, 1 h ago.
+      """
+  })
+}
+
+test "two horses that leave a long line together are one party of strays" {
+  with_server(() => {
+    graze_for_five_days(
+      line_of_five,
+      bor_leaves + [
+        Exception { name: "Khar", hours_ago: 7, place: "46.9610 106.0000" },
+        Exception { name: "Khar", hours_ago: 1, place: "46.9510 106.0000" },
+      ],
+    )
+
+    expect ask("REPORT") == """
+      5 of 5 horses heard, 2 to fetch.
+      Begin with Bor and 1 more, 7 km southeast of camp, at 46.9500,106.0000, 1 h ago. Had come 1 km south in 6 h. Search 4 km around.
+      Stray: Bor, Khar, 7 km south of band 2, at 46.9500,106.0000, 1 h ago.
+      """
+  })
+}
