@@ -1,0 +1,158 @@
+// Draws bands up to 20 km wide, plays five days of them, and checks who the report says to fetch.
+import random { Rng }
+import ./census { Census }
+import ./geo { Place }
+import ./report { Report }
+import ./steppe { named, now }
+import ./track { Fix }
+
+const rounds = 22
+const round_time = 6h
+
+// Each collar reports at its own time, which is up to `widest_lag` before the round.
+table Schedule   | widest_lag: Duration {
+  together       | 0s
+  within_minute  | 1m
+  within_quarter | 15m
+  within_hour    | 1h
+  any_time       | 6h
+}
+
+// In meters east and north. Each spot is under 1 km from the one before it, or if the band branches
+// there, from the one before that.
+fn draw_spots(edit rng: Rng, count: Int) -> List<(Int, Int)> {
+  var spots: List<(Int, Int)> = [(0, 0)]
+  while spots.size < count {
+    (east, north) = spots[max(spots.size - if rng.chance(0.2) { 2 } else { 1 }, 0)]
+    spots.push((east + rng.between(400, 900), north + rng.between(-400, 400)))
+  }
+
+  spots
+}
+
+// By this many meters.
+fn moved(fix: Fix, east: Int, north: Int) -> Fix {
+  latitude = fix.place.latitude + north * 1_000_000 / 111_195
+  longitude = fix.place.longitude + east * 1_000_000 / 75_835
+  Fix { ..fix, place: Place { latitude, longitude } }
+}
+
+// Returns the tracks of a band that keeps together, from its west end to its east. It stands still,
+// or walks east and back each day, at up to `top_pace` meters an hour.
+fn draw_band(
+  edit rng: Rng,
+  size: Int,
+  schedule: Schedule,
+  top_pace: Int = 3_000,
+) -> List<List<Fix>> {
+  pace = rng.below(2) * rng.below(top_pace)
+  var tracks = List<List<Fix>>()
+  for (east, north) in draw_spots(edit rng, size) {
+    lag = 1s * rng.below(schedule.widest_lag.seconds() + 1)
+    tracks.push(List.filled_by(rounds, round => {
+      ago = lag + round_time * (rounds - 1 - round)
+      walked = pace * (ago.seconds() % 86_400 - 43_200).abs() / 3_600
+      moved(Fix { at: now - ago, place: steppe.place(0.0) }, east + walked, north)
+    }))
+  }
+
+  tracks
+}
+
+// `ago` counts back from the latest fix.
+fn lose(edit fixes: List<Fix>, ago: Int) { fixes.remove(fixes.size - 1 - ago) }
+
+fn displace(edit fixes: List<Fix>, ago: Int, east: Int, north: Int) {
+  edit fix = fixes[fixes.size - 1 - ago]
+  fix = moved(fix, east, north)
+}
+
+// Makes one horse's recent fix wild, or loses it.
+fn spoil_one(edit rng: Rng, edit tracks: [List<Fix>]) {
+  edit fixes = tracks[rng.below(tracks.size)]
+  ago = [0, 0, 0, 1, 1, 2][rng.below(6)]
+  if rng.chance(0.3) { return lose(edit fixes, ago) }
+  error = [2_000, 6_000, 40_000, 900_000][rng.below(4)]
+  displace(edit fixes, ago, rng.between(-error, error), rng.between(-error, error))
+}
+
+fn report_on(tracks: [List<Fix>]) -> Report {
+  report.prepare(Census(tracks.map(fixes => named("Bor", fixes)), 1, now), none)
+}
+
+fn expect_quiet(tracks: [List<Fix>]) {
+  found = report_on(tracks)
+  expect found.strays == [] and found.to_fetch.is_empty() and found.begin_with is none
+}
+
+test "one wild or lost position makes no stray in any band, whenever its collars report" (
+  seed: u64,
+  schedule: Schedule,
+) {
+  var rng = random.new(seed)
+  size = rng.between(2, 24)
+  var tracks = draw_band(edit rng, size, schedule)
+  spoil_one(edit rng, edit tracks)
+  expect_quiet(tracks)
+}
+
+test "one wild or lost position makes no stray in a band whose horses change places" (seed: u64) {
+  var rng = random.new(seed)
+  size = rng.between(2, 24)
+  var tracks = draw_band(edit rng, size, :together)
+  for round in 0..rounds {
+    var fixes = tracks.map(own => own[round])
+    rng.shuffle(edit fixes)
+    for horse, fix in fixes { tracks[horse][round] = fix }
+  }
+
+  spoil_one(edit rng, edit tracks)
+  expect_quiet(tracks)
+}
+
+test "one wild position makes no stray when another has been lost too" (
+  seed: u64,
+  schedule: Schedule,
+) {
+  var rng = random.new(seed)
+  size = rng.between(2, 12)
+  var tracks = draw_band(edit rng, size, schedule)
+  lose(edit tracks[rng.below(size)], rng.below(2))
+  spoil_one(edit rng, edit tracks)
+  expect_quiet(tracks)
+}
+
+// Something that one of the other horses does, which puts it between the strays and their band.
+type Distraction = nothing | loses_first | loses_second | falls_silent | follows | turns_back
+
+test "horses that leave any band are named at their second position away" (
+  seed: u64,
+  distraction: Distraction,
+) {
+  var rng = random.new(seed)
+  leavers = rng.between(1, 4)
+  size = rng.between(2 * leavers + 3, 24)
+
+  // At a faster pace the second position is a leap, and if the first was beside a horse that's now
+  // in the band, it has to wait for a third.
+  top_pace = if distraction is :turns_back { 1_000 } else { 3_000 }
+  var tracks = draw_band(edit rng, size, :together, top_pace)
+  way = -rng.between(2_500, 12_000)
+  for horse in 0..leavers {
+    for ago in 0..2 { displace(edit tracks[horse], ago, way, 0) }
+  }
+
+  // It's the horse that they were beside.
+  edit other = tracks[leavers]
+  match distraction {
+    :nothing => {}
+    :loses_first => lose(edit other, 1)
+    :loses_second => lose(edit other, 0)
+    :falls_silent => other.truncate(rounds - 3)
+    :follows => displace(edit other, 0, way, 0)
+    :turns_back => displace(edit other, 1, way, 0)
+  }
+
+  to_fetch = report_on(tracks).to_fetch
+  for horse in 0..leavers { expect to_fetch.has(horse) }
+}
