@@ -137,13 +137,15 @@ test "horses that leave any band are named at their second position away" (
   // in the band, it has to wait for a third.
   top_pace = if distraction is :turns_back { 1_000 } else { 3_000 }
   var tracks = draw_band(edit rng, size, :together, top_pace)
-  way = -rng.between(2_500, 12_000)
-  for horse in 0..leavers {
+
+  // They leave from the east end, so the rest of the band stays whole.
+  stayers = size - leavers
+  way = rng.between(2_500, 12_000)
+  for horse in stayers..size {
     for ago in 0..2 { displace(edit tracks[horse], ago, way, 0) }
   }
 
-  // It's the horse that they were beside.
-  edit other = tracks[leavers]
+  edit other = tracks[stayers - 1]
   match distraction {
     :nothing => {}
     :loses_first => lose(edit other, 1)
@@ -154,5 +156,5 @@ test "horses that leave any band are named at their second position away" (
   }
 
   to_fetch = report_on(tracks).to_fetch
-  for horse in 0..leavers { expect to_fetch.has(horse) }
+  for horse in stayers..size { expect to_fetch.has(horse) }
 }
