@@ -85,15 +85,27 @@ fn expect_quiet(tracks: [List<Fix>]) {
   expect found.strays == [] and found.to_fetch.is_empty() and found.begin_with is none
 }
 
-test "one wild or lost position makes no stray in any band, whenever its collars report" (
-  seed: u64,
-  schedule: Schedule,
-) {
+fn band_with_one_fault(seed: u64, schedule: Schedule) -> List<List<Fix>> {
   var rng = random.new(seed)
   size = rng.between(2, 24)
   var tracks = draw_band(edit rng, size, schedule)
   spoil_one(edit rng, edit tracks)
-  expect_quiet(tracks)
+  tracks
+}
+
+test "one wild or lost position makes no stray in any band, whenever its collars report" (
+  seed: u64,
+  schedule: Schedule,
+) {
+  expect_quiet(band_with_one_fault(seed, schedule))
+}
+
+test "several horses in a row that report at odd times still link a band" {
+  expect_quiet(band_with_one_fault(7099119321346289077, :within_hour))
+}
+
+test "a horse is linked through its own band, though a wild position made them seem strangers" {
+  expect_quiet(band_with_one_fault(16454243095038262514, :any_time))
 }
 
 test "one wild or lost position makes no stray in a band whose horses change places" (seed: u64) {

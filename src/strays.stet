@@ -1,5 +1,6 @@
 // Finds the horses that have left their usual companions.
 import ./census { Census }
+import ./chains { Chains }
 import ./grouping { Standing }
 import ./parting
 
@@ -18,9 +19,12 @@ pub fn find(census: Census, companions: [List<Size>]) -> List<Stray> {
   }
 
   standings = census.grouping.standings()
+  chains = Chains(census, companions)
   var strays = List<Stray>()
   for horse in 0..census.horses.size {
-    if as_stray(census, standings, horse, companions[horse]) is some(stray) { strays.push(stray) }
+    if as_stray(census, standings, horse, companions[horse], chains) is some(stray) {
+      strays.push(stray)
+    }
   }
 
   strays
@@ -31,8 +35,15 @@ fn have_parted(census: Census, a: Size, b: Size) -> Bool {
 }
 
 // A horse is a stray if it has parted from all of its companions that are heard, or from a band
-// with more of them than its own side has. So when a band splits, the smaller part is fetched.
-fn as_stray(census: Census, standings: [Standing], horse: Size, companions: [Size]) -> Stray? {
+// with more of them than its own side has. So when a band splits, the smaller part is fetched. It
+// hasn't parted from a companion that other horses link it to, however far apart the two are.
+fn as_stray(
+  census: Census,
+  standings: [Standing],
+  horse: Size,
+  companions: [Size],
+  chains: Chains,
+) -> Stray? {
   claim if result is some(stray) {
     stray.horse == horse and stray.has_left.size > 0 and every other in stray.has_left {
       companions.has(other) and have_parted(census, horse, other)
@@ -42,10 +53,13 @@ fn as_stray(census: Census, standings: [Standing], horse: Size, companions: [Siz
   if standings[horse] is :unheard { return none }
 
   heard = companions.filter(other => standings[other] is not :unheard)
-  parted = heard.filter(other => {
+  apart = heard.filter(other => {
     not standings[horse].is_with(standings[other]) and have_parted(census, horse, other)
   })
 
+  if apart.is_empty() { return none }
+  linked = chains.linked_to(census, horse, heard)
+  parted = apart.filter(other => not linked.has(other))
   has_left = try largest_party(standings, parted)
   own_side = 1 + heard.size - parted.size
   if own_side == 1 or has_left.size > own_side { Stray { horse, has_left } } else { none }

@@ -45,3 +45,75 @@ test "one wild position doesn't tip an even split" {
   tracks[0][2] = fix(0, each(9.0, 30.0))
   expect strays_among(tracks) == []
 }
+
+// Five horses in a line, with three days of fixes. Only the second links the first to the others.
+fn long_line() -> List<List<Fix>> {
+  [0.0, 0.7, 1.4, 1.5, 1.6].map(east => List.filled_by(13, i => fix(72 - 6 * i, east)))
+}
+
+fn stray_horses(tracks: [List<Fix>]) -> List<Size> { strays_among(tracks).map(one => one.horse) }
+
+test "a silent horse goes on linking the horses that it was between, for two days" {
+  silence = each(6h, 12h, 30h, 54h, 60h)
+  var tracks = long_line()
+  tracks[1].retain(one => now - one.at >= silence)
+  expect stray_horses(tracks) == if silence < 60h { [] } else { [0] }
+}
+
+test "a horse that's just out of reach of a line is a stray, though a position is lost" {
+  var tracks = long_line()
+  tracks[0][11] = fix(6, -0.5)
+  tracks[0][12] = fix(0, -0.5)
+  expect stray_horses(tracks) == [0]
+
+  tracks[each(1..5)].remove(each(11, 12))
+  expect stray_horses(tracks) == [0]
+}
+
+test "a stray is still named when its band's collars have been silent for hours" {
+  band = List.filled(3, List.filled_by(3, i => fix(30 - 6 * i, 0.0)))
+  expect stray_horses(band + [List.filled_by(6, i => fix(30 - 6 * i, 8.0))]) == [3]
+}
+
+test "a missing horse links its neighbors though it reported some minutes before them" {
+  var tracks = [0.0, 0.9, 1.8, 1.9, 2.0].map(staying_at)
+  tracks[0][1] = fix(6, 0.0, 20.0)
+  tracks[1] = tracks[1][..2].map(one => Fix { ..one, at: one.at - 14m })
+  expect stray_horses(tracks) == []
+}
+
+test "a missing horse links neighbors that reported some minutes apart as the band walked" {
+  var tracks = [0.0, 0.9, 2.3, 2.4, 2.5].map(staying_at)
+  tracks[0] = tracks[0].map(one => Fix { ..one, at: one.at - 12m })
+  tracks[1] = tracks[1][..1].map(one => Fix { ..one, at: one.at - 12m })
+  expect stray_horses(tracks) == []
+}
+
+test "a horse links two others even if it isn't their companion yet" {
+  var tracks = long_line()
+  tracks[1][12] = fix(0, 0.7, 4.0)
+  census = Census(tracks.map(fixes => named("Bor", fixes)), 1, now)
+  expect find(census, [[2, 3, 4], [], [0, 3, 4], [0, 2, 4], [0, 2, 3]]) == []
+}
+
+test "another band between a stray and its own doesn't link them" {
+  tracks = [(0, 0.0), (1, 0.0), (2, 0.0), (0, 4.5), (1, 4.5), (0, 9.0), (1, 9.0)].map(
+    ((lag, east)) => List.filled_by(3, i => fix(12 + lag - 6 * i, east))
+  )
+
+  census = Census(tracks.map(fixes => named("Bor", fixes)), 1, now)
+  companions: List<List<Size>> = [[1, 2], [0, 2], [0, 1], [4], [3], [0, 1, 2], []]
+  expect find(census, companions) == [Stray { horse: 5, has_left: [0, 1, 2] }]
+}
+
+test "a collar that reports seldom makes no stray with one wild position" {
+  var tracks = long_line()
+  tracks[1] = [fix(26, 0.7), fix(14, 0.7), fix(2, 0.7, 4.0)]
+  expect stray_horses(tracks) == []
+}
+
+test "one wild position doesn't tip an even split of a line" {
+  var tracks = [0.0, 0.7, 1.4, 2.1, 9.0, 9.7, 10.4, 11.1].map(staying_at)
+  tracks[each(0..8)][2] = fix(0, each(-4.0, 1.0, 10.0))
+  expect stray_horses(tracks) == []
+}

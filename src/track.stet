@@ -11,6 +11,9 @@ pub const days_kept = 30
 // evidence.
 const min_spacing = 30m
 
+// No time is less than this from two fixes of one collar.
+pub const half_spacing = min_spacing / 2
+
 // How far a collar's clock may run ahead of ours.
 const max_clock_error = 5m
 

@@ -1,0 +1,140 @@
+// Finds the horses that one is still linked to, through others that are each beside the next. The
+// ends of a band that's spread out are always apart, so being apart doesn't show that either left.
+//
+// A chain is traced at one moment. Links from different times would let a silent horse, or one that
+// changed sides, tie a real stray to its band.
+import graph { UnionFind }
+import ./census { Census }
+import ./closeness { band_spread }
+import ./horse { heard_for }
+import ./track { Fix, half_spacing }
+
+// One lost fix can keep a collar silent for this long, though it's otherwise always heard.
+const max_silence = heard_for * 2
+
+// Horses have the same number in `circles` if companions or bands connect them.
+pub type Chains { circles: List<Size> }
+
+data Sighting { horse: Size, fix: Fix }
+
+// What's known of the horses at one moment.
+data Snapshot {
+  usual_gap: Duration,  // Between that moment and a companion's nearest fix.
+  seen: List<Sighting>,
+  missing: List<List<Fix>>,  // The two nearest fixes of each horse that didn't report then.
+}
+
+// `companions` has each horse's usual companions.
+pub fn Chains.new(census: Census, companions: [List<Size>]) -> Chains {
+  var circles = UnionFind()
+  for horse, others in companions {
+    for other in others { _ = circles.union(horse, other) }
+  }
+
+  for band in census.grouping.bands {
+    for horse in band { _ = circles.union(band[0], horse) }
+  }
+
+  Chains { circles: circles.labels(census.horses.size) }
+}
+
+// The horses that were in a chain with this one at either of its last two fixes. A fix that most of
+// its companions haven't caught up with doesn't count yet. They and the horse must all be heard.
+pub fn Chains.linked_to(self, census: Census, horse: Size, companions: [Size]) -> Set<Size> {
+  fixes = census.believable[horse]
+  usual_age = median(companions.map(other => census.now - census.locate([other]).at))
+  latest = nearest(fixes, census.now - usual_age)
+
+  var linked = Set<Size>()
+  for fix in fixes[..fixes.partition_point(one => one.at <= latest.at)].last_items(2) {
+    start = Sighting { horse, fix }
+    linked.extend(
+      @snapshot(census, start, companions).chain_from(census, start).map(one => one.horse)
+    )
+  }
+
+  linked
+}
+
+// Leaves out the bands of other circles, or on a crowded pasture a chain would go from band to
+// band.
+fn Chains.possible_links(self, census: Census, horse: Size) -> List<Size> {
+  bands = census.grouping.bands.filter(band => @circles[band[0]] == @circles[horse])
+  horses = bands.join([]) + census.grouping.alone + census.grouping.unheard
+  horses.filter(other => other != horse and not census.believable[other].is_empty())
+}
+
+// Collars that report at their own times are all seen, but among collars that report together, one
+// that didn't is missing. Its old fix would leave room for it to be beside almost anyone.
+fn Chains.snapshot(self, census: Census, start: Sighting, companions: [Size]) -> Snapshot {
+  at = start.fix.at
+  gaps = companions.map(other => (nearest(census.believable[other], at).at - at).abs())
+  var found = Snapshot { usual_gap: median(gaps), seen: [], missing: [] }
+  for horse in @possible_links(census, start.horse) {
+    fix = nearest(census.believable[horse], at)
+    gap = (fix.at - at).abs()
+
+    // With any more than half the spacing, one wild fix could break both of a horse's chains.
+    if gap < half_spacing or gap <= found.usual_gap * 3 {
+      found.seen.push(Sighting { horse, fix })
+    } else if gap <= max_silence {
+      by_gap = around(census.believable[horse], at).sorted_by(one => (one.at - at).abs())
+      found.missing.push(by_gap.first_items(2))
+    }
+  }
+
+  found
+}
+
+fn Snapshot.chain_from(self, census: Census, start: Sighting) -> List<Sighting> {
+  var chain: List<Sighting> = [start], waiting = copy @seen, done = 0
+  while done < chain.size and not waiting.is_empty() {
+    link = chain[done]
+    slack = @furthest_missing(census.believable[link.horse])
+    chain.extend(waiting.filter(other => @are_beside(link.fix, other.fix, slack)))
+    waiting.retain(other => not @are_beside(link.fix, other.fix, slack))
+    done += 1
+  }
+
+  chain
+}
+
+fn Snapshot.are_beside(self, a: Fix, b: Fix, slack: Int) -> Bool {
+  time = max((a.at - b.at).abs(), @usual_gap)
+  a.place.distance_to(b.place) <= closeness.grazing_reach(time) + slack
+}
+
+// In meters, how far from this horse a chain of missing ones may lead. They're taken to have kept
+// their distances from it, wherever the band has gone. Either of a horse's two fixes may be wild.
+fn Snapshot.furthest_missing(self, fixes: [Fix]) -> Int {
+  separations =
+    @missing.map(two => two.map(fix => separation(fix, nearest(fixes, fix.at))).sorted())
+  var furthest = 0
+  for two in separations.sorted() {
+    one_link_on = furthest + band_spread
+    for (distance, doubt) in two {
+      if distance - doubt <= one_link_on {
+        furthest = max(furthest, min(distance + doubt, one_link_on))
+      }
+    }
+  }
+
+  furthest
+}
+
+// How far apart two fixes are, and how far the band may have walked between them.
+fn separation(a: Fix, b: Fix) -> (Int, Int) {
+  (a.place.distance_to(b.place), closeness.grazing_reach(a.at - b.at) - band_spread)
+}
+
+// Up to two fixes on each side of that time.
+fn around(fixes: [Fix], at: Moment) -> [Fix] {
+  later = fixes.partition_point(fix => fix.at < at)
+  fixes[max(later - 2, 0)..min(later + 2, fixes.size)]
+}
+
+fn nearest(fixes: [Fix], at: Moment) -> Fix {
+  around(fixes, at).min_by(fix => (fix.at - at).abs()) else panic("the horse has sent a fix")
+}
+
+fn median(times: [Duration]) -> Duration { times.sorted()[(times.size - 1) / 2] }
