@@ -12,8 +12,13 @@ import ./track { Fix, half_spacing }
 // One lost fix can keep a collar silent for this long, though it's otherwise always heard.
 const max_silence = heard_for * 2
 
-// Horses have the same number in `circles` if companions or bands connect them.
-pub type Chains { circles: List<Size> }
+pub type Chains {
+  circles: List<Size>,  // Horses have the same number if companions or bands connect them.
+
+  // Companions in one chain share it, or a large band would trace it again for every horse.
+  traced: List<Set<Size>> = [],
+  traced_through: Map<Sighting, Size> = Map(),
+}
 
 data Sighting { horse: Size, fix: Fix }
 
@@ -40,7 +45,7 @@ pub fn Chains.new(census: Census, companions: [List<Size>]) -> Chains {
 
 // The horses that were in a chain with this one at either of its last two fixes. A fix that most of
 // its companions haven't caught up with doesn't count yet. They and the horse must all be heard.
-pub fn Chains.linked_to(self, census: Census, horse: Size, companions: [Size]) -> Set<Size> {
+pub fn Chains.linked_to(edit self, census: Census, horse: Size, companions: [Size]) -> Set<Size> {
   fixes = census.believable[horse]
   usual_age = median(companions.map(other => census.now - census.locate([other]).at))
   latest = nearest(fixes, census.now - usual_age)
@@ -48,16 +53,28 @@ pub fn Chains.linked_to(self, census: Census, horse: Size, companions: [Size]) -
   var linked = Set<Size>()
   for fix in fixes[..fixes.partition_point(one => one.at <= latest.at)].last_items(2) {
     start = Sighting { horse, fix }
-    linked.extend(
-      @snapshot(census, start, companions).chain_from(census, start).map(one => one.horse)
-    )
+    index = @traced_through.get(start) else @trace_from(census, start, companions)
+    linked.add_all(@traced[index])
   }
 
   linked
 }
 
-// Leaves out the bands of other circles, or on a crowded pasture a chain would go from band to
-// band.
+// Returns the chain's position in `traced`.
+fn Chains.trace_from(edit self, census: Census, start: Sighting, companions: [Size]) -> Size {
+  snapshot = @snapshot(census, start, companions)
+  index = @traced.size
+  @traced.push(Set.of(snapshot.chain_from(census, start).map(one => one.horse)))
+
+  // A link through a missing horse may not hold the other way, so those beyond one trace their own.
+  for one in (Snapshot { ..snapshot, missing: [] }).chain_from(census, start) {
+    if companions.has(one.horse) { @traced_through[one] = index }
+  }
+
+  index
+}
+
+// Leaves out other circles' bands, or on a crowded pasture a chain would go from band to band.
 fn Chains.possible_links(self, census: Census, horse: Size) -> List<Size> {
   bands = census.grouping.bands.filter(band => @circles[band[0]] == @circles[horse])
   horses = bands.join([]) + census.grouping.alone + census.grouping.unheard

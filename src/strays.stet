@@ -19,10 +19,9 @@ pub fn find(census: Census, companions: [List<Size>]) -> List<Stray> {
   }
 
   standings = census.grouping.standings()
-  chains = Chains(census, companions)
-  var strays = List<Stray>()
+  var strays = List<Stray>(), chains = Chains(census, companions)
   for horse in 0..census.horses.size {
-    if as_stray(census, standings, horse, companions[horse], chains) is some(stray) {
+    if as_stray(census, standings, horse, companions[horse], edit chains) is some(stray) {
       strays.push(stray)
     }
   }
@@ -42,7 +41,7 @@ fn as_stray(
   standings: [Standing],
   horse: Size,
   companions: [Size],
-  chains: Chains,
+  edit chains: Chains,
 ) -> Stray? {
   claim if result is some(stray) {
     stray.horse == horse and stray.has_left.size > 0 and every other in stray.has_left {
@@ -53,16 +52,33 @@ fn as_stray(
   if standings[horse] is :unheard { return none }
 
   heard = companions.filter(other => standings[other] is not :unheard)
-  apart = heard.filter(other => {
-    not standings[horse].is_with(standings[other]) and have_parted(census, horse, other)
-  })
+  apart = apart_from(census, standings, horse, heard)
 
-  if apart.is_empty() { return none }
+  // Chains are costly, and can only clear a horse.
+  if larger_party(standings, heard.size, apart) is none { return none }
   linked = chains.linked_to(census, horse, heard)
   parted = apart.filter(other => not linked.has(other))
-  has_left = try largest_party(standings, parted)
-  own_side = 1 + heard.size - parted.size
-  if own_side == 1 or has_left.size > own_side { Stray { horse, has_left } } else { none }
+  Stray { horse, has_left: try larger_party(standings, heard.size, parted) }
+}
+
+// Those of the others that are out of the horse's band, and apart from it whichever fix is wild.
+fn apart_from(census: Census, standings: [Standing], horse: Size, others: [Size]) -> List<Size> {
+  claim every other in result { others.has(other) and have_parted(census, horse, other) }
+
+  others.filter(other => {
+    not standings[horse].is_with(standings[other]) and have_parted(census, horse, other)
+  })
+}
+
+// The largest party that a horse has parted from, if its own side is smaller or is just itself.
+fn larger_party(standings: [Standing], companion_count: Size, parted: [Size]) -> List<Size>? {
+  claim if result is some(party) {
+    party.size > 0 and every horse in party { parted.has(horse) }
+  }
+
+  party = try largest_party(standings, parted)
+  own_side = 1 + companion_count - parted.size
+  if own_side == 1 or party.size > own_side { party } else { none }
 }
 
 // The most of these horses that are in one band, or just the first if no two are.

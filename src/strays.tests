@@ -117,3 +117,11 @@ test "one wild position doesn't tip an even split of a line" {
   tracks[each(0..8)][2] = fix(0, each(-4.0, 1.0, 10.0))
   expect stray_horses(tracks) == []
 }
+
+test "clearing a horse with a wild position doesn't clear a stray at the line's other end" {
+  var tracks = List.filled_by(8, horse => staying_at(0.9 * F64(horse)))
+  tracks[0][2] = fix(0, 0.0, 4.0)
+  tracks[5].remove(1)
+  tracks[7] = [fix(12, 6.3), fix(6, 7.0), fix(0, 7.0)]
+  expect stray_horses(tracks) == [7]
+}
