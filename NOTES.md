@@ -1,32 +1,34 @@
 # Notes
 
 ## Open questions
-SPEC.md is a brief, so these are guesses that a herder should check.
-- **Are the distances and times right for real horses?** None of the numbers below came from real
-  collars. They assume that a band may walk 4 km to water between two positions, so unless the
-  collars report at the same time, a horse or a band within about 6 km of another may be taken to
-  be with it.
-- **When is a change the new normal?** After about two weeks, a band that stays out has a new range,
-  and strays that keep together or join another band have new companions. They're no longer named.
-- **Does one server serve one family?** It does here.
-- **Which language does the family read?** The message is in English. Names can be in any script.
+- **Should a horse that's cut off without moving be fetched?** If the one horse that linked it to its
+  band really leaves, or is silent for over two days, it's named as a stray.
 
 ## Rules that must always hold
-1. One wild position never declares a stray, whichever horse's collar sent it.
+1. One wild position never declares a stray, whichever horse's collar sent it. In a band that has
+   kept together, however widely it's spread, nor does one lost position.
 2. Every recently heard horse is in exactly one band, or is listed alone.
 3. A silent collar is reported as unheard, with its last position and its age, and never as a
    stray.
 4. A position that arrives late or twice never replaces a newer one, and never counts twice.
 5. A position that the server has acknowledged survives a crash.
 6. Only our gateway can report positions, and only our family can see where the horses are.
+7. Horses that really leave a band, however widely it's spread, are named as strays at their second
+   position away, as far as the rules below can tell that they've left.
 
 ## Other rules
+- One server serves one family. The messages are in English, and names can be in any script.
+- A change may become the new normal after about two weeks. A band that stays out then has a new
+  range, and strays that keep together or join another band have new companions. They're no longer
+  named.
+
 ### Positions and bands
 - A position is impossible if no horse could reach it, at 20 km/h, from the two before it or the two
   after it. It's kept but not used. An unheard horse whose last position is one is shown with both.
 - Horses are together within 1 km at one time. Between positions they're allowed 3 km/h for 80
   minutes and 300 m an hour after that, and more if they were traveling. The search radius is the
-  same allowance.
+  same allowance. So unless the collars report at the same time, a horse or a band within about 6 km
+  of another may be taken to be with it.
 - A position that leaps beyond that allowance, to where no other horse is, moves the horse out of
   its band only when the next one arrives.
 - A band has at least two horses. In a split the larger part keeps the number, and in a reunion the
@@ -42,6 +44,11 @@ SPEC.md is a brief, so these are guesses that a herder should check.
   and on most of those when both were heard. The days since it was last in a band don't count.
 - A stray has parted from all of its heard companions, or from a band that has more of them than its
   own side has horses. So an even split has no strays, and when a pair parts both are.
+- A horse hasn't parted from a companion if, at either of its last two positions, a chain of horses
+  that were each together with the next linked the two. It may be listed alone meanwhile. An
+  unrelated band that grazes between them is no link.
+- A horse with no position at that time is taken to have kept its place in the band, for up to two
+  days. It can widen a link by up to 1 km, so a stray that's very near may be named later.
 - It takes two positions to become a stray, and one with the companions to stop being one. So a wild
   position can hide a stray for some hours.
 - A horse that has been alone for about four weeks has no companions left. The report still lists

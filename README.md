@@ -80,8 +80,12 @@ datagram without a good one gets no reply. Send each fix until it's answered, in
 - A collar's positions stay in order of time. A repeat changes nothing, and no position is lost to
   another until it's 30 days old.
 
-**Only tested:** which horses make a band, splits and reunions, usual ranges, where to begin, the
-token and the signatures, and that acknowledged positions survive a crash or a power failure.
+**Only tested:** that one wild or lost position makes no stray in a band that's spread out, and that
+horses that really leave one are named. The proof above is about pairs, and such a band's ends are
+always apart, so src/spread.tests draws bands up to 20 km wide.
+
+Also only tested are which horses make a band, splits and reunions, usual ranges, where to begin,
+the token and the signatures, and that acknowledged positions survive a crash or a power failure.
 src/season.tests plays weeks of a made-up herd, with lost and wild positions. No real collars have
 been tried.
 
@@ -93,5 +97,7 @@ test/real_size.py runs the built server with 1,000 horses. With the most positio
   the saved bands up to date.
 - **track** holds a collar's positions, and **closeness** compares positions of different ages.
 - **grouping** finds the bands, **following** numbers them, and **census** puts the two together.
-- **companions** and **usual_range** learn the habits, and **parting** and **strays** find who left.
+- **companions** and **usual_range** learn the habits.
+- **parting** says whether two horses are apart, **chains** whether others link them, and **strays**
+  who left.
 - **report** decides what to fetch, and **messages** words it.
