@@ -1,8 +1,8 @@
 # Notes
 
 ## Open questions
-- **Should a horse that's cut off without moving be fetched?** If the one horse that linked it to its
-  band really leaves, or is silent for over two days, it's named as a stray.
+- **Should a horse that's cut off without moving be fetched?** If the one horse that linked it to
+  its band really leaves, or is silent for over two days, it's named as a stray.
 
 ## Rules that must always hold
 1. One wild position never declares a stray, whichever horse's collar sent it. In a band that has
