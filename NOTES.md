@@ -41,7 +41,8 @@
 
 ### Strays
 - A horse's companions are those in its band at midnight UTC on at least three of the last 30 days,
-  and on most of those when both were heard. The days since it was last in a band don't count.
+  and on most of those when both were heard. The days since it was last in a band don't count. Here
+  a horse links the two on each side of it even if its position is some hours older than theirs.
 - A stray has parted from all of its heard companions, or from a band that has more of them than its
   own side has horses. So an even split has no strays, and when a pair parts both are.
 - A horse hasn't parted from a companion if, at either of its last two positions, a chain of horses

@@ -10,7 +10,7 @@ const min_days_together = 3
 pub fn learn(tracks: [List<Fix>], now: Moment) -> List<List<Size>> {
   days = List.filled_by(days_kept, ago => {
     moment = now.round_down(day) - day * ago
-    grouping.group(tracks.map(fixes => as_heard_at(fixes, moment))).standings()
+    grouping.group(tracks.map(fixes => as_heard_at(fixes, moment)), :across_hours).standings()
   })
 
   // Each horse's standing on each day, with the latest first.

@@ -23,6 +23,20 @@ test "bands that meet now and then aren't companions" {
   expect learned(["111111", "111111", "212121", "212121"]) == [[1], [0], [3], [2]]
 }
 
+test "the ends of a line are companions, though the horse between them reports at other hours" {
+  tracks = [(0, 0.0), (3, 0.8), (0, 1.6)].map(
+    ((lag, east)) => List.filled_by(20, i => fix(lag + 6 * (19 - i), east))
+  )
+  expect learn(tracks, now) == [[1, 2], [0, 2], [0, 1]]
+}
+
+test "bands 2 km apart aren't companions, though their collars report at several hours" {
+  tracks = [(0, 0.0), (3, 0.0), (0, 2.0), (3, 2.0)].map(
+    ((lag, east)) => List.filled_by(20, i => fix(lag + 6 * (19 - i), east))
+  )
+  expect learn(tracks, now) == [[1], [0], [3], [2]]
+}
+
 test "silent days count neither way" {
   expect learned(["1-----11", "11111111"]) == [[1], [0]]
   expect learned(["1------1", "11111111"]) == [[], []]

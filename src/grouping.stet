@@ -10,6 +10,10 @@ pub data Grouping { bands: List<List<Size>>, alone: List<Size>, unheard: List<Si
 // `in_band` holds a position in `bands`.
 pub type Standing = in_band(Size) | alone | unheard
 
+// Whether a horse can join two groups if its fix is older than theirs. That would hide a fresh
+// split. But without it, a wide band whose collars report at their own hours falls into pieces.
+pub type Linking = at_one_moment | across_hours
+
 // A group while it's being formed. `heard` is the time of its freshest fix.
 data Group { members: List<Size>, heard: Moment }
 
@@ -35,7 +39,7 @@ pub fn Grouping.standings(self) -> List<Standing> {
 }
 
 // Give an empty track for a horse that is unheard.
-pub fn group(tracks: [[Fix]]) -> Grouping {
+pub fn group(tracks: [[Fix]], linking: Linking = :at_one_moment) -> Grouping {
   claim every band in result.bands { band.size >= 2 }
   claim every horse in 0..tracks.size {
     result.times_placed(horse) == if tracks[horse].is_empty() { 0 } else { 1 }
@@ -46,7 +50,7 @@ pub fn group(tracks: [[Fix]]) -> Grouping {
   }
 
   var labels = List.filled_by(tracks.size, horse => Size(horse))
-  for found in form_groups(without_lone_leaps(tracks)) {
+  for found in form_groups(without_lone_leaps(tracks), linking) {
     for horse in found.members { labels[horse] = labels[found.members[0]] }
   }
 
@@ -110,8 +114,8 @@ fn is_lone_leap(tracks: [[Fix]], horse: Size) -> Bool {
 }
 
 // Takes the horses from the freshest to the stalest, so that old news can add a horse to a group,
-// but can't join two groups that newer fixes show apart.
-fn form_groups(tracks: [[Fix]]) -> List<Group> {
+// but needn't join two groups that newer fixes show apart.
+fn form_groups(tracks: [[Fix]], linking: Linking) -> List<Group> {
   var latest = List<(Size, Fix)>()
   for horse, fixes in tracks {
     if fixes.last() is some(fix) { latest.push((horse, fix)) }
@@ -122,12 +126,12 @@ fn form_groups(tracks: [[Fix]]) -> List<Group> {
   for (horse, fix) in latest {
     var candidates = List<Candidate>()
     for index, each_group in groups {
-      if least_miss(fix, each_group, tracks) is some(miss) {
+      if least_miss(fix, each_group, tracks, linking) is some(miss) {
         candidates.push(Candidate { group: index, miss })
       }
     }
 
-    join(edit groups, horse, fix.at, candidates)
+    join(edit groups, horse, fix.at, candidates, linking)
   }
 
   groups
@@ -136,7 +140,7 @@ fn form_groups(tracks: [[Fix]]) -> List<Group> {
 // Returns none if the fix doesn't fit the group. The members that reported nearest in time speak
 // for it, since the others leave room for a neighboring band. Two at least are asked, as one may be
 // wild.
-fn least_miss(fix: Fix, group: Group, tracks: [[Fix]]) -> Int? {
+fn least_miss(fix: Fix, group: Group, tracks: [[Fix]], linking: Linking) -> Int? {
   comparisons = group.members.map(member => {
     stretch = closeness.stretch_around(tracks[member], fix.at) else panic("members are fresher")
     closeness.compare(fix, stretch)
@@ -146,20 +150,29 @@ fn least_miss(fix: Fix, group: Group, tracks: [[Fix]]) -> Int? {
   gaps = comparisons.map(one => one.time_gap / same_moment).sorted()
   widest_gap = gaps[min(1, gaps.size - 1)]
   comparisons
-    .filter(one => one.is_together and one.time_gap / same_moment <= widest_gap)
+    .filter(one => {
+      is_beside = linking is :across_hours and one.miss <= band_spread
+      one.is_together and (is_beside or one.time_gap / same_moment <= widest_gap)
+    })
     .map(one => one.miss)
     .min()
 }
 
 // A horse that was right beside several groups has most likely stayed with the largest.
-fn join(edit groups: List<Group>, horse: Size, heard: Moment, candidates: [Candidate]) {
+fn join(
+  edit groups: List<Group>,
+  horse: Size,
+  heard: Moment,
+  candidates: [Candidate],
+  linking: Linking,
+) {
   best = candidates.min_by(one => (max(one.miss, band_spread), -groups[one.group].members.size))
     else return groups.push(Group { members: [horse], heard })
 
   groups[best.group].members.push(horse)
   for other in candidates {
-    is_linked = other.miss <= band_spread and groups[other.group].heard - heard <= same_moment
-    if is_linked and other.group != best.group {
+    is_in_time = linking is :across_hours or groups[other.group].heard - heard <= same_moment
+    if is_in_time and other.miss <= band_spread and other.group != best.group {
       linked = replace(edit groups[other.group].members, [])
       groups[best.group].members.append(linked)
       groups[best.group].heard = max(groups[best.group].heard, groups[other.group].heard)

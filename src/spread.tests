@@ -1,6 +1,7 @@
 // Draws bands up to 20 km wide, plays five days of them, and checks who the report says to fetch.
 import random { Rng }
 import ./census { Census }
+import ./companions
 import ./geo { Place }
 import ./report { Report }
 import ./steppe { named, now }
@@ -169,4 +170,57 @@ test "horses that leave any band are named at their second position away" (
 
   to_fetch = report_on(tracks).to_fetch
   for horse in stayers..size { expect to_fetch.has(horse) }
+}
+
+test "the horses of a band are all companions, whenever its collars report" (
+  seed: u64,
+  schedule: Schedule,
+) {
+  var rng = random.new(seed)
+  size = rng.between(2, 24)
+  tracks = draw_band(edit rng, size, schedule, top_pace: 1_000)
+  expect companions.learn(tracks, now).all(found => found.size == size - 1)
+}
+
+// How far a horse has to be from its band for that to show, whenever the collars report.
+table Going | top_pace: Int | least_way: Int {
+  standing  | 1             | 8_000
+  traveling | 1_000         | 15_000
+}
+
+// The last horse is far from the band at its latest `positions`.
+fn band_with_leaver(
+  seed: u64,
+  schedule: Schedule,
+  going: Going,
+  positions: Int,
+) -> List<List<Fix>> {
+  var rng = random.new(seed)
+  size = rng.between(2, 24)
+  var tracks = draw_band(edit rng, size, schedule, going.top_pace)
+  way = rng.between(going.least_way, 30_000)
+  for ago in 0..positions { displace(edit tracks[size - 1], ago, way, 0) }
+  tracks
+}
+
+fn is_last_named(tracks: [List<Fix>]) -> Bool {
+  report_on(tracks).strays.any(party => party.horses.has(tracks.size - 1))
+}
+
+test "a horse that goes far is named by its third position, whenever the collars report" (
+  seed: u64,
+  schedule: Schedule,
+  going: Going,
+) {
+  expect is_last_named(band_with_leaver(seed, schedule, going, positions: 3))
+}
+
+test "a horse that goes far is named at its second position, once its band has reported since" (
+  seed: u64,
+  schedule: Schedule,
+  going: Going,
+) {
+  var tracks = band_with_leaver(seed, schedule, going, positions: 3)
+  lose(edit tracks[tracks.size - 1], 0)
+  expect is_last_named(tracks)
 }
