@@ -26,8 +26,14 @@ data Sighting { horse: Size, fix: Fix }
 data Snapshot {
   usual_gap: Duration,  // Between that moment and a companion's nearest fix.
   seen: List<Sighting>,
-  missing: List<List<Fix>>,  // The two nearest fixes of each horse that didn't report then.
+  missing: List<Missing>,
 }
+
+// A horse that didn't report then, and the fixes that show its place in the band.
+data Missing { horse: Size, fixes: List<Fix> }
+
+// The missing horses that lead on from one that's seen, and how many meters they may reach.
+data Bridge { horses: List<Size>, length: Int }
 
 // `companions` has each horse's usual companions.
 pub fn Chains.new(census: Census, companions: [List<Size>]) -> Chains {
@@ -64,7 +70,7 @@ pub fn Chains.linked_to(edit self, census: Census, horse: Size, companions: [Siz
 fn Chains.trace_from(edit self, census: Census, start: Sighting, companions: [Size]) -> Size {
   snapshot = @snapshot(census, start, companions)
   index = @traced.size
-  @traced.push(Set.of(snapshot.chain_from(census, start).map(one => one.horse)))
+  @traced.push(snapshot.horses_linked_to(census, start))
 
   // A link through a missing horse may not hold the other way, so those beyond one trace their own.
   for one in (Snapshot { ..snapshot, missing: [] }).chain_from(census, start) {
@@ -91,23 +97,40 @@ fn Chains.snapshot(self, census: Census, start: Sighting, companions: [Size]) ->
     fix = nearest(census.believable[horse], at)
     gap = (fix.at - at).abs()
 
-    // With any more than half the spacing, one wild fix could break both of a horse's chains.
-    if gap < half_spacing or gap <= found.usual_gap * 3 {
-      found.seen.push(Sighting { horse, fix })
-    } else if gap <= max_silence {
+    is_seen = gap < half_spacing or gap <= found.usual_gap * 3
+    if is_seen { found.seen.push(Sighting { horse, fix }) }
+    if gap > max_silence { continue }
+
+    // A fix that's nearer to another of the first horse's fixes is in that chain too. If it were
+    // wild it would break both, so the horse's next nearest fix can stand in for it.
+    if nearest(census.believable[start.horse], fix.at) != start.fix {
       by_gap = around(census.believable[horse], at).sorted_by(one => (one.at - at).abs())
-      found.missing.push(by_gap.first_items(2))
+      found.missing.push(Missing { horse, fixes: by_gap.first_items(2) })
+    } else if not is_seen {
+      found.missing.push(Missing { horse, fixes: [fix] })
     }
   }
 
   found
 }
 
+// The missing horses count too, or they'd seem to have parted from their own side of a split.
+fn Snapshot.horses_linked_to(self, census: Census, start: Sighting) -> Set<Size> {
+  chain = @chain_from(census, start)
+  var linked = Set.of(chain.map(one => one.horse))
+  for link in chain {
+    if @missing.all(one => linked.has(one.horse)) { break }
+    linked.extend(@bridge_from(census.believable[link.horse]).horses)
+  }
+
+  linked
+}
+
 fn Snapshot.chain_from(self, census: Census, start: Sighting) -> List<Sighting> {
   var chain: List<Sighting> = [start], waiting = copy @seen, done = 0
   while done < chain.size and not waiting.is_empty() {
     link = chain[done]
-    slack = @furthest_missing(census.believable[link.horse])
+    slack = @bridge_from(census.believable[link.horse]).length
     chain.extend(waiting.filter(other => @are_beside(link.fix, other.fix, slack)))
     waiting.retain(other => not @are_beside(link.fix, other.fix, slack))
     done += 1
@@ -121,22 +144,24 @@ fn Snapshot.are_beside(self, a: Fix, b: Fix, slack: Int) -> Bool {
   a.place.distance_to(b.place) <= closeness.grazing_reach(time) + slack
 }
 
-// In meters, how far from this horse a chain of missing ones may lead. They're taken to have kept
-// their distances from it, wherever the band has gone. Either of a horse's two fixes may be wild.
-fn Snapshot.furthest_missing(self, fixes: [Fix]) -> Int {
-  separations =
-    @missing.map(two => two.map(fix => separation(fix, nearest(fixes, fix.at))).sorted())
-  var furthest = 0
-  for two in separations.sorted() {
-    one_link_on = furthest + band_spread
-    for (distance, doubt) in two {
+// Missing horses are taken to have kept their distances from this one, wherever the band has gone.
+fn Snapshot.bridge_from(self, fixes: [Fix]) -> Bridge {
+  separations = @missing.map(one => {
+    (one.fixes.map(fix => separation(fix, nearest(fixes, fix.at))).sorted(), one.horse)
+  })
+
+  var bridge = Bridge { horses: [], length: 0 }
+  for (by_fix, horse) in separations.sorted() {
+    one_link_on = bridge.length + band_spread
+    for (distance, doubt) in by_fix {
       if distance - doubt <= one_link_on {
-        furthest = max(furthest, min(distance + doubt, one_link_on))
+        bridge.horses.push(horse)
+        bridge.length = max(bridge.length, min(distance + doubt, one_link_on))
       }
     }
   }
 
-  furthest
+  bridge
 }
 
 // How far apart two fixes are, and how far the band may have walked between them.

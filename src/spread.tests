@@ -21,10 +21,10 @@ table Schedule   | widest_lag: Duration {
 
 // In meters east and north. Each spot is under 1 km from the one before it, or if the band branches
 // there, from the one before that.
-fn draw_spots(edit rng: Rng, count: Int) -> List<(Int, Int)> {
+fn draw_spots(edit rng: Rng, count: Int, branch_chance: F64) -> List<(Int, Int)> {
   var spots: List<(Int, Int)> = [(0, 0)]
   while spots.size < count {
-    (east, north) = spots[max(spots.size - if rng.chance(0.2) { 2 } else { 1 }, 0)]
+    (east, north) = spots[max(spots.size - if rng.chance(branch_chance) { 2 } else { 1 }, 0)]
     spots.push((east + rng.between(400, 900), north + rng.between(-400, 400)))
   }
 
@@ -45,10 +45,11 @@ fn draw_band(
   size: Int,
   schedule: Schedule,
   top_pace: Int = 3_000,
+  branch_chance: F64 = 0.2,
 ) -> List<List<Fix>> {
   pace = rng.below(2) * rng.below(top_pace)
   var tracks = List<List<Fix>>()
-  for (east, north) in draw_spots(edit rng, size) {
+  for (east, north) in draw_spots(edit rng, size, branch_chance) {
     lag = 1s * rng.below(schedule.widest_lag.seconds() + 1)
     tracks.push(List.filled_by(rounds, round => {
       ago = lag + round_time * (rounds - 1 - round)
@@ -223,4 +224,60 @@ test "a horse that goes far is named at its second position, once its band has r
   var tracks = band_with_leaver(seed, schedule, going, positions: 3)
   lose(edit tracks[tracks.size - 1], 0)
   expect is_last_named(tracks)
+}
+
+// `parts` has each horse's part.
+data Split { tracks: List<List<Fix>>, parts: List<Int> }
+
+// A line breaks into parts of about the same size, which walk 3 to 25 km from each other. They may
+// have only just set out.
+fn draw_split(edit rng: Rng, part_count: Int, schedule: Schedule) -> Split {
+  largest = rng.between(2, 6)
+  var parts = List<Int>()
+  for part in 0..part_count {
+    parts.grow_by(if rng.chance(0.6) { largest } else { rng.between(1, largest) }, part)
+  }
+
+  var tracks = draw_band(edit rng, parts.size, schedule, top_pace: 1_000, branch_chance: 0.0)
+  began = now - 1h * rng.between(1, 30)
+  way = rng.between(3_000, 25_000)
+  for horse, part in parts {
+    for edit fix in tracks[horse] {
+      fix = moved(fix, part * ((fix.at - began).seconds() * 1_500 / 3_600).clamp(0, way), 0)
+    }
+  }
+
+  Split { tracks, parts }
+}
+
+// The worst wild fix is one that happens to be among other horses.
+fn Split.spoil(edit self, edit rng: Rng) {
+  if rng.chance(0.7) { return spoil_one(edit rng, edit @tracks) }
+  round = rounds - 1 - rng.below(2)
+  place = @tracks[rng.below(@tracks.size)][round].place
+  @tracks[rng.below(@tracks.size)][round].place = place
+}
+
+fn Split.has_really_strayed(self, horse: Size) -> Bool {
+  own_side = @parts.count(part => part == @parts[horse])
+  own_side == 1 or @parts.any(other => @parts.count(part => part == other) > own_side)
+}
+
+fn expect_only_real_strays(seed: u64, part_count: Int, schedule: Schedule) {
+  var rng = random.new(seed)
+  var split = draw_split(edit rng, part_count, schedule)
+  split.spoil(edit rng)
+  strays = report_on(split.tracks).strays.flat_map(party => party.horses)
+  expect strays.filter(horse => not split.has_really_strayed(horse)) == []
+}
+
+test "when a band splits in two, one wild or lost position makes no stray of the wrong side" (
+  seed: u64,
+  schedule: Schedule,
+) {
+  expect_only_real_strays(seed, 2, schedule)
+}
+
+test "horses that report at odd times don't let a wild position tip a split" {
+  expect_only_real_strays(988, 2, :within_hour)
 }

@@ -125,3 +125,26 @@ test "clearing a horse with a wild position doesn't clear a stray at the line's 
   tracks[7] = [fix(12, 6.3), fix(6, 7.0), fix(0, 7.0)]
   expect stray_horses(tracks) == [7]
 }
+
+// Three fixes six hours apart, of which the latest is this old.
+fn reporting(age: Duration, east: F64) -> List<Fix> {
+  staying_at(east).map(one => Fix { ..one, at: one.at - age })
+}
+
+test "a horse that reports late is still on its own side of an even split" {
+  var tracks = [0.0, 0.9, 1.8, 2.7, 20.0, 20.0, 20.0, 20.0].map(staying_at)
+  tracks[3] = reporting(20m, 2.7)
+  tracks[1][2] = fix(0, 0.9, 4.0)
+  expect stray_horses(tracks) == []
+}
+
+test "one wild position makes no stray, though it's the nearest to two positions of a neighbor" {
+  every_half_hour = List.filled_by(9, i => Fix { ..fix(0, 0.0), at: now - 30m * (8 - i) })
+  hourly = [(135m, 0.0), (75m, 0.0), (15m, 3.0)].map(((age, north)) => Fix {
+    ..fix(0, 0.9, north),
+    at: now - age,
+  })
+
+  others = every_half_hour.map(one => Fix { at: one.at - 6m, place: steppe.place(1.8) })
+  expect stray_horses([every_half_hour, hourly, others, others, others]) == []
+}
