@@ -44,7 +44,8 @@
   and on most of those when both were heard. The days since it was last in a band don't count. Here
   a horse links the two on each side of it even if its position is some hours older than theirs.
 - A stray has parted from all of its heard companions, or from a band that has more of them than its
-  own side has horses. So an even split has no strays, and when a pair parts both are.
+  own side has horses. So an even split has no strays, and when a pair parts both are. A horse
+  adds to a band's size from its second position there.
 - A horse hasn't parted from a companion if, at either of its last two positions, a chain of horses
   that were each together with the next linked the two. It may be listed alone meanwhile. An
   unrelated band that grazes between them is no link.

@@ -281,3 +281,9 @@ test "when a band splits in two, one wild or lost position makes no stray of the
 test "horses that report at odd times don't let a wild position tip a split" {
   expect_only_real_strays(988, 2, :within_hour)
 }
+
+test "one wild or lost position doesn't tip a split in three, if the collars report together" (
+  seed: u64,
+) {
+  expect_only_real_strays(seed, 3, :together)
+}

@@ -19,9 +19,10 @@ pub fn find(census: Census, companions: [List<Size>]) -> List<Stray> {
   }
 
   standings = census.grouping.standings()
+  settled = settled_standings(census)
   var strays = List<Stray>(), chains = Chains(census, companions)
   for horse in 0..census.horses.size {
-    if as_stray(census, standings, horse, companions[horse], edit chains) is some(stray) {
+    if as_stray(census, standings, settled, horse, companions[horse], edit chains) is some(stray) {
       strays.push(stray)
     }
   }
@@ -39,6 +40,7 @@ fn have_parted(census: Census, a: Size, b: Size) -> Bool {
 fn as_stray(
   census: Census,
   standings: [Standing],
+  settled: [Standing],
   horse: Size,
   companions: [Size],
   edit chains: Chains,
@@ -55,10 +57,34 @@ fn as_stray(
   apart = apart_from(census, standings, horse, heard)
 
   // Chains are costly, and can only clear a horse.
-  if larger_party(standings, heard.size, apart) is none { return none }
+  if larger_party(settled, heard.size, apart) is none { return none }
   linked = chains.linked_to(census, horse, heard)
   parted = apart.filter(other => not linked.has(other))
-  Stray { horse, has_left: try larger_party(standings, heard.size, parted) }
+  Stray { horse, has_left: try larger_party(settled, heard.size, parted) }
+}
+
+// For comparing the sizes of bands. A horse is alone here if one fix is all that puts it in its
+// band.
+fn settled_standings(census: Census) -> List<Standing> {
+  var standings = List.filled(census.horses.size, Standing.alone)
+  for band, horses in census.grouping.bands {
+    // Twice, since a wild fix can bring a neighbor along, which then seems to bear it out.
+    for horse in with_company(census, with_company(census, horses)) {
+      standings[horse] = :in_band(band)
+    }
+  }
+
+  standings
+}
+
+// Those that are with another of these horses, whichever of their last two fixes is ignored.
+fn with_company(census: Census, horses: [Size]) -> List<Size> {
+  horses.filter(horse => {
+    fixes = census.believable[horse]
+    fixes.last_items(2).all(wild => horses.any(other => {
+      other != horse and not parting.are_apart_without(fixes, census.believable[other], wild)
+    }))
+  })
 }
 
 // Those of the others that are out of the horse's band, and apart from it whichever fix is wild.

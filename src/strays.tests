@@ -148,3 +148,23 @@ test "one wild position makes no stray, though it's the nearest to two positions
   others = every_half_hour.map(one => Fix { at: one.at - 6m, place: steppe.place(1.8) })
   expect stray_horses([every_half_hour, hourly, others, others, others]) == []
 }
+
+test "a wild position among other horses doesn't make their band the larger" {
+  var tracks = [0.0, 0.0, 0.0, 15.0, 15.0, 15.0, 30.0].map(staying_at)
+  ago = each(0, 1)
+  tracks[6][2 - ago] = fix(6 * ago, 15.0)
+  expect stray_horses(tracks).filter(horse => horse != 6) == []
+}
+
+test "a horse that has really joined a band makes it the larger at its second position there" {
+  var tracks = [0.0, 0.0, 0.0, 15.0, 15.0, 15.0].map(staying_at)
+  tracks.push([fix(12, 30.0), fix(6, 15.0), fix(0, 15.0)])
+  expect stray_horses(tracks) == [0, 1, 2]
+}
+
+test "a wild position that brings a neighbor along doesn't make a band the larger" {
+  var tracks = [0.0, 0.0, 0.0, 20.0, 20.0, 20.0].map(staying_at)
+  tracks.push([fix(12, 40.0), fix(6, 50.0), fix(0, 60.0)])
+  tracks.push([fix(12, 40.0), fix(6, 50.0), fix(0, 20.0)])
+  expect stray_horses(tracks).filter(horse => horse < 6) == []
+}
