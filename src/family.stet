@@ -54,6 +54,8 @@ fn write_report() -> Text fails Refusal {
 }
 
 fn sign_in(socket: net.Conn, line: [u8], family_token: config.Tokens) fails Refusal {
+  claim before auth_throttle.verify_token_text(_, token, _) { line == "HELLO {token}" }
+
   token = line.utf8()?.strip_prefix("HELLO ") else fail :bad_token
   match auth_throttle.verify_token_text(socket, token, family_token) {
     :valid(_) => {}
@@ -62,9 +64,21 @@ fn sign_in(socket: net.Conn, line: [u8], family_token: config.Tokens) fails Refu
   }
 }
 
+spec fn has_signed_in(family_token: config.Tokens) -> Bool {
+  any auth_throttle.verify_token_text(_, _, tokens) returned outcome {
+    identical(tokens, family_token) and outcome is :valid(_)
+  }
+}
+
 fn reply(edit connection: listener.Connection, message: Str) { connection.send("{message}\n\n") }
 
 pub fn handle_connection(edit connection: listener.Connection, family_token: config.Tokens) {
+  // Until this connection has given the family's token, it can do nothing, and is only told no.
+  claim before run_command(_) { has_signed_in(family_token) }
+  claim before listener.Connection.send(_, bytes) {
+    has_signed_in(family_token) or bytes == "ERR bad_token\n\n" or bytes == "ERR try_again\n\n"
+  }
+
   greeting = connection.read_line(max_line_size)
   sign_in(connection.socket, greeting, family_token) catch refusal {
     return reply(edit connection, refusal.reply())

@@ -39,6 +39,16 @@ fn parse_fix(message: Str) -> (Collar, Fix)? {
 
 // A reply names its fix, since replies may be lost or arrive out of order.
 fn respond(message: Str) -> Text {
+  // A fix is acknowledged only once it's saved. Anyone may replay a datagram, so a reply tells
+  // nothing else.
+  claim if result.starts_with("OK") { state.change returned _ }
+  claim if parse_fix(message) is some((collar, fix)) {
+    result == "OK {collar} {fix.at.seconds()}"
+      or any refusal: Refusal { result == "ERR {refusal.name} {collar} {fix.at.seconds()}" }
+  } else {
+    result == "ERR bad_request"
+  }
+
   (collar, fix) = parse_fix(message) else return Refusal.bad_request.reply()
   now = Clock.now()
   state.change(herd => herd.add_fix(collar, fix, now)) catch refusal {
@@ -48,7 +58,17 @@ fn respond(message: Str) -> Text {
   "OK {collar} {fix.at.seconds()}"
 }
 
+spec fn is_signed(message: [u8], key: keys.Key) -> Bool {
+  any keys.verify(used, checked, _) returned verified {
+    identical(used, key) and checked == message and verified is not none
+  }
+}
+
 fn handle_datagram(socket: net.Socket, key: keys.Key, datagram: Datagram) {
+  // Only what the gateway signed is acted on, and nothing else gets a reply.
+  claim before respond(message) { is_signed(message, key) }
+  claim before Udp.reply(_, _, _) { respond returned _ }
+
   message = signed_message(datagram.bytes, key) else return
 
   // If the reply is lost, the gateway sends the fix again.

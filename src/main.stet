@@ -4,6 +4,7 @@
 import cli
 import keys
 import net
+import settings
 import system
 import tasks
 import server/config
@@ -14,9 +15,26 @@ import ./gateway
 import ./state { database }
 import ./survey
 
+// Every way in is one that checks the caller, and positions come only from the gateway.
+claim never uses family.run_command except [family.handle_connection]
+claim never uses gateway.respond except [gateway.handle_datagram]
+claim never uses state.State.add_fix except [gateway.respond]
+claim never uses saved_state.Database.state except [family.run_command]
+claim never uses Udp.reply except [gateway.handle_datagram]
+claim never uses Udp.send
+
 data Options is cli.Cli {
   listen: net.Address,  // for the family over TCP, and the gateway over UDP
   data: cli.File?,      // the folder that holds the herd (data by default)
+}
+
+// Nothing limits wrong guesses from a private network, which is where the server is meant to be.
+fn read_family_token() -> config.Tokens {
+  if settings.secret("FAMILY_TOKEN") is some(token) and token.expose().size < 16 {
+    fail config.exit_error(2, "set FAMILY_TOKEN to a secret of at least 16 bytes")
+  }
+
+  config.token_from_env("FAMILY_TOKEN", "family")
 }
 
 fn read_gateway_key() -> keys.Key {
@@ -25,6 +43,8 @@ fn read_gateway_key() -> keys.Key {
 }
 
 fn serve(address: net.Address, family_token: config.Tokens, gateway_key: keys.Key) {
+  claim never uses saved_state.Store except [family.run_command, gateway.respond, survey.repeat]
+
   socket = net.listen_udp(address.host, address.port)
   has_listened = listener.serve(
     address.host,
@@ -45,7 +65,7 @@ fn serve(address: net.Address, family_token: config.Tokens, gateway_key: keys.Ke
 fn main() {
   system.private_file_modes()
   options = cli.read<Options>("herd")
-  family_token = config.token_from_env("FAMILY_TOKEN", "family")
+  family_token = read_family_token()
   gateway_key = read_gateway_key()
   data: Path = options.data?.path() else "data"
   with saved_state.Store = database.open_in(data, saved_state.Options {}) {

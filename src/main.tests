@@ -82,6 +82,58 @@ test "a client without the token can do nothing" {
   })
 }
 
+const greetings_of_strangers: List<Text> = [
+  "",
+  "HELLO",
+  test_token,
+  "HELLO {test_key}",
+  "HELLO {test_token}s",
+  "HELLO {test_token.first_bytes(test_token.size - 1)}",
+  "HELLO {test_token.upper_ascii()}",
+  "HELLO guess {test_token}",
+  "REPORT",
+  "BANDS",
+  "HISTORY",
+]
+
+test "a stranger learns nothing and changes nothing, even while the family is signed in" {
+  with_server(() => {
+    add_herd()
+    report_herd([0.0, 0.0, 0.0, 9.0, 9.0])
+    bands = ask("BANDS")
+    expect write_bytes("tablet", "HELLO {test_token}\n", 1s).bytes() == "OK\n\n"
+
+    greeting = greetings_of_strangers[each(0..greetings_of_strangers.size)]
+    reply = write_bytes("thief", "{greeting}\nREPORT\nBANDS\nHISTORY\nREMOVE Bor\n", 5s)
+    expect reply.bytes() == "ERR bad_token\n\n" and reply.is_closed()
+    expect ask("BANDS") == bands
+  })
+}
+
+test "a stranger who keeps guessing doesn't lock the family out" {
+  with_server(() => {
+    for guess in 0..100 {
+      reply = write_bytes("thief-{guess}", "HELLO {guess}\nBANDS\n", 5s)
+      expect reply.bytes() == "ERR bad_token\n\n" and reply.is_closed()
+    }
+
+    expect ask("BANDS") == "No horses have been added."
+  })
+}
+
+test "the gateway's key shows no horses, and the family's token reports no positions" {
+  with_server(() => {
+    expect ask("ADD c1 Bor") == "OK"
+    for command in ["REPORT", "BANDS", "HISTORY", "REMOVE c1"] {
+      expect send_datagram(signed(command)) == "ERR bad_request"
+      expect send_datagram("HELLO {test_token}\n{command}\n") == ""
+    }
+
+    expect ask(signed("FIX c1 {seconds_ago(1h)} 47 106")) == "ERR bad_request"
+    expect ask("BANDS") == "Unheard: Bor, no position yet."
+  })
+}
+
 test "a line that isn't a command is refused, and the lines after it aren't run" {
   with_server(() => {
     line = each("GALLOP", "ADD c1", "ADD c/1 Bor", "ADD c1 Bor, Khar", "ADD c1 B\u{1b}r")
@@ -144,6 +196,20 @@ test "a datagram that the gateway didn't sign is ignored" {
   })
 }
 
+test "a signed datagram is ignored if any one byte is changed, or if it's cut short anywhere" {
+  with_server(() => {
+    expect ask("ADD c1 Bor") == "OK"
+    real = signed("FIX c1 {seconds_ago(1h)} 47 106")
+    for at in 0..real.size {
+      other = if real[at] == '1' { "2" } else { "1" }
+      expect send_datagram("{real[..at]}{other}{real[at + 1..]}") == ""
+      expect send_datagram("{real[..at]}\n") == ""
+    }
+
+    expect ask("BANDS") == "Unheard: Bor, no position yet."
+  })
+}
+
 test "of two fixes for one time that arrive at once, only one is kept" {
   with_server(() => {
     expect ask("ADD c1 Bor") == "OK"
@@ -174,6 +240,15 @@ test "the server doesn't start with a key that could be guessed" {
     send_sigterm()
     since = checkpoint()
     start(["GATEWAY_KEY=short"])
+    expect since.exit_codes() == [2]
+  })
+}
+
+test "the server doesn't start without a token, or with one that could be guessed" {
+  with_server(() => {
+    send_sigterm()
+    since = checkpoint()
+    start(["FAMILY_TOKEN={each("", "fifteen-letters")}"])
     expect since.exit_codes() == [2]
   })
 }

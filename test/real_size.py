@@ -90,6 +90,10 @@ try:
     [bands] = timed("BANDS", lambda: ask("BANDS"))
     assert len(bands) == 52 and sum(line.count("horse ") for line in bands) == HORSES, bands
 
+    # No other user of the machine can read where the horses are.
+    saved = [os.path.join(folder, name) for folder, _, names in os.walk("data") for name in names]
+    assert saved and all(os.stat(path).st_mode & 0o077 == 0 for path in saved), saved
+
     server.kill()
     server.wait()
     server = timed("restart", start)
