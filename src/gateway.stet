@@ -42,6 +42,7 @@ fn respond(message: Str) -> Text {
   // A fix is acknowledged only once it's saved. Anyone may replay a datagram, so a reply tells
   // nothing else.
   claim if result.starts_with("OK") { state.change returned _ }
+  claim before state.State.add_fix(_, collar, fix, _) { parse_fix(message) == (collar, fix) }
   claim if parse_fix(message) is some((collar, fix)) {
     result == "OK {collar} {fix.at.seconds()}"
       or any refusal: Refusal { result == "ERR {refusal.name} {collar} {fix.at.seconds()}" }

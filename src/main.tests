@@ -235,6 +235,58 @@ test "whatever fails, a fix that was acknowledged is kept" {
   })
 }
 
+test "a fix that's sent again isn't acknowledged before the first copy is on disk" {
+  with_server(() => {
+    expect ask("ADD c1 Bor") == "OK"
+    at = seconds_ago(1h)
+    scenarios.set_disk_fault(:slow(3s))
+    scenarios.udp_connect_to("gateway", 8090)
+    for _ in 0..2 {
+      expect write_bytes("gateway", signed("FIX c1 {at} 47 106"), 1s).bytes() == ""
+    }
+
+    expect write_bytes("gateway", "", 30s).bytes().starts_with("OK c1 {at}\n")
+    power_loss()
+    scenarios.set_disk_fault(:ok)
+    start([])
+    expect ask("BANDS") == "Alone: Bor, at 47.0000,106.0000, 1 h ago."
+  })
+}
+
+test "a fix isn't acknowledged while the disk is full" {
+  with_server(() => {
+    expect ask("ADD c1 Bor") == "OK"
+    at = seconds_ago(1h)
+    scenarios.set_disk_fault(:full)
+    for _ in 0..2 {
+      expect send_datagram(signed("FIX c1 {at} 47 106")) == "ERR try_again c1 {at}"
+    }
+  })
+}
+
+test "fixes that arrive while the family asks and changes the herd are all kept" {
+  with_server(() => {
+    add_herd()
+    report_herd([0.0, 0.0, 0.0, 0.0, 0.0], age: 6h)
+    at = seconds_ago(1h)
+    _ = simulate(only: [], () => tasks.map_index(5, i => match i {
+      0 => ask("REMOVE Bor", "phone")
+      1 => ask("REPORT", "tablet")
+      else => send_datagram(signed("FIX {herd[i]} {at} 47.{i} 106"), "gateway-{i}")
+    }))
+
+    power_loss()
+    scenarios.move_clock(24h)
+    start([])
+    expect ask("BANDS") == """
+      Unheard: Khar, last at 47.0000,106.0000, 30 h ago.
+      Unheard: Saaral, last at 47.2000,106.0000, 25 h ago.
+      Unheard: Sharga, last at 47.3000,106.0000, 25 h ago.
+      Unheard: Zeerd, last at 47.4000,106.0000, 25 h ago.
+      """
+  })
+}
+
 test "the server doesn't start with a key that could be guessed" {
   with_server(() => {
     send_sigterm()

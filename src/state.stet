@@ -37,13 +37,21 @@ pub State is saved_state.Stored {
 
 // Runs `apply` on a draft of the State, and waits until its edits are on disk.
 pub fn change(apply: pure fn(edit State) fails Refusal uses nothing) fails Refusal {
+  claim if succeeds { saved_state.Database.change returned _ }
+
   database.change(rules.no_caller(), (state, _) => apply(edit state)) catch error.Error(failure) {
     Log.line("can't save a change: {failure}")
     fail Refusal.try_again
   }
 }
 
+spec fn State.fixes_of(self, collar: Collar) -> [Fix] {
+  if @horses.row(collar) is some(wearer) { wearer.track.fixes } else { [] }
+}
+
 pub fn State.add_horse(edit self, collar: Collar, name: Name) fails Refusal {
+  claim every other: Collar { @fixes_of(other) == (old self).fixes_of(other) }
+
   if @horses.get(collar) is some(wearer) {
     if wearer.name == name { return }
     fail :collar_in_use
@@ -59,22 +67,48 @@ pub fn State.add_horse(edit self, collar: Collar, name: Name) fails Refusal {
 }
 
 pub fn State.remove_horse(edit self, collar: Collar) fails Refusal {
+  claim every other: Collar {
+    other == collar or @fixes_of(other) == (old self).fixes_of(other)
+  }
+
   if not @horses.has(collar) { fail :unknown_collar }
   @horses.remove(collar)
 }
 
 pub fn State.add_fix(edit self, collar: Collar, fix: Fix, now: Moment) fails Refusal {
-  edit wearer = @horses.get_to_edit(collar) else fail :unknown_collar
-  wearer.track.add(fix, now)
+  claim if succeeds { @fixes_of(collar).has(fix) }
+  claim every other: Collar {
+    other == collar or @fixes_of(other) == (old self).fixes_of(other)
+  }
+
+  claim every known in (old self).fixes_of(collar) {
+    known.at < now - 720h or @fixes_of(collar).has(known)
+  }
+
+  if not @horses.update(collar, wearer => wearer.track.add(fix, now)) { fail :unknown_collar }
 }
 
-pub fn State.census(self, now: Moment) -> Census { Census(@horses.all().values(), @next_band, now) }
+pub fn State.census(self, now: Moment) -> Census {
+  // It has every saved horse.
+  claim result.now == now and result.horses == @horses.entries().map(entry => entry.1)
+
+  Census(@horses.all().values(), @next_band, now)
+}
 
 // Saves which band each horse is in now, and what has happened to the bands since last time.
 pub fn State.follow_bands(edit self, now: Moment) {
+  claim every collar: Collar { @fixes_of(collar) == (old self).fixes_of(collar) }
+
   current = @census(now)
   collars = @horses.all().keys()
+  prove collars == @horses.entries().map(entry => entry.0)
+  prove every i in 0..collars.size {
+    (old self).fixes_of(collars[i]) == current.horses[i].track.fixes
+  }
+
   for index, last_band in current.following.last_numbers {
+    invariant every collar: Collar { @fixes_of(collar) == (old self).fixes_of(collar) }
+
     if current.horses[index].last_band != last_band {
       @horses.put(collars[index], Horse { ..current.horses[index], last_band })
     }
@@ -82,6 +116,8 @@ pub fn State.follow_bands(edit self, now: Moment) {
 
   @next_band = current.following.next_number
   for (turn, members) in current.following.turns {
+    invariant every collar: Collar { @fixes_of(collar) == (old self).fixes_of(collar) }
+
     @record(Event { at: now, turn, horses: members.map(member => current.horses[member].name) })
   }
 }

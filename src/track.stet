@@ -40,6 +40,11 @@ pub fn Track.add(edit self, fix: Fix, now: Moment) fails Refusal {
   // Nothing is forgotten until it's 30 days old, so a late fix never replaces a newer one.
   claim every known in old @fixes { known.at < now - day * days_kept or @fixes.has(known) }
 
+  // A fix is taken unless its time is wrong, or another is within half an hour of it.
+  claim succeeds
+    == (now - 720h <= fix.at <= now + 5m
+      and every known in old @fixes { known == fix or (known.at - fix.at).abs() >= 30m })
+
   oldest = now - day * days_kept
   if fix.at > now + max_clock_error { fail :in_future }
   if fix.at < oldest { fail :too_old }
