@@ -12,14 +12,22 @@ pub type Census {
   pub readonly grouping: Grouping,
   pub readonly following: Following,
 }
+  claim @believable.size == @horses.size and @grouping.has_only(@horses.size)
+  claim @following.numbers.size == @grouping.bands.size
+  claim every fixes in @believable { track.are_spaced(fixes) }
+  // No position is made up.
+  claim every i in 0..@horses.size {
+    every fix in @believable[i] { @horses[i].track.fixes.has(fix) }
+  }
+  // Every recently heard horse is in exactly one band or is alone, and every other is unheard.
+  claim every i in 0..@horses.size {
+    (@grouping.times_placed(i), @grouping.unheard.count(one => one == i))
+      == if @horses[i].is_heard(@now) { (1, 0) } else { (0, 1) }
+  }
 
 pub fn Census.new(take horses: List<Horse>, next_band: BandNumber, now: Moment) -> Census {
-  // Every recently heard horse is in exactly one band or is alone, and every other is unheard.
-  claim result.horses == old horses
-  claim every i in 0..result.horses.size {
-    (result.grouping.times_placed(i), result.grouping.unheard.count(one => one == i))
-      == if result.horses[i].is_heard(now) { (1, 0) } else { (0, 1) }
-  }
+  claim result.horses == old horses and result.now == now
+  claim result.believable == result.horses.map(one => one.track.believable())
 
   believable = horses.map(one => one.track.believable())
   found = grouping.group(List.filled_by(horses.size, i => {

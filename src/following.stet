@@ -22,6 +22,8 @@ data Share { band: Size, old_number: BandNumber, horses: List<Size> }
 // `last_numbers` has the band that each horse was last in, even if it has been alone or unheard
 // since.
 pub fn follow(found: Grouping, last_numbers: [BandNumber?], next_number: BandNumber) -> Following {
+  claim result.numbers.size == found.bands.size
+
   shares = largest_shares_first(found.bands, last_numbers)
   var following = Following { numbers: [], turns: [], last_numbers, next_number }
   for band, inherited in inherit_numbers(found.bands.size, shares) {

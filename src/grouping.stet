@@ -26,8 +26,21 @@ pub spec fn Grouping.times_placed(self, horse: Int) -> Int {
   @bands.sum(band => band.count(one => one == horse)) + @alone.count(one => one == horse)
 }
 
+// Whether it has none but the first `count` horses.
+pub spec fn Grouping.has_only(self, count: Int) -> Bool {
+  @bands.all(band => band.all(horse => horse < count))
+    and @alone.all(horse => horse < count)
+    and @unheard.all(horse => horse < count)
+}
+
 // Returns each horse's standing.
 pub fn Grouping.standings(self) -> List<Standing> {
+  claim every horse, standing in result { (standing is :unheard) == (@times_placed(horse) == 0) }
+
+  claim every horse, standing in result {
+    if standing is :in_band(band) { band < @bands.size and @bands[band].has(horse) }
+  }
+
   count = @bands.sum(band => band.size) + @alone.size + @unheard.size
   var standings = List.filled(count, Standing.unheard)
   for horse in @alone { standings[horse] = :alone }
@@ -41,6 +54,7 @@ pub fn Grouping.standings(self) -> List<Standing> {
 // Give an empty track for a horse that is unheard.
 pub fn group(tracks: [[Fix]], linking: Linking = :at_one_moment) -> Grouping {
   claim every band in result.bands { band.size >= 2 }
+  claim result.has_only(tracks.size)
   claim every horse in 0..tracks.size {
     result.times_placed(horse) == if tracks[horse].is_empty() { 0 } else { 1 }
   }
@@ -56,6 +70,7 @@ pub fn group(tracks: [[Fix]], linking: Linking = :at_one_moment) -> Grouping {
 
   var grouping = Grouping { bands: [], alone: [], unheard: [] }
   for label in 0..tracks.size {
+    invariant grouping.has_only(tracks.size)
     invariant every horse in 0..tracks.size {
       grouping.times_placed(horse)
         == if not tracks[horse].is_empty() and labels[horse] < label { 1 } else { 0 }

@@ -61,14 +61,51 @@ fn could_gallop(from: Fix, to: Fix) -> Bool {
   from.place.distance_to(to.place) <= time.seconds() * gallop_meters_per_hour / 3_600
 }
 
+// In order of time, and at least half an hour apart.
+pub spec fn are_spaced(fixes: [Fix]) -> Bool {
+  every j in 0..fixes.size {
+    every i in 0..j { fixes[j].at - fixes[i].at >= 30m }
+  }
+}
+
+// Whether a horse could get here at 20 km/h from one of the two fixes on either side.
+spec fn Track.is_possible(self, index: Int) -> Bool {
+  0 <= index < @fixes.size and any other in 0..@fixes.size {
+    1 <= (other - index).abs() <= 2
+      and @fixes[other].place.distance_to(@fixes[index].place) * 3_600
+        <= (@fixes[index].at - @fixes[other].at).abs().seconds() * 20_000
+  }
+}
+
 // Leaves out each fix that no horse could have reached from the two before it or the two after it.
 // If that's all of them, nothing says which are wrong, and they all stay.
 pub fn Track.believable(self) -> List<Fix> {
   claim result.is_empty() == @fixes.is_empty()
   claim every fix in result { @fixes.has(fix) }
+  claim are_spaced(result)
+
+  // Exactly the impossible ones are left out, unless they all are.
+  claim if any i in 0..@fixes.size { @is_possible(i) } {
+    every i in 0..@fixes.size { result.has(@fixes[i]) == @is_possible(i) }
+  }
+
+  // A horse that moves less than 10 km between two fixes is never disbelieved.
+  claim every i in 1..@fixes.size {
+    if @fixes[i - 1].place.distance_to(@fixes[i].place) <= 10_000 { result.has(@fixes[i]) }
+  }
 
   var kept = List<Fix>()
+  prove are_spaced(@fixes)
   for index, fix in @fixes {
+    invariant are_spaced(kept)
+    invariant every one in kept {
+      any i in 0..index { @fixes[i] == one and @is_possible(i) }
+    }
+
+    invariant every i in 0..index {
+      if @is_possible(i) { kept.has(@fixes[i]) }
+    }
+
     nearby = @fixes[max(index - 2, 0)..min(index + 3, @fixes.size)]
     if nearby.any(other => other != fix and could_gallop(other, fix)) { kept.push(fix) }
   }
