@@ -38,6 +38,10 @@ pub fn Census.new(take horses: List<Horse>, next_band: BandNumber, now: Moment) 
   Census { now, horses, believable, grouping: found, following: followed }
 }
 
+pub spec fn Census.is_heard(self, horse: Int) -> Bool {
+  0 <= horse < @horses.size and any fix in @horses[horse].track.fixes { @now - fix.at <= 24h }
+}
+
 fn Census.latest(self, horse: Size) -> Fix {
   @believable[horse].last() else panic("the horse has sent a fix")
 }

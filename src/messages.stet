@@ -2,6 +2,7 @@
 import ./census { Census }
 import ./closeness
 import ./geo { Place }
+import ./outline { Line }
 import ./report { StrayParty }
 import ./state { Event }
 import ./track { day, Fix }
@@ -15,6 +16,11 @@ fn how_long(time: Duration) -> Text {
 
 // A collar's clock may be a little ahead of ours, which gives a negative age.
 fn how_long_ago(at: Moment, now: Moment) -> Text {
+  spec age = now - at
+  claim if 1m <= age < 1h { result == "{age.seconds() / 60} min ago" }
+  claim if 1h <= age < 72h { result == "{age.seconds() / 3_600} h ago" }
+  claim if 72h <= age { result == "{age.seconds() / 86_400} days ago" }
+
   if now - at < 1m { "just now" } else { "{how_long(now - at)} ago" }
 }
 
@@ -28,6 +34,8 @@ fn way(from: Place, to: Place) -> Text {
 }
 
 fn names(census: Census, horses: [Size]) -> Text {
+  claim result == horses.map(one => census.horses[one].name.bytes).join(", ")
+
   horses.map(one => census.horses[one].name[..]).join(", ")
 }
 
@@ -48,21 +56,58 @@ fn unheard_line(census: Census, horse: Size) -> Text {
   "{line} That looks wrong. Before it, {sighting(census, believed)}."
 }
 
-// Lists every horse once.
-pub fn bands(census: Census) -> Text {
-  if census.horses.is_empty() { return "No horses have been added." }
+fn band_line(census: Census, band: Size) -> Text {
+  horses = census.grouping.bands[band]
+  place = sighting(census, census.locate(horses))
+  "Band {census.following.numbers[band]}: {names(census, horses)}, {place}."
+}
 
-  var lines = List<Text>()
-  numbers = census.following.numbers
-  for band in List.filled_by(numbers.size, i => i).sorted_by(i => numbers[i]) {
-    horses = census.grouping.bands[band]
-    place = sighting(census, census.locate(horses))
-    lines.push("Band {numbers[band]}: {names(census, horses)}, {place}.")
+fn wording(census: Census, line: Line) -> Text {
+  // A silent collar is shown with the last position that it sent, and that position's age.
+  claim if line is :unheard(horse) {
+    if census.horses[horse].track.fixes.last() is some(last) {
+      result.starts_with(
+        "Unheard: {census.horses[horse].name}, last at {last.place.coordinates()}, {how_long_ago(last.at, census.now)}."
+      )
+    } else {
+      result == "Unheard: {census.horses[horse].name}, no position yet."
+    }
   }
 
-  for horse in census.grouping.alone { lines.push(alone_line(census, horse)) }
-  for horse in census.grouping.unheard { lines.push(unheard_line(census, horse)) }
-  lines.join("\n")
+  // The other lines name just their own horses, under the right heading.
+  claim if line is :alone(horse) {
+    result.starts_with("Alone: {census.horses[horse].name}, at ")
+  }
+
+  claim if line is :stray(party) { result.starts_with("Stray: {names(census, party.horses)}, ") }
+  claim if line is :band(band) {
+    result.starts_with(
+      "Band {census.following.numbers[band]}: {names(census, census.grouping.bands[band])}, at "
+    )
+  }
+
+  match line {
+    :summary(to_fetch) => summary_line(census, to_fetch)
+    :begin(horses, camp) => begin_line(census, horses, camp)
+    :excursion(excursion) => excursion_line(census, excursion)
+    :stray(party) => stray_line(census, party)
+    :band(band) => band_line(census, band)
+    :alone(horse) => alone_line(census, horse)
+    :unheard(horse) => unheard_line(census, horse)
+    :still_learning => "Still learning which horses stay together."
+  }
+}
+
+fn in_words(census: Census, lines: [Line]) -> Text {
+  lines.map(line => wording(census, line)).join("\n")
+}
+
+pub fn bands(census: Census) -> Text {
+  claim census.horses.is_empty()
+    or result == outline.bands(census).map(line => wording(census, line)).join("\n")
+
+  if census.horses.is_empty() { return "No horses have been added." }
+  in_words(census, outline.bands(census))
 }
 
 pub fn history(events: [Event], now: Moment) -> Text {
@@ -81,25 +126,16 @@ pub fn history(events: [Event], now: Moment) -> Text {
     .join("\n")
 }
 
-// The first two lines are enough to set out on. Horses that are where they should be aren't named.
 pub fn short_report(census: Census, camp: Place?) -> Text {
-  found = report.prepare(census, camp)
+  claim result == outline.short_report(census, camp).map(line => wording(census, line)).join("\n")
+
+  in_words(census, outline.short_report(census, camp))
+}
+
+fn summary_line(census: Census, to_fetch: Size) -> Text {
   total = census.horses.size
   heard = total - census.grouping.unheard.size
-  to_fetch = found.to_fetch.size.with_commas()
-  var lines: List<Text> = [
-    "{heard} of {total.with_noun("horse", "horses")} heard, {to_fetch} to fetch.",
-  ]
-  if found.begin_with is some(horses) { lines.push(begin_line(census, horses, camp)) }
-  for excursion in found.excursions { lines.push(excursion_line(census, excursion)) }
-  for party in found.strays { lines.push(stray_line(census, party)) }
-  for horse in census.grouping.alone {
-    if not found.to_fetch.has(horse) { lines.push(alone_line(census, horse)) }
-  }
-
-  for horse in census.grouping.unheard { lines.push(unheard_line(census, horse)) }
-  if not found.knows_companions { lines.push("Still learning which horses stay together.") }
-  lines.join("\n")
+  "{heard} of {total.with_noun("horse", "horses")} heard, {to_fetch.with_commas()} to fetch."
 }
 
 fn begin_line(census: Census, horses: [Size], camp: Place?) -> Text {

@@ -19,7 +19,26 @@ pub data Report {
 // Horses that can be fetched in one ride.
 data Errand { horses: List<Size>, is_heading_out: Bool }
 
+pub spec fn has_horse(parties: [StrayParty], horse: Int) -> Bool {
+  any party in parties { party.horses.any(one => one == horse) }
+}
+
 pub fn prepare(census: Census, camp: Place?) -> Report {
+  // It has each stray that was found, and no other.
+  spec found = strays.find(census, companions.learn(census.believable, census.now))
+  claim every horse: Size {
+    has_horse(result.strays, horse) == found.any(one => one.horse == horse)
+  }
+
+  // Every stray is to be fetched, and any other horse only with its band.
+  claim every horse: Size {
+    if has_horse(result.strays, horse) { result.to_fetch.has(horse) }
+  }
+
+  claim every horse in result.to_fetch {
+    has_horse(result.strays, horse) or census.grouping.bands.any(band => band.has(horse))
+  }
+
   learned = companions.learn(census.believable, census.now)
   parties = into_parties(census, strays.find(census, learned))
   excursions = usual_range.find_excursions(census, camp)
@@ -41,9 +60,17 @@ pub fn prepare(census: Census, camp: Place?) -> Report {
 }
 
 fn into_parties(census: Census, found: [strays.Stray]) -> List<StrayParty> {
+  claim every horse: Size {
+    has_horse(result, horse) == found.any(one => one.horse == horse)
+  }
+
   standings = census.grouping.standings()
   var parties = List<StrayParty>()
-  for stray in found {
+  for done, stray in found {
+    invariant every horse: Size {
+      has_horse(parties, horse) == found[..done].any(one => one.horse == horse)
+    }
+
     match parties.find_where(party => standings[party.horses[0]].is_with(standings[stray.horse])) {
       some(index) => parties[index].horses.push(stray.horse)
       none => parties.push(StrayParty { horses: [stray.horse], has_left: stray.has_left })

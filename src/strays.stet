@@ -18,6 +18,9 @@ pub fn find(census: Census, companions: [List<Size>]) -> List<Stray> {
     }
   }
 
+  // A silent collar is never a stray.
+  claim every stray in result { census.is_heard(stray.horse) }
+
   standings = census.grouping.standings()
   settled = settled_standings(census)
   var strays = List<Stray>(), chains = Chains(census, companions)
@@ -50,6 +53,8 @@ fn as_stray(
       companions.has(other) and have_parted(census, horse, other)
     }
   }
+
+  claim if standings[horse] is :unheard { result is none }
 
   if standings[horse] is :unheard { return none }
 

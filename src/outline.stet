@@ -1,0 +1,127 @@
+// Which lines each message has. `messages` puts them into words.
+import ./census { Census }
+import ./companions
+import ./geo { Place }
+import ./report { StrayParty }
+import ./strays
+import ./usual_range { Excursion }
+
+// `band` holds a position in the census's bands, and `alone` and `unheard` hold a horse.
+pub type Line =
+  | summary(to_fetch: Size)
+  | begin(horses: List<Size>, camp: Place?)
+  | excursion(Excursion)
+  | stray(StrayParty)
+  | band(Size)
+  | alone(Size)
+  | unheard(Size)
+  | still_learning
+
+spec fn Line.times_listed(self, census: Census, horse: Size) -> Int {
+  match self {
+    :band(band) => if census.grouping.bands.get(band) is some(horses) {
+      horses.count(one => one == horse)
+    } else {
+      0
+    }
+    :alone(one) | :unheard(one) => Int(one == horse)
+    else => 0
+  }
+}
+
+spec fn names_stray(lines: [Line], horse: Size) -> Bool {
+  any line in lines { line is :stray(party) and party.horses.has(horse) }
+}
+
+pub fn bands(census: Census) -> List<Line> {
+  // Every horse is listed once, and as unheard just if its collar is silent.
+  claim every horse in 0..census.horses.size {
+    result.sum(line => line.times_listed(census, horse)) == 1
+  }
+
+  claim every horse in 0..census.horses.size {
+    result.has(:unheard(horse)) == not census.is_heard(horse)
+  }
+
+  numbers = census.following.numbers
+  numbered = List.filled_by(numbers.size, band => Size(band))
+  spec unsorted = numbered
+  in_order = numbered.sorted_by(band => numbers[band])
+  in_bands = in_order.map(band => Line.band(band))
+  alone = census.grouping.alone.map(horse => Line.alone(horse))
+  unheard = census.grouping.unheard.map(horse => Line.unheard(horse))
+  prove every horse in 0..census.horses.size {
+    (in_bands + alone + unheard).sum(line => line.times_listed(census, horse)) == 1
+  } by {
+    prove in_bands.sum(line => line.times_listed(census, horse))
+      == in_order.sum(band => Line.band(band).times_listed(census, horse))
+    prove in_order.sum(band => Line.band(band).times_listed(census, horse))
+      == unsorted.sum(band => Line.band(band).times_listed(census, horse))
+    prove every n in 0..=unsorted.size {
+      unsorted[..n].sum(band => Line.band(band).times_listed(census, horse))
+        == census.grouping.bands[..n].sum(band => band.count(one => one == horse))
+    }
+
+    prove in_bands.sum(line => line.times_listed(census, horse))
+      == census.grouping.bands.sum(band => band.count(one => one == horse))
+    prove alone.sum(line => line.times_listed(census, horse))
+      == census.grouping.alone.count(one => one == horse)
+    prove unheard.sum(line => line.times_listed(census, horse))
+      == census.grouping.unheard.count(one => one == horse)
+  }
+
+  in_bands + alone + unheard
+}
+
+// The first two lines are enough to set out on. Horses that are where they should be aren't named.
+pub fn short_report(census: Census, camp: Place?) -> List<Line> {
+  // It names each stray that was found, and no other horse as one.
+  spec strays_found = strays.find(census, companions.learn(census.believable, census.now))
+  claim every horse: Size {
+    names_stray(result, horse) == strays_found.any(one => one.horse == horse)
+  }
+
+  // A silent collar is reported as unheard, and never as a stray.
+  claim every horse in 0..census.horses.size {
+    if census.is_heard(horse) {
+      not result.has(:unheard(horse))
+    } else {
+      result.has(:unheard(horse)) and not names_stray(result, horse)
+    }
+  }
+
+  // A horse that's in no band is never left out.
+  claim every horse in census.grouping.alone {
+    result.has(:alone(horse)) != names_stray(result, horse)
+  }
+
+  found = report.prepare(census, camp)
+  var opening: List<Line> = [:summary(found.to_fetch.size)]
+  if found.begin_with is some(horses) { opening.push(:begin(horses, camp)) }
+  excursions = found.excursions.map(excursion => Line.excursion(excursion))
+  parties = found.strays.map(party => Line.stray(party))
+  alone = census.grouping.alone
+    .filter(horse => not found.to_fetch.has(horse))
+    .map(horse => Line.alone(horse))
+  unheard = census.grouping.unheard.map(horse => Line.unheard(horse))
+  closing: List<Line> = if found.knows_companions { [] } else { [:still_learning] }
+  lines = opening + excursions + parties + alone + unheard + closing
+  prove every party in found.strays { lines.has(:stray(party)) }
+  prove every line in lines {
+    if line is :stray(party) { found.strays.has(party) }
+  }
+
+  prove every horse: Size {
+    names_stray(lines, horse) == report.has_horse(found.strays, horse)
+  }
+
+  prove every horse: Size {
+    lines.has(:unheard(horse)) == census.grouping.unheard.has(horse)
+  }
+
+  prove every horse: Size {
+    lines.has(:alone(horse)) == (census.grouping.alone.has(horse) and not found.to_fetch.has(horse))
+  }
+
+  lines
+}
