@@ -28,6 +28,10 @@ pub fn stretch_around(fixes: [Fix], at: Moment, ignored: Fix? = none) -> Stretch
     fixes.has(before) and before != ignored
   }
 
+  claim every fix in fixes {
+    if track.are_spaced(fixes) and fix.at == at and fix != ignored { result?.after == fix }
+  }
+
   later = if fixes.find_last_where(fix => fix.at < at) is some(index) { index + 1 } else { 0 }
   Stretch {
     before: fixes[..later].last_where(fix => fix != ignored),
@@ -55,6 +59,11 @@ pub fn compare(fix: Fix, other: Stretch) -> Comparison {
   claim result.is_together
     or fix.place.distance_to(other.after.place) > 1_000
     or (other.before is some(before) and fix.place.distance_to(before.place) > 1_000)
+
+  // Horses that are over 1 km apart at one time aren't together.
+  claim if fix.at == other.after.at and fix.place.distance_to(other.after.place) > 1_000 {
+    not result.is_together
+  }
 
   to_after = fix.place.distance_to(other.after.place)
   until = other.after.at - fix.at

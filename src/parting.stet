@@ -5,11 +5,25 @@ import ./track { Fix }
 // One horse's latest fix, which is too far from where the other was at the time.
 data Evidence { fix: Fix, other: Stretch }
 
+// Whether they're at the same time, and over 1 km apart.
+pub spec fn are_far_at_once(a: Fix, b: Fix) -> Bool {
+  a.at == b.at and a.place.distance_to(b.place) > 1_000 and b.place.distance_to(a.place) > 1_000
+}
+
 fn evidence(fixes: [Fix], other_fixes: [Fix], ignored: Fix?) -> Evidence? {
   // It takes a fix of each horse, neither of them ignored, that are more than 1 km apart.
   claim if result is some(found) {
     fixes.has(found.fix) and found.fix != ignored and any distant in other_fixes {
       distant != ignored and found.fix.place.distance_to(distant.place) > 1_000
+    }
+  }
+
+  claim every other in other_fixes {
+    if fixes.last_where(one => one != ignored) is some(own)
+        and track.are_spaced(other_fixes)
+        and other != ignored
+        and are_far_at_once(own, other) {
+      result is some(found) and found.fix == own and found.other.after == other
     }
   }
 
@@ -36,6 +50,16 @@ pub fn have_parted(a: [Fix], b: [Fix]) -> Bool {
   } by {
     other_fixes_do_not_matter(a, b, wild)
     other_fixes_do_not_matter(b, a, wild)  // The evidence may be either horse's latest fix.
+  }
+
+  // Horses whose last two fixes were at the same times, and far apart, have parted.
+  claim if track.are_spaced(a)
+      and track.are_spaced(b)
+      and a.size >= 2
+      and b.size >= 2
+      and are_far_at_once(a[a.size - 1], b[b.size - 1])
+      and are_far_at_once(a[a.size - 2], b[b.size - 2]) {
+    result
   }
 
   found = evidence(a, b, none) else evidence(b, a, none) else return false

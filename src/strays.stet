@@ -101,10 +101,34 @@ fn apart_from(census: Census, standings: [Standing], horse: Size, others: [Size]
   })
 }
 
+spec fn are_in_one_band(standings: [Standing], horses: [Size]) -> Bool {
+  every a in horses {
+    every b in horses {
+      a == b or (standings.get(a) is some(:in_band(_)) and standings.get(a) == standings.get(b))
+    }
+  }
+}
+
+spec fn count_in(standings: [Standing], horses: [Size], band: Size) -> Int {
+  horses.count(horse => standings.get(horse) == Standing.in_band(band))
+}
+
 // The largest party that a horse has parted from, if its own side is smaller or is just itself.
 fn larger_party(standings: [Standing], companion_count: Size, parted: [Size]) -> List<Size>? {
   claim if result is some(party) {
     party.size > 0 and every horse in party { parted.has(horse) }
+  }
+
+  // A horse has strayed if it has parted from all of them, or from a band with more than are left.
+  spec own_side_size = 1 + companion_count - parted.size
+  claim if parted.size > 0 and own_side_size == 1 { result is not none }
+  claim every band: Size {
+    if count_in(standings, parted, band) > own_side_size >= 1 { result is not none }
+  }
+
+  // Otherwise it hasn't, so an even split has no strays.
+  claim if result is some(party) {
+    own_side_size == 1 or (party.size > own_side_size and are_in_one_band(standings, party))
   }
 
   party = try largest_party(standings, parted)
@@ -118,8 +142,23 @@ fn largest_party(standings: [Standing], horses: [Size]) -> List<Size>? {
     party.size > 0 and every horse in party { horses.has(horse) }
   }
 
+  claim if result is some(party) { are_in_one_band(standings, party) }
+  claim (result is none) == horses.is_empty()
+  claim if result is some(party) {
+    every band: Size { count_in(standings, horses, band) <= party.size }
+  }
+
   var band_sizes = List.filled(standings.size, 0), leader = try horses.first(), most = 1
-  for horse in horses {
+  for done, horse in horses {
+    invariant band_sizes.size == standings.size and most >= 1 and horses.has(leader)
+    invariant every band: Size {
+      count_in(standings, horses[..done], band) == (band_sizes.get(band) else 0)
+    }
+
+    invariant every size in band_sizes { size <= most }
+    invariant most == 1
+      or (standings.get(leader) is some(:in_band(band)) and band_sizes.get(band) == most)
+
     :in_band(band) = standings[horse] else continue
     band_sizes[band] += 1
     if band_sizes[band] > most {
@@ -128,5 +167,14 @@ fn largest_party(standings: [Standing], horses: [Size]) -> List<Size>? {
     }
   }
 
-  horses.filter(horse => horse == leader or standings[horse].is_with(standings[leader]))
+  party = horses.filter(horse => horse == leader or standings[horse].is_with(standings[leader]))
+  prove party.size >= 1
+  prove if standings.get(leader) is some(:in_band(band)) {
+    count_in(standings, horses, band) <= party.size
+  }
+
+  prove most <= party.size
+  prove horses[..horses.size] == horses
+  prove every band: Size { count_in(standings, horses, band) <= most }
+  party
 }
