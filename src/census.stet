@@ -19,6 +19,9 @@ pub type Census {
   claim every i in 0..@horses.size {
     every fix in @believable[i] { @horses[i].track.fixes.has(fix) }
   }
+  claim every i in 0..@horses.size {
+    @believable[i].is_empty() == @horses[i].track.fixes.is_empty()
+  }
   // Every recently heard horse is in exactly one band or is alone, and every other is unheard.
   claim every i in 0..@horses.size {
     (@grouping.times_placed(i), @grouping.unheard.count(one => one == i))
@@ -49,6 +52,8 @@ fn Census.latest(self, horse: Size) -> Fix {
 // The one to ride toward, among horses that have all sent a fix. Of the three freshest it's the one
 // nearest the others, so that a wild position doesn't mislead.
 pub fn Census.guide(self, horses: [Size]) -> Size {
+  claim horses.has(result)
+
   by_age = horses.sorted_by(one => @now - @latest(one).at)
   freshest = by_age.first_items(3)
   freshest.min_by(
@@ -56,4 +61,11 @@ pub fn Census.guide(self, horses: [Size]) -> Size {
   ) else panic("there is a horse to choose")
 }
 
-pub fn Census.locate(self, horses: [Size]) -> Fix { @latest(@guide(horses)) }
+pub fn Census.locate(self, horses: [Size]) -> Fix {
+  // The family is sent to the latest believable position of one of these horses.
+  claim any horse in horses {
+    horse < @believable.size and @believable[horse].last() == result
+  }
+
+  @latest(@guide(horses))
+}

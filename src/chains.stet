@@ -3,11 +3,18 @@
 //
 // A chain is traced at one moment. Links from different times would let a silent horse, or one that
 // changed sides, tie a real stray to its band.
+part proofs/chains
+
 import graph { UnionFind }
 import ./census { Census }
 import ./closeness { band_spread }
 import ./horse { heard_for }
+import ./rounds {
+  are_neighbors, has_gone_off, has_reported_since, have_caught_up, is_by_itself, is_chain,
+  is_linked, is_nearest, is_on_round,
+}
 import ./track { Fix, half_spacing }
+import ./parting
 
 // One lost fix can keep a collar silent for this long, though it's otherwise always heard.
 const max_silence = heard_for * 2
@@ -37,43 +44,138 @@ data Bridge { horses: List<Size>, length: Int }
 
 // `companions` has each horse's usual companions.
 pub fn Chains.new(census: Census, companions: [List<Size>]) -> Chains {
+  claim result.is_valid(census)
+  claim every horse, others in companions { result.are_in_circle(horse, others) }
+
   var circles = UnionFind()
   for horse, others in companions {
-    for other in others { _ = circles.union(horse, other) }
+    invariant every i in 0..horse { are_joined(circles, i, companions[i]) }
+
+    join(edit circles, horse, others)
   }
 
-  for band in census.grouping.bands {
-    for horse in band { _ = circles.union(band[0], horse) }
+  for done, band in census.grouping.bands {
+    invariant every horse, others in companions { are_joined(circles, horse, others) }
+    invariant every earlier in census.grouping.bands[..done] {
+      earlier.is_empty() or are_joined(circles, earlier[0], earlier)
+    }
+
+    join(edit circles, band[0], band)
   }
 
   Chains { circles: circles.labels(census.horses.size) }
 }
 
+fn join(edit circles: UnionFind, horse: Size, others: [Size]) {
+  claim are_joined(circles, horse, others)
+  claim keeps_joined(old circles, circles)
+
+  for done, other in others {
+    invariant are_joined(circles, horse, others[..done]) and keeps_joined(old circles, circles)
+
+    _ = circles.union(horse, other)
+  }
+}
+
 // The horses that were in a chain with this one at either of its last two fixes. A fix that most of
 // its companions haven't caught up with doesn't count yet. They and the horse must all be heard.
 pub fn Chains.linked_to(edit self, census: Census, horse: Size, companions: [Size]) -> Set<Size> {
-  fixes = census.believable[horse]
-  usual_age = median(companions.map(other => census.now - census.locate([other]).at))
-  latest = nearest(fixes, census.now - usual_age)
+  proved require @is_valid(census) and @are_in_circle(horse, companions)
+  claim @is_valid(census) and @circles == old @circles
 
+  claim every other: Size {
+    if have_caught_up(census, horse, companions) and is_linked(census, horse, other, companions) {
+      result.has(other)
+    }
+  }
+
+  claim if have_caught_up(census, horse, companions) and has_gone_off(census, horse) {
+    every other in result { other == horse }
+  }
+
+  judged = fixes_to_judge(census, horse, companions)
   var linked = Set<Size>()
-  for fix in fixes[..fixes.partition_point(one => one.at <= latest.at)].last_items(2) {
+  for done, fix in judged {
+    invariant @is_valid(census) and @circles == old @circles
+    invariant every earlier in judged[..done] {
+      has_chains_from(census, Sighting { horse, fix: earlier }, companions, linked)
+    }
+
+    invariant if every one in judged {
+      is_on_round(census, horse, one) and is_by_itself(census, horse, one)
+    } {
+      every other in linked { other == horse }
+    }
+
     start = Sighting { horse, fix }
     index = @traced_through.get(start) else @trace_from(census, start, companions)
+    prove is_chain_of(census, @circles, start, @traced[index])
+    proof has_whole_chains(census, @circles, start, companions, @traced[index])
     linked.add_all(@traced[index])
   }
 
   linked
 }
 
+fn fixes_to_judge(census: Census, horse: Size, companions: [Size]) -> [Fix] {
+  claim horse < census.horses.size and every fix in result { census.believable[horse].has(fix) }
+  claim if have_caught_up(census, horse, companions) {
+    result == census.believable[horse].last_items(2)
+  }
+
+  fixes = census.believable[horse]
+  ages = companions.map(other => census.now - census.locate([other]).at)
+  prove if fixes.last() is some(last) {
+    ages.count(age => age <= census.now - last.at)
+      >= companions.count(other => has_reported_since(census, other, last.at))
+  }
+
+  usual_age = median(ages)
+  latest = nearest(fixes, census.now - usual_age)
+  prove if have_caught_up(census, horse, companions) { latest == fixes.last() } by {
+    spec last = fixes[fixes.size - 1]
+    prove 2 * ages.count(age => age <= census.now - last.at) >= ages.size
+    prove if usual_age > census.now - last.at {
+      ages.count(age => age <= census.now - last.at) <= ages.count(age => age < usual_age)
+    }
+
+    prove usual_age <= census.now - last.at
+    prove is_nearest(fixes, census.now - usual_age, latest)
+    prove latest.at >= last.at
+  }
+
+  fixes[..fixes.partition_point(one => one.at <= latest.at)].last_items(2)
+}
+
 // Returns the chain's position in `traced`.
 fn Chains.trace_from(edit self, census: Census, start: Sighting, companions: [Size]) -> Size {
+  proved require @is_valid(census)
+    and @are_in_circle(start.horse, companions)
+    and is_real(census, start)
+  claim @is_valid(census) and @circles == old @circles
+  claim result < @traced.size and is_chain_of(census, @circles, start, @traced[result])
+
   snapshot = @snapshot(census, start, companions)
-  index = @traced.size
-  @traced.push(snapshot.horses_linked_to(census, start))
+  chain = snapshot.chain_from(census, start)
+  linked = snapshot.with_missing(census, chain)
+  proof is_whole(census, @circles, start, snapshot, chain, linked)
 
   // A link through a missing horse may not hold the other way, so those beyond one trace their own.
-  for one in (Snapshot { ..snapshot, missing: [] }).chain_from(census, start) {
+  spec whole = snapshot
+  direct = Snapshot { ..snapshot, missing: [] }
+  sharers = direct.chain_from(census, start)
+  prove every one in sharers { chain.has(one) }
+  prove every one in sharers {
+    if @circles[one.horse] == @circles[start.horse] { is_chain_of(census, @circles, one, linked) }
+  } by {
+    can_share(census, @circles, start, whole, direct, sharers, linked, one)
+  }
+
+  index = @traced.size
+  @traced.push(linked)
+  for one in sharers {
+    invariant @is_valid(census) and @circles == old @circles
+
     if companions.has(one.horse) { @traced_through[one] = index }
   }
 
@@ -82,18 +184,52 @@ fn Chains.trace_from(edit self, census: Census, start: Sighting, companions: [Si
 
 // Leaves out other circles' bands, or on a crowded pasture a chain would go from band to band.
 fn Chains.possible_links(self, census: Census, horse: Size) -> List<Size> {
+  proved require @is_valid(census) and horse < census.horses.size
+  claim every other in result {
+    other != horse and other < census.horses.size and not census.believable[other].is_empty()
+  }
+
+  claim every other in 0..census.horses.size {
+    if other != horse
+        and @circles[other] == @circles[horse]
+        and not census.believable[other].is_empty() {
+      result.has(other)
+    }
+  }
+
   bands = census.grouping.bands.filter(band => @circles[band[0]] == @circles[horse])
-  horses = bands.join([]) + census.grouping.alone + census.grouping.unheard
+  horses = bands.flat_map(band => band) + census.grouping.alone + census.grouping.unheard
+  prove every other in 0..census.horses.size {
+    if @circles[other] == @circles[horse] { horses.has(other) }
+  } by {
+    if census.grouping.bands.first_where(band => band.has(other)) is some(band) {
+      prove @circles[band[0]] == @circles[horse]
+      prove bands.has(band)
+    } else {
+      prove every band in census.grouping.bands { band.count(one => one == other) == 0 }
+      prove census.grouping.bands.sum(band => band.count(one => one == other)) == 0
+      prove census.grouping.alone.has(other) or census.grouping.unheard.has(other)
+    }
+  }
+
   horses.filter(other => other != horse and not census.believable[other].is_empty())
 }
 
 // Collars that report at their own times are all seen, but among collars that report together, one
 // that didn't is missing. Its old fix would leave room for it to be beside almost anyone.
 fn Chains.snapshot(self, census: Census, start: Sighting, companions: [Size]) -> Snapshot {
+  proved require @is_valid(census) and is_real(census, start)
+  claim result.is_taken_at(census, @circles, start)
+
   at = start.fix.at
   gaps = companions.map(other => (nearest(census.believable[other], at).at - at).abs())
   var found = Snapshot { usual_gap: median(gaps), seen: [], missing: [] }
-  for horse in @possible_links(census, start.horse) {
+  links = @possible_links(census, start.horse)
+  prove if all_reported_at(census, at) { found.usual_gap == 0s }
+  for done, horse in links {
+    invariant found.is_sound(census, start)
+    invariant every earlier in links[..done] { found.has_fix_of(census, earlier, at) }
+
     fix = nearest(census.believable[horse], at)
     gap = (fix.at - at).abs()
 
@@ -115,10 +251,13 @@ fn Chains.snapshot(self, census: Census, start: Sighting, companions: [Size]) ->
 }
 
 // The missing horses count too, or they'd seem to have parted from their own side of a split.
-fn Snapshot.horses_linked_to(self, census: Census, start: Sighting) -> Set<Size> {
-  chain = @chain_from(census, start)
+fn Snapshot.with_missing(self, census: Census, chain: [Sighting]) -> Set<Size> {
+  claim @has_just(chain, result)
+
   var linked = Set.of(chain.map(one => one.horse))
   for link in chain {
+    invariant @has_just(chain, linked)
+
     if @missing.all(one => linked.has(one.horse)) { break }
     linked.extend(@bridge_from(census.believable[link.horse]).horses)
   }
@@ -127,8 +266,37 @@ fn Snapshot.horses_linked_to(self, census: Census, start: Sighting) -> Set<Size>
 }
 
 fn Snapshot.chain_from(self, census: Census, start: Sighting) -> List<Sighting> {
+  claim @is_traced(start, result)
+
+  // With no missing horses, it has no more than it must.
+  claim every other: List<Sighting> {
+    if @missing.is_empty() and other.has(start) and @is_closed(other) {
+      every one in result { other.has(one) }
+    }
+  }
+
   var chain: List<Sighting> = [start], waiting = copy @seen, done = 0
   while done < chain.size and not waiting.is_empty() {
+    invariant 0 <= done <= chain.size and chain.has(start)
+    invariant every one in chain { one == start or @seen.has(one) }
+    invariant every one in waiting { @seen.has(one) }
+    invariant every one in @seen { chain.has(one) or waiting.has(one) }
+    invariant every i in 0..done {
+      every one in waiting { not @touch(chain[i], one) }
+    }
+
+    invariant every other: List<Sighting> {
+      if @missing.is_empty() and other.has(start) and @is_closed(other) {
+        every one in chain { other.has(one) }
+      }
+    }
+
+    invariant every loner: Sighting {
+      if @missing.is_empty() and @is_apart(start, loner) {
+        every one in chain { (one == loner) == (start == loner) }
+      }
+    }
+
     link = chain[done]
     slack = @bridge_from(census.believable[link.horse]).length
     chain.extend(waiting.filter(other => @are_beside(link.fix, other.fix, slack)))
@@ -146,6 +314,9 @@ fn Snapshot.are_beside(self, a: Fix, b: Fix, slack: Int) -> Bool {
 
 // Missing horses are taken to have kept their distances from this one, wherever the band has gone.
 fn Snapshot.bridge_from(self, fixes: [Fix]) -> Bridge {
+  claim result.length >= 0 and (result.length == 0 or not @missing.is_empty())
+  claim every horse in result.horses { @missing.any(one => one.horse == horse) }
+
   separations = @missing.map(one => {
     (one.fixes.map(fix => separation(fix, nearest(fixes, fix.at))).sorted(), one.horse)
   })
@@ -176,7 +347,20 @@ fn around(fixes: [Fix], at: Moment) -> [Fix] {
 }
 
 fn nearest(fixes: [Fix], at: Moment) -> Fix {
+  claim fixes.has(result)
+  claim if track.are_spaced(fixes) { is_nearest(fixes, at, result) }
+
   around(fixes, at).min_by(fix => (fix.at - at).abs()) else panic("the horse has sent a fix")
 }
 
-fn median(times: [Duration]) -> Duration { times.sorted()[(times.size - 1) / 2] }
+fn median(times: [Duration]) -> Duration {
+  claim times.has(result) and 2 * times.count(time => time < result) < times.size
+
+  in_order = times.sorted()
+  middle = (times.size - 1) / 2
+  found = in_order[middle]
+  prove in_order[middle..].count(time => time < found) == 0
+  proof count_join(in_order[..middle], in_order[middle..], time => time < found)
+  prove in_order == in_order[..middle] + in_order[middle..]
+  found
+}

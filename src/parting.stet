@@ -10,6 +10,13 @@ pub spec fn are_far_at_once(a: Fix, b: Fix) -> Bool {
   a.at == b.at and a.place.distance_to(b.place) > 1_000 and b.place.distance_to(a.place) > 1_000
 }
 
+pub spec fn are_far_twice(a: [Fix], b: [Fix]) -> Bool {
+  a.size >= 2
+    and b.size >= 2
+    and are_far_at_once(a[a.size - 1], b[b.size - 1])
+    and are_far_at_once(a[a.size - 2], b[b.size - 2])
+}
+
 fn evidence(fixes: [Fix], other_fixes: [Fix], ignored: Fix?) -> Evidence? {
   // It takes a fix of each horse, neither of them ignored, that are more than 1 km apart.
   claim if result is some(found) {
@@ -53,14 +60,7 @@ pub fn have_parted(a: [Fix], b: [Fix]) -> Bool {
   }
 
   // Horses whose last two fixes were at the same times, and far apart, have parted.
-  claim if track.are_spaced(a)
-      and track.are_spaced(b)
-      and a.size >= 2
-      and b.size >= 2
-      and are_far_at_once(a[a.size - 1], b[b.size - 1])
-      and are_far_at_once(a[a.size - 2], b[b.size - 2]) {
-    result
-  }
+  claim if track.are_spaced(a) and track.are_spaced(b) and are_far_twice(a, b) { result }
 
   found = evidence(a, b, none) else evidence(b, a, none) else return false
   found.is_confirmed(a, b)

@@ -3,6 +3,7 @@ import ./census { Census }
 import ./chains { Chains }
 import ./grouping { Standing }
 import ./parting
+import ./rounds
 
 // `has_left` is the most companions that it has parted from and that are in one place.
 pub data Stray { horse: Size, has_left: List<Size> }
@@ -14,6 +15,8 @@ pub fn find(census: Census, companions: [List<Size>]) -> List<Stray> {
     stray.has_left.size > 0 and every other in stray.has_left {
       stray.horse < companions.size
         and companions[stray.horse].has(other)
+        and census.is_heard(stray.horse)
+        and census.is_heard(other)
         and have_parted(census, stray.horse, other)
     }
   }
@@ -21,16 +24,84 @@ pub fn find(census: Census, companions: [List<Size>]) -> List<Stray> {
   // A silent collar is never a stray.
   claim every stray in result { census.is_heard(stray.horse) }
 
+  // It hasn't left a companion that a chain of others linked it to, at either of its last two
+  // fixes.
+  claim every stray in result { is_cut_off(census, stray, companions[stray.horse]) }
+
+  // A horse that's in no band, and was by itself at its last two fixes, is named.
+  claim every horse in census.grouping.alone {
+    if horse < companions.size and has_left_everyone(census, horse, companions[horse]) {
+      result.any(stray => stray.horse == horse)
+    }
+  }
+
   standings = census.grouping.standings()
+  prove every horse in census.grouping.alone {
+    horse >= standings.size or standings[horse] is :alone
+  } by {
+    prove census.grouping.alone.count(one => one == horse) >= 1
+    prove census.grouping.bands.sum(band => band.count(one => one == horse)) == 0
+    prove every band in census.grouping.bands { band.count(one => one == horse) == 0 }
+  }
+
   settled = settled_standings(census)
-  var strays = List<Stray>(), chains = Chains(census, companions)
+  var strays = List<Stray>(), traced = Chains(census, companions)
   for horse in 0..census.horses.size {
-    if as_stray(census, standings, settled, horse, companions[horse], edit chains) is some(stray) {
+    invariant traced.is_valid(census)
+    invariant every one, others in companions { traced.are_in_circle(one, others) }
+    invariant every stray in strays {
+      stray.horse < companions.size and is_cut_off(census, stray, companions[stray.horse])
+    }
+
+    invariant every earlier in census.grouping.alone {
+      if earlier < horse
+          and earlier < companions.size
+          and has_left_everyone(census, earlier, companions[earlier]) {
+        strays.any(stray => stray.horse == earlier)
+      }
+    }
+
+    if as_stray(census, standings, settled, horse, companions[horse], edit traced) is some(stray) {
       strays.push(stray)
     }
   }
 
   strays
+}
+
+spec fn is_cut_off(census: Census, stray: Stray, companions: [Size]) -> Bool {
+  heard = companions.filter(other => census.is_heard(other))
+  not rounds.have_caught_up(census, stray.horse, heard)
+    or every other in stray.has_left { not rounds.is_linked(census, stray.horse, other, heard) }
+}
+
+spec fn has_left_everyone(census: Census, horse: Size, companions: [Size]) -> Bool {
+  rounds.has_gone_off(census, horse)
+    and not companions.has(horse)
+    and any other in companions { census.is_heard(other) }
+}
+
+spec fn are_far_twice(census: Census, a: Size, b: Size) -> Bool {
+  a < census.believable.size
+    and b < census.believable.size
+    and parting.are_far_twice(census.believable[a], census.believable[b])
+}
+
+proof fn reported_together(census: Census, horse: Size, other: Size) {
+  require rounds.has_gone_off(census, horse) and other != horse and census.is_heard(other)
+  claim are_far_twice(census, horse, other)
+
+  spec own = census.believable[horse]
+  spec others = census.believable[other]
+  spec last = own[own.size - 1]
+  spec previous = own[own.size - 2]
+  prove rounds.is_on_round(census, horse, last) and rounds.is_by_itself(census, horse, last)
+  prove rounds.is_on_round(census, horse, previous) and rounds.is_by_itself(census, horse, previous)
+  prove every fix in others { fix.at <= previous.at or fix.at == last.at }
+  prove any one in others { parting.are_far_at_once(last, one) }
+  prove any one in others { parting.are_far_at_once(previous, one) }
+  prove others.size >= 2 and others[others.size - 1].at == last.at
+  prove others[others.size - 2].at == previous.at
 }
 
 fn have_parted(census: Census, a: Size, b: Size) -> Bool {
@@ -46,11 +117,25 @@ fn as_stray(
   settled: [Standing],
   horse: Size,
   companions: [Size],
-  edit chains: Chains,
+  edit traced: Chains,
 ) -> Stray? {
+  proved require traced.is_valid(census) and traced.are_in_circle(horse, companions)
+  proved require every one, standing in standings {
+    (standing is :unheard) == (census.grouping.times_placed(one) == 0)
+  }
+
+  claim traced.is_valid(census) and traced.has_circles_of(old traced)
+  claim if result is some(stray) { is_cut_off(census, stray, companions) }
+  claim if standings[horse] is :alone and has_left_everyone(census, horse, companions) {
+    result is not none
+  }
+
   claim if result is some(stray) {
     stray.horse == horse and stray.has_left.size > 0 and every other in stray.has_left {
-      companions.has(other) and have_parted(census, horse, other)
+      companions.has(other)
+        and census.is_heard(horse)
+        and census.is_heard(other)
+        and have_parted(census, horse, other)
     }
   }
 
@@ -59,12 +144,32 @@ fn as_stray(
   if standings[horse] is :unheard { return none }
 
   heard = companions.filter(other => standings[other] is not :unheard)
+  prove heard == companions.filter(other => census.is_heard(other))
   apart = apart_from(census, standings, horse, heard)
+  prove if standings[horse] is :alone and has_left_everyone(census, horse, companions) {
+    apart == heard and rounds.have_caught_up(census, horse, heard)
+  } by {
+    prove every other in heard {
+      rounds.has_reported_since(
+        census,
+        other,
+        census.believable[horse][census.believable[horse].size - 1].at,
+      ) and are_far_twice(census, horse, other)
+    } by {
+      reported_together(census, horse, other)
+    }
+  }
 
   // Chains are costly, and can only clear a horse.
   if larger_party(settled, heard.size, apart) is none { return none }
-  linked = chains.linked_to(census, horse, heard)
+  linked = traced.linked_to(census, horse, heard)
   parted = apart.filter(other => not linked.has(other))
+  prove if standings[horse] is :alone and has_left_everyone(census, horse, companions) {
+    parted.size == heard.size > 0
+  } by {
+    prove every other in apart { not linked.has(other) }
+  }
+
   Stray { horse, has_left: try larger_party(settled, heard.size, parted) }
 }
 
@@ -95,6 +200,11 @@ fn with_company(census: Census, horses: [Size]) -> List<Size> {
 // Those of the others that are out of the horse's band, and apart from it whichever fix is wild.
 fn apart_from(census: Census, standings: [Standing], horse: Size, others: [Size]) -> List<Size> {
   claim every other in result { others.has(other) and have_parted(census, horse, other) }
+
+  claim if standings.get(horse) is some(:alone)
+      and every other in others { are_far_twice(census, horse, other) } {
+    result == others
+  }
 
   others.filter(other => {
     not standings[horse].is_with(standings[other]) and have_parted(census, horse, other)

@@ -1,0 +1,247 @@
+// Why a chain has every horse that it should, even when it was traced from another horse.
+part of chains
+
+spec fn are_joined(circles: UnionFind, horse: Int, others: [Size]) -> Bool {
+  every other in others {
+    circles.smallest_in_set(other) == circles.smallest_in_set(horse)
+  }
+}
+
+spec fn keeps_joined(before: UnionFind, after: UnionFind) -> Bool {
+  every a: Size {
+    every b: Size {
+      if before.smallest_in_set(a) == before.smallest_in_set(b) {
+        after.smallest_in_set(a) == after.smallest_in_set(b)
+      }
+    }
+  }
+}
+
+pub spec fn Chains.are_in_circle(self, horse: Int, others: [Size]) -> Bool {
+  every other in others {
+    if 0 <= horse < @circles.size and other < @circles.size { @circles[other] == @circles[horse] }
+  }
+}
+
+pub spec fn Chains.has_circles_of(self, other: Chains) -> Bool { @circles == other.circles }
+
+// No band is in two circles, and each chain that's kept is right for the horses that share it.
+pub spec fn Chains.is_valid(self, census: Census) -> Bool {
+  @circles.size == census.horses.size
+    and (every band in census.grouping.bands { band.is_empty() or @are_in_circle(band[0], band) })
+    and every one, index in @traced_through {
+      index < @traced.size and is_chain_of(census, @circles, one, @traced[index])
+    }
+}
+
+spec fn is_real(census: Census, one: Sighting) -> Bool {
+  one.horse < census.believable.size and census.believable[one.horse].has(one.fix)
+}
+
+spec fn has_reported_at(census: Census, horse: Size, at: Moment) -> Bool {
+  horse < census.believable.size and any fix in census.believable[horse] { fix.at == at }
+}
+
+spec fn all_reported_at(census: Census, at: Moment) -> Bool {
+  every fixes in census.believable {
+    fixes.is_empty() or any fix in fixes { fix.at == at }
+  }
+}
+
+// Whether no horse of the first one's circle is left out, if it has a neighbor that's in.
+spec fn has_neighbors(
+  census: Census,
+  circles: [Size],
+  first: Size,
+  at: Moment,
+  linked: Set<Size>,
+) -> Bool {
+  every a in linked {
+    every b in 0..circles.size {
+      if circles.get(b) == circles.get(first) and are_neighbors(census, a, Size(b), at) {
+        linked.has(Size(b))
+      }
+    }
+  }
+}
+
+spec fn is_chain_of(census: Census, circles: [Size], one: Sighting, linked: Set<Size>) -> Bool {
+  not is_on_round(census, one.horse, one.fix)
+    or (linked.has(one.horse)
+      and has_neighbors(census, circles, one.horse, one.fix.at, linked)
+      and (not is_by_itself(census, one.horse, one.fix)
+        or every horse in linked { horse == one.horse }))
+}
+
+spec fn has_chains_from(
+  census: Census,
+  start: Sighting,
+  companions: [Size],
+  linked: Set<Size>,
+) -> Bool {
+  every path: List<Size> {
+    if is_on_round(census, start.horse, start.fix)
+        and is_chain(census, start.horse, path, companions, start.fix.at) {
+      linked.has(path[path.size - 1])
+    }
+  }
+}
+
+spec fn Snapshot.is_sound(self, census: Census, start: Sighting) -> Bool {
+  (every one in @seen {
+    one.horse != start.horse
+      and is_real(census, one)
+      and is_nearest(census.believable[one.horse], start.fix.at, one.fix)
+  })
+    and (every one in @missing { not has_reported_at(census, one.horse, start.fix.at) })
+    and (not all_reported_at(census, start.fix.at) or (@usual_gap == 0s and @missing.is_empty()))
+}
+
+spec fn Snapshot.has_fix_of(self, census: Census, horse: Size, at: Moment) -> Bool {
+  horse >= census.believable.size
+    or every fix in census.believable[horse] { fix.at != at or @seen.has(Sighting { horse, fix }) }
+}
+
+spec fn Snapshot.is_taken_at(self, census: Census, circles: [Size], start: Sighting) -> Bool {
+  @is_sound(census, start) and every horse in 0..circles.size {
+    if horse != start.horse and circles.get(horse) == circles.get(start.horse) {
+      @has_fix_of(census, Size(horse), start.fix.at)
+    }
+  }
+}
+
+// Whether they're beside each other with no missing horse between them.
+spec fn Snapshot.touch(self, a: Sighting, b: Sighting) -> Bool {
+  a.fix.place.distance_to(b.fix.place)
+    <= closeness.grazing_reach(max((a.fix.at - b.fix.at).abs(), @usual_gap))
+}
+
+spec fn Snapshot.is_closed(self, chain: [Sighting]) -> Bool {
+  every link in chain {
+    every one in @seen {
+      if @touch(link, one) { chain.has(one) }
+    }
+  }
+}
+
+spec fn Snapshot.is_apart(self, start: Sighting, loner: Sighting) -> Bool {
+  (start == loner or not @touch(start, loner)) and every one in @seen {
+    one == loner or not (@touch(one, loner) or @touch(loner, one))
+  }
+}
+
+spec fn Snapshot.is_traced(self, start: Sighting, chain: [Sighting]) -> Bool {
+  chain.has(start)
+    and @is_closed(chain)
+    and (every one in chain { one == start or @seen.has(one) })
+    and every loner: Sighting {
+      if @missing.is_empty() and @is_apart(start, loner) {
+        every one in chain { (one == loner) == (start == loner) }
+      }
+    }
+}
+
+// Whether it has the chain's horses, and besides them only missing ones.
+spec fn Snapshot.has_just(self, chain: [Sighting], linked: Set<Size>) -> Bool {
+  (every one in chain { linked.has(one.horse) }) and every horse in linked {
+    chain.any(one => one.horse == horse) or @missing.any(one => one.horse == horse)
+  }
+}
+
+proof fn has_whole_chains(
+  census: Census,
+  circles: [Size],
+  start: Sighting,
+  companions: [Size],
+  linked: Set<Size>,
+) {
+  require circles.size == census.horses.size and is_chain_of(census, circles, start, linked)
+  require every other in companions {
+    other >= circles.size or start.horse >= circles.size or circles[other] == circles[start.horse]
+  }
+
+  claim has_chains_from(census, start, companions, linked)
+
+  prove every path: List<Size> {
+    if is_on_round(census, start.horse, start.fix)
+        and is_chain(census, start.horse, path, companions, start.fix.at) {
+      linked.has(path[path.size - 1])
+    }
+  } by {
+    prove every i in 0..path.size { linked.has(path[i]) }
+  }
+}
+
+proof fn is_whole(
+  census: Census,
+  circles: [Size],
+  start: Sighting,
+  snapshot: Snapshot,
+  chain: [Sighting],
+  linked: Set<Size>,
+) {
+  require circles.size == census.horses.size
+    and is_real(census, start)
+    and snapshot.is_taken_at(census, circles, start)
+  require snapshot.is_traced(start, chain) and snapshot.has_just(chain, linked)
+  claim has_neighbors(census, circles, start.horse, start.fix.at, linked)
+  claim is_chain_of(census, circles, start, linked)
+
+  spec at = start.fix.at
+  prove every link in chain {
+    is_real(census, link)
+      and every fix in census.believable[link.horse] { fix.at != at or fix == link.fix }
+  }
+
+  prove every a in linked {
+    every b in 0..circles.size {
+      if circles.get(b) == circles.get(start.horse) and are_neighbors(census, a, Size(b), at) {
+        linked.has(Size(b))
+      }
+    }
+  }
+
+  if is_by_itself(census, start.horse, start.fix) {
+    prove all_reported_at(census, at)
+    stands_apart(census, start, snapshot, start)
+  }
+}
+
+// A horse that's by itself touches no other.
+proof fn stands_apart(census: Census, start: Sighting, snapshot: Snapshot, loner: Sighting) {
+  require is_real(census, start) and is_real(census, loner) and loner.fix.at == start.fix.at
+  require snapshot.is_sound(census, start) and is_by_itself(census, loner.horse, loner.fix)
+  claim snapshot.missing.is_empty() and snapshot.is_apart(start, loner)
+
+  prove all_reported_at(census, start.fix.at)
+  prove every one in snapshot.seen { one.fix.at == start.fix.at }
+  prove every one in snapshot.seen { one == loner or parting.are_far_at_once(loner.fix, one.fix) }
+  prove start == loner or parting.are_far_at_once(loner.fix, start.fix)
+}
+
+// A horse that's on the round shares only a chain that was traced at the time of its own fix.
+proof fn can_share(
+  census: Census,
+  circles: [Size],
+  start: Sighting,
+  snapshot: Snapshot,
+  direct: Snapshot,
+  sharers: [Sighting],
+  linked: Set<Size>,
+  one: Sighting,
+) {
+  require is_real(census, start) and snapshot.is_sound(census, start)
+  require direct.seen == snapshot.seen
+    and direct.usual_gap == snapshot.usual_gap
+    and direct.missing.is_empty()
+  require direct.is_traced(start, sharers) and sharers.has(one) and linked.has(one.horse)
+  require has_neighbors(census, circles, start.horse, start.fix.at, linked)
+    and is_chain_of(census, circles, start, linked)
+  require circles.get(one.horse) == circles.get(start.horse)
+  claim is_chain_of(census, circles, one, linked)
+
+  if one != start and is_on_round(census, one.horse, one.fix) {
+    prove one.fix.at == start.fix.at
+    if is_by_itself(census, one.horse, one.fix) { stands_apart(census, start, direct, one) }
+  }
+}

@@ -1,0 +1,75 @@
+// The terms of the claims about strays. They describe collars that report in rounds, all at the
+// same second, and use only the positions and none of the code that they judge.
+import ./census { Census }
+import ./parting
+import ./track { Fix }
+
+// Whether the other collars report when this one sent this fix, and at no other time near it.
+pub spec fn is_on_round(census: Census, horse: Size, fix: Fix) -> Bool {
+  horse < census.believable.size and every fixes in census.believable {
+    every other in fixes {
+      other.at == fix.at or not is_nearest(census.believable[horse], other.at, fix)
+    }
+  }
+}
+
+// Whether at least half of its companions have reported since the horse did, or at the same time.
+pub spec fn have_caught_up(census: Census, horse: Size, companions: [Size]) -> Bool {
+  census.believable.get(horse)?.last() is some(last)
+    and 2 * companions.count(other => has_reported_since(census, other, last.at)) >= companions.size
+}
+
+pub spec fn has_reported_since(census: Census, horse: Size, at: Moment) -> Bool {
+  census.believable.get(horse)?.last() is some(last) and last.at >= at
+}
+
+// Whether both reported at that time, within 1 km of each other.
+pub spec fn are_neighbors(census: Census, a: Size, b: Size, at: Moment) -> Bool {
+  a < census.believable.size and b < census.believable.size and any one in census.believable[a] {
+    any other in census.believable[b] {
+      one.at == at and other.at == at and one.place.distance_to(other.place) <= 1_000
+    }
+  }
+}
+
+// Whether the path leads from the horse through its companions, each a neighbor of the one before.
+pub spec fn is_chain(
+  census: Census,
+  horse: Size,
+  path: [Size],
+  companions: [Size],
+  at: Moment,
+) -> Bool {
+  path.first() == horse and every i in 1..path.size {
+    companions.has(path[i]) and are_neighbors(census, path[i - 1], path[i], at)
+  }
+}
+
+// Whether a chain led from one to the other at either of the horse's last two fixes.
+pub spec fn is_linked(census: Census, horse: Size, other: Size, companions: [Size]) -> Bool {
+  horse < census.believable.size and any fix in census.believable[horse].last_items(2) {
+    is_on_round(census, horse, fix) and any path: List<Size> {
+      is_chain(census, horse, path, companions, fix.at) and path.last() == other
+    }
+  }
+}
+
+// Whether every other horse that has a track reported at that time too, from over 1 km away.
+pub spec fn is_by_itself(census: Census, horse: Size, fix: Fix) -> Bool {
+  every other, fixes in census.believable {
+    other == horse or fixes.is_empty() or any one in fixes { parting.are_far_at_once(fix, one) }
+  }
+}
+
+// Whether it was by itself at both of its last two fixes.
+pub spec fn has_gone_off(census: Census, horse: Size) -> Bool {
+  horse < census.believable.size
+    and census.believable[horse].size >= 2
+    and every fix in census.believable[horse].last_items(2) {
+      is_on_round(census, horse, fix) and is_by_itself(census, horse, fix)
+    }
+}
+
+pub spec fn is_nearest(fixes: [Fix], at: Moment, fix: Fix) -> Bool {
+  every other in fixes { (fix.at - at).abs() <= (other.at - at).abs() }
+}
