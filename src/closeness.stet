@@ -21,6 +21,13 @@ pub data Comparison {
   miss: Int,           // Meters from where a steady walk would have put the other horse.
 }
 
+// Whether no other fix comes between this one and that time.
+pub spec fn is_next_to(fixes: [Fix], at: Moment, fix: Fix, ignored: Fix?) -> Bool {
+  every other in fixes {
+    other == ignored or not (fix.at < other.at < at or at <= other.at < fix.at)
+  }
+}
+
 // Returns none if the track ends before that time. An ignored fix is as if it had never been sent.
 pub fn stretch_around(fixes: [Fix], at: Moment, ignored: Fix? = none) -> Stretch? {
   claim if result is some(found) { fixes.has(found.after) and found.after != ignored }
@@ -30,6 +37,12 @@ pub fn stretch_around(fixes: [Fix], at: Moment, ignored: Fix? = none) -> Stretch
 
   claim every fix in fixes {
     if track.are_spaced(fixes) and fix.at == at and fix != ignored { result?.after == fix }
+  }
+
+  claim if track.are_spaced(fixes) and result is some(found) {
+    is_next_to(fixes, at, found.after, ignored)
+      and (found.before is none
+        or (found.before is some(before) and is_next_to(fixes, at, before, ignored)))
   }
 
   later = if fixes.find_last_where(fix => fix.at < at) is some(index) { index + 1 } else { 0 }

@@ -6,27 +6,77 @@ import ./track { day, days_kept, Fix }
 
 const min_days_together = 3
 
+spec fn were_together(own: [Standing], other: [Standing], ago: Int) -> Bool {
+  own.get(ago) is some(:in_band(_)) and own.get(ago) == other.get(ago)
+}
+
+spec fn were_apart(own: [Standing], other: [Standing], ago: Int) -> Bool {
+  own.get(ago) is not some(:unheard)
+    and other.get(ago) is not some(:unheard)
+    and not were_together(own, other, ago)
+}
+
+// In one band at three midnights or more, and at more than they were apart.
+spec fn have_kept_together(own: [Standing], other: [Standing]) -> Bool {
+  last_in_band = own.find_where(standing => standing is :in_band(_)) else return false
+  together = range_list(last_in_band, own.size).count(ago => were_together(own, other, ago))
+  together >= 3
+    and together > range_list(last_in_band, own.size).count(ago => were_apart(own, other, ago))
+}
+
 // Returns each horse's companions.
 pub fn learn(tracks: [List<Fix>], now: Moment) -> List<List<Size>> {
+  spec kept = keep_diaries(tracks, now)
+  claim result.size == tracks.size
+  claim every one, found in result {
+    every other: Size {
+      found.has(other)
+        == (other != one and other < tracks.size and have_kept_together(kept[one], kept[other]))
+    }
+  }
+
+  diaries = keep_diaries(tracks, now)
+  List.filled_by(tracks.size, one => companions_of(one, diaries))
+}
+
+fn companions_of(one: Size, diaries: [List<Standing>]) -> List<Size> {
+  claim every other: Size {
+    result.has(other)
+      == (other != one
+        and other < diaries.size
+        and have_kept_together(diaries[one], diaries[other]))
+  }
+
+  var found = List<Size>()
+  for other, diary in diaries {
+    if other != one and is_companion(diaries[one], diary) { found.push(other) }
+  }
+
+  found
+}
+
+// Returns each horse's standing at each midnight, with the latest first.
+fn keep_diaries(tracks: [List<Fix>], now: Moment) -> List<List<Standing>> {
+  claim result.size == tracks.size and every diary in result { diary.size == 30 }
+
   days = List.filled_by(days_kept, ago => {
     moment = now.round_down(day) - day * ago
     grouping.group(tracks.map(fixes => as_heard_at(fixes, moment)), :across_hours).standings()
   })
 
-  // Each horse's standing on each day, with the latest first.
-  diaries = List.filled_by(tracks.size, one => days.map(standings => standings[one]))
-  List.filled_by(tracks.size, one => {
-    var found = List<Size>()
-    for other, diary in diaries {
-      if other != one and is_companion(diaries[one], diary) { found.push(other) }
-    }
-
-    found
-  })
+  List.filled_by(tracks.size, one => days.map(standings => standings[one]))
 }
 
 // The track as it was at that moment, or an empty one if the horse was unheard then.
 fn as_heard_at(fixes: [Fix], moment: Moment) -> [Fix] {
+  claim if track.are_spaced(fixes) {
+    result.is_empty() == not fixes.any(fix => moment - 24h <= fix.at <= moment)
+  }
+
+  claim if track.are_spaced(fixes) and not result.is_empty() {
+    every fix in fixes { result.has(fix) == (fix.at <= moment) }
+  }
+
   known = fixes[..fixes.partition_point(fix => fix.at <= moment)]
   if known.last() is some(last) and moment - last.at <= heard_for { known } else { fixes[..0] }
 }
@@ -34,9 +84,14 @@ fn as_heard_at(fixes: [Fix], moment: Moment) -> [Fix] {
 // A companion was in the horse's band on most of the days when both were heard. The days since the
 // horse was last in a band don't count, or a stray would soon be taken for a loner.
 fn is_companion(own: [Standing], other: [Standing]) -> Bool {
+  claim result == have_kept_together(own, other)
+
   last_in_band = own.find_where(standing => standing is :in_band(_)) else return false
   var together = 0, apart = 0
   for ago in last_in_band..own.size {
+    invariant together == range_list(last_in_band, ago).count(at => were_together(own, other, at))
+    invariant apart == range_list(last_in_band, ago).count(at => were_apart(own, other, at))
+
     if own[ago] is :unheard or other[ago] is :unheard { continue }
     if own[ago].is_with(other[ago]) { together += 1 } else { apart += 1 }
   }

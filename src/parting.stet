@@ -17,6 +17,20 @@ pub spec fn are_far_twice(a: [Fix], b: [Fix]) -> Bool {
     and are_far_at_once(a[a.size - 2], b[b.size - 2])
 }
 
+// Whether a horse's latest fix is over 1 km from the other's fix just before or just after it.
+spec fn is_away(fixes: [Fix], other_fixes: [Fix], ignored: Fix?) -> Bool {
+  opaque
+  fixes.last_where(one => one != ignored) is some(latest) and any other in other_fixes {
+    other != ignored
+      and closeness.is_next_to(other_fixes, latest.at, other, ignored)
+      and latest.place.distance_to(other.place) > 1_000
+  }
+}
+
+pub spec fn are_away_whichever_is_wild(a: [Fix], b: [Fix]) -> Bool {
+  every wild: Fix { is_away(a, b, wild) or is_away(b, a, wild) }
+}
+
 fn evidence(fixes: [Fix], other_fixes: [Fix], ignored: Fix?) -> Evidence? {
   // It takes a fix of each horse, neither of them ignored, that are more than 1 km apart.
   claim if result is some(found) {
@@ -34,6 +48,10 @@ fn evidence(fixes: [Fix], other_fixes: [Fix], ignored: Fix?) -> Evidence? {
     }
   }
 
+  claim if result is not none and track.are_spaced(other_fixes) {
+    is_away(fixes, other_fixes, ignored)
+  }
+
   fix = try fixes.last_where(one => one != ignored)
   other = try closeness.stretch_around(other_fixes, fix.at, ignored)
   if closeness.compare(fix, other).is_together { none } else { Evidence { fix, other } }
@@ -41,6 +59,10 @@ fn evidence(fixes: [Fix], other_fixes: [Fix], ignored: Fix?) -> Evidence? {
 
 // Whether the horses were apart at the latest time that both tracks cover, if one fix is ignored.
 pub fn are_apart_without(a: [Fix], b: [Fix], ignored: Fix) -> Bool {
+  claim if result and track.are_spaced(a) and track.are_spaced(b) {
+    is_away(a, b, ignored) or is_away(b, a, ignored)
+  }
+
   evidence(a, b, ignored) is not none or evidence(b, a, ignored) is not none
 }
 
@@ -59,11 +81,26 @@ pub fn have_parted(a: [Fix], b: [Fix]) -> Bool {
     other_fixes_do_not_matter(b, a, wild)  // The evidence may be either horse's latest fix.
   }
 
+  claim if result and track.are_spaced(a) and track.are_spaced(b) {
+    are_away_whichever_is_wild(a, b)
+  }
+
   // Horses whose last two fixes were at the same times, and far apart, have parted.
   claim if track.are_spaced(a) and track.are_spaced(b) and are_far_twice(a, b) { result }
 
   found = evidence(a, b, none) else evidence(b, a, none) else return false
-  found.is_confirmed(a, b)
+  is_confirmed = found.is_confirmed(a, b)
+  prove every wild: Fix {
+    if is_confirmed and track.are_spaced(a) and track.are_spaced(b) {
+      is_away(a, b, wild) or is_away(b, a, wild)
+    }
+  } by {
+    other_fixes_do_not_matter(a, b, wild)
+    other_fixes_do_not_matter(b, a, wild)
+    cases wild == found.fix or wild == found.other.after or found.other.before == wild
+  }
+
+  is_confirmed
 }
 
 // This is why only the three fixes of the evidence have to be tried.

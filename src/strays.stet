@@ -21,6 +21,10 @@ pub fn find(census: Census, companions: [List<Size>]) -> List<Stray> {
     }
   }
 
+  claim every stray in result {
+    every other in stray.has_left { are_away(census, stray.horse, other) }
+  }
+
   // A silent collar is never a stray.
   claim every stray in result { census.is_heard(stray.horse) }
 
@@ -69,10 +73,14 @@ pub fn find(census: Census, companions: [List<Size>]) -> List<Stray> {
   strays
 }
 
+// Whether its heard companions linked the horse to the other, at either of its last two fixes.
+spec fn is_chained(census: Census, horse: Size, other: Size, companions: [Size]) -> Bool {
+  heard = companions.filter(one => census.is_heard(one))
+  rounds.have_caught_up(census, horse, heard) and rounds.is_linked(census, horse, other, heard)
+}
+
 spec fn is_cut_off(census: Census, stray: Stray, companions: [Size]) -> Bool {
-  heard = companions.filter(other => census.is_heard(other))
-  not rounds.have_caught_up(census, stray.horse, heard)
-    or every other in stray.has_left { not rounds.is_linked(census, stray.horse, other, heard) }
+  every other in stray.has_left { not is_chained(census, stray.horse, other, companions) }
 }
 
 spec fn has_left_everyone(census: Census, horse: Size, companions: [Size]) -> Bool {
@@ -104,7 +112,15 @@ proof fn reported_together(census: Census, horse: Size, other: Size) {
   prove others[others.size - 2].at == previous.at
 }
 
+spec fn are_away(census: Census, a: Size, b: Size) -> Bool {
+  a < census.believable.size
+    and b < census.believable.size
+    and parting.are_away_whichever_is_wild(census.believable[a], census.believable[b])
+}
+
 fn have_parted(census: Census, a: Size, b: Size) -> Bool {
+  claim if result { are_away(census, a, b) }
+
   parting.have_parted(census.believable[a], census.believable[b])
 }
 
