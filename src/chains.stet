@@ -108,7 +108,7 @@ pub fn Chains.linked_to(edit self, census: Census, horse: Size, companions: [Siz
     }
 
     start = Sighting { horse, fix }
-    index = @traced_through.get(start) else @trace_from(census, start, companions)
+    index = @traced_through.get(start) else @trace_from(census, start, judged, companions)
     prove is_chain_of(census, @circles, start, @traced[index])
     proof has_whole_chains(census, @circles, start, companions, @traced[index])
     linked.add_all(@traced[index])
@@ -148,14 +148,20 @@ fn fixes_to_judge(census: Census, horse: Size, companions: [Size]) -> [Fix] {
 }
 
 // Returns the chain's position in `traced`.
-fn Chains.trace_from(edit self, census: Census, start: Sighting, companions: [Size]) -> Size {
+fn Chains.trace_from(
+  edit self,
+  census: Census,
+  start: Sighting,
+  judged: [Fix],
+  companions: [Size],
+) -> Size {
   proved require @is_valid(census)
     and @are_in_circle(start.horse, companions)
     and is_real(census, start)
   claim @is_valid(census) and @circles == old @circles
   claim result < @traced.size and is_chain_of(census, @circles, start, @traced[result])
 
-  snapshot = @snapshot(census, start, companions)
+  snapshot = @snapshot(census, start, judged, companions)
   chain = snapshot.chain_from(census, start)
   linked = snapshot.with_missing(census, chain)
   proof is_whole(census, @circles, start, snapshot, chain, linked)
@@ -217,7 +223,13 @@ fn Chains.possible_links(self, census: Census, horse: Size) -> List<Size> {
 
 // Collars that report at their own times are all seen, but among collars that report together, one
 // that didn't is missing. Its old fix would leave room for it to be beside almost anyone.
-fn Chains.snapshot(self, census: Census, start: Sighting, companions: [Size]) -> Snapshot {
+fn Chains.snapshot(
+  self,
+  census: Census,
+  start: Sighting,
+  judged: [Fix],
+  companions: [Size],
+) -> Snapshot {
   proved require @is_valid(census) and is_real(census, start)
   claim result.is_taken_at(census, @circles, start)
 
@@ -237,8 +249,11 @@ fn Chains.snapshot(self, census: Census, start: Sighting, companions: [Size]) ->
     if is_seen { found.seen.push(Sighting { horse, fix }) }
     if gap > max_silence { continue }
 
-    // A fix that's nearer to another of the first horse's fixes is in that chain too. If it were
-    // wild it would break both, so the horse's next nearest fix can stand in for it.
+    // A fix that's in both of the first horse's chains would break both if it were wild.
+    is_in_both = judged.all(own => nearest(census.believable[horse], own.at) == fix)
+    if is_seen and not is_in_both { continue }
+
+    // If the fix belongs more to another time, the horse's next nearest one can stand in for it.
     if nearest(census.believable[start.horse], fix.at) != start.fix {
       by_gap = around(census.believable[horse], at).sorted_by(one => (one.at - at).abs())
       found.missing.push(Missing { horse, fixes: by_gap.first_items(2) })
@@ -317,8 +332,9 @@ fn Snapshot.bridge_from(self, fixes: [Fix]) -> Bridge {
   claim result.length >= 0 and (result.length == 0 or not @missing.is_empty())
   claim every horse in result.horses { @missing.any(one => one.horse == horse) }
 
+  // Halfway between two of this horse's fixes the later counts, as it may have left by then.
   separations = @missing.map(one => {
-    (one.fixes.map(fix => separation(fix, nearest(fixes, fix.at))).sorted(), one.horse)
+    (one.fixes.map(fix => separation(fix, nearest(fixes, fix.at + 1ms))).sorted(), one.horse)
   })
 
   var bridge = Bridge { horses: [], length: 0 }

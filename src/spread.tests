@@ -11,12 +11,14 @@ const rounds = 22
 const round_time = 6h
 
 // Each collar reports at its own time, which is up to `widest_lag` before the round.
-table Schedule   | widest_lag: Duration {
-  together       | 0s
-  within_minute  | 1m
-  within_quarter | 15m
-  within_hour    | 1h
-  any_time       | 6h
+// With whole hours, a fix is often just halfway between two of another horse's.
+table Schedule   | widest_lag: Duration | step: Duration {
+  together       | 0s                   | 1s
+  within_minute  | 1m                   | 1s
+  within_quarter | 15m                  | 1s
+  within_hour    | 1h                   | 1s
+  any_time       | 6h                   | 1s
+  whole_hours    | 5h                   | 1h
 }
 
 // In meters east and north. Each spot is under 1 km from the one before it, or if the band branches
@@ -50,7 +52,7 @@ fn draw_band(
   pace = rng.below(2) * rng.below(top_pace)
   var tracks = List<List<Fix>>()
   for (east, north) in draw_spots(edit rng, size, branch_chance) {
-    lag = 1s * rng.below(schedule.widest_lag.seconds() + 1)
+    lag = schedule.step * rng.below(schedule.widest_lag / schedule.step + 1)
     tracks.push(List.filled_by(rounds, round => {
       ago = lag + round_time * (rounds - 1 - round)
       walked = pace * (ago.seconds() % 86_400 - 43_200).abs() / 3_600
@@ -222,6 +224,16 @@ test "a horse that goes far is named at its second position, once its band has r
   going: Going,
 ) {
   var tracks = band_with_leaver(seed, schedule, going, positions: 3)
+  lose(edit tracks[tracks.size - 1], 0)
+  expect is_last_named(tracks)
+}
+
+test "a companion that reports halfway between a leaver's positions doesn't delay it" {
+  var tracks = each(
+    band_with_leaver(4243538886450978414, :any_time, :traveling, positions: 3),
+    band_with_leaver(11015602507952170362, :whole_hours, :standing, positions: 3),
+  )
+
   lose(edit tracks[tracks.size - 1], 0)
   expect is_last_named(tracks)
 }
