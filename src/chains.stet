@@ -37,7 +37,7 @@ data Snapshot {
 }
 
 // A horse that didn't report then, and the fixes that show its place in the band.
-data Missing { horse: Size, fixes: List<Fix> }
+data Missing { horse: Size, fixes: List<Fix>, meters_per_hour: Int }
 
 // The missing horses that lead on from one that's seen, and how many meters they may reach.
 data Bridge { horses: List<Size>, length: Int }
@@ -254,11 +254,11 @@ fn Chains.snapshot(
     if is_seen and not is_in_both { continue }
 
     // If the fix belongs more to another time, the horse's next nearest one can stand in for it.
-    if nearest(census.believable[start.horse], fix.at) != start.fix {
+    is_from_another_time = nearest(census.believable[start.horse], fix.at) != start.fix
+    if is_from_another_time or not is_seen {
       by_gap = around(census.believable[horse], at).sorted_by(one => (one.at - at).abs())
-      found.missing.push(Missing { horse, fixes: by_gap.first_items(2) })
-    } else if not is_seen {
-      found.missing.push(Missing { horse, fixes: [fix] })
+      fixes = by_gap.first_items(if is_from_another_time { 2 } else { 1 })
+      found.missing.push(Missing { horse, fixes, meters_per_hour: pace(by_gap) })
     }
   }
 
@@ -334,7 +334,7 @@ fn Snapshot.bridge_from(self, fixes: [Fix]) -> Bridge {
 
   // Halfway between two of this horse's fixes the later counts, as it may have left by then.
   separations = @missing.map(one => {
-    (one.fixes.map(fix => separation(fix, nearest(fixes, fix.at + 1ms))).sorted(), one.horse)
+    (one.fixes.map(fix => one.separation(fix, nearest(fixes, fix.at + 1ms))).sorted(), one.horse)
   })
 
   var bridge = Bridge { horses: [], length: 0 }
@@ -352,8 +352,16 @@ fn Snapshot.bridge_from(self, fixes: [Fix]) -> Bridge {
 }
 
 // How far apart two fixes are, and how far the band may have walked between them.
-fn separation(a: Fix, b: Fix) -> (Int, Int) {
-  (a.place.distance_to(b.place), closeness.grazing_reach(a.at - b.at) - band_spread)
+fn Missing.separation(self, a: Fix, b: Fix) -> (Int, Int) {
+  time = (a.at - b.at).abs()
+  traveled = @meters_per_hour * time.seconds() / 3_600
+  (a.place.distance_to(b.place), closeness.grazing_reach(time) - band_spread + traveled)
+}
+
+// In meters an hour, between the first two fixes.
+fn pace(fixes: [Fix]) -> Int {
+  [a, b, ..] = fixes else return 0
+  a.place.distance_to(b.place) * 3_600 / (a.at - b.at).abs().seconds()
 }
 
 // Up to two fixes on each side of that time.

@@ -168,3 +168,13 @@ test "a wild position that brings a neighbor along doesn't make a band the large
   tracks.push([fix(12, 40.0), fix(6, 50.0), fix(0, 20.0)])
   expect stray_horses(tracks).filter(horse => horse < 6) == []
 }
+
+test "a horse that reports at another hour still links a line that travels fast" {
+  tracks = [(0, 0.0), (2, 0.9), (0, 1.8), (0, 1.9), (0, 2.0)].map(
+    ((lag, east)) => List
+      .filled_by(4, i => lag + 18 - 6 * i)
+      .map(ago => fix(ago, east + 3.0 * F64(ago)))
+  )
+
+  expect stray_horses(tracks) == []
+}
