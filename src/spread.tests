@@ -185,10 +185,11 @@ test "the horses of a band are all companions, whenever its collars report" (
   expect companions.learn(tracks, now).all(found => found.size == size - 1)
 }
 
-// How far a horse has to be from its band for that to show, whenever the collars report.
-table Going | top_pace: Int | least_way: Int {
-  standing  | 1             | 8_000
-  traveling | 1_000         | 15_000
+// How far a horse has to be from its band for that to show, whenever the collars report. A band
+// that travels is allowed twice its pace, so it takes more to be clear of its path.
+table Going | top_pace: Int | least_way: Int | least_way_aside: Int {
+  standing  | 1             | 8_000          | 8_000
+  traveling | 1_000         | 15_000         | 20_000
 }
 
 // The last horse is far from the band at its latest `positions`.
@@ -197,12 +198,14 @@ fn band_with_leaver(
   schedule: Schedule,
   going: Going,
   positions: Int,
+  is_sideways: Bool = false,
 ) -> List<List<Fix>> {
   var rng = random.new(seed)
   size = rng.between(2, 24)
   var tracks = draw_band(edit rng, size, schedule, going.top_pace)
-  way = rng.between(going.least_way, 30_000)
-  for ago in 0..positions { displace(edit tracks[size - 1], ago, way, 0) }
+  way = rng.between(if is_sideways { going.least_way_aside } else { going.least_way }, 30_000)
+  (east, north) = if is_sideways { (0, way) } else { (way, 0) }
+  for ago in 0..positions { displace(edit tracks[size - 1], ago, east, north) }
   tracks
 }
 
@@ -214,16 +217,20 @@ test "a horse that goes far is named by its third position, whenever the collars
   seed: u64,
   schedule: Schedule,
   going: Going,
+  is_sideways: Bool,
 ) {
-  expect is_last_named(band_with_leaver(seed, schedule, going, positions: 3))
+  expect is_last_named(
+    band_with_leaver(seed, schedule, going, positions: 3, is_sideways: is_sideways)
+  )
 }
 
 test "a horse that goes far is named at its second position, once its band has reported since" (
   seed: u64,
   schedule: Schedule,
   going: Going,
+  is_sideways: Bool,
 ) {
-  var tracks = band_with_leaver(seed, schedule, going, positions: 3)
+  var tracks = band_with_leaver(seed, schedule, going, positions: 3, is_sideways: is_sideways)
   lose(edit tracks[tracks.size - 1], 0)
   expect is_last_named(tracks)
 }
@@ -242,8 +249,8 @@ test "a companion that reports halfway between a leaver's positions doesn't dela
 data Split { tracks: List<List<Fix>>, parts: List<Int> }
 
 // A line breaks into parts of about the same size, which walk 3 to 25 km from each other. They may
-// have only just set out.
-fn draw_split(edit rng: Rng, part_count: Int, schedule: Schedule) -> Split {
+// have only just set out. If it's over, they have been at least 12 km apart for 16 hours.
+fn draw_split(edit rng: Rng, part_count: Int, schedule: Schedule, is_over: Bool = false) -> Split {
   largest = rng.between(2, 6)
   var parts = List<Int>()
   for part in 0..part_count {
@@ -251,8 +258,8 @@ fn draw_split(edit rng: Rng, part_count: Int, schedule: Schedule) -> Split {
   }
 
   var tracks = draw_band(edit rng, parts.size, schedule, top_pace: 1_000, branch_chance: 0.0)
-  began = now - 1h * rng.between(1, 30)
-  way = rng.between(3_000, 25_000)
+  began = now - 1h * rng.between(if is_over { 24 } else { 1 }, 30)
+  way = rng.between(if is_over { 12_000 } else { 3_000 }, 25_000)
   for horse, part in parts {
     for edit fix in tracks[horse] {
       fix = moved(fix, part * ((fix.at - began).seconds() * 1_500 / 3_600).clamp(0, way), 0)
@@ -298,4 +305,49 @@ test "one wild or lost position doesn't tip a split in three, if the collars rep
   seed: u64,
 ) {
   expect_only_real_strays(seed, 3, :together)
+}
+
+test "after a split, just the real strays are named, if the collars report within an hour" (
+  seed: u64,
+) {
+  var rng = random.new(seed)
+  schedule = each(Schedule.together, :within_minute, :within_quarter, :within_hour)
+  split = draw_split(edit rng, each(2, 3), schedule, is_over: true)
+  found = report_on(split.tracks)
+  for horse in 0..split.parts.size {
+    expect found.strays.any(party => party.horses.has(horse)) == split.has_really_strayed(horse)
+  }
+}
+
+test "a wild position from days ago doesn't teach the wrong companions" (
+  seed: u64,
+  schedule: Schedule,
+) {
+  var rng = random.new(seed)
+  var split = draw_split(edit rng, 2, schedule)
+  ago = rng.between(3, rounds - 1)
+  error = [2_000, 6_000, 40_000][rng.below(3)]
+  (east, north) = (rng.between(-error, error), rng.between(-error, error))
+  displace(edit split.tracks[rng.below(split.parts.size)], ago, east, north)
+  strays = report_on(split.tracks).strays.flat_map(party => party.horses)
+  expect strays.filter(horse => not split.has_really_strayed(horse)) == []
+}
+
+// README.md gives these shares, so change it if they change.
+test "with collars on their own hours, a near horse is seldom named and a far one may be late" {
+  expect percent_named(way: 5_000, positions: 9) == 15
+  expect percent_named(way: 7_000, positions: 3) == 100
+  expect percent_named(way: 12_000, positions: 2) == 67
+}
+
+fn percent_named(way: Int, positions: Int) -> Int {
+  List
+    .filled_by(100, seed => {
+      var rng = random.new(u64(seed))
+      size = rng.between(3, 20)
+      var tracks = draw_band(edit rng, size, :any_time, top_pace: 1)
+      for ago in 0..positions { displace(edit tracks[size - 1], ago, 0, way) }
+      is_last_named(tracks)
+    })
+    .count(is_named => is_named)
 }
