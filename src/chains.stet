@@ -14,7 +14,6 @@ import ./rounds {
   is_linked, is_nearest, is_on_round,
 }
 import ./track { Fix, half_spacing }
-import ./parting
 
 // One lost fix can keep a collar silent for this long, though it's otherwise always heard.
 const max_silence = heard_for * 2
@@ -70,11 +69,7 @@ fn join(edit circles: UnionFind, horse: Size, others: [Size]) {
   claim are_joined(circles, horse, others)
   claim keeps_joined(old circles, circles)
 
-  for done, other in others {
-    invariant are_joined(circles, horse, others[..done]) and keeps_joined(old circles, circles)
-
-    _ = circles.union(horse, other)
-  }
+  for other in others { _ = circles.union(horse, other) }
 }
 
 // The horses that were in a chain with this one at either of its last two fixes. A fix that most of
@@ -99,12 +94,6 @@ pub fn Chains.linked_to(edit self, census: Census, horse: Size, companions: [Siz
     invariant @is_valid(census) and @circles == old @circles
     invariant every earlier in judged[..done] {
       has_chains_from(census, Sighting { horse, fix: earlier }, companions, linked)
-    }
-
-    invariant if every one in judged {
-      is_on_round(census, horse, one) and is_by_itself(census, horse, one)
-    } {
-      every other in linked { other == horse }
     }
 
     start = Sighting { horse, fix }
@@ -132,18 +121,6 @@ fn fixes_to_judge(census: Census, horse: Size, companions: [Size]) -> [Fix] {
 
   usual_age = median(ages)
   latest = nearest(fixes, census.now - usual_age)
-  prove if have_caught_up(census, horse, companions) { latest == fixes.last() } by {
-    spec last = fixes[fixes.size - 1]
-    prove 2 * ages.count(age => age <= census.now - last.at) >= ages.size
-    prove if usual_age > census.now - last.at {
-      ages.count(age => age <= census.now - last.at) <= ages.count(age => age < usual_age)
-    }
-
-    prove usual_age <= census.now - last.at
-    prove is_nearest(fixes, census.now - usual_age, latest)
-    prove latest.at >= last.at
-  }
-
   fixes[..fixes.partition_point(one => one.at <= latest.at)].last_items(2)
 }
 
@@ -167,14 +144,13 @@ fn Chains.trace_from(
   proof is_whole(census, @circles, start, snapshot, chain, linked)
 
   // A link through a missing horse may not hold the other way, so those beyond one trace their own.
-  spec whole = snapshot
   direct = Snapshot { ..snapshot, missing: [] }
   sharers = direct.chain_from(census, start)
   prove every one in sharers { chain.has(one) }
+
+  // A horse that's on the round shares only a chain that was traced at the time of its own fix.
   prove every one in sharers {
     if @circles[one.horse] == @circles[start.horse] { is_chain_of(census, @circles, one, linked) }
-  } by {
-    can_share(census, @circles, start, whole, direct, sharers, linked, one)
   }
 
   index = @traced.size
@@ -208,12 +184,8 @@ fn Chains.possible_links(self, census: Census, horse: Size) -> List<Size> {
   prove every other in 0..census.horses.size {
     if @circles[other] == @circles[horse] { horses.has(other) }
   } by {
-    if census.grouping.bands.first_where(band => band.has(other)) is some(band) {
-      prove @circles[band[0]] == @circles[horse]
-      prove bands.has(band)
-    } else {
+    if not census.grouping.bands.any(band => band.has(other)) {
       prove every band in census.grouping.bands { band.count(one => one == other) == 0 }
-      prove census.grouping.bands.sum(band => band.count(one => one == other)) == 0
       prove census.grouping.alone.has(other) or census.grouping.unheard.has(other)
     }
   }
@@ -271,8 +243,6 @@ fn Snapshot.with_missing(self, census: Census, chain: [Sighting]) -> Set<Size> {
 
   var linked = Set.of(chain.map(one => one.horse))
   for link in chain {
-    invariant @has_just(chain, linked)
-
     if @missing.all(one => linked.has(one.horse)) { break }
     linked.extend(@bridge_from(census.believable[link.horse]).horses)
   }
@@ -380,11 +350,5 @@ fn nearest(fixes: [Fix], at: Moment) -> Fix {
 fn median(times: [Duration]) -> Duration {
   claim times.has(result) and 2 * times.count(time => time < result) < times.size
 
-  in_order = times.sorted()
-  middle = (times.size - 1) / 2
-  found = in_order[middle]
-  prove in_order[middle..].count(time => time < found) == 0
-  proof count_join(in_order[..middle], in_order[middle..], time => time < found)
-  prove in_order == in_order[..middle] + in_order[middle..]
-  found
+  times.sorted()[(times.size - 1) / 2]
 }

@@ -68,6 +68,9 @@ pub fn group(tracks: [[Fix]], linking: Linking = :at_one_moment) -> Grouping {
     for horse in found.members { labels[horse] = labels[found.members[0]] }
   }
 
+  // So the loop below comes to every horse's label.
+  prove labels.size == tracks.size and every label in labels { label < tracks.size }
+
   var grouping = Grouping { bands: [], alone: [], unheard: [] }
   for label in 0..tracks.size {
     invariant grouping.has_only(tracks.size)

@@ -62,8 +62,6 @@ pub fn bands(census: Census) -> List<Line> {
         == census.grouping.bands[..n].sum(band => band.count(one => one == horse))
     }
 
-    prove in_bands.sum(line => line.times_listed(census, horse))
-      == census.grouping.bands.sum(band => band.count(one => one == horse))
     prove alone.sum(line => line.times_listed(census, horse))
       == census.grouping.alone.count(one => one == horse)
     prove unheard.sum(line => line.times_listed(census, horse))
@@ -107,17 +105,6 @@ pub fn short_report(census: Census, camp: Place?) -> List<Line> {
   closing: List<Line> = if found.knows_companions { [] } else { [:still_learning] }
   lines = opening + excursions + parties + alone + unheard + closing
   prove every party in found.strays { lines.has(:stray(party)) }
-  prove every line in lines {
-    if line is :stray(party) { found.strays.has(party) }
-  }
-
-  prove every horse: Size {
-    names_stray(lines, horse) == report.has_horse(found.strays, horse)
-  }
-
-  prove every horse: Size {
-    lines.has(:unheard(horse)) == census.grouping.unheard.has(horse)
-  }
 
   prove every horse: Size {
     lines.has(:alone(horse)) == (census.grouping.alone.has(horse) and not found.to_fetch.has(horse))

@@ -66,11 +66,7 @@ fn into_parties(census: Census, found: [strays.Stray]) -> List<StrayParty> {
 
   standings = census.grouping.standings()
   var parties = List<StrayParty>()
-  for done, stray in found {
-    invariant every horse: Size {
-      has_horse(parties, horse) == found[..done].any(one => one.horse == horse)
-    }
-
+  for stray in found {
     match parties.find_where(party => standings[party.horses[0]].is_with(standings[stray.horse])) {
       some(index) => parties[index].horses.push(stray.horse)
       none => parties.push(StrayParty { horses: [stray.horse], has_left: stray.has_left })

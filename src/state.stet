@@ -101,14 +101,8 @@ pub fn State.follow_bands(edit self, now: Moment) {
 
   current = @census(now)
   collars = @horses.all().keys()
-  prove collars == @horses.entries().map(entry => entry.0)
-  prove every i in 0..collars.size {
-    (old self).fixes_of(collars[i]) == current.horses[i].track.fixes
-  }
 
   for index, last_band in current.following.last_numbers {
-    invariant every collar: Collar { @fixes_of(collar) == (old self).fixes_of(collar) }
-
     if current.horses[index].last_band != last_band {
       @horses.put(collars[index], Horse { ..current.horses[index], last_band })
     }
@@ -116,8 +110,6 @@ pub fn State.follow_bands(edit self, now: Moment) {
 
   @next_band = current.following.next_number
   for (turn, members) in current.following.turns {
-    invariant every collar: Collar { @fixes_of(collar) == (old self).fixes_of(collar) }
-
     @record(Event { at: now, turn, horses: members.map(member => current.horses[member].name) })
   }
 }

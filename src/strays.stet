@@ -21,6 +21,7 @@ pub fn find(census: Census, companions: [List<Size>]) -> List<Stray> {
     }
   }
 
+  // The two are over 1 km apart at the latest position of one, whichever one position is wild.
   claim every stray in result {
     every other in stray.has_left { are_away(census, stray.horse, other) }
   }
@@ -42,17 +43,11 @@ pub fn find(census: Census, companions: [List<Size>]) -> List<Stray> {
   standings = census.grouping.standings()
   prove every horse in census.grouping.alone {
     horse >= standings.size or standings[horse] is :alone
-  } by {
-    prove census.grouping.alone.count(one => one == horse) >= 1
-    prove census.grouping.bands.sum(band => band.count(one => one == horse)) == 0
-    prove every band in census.grouping.bands { band.count(one => one == horse) == 0 }
   }
 
   settled = settled_standings(census)
   var strays = List<Stray>(), traced = Chains(census, companions)
   for horse in 0..census.horses.size {
-    invariant traced.is_valid(census)
-    invariant every one, others in companions { traced.are_in_circle(one, others) }
     invariant every stray in strays {
       stray.horse < companions.size and is_cut_off(census, stray, companions[stray.horse])
     }
@@ -106,10 +101,6 @@ proof fn reported_together(census: Census, horse: Size, other: Size) {
   prove rounds.is_on_round(census, horse, last) and rounds.is_by_itself(census, horse, last)
   prove rounds.is_on_round(census, horse, previous) and rounds.is_by_itself(census, horse, previous)
   prove every fix in others { fix.at <= previous.at or fix.at == last.at }
-  prove any one in others { parting.are_far_at_once(last, one) }
-  prove any one in others { parting.are_far_at_once(previous, one) }
-  prove others.size >= 2 and others[others.size - 1].at == last.at
-  prove others[others.size - 2].at == previous.at
 }
 
 spec fn are_away(census: Census, a: Size, b: Size) -> Bool {
@@ -294,13 +285,9 @@ fn largest_party(standings: [Standing], horses: [Size]) -> List<Size>? {
   }
 
   party = horses.filter(horse => horse == leader or standings[horse].is_with(standings[leader]))
-  prove party.size >= 1
   prove if standings.get(leader) is some(:in_band(band)) {
     count_in(standings, horses, band) <= party.size
   }
 
-  prove most <= party.size
-  prove horses[..horses.size] == horses
-  prove every band: Size { count_in(standings, horses, band) <= most }
   party
 }

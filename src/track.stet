@@ -97,7 +97,6 @@ pub fn Track.believable(self) -> List<Fix> {
   var kept = List<Fix>()
   prove are_spaced(@fixes)
   for index, fix in @fixes {
-    invariant are_spaced(kept)
     invariant every one in kept {
       any i in 0..index { @fixes[i] == one and @is_possible(i) }
     }

@@ -201,10 +201,7 @@ proof fn is_whole(
     }
   }
 
-  if is_by_itself(census, start.horse, start.fix) {
-    prove all_reported_at(census, at)
-    stands_apart(census, start, snapshot, start)
-  }
+  if is_by_itself(census, start.horse, start.fix) { stands_apart(census, start, snapshot, start) }
 }
 
 // A horse that's by itself touches no other.
@@ -215,33 +212,4 @@ proof fn stands_apart(census: Census, start: Sighting, snapshot: Snapshot, loner
 
   prove all_reported_at(census, start.fix.at)
   prove every one in snapshot.seen { one.fix.at == start.fix.at }
-  prove every one in snapshot.seen { one == loner or parting.are_far_at_once(loner.fix, one.fix) }
-  prove start == loner or parting.are_far_at_once(loner.fix, start.fix)
-}
-
-// A horse that's on the round shares only a chain that was traced at the time of its own fix.
-proof fn can_share(
-  census: Census,
-  circles: [Size],
-  start: Sighting,
-  snapshot: Snapshot,
-  direct: Snapshot,
-  sharers: [Sighting],
-  linked: Set<Size>,
-  one: Sighting,
-) {
-  require is_real(census, start) and snapshot.is_sound(census, start)
-  require direct.seen == snapshot.seen
-    and direct.usual_gap == snapshot.usual_gap
-    and direct.missing.is_empty()
-  require direct.is_traced(start, sharers) and sharers.has(one) and linked.has(one.horse)
-  require has_neighbors(census, circles, start.horse, start.fix.at, linked)
-    and is_chain_of(census, circles, start, linked)
-  require circles.get(one.horse) == circles.get(start.horse)
-  claim is_chain_of(census, circles, one, linked)
-
-  if one != start and is_on_round(census, one.horse, one.fix) {
-    prove one.fix.at == start.fix.at
-    if is_by_itself(census, one.horse, one.fix) { stands_apart(census, start, direct, one) }
-  }
 }
