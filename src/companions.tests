@@ -49,3 +49,10 @@ test "a horse that is alone keeps its companions" {
 test "a horse that settles in another band gets new companions" {
   expect learned(["1115555", "1111111", "1111111", "5555555", "5555555"])[0] == [3, 4]
 }
+
+test "a horse that has been alone for four weeks has no companions left" {
+  // Its first day away is a leap, which leaves it in the band until the next.
+  band = days_at("1".repeat(40))
+  expect learn([days_at("1".repeat(12) + "5".repeat(28)), band, band], now)[0] == [1, 2]
+  expect learn([days_at("1".repeat(11) + "5".repeat(29)), band, band], now)[0] == []
+}

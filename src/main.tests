@@ -142,6 +142,13 @@ test "a line that isn't a command is refused, and the lines after it aren't run"
   })
 }
 
+test "a line that's too long is refused, even as a greeting" {
+  with_server(() => {
+    reply = write_bytes("thief", "HELLO {"x".repeat(300)}\nBANDS\n", 5s)
+    expect reply.bytes() == "ERR bad_request\n\n" and reply.is_closed()
+  })
+}
+
 test "when two phones give out one name at once, only one succeeds" {
   with_server(() => {
     replies = simulate(only: [], () => tasks.map_index(2, i => ask("ADD c{i} Bor", "phone-{i}")))

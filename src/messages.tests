@@ -74,6 +74,25 @@ test "the report names what needs attention, and where to begin" {
     """
 }
 
+test "a band that's out of its range is said to be staying out or coming back" {
+  (before, label, to_fetch) = each((12.0, "Staying out", 2), (20.0, "Coming back", 0))
+  horses = ["Bor", "Khar"].map(name => grazer(name, 0.0, [before, 12.0]))
+  lines = short_report(Census(horses[..], 1, now), none).lines().map(line => copy line)
+  expect lines.first() == "2 of 2 horses heard, {to_fetch} to fetch."
+  expect lines.last()
+    == "{label}: band 1 (Bor, Khar), 12 km from its usual ground, at 47.0000,106.1582, 2 h ago."
+}
+
+test "when a pair parts, each is placed by the other" {
+  horses = [grazer("Bor", 0.0, [0.0, 0.0]), grazer("Khar", 0.0, [4.0, 4.0])]
+  expect short_report(Census(horses, 1, now), none) == """
+    2 of 2 horses heard, 2 to fetch.
+    Begin with Bor, at 47.0000,106.0000, 2 h ago. Search 5 km around.
+    Stray: Bor, 4 km west of Khar, at 47.0000,106.0000, 2 h ago.
+    Stray: Khar, 4 km east of Bor, at 47.0000,106.0527, 2 h ago.
+    """
+}
+
 test "a quiet day takes one line" {
   horses = [grazer("Bor", 0.0, []), grazer("Khar", 0.0, [])]
   expect short_report(Census(horses, 1, now), none) == "2 of 2 horses heard, 0 to fetch."

@@ -47,3 +47,9 @@ test "horses have parted exactly if they look apart with any one fix taken out" 
     (a + b).all(wild => look_apart(a.filter(one => one != wild), b.filter(one => one != wild)))
   expect have_parted(a, b) == (look_apart(a, b) and survives)
 }
+
+test "a horse that travels may have gone at twice its average pace" {
+  traveler = [fix(6, 0.0), fix(0, 12.0)]
+  expect not look_apart([fix(5, 7.9)], traveler)
+  expect look_apart([fix(5, 8.1)], traveler)
+}

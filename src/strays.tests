@@ -178,3 +178,9 @@ test "a horse that reports at another hour still links a line that travels fast"
 
   expect stray_horses(tracks) == []
 }
+
+test "companions whose collars were silent as a horse left don't hide it once they report" {
+  companion = [fix(24, 0.0), fix(12, 0.0), fix(1, 0.0), fix(0, 0.0)]
+  leaver = [fix(20, 0.0), fix(14, 0.0), fix(8, 20.0), fix(2, 20.0)]
+  expect stray_horses([companion, companion, leaver]) == [2]
+}

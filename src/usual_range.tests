@@ -49,3 +49,22 @@ test "ground is usual for a band even if only one of its collars reports while i
   tracks = [walk(0, at_water + [12.0]), walk(10, [12.0]), walk(10, [12.0])]
   expect excursions_of(tracks) == []
 }
+
+test "a range is known from six days of positions" {
+  expect trend_of_pair(walk(6, [20.0])) == :heading_out
+  expect trend_of_pair(walk(6, [20.0])[1..]) is none
+}
+
+test "a band is going somewhere only if it has made 1 km in five hours or more" {
+  expect trend_of_pair(walk(8, [9.0, 9.9])) == :staying_out
+  expect trend_of_pair(walk(8, [9.9, 9.0])) == :staying_out
+  expect trend_of_pair(walk(8, [7.0]) + [fix(-4, 7.0)]) is none
+  expect trend_of_pair(walk(8, [7.0]) + [fix(-5, 7.0)]) == :staying_out
+}
+
+test "a band is out only if most of its horses are, and at least two" {
+  (outside, inside) = (walk(8, [5.2, 5.2]), walk(8, [4.8, 4.8]))
+  expect excursions_of([outside, outside, inside]).size == 1
+  expect excursions_of([outside, outside, inside, inside]) == []
+  expect excursions_of([outside, [fix(0, 5.2)]]) == []
+}
