@@ -41,7 +41,7 @@ fn parse_fix(message: Str) -> (Collar, Fix)? {
 fn respond(message: Str) -> Text {
   // A fix is acknowledged only once it's saved. Anyone may replay a datagram, so a reply tells
   // nothing else.
-  claim if result.starts_with("OK") { state.change returned _ }
+  claim if result.starts_with("OK") { state.change returned _ and state.State.add_fix returned _ }
   claim before state.State.add_fix(_, collar, fix, _) { parse_fix(message) == (collar, fix) }
   claim if parse_fix(message) is some((collar, fix)) {
     result == "OK {collar} {fix.at.seconds()}"
