@@ -3,6 +3,14 @@
 ## Open questions
 - **Should a horse that's cut off without moving be fetched?** If the one horse that linked it to
   its band really leaves, or is silent for over two days, it's named as a stray.
+- **Should a split in three have strays at all, when the collars don't report together?** Rule 1
+  can still fail there. Two parts can be taken for one larger band, because of a wild position or
+  while they're still near each other, and then an equal third part is named. Those horses really
+  are apart from their companions. It happened in under 1% of drawn splits with a wild position.
+- **Should BANDS join a wide band whose collars report at their own hours?** It can list one in
+  pieces, since an older position doesn't join two groups. If no piece is larger than a party that
+  has left, that party isn't named, against rule 7. That was 2 to 5% of drawn splits into nearly
+  equal parts. Joining the pieces would make real splits show later.
 
 ## Rules that must always hold
 1. One wild position never declares a stray, whichever horse's collar sent it. In a band that has
@@ -49,8 +57,10 @@
 - A horse hasn't parted from a companion if, at either of its last two positions, a chain of horses
   that were each together with the next linked the two. It may be listed alone meanwhile. An
   unrelated band that grazes between them is no link.
+- A horse's second position away may not count until its companions have reported after it.
 - A horse with no position at that time is taken to have kept its place in the band, for up to two
-  days. It can widen a link by up to 1 km, so a stray that's very near may be named later.
+  days, and stays on that side of a split. It can widen a link by up to 1 km, so a stray that's very
+  near may be named later.
 - It takes two positions to become a stray, and one with the companions to stop being one. So a wild
   position can hide a stray for some hours.
 - A horse that has been alone for about four weeks has no companions left. The report still lists

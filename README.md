@@ -8,9 +8,9 @@ where they usually graze, from the positions alone.
     export FAMILY_TOKEN=$(openssl rand -hex 16) GATEWAY_KEY=$(openssl rand -hex 16)
     tmp/main --listen 127.0.0.1:7700 --data data &
 
-Each secret needs at least 16 bytes. The gateway uses that port over UDP, and the family uses it over
-TCP. To try both in the same bash, add four horses and send five days of positions, in which Bor
-wanders off:
+Each secret needs at least 16 bytes. The gateway uses that port over UDP, and the family uses it
+over TCP. To try both in the same bash, add four horses and send five days of positions, in which
+Bor wanders off:
 
     ask() (
       exec 3<> /dev/tcp/127.0.0.1/7700
@@ -70,23 +70,81 @@ datagram without a good one gets no reply. Send each fix until it's answered, in
 | `ERR in_future collar time`, `ERR too_old collar time` | It's over 5 minutes ahead, or over 30 days old. |
 | `ERR bad_request` | It can't be read, or its place is 0 0. |
 
+## When a stray is named
+Collars that report together serve best. If they do, and none loses a position, a horse that's over
+1 km from its companions and any others is named at its second position. A lost position can delay
+that, and can hide a horse that's within about 6 km for as long as positions keep being lost.
+
+With collars on their own hours, it takes longer and the horse has to go further. In drawn herds:
+
+| The horse is this far from a band that stays put | It was named |
+|-|-|
+| 5 km | In 15 herds of 100, even after nine positions |
+| 7 km | By its third position, in all 100 |
+| 12 km | At its second position in 67, and otherwise once the band had reported after that |
+
+If the band is traveling at 1 km/h, the horse may have to be 20 km from it. NOTES.md begins with the
+cases in which the report can still be wrong.
+
 ## How sure it is
-**Proved,** for calls that return:
-- Every horse with a position from the last 24 hours is in exactly one band or is alone, and every
-  other horse is unheard. That the messages print this faithfully is only tested.
-- A stray has parted from at least one of its companions, and the two still look apart whichever one
-  position of either is ignored. Looking apart takes two other positions, more than 1 km from each
-  other. This is about the positions that remain once the impossible ones are set aside. Choosing
-  those, learning the companions and noticing every real stray are only tested.
-- A collar's positions stay in order of time. A repeat changes nothing, and no position is lost to
-  another until it's 30 days old.
+### Proved
+These hold for calls that return. They take the libraries on trust, and measure distance with the
+server's own function, which is only tested.
 
-**Only tested:** that one wild or lost position makes no stray in a band that's spread out, and that
-horses that really leave one are named. The proof above is about pairs, and such a band's ends are
-always apart, so src/spread.tests draws bands up to 20 km wide.
+**The messages**
+- BANDS lists every horse exactly once. It's unheard just if it has no position from the last 24
+  hours, and otherwise it's in a band or alone.
+- REPORT lists each of those unheard horses, and never as a stray. It names just the strays that
+  were found, and each horse that's in no band, as a stray or as alone.
+- Those lines begin with the right heading and names. An unheard horse's has the last position that
+  it sent, and its age. How coordinates are written, the rest of each line, the other lines, and
+  sending the text are only tested.
 
-Also only tested are which horses make a band, splits and reunions, usual ranges, where to begin,
-the token and the signatures, and that acknowledged positions survive a crash or a power failure.
+**No stray without cause**
+- A position is set aside just if no horse could reach it from the two before it or the two after
+  it, unless that's true of them all. The rest of this is about the positions that remain.
+- A stray has parted from a heard companion. Whichever one position is ignored, the latest of one of
+  them is over 1 km from the other's just before or just after it.
+- The ends of a wide band are always that far apart. So a stray is also never said to have left a
+  companion if a chain of its heard companions, each within 1 km of the next, linked them at either
+  of its last two positions. This is proved only where the collars reported in a round: those in the
+  chain at the same second, and none in the herd at another time to which that position is the
+  horse's nearest. At least half of its heard companions must have reported as lately as it did.
+- Companions follow from the bands at the last 30 midnights, by the rule in NOTES.md. Working out
+  those bands is only tested.
+
+**No stray missed**
+- A horse is named if it's listed in no band, has a heard companion, and its last two positions were
+  in rounds at which every other horse with a track reported from over 1 km away.
+- The function that weighs a split finds a stray if the horse has parted from all its companions, or
+  from a band with more of them than its own side has horses, and not otherwise. For horses that
+  leave together, or collars that don't report in rounds, what it's given and the use of its answer
+  are only tested.
+
+**Positions**
+- A collar's fix is taken unless its time is refused as above. Its positions stay in order of time,
+  a repeat changes nothing, and none is lost to another until it's 30 days old.
+- Adding a horse, removing another and following the bands lose no position.
+- A fix gets `OK` only after the store has saved it. That the store's changes survive a
+  crash or a power failure is tested.
+
+**Who gets in**
+- Until its `HELLO` has the family's token, a connection runs no command, and its handler sends it
+  nothing but `ERR bad_token` or `ERR try_again`.
+- A datagram is acted on or answered only if it's signed with the gateway's key. The reply has just
+  `OK` or a refusal, and that datagram's collar and time.
+- The compiler checks that positions come only that way, and that nothing reaches the saved herd but
+  those two and the ten-minute survey. Reading the secrets and refusing short ones are only tested.
+
+### Only tested
+src/spread.tests draws bands up to 20 km wide, with collars on six kinds of schedule, and checks
+them from the positions to the report:
+- One wild or lost position makes no stray in a band that keeps together, or on the wrong side of a
+  split in two. For a split in three, that's tested only with collars that report together.
+- A horse that goes far is named on every schedule. Horses that leave together are drawn only with
+  collars that report within an hour of each other.
+
+Also only tested are which horses make a band, splits and reunions, usual ranges and where to begin.
 src/season.tests plays weeks of a made-up herd, with lost and wild positions. No real collars have
 been tried.
 
@@ -101,4 +159,6 @@ test/real_size.py runs the built server with 1,000 horses. With the most positio
 - **companions** and **usual_range** learn the habits.
 - **parting** says whether two horses are apart, **chains** whether others link them, and **strays**
   who left.
-- **report** decides what to fetch, and **messages** words it.
+- **report** decides what to fetch, **outline** chooses each message's lines, and **messages** words
+  them.
+- **rounds** defines the terms of the claims about strays, and src/proofs/ has the chains' lemmas.
