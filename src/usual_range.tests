@@ -68,3 +68,7 @@ test "a band is out only if most of its horses are, and at least two" {
   expect excursions_of([outside, outside, inside, inside]) == []
   expect excursions_of([outside, [fix(0, 5.2)]]) == []
 }
+
+test "a position from weeks before the rest doesn't hide a band that's heading out" {
+  expect trend_of_pair([fix(24 * 25, 0.0)] + walk(10, [20.0, 40.0])) == :heading_out
+}
