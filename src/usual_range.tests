@@ -1,3 +1,4 @@
+import random
 import ./steppe { fix, named, now, place }
 
 // A fix every six hours: at the camp for some days, and then at each of `easts`.
@@ -71,4 +72,27 @@ test "a band is out only if most of its horses are, and at least two" {
 
 test "a position from weeks before the rest doesn't hide a band that's heading out" {
   expect trend_of_pair([fix(24 * 25, 0.0)] + walk(10, [20.0, 40.0])) == :heading_out
+}
+
+type SilentDays = Int where 0 <= it <= 22
+
+// The band grazes at the camp for 29 days. Its collars report on a week or more of them.
+fn with_silences(seed: u64, silent_days: SilentDays) -> List<Fix> {
+  var rng = random.new(seed)
+  var days_ago = List.filled_by(29, i => i)
+  if rng.chance(0.5) { rng.shuffle(edit days_ago) }
+  first_silent = rng.between(0, days_ago.size - silent_days)
+  silent = days_ago[first_silent..first_silent + silent_days]
+  walk(29, []).filter(one => not silent.has((now - one.at) / day))
+}
+
+test "a band with a week of positions is out just if it has left, however long its silences" (
+  seed: u64,
+  silent_days: SilentDays,
+  was_tried_in_town: Bool,
+) {
+  in_town: List<Fix> = if was_tried_in_town { [fix(24 * 29 + 6, 90.0)] } else { [] }
+  past = in_town + with_silences(seed, silent_days)
+  expect trend_of_pair(past + [fix(-6, 0.0), fix(-12, 0.0)]) is none
+  expect trend_of_pair(past + [fix(-6, -12.0), fix(-12, -24.0)]) == :heading_out
 }
