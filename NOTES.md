@@ -68,7 +68,8 @@
 
 ### Range and report
 - Usual ground is the camp, and wherever the band was on three days in the older half of its horses'
-  tracks. There's no range until a collar has reported for six days.
+  tracks. That half has at least half of the days with a position, however long the silences. There's
+  no range until a collar has reported for six days.
 - A band is out when most of its horses, and at least two, are over 10 km from usual ground, or over
   5 km both now and at least five hours before. It's heading out or coming back if that distance
   changed by 1 km. One that's coming back is named, but isn't counted as needing fetching.

@@ -6,7 +6,7 @@ import ./track { day, Fix }
 // Ground is usual if the band was near it on this many days, so one wild fix or one trip isn't.
 const min_days_visited = 3
 
-const min_track_length = day * 6
+const days_to_learn = 6
 
 // A collar that reports at the same hours each day may never see the band at water, so several
 // tracks are pooled. More than this would add time and little ground.
@@ -75,10 +75,16 @@ fn usual_fixes(census: Census, horses: [Size]) -> List<Fix> {
 
 fn older_half(fixes: [Fix]) -> [Fix]? {
   (first, last) = (try fixes.first(), try fixes.last())
-  if last.at - first.at < min_track_length { return none }
-  halfway = first.at + (last.at - first.at) / 2
+  if last.at - first.at < day * days_to_learn { return none }
+  var halfway = first.at + (last.at - first.at) / 2
+
+  // A long silence can fill the older half, so it also has half of the days with a fix.
+  days = by_day(fixes)
+  if days.size > days_to_learn { halfway = max(halfway, days[days.size / 2][0].at) }
   fixes[..fixes.partition_point(fix => fix.at <= halfway)]
 }
+
+fn by_day(fixes: [Fix]) -> List<[Fix]> { fixes.chunks_by(fix => fix.at.round_down(day)) }
 
 // Returns none while the range is unknown.
 fn reading(fixes: [Fix], usual: [Fix], camp: Place?) -> Reading? {
@@ -93,7 +99,7 @@ fn reading(fixes: [Fix], usual: [Fix], camp: Place?) -> Reading? {
 // The camp is always usual ground, so the horses aren't out of range when the family moves them.
 fn distance_to_usual(place: Place, fixes: [Fix], camp: Place?) -> Meters? {
   var nearest_each_day = List<Meters>()
-  for one_day in fixes.chunks_by(fix => fix.at.round_down(day)) {
+  for one_day in by_day(fixes) {
     nearest_each_day.push(try one_day.map(fix => place.distance_to(fix.place)).min())
   }
 
