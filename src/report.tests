@@ -33,3 +33,14 @@ test "with nothing to fetch, the search begins with the collar that fell silent 
   horses = [named("Khar", []), grazer(0.0, [], lag: 90), grazer(0.0, [], lag: 30), grazer(0.0, [])]
   expect report_on(horses).begin_with == [2]
 }
+
+test "a band that runs off is still to be fetched once it meets a horse that lives there" {
+  runaways = List.filled(4, grazer(0.0, [20.0, 40.0, 40.0]))
+  expect report_on(runaways + [grazer(40.0, [40.0, 40.0, 40.0])]).to_fetch
+    .has_all(Set.of([0, 1, 2, 3]))
+}
+
+test "a band at home isn't to be fetched because a smaller one has come to it" {
+  visitors = List.filled(8, grazer(0.0, [20.0, 40.0, 40.0]))
+  expect report_on(visitors + List.filled(12, grazer(40.0, [40.0, 40.0, 40.0]))).excursions == []
+}
