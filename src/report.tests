@@ -1,3 +1,4 @@
+import random
 import ./horse { Horse }
 import ./steppe { fix, named, now }
 
@@ -43,4 +44,18 @@ test "a band that runs off is still to be fetched once it meets a horse that liv
 test "a band at home isn't to be fetched because a smaller one has come to it" {
   visitors = List.filled(8, grazer(0.0, [20.0, 40.0, 40.0]))
   expect report_on(visitors + List.filled(12, grazer(40.0, [40.0, 40.0, 40.0]))).excursions == []
+}
+
+type BandSize = Int where 1 <= it <= 20
+
+test "when two bands meet, they're out just if most of the horses are away, in any order" (
+  seed: u64,
+  visitors: BandSize,
+  residents: BandSize,
+) {
+  var horses = List.filled(visitors, grazer(0.0, [20.0, 40.0, 40.0]))
+    + List.filled(residents, grazer(40.0, [40.0, 40.0, 40.0]))
+  var rng = random.new(seed)
+  rng.shuffle(edit horses)
+  expect report_on(horses).excursions.size == Int(visitors > residents)
 }
