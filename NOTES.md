@@ -67,9 +67,11 @@
   it as alone.
 
 ### Range and report
-- Usual ground is the camp, and wherever the band was on three days in the older half of its horses'
-  tracks. That half has at least half of the days with a position, however long the silences. There's
-  no range until a collar has reported for six days.
+- A horse's usual ground is the camp, and wherever it or its companions were on three days in the
+  older half of their tracks. That half has at least half of the days with a position, however long
+  the silences. There's no range until a collar has reported for six days.
+- The seven companions with the most positions are used for that. A horse that has no companion in
+  its band goes by the band's horses instead.
 - A band is out when most of its horses, and at least two, are over 10 km from usual ground, or over
   5 km both now and at least five hours before. It's heading out or coming back if that distance
   changed by 1 km. One that's coming back is named, but isn't counted as needing fetching.

@@ -41,7 +41,7 @@ pub fn prepare(census: Census, camp: Place?) -> Report {
 
   learned = companions.learn(census.believable, census.now)
   parties = into_parties(census, strays.find(census, learned))
-  excursions = usual_range.find_excursions(census, camp)
+  excursions = usual_range.find_excursions(census, learned, camp)
 
   var errands = parties.map(party => Errand { horses: party.horses, is_heading_out: false })
   for excursion in excursions {

@@ -34,12 +34,21 @@ fn Reading.is_outside(self) -> Bool { @distance > 2 * margin or min(@distance, @
 
 fn Reading.progress(self) -> Int { @distance - @before }
 
-// A band is out if most of its horses are, and at least two.
-pub fn find_excursions(census: Census, camp: Place?) -> List<Excursion> {
+// A band is out if most of its horses are, and at least two. `companions` has each horse's usual
+// companions.
+pub fn find_excursions(census: Census, companions: [List<Size>], camp: Place?) -> List<Excursion> {
+  halves = census.believable.map(fixes => older_half(fixes))
+  standings = census.grouping.standings()
   var excursions = List<Excursion>()
   for band, horses in census.grouping.bands {
-    usual = usual_fixes(census, horses)
-    readings = horses.filter_map(horse => reading(census.believable[horse], usual, camp))
+    readings = horses.filter_map(horse => {
+      // The rest of the band may be horses that live here, and that these have only just met. But a
+      // horse that came by itself goes by the band, as one wild fix is enough to put it there.
+      has_companion_here = companions[horse].any(other => standings[other] == :in_band(band))
+      mates = if has_companion_here { companions[horse][..] } else { horses[..] }
+      reading(census.believable[horse], usual_fixes(halves, horse, mates), camp)
+    })
+
     outside = readings.filter(one => one.is_outside())
     if outside.size < 2 or 2 * outside.size <= readings.size { continue }
 
@@ -62,20 +71,20 @@ fn trend_of(readings: [Reading]) -> Trend {
   :staying_out
 }
 
-// Returns these horses' old fixes in order of time. Only the older half of a track teaches, or a
-// band that ran off would soon make that usual.
-fn usual_fixes(census: Census, horses: [Size]) -> List<Fix> {
-  halves = horses.filter_map(horse => older_half(census.believable[horse]))
-  longest_first = halves.sorted_by(fixes => -fixes.size)
-  var pooled = List<Fix>()
-  for fixes in longest_first.first_items(max_teachers) { pooled.extend(fixes) }
+// Returns the old fixes of a horse and its mates, in order of time.
+fn usual_fixes(halves: [[Fix]], horse: Size, mates: [Size]) -> List<Fix> {
+  longest_first = mates.filter(mate => mate != horse).sorted_by(mate => -halves[mate].size)
+  var pooled = copy halves[horse]
+  for mate in longest_first.first_items(max_teachers - 1) { pooled.extend(halves[mate]) }
 
   pooled.sorted_by(fix => fix.at)
 }
 
-fn older_half(fixes: [Fix]) -> [Fix]? {
-  (first, last) = (try fixes.first(), try fixes.last())
-  if last.at - first.at < day * days_to_learn { return none }
+// Only this much of a track teaches, or a band that ran off would soon make that usual. It's empty
+// if the track is too short.
+fn older_half(fixes: [Fix]) -> [Fix] {
+  [first, .., last] = fixes else return fixes[..0]
+  if last.at - first.at < day * days_to_learn { return fixes[..0] }
   var halfway = first.at + (last.at - first.at) / 2
 
   // A long silence can fill the older half, so it also has half of the days with a fix.

@@ -1,4 +1,5 @@
 import random
+import ./companions
 import ./steppe { fix, named, now, place }
 
 // A fix every six hours: at the camp for some days, and then at each of `easts`.
@@ -8,7 +9,8 @@ fn walk(days_at_home: Size, easts: [F64]) -> List<Fix> {
 }
 
 fn excursions_of(tracks: [List<Fix>], camp: Place? = none) -> List<Excursion> {
-  find_excursions(Census(tracks.map(fixes => named("Bor", fixes)), 1, now), camp)
+  census = Census(tracks.map(fixes => named("Bor", fixes)), 1, now)
+  find_excursions(census, companions.learn(census.believable, now), camp)
 }
 
 fn trend_of_pair(fixes: [Fix], camp: Place? = none) -> Trend? {
@@ -95,4 +97,8 @@ test "a band with a week of positions is out just if it has left, however long i
   past = in_town + with_silences(seed, silent_days)
   expect trend_of_pair(past + [fix(-6, 0.0), fix(-12, 0.0)]) is none
   expect trend_of_pair(past + [fix(-6, -12.0), fix(-12, -24.0)]) == :heading_out
+}
+
+test "a horse with a new collar is judged by its band's ground" {
+  expect excursions_of([walk(8, [20.0, 20.0]), [fix(6, 20.0), fix(0, 20.0)]]).size == 1
 }
