@@ -141,3 +141,13 @@ test "whatever the collars send, each horse is listed once, and no silent one go
     }))
   }
 }
+
+test "the family isn't sent to a wild position of one of two strays" {
+  band = ["Alag", "Khaliun", "Saaral"].map(name => grazer(name, 0.0, [0.0, 0.0, 0.0]))
+  pair: List<Horse> = [grazer("Bor", 0.0, [4.0, 4.0, 80.0]), grazer("Khar", 0.0, [4.0, 4.0, 4.0])]
+  expect short_report(Census(band + pair, 1, now), none) == """
+    5 of 5 horses heard, 2 to fetch.
+    Begin with Khar and 1 more, at 47.0000,106.0527, 2 h ago. Search 5 km around.
+    Stray: Bor, Khar, 4 km east of band 1, at 47.0000,106.0527, 2 h ago.
+    """
+}
