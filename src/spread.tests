@@ -138,6 +138,18 @@ test "one wild position makes no stray when another has been lost too" (
   expect_quiet(tracks)
 }
 
+test "a band of any size is never placed at one wild position" (seed: u64, schedule: Schedule) {
+  var rng = random.new(seed)
+  size = rng.between(2, 5)
+  var tracks = draw_band(edit rng, size, schedule)
+  spoiled = rng.below(size)
+
+  // It's off to the side, since one on the band's trail could be a horse that stayed behind.
+  displace(edit tracks[spoiled], 0, 0, rng.between(25_000, 100_000))
+  census = Census(tracks.map(fixes => named("Bor", fixes)), 1, now)
+  for band in census.grouping.bands { expect tracks[spoiled].last() != census.locate(band) }
+}
+
 // Something that one of the other horses does, which puts it between the strays and their band.
 type Distraction = nothing | loses_first | loses_second | falls_silent | follows | turns_back
 
