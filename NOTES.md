@@ -77,5 +77,8 @@
   changed by 1 km. One that's coming back is named, but isn't counted as needing fetching.
 - The search begins with a band that's heading out, then with the most horses, and then with the
   freshest position. If nothing needs fetching, it begins with the collar that fell silent last.
+- Several horses are shown at the latest position of one of the three that reported last, the one
+  nearest the others. Of two horses, it's the one that has leapt less, or else the fresher. A single
+  horse is shown at its latest possible position, even if that may be wild.
 - The report never leaves out a stray or an unheard horse to stay short.
 - Names that differ only in case are the same name. To move a collar, remove it and add it again.

@@ -1,4 +1,5 @@
 // Where every horse stands at one moment.
+import ./closeness
 import ./following { BandNumber, Following }
 import ./grouping { Grouping }
 import ./horse { Horse }
@@ -50,15 +51,26 @@ fn Census.latest(self, horse: Size) -> Fix {
 }
 
 // The one to ride toward, among horses that have all sent a fix. Of the three freshest it's the one
-// nearest the others, so that a wild position doesn't mislead.
+// nearest the others, so that a wild position doesn't mislead. Two are always equally near each
+// other, and then it's the one that has leapt less.
 pub fn Census.guide(self, horses: [Size]) -> Size {
   claim horses.has(result)
 
   by_age = horses.sorted_by(one => @now - @latest(one).at)
   freshest = by_age.first_items(3)
-  freshest.min_by(
-    one => freshest.sum(other => @latest(one).place.distance_to(@latest(other).place))
-  ) else panic("there is a horse to choose")
+  freshest.min_by(one => {
+    distance = freshest.sum(other => @latest(one).place.distance_to(@latest(other).place))
+    (distance, @leap(one, freshest))
+  }) else panic("there is a horse to choose")
+}
+
+// How many meters a horse's latest fix is out of reach of the two before it, and of the latest of
+// each other horse in its party.
+fn Census.leap(self, horse: Size, party: [Size]) -> Int {
+  latest = @latest(horse)
+  witnesses = @believable[horse].last_items(3).filter(fix => fix != latest)
+    + party.filter(other => other != horse).map(other => @latest(other))
+  witnesses.map(fix => closeness.beyond_reach(fix, latest)).min() else 0
 }
 
 pub fn Census.locate(self, horses: [Size]) -> Fix {

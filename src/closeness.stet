@@ -61,10 +61,12 @@ pub fn grazing_reach(time: Duration) -> Int {
     + drifting.seconds() * drifting_meters_per_hour / 3_600
 }
 
-// Whether both fixes could be of one grazing band.
-pub fn are_in_reach(a: Fix, b: Fix) -> Bool {
-  a.place.distance_to(b.place) <= grazing_reach(a.at - b.at)
+// By how many meters two fixes are too far apart to be of one grazing band, or 0 if they aren't.
+pub fn beyond_reach(a: Fix, b: Fix) -> Int {
+  max(a.place.distance_to(b.place) - grazing_reach(a.at - b.at), 0)
 }
+
+pub fn are_in_reach(a: Fix, b: Fix) -> Bool { beyond_reach(a, b) == 0 }
 
 pub fn compare(fix: Fix, other: Stretch) -> Comparison {
   require fix.at <= other.after.at

@@ -151,3 +151,11 @@ test "the family isn't sent to a wild position of one of two strays" {
     Stray: Bor, Khar, 4 km east of band 1, at 47.0000,106.0527, 2 h ago.
     """
 }
+
+test "a pair that's traveling is placed by its fresher position" {
+  pair = [("Bor", 3), ("Khar", 0)].map(
+    ((name, lag)) => named(name, [lag + 12, lag + 6, lag].map(ago => fix(ago, -3.0 * F64(ago))))
+  )
+
+  expect bands(Census(pair, 1, now)) == "Band 1: Bor, Khar, at 47.0000,106.0000, just now."
+}
