@@ -59,3 +59,15 @@ test "when two bands meet, they're out just if most of the horses are away, in a
   rng.shuffle(edit horses)
   expect report_on(horses).excursions.size == Int(visitors > residents)
 }
+
+test "a horse that leaves a line is fetched, though the line turns between two of its positions" {
+  leaver = each(0, 2)
+  horses = List.filled_by(3, horse => {
+    named("Bor", List.filled_by(40, i => 6 * (39 - i) + 3 * (horse % 2)).map(ago => {
+      walked = 0.9 * F64(((ago + 21) % 24 - 12).abs())
+      fix(ago, 0.8 * F64(horse) + walked, if horse == leaver and ago < 24 { 30.0 } else { 0.0 })
+    }))
+  })
+
+  expect report_on(horses).strays.any(party => party.horses.has(leaver))
+}
