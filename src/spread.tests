@@ -40,6 +40,9 @@ fn moved(fix: Fix, east: Int, north: Int) -> Fix {
   Fix { ..fix, place: Place { latitude, longitude } }
 }
 
+// How many minutes after noon and midnight a band turns around.
+type Turning = Int where 0 <= it < 1_440
+
 // Returns the tracks of a band that keeps together, from its west end to its east. It stands still,
 // or walks east and back each day, at up to `top_pace` meters an hour.
 fn draw_band(
@@ -48,6 +51,7 @@ fn draw_band(
   schedule: Schedule,
   top_pace: Int = 3_000,
   branch_chance: F64 = 0.2,
+  turning: Turning = 0,
 ) -> List<List<Fix>> {
   pace = rng.below(2) * rng.below(top_pace)
   var tracks = List<List<Fix>>()
@@ -55,7 +59,7 @@ fn draw_band(
     lag = schedule.step * rng.below(schedule.widest_lag / schedule.step + 1)
     tracks.push(List.filled_by(rounds, round => {
       ago = lag + round_time * (rounds - 1 - round)
-      walked = pace * (ago.seconds() % 86_400 - 43_200).abs() / 3_600
+      walked = pace * ((ago + 1m * turning).seconds() % 86_400 - 43_200).abs() / 3_600
       moved(Fix { at: now - ago, place: steppe.place(0.0) }, east + walked, north)
     }))
   }
@@ -89,10 +93,10 @@ fn expect_quiet(tracks: [List<Fix>]) {
   expect found.strays == [] and found.to_fetch.is_empty() and found.begin_with is none
 }
 
-fn band_with_one_fault(seed: u64, schedule: Schedule) -> List<List<Fix>> {
+fn band_with_one_fault(seed: u64, schedule: Schedule, turning: Turning = 0) -> List<List<Fix>> {
   var rng = random.new(seed)
   size = rng.between(2, 24)
-  var tracks = draw_band(edit rng, size, schedule)
+  var tracks = draw_band(edit rng, size, schedule, turning: turning)
   spoil_one(edit rng, edit tracks)
   tracks
 }
@@ -100,8 +104,9 @@ fn band_with_one_fault(seed: u64, schedule: Schedule) -> List<List<Fix>> {
 test "one wild or lost position makes no stray in any band, whenever its collars report" (
   seed: u64,
   schedule: Schedule,
+  turning: Turning,
 ) {
-  expect_quiet(band_with_one_fault(seed, schedule))
+  expect_quiet(band_with_one_fault(seed, schedule, turning))
 }
 
 test "several horses in a row that report at odd times still link a band" {
@@ -190,10 +195,11 @@ test "horses that leave any band are named at their second position away" (
 test "the horses of a band are all companions, whenever its collars report" (
   seed: u64,
   schedule: Schedule,
+  turning: Turning,
 ) {
   var rng = random.new(seed)
   size = rng.between(2, 24)
-  tracks = draw_band(edit rng, size, schedule, top_pace: 1_000)
+  tracks = draw_band(edit rng, size, schedule, top_pace: 1_000, turning: turning)
   expect companions.learn(tracks, now).all(found => found.size == size - 1)
 }
 
@@ -211,10 +217,11 @@ fn band_with_leaver(
   going: Going,
   positions: Int,
   is_sideways: Bool = false,
+  turning: Turning = 0,
 ) -> List<List<Fix>> {
   var rng = random.new(seed)
   size = rng.between(2, 24)
-  var tracks = draw_band(edit rng, size, schedule, going.top_pace)
+  var tracks = draw_band(edit rng, size, schedule, going.top_pace, turning: turning)
   way = rng.between(if is_sideways { going.least_way_aside } else { going.least_way }, 30_000)
   (east, north) = if is_sideways { (0, way) } else { (way, 0) }
   for ago in 0..positions { displace(edit tracks[size - 1], ago, east, north) }
@@ -230,9 +237,17 @@ test "a horse that goes far is named by its third position, whenever the collars
   schedule: Schedule,
   going: Going,
   is_sideways: Bool,
+  turning: Turning,
 ) {
   expect is_last_named(
-    band_with_leaver(seed, schedule, going, positions: 3, is_sideways: is_sideways)
+    band_with_leaver(
+      seed,
+      schedule,
+      going,
+      positions: 3,
+      is_sideways: is_sideways,
+      turning: turning,
+    )
   )
 }
 
@@ -241,8 +256,16 @@ test "a horse that goes far is named at its second position, once its band has r
   schedule: Schedule,
   going: Going,
   is_sideways: Bool,
+  turning: Turning,
 ) {
-  var tracks = band_with_leaver(seed, schedule, going, positions: 3, is_sideways: is_sideways)
+  var tracks = band_with_leaver(
+    seed,
+    schedule,
+    going,
+    positions: 3,
+    is_sideways: is_sideways,
+    turning: turning,
+  )
   lose(edit tracks[tracks.size - 1], 0)
   expect is_last_named(tracks)
 }
@@ -262,14 +285,21 @@ data Split { tracks: List<List<Fix>>, parts: List<Int> }
 
 // A line breaks into parts of about the same size, which walk 3 to 25 km from each other. They may
 // have only just set out. If it's over, they have been at least 12 km apart for 16 hours.
-fn draw_split(edit rng: Rng, part_count: Int, schedule: Schedule, is_over: Bool = false) -> Split {
+fn draw_split(
+  edit rng: Rng,
+  part_count: Int,
+  schedule: Schedule,
+  is_over: Bool = false,
+  turning: Turning = 0,
+) -> Split {
   largest = rng.between(2, 6)
   var parts = List<Int>()
   for part in 0..part_count {
     parts.grow_by(if rng.chance(0.6) { largest } else { rng.between(1, largest) }, part)
   }
 
-  var tracks = draw_band(edit rng, parts.size, schedule, top_pace: 1_000, branch_chance: 0.0)
+  var tracks =
+    draw_band(edit rng, parts.size, schedule, top_pace: 1_000, branch_chance: 0.0, turning: turning)
   began = now - 1h * rng.between(if is_over { 24 } else { 1 }, 30)
   way = rng.between(if is_over { 12_000 } else { 3_000 }, 25_000)
   for horse, part in parts {
@@ -294,9 +324,9 @@ fn Split.has_really_strayed(self, horse: Size) -> Bool {
   own_side == 1 or @parts.any(other => @parts.count(part => part == other) > own_side)
 }
 
-fn expect_only_real_strays(seed: u64, part_count: Int, schedule: Schedule) {
+fn expect_only_real_strays(seed: u64, part_count: Int, schedule: Schedule, turning: Turning = 0) {
   var rng = random.new(seed)
-  var split = draw_split(edit rng, part_count, schedule)
+  var split = draw_split(edit rng, part_count, schedule, turning: turning)
   split.spoil(edit rng)
   strays = report_on(split.tracks).strays.flat_map(party => party.horses)
   expect strays.filter(horse => not split.has_really_strayed(horse)) == []
@@ -305,8 +335,9 @@ fn expect_only_real_strays(seed: u64, part_count: Int, schedule: Schedule) {
 test "when a band splits in two, one wild or lost position makes no stray of the wrong side" (
   seed: u64,
   schedule: Schedule,
+  turning: Turning,
 ) {
-  expect_only_real_strays(seed, 2, schedule)
+  expect_only_real_strays(seed, 2, schedule, turning)
 }
 
 test "horses that report at odd times don't let a wild position tip a split" {
