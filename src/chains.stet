@@ -331,7 +331,7 @@ fn Missing.separation(self, a: Fix, b: Fix) -> (Int, Int) {
 // In meters an hour, between the first two fixes.
 fn pace(fixes: [Fix]) -> Int {
   [a, b, ..] = fixes else return 0
-  a.place.distance_to(b.place) * 3_600 / (a.at - b.at).abs().seconds()
+  closeness.pace_between(a, b)
 }
 
 // Up to two fixes on each side of that time.

@@ -18,6 +18,7 @@ pub data Stretch { before: Fix?, after: Fix }
 pub data Comparison {
   is_together: Bool,
   time_gap: Duration,  // To the nearest fix of the other horse. The less, the surer the answer.
+  distance: Int,       // Meters to that fix.
   miss: Int,           // Meters from where a steady walk would have put the other horse.
 }
 
@@ -84,7 +85,7 @@ pub fn compare(fix: Fix, other: Stretch) -> Comparison {
   until = other.after.at - fix.at
   before = other.before else {
     is_together = to_after <= grazing_reach(until)
-    return Comparison { is_together, time_gap: until, miss: to_after }
+    return Comparison { is_together, time_gap: until, distance: to_after, miss: to_after }
   }
 
   to_before = fix.place.distance_to(before.place)
@@ -98,6 +99,31 @@ pub fn compare(fix: Fix, other: Stretch) -> Comparison {
     is_together: to_before <= grazing_reach(since) + 2 * walked
       and to_after <= grazing_reach(until) + 2 * left,
     time_gap: min(since, until),
+    distance: if since <= until { to_before } else { to_after },
     miss: max(to_before - walked, to_after - left),
   }
+}
+
+// A band that turns between two fixes is off the straight way from one to the other. So a horse
+// counts as beside the other if a walk at this pace could have brought it from the nearest fix.
+pub fn Comparison.allowing_turns(self, meters_per_hour: Int) -> Comparison {
+  walked = meters_per_hour * @time_gap.seconds() / 3_600
+  miss = if @distance <= band_spread + walked { min(@miss, band_spread) } else { @miss }
+  Comparison { ..self, miss }
+}
+
+// In meters an hour. It's the fastest of the last three legs, since one with a turn looks slow.
+pub fn recent_pace(fixes: [Fix]) -> Int {
+  recent = fixes.last_items(4)
+  var fastest = 0
+  for i in 1..recent.size {
+    fastest = max(fastest, pace_between(recent[i - 1], recent[i]))
+  }
+
+  fastest
+}
+
+// In meters an hour. The fixes must be at different times.
+pub fn pace_between(a: Fix, b: Fix) -> Int {
+  a.place.distance_to(b.place) * 3_600 / (a.at - b.at).abs().seconds()
 }

@@ -140,11 +140,12 @@ fn form_groups(tracks: [[Fix]], linking: Linking) -> List<Group> {
   }
 
   latest.sort_with((a, b) => a.1.at > b.1.at)
+  paces = tracks.map(fixes => closeness.recent_pace(fixes))
   var groups = List<Group>()
   for (horse, fix) in latest {
     var candidates = List<Candidate>()
     for index, each_group in groups {
-      if least_miss(fix, each_group, tracks, linking) is some(miss) {
+      if least_miss(horse, fix, each_group, tracks, paces, linking) is some(miss) {
         candidates.push(Candidate { group: index, miss })
       }
     }
@@ -158,10 +159,22 @@ fn form_groups(tracks: [[Fix]], linking: Linking) -> List<Group> {
 // Returns none if the fix doesn't fit the group. The members that reported nearest in time speak
 // for it, since the others leave room for a neighboring band. Two at least are asked, as one may be
 // wild.
-fn least_miss(fix: Fix, group: Group, tracks: [[Fix]], linking: Linking) -> Int? {
+fn least_miss(
+  horse: Size,
+  fix: Fix,
+  group: Group,
+  tracks: [[Fix]],
+  paces: [Int],
+  linking: Linking,
+) -> Int? {
   comparisons = group.members.map(member => {
     stretch = closeness.stretch_around(tracks[member], fix.at) else panic("members are fresher")
-    closeness.compare(fix, stretch)
+    comparison = closeness.compare(fix, stretch)
+    match linking {
+      :at_one_moment => comparison
+      // At the slower horse's pace, since one wild fix makes a horse seem fast.
+      :across_hours => comparison.allowing_turns(min(paces[horse], paces[member]))
+    }
   })
 
   if not comparisons.any(one => one.is_together) { return none }
