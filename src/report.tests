@@ -71,3 +71,13 @@ test "a horse that leaves a line is fetched, though the line turns between two o
 
   expect report_on(horses).strays.any(party => party.horses.has(leaver))
 }
+
+// Reports every six hours for 20 days. It's at the well for the fix at midnight in UTC.
+fn morning_drinker(home: F64) -> Horse {
+  named("Bor", List.filled_by(80, i => fix(6 * i, if i % 4 == 2 { 0.0 } else { home })).reversed())
+}
+
+test "bands that meet at a well each morning aren't strays in the afternoon" {
+  horses = List.filled(5, morning_drinker(-8.0)) + List.filled(3, morning_drinker(8.0))
+  expect report_on(horses).strays == []
+}
