@@ -56,3 +56,24 @@ test "a horse that has been alone for four weeks has no companions left" {
   expect learn([days_at("1".repeat(12) + "5".repeat(28)), band, band], now)[0] == [1, 2]
   expect learn([days_at("1".repeat(11) + "5".repeat(29)), band, band], now)[0] == []
 }
+
+type Hour = Int where 0 <= it <= 23
+type Hours = Int where 1 <= it <= 8
+type Days = Int where 8 <= it <= 30
+
+// Reports every hour. It's at `visit` for some hours of each day, and otherwise at `home`.
+fn commuter(home: F64, visit: F64, from: Hour, hours: Hours, days: Days) -> List<Fix> {
+  List.filled_by(24 * days, i => {
+    fix(24 * days - 1 - i, if (i - from).floor_mod(24) < hours { visit } else { home })
+  })
+}
+
+test "companions are those that spend most of the day together, whatever hours they're apart" (
+  from: Hour,
+  hours: Hours,
+  days: Days,
+) {
+  (west, east) = (commuter(0.0, 0.0, from, hours, days), commuter(2.0, 2.0, from, hours, days))
+  visitor = commuter(0.0, 2.0, from, hours, days)
+  expect learn([visitor, west, west, east, east], now) == [[1, 2], [0, 2], [0, 1], [4], [3]]
+}
