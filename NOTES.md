@@ -48,10 +48,11 @@
   split in HISTORY.
 
 ### Strays
-- A horse's companions are those in its band at midnight UTC on at least three of the last 30 days,
-  and on most of those when both were heard. The days since it was last in a band don't count. Here
-  a horse links the two on each side of it even if its position is some hours older than theirs,
-  allowing for the pace at which they've lately moved.
+- The bands are noted once a day, at an hour that moves round the clock in eight days. A horse's
+  companions are those in its band on at least three of the last 30 days, and on most of those when
+  both were heard. The days since it was last in a band don't count. Here a horse links the two on
+  each side of it even if its position is some hours older than theirs, allowing for the pace at
+  which they've lately moved.
 - A stray has parted from all of its heard companions, or from a band that has more of them than its
   own side has horses. So an even split has no strays, and when a pair parts both are. A horse
   adds to a band's size from its second position there.

@@ -110,8 +110,8 @@ server's own function, which is only tested.
   of its last two positions. This is proved only where the collars reported in a round: those in the
   chain at the same second, and none in the herd at another time to which that position is the
   horse's nearest. At least half of its heard companions must have reported as lately as it did.
-- Companions follow from the bands at the last 30 midnights, by the rule in NOTES.md. Working out
-  those bands is only tested.
+- Companions follow from the bands on each of the last 30 days, by the rule in NOTES.md. Choosing
+  each day's hour, and working out those bands, are only tested.
 
 **No stray missed**
 - A horse is named if it's listed in no band, has a heard companion, and its last two positions were

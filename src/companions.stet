@@ -1,10 +1,15 @@
-// Learns which horses normally stay together, from the bands at the end of each of the last 30
+// Learns which horses normally stay together, from the bands at a roll call on each of the last 30
 // days. It's worked out from the tracks each time, so fixes that arrive late teach as much as any.
 import ./grouping { Standing }
 import ./horse { heard_for }
 import ./track { day, days_kept, Fix }
 
 const min_days_together = 3
+
+// Each day's roll call is this much later in the day than the last, or bands that meet at a well at
+// that hour would seem to be always together. Eight days cover the clock, and no two in a row are
+// within eight hours of the same time.
+const roll_call_shift = 15h
 
 spec fn were_together(own: [Standing], other: [Standing], ago: Int) -> Bool {
   own.get(ago) is some(:in_band(_)) and own.get(ago) == other.get(ago)
@@ -16,7 +21,7 @@ spec fn were_apart(own: [Standing], other: [Standing], ago: Int) -> Bool {
     and not were_together(own, other, ago)
 }
 
-// In one band at three midnights or more, and at more than they were apart.
+// In one band at three roll calls or more, and at more than they were apart.
 spec fn have_kept_together(own: [Standing], other: [Standing]) -> Bool {
   last_in_band = own.find_where(standing => standing is :in_band(_)) else return false
   together = range_list(last_in_band, own.size).count(ago => were_together(own, other, ago))
@@ -55,16 +60,24 @@ fn companions_of(one: Size, diaries: [List<Standing>]) -> List<Size> {
   found
 }
 
-// Returns each horse's standing at each midnight, with the latest first.
+// Returns each horse's standing at each roll call, with the latest first.
 fn keep_diaries(tracks: [List<Fix>], now: Moment) -> List<List<Standing>> {
   claim result.size == tracks.size and every diary in result { diary.size == 30 }
 
+  latest_day = if roll_call_on(now) <= now { now } else { now - day }
   days = List.filled_by(days_kept, ago => {
-    moment = now.round_down(day) - day * ago
+    moment = roll_call_on(latest_day - day * ago)
     grouping.group(tracks.map(fixes => as_heard_at(fixes, moment)), :across_hours).standings()
   })
 
   List.filled_by(tracks.size, one => days.map(standings => standings[one]))
+}
+
+// The time of the roll call on the day that has this moment, in UTC.
+fn roll_call_on(moment: Moment) -> Moment {
+  midnight = moment.round_down(day)
+  shifted = Moment.epoch() + roll_call_shift * ((midnight - Moment.epoch()) / day)
+  midnight + (shifted - shifted.round_down(day))
 }
 
 // The track as it was at that moment, or an empty one if the horse was unheard then.
