@@ -312,6 +312,15 @@ test "the server doesn't start without a token, or with one that could be guesse
   })
 }
 
+test "the server doesn't start with a token that's too long to send" {
+  with_server(() => {
+    send_sigterm()
+    since = checkpoint()
+    start(["FAMILY_TOKEN={"ab".repeat(128)}"])
+    expect since.exit_codes() == [2]
+  })
+}
+
 test "a horse is listed alone until its collar falls silent, and then as unheard" {
   with_server(() => {
     expect ask("ADD c1 Bor") == "OK"
