@@ -321,6 +321,17 @@ test "the server doesn't start with a token that's too long to send" {
   })
 }
 
+test "the family can sign in with any token that the server starts with" {
+  token = "x".repeat(each(16, 200, 248, 249, 250, 251, 256, 4_000))
+  with_server(() => {
+    send_sigterm()
+    since = checkpoint()
+    start(["FAMILY_TOKEN={token}"])
+    if token.size > 200 and since.exit_codes() == [2] { return }
+    expect write_bytes("phone", "HELLO {token}{each("\n", "\r\n")}", 1s).bytes() == "OK\n\n"
+  })
+}
+
 test "a horse is listed alone until its collar falls silent, and then as unheard" {
   with_server(() => {
     expect ask("ADD c1 Bor") == "OK"
