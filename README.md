@@ -8,9 +8,9 @@ where they usually graze, from the positions alone.
     export FAMILY_TOKEN=$(openssl rand -hex 16) GATEWAY_KEY=$(openssl rand -hex 16)
     tmp/main --listen 127.0.0.1:7700 --data data &
 
-Each secret needs at least 16 bytes. The gateway uses that port over UDP, and the family uses it
-over TCP. To try both in the same bash, add four horses and send five days of positions, in which
-Bor wanders off:
+Each secret needs at least 16 bytes, and the token can have up to 250. The gateway uses that port
+over UDP, and the family uses it over TCP. To try both in the same bash, add four horses and send
+five days of positions, in which Bor wanders off:
 
     ask() (
       exec 3<> /dev/tcp/127.0.0.1/7700

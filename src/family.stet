@@ -12,6 +12,7 @@ import ./state { database }
 import ./survey
 
 const max_line_size = 256
+pub const max_token_size = max_line_size - "HELLO ".size
 
 pub const options: listener.Options = listener.Options { shutdown_timeout: 4s }
 

@@ -30,8 +30,9 @@ data Options is cli.Cli {
 
 // Nothing limits wrong guesses from a private network, which is where the server is meant to be.
 fn read_family_token() -> config.Tokens {
-  if settings.secret("FAMILY_TOKEN") is some(token) and token.expose().size < 16 {
-    fail config.exit_error(2, "set FAMILY_TOKEN to a secret of at least 16 bytes")
+  if settings.secret("FAMILY_TOKEN") is some(token)
+      and not (16 <= token.expose().size <= family.max_token_size) {
+    fail config.exit_error(2, "set FAMILY_TOKEN to a secret of 16 to {family.max_token_size} bytes")
   }
 
   config.token_from_env("FAMILY_TOKEN", "family")
