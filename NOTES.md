@@ -7,10 +7,24 @@
   can still fail there. Two parts can be taken for one larger band, because of a wild position or
   while they're still near each other, and then an equal third part is named. Those horses really
   are apart from their companions. It happened in under 1% of drawn splits with a wild position.
+  Waiting for a second round makes that rarer, but doesn't end it, and misses more real strays.
 - **Should BANDS join a wide band whose collars report at their own hours?** It can list one in
   pieces, since an older position doesn't join two groups. If no piece is larger than a party that
   has left, that party isn't named, against rule 7. That was 2 to 5% of drawn splits into nearly
-  equal parts. Joining the pieces would make real splits show later.
+  equal parts, and 0.4% of splits when the collars report within an hour. The pieces also put false
+  splits and reunions in HISTORY, a pair every six hours for one band that stood still. Joining the
+  pieces would make real splits show later, and rule 1 would fail more often in a split in three.
+- **Can the collars be set to report together?** If not, bands that live within about 4 km of each
+  other are often learned as companions, and the smaller can be named when they part. Even if they
+  can, lost positions hide near strays: with one in eight lost, half of those 3 km off were missed.
+- **Should a collar that sends only impossible positions count as unheard?** Today it's heard, and
+  stays in the band where it was last believed. So REPORT says nothing of it, even after ten days.
+- **Should a band be named if it leaves its range and joins one that lives there?** Today it is only
+  if it's the larger of the two.
+- **Should a moved collar's earlier positions be refused?** Today any from the last 30 days go to
+  its new horse, whether the gateway sends them late or an eavesdropper repeats them. That can make
+  a false stray. Refusing them would stop the gateway from restoring a horse that was removed by
+  mistake. A repeat also writes the collar's whole track to disk again.
 
 ## Rules that must always hold
 1. One wild position never declares a stray, whichever horse's collar sent it. In a band that has
@@ -28,7 +42,7 @@
 - One server serves one family. The messages are in English, and names can be in any script.
 - A change may become the new normal after about two weeks. A band that stays out then has a new
   range, and strays that keep together or join another band have new companions. They're no longer
-  named.
+  named. With new collars it's sooner: about as long as they had reported before the change.
 
 ### Positions and bands
 - A position is impossible if no horse could reach it, at 20 km/h, from the two before it or the two
@@ -40,7 +54,8 @@
 - A position that leaps beyond that allowance, to where no other horse is, moves the horse out of
   its band only when the next one arrives.
 - A band has at least two horses. In a split the larger part keeps the number, and in a reunion the
-  smaller part loses its own.
+  smaller part loses its own. Sizes go by the collars that have reported so far, so when they don't
+  report together, the smaller part may end up with the number.
 - Bands are followed every ten minutes and whenever the family asks. HISTORY gives the time when a
   change was noticed, and the horses that showed it first. Old positions that arrive late add no
   history.
@@ -61,8 +76,8 @@
   unrelated band that grazes between them is no link.
 - A horse's second position away may not count until its companions have reported after it.
 - A horse with no position at that time is taken to have kept its place in the band, for up to two
-  days, and stays on that side of a split. It can widen a link by up to 1 km, so a stray that's very
-  near may be named later.
+  days. It can widen a link by up to 1 km, so a stray that's very near may be named later. It counts
+  for its side of a split only until it's unheard, so a silent collar can tip an even one.
 - It takes two positions to become a stray, and one with the companions to stop being one. So a wild
   position can hide a stray for some hours.
 - A horse that has been alone for about four weeks has no companions left. The report still lists

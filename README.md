@@ -115,7 +115,8 @@ server's own function, which is only tested.
 
 **No stray missed**
 - A horse is named if it's listed in no band, has a heard companion, and its last two positions were
-  in rounds at which every other horse with a track reported from over 1 km away.
+  in rounds at which every other horse with a track reported from over 1 km away. So this proof says
+  nothing while any collar in the herd has fallen silent.
 - The function that weighs a split finds a stray if the horse has parted from all its companions, or
   from a band with more of them than its own side has horses, and not otherwise. For horses that
   leave together, or collars that don't report in rounds, what it's given and the use of its answer
@@ -134,7 +135,8 @@ server's own function, which is only tested.
 - A datagram is acted on or answered only if it's signed with the gateway's key. The reply has just
   `OK` or a refusal, and that datagram's collar and time.
 - The compiler checks that positions come only that way, and that nothing reaches the saved herd but
-  those two and the ten-minute survey. Reading the secrets and refusing short ones are only tested.
+  those two and the ten-minute survey. Reading a datagram's fields, reading the secrets and refusing
+  unfit ones are only tested.
 
 ### Only tested
 src/spread.tests draws bands up to 20 km wide, with collars on six kinds of schedule, and checks
@@ -144,12 +146,15 @@ them from the positions to the report:
 - A horse that goes far is named on every schedule. Horses that leave together are drawn only with
   collars that report within an hour of each other.
 
-Also only tested are which horses make a band, splits and reunions, usual ranges and where to begin.
+Also only tested are which horses make a band, splits and reunions, usual ranges, where to begin,
+and that a band isn't placed at a wild position.
+
 src/season.tests plays weeks of a made-up herd, with lost and wild positions. No real collars have
 been tried.
 
 test/real_size.py runs the built server with 1,000 horses. With the most positions that it keeps,
-1.4 million, a report took about a second and the server used about 90 MB.
+1.4 million, a report took one to four seconds. The server used about 90 MB, and over 400 MB with
+four reports at once.
 
 ## The code
 - **gateway** and **family** speak the two protocols, **state** saves the herd, and **survey** keeps
