@@ -405,8 +405,9 @@ test "a horse is reported as a stray at its second position away, until it's bac
   })
 }
 
-// A horse that grazes at this latitude, at longitude 106.
-type Grazer { name: Text, latitude: Text }
+// A horse that grazes at this latitude, at longitude 106. Its collar reports every six hours, from
+// `first` hours ago to `last` hours ago.
+type Grazer { name: Text, latitude: Text, first: Int = 127, last: Int = 1 }
 
 const line_of_five: List<Grazer> = [
   Grazer { name: "Bor", latitude: "47.0000" },
@@ -419,20 +420,21 @@ const line_of_five: List<Grazer> = [
 // A position that isn't the horse's own place. It's none if it never arrives.
 type Exception { name: Text, hours_ago: Int, place: Text? }
 
-// Every collar reports every six hours, from 127 hours ago to 1 hour ago.
-fn graze_for_five_days(grazers: [Grazer], exceptions: [Exception]) {
+// The collars are c1, c2 and so on, and they report at the same times.
+fn graze(grazers: [Grazer], exceptions: [Exception] = []) {
   expect ask("CAMP 47.00 105.95") == "OK"
-  for grazer in grazers { expect ask("ADD {grazer.name} {grazer.name}") == "OK" }
+  for index, grazer in grazers { expect ask("ADD c{index + 1} {grazer.name}") == "OK" }
 
   now = Clock.now()
-  for round in reverse 0..22 {
+  for round in reverse 0..42 {
     hours_ago = 1 + 6 * round
     at = (now - 1h * hours_ago).seconds()
-    for grazer in grazers {
+    for index, grazer in grazers {
+      if not (grazer.last <= hours_ago <= grazer.first) { continue }
       exception =
         exceptions.first_where(one => one.name == grazer.name and one.hours_ago == hours_ago)
       place = if exception is some(one) { one.place else continue } else { "{grazer.latitude} 106" }
-      expect send_datagram(signed("FIX {grazer.name} {at} {place}")) == "OK {grazer.name} {at}"
+      expect send_datagram(signed("FIX c{index + 1} {at} {place}")) == "OK c{index + 1} {at}"
     }
   }
 }
@@ -445,9 +447,9 @@ fn expect_quiet_report(horses: Int) {
 
 test "horses that graze in a long line are one band" {
   with_server(() => {
-    graze_for_five_days(line_of_five, [])
+    graze(line_of_five)
     expect ask("REPORT") == "5 of 5 horses heard, 0 to fetch."
-    expect ask("BANDS") == "Band 1: Bor, Khar, Kheer, Saaral, Zeerd, at 47.0060,106.0000, 1 h ago."
+    expect ask("BANDS") == "Band 1: Bor, Khar, Saaral, Zeerd, Kheer, at 47.0060,106.0000, 1 h ago."
   })
 }
 
@@ -459,7 +461,7 @@ test "one position that's wild or lost makes no stray in a line of five" {
   )
 
   with_server(() => {
-    graze_for_five_days(line_of_five, [exception])
+    graze(line_of_five, [exception])
     expect_quiet_report(5)
   })
 }
@@ -470,7 +472,7 @@ test "one wild position makes no stray in a line of eight, whichever collar send
   wild = grazers[each(0..8)]
   with_server(() => {
     place = "{wild.latitude} 106.0600"
-    graze_for_five_days(grazers, [Exception { name: wild.name, hours_ago: 1, place }])
+    graze(grazers, [Exception { name: wild.name, hours_ago: 1, place }])
     expect_quiet_report(8)
   })
 }
@@ -482,7 +484,7 @@ const bor_leaves: List<Exception> = [
 
 test "a horse that leaves a long line is a stray at its second position away" {
   with_server(() => {
-    graze_for_five_days(line_of_five, bor_leaves)
+    graze(line_of_five, bor_leaves)
     expect ask("REPORT") == """
       5 of 5 horses heard, 1 to fetch.
       Begin with Bor, 7 km southeast of camp, at 46.9500,106.0000, 1 h ago. Had come 1 km south in 6 h. Search 4 km around.
@@ -493,7 +495,7 @@ test "a horse that leaves a long line is a stray at its second position away" {
 
 test "two horses that leave a long line together are one party of strays" {
   with_server(() => {
-    graze_for_five_days(
+    graze(
       line_of_five,
       bor_leaves + [
         Exception { name: "Khar", hours_ago: 7, place: "46.9610 106.0000" },
