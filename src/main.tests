@@ -510,3 +510,36 @@ test "two horses that leave a long line together are one party of strays" {
       """
   })
 }
+
+const kheer_breaks: List<Exception> = [
+  Exception { name: "Kheer", hours_ago: 25, place: "10 20" },
+  Exception { name: "Kheer", hours_ago: 19, place: "-30 60" },
+  Exception { name: "Kheer", hours_ago: 13, place: "60 -40" },
+  Exception { name: "Kheer", hours_ago: 7, place: "5 150" },
+  Exception { name: "Kheer", hours_ago: 1, place: "20 10" },
+]
+
+test "a collar that has sent only impossible positions for over a day is unheard" {
+  with_server(() => {
+    graze(line_of_five, kheer_breaks)
+    unheard = "Unheard: Kheer, last at 20.0000,10.0000, 1 h ago. That looks wrong. "
+      + "Before it, at 47.0140,106.0000, 31 h ago."
+    expect ask("REPORT") == """
+      4 of 5 horses heard, 0 to fetch.
+      Begin with Kheer, 4 km east of camp, at 47.0140,106.0000, 31 h ago.
+      {unheard}
+      """
+
+    expect ask("BANDS") == """
+      Band 1: Bor, Khar, Saaral, Zeerd, at 47.0060,106.0000, 1 h ago.
+      {unheard}
+      """
+  })
+}
+
+test "a collar is still heard while it has a possible position from the last day" {
+  with_server(() => {
+    graze(line_of_five, kheer_breaks.last_items(3))
+    expect ask("REPORT") == "5 of 5 horses heard, 0 to fetch."
+  })
+}
