@@ -26,7 +26,7 @@ pub type Census {
   // Every recently heard horse is in exactly one band or is alone, and every other is unheard.
   claim every i in 0..@horses.size {
     (@grouping.times_placed(i), @grouping.unheard.count(one => one == i))
-      == if @horses[i].is_heard(@now) { (1, 0) } else { (0, 1) }
+      == if @horses[i].track.is_heard(@now) { (1, 0) } else { (0, 1) }
   }
 
 pub fn Census.new(take horses: List<Horse>, next_band: BandNumber, now: Moment) -> Census {
@@ -43,7 +43,7 @@ pub fn Census.new(take horses: List<Horse>, next_band: BandNumber, now: Moment) 
 }
 
 pub spec fn Census.is_heard(self, horse: Int) -> Bool {
-  0 <= horse < @horses.size and any fix in @horses[horse].track.fixes { @now - fix.at <= 24h }
+  0 <= horse < @horses.size and @horses[horse].track.is_heard(@now)
 }
 
 fn Census.latest(self, horse: Size) -> Fix {

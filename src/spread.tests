@@ -84,9 +84,11 @@ fn spoil_one(edit rng: Rng, edit tracks: [List<Fix>]) {
   displace(edit fixes, ago, rng.between(-error, error), rng.between(-error, error))
 }
 
-fn report_on(tracks: [List<Fix>]) -> Report {
-  report.prepare(Census(tracks.map(fixes => named("Bor", fixes)), 1, now), none)
+fn census_of(tracks: [List<Fix>]) -> Census {
+  Census(tracks.map(fixes => named("Bor", fixes)), 1, now)
 }
+
+fn report_on(tracks: [List<Fix>]) -> Report { report.prepare(census_of(tracks), none) }
 
 fn expect_quiet(tracks: [List<Fix>]) {
   found = report_on(tracks)
@@ -151,8 +153,29 @@ test "a band of any size is never placed at one wild position" (seed: u64, sched
 
   // It's off to the side, since one on the band's trail could be a horse that stayed behind.
   displace(edit tracks[spoiled], 0, 0, rng.between(25_000, 100_000))
-  census = Census(tracks.map(fixes => named("Bor", fixes)), 1, now)
+  census = census_of(tracks)
   for band in census.grouping.bands { expect tracks[spoiled].last() != census.locate(band) }
+}
+
+type Breakdown = Int where 1 <= it <= 12
+
+test "a collar that sends impossible positions is as good as silent" (
+  seed: u64,
+  schedule: Schedule,
+  positions: Breakdown,
+) {
+  var rng = random.new(seed)
+  size = rng.between(2, 12)
+  var broken = draw_band(edit rng, size, schedule)
+  horse = rng.below(size)
+  var silent = copy broken
+  silent[horse].truncate(rounds - positions)
+  for ago in 0..positions { displace(edit broken[horse], ago, 0, -500_000 * (ago + 1)) }
+
+  is_unheard = silent[horse].all(fix => now - fix.at > 24h)
+  expect census_of(broken).grouping.unheard == if is_unheard { [horse] } else { [] }
+  expect census_of(broken).grouping == census_of(silent).grouping
+  expect report_on(broken) == report_on(silent)
 }
 
 // Something that one of the other horses does, which puts it between the strays and their band.

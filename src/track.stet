@@ -77,6 +77,14 @@ spec fn Track.is_possible(self, index: Int) -> Bool {
   }
 }
 
+// Whether it has a possible fix from the last 24 hours. If none at all is possible, any will do.
+pub spec fn Track.is_heard(self, now: Moment) -> Bool {
+  any i in 0..@fixes.size {
+    now - @fixes[i].at <= 24h
+      and (@is_possible(i) or every other in 0..@fixes.size { not @is_possible(other) })
+  }
+}
+
 // Leaves out each fix that no horse could have reached from the two before it or the two after it.
 // If that's all of them, nothing says which are wrong, and they all stay.
 pub fn Track.believable(self) -> List<Fix> {
