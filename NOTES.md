@@ -17,8 +17,6 @@
 - **Can the collars be set to report together?** If not, bands that live within about 4 km of each
   other are often learned as companions, and the smaller can be named when they part. Even if they
   can, lost positions hide near strays: with one in eight lost, half of those 3 km off were missed.
-- **Should a collar that sends only impossible positions count as unheard?** Today it's heard, and
-  stays in the band where it was last believed. So REPORT says nothing of it, even after ten days.
 - **Should a band be named if it leaves its range and joins one that lives there?** Today it is only
   if it's the larger of the two.
 - **Should a moved collar's earlier positions be refused?** Today any from the last 30 days go to
@@ -30,8 +28,8 @@
 1. One wild position never declares a stray, whichever horse's collar sent it. In a band that has
    kept together, however widely it's spread, nor does one lost position.
 2. Every recently heard horse is in exactly one band, or is listed alone.
-3. A silent collar is reported as unheard, with its last position and its age, and never as a
-   stray.
+3. A horse whose last possible position is over 24 hours old is reported as unheard, with its last
+   position and its age, and never as a stray.
 4. A position that arrives late or twice never replaces a newer one, and never counts twice.
 5. A position that the server has acknowledged survives a crash.
 6. Only our gateway can report positions, and only our family can see where the horses are.
@@ -46,7 +44,9 @@
 
 ### Positions and bands
 - A position is impossible if no horse could reach it, at 20 km/h, from the two before it or the two
-  after it. It's kept but not used. An unheard horse whose last position is one is shown with both.
+  after it. It's kept but not used, so a collar that sends only those is as good as silent. An
+  unheard horse whose last position is one is shown with both.
+- If none of a collar's positions is possible, they're all used.
 - Horses are together within 1 km at one time. Between positions they're allowed 3 km/h for 80
   minutes and 300 m an hour after that, and more if they were traveling. The search radius is the
   same allowance. So unless the collars report at the same time, a horse or a band within about 6 km

@@ -92,8 +92,9 @@ These hold for calls that return. They take the libraries on trust, and measure 
 server's own function, which is only tested.
 
 **The messages**
-- BANDS lists every horse exactly once. It's unheard just if it has no position from the last 24
-  hours, and otherwise it's in a band or alone.
+- BANDS lists every horse exactly once. It's unheard just if it has no possible position from the
+  last 24 hours, and otherwise it's in a band or alone. If a collar has no possible position at all,
+  any position counts.
 - REPORT lists each of those unheard horses, and never as a stray. It names just the strays that
   were found, and each horse that's in no band, as a stray or as alone.
 - Those lines begin with the right heading and names. An unheard horse's has the last position that

@@ -2,7 +2,7 @@
 import ./closeness
 import ./following { BandNumber, Following }
 import ./grouping { Grouping }
-import ./horse { Horse }
+import ./horse { Horse, heard_for }
 import ./track { Fix }
 
 // Everywhere in a census, a horse is its position in `horses`.
@@ -26,16 +26,18 @@ pub type Census {
   // Every recently heard horse is in exactly one band or is alone, and every other is unheard.
   claim every i in 0..@horses.size {
     (@grouping.times_placed(i), @grouping.unheard.count(one => one == i))
-      == if @horses[i].track.is_heard(@now) { (1, 0) } else { (0, 1) }
+      == if @is_heard(i) { (1, 0) } else { (0, 1) }
   }
 
 pub fn Census.new(take horses: List<Horse>, next_band: BandNumber, now: Moment) -> Census {
   claim result.horses == old horses and result.now == now
   claim result.believable == result.horses.map(one => one.track.believable())
+  claim every i, one in result.horses { result.is_heard(i) == one.track.is_heard(now) }
 
   believable = horses.map(one => one.track.believable())
   found = grouping.group(List.filled_by(horses.size, i => {
-    if horses[i].is_heard(now) { believable[i][..] } else { believable[i][..0] }
+    is_heard = believable[i].any(fix => now - fix.at <= heard_for)
+    if is_heard { believable[i][..] } else { believable[i][..0] }
   }))
 
   followed = following.follow(found, horses.map(one => one.last_band), next_band)
@@ -43,7 +45,7 @@ pub fn Census.new(take horses: List<Horse>, next_band: BandNumber, now: Moment) 
 }
 
 pub spec fn Census.is_heard(self, horse: Int) -> Bool {
-  0 <= horse < @horses.size and @horses[horse].track.is_heard(@now)
+  0 <= horse < @believable.size and any fix in @believable[horse] { @now - fix.at <= 24h }
 }
 
 fn Census.latest(self, horse: Size) -> Fix {

@@ -152,7 +152,7 @@ fn begin_line(census: Census, horses: [Size], camp: Place?) -> Text {
   }
 
   // After a day of silence, a circle to search would be too wide to mean anything.
-  if census.horses[guide].is_heard(census.now) {
+  if not census.grouping.unheard.has(guide) {
     line.add(" Search {kilometers(closeness.grazing_reach(census.now - fix.at))} around.")
   }
 

@@ -110,7 +110,7 @@ test "a new server says that it can't know of strays yet" {
 type Slot = Int where 0 <= it <= 16
 type Spot = pasture(Slot) | anywhere(Place)
 
-// Slots are 12 hours apart, so a horse is heard if it has a fix in one of the first three.
+// Slots are 12 hours apart.
 fn wanderer(name: Str, visits: [(Slot, Spot)]) -> Horse {
   var fixes = List<Fix>()
   for slot, spot in Map.of_pairs(visits) {
@@ -131,9 +131,9 @@ test "whatever the collars send, each horse is listed once, and no silent one go
   census = Census(List.filled_by(herd.size, i => wanderer("<{i}>", herd[i])), 1, now)
   listing = bands(census)
   message = short_report(census, steppe.place(0.0))
-  for i, visits in herd {
+  for i, horse in census.horses {
     expect listing.count("<{i}>") == 1
-    is_silent = visits.all(visit => visit.0 > 2)
+    is_silent = horse.track.believable().all(fix => now - fix.at > 24h)
     expect listing.contains("Unheard: <{i}>") == is_silent
     expect message.contains("Unheard: <{i}>") == is_silent
     expect not (is_silent and message.lines().any(line => {

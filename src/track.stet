@@ -79,6 +79,7 @@ spec fn Track.is_possible(self, index: Int) -> Bool {
 
 // Whether it has a possible fix from the last 24 hours. If none at all is possible, any will do.
 pub spec fn Track.is_heard(self, now: Moment) -> Bool {
+  opaque
   any i in 0..@fixes.size {
     now - @fixes[i].at <= 24h
       and (@is_possible(i) or every other in 0..@fixes.size { not @is_possible(other) })
@@ -95,6 +96,10 @@ pub fn Track.believable(self) -> List<Fix> {
   // Exactly the impossible ones are left out, unless they all are.
   claim if any i in 0..@fixes.size { @is_possible(i) } {
     every i in 0..@fixes.size { result.has(@fixes[i]) == @is_possible(i) }
+  }
+
+  claim every now: Moment {
+    @is_heard(now) == any fix in result { now - fix.at <= 24h }
   }
 
   // A horse that moves less than 10 km between two fixes is never disbelieved.
