@@ -466,9 +466,12 @@ test "one position that's wild or lost makes no stray in a line of five" {
   })
 }
 
+fn line_of_eight() -> List<Grazer> {
+  List.filled_by(8, i => Grazer { name: "H{i + 1}", latitude: "47.{(60 * i).zero_pad(4)}" })
+}
+
 test "one wild position makes no stray in a line of eight, whichever collar sends it" {
-  grazers =
-    List.filled_by(8, i => Grazer { name: "H{i + 1}", latitude: "47.{(60 * i).zero_pad(4)}" })
+  grazers = line_of_eight()
   wild = grazers[each(0..8)]
   with_server(() => {
     place = "{wild.latitude} 106.0600"
@@ -541,5 +544,78 @@ test "a collar is still heard while it has a possible position from the last day
   with_server(() => {
     graze(line_of_five, kheer_breaks.last_items(3))
     expect ask("REPORT") == "5 of 5 horses heard, 0 to fetch."
+  })
+}
+
+// The horse is at these places at its last two positions.
+fn moves(name: Str, before: Str, latest: Str) -> List<Exception> {
+  [Exception { name, hours_ago: 7, place: before }, Exception { name, hours_ago: 1, place: latest }]
+}
+
+test "a horse that stays in sight of its band is no stray when the one between them leaves" {
+  with_server(() => {
+    graze(line_of_five, moves("Khar", "47.0060 106.1000", "47.0060 106.1200"))
+    expect ask("REPORT") == """
+      5 of 5 horses heard, 1 to fetch.
+      Begin with Khar, 13 km east of camp, at 47.0060,106.1200, 1 h ago. Had come 2 km east in 6 h. Search 4 km around.
+      Stray: Khar, 9 km east of band 1, at 47.0060,106.1200, 1 h ago.
+      Alone: Bor, at 47.0000,106.0000, 1 h ago.
+      """
+  })
+}
+
+// The collars have reported for ten days, but these fell silent 61 hours ago.
+fn line_with_silent(names: [Str]) -> List<Grazer> {
+  line_of_five.map(one => {
+    Grazer { ..one, first: 247, last: if names.has(one.name) { 61 } else { 1 } }
+  })
+}
+
+test "a horse that stays in sight of its band is no stray when the collar between them dies" {
+  with_server(() => {
+    graze(line_with_silent(["Khar"]))
+    expect ask("REPORT") == """
+      4 of 5 horses heard, 0 to fetch.
+      Begin with Khar, 4 km east of camp, at 47.0060,106.0000, 61 h ago.
+      Alone: Bor, at 47.0000,106.0000, 1 h ago.
+      Unheard: Khar, last at 47.0060,106.0000, 61 h ago.
+      """
+  })
+}
+
+test "two horses that stay in sight of their band are listed apart, but aren't strays" {
+  with_server(() => {
+    graze(line_of_eight(), moves("H3", "47.0120 106.1000", "47.0120 106.1200"))
+    lines = ask("REPORT").lines().map(line => copy line)
+    expect lines[0] == "8 of 8 horses heard, 1 to fetch."
+    expect lines.size == 3 and lines[2].starts_with("Stray: H3, 9 km east of band 2, ")
+    expect ask("BANDS") == """
+      Band 1: H1, H2, at 47.0000,106.0000, 1 h ago.
+      Band 2: H4, H5, H6, H7, H8, at 47.0240,106.0000, 1 h ago.
+      Alone: H3, at 47.0120,106.1200, 1 h ago.
+      """
+  })
+}
+
+test "a horse that's 2.2 km from its band is a stray" {
+  with_server(() => {
+    graze(line_of_five, moves("Bor", "46.9860 106", "46.9860 106"))
+    expect ask("REPORT") == """
+      5 of 5 horses heard, 1 to fetch.
+      Begin with Bor, 4 km east of camp, at 46.9860,106.0000, 1 h ago. Search 4 km around.
+      Stray: Bor, 3 km south of band 1, at 46.9860,106.0000, 1 h ago.
+      """
+  })
+}
+
+test "a horse that was 1.8 km from its band at either of its last two positions is only alone" {
+  latest = each("46.9900", "46.9500")
+  earlier = Exception { name: "Bor", hours_ago: 13, place: "{each("47.0000", "46.9900")} 106" }
+  with_server(() => {
+    graze(line_of_five, moves("Bor", "46.9900 106", "{latest} 106") + [earlier])
+    expect ask("REPORT") == """
+      5 of 5 horses heard, 0 to fetch.
+      Alone: Bor, at {latest},106.0000, 1 h ago.
+      """
   })
 }
