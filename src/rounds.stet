@@ -23,11 +23,11 @@ pub spec fn has_reported_since(census: Census, horse: Size, at: Moment) -> Bool 
   census.believable.get(horse)?.last() is some(last) and last.at >= at
 }
 
-// Whether both reported at that time, within 1 km of each other.
+// Whether both reported at that time, within 2 km of each other.
 pub spec fn are_neighbors(census: Census, a: Size, b: Size, at: Moment) -> Bool {
   a < census.believable.size and b < census.believable.size and any one in census.believable[a] {
     any other in census.believable[b] {
-      one.at == at and other.at == at and one.place.distance_to(other.place) <= 1_000
+      one.at == at and other.at == at and one.place.distance_to(other.place) <= 2_000
     }
   }
 }

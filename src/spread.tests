@@ -342,6 +342,19 @@ fn Split.spoil(edit self, edit rng: Rng) {
   @tracks[rng.below(@tracks.size)][round].place = place
 }
 
+// Horses are in one part if a chain leads from one to the other, with links of up to 2 km.
+fn parts_in_sight(places: [Place]) -> List<Int> {
+  var parts = List.filled_by(places.size, horse => horse)
+  for a, here in places {
+    for b, there in places {
+      if here.distance_to(there) > 2_000 { continue }
+      parts = parts.map(part => if part == parts[b] { parts[a] } else { part })
+    }
+  }
+
+  parts
+}
+
 fn Split.has_really_strayed(self, horse: Size) -> Bool {
   own_side = @parts.count(part => part == @parts[horse])
   own_side == 1 or @parts.any(other => @parts.count(part => part == other) > own_side)
@@ -383,6 +396,29 @@ test "after a split, just the real strays are named, if the collars report withi
   for horse in 0..split.parts.size {
     expect found.strays.any(party => party.horses.has(horse)) == split.has_really_strayed(horse)
   }
+}
+
+test "whichever horses move, the strays are just those that are out of sight of a larger part" (
+  seed: u64,
+) {
+  var rng = random.new(seed)
+  size = rng.between(2, 16)
+  var tracks = draw_band(edit rng, size, :together)
+  for _ in 0..rng.between(1, 3) {
+    most = [1_500, 3_000, 12_000][rng.below(3)]
+    (east, north) = (rng.between(-most, most), rng.between(-most, most))
+    first = rng.below(size)
+    for horse in first..min(first + rng.between(1, 4), size) {
+      for ago in 0..2 { displace(edit tracks[horse], ago, east, north) }
+    }
+  }
+
+  split = Split { tracks, parts: parts_in_sight(tracks.map(fixes => fixes[rounds - 1].place)) }
+
+  // As the band walks, rounding can put a link of just 2 km on either side of the limit.
+  if split.parts != parts_in_sight(tracks.map(fixes => fixes[rounds - 2].place)) { return }
+  strays = report_on(tracks).strays.flat_map(party => party.horses)
+  for horse in 0..size { expect strays.has(horse) == split.has_really_strayed(horse) }
 }
 
 test "a wild position from days ago doesn't teach the wrong companions" (
