@@ -1,8 +1,6 @@
 # Notes
 
 ## Open questions
-- **Should a horse that's cut off without moving be fetched?** If the one horse that linked it to
-  its band really leaves, or is silent for over two days, it's named as a stray.
 - **Should a split in three have strays at all, when the collars don't report together?** Rule 1
   can still fail there. Two parts can be taken for one larger band, because of a wild position or
   while they're still near each other, and then an equal third part is named. Those horses really
@@ -35,6 +33,8 @@
 6. Only our gateway can report positions, and only our family can see where the horses are.
 7. Horses that really leave a band, however widely it's spread, are named as strays at their second
    position away, as far as the rules below can tell that they've left.
+8. With collars that report together and lose nothing, a horse within 2 km of its band is no stray,
+   and one that goes over 2 km from every other horse is named at its second position.
 
 ## Other rules
 - One server serves one family. The messages are in English, and names can be in any script.
@@ -68,15 +68,17 @@
   both were heard. The days since it was last in a band don't count. Here a horse links the two on
   each side of it even if its position is some hours older than theirs, allowing for the pace at
   which they've lately moved.
-- A stray has parted from all of its heard companions, or from a band that has more of them than its
+- A stray has parted from all of its heard companions, or from a side that has more of them than its
   own side has horses. So an even split has no strays, and when a pair parts both are. A horse
   adds to a band's size from its second position there.
+- The side that it left may be several bands and lone horses, if companions link them. Such a link
+  has to be within 2 km at both of the last two rounds, and to have changed by no more than 1 km.
 - A horse hasn't parted from a companion if, at either of its last two positions, a chain of horses
-  that were each together with the next linked the two. It may be listed alone meanwhile. An
-  unrelated band that grazes between them is no link.
+  linked the two, each within 2 km of the next, plus the allowance between positions. It may be
+  listed alone meanwhile. An unrelated band that grazes between them is no link, but a lone horse is.
 - A horse's second position away may not count until its companions have reported after it.
 - A horse with no position at that time is taken to have kept its place in the band, for up to two
-  days. It can widen a link by up to 1 km, so a stray that's very near may be named later. It counts
+  days. It can widen a link by up to 2 km, so a stray that's very near may be named later. It counts
   for its side of a split only until it's unheard, so a silent collar can tip an even one.
 - It takes two positions to become a stray, and one with the companions to stop being one. So a wild
   position can hide a stray for some hours.

@@ -71,17 +71,21 @@ datagram without a good one gets no reply. Send each fix until it's answered, in
 | `ERR bad_request` | It can't be read, or its place is 0 0. |
 
 ## When a stray is named
-Collars that report together serve best. If they do, and none loses a position, a horse that's over
-1 km from its companions and any others is named at its second position. A lost position can delay
-that, and can hide a horse that's within about 6 km for as long as positions keep being lost.
+Collars that report together serve best. If they do, and none loses a position, a horse within 2 km
+of its band is no stray, and one that goes over 2 km from every other horse is named at its second
+position. BANDS goes by 1 km, so a horse can be listed as alone without needing to be fetched.
+
+A lost position can delay that, and can hide a horse that's within about 7 km for as long as
+positions keep being lost. With one in eight lost, a horse that had been away for two days was named
+in 59 drawn herds of 100 if it was 3 km off, in 75 at 6 km, and in 99 at 8 km.
 
 With collars on their own hours, it takes longer and the horse has to go further. In drawn herds:
 
 | The horse is this far from a band that stays put | It was named |
 |-|-|
-| 5 km | In 15 herds of 100, even after nine positions |
-| 7 km | By its third position, in all 100 |
-| 12 km | At its second position in 67, and otherwise once the band had reported after that |
+| 6 km | In 15 herds of 100, even after nine positions |
+| 8 km | By its third position, in all 100 |
+| 12 km | At its second position in 66, and otherwise once the band had reported after that |
 
 If the band is traveling at 1 km/h, the horse may have to be 20 km from it. NOTES.md begins with the
 cases in which the report can still be wrong.
@@ -107,7 +111,7 @@ server's own function, which is only tested.
 - A stray has parted from a heard companion. Whichever one position is ignored, the latest of one of
   them is over 1 km from the other's just before or just after it.
 - The ends of a wide band are always that far apart. So a stray is also never said to have left a
-  companion if a chain of its heard companions, each within 1 km of the next, linked them at either
+  companion if a chain of its heard companions, each within 2 km of the next, linked them at either
   of its last two positions. This is proved only where the collars reported in a round: those in the
   chain at the same second, and none in the herd at another time to which that position is the
   horse's nearest. At least half of its heard companions must have reported as lately as it did.
@@ -116,12 +120,12 @@ server's own function, which is only tested.
 
 **No stray missed**
 - A horse is named if it's listed in no band, has a heard companion, and its last two positions were
-  in rounds at which every other horse with a track reported from over 1 km away. So this proof says
+  in rounds at which every other horse with a track reported from over 2 km away. So this proof says
   nothing while any collar in the herd has fallen silent.
 - The function that weighs a split finds a stray if the horse has parted from all its companions, or
-  from a band with more of them than its own side has horses, and not otherwise. For horses that
-  leave together, or collars that don't report in rounds, what it's given and the use of its answer
-  are only tested.
+  from a side with more of them than its own has horses, and not otherwise. For horses that leave
+  together, or collars that don't report in rounds, what it's given and the use of its answer are
+  only tested.
 
 **Positions**
 - A collar's fix is taken unless its time is refused as above. Its positions stay in order of time,
@@ -144,6 +148,8 @@ src/spread.tests draws bands up to 20 km wide, with collars on six kinds of sche
 them from the positions to the report:
 - One wild or lost position makes no stray in a band that keeps together, or on the wrong side of a
   split in two. For a split in three, that's tested only with collars that report together.
+- With collars that report together, the strays are just those of a plain model with 2 km links,
+  whichever horses have moved.
 - A horse that goes far is named on every schedule. Horses that leave together are drawn only with
   collars that report within an hour of each other.
 

@@ -1,5 +1,5 @@
-// Finds the horses that one is still linked to, through others that are each beside the next. The
-// ends of a band that's spread out are always apart, so being apart doesn't show that either left.
+// Finds the horses that one is still linked to, through others that are each in sight of the next.
+// The ends of a wide band are always apart, so being apart doesn't show that either left.
 //
 // A chain is traced at one moment. Links from different times would let a silent horse, or one that
 // changed sides, tie a real stray to its band.
@@ -7,7 +7,7 @@ part proofs/chains
 
 import graph { UnionFind }
 import ./census { Census }
-import ./closeness { band_spread }
+import ./closeness { sight }
 import ./horse { heard_for }
 import ./rounds {
   are_neighbors, has_gone_off, has_reported_since, have_caught_up, is_by_itself, is_chain,
@@ -294,7 +294,7 @@ fn Snapshot.chain_from(self, census: Census, start: Sighting) -> List<Sighting> 
 
 fn Snapshot.are_beside(self, a: Fix, b: Fix, slack: Int) -> Bool {
   time = max((a.at - b.at).abs(), @usual_gap)
-  a.place.distance_to(b.place) <= closeness.grazing_reach(time) + slack
+  a.place.distance_to(b.place) <= sight + closeness.grazing_walk(time) + slack
 }
 
 // Missing horses are taken to have kept their distances from this one, wherever the band has gone.
@@ -309,7 +309,7 @@ fn Snapshot.bridge_from(self, fixes: [Fix]) -> Bridge {
 
   var bridge = Bridge { horses: [], length: 0 }
   for (by_fix, horse) in separations.sorted() {
-    one_link_on = bridge.length + band_spread
+    one_link_on = bridge.length + sight
     for (distance, doubt) in by_fix {
       if distance - doubt <= one_link_on {
         bridge.horses.push(horse)
@@ -325,7 +325,7 @@ fn Snapshot.bridge_from(self, fixes: [Fix]) -> Bridge {
 fn Missing.separation(self, a: Fix, b: Fix) -> (Int, Int) {
   time = (a.at - b.at).abs()
   traveled = @meters_per_hour * time.seconds() / 3_600
-  (a.place.distance_to(b.place), closeness.grazing_reach(time) - band_spread + traveled)
+  (a.place.distance_to(b.place), closeness.grazing_walk(time) + traveled)
 }
 
 // In meters an hour, between the first two fixes.

@@ -7,6 +7,9 @@ import ./track { Fix }
 // In meters. Two horses that are this close at one time are together.
 pub const band_spread = 1_000
 
+// In meters. Nobody rides out for a horse that's this close to a companion.
+pub const sight = 2_000
+
 // A band may walk off to water and be back before its next fix. Beyond such a walk it only drifts.
 const walking_meters_per_hour = 3_000
 const longest_walk = 80m
@@ -53,14 +56,16 @@ pub fn stretch_around(fixes: [Fix], at: Moment, ignored: Fix? = none) -> Stretch
   }
 }
 
-// How far from a fix a horse's grazing band may be found, this long before or after it.
-pub fn grazing_reach(time: Duration) -> Int {
+// How far a grazing band may move in this time.
+pub fn grazing_walk(time: Duration) -> Int {
   walking = min(time.abs(), longest_walk)
   drifting = time.abs() - walking
-  band_spread
-    + walking.seconds() * walking_meters_per_hour / 3_600
+  walking.seconds() * walking_meters_per_hour / 3_600
     + drifting.seconds() * drifting_meters_per_hour / 3_600
 }
+
+// How far from a fix a horse's grazing band may be found, this long before or after it.
+pub fn grazing_reach(time: Duration) -> Int { band_spread + grazing_walk(time) }
 
 // By how many meters two fixes are too far apart to be of one grazing band, or 0 if they aren't.
 pub fn beyond_reach(a: Fix, b: Fix) -> Int {

@@ -1,6 +1,6 @@
 // Whether two horses have parted, judged so that no one fix decides it.
 import ./closeness { Stretch }
-import ./track { Fix }
+import ./track { Fix, half_spacing }
 
 // One horse's latest fix, which is too far from where the other was at the time.
 data Evidence { fix: Fix, other: Stretch }
@@ -101,6 +101,20 @@ pub fn have_parted(a: [Fix], b: [Fix]) -> Bool {
   }
 
   is_confirmed
+}
+
+// Whether they reported together from within sight of each other, at both of their last two fixes.
+// A gap that has changed much doesn't count, as it may be a wild fix or a split that's under way.
+pub fn have_kept_in_sight(a: [Fix], b: [Fix]) -> Bool {
+  gap = gap_in_sight(a, b, 0) else return false
+  gap_in_sight(a, b, 1) is some(before) and (gap - before).abs() <= closeness.band_spread
+}
+
+// In meters. `ago` counts back from the latest fix.
+fn gap_in_sight(a: [Fix], b: [Fix], ago: Size) -> Int? {
+  (one, other) = (try a.get(a.size - 1 - ago), try b.get(b.size - 1 - ago))
+  gap = one.place.distance_to(other.place)
+  if (one.at - other.at).abs() < half_spacing and gap <= closeness.sight { gap } else { none }
 }
 
 // This is why only the three fixes of the evidence have to be tried.

@@ -1,7 +1,6 @@
 // The terms of the claims about strays. They describe collars that report in rounds, all at the
 // same second, and use only the positions and none of the code that they judge.
 import ./census { Census }
-import ./parting
 import ./track { Fix }
 
 // Whether the other collars report when this one sent this fix, and at no other time near it.
@@ -54,11 +53,15 @@ pub spec fn is_linked(census: Census, horse: Size, other: Size, companions: [Siz
   }
 }
 
-// Whether every other horse that has a track reported at that time too, from over 1 km away.
+// Whether every other horse that has a track reported at that time too, from over 2 km away.
 pub spec fn is_by_itself(census: Census, horse: Size, fix: Fix) -> Bool {
   every other, fixes in census.believable {
-    other == horse or fixes.is_empty() or any one in fixes { parting.are_far_at_once(fix, one) }
+    other == horse or fixes.is_empty() or any one in fixes { are_out_of_sight(fix, one) }
   }
+}
+
+spec fn are_out_of_sight(a: Fix, b: Fix) -> Bool {
+  a.at == b.at and a.place.distance_to(b.place) > 2_000 and b.place.distance_to(a.place) > 2_000
 }
 
 // Whether it was by itself at both of its last two fixes.

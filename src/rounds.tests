@@ -6,9 +6,9 @@ fn census_of(easts: [[F64; 3]]) -> Census {
   Census(horses, 1, now)
 }
 
-test "a horse has gone off at its second position over 1 km from the others" {
+test "a horse has gone off at its second position over 2 km from the others" {
   grazing = [0.0, 0.0, 0.0]
-  claim has_gone_off(census_of([[0.0, 1.1, 1.1], grazing, grazing]), 0)
+  claim has_gone_off(census_of([[0.0, 2.1, 2.1], grazing, grazing]), 0)
   claim not has_gone_off(census_of([[0.0, 0.0, 9.0], grazing, grazing]), 0)
 }
 

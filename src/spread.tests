@@ -133,6 +133,21 @@ test "one wild or lost position makes no stray in a band whose horses change pla
   expect_quiet(tracks)
 }
 
+test "one wild or lost position makes no stray in a band that has spread out but kept in sight" (
+  seed: u64,
+) {
+  schedule = each(Schedule.together, :within_minute, :within_quarter, :within_hour)
+  var rng = random.new(seed)
+  size = rng.between(2, 12)
+  var tracks = draw_band(edit rng, size, schedule, branch_chance: 0.0)
+  for horse in 0..size {
+    for ago in 0..5 { displace(edit tracks[horse], ago, 1_000 * horse, 0) }
+  }
+
+  spoil_one(edit rng, edit tracks)
+  expect_quiet(tracks)
+}
+
 test "one wild position makes no stray when another has been lost too" (
   seed: u64,
   schedule: Schedule,
@@ -196,7 +211,7 @@ test "horses that leave any band are named at their second position away" (
 
   // They leave from the east end, so the rest of the band stays whole.
   stayers = size - leavers
-  way = rng.between(2_500, 12_000)
+  way = rng.between(3_500, 12_000)
   for horse in stayers..size {
     for ago in 0..2 { displace(edit tracks[horse], ago, way, 0) }
   }
@@ -229,7 +244,7 @@ test "the horses of a band are all companions, whenever its collars report" (
 // How far a horse has to be from its band for that to show, whenever the collars report. A band
 // that travels is allowed twice its pace, so it takes more to be clear of its path.
 table Going | top_pace: Int | least_way: Int | least_way_aside: Int {
-  standing  | 1             | 8_000          | 8_000
+  standing  | 1             | 8_000          | 9_000
   traveling | 1_000         | 15_000         | 20_000
 }
 
@@ -386,6 +401,11 @@ test "one wild or lost position doesn't tip a split in three, if the collars rep
   expect_only_real_strays(seed, 3, :together)
 }
 
+test "parts that are still in sight as they split don't let a wild position tip it" {
+  (seed, turning) = each((6_866, 1_106), (18_072, 792), (99_718, 358))
+  expect_only_real_strays(u64(seed), 3, :together, Turning(turning))
+}
+
 test "after a split, just the real strays are named, if the collars report within an hour" (
   seed: u64,
 ) {
@@ -437,18 +457,25 @@ test "a wild position from days ago doesn't teach the wrong companions" (
 
 // README.md gives these shares, so change it if they change.
 test "with collars on their own hours, a near horse is seldom named and a far one may be late" {
-  expect percent_named(way: 5_000, positions: 9) == 15
-  expect percent_named(way: 7_000, positions: 3) == 100
-  expect percent_named(way: 12_000, positions: 2) == 67
+  expect percent_named(way: 6_000, positions: 9) == 15
+  expect percent_named(way: 8_000, positions: 3) == 100
+  expect percent_named(way: 12_000, positions: 2) == 66
 }
 
-fn percent_named(way: Int, positions: Int) -> Int {
+// README.md gives these too.
+test "with one position in eight lost, a near horse is often missed" {
+  expect [3_000, 6_000, 8_000].map(way => percent_named(way, 9, :together, lost: 0.125))
+    == [59, 75, 99]
+}
+
+fn percent_named(way: Int, positions: Int, schedule: Schedule = :any_time, lost: F64 = 0.0) -> Int {
   List
     .filled_by(100, seed => {
       var rng = random.new(u64(seed))
       size = rng.between(3, 20)
-      var tracks = draw_band(edit rng, size, :any_time, top_pace: 1)
+      var tracks = draw_band(edit rng, size, schedule, top_pace: 1)
       for ago in 0..positions { displace(edit tracks[size - 1], ago, 0, way) }
+      for edit fixes in tracks { fixes.retain(_ => not rng.chance(lost)) }
       is_last_named(tracks)
     })
     .count(is_named => is_named)

@@ -1,9 +1,11 @@
 // Finds the horses that have left their usual companions.
+import graph { UnionFind }
 import ./census { Census }
 import ./chains { Chains }
 import ./grouping { Standing }
 import ./parting
 import ./rounds
+import ./track { half_spacing }
 
 // `has_left` is the most companions that it has parted from and that are in one place.
 pub data Stray { horse: Size, has_left: List<Size> }
@@ -45,7 +47,7 @@ pub fn find(census: Census, companions: [List<Size>]) -> List<Stray> {
     horse >= standings.size or standings[horse] is :alone
   }
 
-  settled = settled_standings(census)
+  sides = find_sides(census, companions)
   var strays = List<Stray>(), traced = Chains(census, companions)
   for horse in 0..census.horses.size {
     invariant every stray in strays {
@@ -60,7 +62,7 @@ pub fn find(census: Census, companions: [List<Size>]) -> List<Stray> {
       }
     }
 
-    if as_stray(census, standings, settled, horse, companions[horse], edit traced) is some(stray) {
+    if as_stray(census, standings, sides, horse, companions[horse], edit traced) is some(stray) {
       strays.push(stray)
     }
   }
@@ -121,7 +123,7 @@ fn have_parted(census: Census, a: Size, b: Size) -> Bool {
 fn as_stray(
   census: Census,
   standings: [Standing],
-  settled: [Standing],
+  sides: [Standing],
   horse: Size,
   companions: [Size],
   edit traced: Chains,
@@ -168,7 +170,7 @@ fn as_stray(
   }
 
   // Chains are costly, and can only clear a horse.
-  if larger_party(settled, heard.size, apart) is none { return none }
+  if larger_party(sides, heard.size, apart) is none { return none }
   linked = traced.linked_to(census, horse, heard)
   parted = apart.filter(other => not linked.has(other))
   prove if standings[horse] is :alone and has_left_everyone(census, horse, companions) {
@@ -177,21 +179,41 @@ fn as_stray(
     prove every other in apart { not linked.has(other) }
   }
 
-  Stray { horse, has_left: try larger_party(settled, heard.size, parted) }
+  side = try larger_party(sides, heard.size, parted)
+  Stray { horse, has_left: try largest_party(standings, side) }
 }
 
-// For comparing the sizes of bands. A horse is alone here if one fix is all that puts it in its
-// band.
-fn settled_standings(census: Census) -> List<Standing> {
-  var standings = List.filled(census.horses.size, Standing.alone)
-  for band, horses in census.grouping.bands {
+// For comparing the sides of a split. Bands and lone horses count as one band here if companions
+// keep them in sight of each other. A horse is alone if one fix is all that puts it in its band.
+fn find_sides(census: Census, companions: [List<Size>]) -> List<Standing> {
+  var sides = UnionFind(), steady = Set.of(census.grouping.alone)
+  for horses in census.grouping.bands {
     // Twice, since a wild fix can bring a neighbor along, which then seems to bear it out.
-    for horse in with_company(census, with_company(census, horses)) {
-      standings[horse] = :in_band(band)
+    settled = with_company(census, with_company(census, horses))
+    for horse in settled { _ = sides.union(settled[0], horse) }
+    steady.extend(settled)
+  }
+
+  steady.retain(horse => is_up_to_date(census, horse, companions[horse]))
+  for horse in steady {
+    for other in companions[horse] {
+      if steady.has(other)
+          and sides.find(horse) != sides.find(other)
+          and parting.have_kept_in_sight(census.believable[horse], census.believable[other]) {
+        _ = sides.union(horse, other)
+      }
     }
   }
 
-  standings
+  sides.labels(census.horses.size).map(side => Standing.in_band(side))
+}
+
+// Whether none of the others has reported in a later round. Old fixes would hide a fresh split.
+fn is_up_to_date(census: Census, horse: Size, others: [Size]) -> Bool {
+  own = census.believable[horse].last() else return false
+  not others.any(other => {
+    census.believable[other].last() is some(last) and last.at - own.at >= half_spacing
+  })
 }
 
 // Those that are with another of these horses, whichever of their last two fixes is ignored.

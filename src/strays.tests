@@ -48,7 +48,7 @@ test "one wild position doesn't tip an even split" {
 
 // Five horses in a line, with three days of fixes. Only the second links the first to the others.
 fn long_line() -> List<List<Fix>> {
-  [0.0, 0.7, 1.4, 1.5, 1.6].map(east => List.filled_by(13, i => fix(72 - 6 * i, east)))
+  [0.0, 1.4, 2.8, 2.9, 3.0].map(east => List.filled_by(13, i => fix(72 - 6 * i, east)))
 }
 
 fn stray_horses(tracks: [List<Fix>]) -> List<Size> { strays_among(tracks).map(one => one.horse) }
@@ -62,8 +62,8 @@ test "a silent horse goes on linking the horses that it was between, for two day
 
 test "a horse that's just out of reach of a line is a stray, though a position is lost" {
   var tracks = long_line()
-  tracks[0][11] = fix(6, -0.5)
-  tracks[0][12] = fix(0, -0.5)
+  tracks[0][11] = fix(6, -0.8)
+  tracks[0][12] = fix(0, -0.8)
   expect stray_horses(tracks) == [0]
 
   tracks[each(1..5)].remove(each(11, 12))
@@ -76,14 +76,14 @@ test "a stray is still named when its band's collars have been silent for hours"
 }
 
 test "a missing horse links its neighbors though it reported some minutes before them" {
-  var tracks = [0.0, 0.9, 1.8, 1.9, 2.0].map(staying_at)
+  var tracks = [0.0, 1.9, 3.8, 3.9, 4.0].map(staying_at)
   tracks[0][1] = fix(6, 0.0, 20.0)
   tracks[1] = tracks[1][..2].map(one => Fix { ..one, at: one.at - 14m })
   expect stray_horses(tracks) == []
 }
 
 test "a missing horse links neighbors that reported some minutes apart as the band walked" {
-  var tracks = [0.0, 0.9, 2.3, 2.4, 2.5].map(staying_at)
+  var tracks = [0.0, 1.9, 4.3, 4.4, 4.5].map(staying_at)
   tracks[0] = tracks[0].map(one => Fix { ..one, at: one.at - 12m })
   tracks[1] = tracks[1][..1].map(one => Fix { ..one, at: one.at - 12m })
   expect stray_horses(tracks) == []
@@ -91,7 +91,7 @@ test "a missing horse links neighbors that reported some minutes apart as the ba
 
 test "a horse links two others even if it isn't their companion yet" {
   var tracks = long_line()
-  tracks[1][12] = fix(0, 0.7, 4.0)
+  tracks[1][12] = fix(0, 1.4, 4.0)
   census = Census(tracks.map(fixes => named("Bor", fixes)), 1, now)
   expect find(census, [[2, 3, 4], [], [0, 3, 4], [0, 2, 4], [0, 2, 3]]) == []
 }
@@ -108,21 +108,24 @@ test "another band between a stray and its own doesn't link them" {
 
 test "a collar that reports seldom makes no stray with one wild position" {
   var tracks = long_line()
-  tracks[1] = [fix(26, 0.7), fix(14, 0.7), fix(2, 0.7, 4.0)]
+  tracks[1] = [fix(26, 1.4), fix(14, 1.4), fix(2, 1.4, 4.0)]
   expect stray_horses(tracks) == []
 }
 
 test "one wild position doesn't tip an even split of a line" {
-  var tracks = [0.0, 0.7, 1.4, 2.1, 9.0, 9.7, 10.4, 11.1].map(staying_at)
+  var tracks = each(
+    [0.0, 0.7, 1.4, 2.1, 9.0, 9.7, 10.4, 11.1],
+    [0.0, 1.4, 2.8, 4.2, 9.0, 9.7, 10.4, 11.1],
+  ).map(staying_at)
   tracks[each(0..8)][2] = fix(0, each(-4.0, 1.0, 10.0))
   expect stray_horses(tracks) == []
 }
 
 test "clearing a horse with a wild position doesn't clear a stray at the line's other end" {
-  var tracks = List.filled_by(8, horse => staying_at(0.9 * F64(horse)))
+  var tracks = List.filled_by(8, horse => staying_at(1.9 * F64(horse)))
   tracks[0][2] = fix(0, 0.0, 4.0)
   tracks[5].remove(1)
-  tracks[7] = [fix(12, 6.3), fix(6, 7.0), fix(0, 7.0)]
+  tracks[7] = [fix(12, 13.3), fix(6, 14.0), fix(0, 14.0)]
   expect stray_horses(tracks) == [7]
 }
 
@@ -132,20 +135,20 @@ fn reporting(age: Duration, east: F64) -> List<Fix> {
 }
 
 test "a horse that reports late is still on its own side of an even split" {
-  var tracks = [0.0, 0.9, 1.8, 2.7, 20.0, 20.0, 20.0, 20.0].map(staying_at)
-  tracks[3] = reporting(20m, 2.7)
-  tracks[1][2] = fix(0, 0.9, 4.0)
+  var tracks = [0.0, 1.9, 3.8, 5.7, 20.0, 20.0, 20.0, 20.0].map(staying_at)
+  tracks[3] = reporting(20m, 5.7)
+  tracks[1][2] = fix(0, 1.9, 4.0)
   expect stray_horses(tracks) == []
 }
 
 test "one wild position makes no stray, though it's the nearest to two positions of a neighbor" {
   every_half_hour = List.filled_by(9, i => Fix { ..fix(0, 0.0), at: now - 30m * (8 - i) })
   hourly = [(135m, 0.0), (75m, 0.0), (15m, 3.0)].map(((age, north)) => Fix {
-    ..fix(0, 0.9, north),
+    ..fix(0, 1.9, north),
     at: now - age,
   })
 
-  others = every_half_hour.map(one => Fix { at: one.at - 6m, place: steppe.place(1.8) })
+  others = every_half_hour.map(one => Fix { at: one.at - 6m, place: steppe.place(3.8) })
   expect stray_horses([every_half_hour, hourly, others, others, others]) == []
 }
 
@@ -170,7 +173,7 @@ test "a wild position that brings a neighbor along doesn't make a band the large
 }
 
 test "a horse that reports at another hour still links a line that travels fast" {
-  tracks = [(0, 0.0), (2, 0.9), (0, 1.8), (0, 1.9), (0, 2.0)].map(
+  tracks = [(0, 0.0), (2, 1.9), (0, 3.8), (0, 3.9), (0, 4.0)].map(
     ((lag, east)) => List
       .filled_by(4, i => lag + 18 - 6 * i)
       .map(ago => fix(ago, east + 3.0 * F64(ago)))
@@ -183,4 +186,27 @@ test "companions whose collars were silent as a horse left don't hide it once th
   companion = [fix(24, 0.0), fix(12, 0.0), fix(1, 0.0), fix(0, 0.0)]
   leaver = [fix(20, 0.0), fix(14, 0.0), fix(8, 20.0), fix(2, 20.0)]
   expect stray_horses([companion, companion, leaver]) == [2]
+}
+
+test "horses that leave from the middle of a band are strays, though they leave it in pieces" {
+  var tracks = [0.0, 0.7, 0.8, 1.5, 1.6].map(staying_at)
+  tracks[1] = [fix(12, 0.7), fix(6, 9.0), fix(0, 9.0)]
+  east = each(9.1, 10.5)
+  tracks[2] = [fix(12, 0.8), fix(6, east), fix(0, east)]
+  expect strays_among(tracks) == [1, 2].map(horse => Stray { horse, has_left: [3, 4] })
+}
+
+test "two parts aren't one side because of one wild position, or of two collars that are behind" {
+  var tracks = [0.0, 0.0, 0.0, 15.0, 15.0, 15.0, 30.0, 30.0, 30.0].map(staying_at)
+  if each(true, false) {
+    ago = each(0, 1)
+    tracks[2][2 - ago] = fix(6 * ago, 13.5)
+  } else {
+    for horse in 0..6 {
+      past = [18, 12].map(ago => fix(ago, if horse < 3 { 6.0 } else { 7.5 }))
+      tracks[horse] = if horse % 3 == 0 { past } else { past + tracks[horse][1..] }
+    }
+  }
+
+  expect stray_horses(tracks) == []
 }

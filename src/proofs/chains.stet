@@ -113,7 +113,7 @@ spec fn Snapshot.is_taken_at(self, census: Census, circles: [Size], start: Sight
 // Whether they're beside each other with no missing horse between them.
 spec fn Snapshot.touch(self, a: Sighting, b: Sighting) -> Bool {
   a.fix.place.distance_to(b.fix.place)
-    <= closeness.grazing_reach(max((a.fix.at - b.fix.at).abs(), @usual_gap))
+    <= sight + closeness.grazing_walk(max((a.fix.at - b.fix.at).abs(), @usual_gap))
 }
 
 spec fn Snapshot.is_closed(self, chain: [Sighting]) -> Bool {
