@@ -619,3 +619,35 @@ test "a horse that was 1.8 km from its band at either of its last two positions 
       """
   })
 }
+
+test "a moved collar doesn't give its new horse the old one's positions" {
+  with_server(() => {
+    graze(line_of_five)
+    at = seconds_ago(13h)
+    replay = signed("FIX c5 {at} 47.0140 106")
+    for _ in 0..2 {
+      expect ask("REMOVE c5") == "OK" and ask("ADD c5 Alag") == "OK"
+      expect send_datagram(replay) == "ERR too_old c5 {at}"
+      expect ask("BANDS").ends_with("\nUnheard: Alag, no position yet.")
+
+      power_loss()
+      start([])
+      expect send_datagram(replay) == "ERR too_old c5 {at}"
+    }
+
+    report_fix("c5", 0.0, age: -1m)
+  })
+}
+
+test "a horse that was removed by mistake can be restored" {
+  with_server(() => {
+    graze(line_of_five)
+    expect ask("REMOVE c5") == "OK" and ask("ADD c5 kheer") == "OK"
+    for round in 0..22 {
+      at = seconds_ago(1h + 6h * round)
+      expect send_datagram(signed("FIX c5 {at} 47.0140 106")) == "OK c5 {at}"
+    }
+
+    expect ask("REPORT") == "5 of 5 horses heard, 0 to fetch."
+  })
+}
