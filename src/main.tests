@@ -651,3 +651,72 @@ test "a horse that was removed by mistake can be restored" {
     expect ask("REPORT") == "5 of 5 horses heard, 0 to fetch."
   })
 }
+
+type SpareCollar = c1 | c2
+type Wearer = kheer | alag
+type Handling = give(SpareCollar, Wearer, in_capitals: Bool) | take_off(SpareCollar) | restart
+type Handlings = List<Handling> where it.size <= 8
+
+// A plain model of a collar. `first_step` is the first step that began after it was last moved.
+type CollarStory { wearer: Wearer? = none, last_wearer: Wearer? = none, first_step: Int = 0 }
+
+test "however collars change horses, each takes just the positions since it last moved" (
+  handlings: Handlings,
+) {
+  with_server(() => {
+    var stories = [CollarStory {}, CollarStory {}], times = List<Int>()
+    for step, handling in handlings {
+      times.push(seconds_ago(1s))
+      match handling {
+        :give(collar, wearer, in_capitals) => {
+          _ = ask("REMOVE {collar.name}")
+          name = if in_capitals { wearer.name.upper_ascii() } else { wearer.name }
+          is_taken = stories[1 - Int(collar)].wearer == wearer
+          expect ask("ADD {collar.name} {name}") == if is_taken { "ERR name_in_use" } else { "OK" }
+          edit story = stories[Int(collar)]
+          story.wearer = if is_taken { none } else { wearer }
+          if not is_taken {
+            if story.last_wearer is some(last) and last != wearer { story.first_step = step + 1 }
+            story.last_wearer = wearer
+          }
+        }
+        :take_off(collar) => {
+          _ = ask("REMOVE {collar.name}")
+          stories[Int(collar)].wearer = none
+        }
+        :restart => {
+          power_loss()
+          start([])
+        }
+      }
+
+      for collar in SpareCollar.all {
+        story = stories[Int(collar)]
+        if story.wearer is none { continue }
+        for index, at in times {
+          verdict = if index < story.first_step { "ERR too_old" } else { "OK" }
+          fix = "{collar.name} {at}"
+          expect send_datagram(signed("FIX {fix} 47 106")) == "{verdict} {fix}"
+        }
+      }
+
+      scenarios.move_clock(1h)
+    }
+  })
+}
+
+test "a position that arrives while its collar is being moved doesn't go to the new horse" {
+  with_server(() => {
+    expect ask("ADD c1 Kheer") == "OK"
+    at = seconds_ago(1h)
+    _ = simulate(only: [], () => tasks.map_index(2, i => {
+      if i == 0 {
+        send_datagram(signed("FIX c1 {at} 47 106"))
+      } else {
+        ask("REMOVE c1") + ask("ADD c1 Alag")
+      }
+    }))
+
+    expect ask("BANDS") == "Unheard: Alag, no position yet."
+  })
+}
