@@ -17,10 +17,6 @@
   can, lost positions hide near strays: with one in eight lost, half of those 3 km off were missed.
 - **Should a band be named if it leaves its range and joins one that lives there?** Today it is only
   if it's the larger of the two.
-- **Should a moved collar's earlier positions be refused?** Today any from the last 30 days go to
-  its new horse, whether the gateway sends them late or an eavesdropper repeats them. That can make
-  a false stray. Refusing them would stop the gateway from restoring a horse that was removed by
-  mistake. A repeat also writes the collar's whole track to disk again.
 
 ## Rules that must always hold
 1. One wild position never declares a stray, whichever horse's collar sent it. In a band that has
@@ -35,6 +31,7 @@
    position away, as far as the rules below can tell that they've left.
 8. With collars that report together and lose nothing, a horse within 2 km of its band is no stray,
    and one that goes over 2 km from every other horse is named at its second position.
+9. A horse never gets positions from before a collar was moved to it.
 
 ## Other rules
 - One server serves one family. The messages are in English, and names can be in any script.
@@ -100,4 +97,12 @@
   nearest the others. Of two horses, it's the one that has leapt less, or else the fresher. A single
   horse is shown at its latest possible position, even if that may be wild.
 - The report never leaves out a stray or an unheard horse to stay short.
-- Names that differ only in case are the same name. To move a collar, remove it and add it again.
+
+### Names and collars
+- Names that differ only in case are the same name.
+- A collar that goes to another horse and back has moved twice, so the first horse's old positions
+  can't be restored. Correcting a horse's name is a move too.
+- A position's time is the collar's own. One that's timed after a move goes to the new horse, even
+  if the collar's clock was ahead.
+- A collar counts as new if it's no longer among the last 1,000 removed, or if it was removed before
+  the server began to remember them.

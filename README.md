@@ -46,7 +46,7 @@ Nothing is encrypted, so use a private network or a tunnel to reach the server f
 | Command | What it does |
 |-|-|
 | `ADD collar name` | Starts following a horse. There's room for 1,000. |
-| `REMOVE collar` | Forgets a horse and its positions. |
+| `REMOVE collar` | Stops following a horse, and forgets its positions. |
 | `CAMP latitude longitude` | Says where the family lives now. Send it after each move. |
 | `REPORT` | The short message: where to begin, bands outside their range, strays, and horses that are alone or unheard. |
 | `BANDS` | Every horse, in its band, alone or unheard. |
@@ -55,6 +55,10 @@ Nothing is encrypted, so use a private network or a tunnel to reach the server f
 A collar is up to 32 letters, digits, `-` and `_`. A name is up to 80 bytes, with no comma. A change
 gets `OK`, or `ERR` with `collar_in_use`, `name_in_use`, `unknown_collar`, `herd_full` or
 `try_again`. The server closes the connection after `ERR bad_token` or `ERR bad_request`.
+
+To move a collar, remove it and add it under the new horse's name. That horse gets no position from
+before the `ADD`. If you remove a horse by mistake, add it back under the same name, and have the
+gateway send its positions again. The server remembers the last 1,000 collars that were removed.
 
 ## The gateway's datagrams
 Each is `FIX collar time latitude longitude signature`, with the time in Unix seconds and the place
@@ -67,7 +71,7 @@ datagram without a good one gets no reply. Send each fix until it's answered, in
 | `ERR try_again collar time` | The disk failed or is full. Send it again. |
 | `ERR unknown_collar collar time` | The family hasn't added that collar. |
 | `ERR too_soon collar time` | The collar has a different fix less than 30 minutes from this one. |
-| `ERR in_future collar time`, `ERR too_old collar time` | It's over 5 minutes ahead, or over 30 days old. |
+| `ERR in_future collar time`, `ERR too_old collar time` | It's over 5 minutes ahead, or it's over 30 days old or from before the collar was moved. |
 | `ERR bad_request` | It can't be read, or its place is 0 0. |
 
 ## When a stray is named
@@ -128,8 +132,12 @@ server's own function, which is only tested.
   only tested.
 
 **Positions**
-- A collar's fix is taken unless its time is refused as above. Its positions stay in order of time,
-  a repeat changes nothing, and none is lost to another until it's 30 days old.
+- A track takes a fix unless it's over 5 minutes ahead, over 30 days old or too soon. Its positions
+  stay in order of time, a repeat changes nothing, and none is lost to another until it's 30 days
+  old.
+- A collar counts as moved just when it's added under another name than it was removed with. Its
+  horse then takes no fix from before that, even after being removed and added back. That later
+  fixes are taken, and that the last 1,000 removals are the ones remembered, are only tested.
 - Adding a horse, removing another and following the bands lose no position.
 - A fix gets `OK` only after the store has saved it. That the store's changes survive a
   crash or a power failure is tested.

@@ -33,7 +33,10 @@ fn parse_command(line: [u8]) -> Command? {
 
 fn run_command(command: Command) -> Text fails Refusal {
   match command {
-    :add(collar, name) => state.change(herd => herd.add_horse(collar, name))
+    :add(collar, name) => {
+      now = Clock.now()
+      state.change(herd => herd.add_horse(collar, name, now))
+    }
     :remove(collar) => state.change(herd => herd.remove_horse(collar))
     :camp(place) => state.change(herd => { herd.camp = place })
     :report => return write_report()

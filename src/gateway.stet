@@ -1,7 +1,7 @@
 // The gateway's side of the server: one signed position in each UDP datagram.
 //
 // A sender's address can be forged. So a datagram without a good signature gets no reply, and every
-// reply is shorter than its request. Replaying a signed one changes nothing, unless its collar has
+// reply is shorter than its request. Replaying a signed one changes nothing, unless its horse has
 // since been removed and added again.
 import codec
 import keys

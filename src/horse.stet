@@ -17,5 +17,6 @@ pub const heard_for = 24h
 pub data Horse {
   name: Name,
   track: Track = Track(),
-  last_band: BandNumber? = none,  // It's kept while the horse is alone or unheard.
+  last_band: BandNumber? = none,    // It's kept while the horse is alone or unheard.
+  collar_moved_at: Moment? = none,  // Fixes from before then are another horse's.
 }

@@ -31,7 +31,7 @@ fn Season.new(seed: u64) -> Season {
     season.parties.push(Party { home: 20.0 * F64(party), east: 20.0 * F64(party) })
     for _ in 0..size {
       name = collar(season.party_of.size)
-      season.herd.add_horse(name, name)
+      season.herd.add_horse(name, name, now)
       season.party_of.push(party)
       season.phases.push(season.rng.below(6))
     }

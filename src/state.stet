@@ -13,9 +13,13 @@ import ./track { Fix }
 
 const max_horses = 1_000
 const max_events = 100
+const max_removals = 1_000
 
 // A band formed, split or joined another. `at` is when the server noticed.
 pub data Event { at: Moment, turn: Turn, horses: List<Name> }
+
+// What's remembered of a collar until it's added again. A later removal has a higher number.
+data Removal { number: Int, name: Name, collar_moved_at: Moment? }
 
 pub type State {
   pub readonly horses: store.Table<Collar, Horse> = store.Table(max_rows: max_horses),
@@ -23,6 +27,8 @@ pub type State {
   next_band: BandNumber = 1,
   events: store.Table<Int, Event> = store.Table(max_rows: max_events),
   events_recorded: Int = 0,
+  removals: store.Table<Collar, Removal> = store.Table(max_rows: max_removals),
+  removals_recorded: Int = 0,
 }
 
 pub State is store.Tables
@@ -49,8 +55,26 @@ spec fn State.fixes_of(self, collar: Collar) -> [Fix] {
   if @horses.row(collar) is some(wearer) { wearer.track.fixes } else { [] }
 }
 
-pub fn State.add_horse(edit self, collar: Collar, name: Name) fails Refusal {
+// When a collar last went from one horse to another, whether or not it's worn now.
+spec fn State.moved_at(self, collar: Collar) -> Moment? {
+  if @horses.row(collar) is some(wearer) { return wearer.collar_moved_at }
+  @removals.row(collar)?.collar_moved_at
+}
+
+pub fn State.add_horse(edit self, collar: Collar, name: Name, now: Moment) fails Refusal {
   claim every other: Collar { @fixes_of(other) == (old self).fixes_of(other) }
+
+  // A collar is moved just when it comes back under another name than it last had.
+  claim if succeeds {
+    @moved_at(collar)
+      == if (old @horses).row(collar) is none
+          and (old @removals).row(collar) is some(removal)
+          and unicode.name_key(removal.name) != unicode.name_key(name) {
+            some(now)
+          } else {
+            (old self).moved_at(collar)
+          }
+  }
 
   if @horses.get(collar) is some(wearer) {
     if wearer.name == name { return }
@@ -63,7 +87,14 @@ pub fn State.add_horse(edit self, collar: Collar, name: Name) fails Refusal {
   }
 
   if @horses.size() >= max_horses { fail :herd_full }
-  @horses.insert(collar, Horse { name })
+  var added = Horse { name }
+  if @removals.get(collar) is some(removal) {
+    is_same_horse = unicode.name_key(removal.name) == key
+    added.collar_moved_at = if is_same_horse { removal.collar_moved_at } else { now }
+    @removals.remove(collar)
+  }
+
+  @horses.insert(collar, added)
 }
 
 pub fn State.remove_horse(edit self, collar: Collar) fails Refusal {
@@ -71,7 +102,24 @@ pub fn State.remove_horse(edit self, collar: Collar) fails Refusal {
     other == collar or @fixes_of(other) == (old self).fixes_of(other)
   }
 
-  if not @horses.has(collar) { fail :unknown_collar }
+  claim @moved_at(collar) == (old self).moved_at(collar)
+  claim if succeeds {
+    @removals.row(collar)?.name == (old @horses).row(collar)?.name
+  }
+
+  wearer = @horses.get(collar) else fail :unknown_collar
+  if @removals.size() >= max_removals {
+    (oldest, _) = @removals.all().to_list().min_by(row => row.1.number) else panic("it's full")
+    @removals.remove(oldest)
+  }
+
+  @removals.put(collar, Removal {
+    number: @removals_recorded,
+    name: wearer.name,
+    collar_moved_at: wearer.collar_moved_at,
+  })
+
+  @removals_recorded += 1
   @horses.remove(collar)
 }
 
@@ -85,7 +133,18 @@ pub fn State.add_fix(edit self, collar: Collar, fix: Fix, now: Moment) fails Ref
     known.at < now - 720h or @fixes_of(collar).has(known)
   }
 
-  if not @horses.update(collar, wearer => wearer.track.add(fix, now)) { fail :unknown_collar }
+  // A horse gets no fix from before the collar was moved to it.
+  claim every other: Collar { @moved_at(other) == (old self).moved_at(other) }
+  claim if @moved_at(collar) is some(moved) and fix.at < moved {
+    fails and @fixes_of(collar) == (old self).fixes_of(collar)
+  }
+
+  is_worn = @horses.update(collar, wearer => {
+    if wearer.collar_moved_at is some(moved) and fix.at < moved { fail Refusal.too_old }
+    wearer.track.add(fix, now)
+  })
+
+  if not is_worn { fail :unknown_collar }
 }
 
 pub fn State.census(self, now: Moment) -> Census {
@@ -98,6 +157,7 @@ pub fn State.census(self, now: Moment) -> Census {
 // Saves which band each horse is in now, and what has happened to the bands since last time.
 pub fn State.follow_bands(edit self, now: Moment) {
   claim every collar: Collar { @fixes_of(collar) == (old self).fixes_of(collar) }
+  claim every collar: Collar { @moved_at(collar) == (old self).moved_at(collar) }
 
   current = @census(now)
   collars = @horses.all().keys()

@@ -2,14 +2,14 @@ import ./steppe { fix, now }
 
 test "the herd has room for 1,000 horses" {
   var herd = State {}
-  for i in 0..1_000 { herd.add_horse("c{i}", "horse {i}") }
+  for i in 0..1_000 { herd.add_horse("c{i}", "horse {i}", now) }
 
-  expect herd.add_horse("extra", "Extra") fails :herd_full
+  expect herd.add_horse("extra", "Extra", now) fails :herd_full
 }
 
 test "the history keeps the latest 100 events" {
   var herd = State {}
-  for collar in ["a", "b", "c", "d"] { herd.add_horse(collar, collar) }
+  for collar in ["a", "b", "c", "d"] { herd.add_horse(collar, collar, now) }
 
   for round in 0..120 {
     moment = now + 6h * round
@@ -23,4 +23,29 @@ test "the history keeps the latest 100 events" {
 
   turns = herd.history().map(event => event.turn)
   expect turns.size == 100 and turns[98..] == [:joined(60, 1), :split(61, 1)]
+}
+
+test "a moved collar takes positions from the moment of its move" {
+  var herd = State {}
+  herd.add_horse("c", "Kheer", now - 9h)
+  herd.remove_horse("c")
+  herd.add_horse("c", "Alag", now)
+  herd.add_horse("c", "Alag", now + 1h)
+  expect herd.add_fix("c", Fix { ..fix(0, 0.0), at: now - 1s }, now + 1h) fails :too_old
+  herd.add_fix("c", fix(0, 0.0), now + 1h)
+}
+
+test "the last 1,000 collars that were removed are remembered, however often one comes back" {
+  var herd = State {}
+  for collar in List.filled_by(1_000, i => "c{i}") + List.filled(5, "c0") + ["last"] {
+    herd.add_horse(collar, "Kheer", now)
+    herd.remove_horse(collar)
+  }
+
+  for collar in ["c0", "c1", "c2", "last"] { herd.add_horse(collar, collar, now) }
+  for collar in ["c0", "c2", "last"] {
+    expect herd.add_fix(collar, fix(1, 0.0), now) fails :too_old
+  }
+
+  herd.add_fix("c1", fix(1, 0.0), now)
 }
