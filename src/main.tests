@@ -720,3 +720,18 @@ test "a position that arrives while its collar is being moved doesn't go to the 
     expect ask("BANDS") == "Unheard: Alag, no position yet."
   })
 }
+
+test "a band that runs off is fetched, though only one of its collars knows its ground" {
+  grazers = List.filled_by(9, i => {
+    Grazer { name: "H{i + 1}", latitude: "47.0000", first: if i == 0 { 247 } else { 43 } }
+  })
+
+  with_server(() => {
+    graze(grazers, grazers.flat_map(one => moves(one.name, "47.2000 106", "47.3000 106")))
+    lines = ask("REPORT").lines().map(line => copy line)
+    expect lines[0] == "9 of 9 horses heard, 9 to fetch."
+    expect lines[2]
+      == "Heading out: band 1 (H1, H2, H3, H4, H5, H6, H7, H8, H9), 33 km from its usual ground, "
+        + "at 47.3000,106.0000, 1 h ago."
+  })
+}

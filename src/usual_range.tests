@@ -102,3 +102,22 @@ test "a band with a week of positions is out just if it has left, however long i
 test "a horse with a new collar is judged by its band's ground" {
   expect excursions_of([walk(8, [20.0, 20.0]), [fix(6, 20.0), fix(0, 20.0)]]).size == 1
 }
+
+type NewCollars = Int where 1 <= it <= 24
+type OldCollars = Int where 1 <= it <= 3
+type DaysWorn = Int where 1 <= it <= 5
+
+test "a band is judged by its oldest collars' ground, however many are new and in any order" (
+  seed: u64,
+  new_collars: NewCollars,
+  old_collars: OldCollars,
+  days_worn: DaysWorn,
+  has_left: Bool,
+) {
+  easts = if has_left { [20.0, 30.0] } else { [0.0, 0.0] }
+  var tracks =
+    List.filled(new_collars, walk(days_worn, easts)) + List.filled(old_collars, walk(10, easts))
+  var rng = random.new(seed)
+  rng.shuffle(edit tracks)
+  expect excursions_of(tracks).map(one => one.trend) == if has_left { [:heading_out] } else { [] }
+}
