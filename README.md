@@ -124,8 +124,9 @@ server's own function, which is only tested.
 
 **No stray missed**
 - A horse is named if it's listed in no band, has a heard companion, and its last two positions were
-  in rounds at which every other horse with a track reported from over 2 km away. So this proof says
-  nothing while any collar in the herd has fallen silent.
+  in rounds at which every other horse reported from over 2 km away. Any number of collars may be
+  silent, if they had been for over two days at the first of those rounds. While one has been silent
+  for less, naming a stray is only tested.
 - The function that weighs a split finds a stray if the horse has parted from all its companions, or
   from a side with more of them than its own has horses, and not otherwise. For horses that leave
   together, or collars that don't report in rounds, what it's given and the use of its answer are

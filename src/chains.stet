@@ -11,7 +11,7 @@ import ./closeness { sight }
 import ./horse { heard_for }
 import ./rounds {
   are_neighbors, has_gone_off, has_reported_since, have_caught_up, is_by_itself, is_chain,
-  is_linked, is_nearest, is_on_round,
+  is_linked, is_long_silent, is_nearest, is_on_round,
 }
 import ./track { Fix, half_spacing }
 
@@ -75,7 +75,9 @@ fn join(edit circles: UnionFind, horse: Size, others: [Size]) {
 // The horses that were in a chain with this one at either of its last two fixes. A fix that most of
 // its companions haven't caught up with doesn't count yet. They and the horse must all be heard.
 pub fn Chains.linked_to(edit self, census: Census, horse: Size, companions: [Size]) -> Set<Size> {
-  proved require @is_valid(census) and @are_in_circle(horse, companions)
+  proved require @is_valid(census)
+    and @are_in_circle(horse, companions)
+    and are_heard(census, companions)
   claim @is_valid(census) and @circles == old @circles
 
   claim every other: Size {
@@ -135,6 +137,7 @@ fn Chains.trace_from(
   proved require @is_valid(census)
     and @are_in_circle(start.horse, companions)
     and is_real(census, start)
+    and are_heard(census, companions)
   claim @is_valid(census) and @circles == old @circles
   claim result < @traced.size and is_chain_of(census, @circles, start, @traced[result])
 
@@ -202,7 +205,7 @@ fn Chains.snapshot(
   judged: [Fix],
   companions: [Size],
 ) -> Snapshot {
-  proved require @is_valid(census) and is_real(census, start)
+  proved require @is_valid(census) and is_real(census, start) and are_heard(census, companions)
   claim result.is_taken_at(census, @circles, start)
 
   at = start.fix.at

@@ -735,3 +735,16 @@ test "a band that runs off is fetched, though only one of its collars knows its 
         + "at 47.3000,106.0000, 1 h ago."
   })
 }
+
+test "silent collars don't hide a stray" {
+  with_server(() => {
+    graze(line_with_silent(["Zeerd", "Kheer"]), bor_leaves)
+    expect ask("REPORT") == """
+      3 of 5 horses heard, 1 to fetch.
+      Begin with Bor, 7 km southeast of camp, at 46.9500,106.0000, 1 h ago. Had come 1 km south in 6 h. Search 4 km around.
+      Stray: Bor, 6 km south of band 1, at 46.9500,106.0000, 1 h ago.
+      Unheard: Zeerd, last at 47.0130,106.0000, 61 h ago.
+      Unheard: Kheer, last at 47.0140,106.0000, 61 h ago.
+      """
+  })
+}

@@ -53,10 +53,19 @@ pub spec fn is_linked(census: Census, horse: Size, other: Size, companions: [Siz
   }
 }
 
-// Whether every other horse that has a track reported at that time too, from over 2 km away.
+// Whether it's unheard, and has no fix within two days of that time.
+pub spec fn is_long_silent(census: Census, horse: Int, at: Moment) -> Bool {
+  0 <= horse < census.believable.size
+    and not census.is_heard(horse)
+    and every fix in census.believable[horse] { (fix.at - at).abs() > 48h }
+}
+
+// Whether every other horse reported at that time too, from over 2 km away, or is long silent.
 pub spec fn is_by_itself(census: Census, horse: Size, fix: Fix) -> Bool {
   every other, fixes in census.believable {
-    other == horse or fixes.is_empty() or any one in fixes { are_out_of_sight(fix, one) }
+    other == horse
+      or is_long_silent(census, other, fix.at)
+      or any one in fixes { are_out_of_sight(fix, one) }
   }
 }
 

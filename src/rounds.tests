@@ -12,6 +12,12 @@ test "a horse has gone off at its second position over 2 km from the others" {
   claim not has_gone_off(census_of([[0.0, 0.0, 9.0], grazing, grazing]), 0)
 }
 
+test "a horse has gone off though two collars have been silent for over two days" {
+  silent = named("Zeerd", [fix(66, 0.0), fix(60, 0.0)])
+  heard = census_of([[0.0, 6.0, 6.0], [0.0, 0.0, 0.0]]).horses
+  claim has_gone_off(Census(heard + [silent, silent], 1, now), 0)
+}
+
 test "a line is a chain at one of its last two rounds, whichever has a wild position" {
   wild = each(1, 2)
   var middle = [0.9, 0.9, 0.9]

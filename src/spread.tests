@@ -308,6 +308,24 @@ test "a horse that goes far is named at its second position, once its band has r
   expect is_last_named(tracks)
 }
 
+test "a horse that goes far is named at its second position, however many collars are unheard" (
+  seed: u64,
+) {
+  var rng = random.new(seed)
+  size = rng.between(3, 12)
+  var tracks = draw_band(edit rng, size, :together, top_pace: 1)
+  for ago in 0..2 { displace(edit tracks[size - 1], ago, 0, 20_000) }
+
+  // One companion at least goes on reporting. The silences are 30 to 60 hours.
+  var others = List.filled_by(size - 1, horse => horse)
+  rng.shuffle(edit others)
+  for horse in others.first_items(rng.between(1, size - 2)) {
+    tracks[horse].truncate(rounds - rng.between(5, 10))
+  }
+
+  expect is_last_named(tracks)
+}
+
 test "a companion that reports halfway between a leaver's positions doesn't delay it" {
   var tracks = each(
     band_with_leaver(4243538886450978414, :any_time, :traveling, positions: 3),

@@ -42,9 +42,13 @@ spec fn has_reported_at(census: Census, horse: Size, at: Moment) -> Bool {
   horse < census.believable.size and any fix in census.believable[horse] { fix.at == at }
 }
 
+spec fn are_heard(census: Census, horses: [Size]) -> Bool {
+  every horse in horses { census.is_heard(horse) }
+}
+
 spec fn all_reported_at(census: Census, at: Moment) -> Bool {
-  every fixes in census.believable {
-    fixes.is_empty() or any fix in fixes { fix.at == at }
+  every horse, fixes in census.believable {
+    is_long_silent(census, horse, at) or any fix in fixes { fix.at == at }
   }
 }
 
@@ -94,7 +98,10 @@ spec fn Snapshot.is_sound(self, census: Census, start: Sighting) -> Bool {
       and is_nearest(census.believable[one.horse], start.fix.at, one.fix)
   })
     and (every one in @missing { not has_reported_at(census, one.horse, start.fix.at) })
-    and (not all_reported_at(census, start.fix.at) or (@usual_gap == 0s and @missing.is_empty()))
+    and (not all_reported_at(census, start.fix.at)
+      or (@usual_gap == 0s
+        and @missing.is_empty()
+        and every one in @seen { one.fix.at == start.fix.at }))
 }
 
 spec fn Snapshot.has_fix_of(self, census: Census, horse: Size, at: Moment) -> Bool {
