@@ -1,24 +1,15 @@
 # Notes
 
 ## Open questions
-- **Should a split in three have strays at all, when the collars don't report together?** Rule 1
-  can still fail there. Two parts can be taken for one larger band, because of a wild position or
-  while they're still near each other, and then an equal third part is named. Those horses really
-  are apart from their companions. It happened in under 1% of drawn splits with a wild position.
-  Waiting for a second round makes that rarer, but doesn't end it, and misses more real strays.
-- **Should BANDS join a wide band whose collars report at their own hours?** It can list one in
-  pieces, since an older position doesn't join two groups. If no piece is larger than a party that
-  has left, that party isn't named, against rule 7. That was 2 to 5% of drawn splits into nearly
-  equal parts, and 0.4% of splits when the collars report within an hour. The pieces also put false
-  splits and reunions in HISTORY, a pair every six hours for one band that stood still. Joining the
-  pieces would make real splits show later, and rule 1 would fail more often in a split in three.
-- **Can the collars be set to report together?** If not, bands that live within about 4 km of each
-  other are often learned as companions, and the smaller can be named when they part. Even if they
-  can, lost positions hide near strays: with one in eight lost, half of those 3 km off were missed.
-- **Should a band be named if it leaves its range and joins one that lives there?** Today it is only
-  if it's the larger of the two.
+- **Should a collar that's stuck on one wrong place count as unheard?** Its positions can be reached
+  from each other, so they're possible, and the horse is named as a stray there.
+- **Should a collar stay unheard after a month of impossible positions?** Its last possible one is
+  forgotten at 30 days. It then has none at all, so it's heard again, and listed at its latest.
 
 ## Rules that must always hold
+Families should set their collars to report together. Rules 1 and 7 hold within the limits under
+"What the positions can't settle".
+
 1. One wild position never declares a stray, whichever horse's collar sent it. In a band that has
    kept together, however widely it's spread, nor does one lost position.
 2. Every recently heard horse is in exactly one band, or is listed alone.
@@ -76,11 +67,21 @@
 - A horse's second position away may not count until its companions have reported after it.
 - A horse with no position at that time is taken to have kept its place in the band, for up to two
   days. It can widen a link by up to 2 km, so a stray that's very near may be named later. It counts
-  for its side of a split only until it's unheard, so a silent collar can tip an even one.
+  for its side of a split only until it's unheard, so a silent or broken collar can tip an even one.
 - It takes two positions to become a stray, and one with the companions to stop being one. So a wild
   position can hide a stray for some hours.
 - A horse that has been alone for about four weeks has no companions left. The report still lists
   it as alone.
+
+### What the positions can't settle
+The owner has accepted these limits, and README.md gives each.
+- With collars on their own hours, two parts of a split in three may be taken for one larger band,
+  and an equal third part is then named.
+- With those collars, BANDS may list a wide band in pieces, and HISTORY may have false splits and
+  reunions. A party that has left isn't named if no piece is larger than it.
+- With those collars, bands that live close together may be learned as companions.
+- Lost positions can hide a near stray.
+- A band that joins one at least as large, on that one's usual ground, isn't named.
 
 ### Range and report
 - A horse's usual ground is the camp, and wherever it or its companions were on three days in the

@@ -3,6 +3,9 @@ A server that collects sparse positions from horses' collars, follows the bands 
 rejoin, and tells the family which horses need fetching. It learns which horses stay together, and
 where they usually graze, from the positions alone.
 
+**Set the collars to report together,** at the same times each day. With collars on their own hours,
+strays are named later, and [some things can't be settled](#what-the-positions-cant-settle).
+
 ## Running it
     stet build
     export FAMILY_TOKEN=$(openssl rand -hex 16) GATEWAY_KEY=$(openssl rand -hex 16)
@@ -75,9 +78,9 @@ datagram without a good one gets no reply. Send each fix until it's answered, in
 | `ERR bad_request` | It can't be read, or its place is 0 0. |
 
 ## When a stray is named
-Collars that report together serve best. If they do, and none loses a position, a horse within 2 km
-of its band is no stray, and one that goes over 2 km from every other horse is named at its second
-position. BANDS goes by 1 km, so a horse can be listed as alone without needing to be fetched.
+If the collars report together, and none loses a position, a horse within 2 km of its band is no
+stray, and one that goes over 2 km from every other horse is named at its second position. BANDS
+goes by 1 km, so a horse can be listed as alone without needing to be fetched.
 
 A lost position can delay that, and can hide a horse that's within about 7 km for as long as
 positions keep being lost. With one in eight lost, a horse that had been away for two days was named
@@ -91,8 +94,20 @@ With collars on their own hours, it takes longer and the horse has to go further
 | 8 km | By its third position, in all 100 |
 | 12 km | At its second position in 66, and otherwise once the band had reported after that |
 
-If the band is traveling at 1 km/h, the horse may have to be 20 km from it. NOTES.md begins with the
-cases in which the report can still be wrong.
+If the band is traveling at 1 km/h, the horse may have to be 20 km from it.
+
+## What the positions can't settle
+With collars on their own hours:
+- **A split in three.** Two parts can be taken for one larger band, and then an equal third part is
+  named. That happened in about 0.5% of drawn splits with a wild or lost position.
+- **A wide band** can be listed in pieces, which puts false splits and reunions in HISTORY. If no
+  piece is larger than a party that has left, that party isn't named.
+- **Bands that live within about 4 km of each other** are often learned as companions, and the
+  smaller can be named when they part.
+
+With any collars:
+- **Lost positions can hide a near stray,** as above.
+- **A band that joins one at least as large,** on that one's usual ground, isn't named.
 
 ## How sure it is
 ### Proved
@@ -157,6 +172,7 @@ src/spread.tests draws bands up to 20 km wide, with collars on six kinds of sche
 them from the positions to the report:
 - One wild or lost position makes no stray in a band that keeps together, or on the wrong side of a
   split in two. For a split in three, that's tested only with collars that report together.
+- A collar that sends impossible positions gives the same horses to fetch as a silent one.
 - With collars that report together, the strays are just those of a plain model with 2 km links,
   whichever horses have moved.
 - A horse that goes far is named on every schedule. Horses that leave together are drawn only with
