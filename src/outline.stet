@@ -110,5 +110,13 @@ pub fn short_report(census: Census, camp: Place?) -> List<Line> {
     lines.has(:alone(horse)) == (census.grouping.alone.has(horse) and not found.to_fetch.has(horse))
   }
 
+  // A lone horse is in no band, so it's to be fetched only as a stray.
+  prove every horse in census.grouping.alone {
+    found.to_fetch.has(horse) == report.has_horse(found.strays, horse)
+  } by {
+    prove census.grouping.times_placed(horse) <= 1
+    prove every band in census.grouping.bands { band.count(one => one == horse) == 0 }
+  }
+
   lines
 }
