@@ -115,7 +115,6 @@ pub fn short_report(census: Census, camp: Place?) -> List<Line> {
     found.to_fetch.has(horse) == report.has_horse(found.strays, horse)
   } by {
     prove census.grouping.times_placed(horse) <= 1
-    prove every band in census.grouping.bands { band.count(one => one == horse) == 0 }
   }
 
   lines

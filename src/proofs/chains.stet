@@ -218,5 +218,4 @@ proof fn stands_apart(census: Census, start: Sighting, snapshot: Snapshot, loner
   claim snapshot.missing.is_empty() and snapshot.is_apart(start, loner)
 
   prove all_reported_at(census, start.fix.at)
-  prove every one in snapshot.seen { one.fix.at == start.fix.at }
 }
