@@ -5,6 +5,9 @@
   from each other, so they're possible, and the horse is named as a stray there.
 - **Should a collar stay unheard after a month of impossible positions?** Its last possible one is
   forgotten at 30 days. It then has none at all, so it's heard again, and listed at its latest.
+- **Should an unheard horse still count for its side of a split?** It doesn't, so a silent collar
+  can tip an even one. If a collar's only position in a day is impossible, that one position does so
+  too, which strains rule 1.
 
 ## Rules that must always hold
 Families should set their collars to report together. Rules 1 and 7 hold within the limits under
@@ -34,6 +37,7 @@ Families should set their collars to report together. Rules 1 and 7 hold within 
 - A position is impossible if no horse could reach it, at 20 km/h, from the two before it or the two
   after it. It's kept but not used, so a collar that sends only those is as good as silent. An
   unheard horse whose last position is one is shown with both.
+- A collar that recovers from two or more impossible positions is believed from its second good one.
 - If none of a collar's positions is possible, they're all used.
 - Horses are together within 1 km at one time. Between positions they're allowed 3 km/h for 80
   minutes and 300 m an hour after that, and more if they were traveling. The search radius is the
@@ -63,7 +67,8 @@ Families should set their collars to report together. Rules 1 and 7 hold within 
   has to be within 2 km at both of the last two rounds, and to have changed by no more than 1 km.
 - A horse hasn't parted from a companion if, at either of its last two positions, a chain of horses
   linked the two, each within 2 km of the next, plus the allowance between positions. It may be
-  listed alone meanwhile. An unrelated band that grazes between them is no link, but a lone horse is.
+  listed alone meanwhile. An unrelated band that grazes between them is no link, but a lone horse
+  can be one.
 - A horse's second position away may not count until its companions have reported after it.
 - A horse with no position at that time is taken to have kept its place in the band, for up to two
   days. It can widen a link by up to 2 km, so a stray that's very near may be named later. It counts

@@ -151,9 +151,10 @@ server's own function, which is only tested.
 - A track takes a fix unless it's over 5 minutes ahead, over 30 days old or too soon. Its positions
   stay in order of time, a repeat changes nothing, and none is lost to another until it's 30 days
   old.
-- A collar counts as moved just when it's added under another name than it was removed with. Its
-  horse then takes no fix from before that, even after being removed and added back. That later
-  fixes are taken, and that the last 1,000 removals are the ones remembered, are only tested.
+- A collar that's remembered counts as moved just when it's added under another name than it was
+  removed with. Its horse then takes no fix from before that, even after being removed and added
+  back. Reading the time of the `ADD`, taking later fixes, and remembering the last 1,000 removals
+  are only tested.
 - Adding a horse, removing another and following the bands lose no position.
 - A fix gets `OK` only after the store has saved it. That the store's changes survive a
   crash or a power failure is tested.
