@@ -1,13 +1,11 @@
 # Notes
 
 ## Open questions
-- **Should a collar that's stuck on one wrong place count as unheard?** Its positions can be reached
-  from each other, so they're possible, and the horse is named as a stray there.
-- **Should a collar stay unheard after a month of impossible positions?** Its last possible one is
-  forgotten at 30 days. It then has none at all, so it's heard again, and listed at its latest.
-- **Should an unheard horse still count for its side of a split?** It doesn't, so a silent collar
-  can tip an even one. If a collar's only position in a day is impossible, that one position does so
-  too, which strains rule 1.
+- **Should a loose companion count again at its first position back on the pasture?** That position
+  may be wild, and would then make a stray of a horse that stayed there. Rule 1 forbids that, so
+  where that one position would decide, the horse isn't named until the next.
+- **Can a horse be loose if its collar has no possible position at all?** It can, since all of its
+  positions are then used, as they are for everything else.
 
 ## Rules that must always hold
 Families should set their collars to report together. Rules 1 and 7 hold within the limits under
@@ -24,8 +22,14 @@ Families should set their collars to report together. Rules 1 and 7 hold within 
 7. Horses that really leave a band, however widely it's spread, are named as strays at their second
    position away, as far as the rules below can tell that they've left.
 8. With collars that report together and lose nothing, a horse within 2 km of its band is no stray,
-   and one that goes over 2 km from every other horse is named at its second position.
+   and one that goes over 2 km from every other horse is named at its second position, if it has
+   left a companion that counts (see "Pastures").
 9. A horse never gets positions from before a collar was moved to it.
+10. A kept, heard horse whose last two possible positions are outside its pasture is named as loose,
+    exactly once. No other horse is.
+11. One wild position never makes a horse that stays on its pasture loose.
+12. Keeping horses never makes a stray of one that otherwise wouldn't be.
+13. A change to the pastures that got `OK` survives a crash, and a refused one changes nothing.
 
 ## Other rules
 - One server serves one family. The messages are in English, and names can be in any script.
@@ -78,6 +82,24 @@ Families should set their collars to report together. Rules 1 and 7 hold within 
 - A horse that has been alone for about four weeks has no companions left. The report still lists
   it as alone.
 
+### Pastures
+- A horse is judged by its pasture as it is now, even at positions from before the `KEEP`. The edge
+  is inside. Being loose needs no learning, and never becomes normal.
+- Loose horses from one pasture that are in one band share a line. The names, and the lines, go by
+  collar. A loose horse isn't also a stray or alone in REPORT.
+- An unheard horse is never loose. If it otherwise would be, REPORT says that it was.
+- A companion counts for the side that a horse has left only if both are free, or both are kept on
+  the same pasture and the companion isn't loose. A horse that has left no such companion is no
+  stray. All horses link others, and count for their own side.
+- That has to hold with any one position ignored, so a horse is no stray if it depends on one
+  companion that was outside at two of its last three positions.
+- One position on its pasture ends a horse's being loose, so a wild one can hide it until it has two
+  outside again. It may be named as a stray meanwhile.
+- Whether a band is out goes by its free horses alone. Its line names only those and is placed by
+  them, and only they are fetched. Kept horses still teach them their usual ground.
+- `ADD` for a horse that's already there leaves it on its pasture.
+- Before the first `CAMP`, `KEEP camp` and `DROP camp` get `ERR unknown_pasture`.
+
 ### What the positions can't settle
 The owner has accepted these limits, and README.md gives each.
 - With collars on their own hours, two parts of a split in three may be taken for one larger band,
@@ -87,6 +109,10 @@ The owner has accepted these limits, and README.md gives each.
 - With those collars, bands that live close together may be learned as companions.
 - Lost positions can hide a near stray.
 - A band that joins one at least as large, on that one's usual ground, isn't named.
+- A collar that's stuck on one place is believed, so its horse may be a stray or loose there.
+- A collar that has sent only impossible positions for 30 days is heard again.
+- An unheard horse doesn't count for its side, so it can tip an even split.
+- A wide, fast band with collars on their own hours can, rarely, get a false stray.
 
 ### Range and report
 - A horse's usual ground is the camp, and wherever it or its companions were on three days in the
@@ -97,15 +123,16 @@ The owner has accepted these limits, and README.md gives each.
 - A band is out when most of its horses, and at least two, are over 10 km from usual ground, or over
   5 km both now and at least five hours before. It's heading out or coming back if that distance
   changed by 1 km. One that's coming back is named, but isn't counted as needing fetching.
-- The search begins with a band that's heading out, then with the most horses, and then with the
-  freshest position. If nothing needs fetching, it begins with the collar that fell silent last.
+- The search begins with a band that's heading out or a line of loose horses, then with the most
+  horses, and then with the freshest position. If nothing needs fetching, it begins with the collar
+  that fell silent last.
 - Several horses are shown at the latest position of one of the three that reported last, the one
   nearest the others. Of two horses, it's the one that has leapt less, or else the fresher. A single
   horse is shown at its latest possible position, even if that may be wild.
 - The report never leaves out a stray or an unheard horse to stay short.
 
 ### Names and collars
-- Names that differ only in case are the same name.
+- Names that differ only in case are the same name, for pastures as for horses.
 - A collar that goes to another horse and back has moved twice, so the first horse's old positions
   can't be restored. Correcting a horse's name is a move too.
 - A position's time is the collar's own. One that's timed after a move goes to the new horse, even

@@ -104,10 +104,14 @@ With collars on their own hours:
   piece is larger than a party that has left, that party isn't named.
 - **Bands that live within about 4 km of each other** are often learned as companions, and the
   smaller can be named when they part.
+- **A wide band that moves fast** can, rarely, get a false stray.
 
 With any collars:
 - **Lost positions can hide a near stray,** as above.
 - **A band that joins one at least as large,** on that one's usual ground, isn't named.
+- **A collar that's stuck on one place** is believed.
+- **A collar that has sent only impossible positions for 30 days** is heard again.
+- **An unheard horse can tip an even split,** since it doesn't count for its side.
 
 ## How sure it is
 ### Proved
