@@ -7,6 +7,7 @@ import server/listener
 import ./geo { Place }
 import ./horse { Collar, Name }
 import ./messages
+import ./pasture { Kilometers, Pasture }
 import ./refusal { Refusal }
 import ./state { database }
 import ./survey
@@ -16,7 +17,16 @@ pub const max_token_size = max_line_size - "HELLO ".size
 
 pub const options: listener.Options = listener.Options { shutdown_timeout: 4s }
 
-type Command = add(Collar, Name) | remove(Collar) | camp(Place) | report | bands | history
+type Command =
+  | add(Collar, Name)
+  | remove(Collar)
+  | camp(Place)
+  | pasture(Pasture)
+  | drop(Name)
+  | pastures
+  | report
+  | bands
+  | history
 
 fn parse_command(line: [u8]) -> Command? {
   words = (try line.utf8()).words().list()
@@ -24,6 +34,13 @@ fn parse_command(line: [u8]) -> Command? {
     ["ADD", collar, ..] => :add(try Collar.of(collar), try Name.of(words[2..].join(" ")))
     ["REMOVE", collar] => :remove(try Collar.of(collar))
     ["CAMP", latitude, longitude] => :camp(try geo.parse_place(latitude, longitude))
+    ["PASTURE", name, latitude, longitude, radius] => :pasture(Pasture {
+      name: try Name.of(name),
+      middle: try geo.parse_place(latitude, longitude),
+      radius: try Kilometers.of(try radius.to_int()),
+    })
+    ["DROP", name] => :drop(try Name.of(name))
+    ["PASTURES"] => :pastures
     ["REPORT"] => :report
     ["BANDS"] => :bands
     ["HISTORY"] => :history
@@ -39,6 +56,9 @@ fn run_command(command: Command) -> Text fails Refusal {
     }
     :remove(collar) => state.change(herd => herd.remove_horse(collar))
     :camp(place) => state.change(herd => { herd.camp = place })
+    :pasture(circle) => state.change(herd => herd.set_pasture(circle))
+    :drop(name) => state.change(herd => herd.drop_pasture(name))
+    :pastures => return messages.pastures(database.state().list_pastures())
     :report => return write_report()
     :bands => return messages.bands(survey.take_census())
     :history => {

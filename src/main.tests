@@ -748,3 +748,55 @@ test "silent collars don't hide a stray" {
       """
   })
 }
+
+test "pastures are listed after the camp, oldest first, and keep their place when they're replaced" {
+  with_server(() => {
+    expect ask("PASTURES") == "No pastures."
+    for name in ["Уул", "Gol", "Nuur"] { expect ask("PASTURE {name} 47 106.1 5") == "OK" }
+    expect ask("PASTURE УУЛ 47.3 106.1 100") == "OK" and ask("CAMP 47 106") == "OK"
+    expect ask("DROP gol") == "OK" and ask("DROP Gol") == "ERR unknown_pasture"
+    expect ask("PASTURE Gol 46 106 1") == "OK"
+
+    power_loss()
+    start([])
+    expect ask("PASTURES") == """
+      camp, 2 km around 47.0000,106.0000: no horses.
+      УУЛ, 100 km around 47.3000,106.1000: no horses.
+      Nuur, 5 km around 47.0000,106.1000: no horses.
+      Gol, 1 km around 46.0000,106.0000: no horses.
+      """
+  })
+}
+
+test "the camp is a pasture once it's known, and its name is never free" {
+  with_server(() => {
+    expect ask("PASTURE camp 47 106 3") == "ERR name_in_use"
+    expect ask("DROP camp") == "ERR unknown_pasture"
+    expect ask("CAMP 47 106") == "OK" and ask("CAMP 48 106") == "OK"
+    expect ask("PASTURE Camp 47 106 3") == "ERR name_in_use"
+    expect ask("DROP CAMP") == "ERR pasture_in_use"
+    expect ask("PASTURES") == "camp, 2 km around 48.0000,106.0000: no horses."
+  })
+}
+
+const malformed_pasture_lines: List<Text> = [
+  "PASTURE Gol 47 106 0",
+  "PASTURE Gol 47 106 101",
+  "PASTURE Gol 47 106 2.5",
+  "PASTURE Gol 47 106",
+  "PASTURE Gol 91 106 5",
+  "PASTURE Gol 0 0 5",
+  "PASTURE Ikh Gol 47 106 5",
+  "PASTURE Gol,Uul 47 106 5",
+  "PASTURE {"x".repeat(81)} 47 106 5",
+  "DROP",
+  "DROP Gol Uul",
+  "PASTURES Gol",
+]
+
+test "a malformed line about pastures is refused" {
+  with_server(() => {
+    for line in malformed_pasture_lines { expect ask(line) == "ERR bad_request" }
+    expect ask("PASTURES") == "No pastures."
+  })
+}

@@ -3,6 +3,7 @@ import ./census { Census }
 import ./closeness
 import ./geo { Place }
 import ./outline { Line }
+import ./pasture { Pasture }
 import ./report { StrayParty }
 import ./state { Event }
 import ./track { day, Fix }
@@ -123,6 +124,14 @@ pub fn history(events: [Event], now: Moment) -> Text {
         :joined(band, into) => "Band {band} joined band {into} {when}."
       }
     })
+    .join("\n")
+}
+
+pub fn pastures(listed: [Pasture]) -> Text {
+  if listed.is_empty() { return "No pastures." }
+
+  listed
+    .map(one => "{one.name}, {one.radius} km around {one.middle.coordinates()}: no horses.")
     .join("\n")
 }
 

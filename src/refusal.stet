@@ -3,9 +3,12 @@ pub type Refusal =
   | bad_request
   | bad_token
   | unknown_collar
+  | unknown_pasture
   | collar_in_use
+  | pasture_in_use
   | name_in_use
   | herd_full
+  | pastures_full
   | in_future
   | too_old
   | too_soon

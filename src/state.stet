@@ -8,18 +8,23 @@ import ./census { Census }
 import ./following { BandNumber, Turn }
 import ./geo { Place }
 import ./horse { Collar, Horse, Name }
+import ./pasture { Pasture }
 import ./refusal { Refusal }
 import ./track { Fix }
 
 const max_horses = 1_000
 const max_events = 100
 const max_removals = 1_000
+const max_pastures = 100
 
 // A band formed, split or joined another. `at` is when the server noticed.
 pub data Event { at: Moment, turn: Turn, horses: List<Name> }
 
 // What's remembered of a collar until it's added again. A later removal has a higher number.
 data Removal { number: Int, name: Name, collar_moved_at: Moment? }
+
+// The camp's circle isn't saved, as it follows the camp. A newer pasture has a higher number.
+type PastureId = camp | named(Int)
 
 pub type State {
   pub readonly horses: store.Table<Collar, Horse> = store.Table(max_rows: max_horses),
@@ -29,6 +34,8 @@ pub type State {
   events_recorded: Int = 0,
   removals: store.Table<Collar, Removal> = store.Table(max_rows: max_removals),
   removals_recorded: Int = 0,
+  pastures: store.Table<Int, Pasture> = store.Table(max_rows: max_pastures),
+  pastures_named: Int = 0,
 }
 
 pub State is store.Tables
@@ -146,6 +153,35 @@ pub fn State.add_fix(edit self, collar: Collar, fix: Fix, now: Moment) fails Ref
 
   if not is_worn { fail :unknown_collar }
 }
+
+// The camp, and then the rest from the oldest.
+fn State.all_pastures(self) -> List<(PastureId, Pasture)> {
+  named = @pastures.all().to_list().map(((number, one)) => (PastureId.named(number), one))
+  camp = @camp else return named
+  [(PastureId.camp, pasture.around_camp(camp))] + named
+}
+
+fn State.find_pasture(self, name: Name) -> PastureId? {
+  key = unicode.name_key(name)
+  (id, _) = try @all_pastures().first_where(((_, one)) => unicode.name_key(one.name) == key)
+  id
+}
+
+pub fn State.set_pasture(edit self, circle: Pasture) fails Refusal {
+  if pasture.is_camp(circle.name) { fail :name_in_use }
+  if @find_pasture(circle.name) is some(:named(number)) { return @pastures.put(number, circle) }
+  if @pastures.size() >= max_pastures { fail :pastures_full }
+  @pastures.insert(@pastures_named, circle)
+  @pastures_named += 1
+}
+
+pub fn State.drop_pasture(edit self, name: Name) fails Refusal {
+  id = @find_pasture(name) else fail :unknown_pasture
+  :named(number) = id else fail :pasture_in_use
+  @pastures.remove(number)
+}
+
+pub fn State.list_pastures(self) -> List<Pasture> { @all_pastures().map(((_, one)) => one) }
 
 pub fn State.census(self, now: Moment) -> Census {
   // It has every saved horse.

@@ -49,3 +49,17 @@ test "the last 1,000 collars that were removed are remembered, however often one
 
   herd.add_fix("c1", fix(1, 0.0), now)
 }
+
+fn circle(name: Name) -> Pasture { Pasture { name, middle: steppe.place(0.0), radius: 5 } }
+
+test "there's room for 100 pastures beside the camp, and they can still be replaced" {
+  var herd = State { camp: steppe.place(0.0) }
+  for i in 0..100 { herd.set_pasture(circle("p{i}")) }
+
+  expect herd.set_pasture(circle("Extra")) fails :pastures_full
+  expect herd.set_pasture(circle("camp")) fails :name_in_use
+  herd.set_pasture(circle("P7"))
+  herd.drop_pasture("p8")
+  herd.set_pasture(circle("Extra"))
+  expect herd.list_pastures().size == 101
+}
