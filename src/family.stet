@@ -22,6 +22,8 @@ type Command =
   | remove(Collar)
   | camp(Place)
   | pasture(Pasture)
+  | keep(Name, List<Collar>)
+  | free(List<Collar>)
   | drop(Name)
   | pastures
   | report
@@ -39,6 +41,8 @@ fn parse_command(line: [u8]) -> Command? {
       middle: try geo.parse_place(latitude, longitude),
       radius: try Kilometers.of(try radius.to_int()),
     })
+    ["KEEP", name, _, ..] => :keep(try Name.of(name), try parse_collars(words[2..]))
+    ["FREE", _, ..] => :free(try parse_collars(words[1..]))
     ["DROP", name] => :drop(try Name.of(name))
     ["PASTURES"] => :pastures
     ["REPORT"] => :report
@@ -46,6 +50,11 @@ fn parse_command(line: [u8]) -> Command? {
     ["HISTORY"] => :history
     else => none
   }
+}
+
+fn parse_collars(words: [Str]) -> List<Collar>? {
+  collars = words.filter_map(word => Collar.of(word))
+  if collars.size == words.size { collars } else { none }
 }
 
 fn run_command(command: Command) -> Text fails Refusal {
@@ -57,6 +66,8 @@ fn run_command(command: Command) -> Text fails Refusal {
     :remove(collar) => state.change(herd => herd.remove_horse(collar))
     :camp(place) => state.change(herd => { herd.camp = place })
     :pasture(circle) => state.change(herd => herd.set_pasture(circle))
+    :keep(name, collars) => state.change(herd => herd.keep(name, collars))
+    :free(collars) => state.change(herd => herd.free(collars))
     :drop(name) => state.change(herd => herd.drop_pasture(name))
     :pastures => return messages.pastures(database.state().list_pastures())
     :report => return write_report()

@@ -405,9 +405,9 @@ test "a horse is reported as a stray at its second position away, until it's bac
   })
 }
 
-// A horse that grazes at this latitude, at longitude 106. Its collar reports every six hours, from
-// `first` hours ago to `last` hours ago.
-type Grazer { name: Text, latitude: Text, first: Int = 127, last: Int = 1 }
+// A horse that grazes at this place. Its collar reports every six hours, from `first` hours ago to
+// `last` hours ago.
+type Grazer { name: Text, latitude: Text, longitude: Text = "106", first: Int = 127, last: Int = 1 }
 
 const line_of_five: List<Grazer> = [
   Grazer { name: "Bor", latitude: "47.0000" },
@@ -433,7 +433,8 @@ fn graze(grazers: [Grazer], exceptions: [Exception] = []) {
       if not (grazer.last <= hours_ago <= grazer.first) { continue }
       exception =
         exceptions.first_where(one => one.name == grazer.name and one.hours_ago == hours_ago)
-      place = if exception is some(one) { one.place else continue } else { "{grazer.latitude} 106" }
+      home = "{grazer.latitude} {grazer.longitude}"
+      place = if exception is some(one) { one.place else continue } else { home }
       expect send_datagram(signed("FIX c{index + 1} {at} {place}")) == "OK c{index + 1} {at}"
     }
   }
@@ -789,6 +790,11 @@ const malformed_pasture_lines: List<Text> = [
   "PASTURE Ikh Gol 47 106 5",
   "PASTURE Gol,Uul 47 106 5",
   "PASTURE {"x".repeat(81)} 47 106 5",
+  "KEEP camp",
+  "KEEP Gol,Uul c1",
+  "KEEP Gol c1 c/2",
+  "FREE",
+  "FREE c1, c2",
   "DROP",
   "DROP Gol Uul",
   "PASTURES Gol",
@@ -798,5 +804,163 @@ test "a malformed line about pastures is refused" {
   with_server(() => {
     for line in malformed_pasture_lines { expect ask(line) == "ERR bad_request" }
     expect ask("PASTURES") == "No pastures."
+  })
+}
+
+const five: List<Text> = ["Bor", "Khar", "Saaral", "Zeerd", "Kheer"]
+
+// These have grazed in the middle of Nuur for ten days.
+fn at_nuur(names: [Text]) -> List<Grazer> {
+  names.map(name => Grazer { name, latitude: "47", longitude: "106.1", first: 247 })
+}
+
+fn graze_by_nuur(grazers: [Grazer], exceptions: [Exception] = []) {
+  graze(grazers, exceptions)
+  tell("CAMP 47.00 106.00")
+  tell("PASTURE Nuur 47.00 106.10 5")
+}
+
+fn tell(change: Str) { expect ask(change) == "OK" }
+
+test "horses are kept and freed all at once or not at all, and a pasture with horses stays" {
+  with_server(() => {
+    graze_by_nuur(at_nuur(five))
+    tell("KEEP nuur c2 c1")
+    expect ask("KEEP Nuur c3 c9") == "ERR unknown_collar"
+    expect ask("FREE c1 c9") == "ERR unknown_collar"
+    expect ask("KEEP Gol c9") == "ERR unknown_pasture"
+    expect ask("DROP Nuur") == "ERR pasture_in_use" and ask("DROP camp") == "ERR pasture_in_use"
+    expect ask("PASTURE Camp 47 106 3") == "ERR name_in_use"
+    for _ in 0..2 {
+      expect ask("PASTURES") == """
+        camp, 2 km around 47.0000,106.0000: no horses.
+        Nuur, 5 km around 47.0000,106.1000: Bor, Khar.
+        """
+
+      power_loss()
+      start([])
+    }
+
+    for change in ["REMOVE c1", "ADD c1 Bor", "FREE c2 c3", "DROP Nuur"] { tell(change) }
+  })
+}
+
+test "when one phone drops a pasture as another keeps a horse there, only one succeeds" {
+  with_server(() => {
+    tell("ADD c1 Bor")
+    tell("PASTURE Gol 47 106 5")
+    replies = simulate(only: [], () => {
+      tasks.map_index(2, i => ask(["KEEP Gol c1", "DROP Gol"][i], "phone-{i}"))
+    })
+
+    expect "{replies.join("; ")}; {ask("PASTURES")}" is "OK; ERR pasture_in_use; Gol, 5 km around 47.0000,106.0000: Bor."
+      | "ERR unknown_pasture; OK; No pastures."
+  })
+}
+
+test "whatever fails, a KEEP is saved for all of its horses or none, and for all if it got OK" {
+  with_server(() => {
+    for change in ["ADD c1 Bor", "ADD c2 Khar", "CAMP 47 106"] { tell(change) }
+    reply = simulate(() => ask("KEEP camp c1 c2"))
+    power_loss()
+    start([])
+
+    kept = ask("PASTURES", "later").trim_prefix("camp, 2 km around 47.0000,106.0000: ")
+    expect kept == "Bor, Khar." or (kept == "no horses." and reply != "OK")
+  })
+}
+
+type Ground = camp | gol | nuur
+
+type Chore =
+  | add(SpareCollar)
+  | remove(SpareCollar)
+  | mark(Ground, in_capitals: Bool)
+  | keep(Ground, SpareCollar, SpareCollar)
+  | free(SpareCollar, SpareCollar)
+  | drop(Ground)
+  | restart
+
+type Chores = List<Chore> where it.size <= 30
+
+// A plain model. `listed` has the pastures' lines up to the colon, in the order of PASTURES.
+type Ledger {
+  listed: List<(Ground, Text)> = [],
+  worn: [Bool; 2] = [true, true],
+  kept_on: [Ground?; 2] = [none, none],
+}
+
+// Returns the command for a chore, and the reply that it should get.
+fn Ledger.note(edit self, chore: Chore, step: Int) -> (Text, Text) {
+  match chore {
+    :add(collar) => {
+      @worn[Int(collar)] = true
+      ("ADD {collar.name} {collar.name}", "OK")
+    }
+    :remove(collar) => {
+      @kept_on[Int(collar)] = none
+      was_worn = replace(edit @worn[Int(collar)], false)
+      ("REMOVE {collar.name}", if was_worn { "OK" } else { "ERR unknown_collar" })
+    }
+    :mark(:camp, _) => {
+      @listed.retain(one => one.0 != :camp)
+      @listed.insert(0, (:camp, "camp, 2 km around {step}.0000,106.0000"))
+      ("CAMP {step} 106", "OK")
+    }
+    :mark(ground, in_capitals) => {
+      name = if in_capitals { ground.name.upper_ascii() } else { ground.name }
+      line = "{name}, {step + 1} km around {step}.0000,106.0000"
+      match @listed.find_where(one => one.0 == ground) {
+        some(index) => @listed[index].1 = line
+        none => @listed.push((ground, line))
+      }
+
+      ("PASTURE {name} {step} 106 {step + 1}", "OK")
+    }
+    :keep(ground, a, b) => ("KEEP {ground.name} {a.name} {b.name}", @move([a, b], ground))
+    :free(a, b) => ("FREE {a.name} {b.name}", @move([a, b], none))
+    :drop(ground) => ("DROP {ground.name}", @forget(ground))
+    :restart => ("HISTORY", "No bands have formed.")
+  }
+}
+
+fn Ledger.move(edit self, collars: [SpareCollar], to: Ground?) -> Text {
+  if to is not none and not @listed.any(one => one.0 == to) { return "ERR unknown_pasture" }
+  if collars.any(collar => not @worn[Int(collar)]) { return "ERR unknown_collar" }
+  for collar in collars { @kept_on[Int(collar)] = to }
+  "OK"
+}
+
+fn Ledger.forget(edit self, ground: Ground) -> Text {
+  if not @listed.any(one => one.0 == ground) { return "ERR unknown_pasture" }
+  if ground is :camp or @kept_on.has(ground) { return "ERR pasture_in_use" }
+  @listed.retain(one => one.0 != ground)
+  "OK"
+}
+
+fn Ledger.listing(self) -> Text {
+  if @listed.is_empty() { return "No pastures." }
+  lines = @listed.map(((ground, line)) => {
+    names = SpareCollar.all.filter(one => @kept_on[Int(one)] == ground).map(one => one.name)
+    if names.is_empty() { "{line}: no horses." } else { "{line}: {names.join(", ")}." }
+  })
+
+  lines.join("\n")
+}
+
+test "whatever the family does, the replies and PASTURES match a plain model" (chores: Chores) {
+  with_server(() => {
+    for collar in SpareCollar.all { tell("ADD {collar.name} {collar.name}") }
+    var ledger = Ledger {}
+    for step, chore in chores {
+      if chore is :restart {
+        power_loss()
+        start([])
+      }
+
+      (command, reply) = ledger.note(chore, step)
+      expect ask(command) == reply
+      expect ask("PASTURES") == ledger.listing()
+    }
   })
 }

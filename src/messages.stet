@@ -2,6 +2,7 @@
 import ./census { Census }
 import ./closeness
 import ./geo { Place }
+import ./horse { Name }
 import ./outline { Line }
 import ./pasture { Pasture }
 import ./report { StrayParty }
@@ -127,11 +128,14 @@ pub fn history(events: [Event], now: Moment) -> Text {
     .join("\n")
 }
 
-pub fn pastures(listed: [Pasture]) -> Text {
+pub fn pastures(listed: [(Pasture, List<Name>)]) -> Text {
   if listed.is_empty() { return "No pastures." }
 
   listed
-    .map(one => "{one.name}, {one.radius} km around {one.middle.coordinates()}: no horses.")
+    .map(((circle, horses)) => {
+      kept = if horses.is_empty() { "no horses" } else { horses.join(", ") }
+      "{circle.name}, {circle.radius} km around {circle.middle.coordinates()}: {kept}."
+    })
     .join("\n")
 }
 

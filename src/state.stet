@@ -36,6 +36,9 @@ pub type State {
   removals_recorded: Int = 0,
   pastures: store.Table<Int, Pasture> = store.Table(max_rows: max_pastures),
   pastures_named: Int = 0,
+
+  // It's apart from `horses`, or keeping a herd would save every track again.
+  kept_on: store.Table<Collar, PastureId> = store.Table(max_rows: max_horses),
 }
 
 pub State is store.Tables
@@ -128,6 +131,7 @@ pub fn State.remove_horse(edit self, collar: Collar) fails Refusal {
 
   @removals_recorded += 1
   @horses.remove(collar)
+  @kept_on.remove(collar)
 }
 
 pub fn State.add_fix(edit self, collar: Collar, fix: Fix, now: Moment) fails Refusal {
@@ -178,10 +182,29 @@ pub fn State.set_pasture(edit self, circle: Pasture) fails Refusal {
 pub fn State.drop_pasture(edit self, name: Name) fails Refusal {
   id = @find_pasture(name) else fail :unknown_pasture
   :named(number) = id else fail :pasture_in_use
+  if @kept_on.all().values().has(id) { fail :pasture_in_use }
   @pastures.remove(number)
 }
 
-pub fn State.list_pastures(self) -> List<Pasture> { @all_pastures().map(((_, one)) => one) }
+pub fn State.keep(edit self, name: Name, collars: [Collar]) fails Refusal {
+  id = @find_pasture(name) else fail :unknown_pasture
+  if not collars.all(collar => @horses.has(collar)) { fail :unknown_collar }
+  for collar in collars { @kept_on.put(collar, id) }
+}
+
+pub fn State.free(edit self, collars: [Collar]) fails Refusal {
+  if not collars.all(collar => @horses.has(collar)) { fail :unknown_collar }
+  for collar in collars { @kept_on.remove(collar) }
+}
+
+// Each pasture, with the names of its horses in the order of their collars.
+pub fn State.list_pastures(self) -> List<(Pasture, List<Name>)> {
+  kept = @kept_on.all().to_list()
+  @all_pastures().map(((id, circle)) => {
+    collars = kept.filter(row => row.1 == id).map(row => row.0)
+    (circle, collars.map(collar => @horses.get(collar)?.name else panic("a kept collar is worn")))
+  })
+}
 
 pub fn State.census(self, now: Moment) -> Census {
   // It has every saved horse.
