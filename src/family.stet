@@ -15,6 +15,9 @@ import ./survey
 const max_line_size = 256
 pub const max_token_size = max_line_size - "HELLO ".size
 
+// KEEP and FREE also have room for the whole herd's collars, each with a space before it.
+const max_list_size = max_line_size + state.max_horses * (32 + 1)
+
 pub const options: listener.Options = listener.Options { shutdown_timeout: 4s }
 
 type Command =
@@ -32,6 +35,7 @@ type Command =
 
 fn parse_command(line: [u8]) -> Command? {
   words = (try line.utf8()).words().list()
+  if line.size > max_line_size and words is not ["KEEP" | "FREE", ..] { return none }
   match words {
     ["ADD", collar, ..] => :add(try Collar.of(collar), try Name.of(words[2..].join(" ")))
     ["REMOVE", collar] => :remove(try Collar.of(collar))
@@ -122,7 +126,7 @@ pub fn handle_connection(edit connection: listener.Connection, family_token: con
   reply(edit connection, "OK")
   loop {
     connection.mark_idle()  // A shutdown doesn't wait for a connection that is between requests.
-    line = connection.read_line(max_line_size)
+    line = connection.read_line(max_list_size)
 
     // A bad line closes the connection, since the client may be speaking some other protocol.
     command = parse_command(line) else return reply(edit connection, Refusal.bad_request.reply())

@@ -964,3 +964,16 @@ test "whatever the family does, the replies and PASTURES match a plain model" (c
     }
   })
 }
+
+test "KEEP and FREE may be longer than other lines" {
+  collars = List.filled_by(10, i => i.zero_pad(32))
+  with_server(() => {
+    tell("CAMP 47 106")
+    for i, collar in collars { tell("ADD {collar} H{i}") }
+    tell("KEEP camp {collars.join(" ")}")
+    tell("FREE {collars[1..].join(" ")}")
+    expect ask("CAMP 48.{"0".repeat(256)} 106") == "ERR bad_request"
+    expect ask("FREE{" {collars[0]}".repeat(1_100)}") == "ERR bad_request"
+    expect ask("PASTURES") == "camp, 2 km around 47.0000,106.0000: H0."
+  })
+}

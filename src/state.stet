@@ -12,7 +12,7 @@ import ./pasture { Pasture }
 import ./refusal { Refusal }
 import ./track { Fix }
 
-const max_horses = 1_000
+pub const max_horses = 1_000
 const max_events = 100
 const max_removals = 1_000
 const max_pastures = 100
