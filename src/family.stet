@@ -87,9 +87,10 @@ fn run_command(command: Command) -> Text fails Refusal {
 
 // A large herd's report takes a while, so it's written on another thread while fixes keep arriving.
 fn write_report() -> Text fails Refusal {
-  census = survey.take_census()
-  camp = database.state().camp
-  cores.compute(() => messages.short_report(census, camp)) else fail :try_again
+  survey.follow_bands()
+  herd = database.state()
+  (census, camp, keeping) = (herd.census(Clock.now()), herd.camp, herd.keeping())
+  cores.compute(() => messages.short_report(census, camp, keeping)) else fail :try_again
 }
 
 fn sign_in(socket: net.Conn, line: [u8], family_token: config.Tokens) fails Refusal {

@@ -977,3 +977,71 @@ test "KEEP and FREE may be longer than other lines" {
     expect ask("PASTURES") == "camp, 2 km around 47.0000,106.0000: H0."
   })
 }
+
+// These horses are at that place at their last two positions.
+fn go_to(names: [Text], place: Str) -> List<Exception> {
+  names.flat_map(name => moves(name, place, place))
+}
+
+test "a horse with no companions is loose at its second position off its pasture" {
+  with_server(() => {
+    azarga = Grazer { name: "Azarga", latitude: "47", first: 7 }
+    graze_by_nuur([azarga], moves("Azarga", "47 106.2", "47 106.3"))
+    tell("KEEP Nuur c1")
+    expect ask("REPORT") == """
+      1 of 1 horse heard, 1 to fetch.
+      Begin with Azarga, 23 km east of camp, at 47.0000,106.3000, 1 h ago. Had come 8 km east in 6 h. Search 4 km around.
+      Loose: Azarga, 15 km east of Nuur, at 47.0000,106.3000, 1 h ago.
+      Still learning which horses stay together.
+      """
+
+    // It's judged by the pasture as it is now.
+    tell("PASTURE NUUR 47 106.1 7")
+    expect ask("REPORT").contains("\nLoose: Azarga, 15 km east of NUUR, ")
+    tell("PASTURE Nuur 47 106.1 8")
+    expect ask("REPORT").starts_with("1 of 1 horse heard, 0 to fetch.\nAlone: Azarga, ")
+  })
+}
+
+test "a horse that was on its pasture at either of its last two positions is only alone" {
+  (before, latest) = each(("106.1000", "106.3000"), ("106.2000", "106.1000"))
+  with_server(() => {
+    azarga = Grazer { name: "Azarga", latitude: "47", first: 7 }
+    graze_by_nuur([azarga], moves("Azarga", "47 {before}", "47 {latest}"))
+    tell("KEEP Nuur c1")
+    expect ask("REPORT") == """
+      1 of 1 horse heard, 0 to fetch.
+      Alone: Azarga, at 47.0000,{latest}, 1 h ago.
+      Still learning which horses stay together.
+      """
+  })
+}
+
+const all_five_loose =
+  "Loose: Bor, Khar, Saaral, Zeerd, Kheer, 33 km north of Nuur, at 47.3000,106.1000, 1 h ago."
+
+test "being loose never becomes normal" {
+  with_server(() => {
+    graze_by_nuur(at_nuur(five).map(one => Grazer { ..one, latitude: "47.3" }))
+    tell("KEEP Nuur c1 c2 c3 c4 c5")
+    lines = ask("REPORT").lines().map(line => copy line)
+    expect lines[0] == "5 of 5 horses heard, 5 to fetch." and lines[2..] == [all_five_loose]
+  })
+}
+
+test "an unheard horse isn't loose, but REPORT says that it was" {
+  with_server(() => {
+    var grazers = at_nuur(five)
+    grazers[0].last = 31
+    away = [37, 31].map(hours_ago => Exception { name: "Bor", hours_ago, place: "47.1 106.1" })
+    graze_by_nuur(grazers, away[..])
+    tell("KEEP Nuur c1 c2 c3 c4 c5")
+    unheard = "\nUnheard: Bor, last at 47.1000,106.1000, 31 h ago."
+    report = ask("REPORT")
+    expect report.starts_with("4 of 5 horses heard, 0 to fetch.\n") and not report.contains("Loose")
+    expect report.ends_with("{unheard} It was loose.") and ask("BANDS").ends_with(unheard)
+
+    tell("PASTURE Nuur 47 106.1 12")
+    expect ask("REPORT").ends_with(unheard)
+  })
+}

@@ -3,6 +3,7 @@ import ./census { Census }
 import ./closeness
 import ./geo { Place }
 import ./horse { Name }
+import ./keeping { Keeping, LooseParty }
 import ./outline { Line }
 import ./pasture { Pasture }
 import ./report { StrayParty }
@@ -66,13 +67,13 @@ fn band_line(census: Census, band: Size) -> Text {
 
 fn wording(census: Census, line: Line) -> Text {
   // A silent collar is shown with the last position that it sent, and that position's age.
-  claim if line is :unheard(horse) {
+  claim if line is :unheard(horse, was_loose) {
     if census.horses[horse].track.fixes.last() is some(last) {
       result.starts_with(
         "Unheard: {census.horses[horse].name}, last at {last.place.coordinates()}, {how_long_ago(last.at, census.now)}."
       )
     } else {
-      result == "Unheard: {census.horses[horse].name}, no position yet."
+      was_loose or result == "Unheard: {census.horses[horse].name}, no position yet."
     }
   }
 
@@ -92,10 +93,12 @@ fn wording(census: Census, line: Line) -> Text {
     :summary(to_fetch) => summary_line(census, to_fetch)
     :begin(horses, camp) => begin_line(census, horses, camp)
     :excursion(excursion) => excursion_line(census, excursion)
+    :loose(party) => loose_line(census, party)
     :stray(party) => stray_line(census, party)
     :band(band) => band_line(census, band)
     :alone(horse) => alone_line(census, horse)
-    :unheard(horse) => unheard_line(census, horse)
+    :unheard(horse, false) => unheard_line(census, horse)
+    :unheard(horse, true) => "{unheard_line(census, horse)} It was loose."
     :still_learning => "Still learning which horses stay together."
   }
 }
@@ -139,10 +142,11 @@ pub fn pastures(listed: [(Pasture, List<Name>)]) -> Text {
     .join("\n")
 }
 
-pub fn short_report(census: Census, camp: Place?) -> Text {
-  claim result == outline.short_report(census, camp).map(line => wording(census, line)).join("\n")
+pub fn short_report(census: Census, camp: Place?, keeping: Keeping = Keeping {}) -> Text {
+  claim result
+    == outline.short_report(census, camp, keeping).map(line => wording(census, line)).join("\n")
 
-  in_words(census, outline.short_report(census, camp))
+  in_words(census, outline.short_report(census, camp, keeping))
 }
 
 fn summary_line(census: Census, to_fetch: Size) -> Text {
@@ -183,6 +187,12 @@ fn excursion_line(census: Census, excursion: Excursion) -> Text {
   band = "band {census.following.numbers[excursion.band]} ({names(census, horses)})"
   distance = "{kilometers(excursion.distance)} from its usual ground"
   "{label}: {band}, {distance}, {sighting(census, census.locate(horses))}."
+}
+
+fn loose_line(census: Census, party: LooseParty) -> Text {
+  fix = census.locate(party.horses)
+  distance = "{way(party.pasture.middle, fix.place)} of {party.pasture.name}"
+  "Loose: {names(census, party.horses)}, {distance}, {sighting(census, fix)}."
 }
 
 fn stray_line(census: Census, party: StrayParty) -> Text {

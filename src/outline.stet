@@ -2,6 +2,7 @@
 import ./census { Census }
 import ./companions
 import ./geo { Place }
+import ./keeping { Keeping, LooseParty }
 import ./report { StrayParty }
 import ./strays
 import ./usual_range { Excursion }
@@ -11,10 +12,11 @@ pub type Line =
   | summary(to_fetch: Size)
   | begin(horses: List<Size>, camp: Place?)
   | excursion(Excursion)
+  | loose(LooseParty)
   | stray(StrayParty)
   | band(Size)
   | alone(Size)
-  | unheard(Size)
+  | unheard(horse: Size, was_loose: Bool)
   | still_learning
 
 spec fn Line.times_listed(self, census: Census, horse: Size) -> Int {
@@ -24,7 +26,7 @@ spec fn Line.times_listed(self, census: Census, horse: Size) -> Int {
     } else {
       0
     }
-    :alone(one) | :unheard(one) => Int(one == horse)
+    :alone(one) | :unheard(one, _) => Int(one == horse)
     else => 0
   }
 }
@@ -40,7 +42,7 @@ pub fn bands(census: Census) -> List<Line> {
   }
 
   claim every horse in 0..census.horses.size {
-    result.has(:unheard(horse)) == not census.is_heard(horse)
+    result.has(:unheard(horse, false)) == not census.is_heard(horse)
   }
 
   numbers = census.following.numbers
@@ -49,7 +51,7 @@ pub fn bands(census: Census) -> List<Line> {
   in_order = numbered.sorted_by(band => numbers[band])
   in_bands = in_order.map(band => Line.band(band))
   alone = census.grouping.alone.map(horse => Line.alone(horse))
-  unheard = census.grouping.unheard.map(horse => Line.unheard(horse))
+  unheard = census.grouping.unheard.map(horse => Line.unheard(horse, false))
   prove every horse in 0..census.horses.size {
     (in_bands + alone + unheard).sum(line => line.times_listed(census, horse)) == 1
   } by {
@@ -72,9 +74,9 @@ pub fn bands(census: Census) -> List<Line> {
 }
 
 // The first two lines are enough to set out on. Horses that are where they should be aren't named.
-pub fn short_report(census: Census, camp: Place?) -> List<Line> {
+pub fn short_report(census: Census, camp: Place?, keeping: Keeping) -> List<Line> {
   // It names each stray that was found, and no other horse as one.
-  spec strays_found = strays.find(census, companions.learn(census.believable, census.now))
+  spec strays_found = strays.find(census, companions.learn(census.believable, census.now), keeping)
   claim every horse: Size {
     names_stray(result, horse) == strays_found.any(one => one.horse == horse)
   }
@@ -82,37 +84,41 @@ pub fn short_report(census: Census, camp: Place?) -> List<Line> {
   // A silent collar is reported as unheard, and never as a stray.
   claim every horse in 0..census.horses.size {
     if census.is_heard(horse) {
-      not result.has(:unheard(horse))
+      not result.has(:unheard(horse, false)) and not result.has(:unheard(horse, true))
     } else {
-      result.has(:unheard(horse)) and not names_stray(result, horse)
+      result.has(:unheard(horse, keeping.is_outside(census, horse)))
+        and not names_stray(result, horse)
     }
   }
 
   // A horse that's in no band is never left out.
   claim every horse in census.grouping.alone {
-    result.has(:alone(horse)) != names_stray(result, horse)
+    result.has(:alone(horse)) != (names_stray(result, horse) or keeping.is_outside(census, horse))
   }
 
-  found = report.prepare(census, camp)
+  found = report.prepare(census, camp, keeping)
   var opening: List<Line> = [:summary(found.to_fetch.size)]
   if found.begin_with is some(horses) { opening.push(:begin(horses, camp)) }
   excursions = found.excursions.map(excursion => Line.excursion(excursion))
+  loose = found.loose.map(party => Line.loose(party))
   parties = found.strays.map(party => Line.stray(party))
   alone = census.grouping.alone
     .filter(horse => not found.to_fetch.has(horse))
     .map(horse => Line.alone(horse))
-  unheard = census.grouping.unheard.map(horse => Line.unheard(horse))
+  unheard =
+    census.grouping.unheard.map(horse => Line.unheard(horse, keeping.is_outside(census, horse)))
   closing: List<Line> = if found.knows_companions { [] } else { [:still_learning] }
-  lines = opening + excursions + parties + alone + unheard + closing
+  lines = opening + excursions + loose + parties + alone + unheard + closing
   prove every party in found.strays { lines.has(:stray(party)) }
 
   prove every horse: Size {
     lines.has(:alone(horse)) == (census.grouping.alone.has(horse) and not found.to_fetch.has(horse))
   }
 
-  // A lone horse is in no band, so it's to be fetched only as a stray.
+  // A lone horse is in no band, so it's to be fetched only as a stray or as loose.
   prove every horse in census.grouping.alone {
-    found.to_fetch.has(horse) == report.has_horse(found.strays, horse)
+    found.to_fetch.has(horse)
+      == (report.has_horse(found.strays, horse) or keeping.is_outside(census, horse))
   } by {
     prove census.grouping.times_placed(horse) <= 1
   }

@@ -2,6 +2,7 @@
 import ./census { Census }
 import ./companions
 import ./geo { Place }
+import ./keeping { Keeping, LooseParty }
 import ./strays
 import ./usual_range { Excursion }
 
@@ -9,6 +10,7 @@ import ./usual_range { Excursion }
 pub data StrayParty { horses: List<Size>, has_left: List<Size> }
 
 pub data Report {
+  loose: List<LooseParty>,
   strays: List<StrayParty>,
   excursions: List<Excursion>,
   to_fetch: Set<Size>,
@@ -23,24 +25,28 @@ pub spec fn has_horse(parties: [StrayParty], horse: Int) -> Bool {
   any party in parties { party.horses.any(one => one == horse) }
 }
 
-pub fn prepare(census: Census, camp: Place?) -> Report {
+pub fn prepare(census: Census, camp: Place?, keeping: Keeping = Keeping {}) -> Report {
   // It has each stray that was found, and no other.
-  spec found = strays.find(census, companions.learn(census.believable, census.now))
+  spec found = strays.find(census, companions.learn(census.believable, census.now), keeping)
   claim every horse: Size {
     has_horse(result.strays, horse) == found.any(one => one.horse == horse)
   }
 
-  // Every stray is to be fetched, and any other horse only with its band.
+  // Every stray and loose horse is to be fetched, and any other only with its band.
   claim every horse: Size {
-    if has_horse(result.strays, horse) { result.to_fetch.has(horse) }
+    if has_horse(result.strays, horse) or result.loose.any(party => party.horses.has(horse)) {
+      result.to_fetch.has(horse)
+    }
   }
 
   claim every horse in result.to_fetch {
-    has_horse(result.strays, horse) or census.grouping.bands.any(band => band.has(horse))
+    has_horse(result.strays, horse)
+      or result.loose.any(party => party.horses.has(horse))
+      or census.grouping.bands.any(band => band.has(horse))
   }
 
   learned = companions.learn(census.believable, census.now)
-  parties = into_parties(census, strays.find(census, learned))
+  parties = into_parties(census, strays.find(census, learned, keeping))
   excursions = usual_range.find_excursions(census, learned, camp)
 
   var errands = parties.map(party => Errand { horses: party.horses, is_heading_out: false })
@@ -50,7 +56,11 @@ pub fn prepare(census: Census, camp: Place?) -> Report {
     errands.push(Errand { horses, is_heading_out: excursion.trend is :heading_out })
   }
 
+  loose = keeping.find_loose(census)
+  errands.extend(loose.map(party => Errand { horses: party.horses, is_heading_out: true }))
+
   Report {
+    loose,
     strays: parties,
     excursions,
     to_fetch: Set.of(errands.flat_map(errand => errand.horses)),

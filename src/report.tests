@@ -1,5 +1,6 @@
 import random
 import ./horse { Horse }
+import ./pasture { Pasture }
 import ./steppe { fix, named, now }
 
 // Grazes at `home` for ten days, and then goes to each of `easts`, with a fix every six hours.
@@ -23,6 +24,22 @@ test "more strays come before fewer, and then a fresher trail before a staler on
   loners = [grazer(0.0, [9.0, 9.0, 9.0], lag: 6), grazer(0.0, [20.0, 20.0, 20.0])]
   expect report_on(band + loners).begin_with == [5]
   expect report_on(band + loners + [loners[0]]).begin_with == [4, 6]
+}
+
+// These horses are kept within 5 km of that many kilometers east.
+fn kept(horses: [Size], east: F64) -> Keeping {
+  circle = Pasture { name: "Nuur", middle: steppe.place(east), radius: 5 }
+  Keeping { pastures: Map.of(horses, horse => (horse, circle)) }
+}
+
+test "a line of loose horses counts as a band that's heading out" {
+  strayed = List.filled(4, grazer(0.0, [0.0, 0.0])) + List.filled(3, grazer(0.0, [4.0, 4.0]))
+  horses = strayed + List.filled(3, grazer(90.0, [90.0, 90.0]))
+  expect prepare(Census(horses, 1, now), none, kept([7], 80.0)).begin_with == [7]
+
+  census = Census(horses + List.filled(2, grazer(50.0, [56.0, 62.0])), 1, now)
+  expect prepare(census, none, kept([7], 80.0)).begin_with == [10, 11]
+  expect prepare(census, none, kept([7, 8, 9], 80.0)).begin_with == [7, 8, 9]
 }
 
 test "a band that's coming back needs no fetching" {

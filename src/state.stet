@@ -8,6 +8,7 @@ import ./census { Census }
 import ./following { BandNumber, Turn }
 import ./geo { Place }
 import ./horse { Collar, Horse, Name }
+import ./keeping { Keeping }
 import ./pasture { Pasture }
 import ./refusal { Refusal }
 import ./track { Fix }
@@ -211,6 +212,24 @@ pub fn State.census(self, now: Moment) -> Census {
   claim result.now == now and result.horses == @horses.entries().map(entry => entry.1)
 
   Census(@horses.all().values(), @next_band, now)
+}
+
+// The pasture of each kept horse, by its position in this state's census.
+pub fn State.keeping(self) -> Keeping {
+  var pastures = Map<Size, Pasture>()
+  for index, collar in @horses.all().keys() {
+    id = @kept_on.get(collar) else continue
+    pastures[index] = @circle_of(id) else panic("a pasture with horses isn't dropped")
+  }
+
+  Keeping { pastures }
+}
+
+fn State.circle_of(self, id: PastureId) -> Pasture? {
+  match id {
+    :camp => pasture.around_camp(try @camp)
+    :named(number) => @pastures.get(number)
+  }
 }
 
 // Saves which band each horse is in now, and what has happened to the bands since last time.

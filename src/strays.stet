@@ -3,6 +3,7 @@ import graph { UnionFind }
 import ./census { Census }
 import ./chains { Chains }
 import ./grouping { Standing }
+import ./keeping { Keeping }
 import ./parting
 import ./rounds
 import ./track { half_spacing }
@@ -11,7 +12,11 @@ import ./track { half_spacing }
 pub data Stray { horse: Size, has_left: List<Size> }
 
 // `companions` has each horse's usual companions.
-pub fn find(census: Census, companions: [List<Size>]) -> List<Stray> {
+pub fn find(
+  census: Census,
+  companions: [List<Size>],
+  keeping: Keeping = Keeping {},
+) -> List<Stray> {
   // A stray has left a companion, and has parted from each one that it's said to have left.
   claim every stray in result {
     stray.has_left.size > 0 and every other in stray.has_left {
@@ -35,9 +40,11 @@ pub fn find(census: Census, companions: [List<Size>]) -> List<Stray> {
   // fixes.
   claim every stray in result { is_cut_off(census, stray, companions[stray.horse]) }
 
-  // A horse that's in no band, and was by itself at its last two fixes, is named.
+  // A horse that's in no band, and was by itself at its last two fixes, is named unless it's loose.
   claim every horse in census.grouping.alone {
-    if horse < companions.size and has_left_everyone(census, horse, companions[horse]) {
+    if horse < companions.size
+        and has_left_everyone(census, horse, companions[horse])
+        and not keeping.is_outside(census, horse) {
       result.any(stray => stray.horse == horse)
     }
   }
@@ -67,7 +74,7 @@ pub fn find(census: Census, companions: [List<Size>]) -> List<Stray> {
     }
   }
 
-  strays
+  strays.filter(stray => not keeping.is_outside(census, stray.horse))
 }
 
 // Whether its heard companions linked the horse to the other, at either of its last two fixes.
