@@ -19,6 +19,16 @@ pub fn Keeping.is_outside(self, census: Census, horse: Size) -> Bool {
   @times_outside(census, horse, 2) == 2
 }
 
+// Whether it would be outside if one of its fixes, which may be wild, were ignored.
+pub fn Keeping.may_be_outside(self, census: Census, horse: Size) -> Bool {
+  @times_outside(census, horse, 3) >= 2
+}
+
+// Whether a horse should be with this companion, as far as the family has said.
+pub fn Keeping.belongs_with(self, census: Census, horse: Size, companion: Size) -> Bool {
+  @pastures.get(horse) == @pastures.get(companion) and not @is_outside(census, companion)
+}
+
 // The parties, and the horses in each, are in the order of the census.
 pub fn Keeping.find_loose(self, census: Census) -> List<LooseParty> {
   standings = census.grouping.standings()

@@ -1045,3 +1045,64 @@ test "an unheard horse isn't loose, but REPORT says that it was" {
     expect ask("REPORT").ends_with(unheard)
   })
 }
+
+test "a horse that's kept at the camp is no stray, and is loose once the camp moves" {
+  with_server(() => {
+    graze_by_nuur(at_nuur(five), go_to(["Bor"], "47 106"))
+    stray = "Stray: Bor, 8 km west of band 1, at 47.0000,106.0000, 1 h ago."
+    expect ask("REPORT").ends_with(stray)
+    unchanged = (ask("BANDS"), ask("HISTORY"))
+
+    tell("KEEP camp c1")
+    expect (ask("BANDS"), ask("HISTORY")) == unchanged
+    expect ask("REPORT") == """
+      5 of 5 horses heard, 0 to fetch.
+      Alone: Bor, at 47.0000,106.0000, 1 h ago.
+      """
+
+    tell("CAMP 47.10 106.00")
+    opening = """
+      5 of 5 horses heard, 1 to fetch.
+      Begin with Bor, 11 km south of camp, at 47.0000,106.0000, 1 h ago. Search 4 km around.
+      """
+    expect (ask("BANDS"), ask("HISTORY")) == unchanged
+    expect ask("REPORT")
+      == "{opening}\nLoose: Bor, 11 km south of camp, at 47.0000,106.0000, 1 h ago."
+
+    tell("FREE c1")
+    expect ask("REPORT") == "{opening}\n{stray}" and (ask("BANDS"), ask("HISTORY")) == unchanged
+  })
+}
+
+test "free horses haven't strayed from companions that are kept at the camp" {
+  with_server(() => {
+    graze_by_nuur(at_nuur(five), go_to(five[..3], "47 106"))
+    expect ask("REPORT").contains("\nStray: Zeerd, Kheer, ")
+    tell("KEEP camp c1 c2 c3")
+    expect ask("REPORT") == "5 of 5 horses heard, 0 to fetch."
+  })
+}
+
+test "a kept horse can stray within its pasture" {
+  with_server(() => {
+    graze_by_nuur(at_nuur(five), go_to(["Bor"], "47.03 106.1"))
+    tell("KEEP Nuur c1 c2 c3 c4 c5")
+    expect ask("REPORT")
+      .ends_with("\nStray: Bor, 3 km north of band 1, at 47.0300,106.1000, 1 h ago.")
+  })
+}
+
+test "a kept horse doesn't count for the side that free ones have left" {
+  has_alag = each(true, false)
+  with_server(() => {
+    grazers = at_nuur(five) + if has_alag { at_nuur(["Alag"]) } else { [] }
+    graze_by_nuur(grazers, go_to(five[3..], "46.96 106.1"))
+    tell("KEEP camp c1")
+    lines = ask("REPORT").lines().map(line => copy line)
+    expect lines[0].ends_with(if has_alag { ", 3 to fetch." } else { ", 1 to fetch." })
+    expect lines[1].starts_with("Begin with Bor, ")
+    expect lines[2] == "Loose: Bor, 8 km east of camp, at 47.0000,106.1000, 1 h ago."
+    stray = "Stray: Zeerd, Kheer, 4 km south of band 1, at 46.9600,106.1000, 1 h ago."
+    expect lines[3..].join("\n") == if has_alag { stray } else { "" }
+  })
+}

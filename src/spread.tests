@@ -3,6 +3,8 @@ import random { Rng }
 import ./census { Census }
 import ./companions
 import ./geo { Place }
+import ./keeping { Keeping }
+import ./pasture { Pasture }
 import ./report { Report }
 import ./steppe { named, now }
 import ./track { Fix }
@@ -436,27 +438,99 @@ test "after a split, just the real strays are named, if the collars report withi
   }
 }
 
+// Moves a few parties at their last two fixes.
+fn scatter(edit rng: Rng, edit tracks: [List<Fix>]) {
+  for _ in 0..rng.between(1, 3) {
+    most = [1_500, 3_000, 12_000][rng.below(3)]
+    (east, north) = (rng.between(-most, most), rng.between(-most, most))
+    first = rng.below(tracks.size)
+    for horse in first..min(first + rng.between(1, 4), tracks.size) {
+      for ago in 0..2 { displace(edit tracks[horse], ago, east, north) }
+    }
+  }
+}
+
 test "whichever horses move, the strays are just those that are out of sight of a larger part" (
   seed: u64,
 ) {
   var rng = random.new(seed)
   size = rng.between(2, 16)
   var tracks = draw_band(edit rng, size, :together)
-  for _ in 0..rng.between(1, 3) {
-    most = [1_500, 3_000, 12_000][rng.below(3)]
-    (east, north) = (rng.between(-most, most), rng.between(-most, most))
-    first = rng.below(size)
-    for horse in first..min(first + rng.between(1, 4), size) {
-      for ago in 0..2 { displace(edit tracks[horse], ago, east, north) }
-    }
-  }
-
+  scatter(edit rng, edit tracks)
   split = Split { tracks, parts: parts_in_sight(tracks.map(fixes => fixes[rounds - 1].place)) }
 
   // As the band walks, rounding can put a link of just 2 km on either side of the limit.
   if split.parts != parts_in_sight(tracks.map(fixes => fixes[rounds - 2].place)) { return }
   strays = report_on(tracks).strays.flat_map(party => party.horses)
   for horse in 0..size { expect strays.has(horse) == split.has_really_strayed(horse) }
+}
+
+// Two pastures lie around horses of the herd. Most horses are kept alike, and the rest at random.
+fn draw_keeping(edit rng: Rng, tracks: [List<Fix>]) -> Keeping {
+  var choices: List<Pasture?> = [none]
+  for name in ["Nuur", "Gol"] {
+    middle = tracks[rng.below(tracks.size)][rounds - 3].place
+    choices.push(Pasture { name, middle, radius: rng.between(1, 12) })
+  }
+
+  usual = rng.below(3)
+  var pastures = Map<Size, Pasture>()
+  for horse in 0..tracks.size {
+    if choices[if rng.chance(0.6) { usual } else { rng.below(3) }] is some(circle) {
+      pastures[horse] = circle
+    }
+  }
+
+  Keeping { pastures }
+}
+
+test "however horses are kept, the loose ones and the strays are those of a plain model" (
+  seed: u64,
+) {
+  var rng = random.new(seed)
+  size = rng.between(2, 12)
+  var tracks = draw_band(edit rng, size, :together, top_pace: 1)
+  scatter(edit rng, edit tracks)
+  keeping = draw_keeping(edit rng, tracks)
+  places = tracks.map(fixes => fixes[rounds - 1].place)
+  parts = parts_in_sight(places)
+  herd = List.filled_by(size, horse => Size(horse))
+  loose = herd.filter(horse => {
+    keeping.pastures.get(horse) is some(circle)
+      and circle.middle.distance_to(places[horse]) > 1_000 * circle.radius
+  })
+
+  found = report.prepare(census_of(tracks), none, keeping)
+  expect found.loose.flat_map(party => party.horses).sorted() == loose
+  for horse in herd {
+    own_side = parts.count(part => part == parts[horse])
+    left = herd.filter(other => {
+      parts[other] != parts[horse]
+        and keeping.pastures.get(other)?.name == keeping.pastures.get(horse)?.name
+        and not loose.has(other)
+    })
+
+    has_strayed = not loose.has(horse) and left.any(one => {
+      own_side == 1 or left.count(other => parts[other] == parts[one]) > own_side
+    })
+
+    expect found.strays.any(party => party.horses.has(horse)) == has_strayed
+  }
+}
+
+test "keeping horses makes no new stray, whenever the collars report and whatever they send" (
+  seed: u64,
+  schedule: Schedule,
+) {
+  var rng = random.new(seed)
+  size = rng.between(2, 12)
+  var tracks = draw_band(edit rng, size, schedule)
+  scatter(edit rng, edit tracks)
+  spoil_one(edit rng, edit tracks)
+  keeping = draw_keeping(edit rng, tracks)
+  if_free = report_on(tracks).strays.flat_map(party => party.horses)
+  if_kept = report.prepare(census_of(tracks), none, keeping).strays.flat_map(party => party.horses)
+  expect if_kept.all(horse => if_free.has(horse))
 }
 
 test "a wild position from days ago doesn't teach the wrong companions" (

@@ -11,6 +11,10 @@ import ./track { half_spacing }
 // `has_left` is the most companions that it has parted from and that are in one place.
 pub data Stray { horse: Size, has_left: List<Size> }
 
+// A horse that would be a stray if all were free. `parted` has the companions that it has parted
+// from, and `own_side` counts the horse and its other heard ones.
+data Leaver { horse: Size, own_side: Int, parted: List<Size> }
+
 // `companions` has each horse's usual companions.
 pub fn find(
   census: Census,
@@ -41,11 +45,62 @@ pub fn find(
   claim every stray in result { is_cut_off(census, stray, companions[stray.horse]) }
 
   // A horse that's in no band, and was by itself at its last two fixes, is named unless it's loose.
+  // It has to have left a companion that's kept as it is, and that one fix can't make loose.
   claim every horse in census.grouping.alone {
     if horse < companions.size
         and has_left_everyone(census, horse, companions[horse])
-        and not keeping.is_outside(census, horse) {
+        and not keeping.is_outside(census, horse)
+        and companions[horse].any(
+          other => census.is_heard(other) and surely_counts(census, keeping, horse, other)
+        ) {
       result.any(stray => stray.horse == horse)
+    }
+  }
+
+  standings = census.grouping.standings()
+  sides = find_sides(census, companions)
+  find_leavers(census, companions, sides)
+    .filter_map(leaver => { as_stray(census, keeping, standings, sides, leaver) })
+}
+
+spec fn surely_counts(census: Census, keeping: Keeping, horse: Size, other: Size) -> Bool {
+  keeping.belongs_with(census, horse, other) and not keeping.may_be_outside(census, other)
+}
+
+// A leaver is a stray unless it's loose, or too few of those that it left count.
+fn as_stray(
+  census: Census,
+  keeping: Keeping,
+  standings: [Standing],
+  sides: [Standing],
+  leaver: Leaver,
+) -> Stray? {
+  horse = leaver.horse
+  if keeping.is_outside(census, horse) { return none }
+  counted = leaver.parted.filter(other => keeping.belongs_with(census, horse, other))
+  side = try larger_party(sides, leaver.own_side, counted)
+
+  // A loose companion's wild fix on the pasture mustn't make a stray of a horse that stayed there.
+  if side.first_where(other => keeping.may_be_outside(census, other)) is some(doubtful) {
+    rest = counted.filter(other => other != doubtful)
+    if larger_party(sides, leaver.own_side, rest) is none { return none }
+  }
+
+  Stray { horse, has_left: try largest_party(standings, side) }
+}
+
+// This isn't told how the horses are kept. They share chains, so skipping one could change the
+// answer for another.
+fn find_leavers(census: Census, companions: [List<Size>], sides: [Standing]) -> List<Leaver> {
+  claim every leaver in result {
+    leaver.horse < companions.size and has_left(census, leaver, companions[leaver.horse])
+  }
+
+  claim every horse in census.grouping.alone {
+    if horse < companions.size and has_left_everyone(census, horse, companions[horse]) {
+      result.any(
+        leaver => leaver.horse == horse and is_parted_from_all(census, leaver, companions[horse])
+      )
     }
   }
 
@@ -54,27 +109,42 @@ pub fn find(
     horse >= standings.size or standings[horse] is :alone
   }
 
-  sides = find_sides(census, companions)
-  var strays = List<Stray>(), traced = Chains(census, companions)
+  var leavers = List<Leaver>(), traced = Chains(census, companions)
   for horse in 0..census.horses.size {
-    invariant every stray in strays {
-      stray.horse < companions.size and is_cut_off(census, stray, companions[stray.horse])
+    invariant every leaver in leavers {
+      leaver.horse < companions.size and has_left(census, leaver, companions[leaver.horse])
     }
 
     invariant every earlier in census.grouping.alone {
       if earlier < horse
           and earlier < companions.size
           and has_left_everyone(census, earlier, companions[earlier]) {
-        strays.any(stray => stray.horse == earlier)
+        leavers.any(
+          leaver => leaver.horse == earlier
+            and is_parted_from_all(census, leaver, companions[earlier])
+        )
       }
     }
 
-    if as_stray(census, standings, sides, horse, companions[horse], edit traced) is some(stray) {
-      strays.push(stray)
+    if as_leaver(census, standings, sides, horse, companions[horse], edit traced) is some(leaver) {
+      leavers.push(leaver)
     }
   }
 
-  strays.filter(stray => not keeping.is_outside(census, stray.horse))
+  leavers
+}
+
+spec fn has_left(census: Census, leaver: Leaver, companions: [Size]) -> Bool {
+  census.is_heard(leaver.horse) and every other in leaver.parted {
+    companions.has(other)
+      and census.is_heard(other)
+      and have_parted(census, leaver.horse, other)
+      and not is_chained(census, leaver.horse, other, companions)
+  }
+}
+
+spec fn is_parted_from_all(census: Census, leaver: Leaver, companions: [Size]) -> Bool {
+  leaver.own_side == 1 and leaver.parted == companions.filter(other => census.is_heard(other))
 }
 
 // Whether its heard companions linked the horse to the other, at either of its last two fixes.
@@ -124,35 +194,29 @@ fn have_parted(census: Census, a: Size, b: Size) -> Bool {
   parting.have_parted(census.believable[a], census.believable[b])
 }
 
-// A horse is a stray if it has parted from all of its companions that are heard, or from a band
+// A horse is a leaver if it has parted from all of its companions that are heard, or from a band
 // with more of them than its own side has. So when a band splits, the smaller part is fetched. It
 // hasn't parted from a companion that other horses link it to, however far apart the two are.
-fn as_stray(
+fn as_leaver(
   census: Census,
   standings: [Standing],
   sides: [Standing],
   horse: Size,
   companions: [Size],
   edit traced: Chains,
-) -> Stray? {
+) -> Leaver? {
   proved require traced.is_valid(census) and traced.are_in_circle(horse, companions)
   proved require every one, standing in standings {
     (standing is :unheard) == (census.grouping.times_placed(one) == 0)
   }
 
   claim traced.is_valid(census) and traced.has_circles_of(old traced)
-  claim if result is some(stray) { is_cut_off(census, stray, companions) }
-  claim if standings[horse] is :alone and has_left_everyone(census, horse, companions) {
-    result is not none
+  claim if result is some(leaver) {
+    leaver.horse == horse and has_left(census, leaver, companions)
   }
 
-  claim if result is some(stray) {
-    stray.horse == horse and stray.has_left.size > 0 and every other in stray.has_left {
-      companions.has(other)
-        and census.is_heard(horse)
-        and census.is_heard(other)
-        and have_parted(census, horse, other)
-    }
+  claim if standings[horse] is :alone and has_left_everyone(census, horse, companions) {
+    result is some(leaver) and is_parted_from_all(census, leaver, companions)
   }
 
   claim if standings[horse] is :unheard { result is none }
@@ -177,17 +241,18 @@ fn as_stray(
   }
 
   // Chains are costly, and can only clear a horse.
-  if larger_party(sides, heard.size, apart) is none { return none }
+  if larger_party(sides, 1 + heard.size - apart.size, apart) is none { return none }
   linked = traced.linked_to(census, horse, heard)
   parted = apart.filter(other => not linked.has(other))
   prove if standings[horse] is :alone and has_left_everyone(census, horse, companions) {
-    parted.size == heard.size > 0
+    parted == heard and heard.size > 0
   } by {
     prove every other in apart { not linked.has(other) }
   }
 
-  side = try larger_party(sides, heard.size, parted)
-  Stray { horse, has_left: try largest_party(standings, side) }
+  own_side = 1 + heard.size - parted.size
+  if larger_party(sides, own_side, parted) is none { return none }
+  Leaver { horse, own_side, parted }
 }
 
 // For comparing the sides of a split. Bands and lone horses count as one band here if companions
@@ -260,25 +325,23 @@ spec fn count_in(standings: [Standing], horses: [Size], band: Size) -> Int {
 }
 
 // The largest party that a horse has parted from, if its own side is smaller or is just itself.
-fn larger_party(standings: [Standing], companion_count: Size, parted: [Size]) -> List<Size>? {
+fn larger_party(standings: [Standing], own_side: Int, parted: [Size]) -> List<Size>? {
   claim if result is some(party) {
     party.size > 0 and every horse in party { parted.has(horse) }
   }
 
   // A horse has strayed if it has parted from all of them, or from a band with more than are left.
-  spec own_side_size = 1 + companion_count - parted.size
-  claim if parted.size > 0 and own_side_size == 1 { result is not none }
+  claim if parted.size > 0 and own_side == 1 { result is not none }
   claim every band: Size {
-    if count_in(standings, parted, band) > own_side_size >= 1 { result is not none }
+    if count_in(standings, parted, band) > own_side >= 1 { result is not none }
   }
 
   // Otherwise it hasn't, so an even split has no strays.
   claim if result is some(party) {
-    own_side_size == 1 or (party.size > own_side_size and are_in_one_band(standings, party))
+    own_side == 1 or (party.size > own_side and are_in_one_band(standings, party))
   }
 
   party = try largest_party(standings, parted)
-  own_side = 1 + companion_count - parted.size
   if own_side == 1 or party.size > own_side { party } else { none }
 }
 

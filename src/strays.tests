@@ -1,11 +1,12 @@
+import ./pasture { Pasture }
 import ./steppe { fix, named, now }
 import ./track { Fix }
 
 // All of these horses are each other's companions.
-fn strays_among(tracks: [List<Fix>]) -> List<Stray> {
+fn strays_among(tracks: [List<Fix>], keeping: Keeping = Keeping {}) -> List<Stray> {
   everyone = List.filled_by(tracks.size, horse => Size(horse))
   census = Census(tracks.map(fixes => named("Bor", fixes)), 1, now)
-  find(census, everyone.map(horse => everyone.filter(other => other != horse)))
+  find(census, everyone.map(horse => everyone.filter(other => other != horse)), keeping)
 }
 
 fn staying_at(east: F64) -> List<Fix> { [fix(12, east), fix(6, east), fix(0, east)] }
@@ -209,4 +210,39 @@ test "two parts aren't one side because of one wild position, or of two collars 
   }
 
   expect stray_horses(tracks) == []
+}
+
+// These horses are kept within 5 km of the camp.
+fn kept(horses: [Size]) -> Keeping {
+  circle = Pasture { name: "Nuur", middle: steppe.place(0.0), radius: 5 }
+  Keeping { pastures: Map.of(horses, horse => (horse, circle)) }
+}
+
+test "a horse that's kept otherwise still counts for a leaver's own side, and still links" {
+  expect strays_among([0.0, 0.0, 9.0, 9.0].map(staying_at), kept([3])) == []
+  expect strays_among([0.0, 1.9, 3.8, 3.9, 4.0].map(staying_at), kept([1])) == []
+}
+
+test "a stray is placed by the companions that count" {
+  expect strays_among([0.0, 0.0, 9.0, 20.0].map(staying_at), kept([0, 1]))
+    == [Stray { horse: 2, has_left: [3] }, Stray { horse: 3, has_left: [2] }]
+}
+
+test "a loose companion's wild position on the pasture makes no stray of a horse that stayed" {
+  var tracks = [0.0, 11.0, 11.0, 11.0].map(staying_at)
+  ago = each(0, 1)
+  tracks[1][2 - ago] = fix(6 * ago, 4.0)
+  expect strays_among(tracks, kept([0, 1, 2, 3])) == []
+
+  // Two positions aren't both wild, whether they're of one companion or of two.
+  (other, other_ago) = each((1, 1 - ago), (2, ago))
+  tracks[other][2 - other_ago] = fix(6 * other_ago, 4.0)
+  expect strays_among(tracks, kept([0, 1, 2, 3])).any(stray => stray.horse == 0)
+}
+
+test "a companion with just one position outside still counts" {
+  var tracks = [0.0, 4.0].map(staying_at)
+  ago = each(0, 1, 2)
+  tracks[1][2 - ago] = fix(6 * ago, 6.0)
+  expect strays_among(tracks, kept([0, 1])).map(stray => stray.horse) == [0, 1]
 }
