@@ -1106,3 +1106,47 @@ test "a kept horse doesn't count for the side that free ones have left" {
     expect lines[3..].join("\n") == if has_alag { stray } else { "" }
   })
 }
+
+test "a horse that stays on its pasture hasn't strayed from companions that are loose" {
+  with_server(() => {
+    graze_by_nuur(at_nuur(five), go_to(five[..4], "47.1 106.1"))
+    tell("KEEP Nuur c1 c2 c3 c4 c5")
+    lines = ask("REPORT").lines().map(line => copy line)
+    expect lines[0] == "5 of 5 horses heard, 4 to fetch."
+    expect lines[2..].join("\n") == """
+      Loose: Bor, Khar, Saaral, Zeerd, 11 km north of Nuur, at 47.1000,106.1000, 1 h ago.
+      Alone: Kheer, at 47.0000,106.1000, 1 h ago.
+      """
+  })
+}
+
+test "a band that was moved on purpose needs no fetching, unless it's kept somewhere else" {
+  with_server(() => {
+    graze_by_nuur(at_nuur(five), go_to(five, "47.3 106.1"))
+    expect ask("REPORT").contains("\nStaying out: band 1 (Bor, Khar, Saaral, Zeerd, Kheer), ")
+    tell("PASTURE Uul 47.30 106.10 5")
+    tell("KEEP Uul c1 c2 c3 c4 c5")
+    expect ask("REPORT") == "5 of 5 horses heard, 0 to fetch."
+
+    tell("KEEP Nuur c1 c2 c3 c4 c5")
+    lines = ask("REPORT").lines().map(line => copy line)
+    expect lines[0] == "5 of 5 horses heard, 5 to fetch." and lines[2..] == [all_five_loose]
+  })
+}
+
+test "a band's line names only its free horses, and loose ones come after it" {
+  with_server(() => {
+    graze_by_nuur(at_nuur(five), go_to(five, "47.3 106.1"))
+    for change in ["PASTURE Uul 47.3 106.1 5", "KEEP Uul c1", "KEEP Nuur c5", "KEEP camp c3"] {
+      tell(change)
+    }
+
+    expect ask("REPORT") == """
+      5 of 5 horses heard, 4 to fetch.
+      Begin with Saaral, 34 km north of camp, at 47.3000,106.1000, 1 h ago. Search 4 km around.
+      Staying out: band 1 (Khar, Zeerd), 33 km from its usual ground, at 47.3000,106.1000, 1 h ago.
+      Loose: Saaral, 34 km north of camp, at 47.3000,106.1000, 1 h ago.
+      Loose: Kheer, 33 km north of Nuur, at 47.3000,106.1000, 1 h ago.
+      """
+  })
+}

@@ -183,7 +183,7 @@ fn excursion_line(census: Census, excursion: Excursion) -> Text {
     :coming_back => "Coming back"
   }
 
-  horses = census.grouping.bands[excursion.band]
+  horses = excursion.horses
   band = "band {census.following.numbers[excursion.band]} ({names(census, horses)})"
   distance = "{kilometers(excursion.distance)} from its usual ground"
   "{label}: {band}, {distance}, {sighting(census, census.locate(horses))}."

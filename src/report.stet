@@ -47,13 +47,15 @@ pub fn prepare(census: Census, camp: Place?, keeping: Keeping = Keeping {}) -> R
 
   learned = companions.learn(census.believable, census.now)
   parties = into_parties(census, strays.find(census, learned, keeping))
-  excursions = usual_range.find_excursions(census, learned, camp)
+  excursions = usual_range.find_excursions(census, learned, camp, keeping)
 
   var errands = parties.map(party => Errand { horses: party.horses, is_heading_out: false })
   for excursion in excursions {
     if excursion.trend is :coming_back { continue }
-    horses = census.grouping.bands[excursion.band]
-    errands.push(Errand { horses, is_heading_out: excursion.trend is :heading_out })
+    errands.push(Errand {
+      horses: excursion.horses,
+      is_heading_out: excursion.trend is :heading_out,
+    })
   }
 
   loose = keeping.find_loose(census)

@@ -1,6 +1,7 @@
 // Finds the bands that are outside the ground where their horses usually graze.
 import ./census { Census }
 import ./geo { Meters, Place }
+import ./keeping { Keeping }
 import ./track { day, Fix }
 
 // Ground is usual if the band was near it on this many days, so one wild fix or one trip isn't.
@@ -23,8 +24,8 @@ const progress_time = 5h
 
 pub type Trend = heading_out | staying_out | coming_back
 
-// `distance` is from usual ground.
-pub data Excursion { band: Size, distance: Meters, trend: Trend }
+// `horses` has the band's free horses, and `distance` is from usual ground.
+pub data Excursion { band: Size, horses: List<Size>, distance: Meters, trend: Trend }
 
 // How far a horse is from usual ground, and how far it was some hours before.
 data Reading { distance: Meters, before: Meters }
@@ -34,14 +35,26 @@ fn Reading.is_outside(self) -> Bool { @distance > 2 * margin or min(@distance, @
 
 fn Reading.progress(self) -> Int { @distance - @before }
 
-// A band is out if most of its horses are, and at least two. `companions` has each horse's usual
-// companions.
-pub fn find_excursions(census: Census, companions: [List<Size>], camp: Place?) -> List<Excursion> {
+// A band is out if most of its free horses are, and at least two. `companions` has each horse's
+// usual companions.
+pub fn find_excursions(
+  census: Census,
+  companions: [List<Size>],
+  camp: Place?,
+  keeping: Keeping = Keeping {},
+) -> List<Excursion> {
+  // It names the band's free horses, and no kept one.
+  claim every excursion in result {
+    census.grouping.bands.get(excursion.band) is some(horses)
+      and excursion.horses == horses.filter(horse => not keeping.pastures.has(horse))
+  }
+
   halves = census.believable.map(fixes => older_half(fixes))
   standings = census.grouping.standings()
   var excursions = List<Excursion>()
   for band, horses in census.grouping.bands {
-    readings = horses.filter_map(horse => {
+    free = horses.filter(horse => not keeping.pastures.has(horse))
+    readings = free.filter_map(horse => {
       // The rest of the band may be horses that live here, and that these have only just met. But a
       // horse that came by itself goes by the band, as one wild fix is enough to put it there.
       has_companion_here = companions[horse].any(other => standings[other] == :in_band(band))
@@ -53,7 +66,7 @@ pub fn find_excursions(census: Census, companions: [List<Size>], camp: Place?) -
     if outside.size < 2 or 2 * outside.size <= readings.size { continue }
 
     distance = outside.map(one => one.distance).sorted()[(outside.size - 1) / 2]
-    excursions.push(Excursion { band, distance, trend: trend_of(outside) })
+    excursions.push(Excursion { band, horses: free, distance, trend: trend_of(outside) })
   }
 
   excursions

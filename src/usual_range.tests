@@ -1,5 +1,6 @@
 import random
 import ./companions
+import ./pasture { Pasture }
 import ./steppe { fix, named, now, place }
 
 // A fix every six hours: at the camp for some days, and then at each of `easts`.
@@ -8,9 +9,11 @@ fn walk(days_at_home: Size, easts: [F64]) -> List<Fix> {
   List.filled_by(path.size, i => fix(6 * (path.size - 1 - i), path[i]))
 }
 
-fn excursions_of(tracks: [List<Fix>], camp: Place? = none) -> List<Excursion> {
+fn excursions_of(tracks: [List<Fix>], camp: Place? = none, kept: [Size] = []) -> List<Excursion> {
+  circle = Pasture { name: "Nuur", middle: place(0.0), radius: 100 }
+  keeping = Keeping { pastures: Map.of(kept, horse => (horse, circle)) }
   census = Census(tracks.map(fixes => named("Bor", fixes)), 1, now)
-  find_excursions(census, companions.learn(census.believable, now), camp)
+  find_excursions(census, companions.learn(census.believable, now), camp, keeping)
 }
 
 fn trend_of_pair(fixes: [Fix], camp: Place? = none) -> Trend? {
@@ -24,7 +27,7 @@ test "a band more than 5 km from its usual ground is heading out, staying out or
   expect trend_of_pair(walk(8, [9.0, 9.5])) == :staying_out
   expect trend_of_pair(walk(8, [9.0, 7.0])) == :coming_back
   expect excursions_of(List.filled(2, walk(8, [12.0])))
-    == [Excursion { band: 0, distance: 12_000, trend: :heading_out }]
+    == [Excursion { band: 0, horses: [0, 1], distance: 12_000, trend: :heading_out }]
 }
 
 test "new collars have no usual range yet" { expect trend_of_pair(walk(5, [9.0, 20.0])) is none }
@@ -120,4 +123,16 @@ test "a band is judged by its oldest collars' ground, however many are new and i
   var rng = random.new(seed)
   rng.shuffle(edit tracks)
   expect excursions_of(tracks).map(one => one.trend) == if has_left { [:heading_out] } else { [] }
+}
+
+test "whether a band is out goes by its free horses alone" {
+  (outside, inside) = (walk(8, [5.2, 5.2]), walk(8, [4.8, 4.8]))
+  expect excursions_of([outside, outside, inside], kept: [0]) == []
+  expect excursions_of([outside, inside, outside, inside], kept: [1]).map(one => one.horses)
+    == [[0, 2, 3]]
+}
+
+test "a kept horse still teaches its band's free horses their ground" {
+  new_collar = [fix(6, 20.0), fix(0, 20.0)]
+  expect excursions_of([walk(8, [20.0, 20.0]), new_collar, new_collar], kept: [0]).size == 1
 }
