@@ -1,6 +1,6 @@
 #!/usr/bin/env python3
 # Runs the built server with the largest herd: 1,000 horses in 50 bands, with a month of fixes. It
-# checks the report, and that it's the same after a kill.
+# checks the report, with the horses free and then on 100 pastures, and that it survives a kill.
 #
 # FIXES_A_DAY may be up to 48, the most that a collar may send.
 import hashlib, hmac, os, socket, subprocess, time
@@ -9,6 +9,8 @@ PORT = int(os.environ["PORT"])
 FIXES_A_DAY = int(os.environ.get("FIXES_A_DAY", "2"))
 TOKEN, KEY = "family-token-for-tests", "gateway-key-for-tests"
 HORSES, BAND_SIZE, STRAY, SILENT = 1000, 20, 7, 30
+COLLARS = [f"c{horse}".ljust(32, "-") for horse in range(HORSES + 1)]
+PASTURES = [f"p{number}".ljust(80, "-") for number in range(101)]
 
 
 def start():
@@ -63,7 +65,7 @@ def send_month():
         for horse in range(HORSES):
             north = 47.2 if horse == STRAY and age < 2 * 86400 else 47 + horse % BAND_SIZE * 0.0002
             if horse != SILENT or age > 3 * 86400:
-                fixes.append((f"c{horse}", now - age, f"{north:.4f} {100 + horse // BAND_SIZE * 0.2:.4f}"))
+                fixes.append((COLLARS[horse], now - age, f"{north:.4f} {100 + horse // BAND_SIZE * 0.2:.4f}"))
         for first in range(0, len(fixes), 100):
             send_fixes(gateway, fixes[first : first + 100])
 
@@ -77,7 +79,7 @@ def timed(name, work):
 
 server = start()
 try:
-    added = ask(*(f"ADD c{horse} horse {horse}" for horse in range(HORSES + 1)))
+    added = ask(*(f"ADD {COLLARS[horse]} horse {horse}" for horse in range(HORSES + 1)))
     assert added == [["OK"]] * HORSES + [["ERR herd_full"]]
     timed("fixes", send_month)
 
@@ -90,6 +92,27 @@ try:
     [bands] = timed("BANDS", lambda: ask("BANDS"))
     assert len(bands) == 52 and sum(line.count("horse ") for line in bands) == HORSES, bands
 
+    # Each of the first 50 pastures lies around a band, and the rest are far from every horse.
+    named = ask(*(f"PASTURE {name} 47 {100 + number * 0.2:.1f} 5" for number, name in enumerate(PASTURES)))
+    assert named == [["OK"]] * 100 + [["ERR pastures_full"]]
+    everyone = " ".join(COLLARS[:HORSES])
+    assert timed("KEEP", lambda: ask(f"KEEP {PASTURES[99]} {everyone}")) == [["OK"]]
+    [loose] = timed("REPORT, all loose", lambda: ask("REPORT"))
+    assert loose[0] == "999 of 1,000 horses heard, 999 to fetch.", loose
+    assert len(loose) == 54 and all(line.startswith("Loose: ") for line in loose[2:53]), loose
+    assert sum(line.count("horse ") for line in loose[2:53]) == 999, loose
+    assert loose[53] == report[3] + " It was loose.", loose
+    assert timed("FREE", lambda: ask(f"FREE {everyone}")) == [["OK"]]
+    assert ask("REPORT") == [report]
+
+    for number, first in enumerate(range(0, HORSES, BAND_SIZE)):
+        assert ask(f"KEEP {PASTURES[number]} {' '.join(COLLARS[first : first + BAND_SIZE])}") == [["OK"]]
+    [kept] = timed("REPORT, all kept", lambda: ask("REPORT"))
+    stray_as_loose = f"Loose: horse 7, 22 km north of {PASTURES[0]}, at 47.2000,100.0000, 1 h ago."
+    assert kept == [report[0], report[1], stray_as_loose, report[3]], kept
+    [pastures] = timed("PASTURES", lambda: ask("PASTURES"))
+    assert [line.count("horse ") for line in pastures] == [BAND_SIZE] * 50 + [0] * 50, pastures
+
     # No other user of the machine can read where the horses are.
     saved = [os.path.join(folder, name) for folder, _, names in os.walk("data") for name in names]
     assert saved and all(os.stat(path).st_mode & 0o077 == 0 for path in saved), saved
@@ -97,7 +120,7 @@ try:
     server.kill()
     server.wait()
     server = timed("restart", start)
-    assert ask("REPORT", "BANDS") == [report, bands]
+    assert ask("REPORT", "BANDS", "PASTURES") == [kept, bands, pastures]
 
     server.terminate()
     assert server.wait(30) == 0
