@@ -73,15 +73,19 @@ fn wording(census: Census, line: Line) -> Text {
         "Unheard: {census.horses[horse].name}, last at {last.place.coordinates()}, {how_long_ago(last.at, census.now)}."
       )
     } else {
-      was_loose or result == "Unheard: {census.horses[horse].name}, no position yet."
+      result
+        == "Unheard: {census.horses[horse].name}, no position yet.{if was_loose { " It was loose." } else { "" }}"
     }
   }
+
+  claim if line is :unheard(_, true) { result.ends_with(" It was loose.") }
 
   // The other lines name just their own horses, under the right heading.
   claim if line is :alone(horse) {
     result.starts_with("Alone: {census.horses[horse].name}, at ")
   }
 
+  claim if line is :loose(party) { result.starts_with("Loose: {names(census, party.horses)}, ") }
   claim if line is :stray(party) { result.starts_with("Stray: {names(census, party.horses)}, ") }
   claim if line is :band(band) {
     result.starts_with(

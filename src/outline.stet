@@ -2,7 +2,7 @@
 import ./census { Census }
 import ./companions
 import ./geo { Place }
-import ./keeping { Keeping, LooseParty }
+import ./keeping { Keeping, LooseParty, times_named }
 import ./report { StrayParty }
 import ./strays
 import ./usual_range { Excursion }
@@ -35,6 +35,10 @@ spec fn names_stray(lines: [Line], horse: Size) -> Bool {
   any line in lines { line is :stray(party) and party.horses.has(horse) }
 }
 
+spec fn Line.times_loose(self, horse: Size) -> Int {
+  if self is :loose(party) { party.horses.count(one => one == horse) } else { 0 }
+}
+
 pub fn bands(census: Census) -> List<Line> {
   // Every horse is listed once, and as unheard just if its collar is silent.
   claim every horse in 0..census.horses.size {
@@ -43,6 +47,7 @@ pub fn bands(census: Census) -> List<Line> {
 
   claim every horse in 0..census.horses.size {
     result.has(:unheard(horse, false)) == not census.is_heard(horse)
+      and not result.has(:unheard(horse, true))
   }
 
   numbers = census.following.numbers
@@ -81,6 +86,15 @@ pub fn short_report(census: Census, camp: Place?, keeping: Keeping) -> List<Line
     names_stray(result, horse) == strays_found.any(one => one.horse == horse)
   }
 
+  // A loose horse is named as loose exactly once, and no other horse is. It isn't also a stray.
+  claim every horse: Size {
+    result.sum(line => line.times_loose(horse)) == Int(keeping.is_loose(census, horse))
+  }
+
+  claim every horse: Size {
+    not (keeping.is_loose(census, horse) and names_stray(result, horse))
+  }
+
   // A silent collar is reported as unheard, and never as a stray.
   claim every horse in 0..census.horses.size {
     if census.is_heard(horse) {
@@ -91,9 +105,13 @@ pub fn short_report(census: Census, camp: Place?, keeping: Keeping) -> List<Line
     }
   }
 
+  claim every horse: Size {
+    if result.has(:unheard(horse, true)) { keeping.is_outside(census, horse) }
+  }
+
   // A horse that's in no band is never left out.
   claim every horse in census.grouping.alone {
-    result.has(:alone(horse)) != (names_stray(result, horse) or keeping.is_outside(census, horse))
+    result.has(:alone(horse)) != (names_stray(result, horse) or keeping.is_loose(census, horse))
   }
 
   found = report.prepare(census, camp, keeping)
@@ -108,6 +126,19 @@ pub fn short_report(census: Census, camp: Place?, keeping: Keeping) -> List<Line
   unheard =
     census.grouping.unheard.map(horse => Line.unheard(horse, keeping.is_outside(census, horse)))
   closing: List<Line> = if found.knows_companions { [] } else { [:still_learning] }
+  prove every horse: Size {
+    (opening + excursions + loose + parties + alone + unheard + closing).sum(
+      line => line.times_loose(horse)
+    ) == times_named(found.loose, horse)
+  } by {
+    prove loose.sum(line => line.times_loose(horse)) == times_named(found.loose, horse)
+    prove opening.sum(line => line.times_loose(horse)) == 0
+    prove excursions.sum(line => line.times_loose(horse)) == 0
+    prove parties.sum(line => line.times_loose(horse)) == 0
+    prove alone.sum(line => line.times_loose(horse)) == 0
+    prove unheard.sum(line => line.times_loose(horse)) == 0
+  }
+
   lines = opening + excursions + loose + parties + alone + unheard + closing
   prove every party in found.strays { lines.has(:stray(party)) }
 
@@ -118,7 +149,7 @@ pub fn short_report(census: Census, camp: Place?, keeping: Keeping) -> List<Line
   // A lone horse is in no band, so it's to be fetched only as a stray or as loose.
   prove every horse in census.grouping.alone {
     found.to_fetch.has(horse)
-      == (report.has_horse(found.strays, horse) or keeping.is_outside(census, horse))
+      == (report.has_horse(found.strays, horse) or keeping.is_loose(census, horse))
   } by {
     prove census.grouping.times_placed(horse) <= 1
   }

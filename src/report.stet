@@ -2,7 +2,7 @@
 import ./census { Census }
 import ./companions
 import ./geo { Place }
-import ./keeping { Keeping, LooseParty }
+import ./keeping { Keeping, LooseParty, times_named }
 import ./strays
 import ./usual_range { Excursion }
 
@@ -32,34 +32,46 @@ pub fn prepare(census: Census, camp: Place?, keeping: Keeping = Keeping {}) -> R
     has_horse(result.strays, horse) == found.any(one => one.horse == horse)
   }
 
+  // It has each loose horse once, and no other.
+  claim every horse: Size {
+    times_named(result.loose, horse) == Int(keeping.is_loose(census, horse))
+  }
+
   // Every stray and loose horse is to be fetched, and any other only with its band.
   claim every horse: Size {
-    if has_horse(result.strays, horse) or result.loose.any(party => party.horses.has(horse)) {
+    if has_horse(result.strays, horse) or keeping.is_loose(census, horse) {
       result.to_fetch.has(horse)
     }
   }
 
   claim every horse in result.to_fetch {
     has_horse(result.strays, horse)
-      or result.loose.any(party => party.horses.has(horse))
+      or keeping.is_loose(census, horse)
       or census.grouping.bands.any(band => band.has(horse))
   }
 
   learned = companions.learn(census.believable, census.now)
   parties = into_parties(census, strays.find(census, learned, keeping))
   excursions = usual_range.find_excursions(census, learned, camp, keeping)
+  loose = keeping.find_loose(census)
 
   var errands = parties.map(party => Errand { horses: party.horses, is_heading_out: false })
   for excursion in excursions {
+    invariant every party in parties { errands.any(errand => errand.horses == party.horses) }
+    invariant every errand in errands {
+      every horse in errand.horses {
+        has_horse(parties, horse) or census.grouping.bands.any(band => band.has(horse))
+      }
+    }
+
     if excursion.trend is :coming_back { continue }
-    errands.push(Errand {
-      horses: excursion.horses,
-      is_heading_out: excursion.trend is :heading_out,
-    })
+    is_heading_out = excursion.trend is :heading_out
+    errands.push(Errand { horses: excursion.horses, is_heading_out })
   }
 
-  loose = keeping.find_loose(census)
   errands.extend(loose.map(party => Errand { horses: party.horses, is_heading_out: true }))
+  prove every party in parties { errands.any(errand => errand.horses == party.horses) }
+  prove every party in loose { errands.any(errand => errand.horses == party.horses) }
 
   Report {
     loose,

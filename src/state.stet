@@ -118,6 +118,8 @@ pub fn State.remove_horse(edit self, collar: Collar) fails Refusal {
     @removals.row(collar)?.name == (old @horses).row(collar)?.name
   }
 
+  claim if succeeds { @kept_on.row(collar) is none }
+
   wearer = @horses.get(collar) else fail :unknown_collar
   if @removals.size() >= max_removals {
     (oldest, _) = @removals.all().to_list().min_by(row => row.1.number) else panic("it's full")
@@ -188,12 +190,27 @@ pub fn State.drop_pasture(edit self, name: Name) fails Refusal {
 }
 
 pub fn State.keep(edit self, name: Name, collars: [Collar]) fails Refusal {
+  // It moves all of these horses or none, and no other.
+  claim every collar: Collar {
+    @kept_on.row(collar)
+      == if succeeds and collars.has(collar) {
+        (old self).find_pasture(name)
+      } else {
+        (old @kept_on).row(collar)
+      }
+  }
+
   id = @find_pasture(name) else fail :unknown_pasture
   if not collars.all(collar => @horses.has(collar)) { fail :unknown_collar }
   for collar in collars { @kept_on.put(collar, id) }
 }
 
 pub fn State.free(edit self, collars: [Collar]) fails Refusal {
+  claim every collar: Collar {
+    @kept_on.row(collar)
+      == if succeeds and collars.has(collar) { none } else { (old @kept_on).row(collar) }
+  }
+
   if not collars.all(collar => @horses.has(collar)) { fail :unknown_collar }
   for collar in collars { @kept_on.remove(collar) }
 }

@@ -42,14 +42,16 @@ pub fn find(
 
   // It hasn't left a companion that a chain of others linked it to, at either of its last two
   // fixes.
-  claim every stray in result { is_cut_off(census, stray, companions[stray.horse]) }
+  claim every stray in result {
+    is_cut_off(census, stray.horse, stray.has_left, companions[stray.horse])
+  }
 
   // A horse that's in no band, and was by itself at its last two fixes, is named unless it's loose.
   // It has to have left a companion that's kept as it is, and that one fix can't make loose.
   claim every horse in census.grouping.alone {
     if horse < companions.size
         and has_left_everyone(census, horse, companions[horse])
-        and not keeping.is_outside(census, horse)
+        and not keeping.has_left_pasture(census, horse)
         and companions[horse].any(
           other => census.is_heard(other) and surely_counts(census, keeping, horse, other)
         ) {
@@ -57,14 +59,76 @@ pub fn find(
     }
   }
 
+  // A stray isn't loose, and is only said to have left companions that are kept as it is.
+  claim every stray in result { is_kept_alike(census, keeping, stray) }
+
+  // Only a leaver can be a stray, and each one is if all the horses are free.
+  spec leavers = find_leavers(census, companions, find_sides(census, companions))
+  claim every stray in result { leavers.any(leaver => leaver.horse == stray.horse) }
+  claim every leaver in leavers {
+    if keeping.pastures.is_empty() { result.any(stray => stray.horse == leaver.horse) }
+  }
+
   standings = census.grouping.standings()
   sides = find_sides(census, companions)
-  find_leavers(census, companions, sides)
-    .filter_map(leaver => { as_stray(census, keeping, standings, sides, leaver) })
+  found = find_leavers(census, companions, sides)
+  var strays = List<Stray>()
+  for done, leaver in found {
+    invariant every stray in strays {
+      stray.horse < companions.size
+        and is_cut_off(census, stray.horse, stray.has_left, companions[stray.horse])
+    }
+
+    invariant every earlier in found[..done] {
+      if must_be_named(census, keeping, sides, earlier) {
+        strays.any(stray => stray.horse == earlier.horse)
+      }
+    }
+
+    stray = as_stray(census, keeping, standings, sides, leaver) else continue
+    prove is_cut_off(census, leaver.horse, leaver.parted, companions[leaver.horse])
+    proof fewer_are_cut_off(census, leaver, stray, companions)
+    strays.push(stray)
+  }
+
+  strays
+}
+
+proof fn fewer_are_cut_off(census: Census, leaver: Leaver, stray: Stray, companions: [List<Size>]) {
+  require stray.horse == leaver.horse
+  require every other in stray.has_left { leaver.parted.has(other) }
+  require leaver.horse < companions.size
+    and is_cut_off(census, leaver.horse, leaver.parted, companions[leaver.horse])
+  claim is_cut_off(census, stray.horse, stray.has_left, companions[stray.horse])
+}
+
+pub proof fn keeping_makes_no_stray(census: Census, companions: [List<Size>], keeping: Keeping) {
+  claim if find(census, companions, keeping) returns if_kept
+      and find(census, companions) returns if_free {
+    every stray in if_kept { if_free.any(one => one.horse == stray.horse) }
+  }
+}
+
+spec fn is_kept_alike(census: Census, keeping: Keeping, stray: Stray) -> Bool {
+  not keeping.has_left_pasture(census, stray.horse) and every other in stray.has_left {
+    keeping.pastures.get(other) == keeping.pastures.get(stray.horse)
+      and not keeping.has_left_pasture(census, other)
+  }
 }
 
 spec fn surely_counts(census: Census, keeping: Keeping, horse: Size, other: Size) -> Bool {
-  keeping.belongs_with(census, horse, other) and not keeping.may_be_outside(census, other)
+  keeping.pastures.get(other) == keeping.pastures.get(horse) and keeping.has_stayed(census, other)
+}
+
+spec fn is_outnumbered(sides: [Standing], leaver: Leaver) -> Bool {
+  larger_party(sides, leaver.own_side, leaver.parted) is not none
+}
+
+spec fn must_be_named(census: Census, keeping: Keeping, sides: [Standing], leaver: Leaver) -> Bool {
+  (keeping.pastures.is_empty() and is_outnumbered(sides, leaver))
+    or (leaver.own_side == 1
+      and not keeping.has_left_pasture(census, leaver.horse)
+      and leaver.parted.any(other => surely_counts(census, keeping, leaver.horse, other)))
 }
 
 // A leaver is a stray unless it's loose, or too few of those that it left count.
@@ -75,14 +139,32 @@ fn as_stray(
   sides: [Standing],
   leaver: Leaver,
 ) -> Stray? {
+  claim if result is some(stray) {
+    stray.horse == leaver.horse
+      and stray.has_left.size > 0
+      and every other in stray.has_left { leaver.parted.has(other) }
+  }
+
+  claim if result is some(stray) { is_kept_alike(census, keeping, stray) }
+  claim if must_be_named(census, keeping, sides, leaver) { result is not none }
+
   horse = leaver.horse
   if keeping.is_outside(census, horse) { return none }
   counted = leaver.parted.filter(other => keeping.belongs_with(census, horse, other))
+  prove if keeping.pastures.is_empty() { counted == leaver.parted }
+  prove every other in leaver.parted {
+    if surely_counts(census, keeping, horse, other) { counted.has(other) }
+  }
+
   side = try larger_party(sides, leaver.own_side, counted)
 
   // A loose companion's wild fix on the pasture mustn't make a stray of a horse that stayed there.
   if side.first_where(other => keeping.may_be_outside(census, other)) is some(doubtful) {
     rest = counted.filter(other => other != doubtful)
+    prove every other in leaver.parted {
+      if surely_counts(census, keeping, horse, other) { rest.has(other) }
+    }
+
     if larger_party(sides, leaver.own_side, rest) is none { return none }
   }
 
@@ -92,8 +174,20 @@ fn as_stray(
 // This isn't told how the horses are kept. They share chains, so skipping one could change the
 // answer for another.
 fn find_leavers(census: Census, companions: [List<Size>], sides: [Standing]) -> List<Leaver> {
+  claim every leaver in result { is_outnumbered(sides, leaver) }
   claim every leaver in result {
-    leaver.horse < companions.size and has_left(census, leaver, companions[leaver.horse])
+    leaver.horse < companions.size
+      and census.is_heard(leaver.horse)
+      and every other in leaver.parted {
+        companions[leaver.horse].has(other)
+          and census.is_heard(other)
+          and have_parted(census, leaver.horse, other)
+      }
+  }
+
+  claim every leaver in result {
+    leaver.horse < companions.size
+      and is_cut_off(census, leaver.horse, leaver.parted, companions[leaver.horse])
   }
 
   claim every horse in census.grouping.alone {
@@ -111,8 +205,10 @@ fn find_leavers(census: Census, companions: [List<Size>], sides: [Standing]) -> 
 
   var leavers = List<Leaver>(), traced = Chains(census, companions)
   for horse in 0..census.horses.size {
+    invariant every leaver in leavers { is_outnumbered(sides, leaver) }
     invariant every leaver in leavers {
-      leaver.horse < companions.size and has_left(census, leaver, companions[leaver.horse])
+      leaver.horse < companions.size
+        and is_cut_off(census, leaver.horse, leaver.parted, companions[leaver.horse])
     }
 
     invariant every earlier in census.grouping.alone {
@@ -134,16 +230,8 @@ fn find_leavers(census: Census, companions: [List<Size>], sides: [Standing]) -> 
   leavers
 }
 
-spec fn has_left(census: Census, leaver: Leaver, companions: [Size]) -> Bool {
-  census.is_heard(leaver.horse) and every other in leaver.parted {
-    companions.has(other)
-      and census.is_heard(other)
-      and have_parted(census, leaver.horse, other)
-      and not is_chained(census, leaver.horse, other, companions)
-  }
-}
-
 spec fn is_parted_from_all(census: Census, leaver: Leaver, companions: [Size]) -> Bool {
+  opaque
   leaver.own_side == 1 and leaver.parted == companions.filter(other => census.is_heard(other))
 }
 
@@ -153,8 +241,8 @@ spec fn is_chained(census: Census, horse: Size, other: Size, companions: [Size])
   rounds.have_caught_up(census, horse, heard) and rounds.is_linked(census, horse, other, heard)
 }
 
-spec fn is_cut_off(census: Census, stray: Stray, companions: [Size]) -> Bool {
-  every other in stray.has_left { not is_chained(census, stray.horse, other, companions) }
+spec fn is_cut_off(census: Census, horse: Size, others: [Size], companions: [Size]) -> Bool {
+  every other in others { not is_chained(census, horse, other, companions) }
 }
 
 spec fn has_left_everyone(census: Census, horse: Size, companions: [Size]) -> Bool {
@@ -211,14 +299,18 @@ fn as_leaver(
   }
 
   claim traced.is_valid(census) and traced.has_circles_of(old traced)
+  claim if result is some(leaver) { is_cut_off(census, horse, leaver.parted, companions) }
   claim if result is some(leaver) {
-    leaver.horse == horse and has_left(census, leaver, companions)
+    leaver.horse == horse and census.is_heard(horse) and every other in leaver.parted {
+      companions.has(other) and census.is_heard(other) and have_parted(census, horse, other)
+    }
   }
 
   claim if standings[horse] is :alone and has_left_everyone(census, horse, companions) {
     result is some(leaver) and is_parted_from_all(census, leaver, companions)
   }
 
+  claim if result is some(leaver) { is_outnumbered(sides, leaver) }
   claim if standings[horse] is :unheard { result is none }
 
   if standings[horse] is :unheard { return none }
