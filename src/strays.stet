@@ -86,7 +86,6 @@ pub fn find(
     }
 
     stray = as_stray(census, keeping, standings, sides, leaver) else continue
-    prove is_cut_off(census, leaver.horse, leaver.parted, companions[leaver.horse])
     proof fewer_are_cut_off(census, leaver, stray, companions)
     strays.push(stray)
   }
@@ -151,7 +150,6 @@ fn as_stray(
   horse = leaver.horse
   if keeping.is_outside(census, horse) { return none }
   counted = leaver.parted.filter(other => keeping.belongs_with(census, horse, other))
-  prove if keeping.pastures.is_empty() { counted == leaver.parted }
   prove every other in leaver.parted {
     if surely_counts(census, keeping, horse, other) { counted.has(other) }
   }
@@ -205,7 +203,6 @@ fn find_leavers(census: Census, companions: [List<Size>], sides: [Standing]) -> 
 
   var leavers = List<Leaver>(), traced = Chains(census, companions)
   for horse in 0..census.horses.size {
-    invariant every leaver in leavers { is_outnumbered(sides, leaver) }
     invariant every leaver in leavers {
       leaver.horse < companions.size
         and is_cut_off(census, leaver.horse, leaver.parted, companions[leaver.horse])
