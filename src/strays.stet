@@ -308,6 +308,11 @@ fn as_leaver(
   }
 
   claim if result is some(leaver) { is_outnumbered(sides, leaver) }
+  claim if result is some(leaver) {
+    leaver.own_side
+      == 1 + companions.filter(other => census.is_heard(other)).size - leaver.parted.size
+  }
+
   claim if standings[horse] is :unheard { result is none }
 
   if standings[horse] is :unheard { return none }
