@@ -97,6 +97,7 @@ Families should set their collars to report together. Rules 1 and 7 hold within 
   outside again. It may be named as a stray meanwhile.
 - Whether a band is out goes by its free horses alone. Its line names only those and is placed by
   them, and only they are fetched. Kept horses still teach them their usual ground.
+- On a tie for where to begin, a band that's heading out comes before a line of loose horses.
 - `ADD` for a horse that's already there leaves it on its pasture.
 - Before the first `CAMP`, `KEEP camp` and `DROP camp` get `ERR unknown_pasture`.
 

@@ -1,7 +1,8 @@
 # Which Herd Has Split
 A server that collects sparse positions from horses' collars, follows the bands as they part and
 rejoin, and tells the family which horses need fetching. It learns which horses stay together, and
-where they usually graze, from the positions alone.
+where they usually graze, from the positions alone. The family can also
+[keep horses on pastures](#pastures), and is told when they get loose.
 
 **Set the collars to report together,** at the same times each day. With collars on their own hours,
 strays are named later, and [some things can't be settled](#what-the-positions-cant-settle).
@@ -51,17 +52,38 @@ Nothing is encrypted, so use a private network or a tunnel to reach the server f
 | `ADD collar name` | Starts following a horse. There's room for 1,000. |
 | `REMOVE collar` | Stops following a horse, and forgets its positions. |
 | `CAMP latitude longitude` | Says where the family lives now. Send it after each move. |
-| `REPORT` | The short message: where to begin, bands outside their range, strays, and horses that are alone or unheard. |
+| `PASTURE name latitude longitude km` | Names a circle with a whole radius from 1 to 100, or replaces it and keeps its horses. There's room for 100. |
+| `KEEP pasture collar…` | Keeps horses on that pasture, in place of any other. |
+| `FREE collar…` | Frees horses. Every horse starts free. |
+| `DROP pasture` | Forgets a pasture that has no horses. |
+| `PASTURES` | The camp and then the other pastures, oldest first, with their horses. |
+| `REPORT` | The short message: where to begin, bands outside their range, loose horses, strays, and horses that are alone or unheard. |
 | `BANDS` | Every horse, in its band, alone or unheard. |
 | `HISTORY` | The last 100 times that a band formed, split or rejoined. |
 
-A collar is up to 32 letters, digits, `-` and `_`. A name is up to 80 bytes, with no comma. A change
-gets `OK`, or `ERR` with `collar_in_use`, `name_in_use`, `unknown_collar`, `herd_full` or
-`try_again`. The server closes the connection after `ERR bad_token` or `ERR bad_request`.
+A collar is up to 32 letters, digits, `-` and `_`. A name is up to 80 bytes, with no comma, and a
+pasture's is one word. A line is up to 256 bytes, but `KEEP` and `FREE` have room for the whole herd.
+A change gets `OK`, or `ERR` with `collar_in_use`, `name_in_use`, `pasture_in_use`,
+`unknown_pasture`, `unknown_collar`, `herd_full`, `pastures_full` or `try_again`. The server closes
+the connection after `ERR bad_token` or `ERR bad_request`.
 
 To move a collar, remove it and add it under the new horse's name. That horse gets no position from
 before the `ADD`. If you remove a horse by mistake, add it back under the same name, and have the
 gateway send its positions again. The server remembers the last 1,000 collars that were removed.
+
+## Pastures
+Once `CAMP` has been sent, `camp` is a pasture too, 2 km around the latest camp. It can't be replaced
+or dropped. So `KEEP camp c1` says that a horse was caught for riding, and `PASTURE` and `KEEP` say
+that a band was moved on purpose.
+
+A kept horse is loose, and is to be fetched, if its last two possible positions are both outside its
+pasture. That needs no learning and no companions, and never becomes normal:
+
+    Loose: Bor, Khar, 11 km north of Nuur, at 47.1000,106.1000, 1 h ago.
+
+If its collar is unheard, its line ends "It was loose." instead. A horse can only stray from
+companions that are kept as it is and aren't loose, and only free horses can be outside their usual
+range. BANDS and HISTORY take no notice of pastures.
 
 ## The gateway's datagrams
 Each is `FIX collar time latitude longitude signature`, with the time in Unix seconds and the place
@@ -79,8 +101,9 @@ datagram without a good one gets no reply. Send each fix until it's answered, in
 
 ## When a stray is named
 If the collars report together, and none loses a position, a horse within 2 km of its band is no
-stray, and one that goes over 2 km from every other horse is named at its second position. BANDS
-goes by 1 km, so a horse can be listed as alone without needing to be fetched.
+stray, and one that goes over 2 km from every other horse is named at its second position, if it has
+left a companion that's kept as it is and isn't loose. BANDS goes by 1 km, so a horse can be listed
+as alone without needing to be fetched.
 
 A lost position can delay that, and can hide a horse that's within about 7 km for as long as
 positions keep being lost. With one in eight lost, a horse that had been away for two days was named
@@ -123,10 +146,22 @@ server's own function, which is only tested.
   last 24 hours, and otherwise it's in a band or alone. If a collar has no possible position at all,
   any position counts.
 - REPORT lists each of those unheard horses, and never as a stray. It names just the strays that
-  were found, and each horse that's in no band, as a stray or as alone.
+  were found, and each horse that's in no band, as a stray, as loose or as alone.
 - Those lines begin with the right heading and names. An unheard horse's has the last position that
   it sent, and its age. How coordinates are written, the rest of each line, the other lines, and
   sending the text are only tested.
+
+**Loose horses**
+- REPORT names a horse as loose, once, just if it's kept and heard, and its last two possible
+  positions are outside its pasture. It isn't then a stray. As above, a collar with no possible
+  position goes by any.
+- A horse with at most one position outside its pasture isn't loose.
+- Keeping horses never makes a stray of one that wouldn't be if all were free. A stray is only said
+  to have left companions that are kept as it is, and aren't loose.
+- `KEEP` and `FREE` change all of their horses or none, and no other. `REMOVE` frees a horse.
+- Finding a pasture by its name, `PASTURE`, `DROP`, `PASTURES`, and giving the report each horse's
+  pasture are only tested. So are which loose horses share a line, and a band's being out by its
+  free horses.
 
 **No stray without cause**
 - A position is set aside just if no horse could reach it from the two before it or the two after
@@ -142,10 +177,11 @@ server's own function, which is only tested.
   each day's hour, and working out those bands, are only tested.
 
 **No stray missed**
-- A horse is named if it's listed in no band, has a heard companion, and its last two positions were
-  in rounds at which every other horse reported from over 2 km away. Any number of collars may be
-  silent, if they had been for over two days at the first of those rounds. While one has been silent
-  for less, naming a stray is only tested.
+- A horse that isn't loose is named if it's listed in no band, has a heard companion, and its last
+  two positions were in rounds at which every other horse reported from over 2 km away. Both must be
+  free, or on one pasture with at most one of the companion's last three positions outside it. Any
+  number of collars may be silent, if they had been for over two days at the first of those rounds.
+  While one has been silent for less, naming a stray is only tested.
 - The function that weighs a split finds a stray if the horse has parted from all its companions, or
   from a side with more of them than its own has horses, and not otherwise. For horses that leave
   together, or collars that don't report in rounds, what it's given and the use of its answer are
@@ -179,19 +215,20 @@ them from the positions to the report:
   split in two. For a split in three, that's tested only with collars that report together.
 - A collar that sends impossible positions gives the same horses to fetch as a silent one.
 - With collars that report together, the strays are just those of a plain model with 2 km links,
-  whichever horses have moved.
+  whichever horses have moved, and however they're kept.
 - A horse that goes far is named on every schedule. Horses that leave together are drawn only with
   collars that report within an hour of each other.
 
 Also only tested are which horses make a band, splits and reunions, usual ranges, where to begin,
-and that a band isn't placed at a wild position.
+that a band isn't placed at a wild position, and that a loose companion's wild position makes no
+stray of a horse that stayed.
 
 src/season.tests plays weeks of a made-up herd, with lost and wild positions. No real collars have
 been tried.
 
-test/real_size.py runs the built server with 1,000 horses. With the most positions that it keeps,
-1.4 million, a report took one to four seconds. The server used about 90 MB, and over 400 MB with
-four reports at once.
+test/real_size.py runs the built server with 1,000 horses and 100 pastures. With the most positions
+that it keeps, 1.4 million, a report took one to four seconds. The server used about 90 MB, and over
+400 MB with four reports at once.
 
 ## The code
 - **gateway** and **family** speak the two protocols, **state** saves the herd, and **survey** keeps
@@ -199,6 +236,7 @@ four reports at once.
 - **track** holds a collar's positions, and **closeness** compares positions of different ages.
 - **grouping** finds the bands, **following** numbers them, and **census** puts the two together.
 - **companions** and **usual_range** learn the habits.
+- **pasture** is a circle, and **keeping** says which kept horses are loose.
 - **parting** says whether two horses are apart, **chains** whether others link them, and **strays**
   who left.
 - **report** decides what to fetch, **outline** chooses each message's lines, and **messages** words
