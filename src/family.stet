@@ -87,9 +87,9 @@ fn run_command(command: Command) -> Text fails Refusal {
 
 // A large herd's report takes a while, so it's written on another thread while fixes keep arriving.
 fn write_report() -> Text fails Refusal {
-  survey.follow_bands()
-  herd = database.state()
-  (census, camp, keeping) = (herd.census(Clock.now()), herd.camp, herd.keeping())
+  // Nothing waits between these, so the keeping is of the same horses as the census.
+  census = survey.take_census()
+  (camp, keeping) = (database.state().camp, database.state().keeping())
   cores.compute(() => messages.short_report(census, camp, keeping)) else fail :try_again
 }
 
