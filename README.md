@@ -62,8 +62,8 @@ Nothing is encrypted, so use a private network or a tunnel to reach the server f
 | `HISTORY` | The last 100 times that a band formed, split or rejoined. |
 
 A collar is up to 32 letters, digits, `-` and `_`. A name is up to 80 bytes, with no comma, and a
-pasture's is one word. A line is up to 256 bytes, but `KEEP` and `FREE` have room for the whole herd.
-A change gets `OK`, or `ERR` with `collar_in_use`, `name_in_use`, `pasture_in_use`,
+pasture's is one word. A line is up to 256 bytes, but `KEEP` and `FREE` have room for the whole
+herd. A change gets `OK`, or `ERR` with `collar_in_use`, `name_in_use`, `pasture_in_use`,
 `unknown_pasture`, `unknown_collar`, `herd_full`, `pastures_full` or `try_again`. The server closes
 the connection after `ERR bad_token` or `ERR bad_request`.
 
@@ -72,9 +72,9 @@ before the `ADD`. If you remove a horse by mistake, add it back under the same n
 gateway send its positions again. The server remembers the last 1,000 collars that were removed.
 
 ## Pastures
-Once `CAMP` has been sent, `camp` is a pasture too, 2 km around the latest camp. It can't be replaced
-or dropped. So `KEEP camp c1` says that a horse was caught for riding, and `PASTURE` and `KEEP` say
-that a band was moved on purpose.
+Once `CAMP` has been sent, `camp` is a pasture too, 2 km around the latest camp. It can't be
+replaced or dropped. So `KEEP camp c1` says that a horse was caught for riding, and `PASTURE` and
+`KEEP` say that a band was moved on purpose.
 
 A kept horse is loose, and is to be fetched, if its last two possible positions are both outside its
 pasture. That needs no learning and no companions, and never becomes normal:
