@@ -1,11 +1,10 @@
 # Notes
 
 ## Open questions
-- **Should a loose companion count again at its first position back on the pasture?** That position
-  may be wild, and would then make a stray of a horse that stayed there. Rule 1 forbids that, so
-  where that one position would decide, the horse isn't named until the next.
-- **Can a horse be loose if its collar has no possible position at all?** It can, since all of its
-  positions are then used, as they are for everything else.
+- **Should a spare collar's positions from before the `REPLACE` ever count?** They may be from
+  another horse, or from the saddlebag, so by rule 9 they all get `ERR too_old`. That's so even for
+  a collar that's new, or that this horse wore before, which `ADD` would let send them. So the
+  positions between putting the spare on and sending `REPLACE` are lost.
 
 ## Rules that must always hold
 Families should set their collars to report together. Rules 1 and 7 hold within the limits under
@@ -30,6 +29,10 @@ Families should set their collars to report together. Rules 1 and 7 hold within 
 11. One wild position never makes a horse that stays on its pasture loose.
 12. Keeping horses never makes a stray of one that otherwise wouldn't be.
 13. A change to the pastures that got `OK` survives a crash, and a refused one changes nothing.
+14. A horse whose collar is replaced keeps every position that it had, and its pasture. No other
+    horse's are changed.
+15. After a crash, that horse wears exactly one of the two collars. It's the new one if `REPLACE`
+    got `OK`. A refused one changes nothing.
 
 ## Other rules
 - One server serves one family. The messages are in English, and names can be in any script.
@@ -92,7 +95,10 @@ Families should set their collars to report together. Rules 1 and 7 hold within 
   the same pasture and the companion isn't loose. A horse that has left no such companion is no
   stray. All horses link others, and count for their own side.
 - That has to hold with any one position ignored, so a horse is no stray if it depends on one
-  companion that was outside at two of its last three positions.
+  companion that was outside at two of its last three positions. Where a loose companion's first
+  position back on the pasture would decide, the horse isn't named until the next.
+- A horse can be loose though its collar has no possible position at all, since they're then all
+  used.
 - One position on its pasture ends a horse's being loose, so a wild one can hide it until it has two
   outside again. It may be named as a stray meanwhile.
 - Whether a band is out goes by its free horses alone. Its line names only those and is placed by
@@ -109,6 +115,8 @@ The owner has accepted these limits, and README.md gives each.
   reunions. A party that has left isn't named if no piece is larger than it.
 - With those collars, bands that live close together may be learned as companions.
 - Lost positions can hide a near stray.
+- One true position away and one wild one count as two, so they can make a loose horse or a stray,
+  even of a companion that stayed.
 - A band that joins one at least as large, on that one's usual ground, isn't named.
 - A collar that's stuck on one place is believed, so its horse may be a stray or loose there.
 - A collar that has sent only impossible positions for 30 days is heard again.
@@ -140,3 +148,13 @@ The owner has accepted these limits, and README.md gives each.
   if the collar's clock was ahead.
 - A collar counts as new if it's no longer among the last 1,000 removed, or if it was removed before
   the server began to remember them.
+
+### Spare collars
+- After `REPLACE` it's the same horse, with its name, band, companions and usual ground. HISTORY has
+  no line for the change. Where names go by collar, it takes the new collar's place.
+- The change isn't a position, so an unheard horse stays unheard until the new collar reports.
+- A horse's positions are one series, whichever collars sent them. The 30 minutes of `ERR too_soon`
+  go by the horse, and so does whether a position is possible. So after a collar that ended with two
+  or more impossible positions, the spare is believed from its second.
+- The old collar counts as removed. It's unknown, even for a late position from before the change,
+  and another horse that's given it gets none of this one's positions.

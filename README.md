@@ -131,6 +131,8 @@ With collars on their own hours:
 
 With any collars:
 - **Lost positions can hide a near stray,** as above.
+- **One true position away and one wild one count as two,** so they can make a loose horse or a
+  stray, even of a companion that stayed.
 - **A band that joins one at least as large,** on that one's usual ground, isn't named.
 - **A collar that's stuck on one place** is believed.
 - **A collar that has sent only impossible positions for 30 days** is heard again.
