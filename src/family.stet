@@ -23,6 +23,7 @@ pub const options: listener.Options = listener.Options { shutdown_timeout: 4s }
 type Command =
   | add(Collar, Name)
   | remove(Collar)
+  | replace(worn: Collar, spare: Collar)
   | camp(Place)
   | pasture(Pasture)
   | keep(Name, List<Collar>)
@@ -39,6 +40,7 @@ fn parse_command(line: [u8]) -> Command? {
   match words {
     ["ADD", collar, ..] => :add(try Collar.of(collar), try Name.of(words[2..].join(" ")))
     ["REMOVE", collar] => :remove(try Collar.of(collar))
+    ["REPLACE", worn, spare] => :replace(try Collar.of(worn), try Collar.of(spare))
     ["CAMP", latitude, longitude] => :camp(try geo.parse_place(latitude, longitude))
     ["PASTURE", name, latitude, longitude, radius] => :pasture(Pasture {
       name: try Name.of(name),
@@ -68,6 +70,10 @@ fn run_command(command: Command) -> Text fails Refusal {
       state.change(herd => herd.add_horse(collar, name, now))
     }
     :remove(collar) => state.change(herd => herd.remove_horse(collar))
+    :replace(worn, spare) => {
+      now = Clock.now()
+      state.change(herd => herd.replace_collar(worn, spare, now))
+    }
     :camp(place) => state.change(herd => { herd.camp = place })
     :pasture(circle) => state.change(herd => herd.set_pasture(circle))
     :keep(name, collars) => state.change(herd => herd.keep(name, collars))

@@ -18,5 +18,5 @@ pub data Horse {
   name: Name,
   track: Track = Track(),
   last_band: BandNumber? = none,    // It's kept while the horse is alone or unheard.
-  collar_moved_at: Moment? = none,  // Fixes from before then are another horse's.
+  collar_moved_at: Moment? = none,  // Its collar's fixes from before then aren't this horse's.
 }

@@ -1150,3 +1150,119 @@ test "a band's line names only its free horses, and loose ones come after it" {
       """
   })
 }
+
+// Sends a position that's timed a minute from now, and returns the reply up to its collar.
+fn send_fresh(collar: Str, place: Str = "47.0000 106.1000") -> Text {
+  fix = "{collar} {seconds_ago(-1m)}"
+  send_datagram(signed("FIX {fix} {place}")).trim_suffix(" {fix}")
+}
+
+test "an unheard horse stays unheard until its spare collar reports" {
+  with_server(() => {
+    var grazers = at_nuur(five)
+    grazers[0].last = 31
+    graze_by_nuur(grazers)
+    report = ask("REPORT")
+    expect report.ends_with("\nUnheard: Bor, last at 47.0000,106.1000, 31 h ago.")
+
+    tell("REPLACE c1 c9")
+    expect ask("REPORT") == report
+    expect send_fresh("c9") == "OK"
+    expect ask("REPORT") == "5 of 5 horses heard, 0 to fetch."
+  })
+}
+
+test "a horse is a stray at its second position away, though another collar sent the first" {
+  with_server(() => {
+    graze_by_nuur(at_nuur(five), [Exception { name: "Bor", hours_ago: 1, place: "47 106" }])
+    tell("REPLACE c1 c9")
+    expect ask("REPORT").starts_with("5 of 5 horses heard, 0 to fetch.\n")
+
+    expect send_fresh("c9", "47 106") == "OK"
+    for collar in ["c2", "c3", "c4", "c5"] { expect send_fresh(collar) == "OK" }
+    report = ask("REPORT")
+    expect report.starts_with("5 of 5 horses heard, 1 to fetch.\n")
+    expect report.ends_with("\nStray: Bor, 8 km west of band 1, at 47.0000,106.0000, just now.")
+  })
+}
+
+test "a horse with a spare collar stays on its pasture, and goes by that collar" {
+  with_server(() => {
+    graze_by_nuur(at_nuur(five), [Exception { name: "Bor", hours_ago: 1, place: "47.1 106.1" }])
+    tell("KEEP Nuur c1 c2")
+    tell("REPLACE c1 c9")
+    expect ask("PASTURES").ends_with("\nNuur, 5 km around 47.0000,106.1000: Khar, Bor.")
+
+    expect send_fresh("c9", "47.1 106.1") == "OK"
+    expect ask("REPORT")
+      .lines()
+      .has("Loose: Bor, 11 km north of Nuur, at 47.1000,106.1000, just now.")
+    expect ask("FREE c1") == "ERR unknown_collar" and ask("FREE c9") == "OK"
+  })
+}
+
+test "a replaced collar adds no history, stays off through a crash, and can be used again" {
+  with_server(() => {
+    graze_by_nuur(at_nuur(five))
+    history = ask("HISTORY")
+    tell("REPLACE c1 c9")
+
+    power_loss()
+    start([])
+    expect ask("BANDS") == "Band 1: Khar, Saaral, Zeerd, Kheer, Bor, at 47.0000,106.1000, 1 h ago."
+    expect ask("HISTORY") == history
+    expect send_fresh("c1") == "ERR unknown_collar" and ask("REPLACE c1 c9") == "ERR unknown_collar"
+    expect ask("ADD c1 Bor") == "ERR name_in_use" and ask("ADD c1 Alag") == "OK"
+  })
+}
+
+test "a REPLACE that's refused changes nothing" {
+  with_server(() => {
+    graze_by_nuur(at_nuur(five))
+    for collars in ["c7 c9", "c7 c2", "c7 c7"] {
+      expect ask("REPLACE {collars}") == "ERR unknown_collar"
+    }
+
+    for collars in ["c1 c2", "c1 c1"] { expect ask("REPLACE {collars}") == "ERR collar_in_use" }
+    for collars in ["c1", "c1 c8 c9", "c1 c.9", "c.1 c9", "c1 {"9".repeat(33)}"] {
+      expect ask("REPLACE {collars}") == "ERR bad_request"
+    }
+
+    expect ask("BANDS") == "Band 1: Bor, Khar, Saaral, Zeerd, Kheer, at 47.0000,106.1000, 1 h ago."
+  })
+}
+
+test "a spare collar's position is too soon within 30 minutes of the old collar's" {
+  with_server(() => {
+    graze_by_nuur(at_nuur(five))
+    report_fix("c1", 7.6, age: 10m)
+    tell("REPLACE c1 c9")
+    expect send_fresh("c9") == "ERR too_soon"
+    scenarios.move_clock(20m)
+    expect send_fresh("c9") == "OK"
+  })
+}
+
+test "a spare collar brings no positions with it, and the old one takes none away" {
+  spare = each("c5", "c9")
+  with_server(() => {
+    graze_by_nuur(at_nuur(five))
+    at = seconds_ago(4h)
+    for change in ["REMOVE c5", "REPLACE c1 {spare}", "ADD c1 Alag"] { tell(change) }
+    for collar in [spare, "c1"] {
+      expect send_datagram(signed("FIX {collar} {at} 47 106.1")) == "ERR too_old {collar} {at}"
+    }
+  })
+}
+
+test "after a collar that sent impossible positions, a spare is believed from its second" {
+  with_server(() => {
+    graze(line_of_five, kheer_breaks)
+    tell("REPLACE c5 c9")
+    for heard in [4, 5] {
+      expect send_fresh("c9", "47.0140 106") == "OK"
+      expect ask("REPORT").starts_with("{heard} of 5 horses heard, 0 to fetch.")
+      scenarios.move_clock(1h)
+    }
+  })
+}

@@ -21,7 +21,7 @@ const max_pastures = 100
 // A band formed, split or joined another. `at` is when the server noticed.
 pub data Event { at: Moment, turn: Turn, horses: List<Name> }
 
-// What's remembered of a collar until it's added again. A later removal has a higher number.
+// What's remembered of a collar until it's worn again. A later removal has a higher number.
 data Removal { number: Int, name: Name, collar_moved_at: Moment? }
 
 // The camp's circle isn't saved, as it follows the camp. A newer pasture has a higher number.
@@ -66,7 +66,7 @@ spec fn State.fixes_of(self, collar: Collar) -> [Fix] {
   if @horses.row(collar) is some(wearer) { wearer.track.fixes } else { [] }
 }
 
-// When a collar last went from one horse to another, whether or not it's worn now.
+// When a collar last went to another horse or was put on as a spare, whether or not it's worn now.
 spec fn State.moved_at(self, collar: Collar) -> Moment? {
   if @horses.row(collar) is some(wearer) { return wearer.collar_moved_at }
   @removals.row(collar)?.collar_moved_at
@@ -135,6 +135,21 @@ pub fn State.remove_horse(edit self, collar: Collar) fails Refusal {
   @removals_recorded += 1
   @horses.remove(collar)
   @kept_on.remove(collar)
+}
+
+// The horse that wore `worn` now wears `spare`.
+pub fn State.replace_collar(edit self, worn: Collar, spare: Collar, now: Moment) fails Refusal {
+  wearer = @horses.get(worn) else fail :unknown_collar
+  if @horses.has(spare) { fail :collar_in_use }
+  kept_on = @kept_on.get(worn)
+
+  // Rows go before others come, as each table may be full.
+  @removals.remove(spare)
+  @remove_horse(worn)
+
+  // Until now the spare was on another horse, or on none.
+  @horses.insert(spare, Horse { ..wearer, collar_moved_at: now })
+  if kept_on is some(id) { @kept_on.put(spare, id) }
 }
 
 pub fn State.add_fix(edit self, collar: Collar, fix: Fix, now: Moment) fails Refusal {

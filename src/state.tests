@@ -63,3 +63,34 @@ test "there's room for 100 pastures beside the camp, and they can still be repla
   herd.set_pasture(circle("Extra"))
   expect herd.list_pastures().size == 101
 }
+
+test "a collar can be replaced in a full herd, with every horse kept" {
+  var herd = State { camp: steppe.place(0.0) }
+  for i in 1..=1_000 {
+    herd.add_horse("d{i}", "horse {i}", now)
+    herd.keep("camp", ["d{i}"])
+  }
+
+  expect herd.add_horse("c9", "Alag", now) fails :herd_full
+  herd.replace_collar("d7", "c9", now)
+  kept = herd.list_pastures()[0].1
+  expect kept.size == 1_000 and kept[0] == "horse 7"
+}
+
+test "a replaced collar is among the last 1,000 removed, and a spare that's put on no longer is" {
+  var herd = State {}
+  for i in 0..1_000 {
+    herd.add_horse("c{i}", "Kheer", now)
+    herd.remove_horse("c{i}")
+  }
+
+  herd.add_horse("worn", "Bor", now)
+  herd.replace_collar("worn", "c500", now)
+  herd.replace_collar("c500", "new", now)
+  for collar in ["c0", "c1", "c500", "worn"] { herd.add_horse(collar, collar, now) }
+  for collar in ["c1", "c500", "worn"] {
+    expect herd.add_fix(collar, fix(1, 0.0), now) fails :too_old
+  }
+
+  herd.add_fix("c0", fix(1, 0.0), now)
+}
