@@ -1266,3 +1266,47 @@ test "after a collar that sent impossible positions, a spare is believed from it
     }
   })
 }
+
+test "whatever fails, a horse wears just one of the two collars, and the spare if that got OK" {
+  with_server(() => {
+    for change in ["ADD c1 Bor", "CAMP 47 106", "KEEP camp c1"] { tell(change) }
+    report_fix("c1", 0.0, age: 3h)
+    reply = simulate(() => ask("REPLACE c1 c9"))
+    power_loss()
+    start([])
+
+    expect ask("BANDS", "later") == "Alone: Bor, at 47.0000,106.0000, 3 h ago."
+    expect ask("PASTURES", "later") == "camp, 2 km around 47.0000,106.0000: Bor."
+    worn = ["c1", "c9"].filter(collar => ask("FREE {collar}", "later") == "OK")
+    expect worn == ["c9"] or (worn == ["c1"] and reply != "OK")
+  })
+}
+
+test "when two phones give out one spare at once, only one succeeds" {
+  with_server(() => {
+    for change in ["ADD c0 Bor", "ADD c1 Khar"] { tell(change) }
+    replies = simulate(only: [], () => tasks.map_index(2, i => ask("REPLACE c{i} a", "phone-{i}")))
+    expect replies.sorted() == ["ERR collar_in_use", "OK"]
+    names = if replies[0] == "OK" { ["Bor", "Khar"] } else { ["Khar", "Bor"] }
+    expect ask("BANDS") == names.map(name => "Unheard: {name}, no position yet.").join("\n")
+  })
+}
+
+test "a position that arrives while its collar is being replaced is kept just if it got OK" {
+  with_server(() => {
+    tell("ADD c1 Bor")
+    at = seconds_ago(1h)
+    replies = simulate(only: [], () => tasks.map_index(3, i => match i {
+      0 => send_datagram(signed("FIX c1 {at} 47 106"))
+      1 => ask("REPLACE c1 c9")
+      else => ask("REPORT", "tablet")
+    }))
+
+    power_loss()
+    start([])
+    expect replies[1] == "OK" and replies[2].contains(" of 1 horse heard, 0 to fetch.")
+    expect (replies[0], ask("BANDS")) == ("OK c1 {at}", "Alone: Bor, at 47.0000,106.0000, 1 h ago.")
+      or (replies[0], ask("BANDS"))
+        == ("ERR unknown_collar c1 {at}", "Unheard: Bor, no position yet.")
+  })
+}

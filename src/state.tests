@@ -1,3 +1,4 @@
+import random
 import ./steppe { fix, now }
 
 test "the herd has room for 1,000 horses" {
@@ -93,4 +94,91 @@ test "a replaced collar is among the last 1,000 removed, and a spare that's put 
   }
 
   herd.add_fix("c0", fix(1, 0.0), now)
+}
+
+// A plain model of a horse. Its collar's positions count from the hour `since`.
+type Animal { name: Name, collar: Collar, since: Int, hours: List<Int> = [], is_kept: Bool = false }
+
+// `taken_off` has each horse as it was when it last lost a collar. A method returns its refusal.
+type Stable { animals: List<Animal> = [], taken_off: Map<Collar, Animal> = Map() }
+
+fn Stable.find(self, collar: Collar) -> Size? { @animals.find_where(one => one.collar == collar) }
+
+fn Stable.add(edit self, collar: Collar, name: Name, hour: Int) -> Refusal? {
+  if @find(collar) is some(index) {
+    return if @animals[index].name == name { none } else { :collar_in_use }
+  }
+
+  if @animals.any(one => one.name == name) { return :name_in_use }
+  since = match @taken_off.get(collar) {
+    some(last) => if last.name == name { last.since } else { hour }
+    none => 0
+  }
+
+  @animals.push(Animal { name, collar, since })
+  none
+}
+
+fn Stable.remove(edit self, collar: Collar) -> Refusal? {
+  index = @find(collar) else return :unknown_collar
+  @taken_off[collar] = @animals.remove(index)
+  none
+}
+
+fn Stable.replace(edit self, worn: Collar, spare: Collar, hour: Int) -> Refusal? {
+  index = @find(worn) else return :unknown_collar
+  if @find(spare) is not none { return :collar_in_use }
+  @taken_off[worn] = @animals[index]
+  @animals[index].collar = spare
+  @animals[index].since = hour
+  none
+}
+
+fn Stable.keep(edit self, collar: Collar) -> Refusal? {
+  index = @find(collar) else return :unknown_collar
+  @animals[index].is_kept = true
+  none
+}
+
+fn Stable.report(edit self, collar: Collar, hour: Int) -> Refusal? {
+  index = @find(collar) else return :unknown_collar
+  if hour < @animals[index].since { return :too_old }
+  _ = @animals[index].hours.push_unique(hour)
+  none
+}
+
+fn refusal_of(change: fn() fails Refusal) -> Refusal? {
+  change() catch refusal { return refusal }
+  none
+}
+
+test "however collars are replaced and used again, the herd matches a plain model" (seed: u64) {
+  var rng = random.new(seed), herd = State { camp: steppe.place(0.0) }, model = Stable {}
+  for hour in 0..80 {
+    moment = now + 1h * hour
+    (collar, spare): (Collar, Collar) = ("c{rng.below(4)}", "c{rng.below(4)}")
+    name: Name = "horse {rng.below(3)}"
+    sent = rng.below(hour + 1)
+    (expected, actual) = match rng.below(8) {
+      0 | 1 =>
+        (model.add(collar, name, hour), refusal_of(() => herd.add_horse(collar, name, moment)))
+      2 => (model.remove(collar), refusal_of(() => herd.remove_horse(collar)))
+      3 => (model.keep(collar), refusal_of(() => herd.keep("camp", [collar])))
+      4 | 5 => (
+        model.report(collar, sent),
+        refusal_of(() => herd.add_fix(collar, fix(-sent, 0.0), moment)),
+      )
+      else => (
+        model.replace(collar, spare, hour),
+        refusal_of(() => herd.replace_collar(collar, spare, moment)),
+      )
+    }
+
+    expect actual == expected
+    animals = model.animals.sorted_by(one => one.collar)
+    expect herd.horses.all().keys() == animals.map(one => one.collar)
+    expect herd.horses.all().values().map(one => (one.name, one.track.fixes))
+      == animals.map(one => (one.name, one.hours.sorted().map(at => fix(-at, 0.0))))
+    expect herd.list_pastures()[0].1 == animals.filter(one => one.is_kept).map(one => one.name)
+  }
 }
