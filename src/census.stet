@@ -3,12 +3,14 @@ import ./closeness
 import ./following { BandNumber, Following }
 import ./grouping { Grouping }
 import ./horse { Horse, heard_for }
+import ./ranking { Ranking }
 import ./track { Fix }
 
 // Everywhere in a census, a horse is its position in `horses`.
 pub type Census {
   pub readonly now: Moment,
   pub readonly horses: List<Horse>,
+  pub readonly ranking: Ranking,
   pub readonly believable: List<List<Fix>>,
   pub readonly grouping: Grouping,
   pub readonly following: Following,
@@ -29,19 +31,25 @@ pub type Census {
       == if @is_heard(i) { (1, 0) } else { (0, 1) }
   }
 
-pub fn Census.new(take horses: List<Horse>, next_band: BandNumber, now: Moment) -> Census {
+pub fn Census.new(
+  take horses: List<Horse>,
+  next_band: BandNumber,
+  now: Moment,
+  ranking: Ranking = Ranking {},
+) -> Census {
   claim result.horses == old horses and result.now == now
   claim result.believable == result.horses.map(one => one.track.believable())
   claim every i, one in result.horses { result.is_heard(i) == one.track.is_heard(now) }
 
   believable = horses.map(one => one.track.believable())
-  found = grouping.group(List.filled_by(horses.size, i => {
+  heard = List.filled_by(horses.size, i => {
     is_heard = believable[i].any(fix => now - fix.at <= heard_for)
     if is_heard { believable[i][..] } else { believable[i][..0] }
-  }))
+  })
 
+  found = grouping.group(heard, ranking)
   followed = following.follow(found, horses.map(one => one.last_band), next_band)
-  Census { now, horses, believable, grouping: found, following: followed }
+  Census { now, horses, ranking, believable, grouping: found, following: followed }
 }
 
 pub spec fn Census.is_heard(self, horse: Int) -> Bool {

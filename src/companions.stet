@@ -2,6 +2,7 @@
 // days. It's worked out from the tracks each time, so fixes that arrive late teach as much as any.
 import ./grouping { Standing }
 import ./horse { heard_for }
+import ./ranking { Ranking }
 import ./track { day, days_kept, Fix }
 
 const min_days_together = 3
@@ -30,8 +31,8 @@ spec fn have_kept_together(own: [Standing], other: [Standing]) -> Bool {
 }
 
 // Returns each horse's companions.
-pub fn learn(tracks: [List<Fix>], now: Moment) -> List<List<Size>> {
-  spec kept = keep_diaries(tracks, now)
+pub fn learn(tracks: [List<Fix>], now: Moment, ranking: Ranking = Ranking {}) -> List<List<Size>> {
+  spec kept = keep_diaries(tracks, now, ranking)
   claim result.size == tracks.size
   claim every one, found in result {
     every other: Size {
@@ -40,7 +41,7 @@ pub fn learn(tracks: [List<Fix>], now: Moment) -> List<List<Size>> {
     }
   }
 
-  diaries = keep_diaries(tracks, now)
+  diaries = keep_diaries(tracks, now, ranking)
   List.filled_by(tracks.size, one => companions_of(one, diaries))
 }
 
@@ -61,13 +62,14 @@ fn companions_of(one: Size, diaries: [List<Standing>]) -> List<Size> {
 }
 
 // Returns each horse's standing at each roll call, with the latest first.
-fn keep_diaries(tracks: [List<Fix>], now: Moment) -> List<List<Standing>> {
+fn keep_diaries(tracks: [List<Fix>], now: Moment, ranking: Ranking) -> List<List<Standing>> {
   claim result.size == tracks.size and every diary in result { diary.size == 30 }
 
   latest_day = if roll_call_on(now) <= now { now } else { now - day }
   days = List.filled_by(days_kept, ago => {
     moment = roll_call_on(latest_day - day * ago)
-    grouping.group(tracks.map(fixes => as_heard_at(fixes, moment)), :across_hours).standings()
+    heard = tracks.map(fixes => as_heard_at(fixes, moment))
+    grouping.group(heard, ranking, :across_hours).standings()
   })
 
   List.filled_by(tracks.size, one => days.map(standings => standings[one]))

@@ -1,5 +1,6 @@
 // Sorts horses into bands. A horse is its position in the list of tracks.
 import ./closeness { band_spread }
+import ./ranking { Ranking }
 import ./track { Fix }
 
 // Fixes that are this close in time show one moment.
@@ -52,7 +53,11 @@ pub fn Grouping.standings(self) -> List<Standing> {
 }
 
 // Give an empty track for a horse that is unheard.
-pub fn group(tracks: [[Fix]], linking: Linking = :at_one_moment) -> Grouping {
+pub fn group(
+  tracks: [[Fix]],
+  ranking: Ranking = Ranking {},
+  linking: Linking = :at_one_moment,
+) -> Grouping {
   claim every band in result.bands { band.size >= 2 }
   claim result.has_only(tracks.size)
   claim every horse in 0..tracks.size {
@@ -64,7 +69,7 @@ pub fn group(tracks: [[Fix]], linking: Linking = :at_one_moment) -> Grouping {
   }
 
   var labels = List.filled_by(tracks.size, horse => Size(horse))
-  for found in form_groups(without_lone_leaps(tracks), linking) {
+  for found in form_groups(without_lone_leaps(tracks), ranking, linking) {
     for horse in found.members { labels[horse] = labels[found.members[0]] }
   }
 
@@ -133,12 +138,13 @@ fn is_lone_leap(tracks: [[Fix]], horse: Size) -> Bool {
 
 // Takes the horses from the freshest to the stalest, so that old news can add a horse to a group,
 // but needn't join two groups that newer fixes show apart.
-fn form_groups(tracks: [[Fix]], linking: Linking) -> List<Group> {
+fn form_groups(tracks: [[Fix]], ranking: Ranking, linking: Linking) -> List<Group> {
   var latest = List<(Size, Fix)>()
   for horse, fixes in tracks {
     if fixes.last() is some(fix) { latest.push((horse, fix)) }
   }
 
+  latest.sort_by(((horse, _)) => ranking.rank(horse))
   latest.sort_with((a, b) => a.1.at > b.1.at)
   paces = tracks.map(fixes => closeness.recent_pace(fixes))
   var groups = List<Group>()

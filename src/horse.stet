@@ -19,4 +19,5 @@ pub data Horse {
   track: Track = Track(),
   last_band: BandNumber? = none,    // It's kept while the horse is alone or unheard.
   collar_moved_at: Moment? = none,  // Its collar's fixes from before then aren't this horse's.
+  first_collar: Collar? = none,     // The one that it was added with, once that's been replaced.
 }

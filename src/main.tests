@@ -1310,3 +1310,30 @@ test "a position that arrives while its collar is being replaced is kept just if
         == ("ERR unknown_collar c1 {at}", "Unheard: Bor, no position yet.")
   })
 }
+
+test "a replaced collar doesn't change which half of a split the silent horses are put with" {
+  with_server(() => {
+    silent = at_nuur(["Kheer", "Alag"]).map(one => Grazer { ..one, last: 7 })
+    split = five[..4].map(name => {
+      Exception {
+        name,
+        hours_ago: 1,
+        place: if name is "Bor" | "Zeerd" { "47.02 106.1" } else { "46.98 106.1" },
+      }
+    })
+
+    graze_by_nuur(at_nuur(five[..4]) + silent, split)
+    history = ask("HISTORY")
+    north = "at 47.0200,106.1000, 1 h ago."
+    south = "Band 2: Khar, Saaral, at 46.9800,106.1000, 1 h ago."
+    expect ask("BANDS") == "Band 1: Bor, Zeerd, Kheer, Alag, {north}\n{south}"
+
+    for change in ["REPLACE c1 c8", "REPLACE c8 c9"] {
+      tell(change)
+      power_loss()
+      start([])
+      expect ask("HISTORY") == history
+      expect ask("BANDS") == "Band 1: Zeerd, Kheer, Alag, Bor, {north}\n{south}"
+    }
+  })
+}

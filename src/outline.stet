@@ -81,7 +81,8 @@ pub fn bands(census: Census) -> List<Line> {
 // The first two lines are enough to set out on. Horses that are where they should be aren't named.
 pub fn short_report(census: Census, camp: Place?, keeping: Keeping) -> List<Line> {
   // It names each stray that was found, and no other horse as one.
-  spec strays_found = strays.find(census, companions.learn(census.believable, census.now), keeping)
+  spec strays_found =
+    strays.find(census, companions.learn(census.believable, census.now, census.ranking), keeping)
   claim every horse: Size {
     names_stray(result, horse) == strays_found.any(one => one.horse == horse)
   }

@@ -27,7 +27,8 @@ pub spec fn has_horse(parties: [StrayParty], horse: Int) -> Bool {
 
 pub fn prepare(census: Census, camp: Place?, keeping: Keeping = Keeping {}) -> Report {
   // It has each stray that was found, and no other.
-  spec found = strays.find(census, companions.learn(census.believable, census.now), keeping)
+  spec found =
+    strays.find(census, companions.learn(census.believable, census.now, census.ranking), keeping)
   claim every horse: Size {
     has_horse(result.strays, horse) == found.any(one => one.horse == horse)
   }
@@ -50,7 +51,7 @@ pub fn prepare(census: Census, camp: Place?, keeping: Keeping = Keeping {}) -> R
       or census.grouping.bands.any(band => band.has(horse))
   }
 
-  learned = companions.learn(census.believable, census.now)
+  learned = companions.learn(census.believable, census.now, census.ranking)
   parties = into_parties(census, strays.find(census, learned, keeping))
   excursions = usual_range.find_excursions(census, learned, camp, keeping)
   loose = keeping.find_loose(census)

@@ -5,6 +5,7 @@ import ./companions
 import ./geo { Place }
 import ./keeping { Keeping }
 import ./pasture { Pasture }
+import ./ranking { Ranking }
 import ./report { Report }
 import ./steppe { named, now }
 import ./track { Fix }
@@ -571,4 +572,25 @@ fn percent_named(way: Int, positions: Int, schedule: Schedule = :any_time, lost:
       is_last_named(tracks)
     })
     .count(is_named => is_named)
+}
+
+test "who is to be fetched doesn't depend on the order of the collars worn now" (
+  seed: u64,
+  schedule: Schedule,
+) {
+  var rng = random.new(seed)
+  size = rng.between(3, 14)
+  var tracks = draw_band(edit rng, size, schedule)
+  way = rng.between(1_500, 9_000)
+  for edit fixes in tracks {
+    north = [-way, 0, 0, 0, way][rng.below(5)]
+    for ago in 0..2 { displace(edit fixes, ago, 0, north) }
+  }
+
+  for _ in 0..rng.below(4) { spoil_one(edit rng, edit tracks) }
+  var ranks = List.filled_by(size, horse => Size(horse))
+  rng.shuffle(edit ranks)
+  shuffled = Census(ranks.map(horse => named("Bor", tracks[horse])), 1, now, Ranking { ranks })
+  to_fetch = report.prepare(shuffled, none).to_fetch.map(horse => ranks[horse])
+  expect Set.of(to_fetch) == report_on(tracks).to_fetch
 }

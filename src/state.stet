@@ -10,6 +10,7 @@ import ./geo { Place }
 import ./horse { Collar, Horse, Name }
 import ./keeping { Keeping }
 import ./pasture { Pasture }
+import ./ranking
 import ./refusal { Refusal }
 import ./track { Fix }
 
@@ -142,13 +143,14 @@ pub fn State.replace_collar(edit self, worn: Collar, spare: Collar, now: Moment)
   wearer = @horses.get(worn) else fail :unknown_collar
   if @horses.has(spare) { fail :collar_in_use }
   kept_on = @kept_on.get(worn)
+  first_collar = wearer.first_collar else worn
 
   // Rows go before others come, as each table may be full.
   @removals.remove(spare)
   @remove_horse(worn)
 
   // Until now the spare was on another horse, or on none.
-  @horses.insert(spare, Horse { ..wearer, collar_moved_at: now })
+  @horses.insert(spare, Horse { ..wearer, collar_moved_at: now, first_collar })
   if kept_on is some(id) { @kept_on.put(spare, id) }
 }
 
@@ -243,7 +245,9 @@ pub fn State.census(self, now: Moment) -> Census {
   // It has every saved horse.
   claim result.now == now and result.horses == @horses.entries().map(entry => entry.1)
 
-  Census(@horses.all().values(), @next_band, now)
+  horses = @horses.all().values()
+  ranked = ranking.by_first_collar(@horses.all().keys(), horses)
+  Census(horses, @next_band, now, ranked)
 }
 
 // The pasture of each kept horse, by its position in this state's census.

@@ -1,4 +1,6 @@
 import random
+import ./companions
+import ./report
 import ./steppe { fix, now }
 
 test "the herd has room for 1,000 horses" {
@@ -181,4 +183,68 @@ test "however collars are replaced and used again, the herd matches a plain mode
       == animals.map(one => (one.name, one.hours.sorted().map(at => fix(-at, 0.0))))
     expect herd.list_pastures()[0].1 == animals.filter(one => one.is_kept).map(one => one.name)
   }
+}
+
+// Twelve horses graze in a line for ten days, and some of them then go north. Ties are common, as
+// their collars report together and their places are on a grid.
+fn draw_herd(edit rng: random.Rng) -> State {
+  var herd = State {}
+  (loss, wandering) = (0.1 * F64(rng.below(4)), 0.1 * F64(rng.below(4)))
+  for i in 0..12 {
+    collar: Collar = "c{i}"
+    herd.add_horse(collar, "horse {i}", now)
+    has_left = rng.chance(0.7)
+    for round in reverse 0..40 {
+      if rng.chance(loss) { continue }
+      north = if has_left and round < 2 { 12.0 } else if rng.chance(wandering) { 2.0 } else { 0.0 }
+      herd.add_fix(collar, fix(6 * round, 0.8 * F64(i), north), now)
+    }
+  }
+
+  herd
+}
+
+// What's known of each horse, by its name.
+data Facts { band: BandNumber?, companions: List<Name>, meters_out: Int?, is_to_fetch: Bool }
+
+fn State.facts(self) -> Map<Name, Facts> {
+  current = @census(now)
+  learned = companions.learn(current.believable, now, current.ranking)
+  found = report.prepare(current, none)
+  Map.of_pairs(List.filled_by(current.horses.size, i => {
+    band = current.grouping.bands.find_where(horses => horses.has(i))
+    (
+      current.horses[i].name,
+      Facts {
+        band: band.map(index => current.following.numbers[index]),
+        companions: learned[i].map(other => current.horses[other].name).sorted(),
+        meters_out: found.excursions.first_where(one => one.horses.has(i))?.distance,
+        is_to_fetch: found.to_fetch.has(i),
+      },
+    )
+  }))
+}
+
+fn expect_same_horses_with_spares(seed: u64) {
+  var rng = random.new(seed), herd = draw_herd(edit rng)
+  herd.follow_bands(now)
+  (facts, history) = (herd.facts(), herd.history())
+
+  for turn in 0..12 {
+    worn = herd.horses.all().keys()[rng.below(12)]
+    herd.replace_collar(worn, "{["a", "z"][rng.below(2)]}{turn}", now)
+  }
+
+  herd.follow_bands(now)
+  expect herd.facts() == facts and herd.history() == history
+}
+
+test "replacing collars changes no horse's band, companions or usual ground, and no history" (
+  seed: u64,
+) {
+  expect_same_horses_with_spares(seed)
+}
+
+test "replacing collars makes no stray of a horse that shares its companion's chain" {
+  expect_same_horses_with_spares(18334181600351072807)
 }

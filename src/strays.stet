@@ -170,7 +170,7 @@ fn as_stray(
 }
 
 // This isn't told how the horses are kept. They share chains, so skipping one could change the
-// answer for another.
+// answer for another. So could their order, which is why it goes by rank.
 fn find_leavers(census: Census, companions: [List<Size>], sides: [Standing]) -> List<Leaver> {
   claim every leaver in result { is_outnumbered(sides, leaver) }
   claim every leaver in result {
@@ -202,14 +202,15 @@ fn find_leavers(census: Census, companions: [List<Size>], sides: [Standing]) -> 
   }
 
   var leavers = List<Leaver>(), traced = Chains(census, companions)
-  for horse in 0..census.horses.size {
+  in_order = census.ranking.in_order(census.horses.size)
+  for done, horse in in_order {
     invariant every leaver in leavers {
       leaver.horse < companions.size
         and is_cut_off(census, leaver.horse, leaver.parted, companions[leaver.horse])
     }
 
     invariant every earlier in census.grouping.alone {
-      if earlier < horse
+      if in_order[..done].has(earlier)
           and earlier < companions.size
           and has_left_everyone(census, earlier, companions[earlier]) {
         leavers.any(
@@ -224,7 +225,7 @@ fn find_leavers(census: Census, companions: [List<Size>], sides: [Standing]) -> 
     }
   }
 
-  leavers
+  leavers.sorted_by(leaver => leaver.horse)
 }
 
 spec fn is_parted_from_all(census: Census, leaver: Leaver, companions: [Size]) -> Bool {

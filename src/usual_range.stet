@@ -2,6 +2,7 @@
 import ./census { Census }
 import ./geo { Meters, Place }
 import ./keeping { Keeping }
+import ./ranking { Ranking }
 import ./track { day, Fix }
 
 // Ground is usual if the band was near it on this many days, so one wild fix or one trip isn't.
@@ -59,7 +60,7 @@ pub fn find_excursions(
       // horse that came by itself goes by the band, as one wild fix is enough to put it there.
       has_companion_here = companions[horse].any(other => standings[other] == :in_band(band))
       mates = if has_companion_here { companions[horse][..] } else { horses[..] }
-      reading(census.believable[horse], usual_fixes(halves, horse, mates), camp)
+      reading(census.believable[horse], usual_fixes(halves, horse, mates, census.ranking), camp)
     })
 
     outside = readings.filter(one => one.is_outside())
@@ -85,8 +86,9 @@ fn trend_of(readings: [Reading]) -> Trend {
 }
 
 // Returns the old fixes of a horse and its mates, in order of time.
-fn usual_fixes(halves: [[Fix]], horse: Size, mates: [Size]) -> List<Fix> {
-  longest_first = mates.filter(mate => mate != horse).sorted_by(mate => -halves[mate].size)
+fn usual_fixes(halves: [[Fix]], horse: Size, mates: [Size], ranking: Ranking) -> List<Fix> {
+  longest_first =
+    mates.filter(mate => mate != horse).sorted_by(mate => (-halves[mate].size, ranking.rank(mate)))
   var pooled = copy halves[horse]
   for mate in longest_first.first_items(max_teachers - 1) { pooled.extend(halves[mate]) }
 
