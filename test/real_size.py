@@ -1,6 +1,7 @@
 #!/usr/bin/env python3
 # Runs the built server with the largest herd: 1,000 horses in 50 bands, with a month of fixes. It
-# checks the report, with the horses free and then on 100 pastures, and that it survives a kill.
+# checks the report, with the horses free, on 100 pastures and then with spare collars, and that it
+# survives a kill.
 #
 # FIXES_A_DAY may be up to 48, the most that a collar may send.
 import hashlib, hmac, os, socket, subprocess, time
@@ -10,6 +11,7 @@ FIXES_A_DAY = int(os.environ.get("FIXES_A_DAY", "2"))
 TOKEN, KEY = "family-token-for-tests", "gateway-key-for-tests"
 HORSES, BAND_SIZE, STRAY, SILENT = 1000, 20, 7, 30
 COLLARS = [f"c{horse}".ljust(32, "-") for horse in range(HORSES + 1)]
+SPARES = [f"s{horse}".ljust(32, "-") for horse in range(HORSES)]
 PASTURES = [f"p{number}".ljust(80, "-") for number in range(101)]
 
 
@@ -113,6 +115,12 @@ try:
     [pastures] = timed("PASTURES", lambda: ask("PASTURES"))
     assert [line.count("horse ") for line in pastures] == [BAND_SIZE] * 50 + [0] * 50, pastures
 
+    # The herd is full, but every horse can get a spare. They sort as the old collars did.
+    assert ask(f"ADD {SPARES[0]} Alag") == [["ERR herd_full"]]
+    changes = [f"REPLACE {worn} {spare}" for worn, spare in zip(COLLARS, SPARES)]
+    assert timed("REPLACE, every collar", lambda: ask(*changes)) == [["OK"]] * HORSES
+    assert timed("REPORT, all spares", lambda: ask("REPORT")) == [kept]
+
     # No other user of the machine can read where the horses are.
     saved = [os.path.join(folder, name) for folder, _, names in os.walk("data") for name in names]
     assert saved and all(os.stat(path).st_mode & 0o077 == 0 for path in saved), saved
@@ -121,6 +129,7 @@ try:
     server.wait()
     server = timed("restart", start)
     assert ask("REPORT", "BANDS", "PASTURES") == [kept, bands, pastures]
+    assert ask(f"FREE {COLLARS[0]}", f"FREE {' '.join(SPARES)}") == [["ERR unknown_collar"], ["OK"]]
 
     server.terminate()
     assert server.wait(30) == 0
