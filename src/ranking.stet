@@ -24,5 +24,7 @@ pub fn Ranking.rank(self, index: Size) -> Size {
 
 // The horses of a census that has this many, by rank.
 pub fn Ranking.in_order(self, count: Size) -> List<Size> {
+  claim every index in 0..count { result.has(index) }
+
   List.filled_by(count, i => Size(i)).sorted_by(index => @rank(index))
 }

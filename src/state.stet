@@ -140,6 +140,45 @@ pub fn State.remove_horse(edit self, collar: Collar) fails Refusal {
 
 // The horse that wore `worn` now wears `spare`.
 pub fn State.replace_collar(edit self, worn: Collar, spare: Collar, now: Moment) fails Refusal {
+  // Any collar that no horse wears will do, and a refusal changes nothing.
+  claim if (old @horses).row(worn) is none {
+    fails :unknown_collar
+  } else if (old @horses).row(spare) is not none {
+    fails :collar_in_use
+  } else {
+    succeeds
+  }
+
+  claim if fails { identical(self, old self) }
+
+  // The horse wears just the spare, and keeps its name, positions, band and pasture.
+  claim if succeeds {
+    (old @horses).row(worn) is some(before)
+      and @horses.row(spare) is some(after)
+      and (after.name, after.track, after.last_band)
+        == (before.name, before.track, before.last_band)
+      and @horses.row(worn) is none
+      and @kept_on.row(worn) is none
+      and @kept_on.row(spare) == (old @kept_on).row(worn)
+  }
+
+  // Nothing happens to another horse, or to the history.
+  claim every other: Collar {
+    other == worn
+      or other == spare
+      or (@horses.row(other) == (old @horses).row(other)
+        and @kept_on.row(other) == (old @kept_on).row(other))
+  }
+
+  claim identical(@events, old @events)
+
+  // The spare is moved now, and the old collar is remembered as this horse's.
+  claim if succeeds {
+    @moved_at(spare) == now
+      and @moved_at(worn) == (old self).moved_at(worn)
+      and @removals.row(worn)?.name == (old @horses).row(worn)?.name
+  }
+
   wearer = @horses.get(worn) else fail :unknown_collar
   if @horses.has(spare) { fail :collar_in_use }
   kept_on = @kept_on.get(worn)
@@ -151,7 +190,7 @@ pub fn State.replace_collar(edit self, worn: Collar, spare: Collar, now: Moment)
 
   // Until now the spare was on another horse, or on none.
   @horses.insert(spare, Horse { ..wearer, collar_moved_at: now, first_collar })
-  if kept_on is some(id) { @kept_on.put(spare, id) }
+  if kept_on is some(id) { @kept_on.put(spare, id) } else { @kept_on.remove(spare) }
 }
 
 pub fn State.add_fix(edit self, collar: Collar, fix: Fix, now: Moment) fails Refusal {

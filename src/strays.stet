@@ -225,7 +225,11 @@ fn find_leavers(census: Census, companions: [List<Size>], sides: [Standing]) -> 
     }
   }
 
-  leavers.sorted_by(leaver => leaver.horse)
+  spec by_rank = leavers
+  by_collar = leavers.sorted_by(leaver => leaver.horse)
+  prove every leaver in by_rank { by_collar.has(leaver) }
+  prove every horse in census.grouping.alone { in_order.has(horse) }
+  by_collar
 }
 
 spec fn is_parted_from_all(census: Census, leaver: Leaver, companions: [Size]) -> Bool {
