@@ -158,3 +158,7 @@ The owner has accepted these limits, and README.md gives each.
   or more impossible positions, the spare is believed from its second.
 - The old collar counts as removed. It's unknown, even for a late position from before the change,
   and another horse that's given it gets none of this one's positions.
+- A horse that's removed by mistake can't get back its positions from both sides of a `REPLACE`.
+- A tie over bands, companions, usual ground or strays goes by the collar that each horse was added
+  with, so `REPLACE` changes none of them. A tie over which horse or band to show or to begin with
+  goes by the collars worn now, so a line's place can move to another of its horses.

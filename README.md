@@ -51,6 +51,7 @@ Nothing is encrypted, so use a private network or a tunnel to reach the server f
 |-|-|
 | `ADD collar name` | Starts following a horse. There's room for 1,000. |
 | `REMOVE collar` | Stops following a horse, and forgets its positions. |
+| `REPLACE old new` | Says that the horse that wore `old` now wears [a spare collar](#spare-collars). |
 | `CAMP latitude longitude` | Says where the family lives now. Send it after each move. |
 | `PASTURE name latitude longitude km` | Names a circle with a whole radius from 1 to 100, or replaces it and keeps its horses. There's room for 100. |
 | `KEEP pasture collar…` | Keeps horses on that pasture, in place of any other. |
@@ -67,9 +68,20 @@ herd. A change gets `OK`, or `ERR` with `collar_in_use`, `name_in_use`, `pasture
 `unknown_pasture`, `unknown_collar`, `herd_full`, `pastures_full` or `try_again`. The server closes
 the connection after `ERR bad_token` or `ERR bad_request`.
 
-To move a collar, remove it and add it under the new horse's name. That horse gets no position from
-before the `ADD`. If you remove a horse by mistake, add it back under the same name, and have the
-gateway send its positions again. The server remembers the last 1,000 collars that were removed.
+To move a collar to a horse that has none, remove it and add it under that horse's name. The horse
+gets no position from before the `ADD`. If you remove a horse by mistake, add it back under the same
+name, and have the gateway send its positions again, as far back as its last `REPLACE`. The server
+remembers the last 1,000 collars that were removed or replaced.
+
+## Spare collars
+When a collar dies, put a spare on the horse and send `REPLACE old new`. Any collar that no horse is
+wearing will do, even in a full herd. It's the same horse, with its name, positions, band,
+companions, usual ground and pasture, and it goes by the new collar from then on. If it was unheard,
+it stays so until that collar reports. The old collar is unknown, and can be used again.
+
+Send it soon, since the spare's positions from before the `REPLACE` are refused. It gets
+`ERR unknown_collar` if no horse wears `old`, which is also the answer to sending it twice, and
+otherwise `ERR collar_in_use` if one wears `new`.
 
 ## Pastures
 Once `CAMP` has been sent, `camp` is a pasture too, 2 km around the latest camp. It can't be
@@ -94,9 +106,9 @@ datagram without a good one gets no reply. Send each fix until it's answered, in
 |-|-|
 | `OK collar time` | It's on disk. |
 | `ERR try_again collar time` | The disk failed or is full. Send it again. |
-| `ERR unknown_collar collar time` | The family hasn't added that collar. |
-| `ERR too_soon collar time` | The collar has a different fix less than 30 minutes from this one. |
-| `ERR in_future collar time`, `ERR too_old collar time` | It's over 5 minutes ahead, or it's over 30 days old or from before the collar was moved. |
+| `ERR unknown_collar collar time` | No horse wears that collar. |
+| `ERR too_soon collar time` | The horse has a different fix less than 30 minutes from this one, from any collar. |
+| `ERR in_future collar time`, `ERR too_old collar time` | It's over 5 minutes ahead, or it's over 30 days old or from before the collar was moved or put on as a spare. |
 | `ERR bad_request` | It can't be read, or its place is 0 0. |
 
 ## When a stray is named
@@ -193,13 +205,21 @@ server's own function, which is only tested.
 - A track takes a fix unless it's over 5 minutes ahead, over 30 days old or too soon. Its positions
   stay in order of time, a repeat changes nothing, and none is lost to another until it's 30 days
   old.
-- A collar that's remembered counts as moved just when it's added under another name than it was
-  removed with. Its horse then takes no fix from before that, even after being removed and added
-  back. Reading the time of the `ADD`, taking later fixes, and remembering the last 1,000 removals
-  are only tested.
+- A collar counts as moved when it's put on as a spare. If it's remembered, `ADD` moves it just when
+  the name isn't the one that it was removed or replaced with. Its horse then takes no fix from
+  before the move, even after being removed and added back. Reading the time of the move, taking
+  later fixes, and remembering the last 1,000 removals are only tested.
 - Adding a horse, removing another and following the bands lose no position.
 - A fix gets `OK` only after the store has saved it. That the store's changes survive a
   crash or a power failure is tested.
+
+**Spare collars**
+- Replacing a collar is refused just if no horse wears the old one or a horse wears the new one, and
+  then nothing changes.
+- Otherwise the horse wears the new collar alone, and keeps its name, every position and its
+  pasture. No other horse is changed.
+- Reading the command, and that the change is saved whole or not at all, are only tested. So is that
+  the bands, companions, usual ground, horses to fetch and HISTORY are the same afterward.
 
 **Who gets in**
 - Until its `HELLO` has the family's token, a connection runs no command, and its handler sends it
@@ -237,7 +257,7 @@ that it keeps, 1.4 million, a report took one to four seconds. The server used a
   the saved bands up to date.
 - **track** holds a collar's positions, and **closeness** compares positions of different ages.
 - **grouping** finds the bands, **following** numbers them, and **census** puts the two together.
-- **companions** and **usual_range** learn the habits.
+- **companions** and **usual_range** learn the habits, and **ranking** settles ties between horses.
 - **pasture** is a circle, and **keeping** says which kept horses are loose.
 - **parting** says whether two horses are apart, **chains** whether others link them, and **strays**
   who left.
