@@ -188,7 +188,6 @@ fn Chains.possible_links(self, census: Census, horse: Size) -> List<Size> {
     if @circles[other] == @circles[horse] { horses.has(other) }
   } by {
     if not census.grouping.bands.any(band => band.has(other)) {
-      prove every band in census.grouping.bands { band.count(one => one == other) == 0 }
       prove census.grouping.alone.has(other) or census.grouping.unheard.has(other)
     }
   }

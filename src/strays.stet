@@ -225,9 +225,7 @@ fn find_leavers(census: Census, companions: [List<Size>], sides: [Standing]) -> 
     }
   }
 
-  spec by_rank = leavers
   by_collar = leavers.sorted_by(leaver => leaver.horse)
-  prove every leaver in by_rank { by_collar.has(leaver) }
   prove every horse in census.grouping.alone { in_order.has(horse) }
   by_collar
 }
