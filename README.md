@@ -153,73 +153,72 @@ With any collars:
 ## How sure it is
 ### Proved
 These hold for calls that return. They take the libraries on trust, and measure distance with the
-server's own function, which is only tested.
+server's own function, which is only tested. A position is *possible* if a horse could reach it, at
+20 km/h, from one of the two before it or the two after it. If a horse has no such position, all of
+its positions count as possible.
 
 **The messages**
 - BANDS lists every horse exactly once. It's unheard just if it has no possible position from the
-  last 24 hours, and otherwise it's in a band or alone. If a collar has no possible position at all,
-  any position counts.
-- REPORT lists each of those unheard horses, and never as a stray. It names just the strays that
-  were found, and each horse that's in no band, as a stray, as loose or as alone.
+  last 24 hours, and otherwise it's in a band or alone.
+- REPORT lists each of those unheard horses, and never as a stray. It names every stray that was
+  found, and no other. A heard horse that's in no band is named as a stray, as loose or as alone.
 - Those lines begin with the right heading and names. An unheard horse's has the last position that
   it sent, and its age. How coordinates are written, the rest of each line, the other lines, and
   sending the text are only tested.
 
 **Loose horses**
 - REPORT names a horse as loose, once, just if it's kept and heard, and its last two possible
-  positions are outside its pasture. It isn't then a stray. As above, a collar with no possible
-  position goes by any.
+  positions are outside its pasture. It isn't then a stray.
 - A horse with at most one position outside its pasture isn't loose.
 - Keeping horses never makes a stray of one that wouldn't be if all were free. A stray is only said
   to have left companions that are kept as it is, and aren't loose.
 - `KEEP` and `FREE` change all of their horses or none, and no other. `REMOVE` frees a horse.
-- Finding a pasture by its name, `PASTURE`, `DROP`, `PASTURES`, and giving the report each horse's
-  pasture are only tested. So are which loose horses share a line, and a band's being out by its
-  free horses.
+- When `KEEP` and `FREE` are refused is only tested. So are `PASTURE`, `DROP`, `PASTURES`, finding a
+  pasture by its name, giving the report each horse's pasture, and which loose horses share a line.
 
-**No stray without cause**
-- A position is set aside just if no horse could reach it from the two before it or the two after
-  it, unless that's true of them all. The rest of this is about the positions that remain.
-- A stray has parted from a heard companion. Whichever one position is ignored, the latest of one of
-  them is over 1 km from the other's just before or just after it.
-- The ends of a wide band are always that far apart. So a stray is also never said to have left a
-  companion if a chain of its heard companions, each within 2 km of the next, linked them at either
-  of its last two positions. This is proved only where the collars reported in a round: those in the
-  chain at the same second, and none in the herd at another time to which that position is the
-  horse's nearest. At least half of its heard companions must have reported as lately as it did.
+**Strays**
+
+Just the impossible positions are set aside, and these rules are about the rest. Some need a
+*round*, in which the collars report at the very same second, and none in the herd reports at a
+nearby time. (A time is nearby if none of the horse's other positions is closer to it.) If collars
+are even seconds apart, those rules are only tested.
+
+- A stray has a heard companion that it was over 1 km from, whichever one position is ignored. That
+  compares the latest position of one with the other's just before or just after it. Horses that
+  travel together can be that far apart too, and so can the ends of a wide band.
+- A horse isn't said to have left a companion if a chain of its heard companions, each within 2 km
+  of the next, linked them at either of its last two positions. That position must be in a round,
+  and at least half of its heard companions must have reported as lately as it did.
+- A horse that's in no band and isn't loose is named if its last two positions were in rounds, and
+  every other horse reported in both from over 2 km away. It needs a heard companion. Both must be
+  free, or on one pasture with at most one of the companion's last three positions outside it.
+- That still holds with collars that have been silent since over two days before both rounds. It
+  isn't proved if a collar fell silent later, or has just come back, and a stray can then be missed.
+- In a split, the step that weighs the sides picks a horse just if it has parted from all its
+  companions, or from a side with more of them than its own has horses. Who is counted on each side
+  is only tested, and so is naming horses that leave together.
 - Companions follow from the bands on each of the last 30 days, by the rule in NOTES.md. Choosing
   each day's hour, and working out those bands, are only tested.
-
-**No stray missed**
-- A horse that isn't loose is named if it's listed in no band, has a heard companion, and its last
-  two positions were in rounds at which every other horse reported from over 2 km away. Both must be
-  free, or on one pasture with at most one of the companion's last three positions outside it. Any
-  number of collars may be silent, if they had been for over two days at the first of those rounds.
-  While one has been silent for less, naming a stray is only tested.
-- The function that weighs a split finds a stray if the horse has parted from all its companions, or
-  from a side with more of them than its own has horses, and not otherwise. For horses that leave
-  together, or collars that don't report in rounds, what it's given and the use of its answer are
-  only tested.
 
 **Positions**
 - A track takes a fix unless it's over 5 minutes ahead, over 30 days old or too soon. Its positions
   stay in order of time, a repeat changes nothing, and none is lost to another until it's 30 days
   old.
-- A collar counts as moved when it's put on as a spare. If it's remembered, `ADD` moves it just when
-  the name isn't the one that it was removed or replaced with. Its horse then takes no fix from
-  before the move, even after being removed and added back. Reading the time of the move, taking
-  later fixes, and remembering the last 1,000 removals are only tested.
+- A horse takes no fix from before its collar was moved to it, even after being removed and added
+  back. `REPLACE` always moves the spare. `ADD` moves a collar just if the server remembers it on a
+  horse of another name. Reading the time of the move, taking later fixes, and remembering the last
+  1,000 removals are only tested.
 - Adding a horse, removing another and following the bands lose no position.
 - A fix gets `OK` only after the store has saved it. That the store's changes survive a
   crash or a power failure is tested.
 
 **Spare collars**
-- Replacing a collar is refused just if no horse wears the old one or a horse wears the new one, and
-  then nothing changes.
-- Otherwise the horse wears the new collar alone, and keeps its name, every position and its
+- Unless saving it fails, `REPLACE` is refused just if no horse wears the old collar or a horse
+  wears the new one, and then nothing changes. After `ERR try_again`, it may or may not be saved.
+- Once it's done, the horse wears only the new collar, and keeps its name, every position and its
   pasture. No other horse is changed.
-- Reading the command, and that the change is saved whole or not at all, are only tested. So is that
-  the bands, companions, usual ground, horses to fetch and HISTORY are the same afterward.
+- Reading the command, and saving the change whole or not at all, are only tested. So is keeping the
+  same bands, companions, usual ground, horses to fetch and HISTORY.
 
 **Who gets in**
 - Until its `HELLO` has the family's token, a connection runs no command, and its handler sends it
@@ -241,9 +240,9 @@ them from the positions to the report:
 - A horse that goes far is named on every schedule. Horses that leave together are drawn only with
   collars that report within an hour of each other.
 
-Also only tested are which horses make a band, splits and reunions, usual ranges, where to begin,
-that a band isn't placed at a wild position, and that a loose companion's wild position makes no
-stray of a horse that stayed.
+Also only tested are which horses make a band, splits and reunions, which bands are outside their
+range, where to begin, that a band isn't placed at a wild position, and that a loose companion's
+wild position makes no stray of a horse that stayed. REVIEWS.md has cases that the tests miss.
 
 src/season.tests plays weeks of a made-up herd, with lost and wild positions. No real collars have
 been tried.
