@@ -87,3 +87,93 @@ These follow the rules as written, but could hurt. Each was seen.
   `REMOVE c9` and `ADD c1 Bor`, a position that c1 took in between got `OK`. Rule 9 may mean not to.
 - **A data file that's cut short loses positions that got `OK`.** With half of it gone, the server
   started with three-day-old positions, and only logged a torn end. A changed byte stops it.
+
+## 2027-01-09, a second look at the same code (c89a84f)
+Five more bugs. The first gives "0 to fetch" for a band that's 40 km out, and the third breaks
+rule 1. No lost data, panic or slow answer was found.
+
+### What was tried
+It was with the built server, but for the 70 days.
+- Bands that leave or come home as some of their collars go quiet, newly collared horses, riding
+  horses, a moved camp, and HISTORY while a round is still arriving.
+- 2,880 drawn bands with 3 to 10 days of positions, each with and without one wild one. In 19 it
+  made a stray (bug 3). Rule 8 held in 2,160 whose collars were up to 5 minutes apart. No stray was
+  named in 10,800 tight bands that traveled and turned, with up to a quarter of the positions lost.
+- 70 simulated days with a power failure after each round, and the ten-minute survey in real time.
+- Data from three earlier builds. It was all kept, and those builds then refused to open it.
+- 1,000 horses that scatter or spread out with up to half of their positions lost, where REPORT took
+  a second. Also CRLF, half-closed connections, and secrets with commas, spaces or Cyrillic.
+
+### Bugs
+The setup is that of the review above. Collars c6 to c9, where they're used, are on Alag, Sharga,
+Khul and Tsagaan.
+
+**1. Collars that have gone quiet outvote those that show where the band is now.**
+- Input: c3 to c5 send nothing after 19 hours ago. In the last three rounds, c1 and c2 are at
+  latitudes 47.12, 47.24 and 47.36.
+- Right: "Heading out", 40 km from usual ground. That's the answer if the three go on reporting, and
+  also if they stopped a round sooner. Two collars agree three times over, and BANDS itself puts all
+  five at 47.3600, so by NOTES.md most of the band is out.
+- It gave just "5 of 5 horses heard, 0 to fetch." So does a band of four that has run 22 km, if two
+  of its collars lose the last round.
+- The other way round: all five are at latitude 47.36 from 49 to 19 hours ago. Then only c1 and c2
+  report, from 47.18, 47.00 and 47.00. It gave 5 to fetch, "Staying out", and "40 km from its usual
+  ground, at 47.0000,106.1000", which is the middle of that ground.
+
+**2. Newly collared horses don't count for their side, so the wrong side is fetched.**
+- Input: c1 to c7, of which c6 and c7 first report 43 hours ago. In the last three rounds, c1 to c3
+  are at 47.0000 106.1600.
+- Right: the four that stayed aren't strays. By NOTES.md a stray's own side has fewer horses, and a
+  horse adds to a band's size from its second position there. These two have eight each.
+- It gave "Stray: Zeerd, Kheer", though BANDS has them in a band of four, and didn't name the three
+  that left. If c6 and c7 report from the start, it names just those three.
+- An even split does it too. With only c1 to c4, c4 new, and c1 and c2 leaving, Saaral is a stray.
+
+**3. One wild position, days old, declares a stray.**
+- Input: only c1 to c4, and c4 first reports 97 hours ago. In the last two rounds, c1 and c2 are at
+  47.0000 106.1600. One of c4's positions is wild, at 47.0300 106.1000. Which one does it depends on
+  the clock, so try each. At 15:50 UTC it was that of 91, 49 or 37 hours ago.
+- Right: 0 to fetch, as without the wild position. It's an even split, and SPEC.md and rule 1 say
+  that one wild position never declares a stray. No accepted limit covers it.
+- It gave "Stray: Saaral, 5 km west of band 1". Saaral hasn't moved, and its own collar is sound.
+  It also happens when all the collars are four days old, and then named up to three horses.
+
+**4. "Had come" is taken from a wild position, and can point the wrong way.**
+- Input: from 49 hours ago Bor is at 47.2000 106.1000, but for one wild position 7 hours ago, at
+  47.5000 106.1000.
+- Right: no "Had come", as without that position. Bor's other eight show it standing still.
+- It gave "Had come 33 km south in 6 h", in the line that says where to begin. That reads as a horse
+  that's on its way home, and nothing says that it may be wrong.
+
+**5. A lost or late position puts a split and a reunion that never happened in HISTORY.**
+- Input: the five stand still, 800 m apart, at longitudes 106.1000, 106.1105, 106.1210, 106.1315 and
+  106.1420. Saaral's position of 7 hours ago is lost. Ask for BANDS after each of the last three
+  rounds.
+- Right: one band throughout. README.md and NOTES.md allow a wide band to fall into pieces only with
+  collars on their own hours, and these report at the same second.
+- It gave "Band 2: Zeerd, Kheer", and HISTORY keeps a split and a reunion. The same happens if that
+  position just arrives after a BANDS.
+- It also happens to tight bands. With c6 to c9 living at 47.2000 106.1000, Alag alone moves to
+  band 1 in the last round. Send BANDS before that round, and again before c7 to c9 have arrived.
+  All nine are band 1, HISTORY keeps "Band 2 joined band 1", and the three that never moved come
+  back as band 3.
+
+### For the owner to decide
+These follow the rules as written, but could hurt. Each was seen.
+- **A band that runs back to the old camp isn't named.** A week after a move of 50 km, the whole
+  band went back, and REPORT was just "5 of 5 horses heard, 0 to fetch."
+- **Nor is a band that runs off to the same place twice.** One stay of two days, 40 km out and three
+  weeks before, had made it usual ground.
+- **One good collar can't speak for its band.** A pair ran 40 km, and one of them sent three
+  positions on the way. With the other quiet for 19 hours, REPORT was one line, and BANDS had both
+  at home. With it unheard, the first was "Alone", and the search began at home. In a band of three
+  with two quiet, the search began 40 km short of the latest position, which no line gave.
+- **An unheard horse drops out of REPORT when it's heard far away.** After three days of silence it
+  sent one position from 40 km off. REPORT was then one line, and BANDS had it at home in its band.
+- **Riding horses learn the wrong companions.** After 19 days at the camp and two with its band, a
+  horse that ran 22 km was only "Alone". `KEEP camp` doesn't prevent that. Two from different bands
+  that had spent those days together were both strays once each was back with its own.
+- **A stray that spends a day with another band stops being one.** After 18 days away it was only
+  "Alone". Without that visit it was named.
+- **A spare that's put on after 30 days of silence brings back the ticket's complaint.** The horse
+  ran 20 km the next day, and was only "Alone", with "0 to fetch".
