@@ -1337,3 +1337,44 @@ test "a replaced collar doesn't change which half of a split the silent horses a
     }
   })
 }
+
+// These horses are at these latitudes, north or south of Nuur, in the last few rounds.
+fn pass_through(names: [Text], latitudes: [Str]) -> List<Exception> {
+  names.flat_map(name => List.filled_by(latitudes.size, i => {
+    Exception { name, hours_ago: 1 + 6 * (latitudes.size - 1 - i), place: "{latitudes[i]} 106.1" }
+  }))
+}
+
+// All but Bor and Khar send nothing after 19 hours ago.
+fn five_with_three_quiet() -> List<Grazer> {
+  var grazers = at_nuur(five)
+  for edit grazer in grazers[2..] { grazer.last = 19 }
+  grazers
+}
+
+test "a band that runs off is fetched, though most of its collars have gone quiet" {
+  with_server(() => {
+    graze_by_nuur(five_with_three_quiet(), pass_through(five[..2], ["47.12", "47.24", "47.36"]))
+    report = ask("REPORT")
+    expect report.starts_with("5 of 5 horses heard, 5 to fetch.\n")
+    expect report.ends_with(
+      "\nHeading out: band 1 (Bor, Khar, Saaral, Zeerd, Kheer), 40 km from its usual ground, "
+        + "at 47.3600,106.1000, 1 h ago."
+    )
+  })
+}
+
+test "one collar doesn't make a band out, though most of the others have gone quiet" {
+  with_server(() => {
+    graze_by_nuur(five_with_three_quiet(), pass_through(["Bor"], ["47.36"]))
+    expect ask("REPORT") == "5 of 5 horses heard, 0 to fetch."
+  })
+}
+
+test "a band that has come home isn't fetched, though most of its collars went quiet far out" {
+  away = List.filled<Str>(6, "47.36")
+  with_server(() => {
+    graze_by_nuur(five_with_three_quiet(), pass_through(five, away + ["47.18", "47", "47"]))
+    expect ask("REPORT") == "5 of 5 horses heard, 0 to fetch."
+  })
+}
