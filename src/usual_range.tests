@@ -136,3 +136,40 @@ test "a kept horse still teaches its band's free horses their ground" {
   new_collar = [fix(6, 20.0), fix(0, 20.0)]
   expect excursions_of([walk(8, [20.0, 20.0]), new_collar, new_collar], kept: [0]).size == 1
 }
+
+type LiveCollars = Int where 2 <= it <= 4
+type QuietCollars = Int where 1 <= it <= 12
+type QuietHours = Int where 5 <= it <= 24
+type DozensOfKm = Int where 0 <= it <= 4
+
+test "a band is where its live collars show it, however many have gone quiet and wherever" (
+  seed: u64,
+  live: LiveCollars,
+  quiet: QuietCollars,
+  quiet_for: QuietHours,
+  from: DozensOfKm,
+  to: DozensOfKm,
+) {
+  // It left the camp two days ago, and has walked on steadily since the collars went quiet.
+  east_by_hour = List.filled_by(300, ago => {
+    share_walked = F64(max(quiet_for - ago, 0)) / F64(quiet_for)
+    if ago > 48 { 0.0 } else { 12.0 * (F64(from) + F64(to - from) * share_walked) }
+  })
+
+  var tracks = (List.filled(live, 0) + List.filled<Int>(quiet, quiet_for)).map(last => {
+    List.filled_by(40, i => last + 6 * (39 - i)).map(ago => fix(ago, east_by_hour[ago]))
+  })
+
+  var rng = random.new(seed)
+  rng.shuffle(edit tracks)
+  trend: Trend = if to > from {
+    :heading_out
+  } else if to < from {
+    :coming_back
+  } else {
+    :staying_out
+  }
+
+  found = excursions_of(tracks).map(one => (one.horses.size, one.distance, one.trend))
+  expect found == if to == 0 { [] } else { [(live + quiet, 12_000 * to, trend)] }
+}
