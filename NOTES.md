@@ -33,6 +33,7 @@ Families should set their collars to report together. Rules 1 and 7 hold within 
     horse's are changed.
 15. After a crash, that horse wears exactly one of the two collars. It's the new one if `REPLACE`
     got `OK`. A refused one changes nothing.
+16. Collars that have gone quiet never outvote two later ones on whether a band is out.
 
 ## Other rules
 - One server serves one family. The messages are in English, and names can be in any script.
@@ -128,10 +129,13 @@ The owner has accepted these limits, and README.md gives each.
   older half of their tracks. That half has at least half of the days with a position, however long
   the silences. There's no range until a collar has reported for six days.
 - The seven companions with the most positions are used for that. A horse that has no companion in
-  its band goes by the band's horses instead.
+  its band, or only quiet ones, goes by the band's horses instead.
 - A band is out when most of its horses, and at least two, are over 10 km from usual ground, or over
   5 km both now and at least five hours before. It's heading out or coming back if that distance
   changed by 1 km. One that's coming back is named, but isn't counted as needing fetching.
+- A horse is quiet once two of its band's free horses have sent a possible position five hours or
+  more after its last. It then has no say in whether the band is out, its heading or its distance,
+  but it's still named and fetched with the band.
 - The search begins with a band that's heading out or a line of loose horses, then with the most
   horses, and then with the freshest position. If nothing needs fetching, it begins with the collar
   that fell silent last.

@@ -56,7 +56,7 @@ pub spec fn Census.is_heard(self, horse: Int) -> Bool {
   0 <= horse < @believable.size and any fix in @believable[horse] { @now - fix.at <= 24h }
 }
 
-fn Census.latest(self, horse: Size) -> Fix {
+pub fn Census.latest(self, horse: Size) -> Fix {
   @believable[horse].last() else panic("the horse has sent a fix")
 }
 

@@ -23,6 +23,9 @@ const min_progress = 1_000
 // Progress is measured over at least this long.
 const progress_time = 5h
 
+// A collar has gone quiet once two of its band's free horses have reported this long after it.
+const quiet_time = 5h
+
 pub type Trend = heading_out | staying_out | coming_back
 
 // `horses` has the band's free horses, and `distance` is from usual ground.
@@ -36,8 +39,8 @@ fn Reading.is_outside(self) -> Bool { @distance > 2 * margin or min(@distance, @
 
 fn Reading.progress(self) -> Int { @distance - @before }
 
-// A band is out if most of its free horses are, and at least two. `companions` has each horse's
-// usual companions.
+// A band is out if most of the free horses that have a say are, and at least two. `companions` has
+// each horse's usual companions.
 pub fn find_excursions(
   census: Census,
   companions: [List<Size>],
@@ -55,10 +58,13 @@ pub fn find_excursions(
   var excursions = List<Excursion>()
   for band, horses in census.grouping.bands {
     free = horses.filter(horse => not keeping.pastures.has(horse))
-    readings = free.filter_map(horse => {
+    quiet = gone_quiet(census, horses, free)
+    readings = free.filter(horse => not quiet.has(horse)).filter_map(horse => {
       // The rest of the band may be horses that live here, and that these have only just met. But a
-      // horse that came by itself goes by the band, as one wild fix is enough to put it there.
-      has_companion_here = companions[horse].any(other => standings[other] == :in_band(band))
+      // horse that came by itself goes by the band, as one wild fix is enough to put it there, and
+      // to bring its quiet companions along.
+      has_companion_here =
+        companions[horse].any(other => standings[other] == :in_band(band) and not quiet.has(other))
       mates = if has_companion_here { companions[horse][..] } else { horses[..] }
       reading(census.believable[horse], usual_fixes(halves, horse, mates, census.ranking), camp)
     })
@@ -71,6 +77,15 @@ pub fn find_excursions(
   }
 
   excursions
+}
+
+// These horses only show where the band used to be, so they have no say.
+fn gone_quiet(census: Census, horses: [Size], free: [Size]) -> Set<Size> {
+  times = free.map(horse => census.latest(horse).at)
+  Set.of(horses.filter(horse => {
+    own = census.latest(horse).at
+    times.count(at => at - own >= quiet_time) >= 2
+  }))
 }
 
 fn trend_of(readings: [Reading]) -> Trend {

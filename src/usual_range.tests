@@ -173,3 +173,30 @@ test "a band is where its live collars show it, however many have gone quiet and
   found = excursions_of(tracks).map(one => (one.horses.size, one.distance, one.trend))
   expect found == if to == 0 { [] } else { [(live + quiet, 12_000 * to, trend)] }
 }
+
+test "a horse loses its say once two free horses have reported five hours after it" {
+  at_home = walk(8, [])
+  expect excursions_of(List.filled(2, at_home) + List.filled(2, at_home + [fix(-4, 20.0)])) == []
+
+  tracks = List.filled(2, at_home) + List.filled(2, at_home + [fix(-5, 20.0)])
+  expect excursions_of(tracks).map(one => one.horses) == [[0, 1, 2, 3]]
+
+  // One free horse that has come home doesn't silence the others, even beside a kept one.
+  away = walk(8, [20.0, 20.0])
+  one_home = List.filled(2, away) + List.filled(2, away + [fix(-6, 0.0)])
+  expect excursions_of(one_home) == []
+  expect excursions_of(one_home, kept: [3]).map(one => one.horses) == [[0, 1, 2]]
+}
+
+test "a wild position that brings a quiet companion into another band doesn't make that out" {
+  west = walk(0, List.filled(40, -20.0))
+  east = walk(10, [])
+  tracks: List<List<Fix>> = [
+    west[..38],
+    west[..38] + [fix(8, -20.0), fix(2, 0.0)],
+    east[..39] + [fix(0, 0.0, 18.0)],
+    east,
+  ]
+  expect Census(tracks.map(fixes => named("Bor", fixes[..])), 1, now).grouping.bands.size == 1
+  expect excursions_of(tracks) == []
+}
