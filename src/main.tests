@@ -1378,3 +1378,52 @@ test "a band that has come home isn't fetched, though most of its collars went q
     expect ask("REPORT") == "5 of 5 horses heard, 0 to fetch."
   })
 }
+
+test "horses that stay out are fetched, though they graze too far apart to be a band" {
+  longitudes = ["106.1000", "106.1160", "106.1320", "106.1480", "106.1640"]
+  last_round = List.filled_by(5, i => {
+    Exception { name: five[i], hours_ago: 1, place: "47.36 {longitudes[i]}" }
+  })
+
+  with_server(() => {
+    graze_by_nuur(at_nuur(five), last_round + pass_through(five, List.filled<Str>(9, "47.36")))
+    expect ask("REPORT") == """
+      5 of 5 horses heard, 5 to fetch.
+      Begin with Bor, 41 km north of camp, at 47.3600,106.1000, 1 h ago. Search 4 km around.
+      Staying out: Bor, 40 km from its usual ground, at 47.3600,106.1000, 1 h ago.
+      Staying out: Khar, 40 km from its usual ground, at 47.3600,106.1160, 1 h ago.
+      Staying out: Saaral, 40 km from its usual ground, at 47.3600,106.1320, 1 h ago.
+      Staying out: Zeerd, 40 km from its usual ground, at 47.3600,106.1480, 1 h ago.
+      Staying out: Kheer, 40 km from its usual ground, at 47.3600,106.1640, 1 h ago.
+      """
+
+    expect ask("BANDS").count("Alone: ") == 5
+  })
+}
+
+fn pair_with_khar_unheard() -> List<Grazer> {
+  var grazers = at_nuur(five[..2])
+  grazers[1].last = 31
+  grazers
+}
+
+test "a horse that runs off is fetched, though its only companion is unheard" {
+  with_server(() => {
+    graze_by_nuur(pair_with_khar_unheard(), pass_through(["Bor"], ["47.12", "47.24", "47.36"]))
+    expect ask("REPORT") == """
+      1 of 2 horses heard, 1 to fetch.
+      Begin with Bor, 41 km north of camp, at 47.3600,106.1000, 1 h ago. Had come 13 km north in 6 h. Search 4 km around.
+      Heading out: Bor, 40 km from its usual ground, at 47.3600,106.1000, 1 h ago.
+      Unheard: Khar, last at 47.0000,106.1000, 31 h ago.
+      """
+  })
+}
+
+test "one position far away leaves a lone horse just alone" {
+  with_server(() => {
+    graze_by_nuur(pair_with_khar_unheard(), pass_through(["Bor"], ["47.36"]))
+    report = ask("REPORT")
+    expect report.starts_with("1 of 2 horses heard, 0 to fetch.\n")
+    expect report.contains("\nAlone: Bor, at 47.3600,106.1000, 1 h ago.\n")
+  })
+}
