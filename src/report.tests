@@ -98,3 +98,42 @@ test "bands that meet at a well each morning aren't strays in the afternoon" {
   horses = List.filled(5, morning_drinker(-8.0)) + List.filled(3, morning_drinker(8.0))
   expect report_on(horses).strays == []
 }
+
+type HerdSize = Int where 1 <= it <= 10
+type Kilometers = Int where 6 <= it <= 60
+type Rounds = Int where 2 <= it <= 12
+
+test "horses that stay outside their range are all fetched, however far apart they graze" (
+  seed: u64,
+  size: HerdSize,
+  way: Kilometers,
+  rounds: Rounds,
+) {
+  var rng = random.new(seed)
+  var horses = List<Horse>(), east = F64(way)
+  for _ in 0..size {
+    horses.push(grazer(0.0, List.filled(rounds, east)))
+    east += [0.3, 1.2, 1.9, 5.0][rng.below(4)]
+  }
+
+  expect report_on(horses).to_fetch.size == size
+}
+
+type Days = Int where 1 <= it <= 10
+
+test "one wild position never makes a lone horse out, however seldom its collar reports" (
+  seed: u64,
+  days: Days,
+  way: Kilometers,
+) {
+  var rng = random.new(seed)
+  hours_apart = [3, 6, 12, 24][rng.below(4)]
+  share_lost = [0.0, 0.3, 0.7][rng.below(3)]
+  ages = List
+    .filled_by(24 * days / hours_apart + 1, i => hours_apart * i)
+    .filter(ago => ago == 0 or not rng.chance(share_lost))
+  for wild in ages {
+    horse = named("Bor", ages.map(ago => fix(ago, if ago == wild { F64(way) } else { 0.0 })))
+    expect report_on([horse]).excursions == []
+  }
+}
