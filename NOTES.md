@@ -34,6 +34,8 @@ Families should set their collars to report together. Rules 1 and 7 hold within 
 15. After a crash, that horse wears exactly one of the two collars. It's the new one if `REPLACE`
     got `OK`. A refused one changes nothing.
 16. Collars that have gone quiet never outvote two later ones on whether a band is out.
+17. A free, heard horse that stays outside its range isn't left as just "Alone". One wild position
+    never makes a lone horse out.
 
 ## Other rules
 - One server serves one family. The messages are in English, and names can be in any script.
@@ -84,7 +86,7 @@ Families should set their collars to report together. Rules 1 and 7 hold within 
 - It takes two positions to become a stray, and one with the companions to stop being one. So a wild
   position can hide a stray for some hours.
 - A horse that has been alone for about four weeks has no companions left. The report still lists
-  it as alone.
+  it, as alone or as out.
 
 ### Pastures
 - A horse is judged by its pasture as it is now, even at positions from before the `KEEP`. The edge
@@ -136,6 +138,12 @@ The owner has accepted these limits, and README.md gives each.
 - A horse is quiet once two of its band's free horses have sent a possible position five hours or
   more after its last. It then has no say in whether the band is out, its heading or its distance,
   but it's still named and fetched with the band.
+- A free, heard horse that's in no band and is no stray is out if it's over 5 km from usual ground,
+  both at its last position and at the last one that's five hours or more before that. For its
+  heading, for fetching and for where to begin, it's a band of one. Its line takes the place of its
+  "Alone" line. Those lines follow the bands' lines, and go by collar.
+- If a lone horse's ground is known from just three days, and one of them has a single position,
+  two days make ground usual. That position may be wild.
 - The search begins with a band that's heading out or a line of loose horses, then with the most
   horses, and then with the freshest position. If nothing needs fetching, it begins with the collar
   that fell silent last.

@@ -188,9 +188,13 @@ fn excursion_line(census: Census, excursion: Excursion) -> Text {
   }
 
   horses = excursion.horses
-  band = "band {census.following.numbers[excursion.band]} ({names(census, horses)})"
+  who = match excursion.band {
+    some(band) => "band {census.following.numbers[band]} ({names(census, horses)})"
+    none => names(census, horses)
+  }
+
   distance = "{kilometers(excursion.distance)} from its usual ground"
-  "{label}: {band}, {distance}, {sighting(census, census.locate(horses))}."
+  "{label}: {who}, {distance}, {sighting(census, census.locate(horses))}."
 }
 
 fn loose_line(census: Census, party: LooseParty) -> Text {

@@ -159,3 +159,22 @@ test "a pair that's traveling is placed by its fresher position" {
 
   expect bands(Census(pair, 1, now)) == "Band 1: Bor, Khar, at 47.0000,106.0000, just now."
 }
+
+test "lone horses that are out follow the bands, and a stray isn't named twice" {
+  horses = [
+    grazer("Alag", 100.0, [120.0, 112.0]),
+    grazer("Bor", 50.0, [58.0, 62.0]),
+    grazer("Khar", 0.0, [12.0, 12.0]),
+    grazer("Khul", 0.0, [12.0, 12.0]),
+    grazer("Saaral", 0.0, [-20.0, -20.0]),
+  ]
+
+  expect short_report(Census(horses, 1, now), none) == """
+    5 of 5 horses heard, 4 to fetch.
+    Begin with Bor, at 47.0000,106.8176, 2 h ago. Had come 4 km east in 6 h. Search 5 km around.
+    Staying out: band 1 (Khar, Khul), 12 km from its usual ground, at 47.0000,106.1582, 2 h ago.
+    Coming back: Alag, 12 km from its usual ground, at 47.0000,107.4769, 2 h ago.
+    Heading out: Bor, 12 km from its usual ground, at 47.0000,106.8176, 2 h ago.
+    Stray: Saaral, 32 km west of band 1, at 47.0000,105.7363, 2 h ago.
+    """
+}

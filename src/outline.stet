@@ -122,7 +122,7 @@ pub fn short_report(census: Census, camp: Place?, keeping: Keeping) -> List<Line
   loose = found.loose.map(party => Line.loose(party))
   parties = found.strays.map(party => Line.stray(party))
   alone = census.grouping.alone
-    .filter(horse => not found.to_fetch.has(horse))
+    .filter(horse => not found.to_fetch.has(horse) and not found.is_out(horse))
     .map(horse => Line.alone(horse))
   unheard =
     census.grouping.unheard.map(horse => Line.unheard(horse, keeping.is_outside(census, horse)))

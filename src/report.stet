@@ -18,6 +18,9 @@ pub data Report {
   knows_companions: Bool,
 }
 
+// Whether it's named as outside its range, even if it's coming back.
+pub fn Report.is_out(self, horse: Size) -> Bool { @excursions.any(one => one.horses.has(horse)) }
+
 // Horses that can be fetched in one ride.
 data Errand { horses: List<Size>, is_heading_out: Bool }
 
@@ -53,7 +56,8 @@ pub fn prepare(census: Census, camp: Place?, keeping: Keeping = Keeping {}) -> R
 
   learned = companions.learn(census.believable, census.now, census.ranking)
   parties = into_parties(census, strays.find(census, learned, keeping))
-  excursions = usual_range.find_excursions(census, learned, camp, keeping)
+  strayed = parties.flat_map(party => party.horses)
+  excursions = usual_range.find_excursions(census, learned, camp, keeping, strayed)
   loose = keeping.find_loose(census)
 
   var errands = parties.map(party => Errand { horses: party.horses, is_heading_out: false })

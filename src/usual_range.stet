@@ -1,4 +1,4 @@
-// Finds the bands that are outside the ground where their horses usually graze.
+// Finds the bands and lone horses that are outside the ground where they usually graze.
 import ./census { Census }
 import ./geo { Meters, Place }
 import ./keeping { Keeping }
@@ -28,29 +28,35 @@ const quiet_time = 5h
 
 pub type Trend = heading_out | staying_out | coming_back
 
-// `horses` has the band's free horses, and `distance` is from usual ground.
-pub data Excursion { band: Size, horses: List<Size>, distance: Meters, trend: Trend }
+// `horses` has the band's free horses, or one that's in no band. `distance` is from usual ground.
+pub data Excursion { band: Size?, horses: List<Size>, distance: Meters, trend: Trend }
 
 // How far a horse is from usual ground, and how far it was some hours before.
 data Reading { distance: Meters, before: Meters }
 
+fn Reading.is_outside_twice(self) -> Bool { min(@distance, @before) > margin }
+
 // One fix a little way out may be a walk to water.
-fn Reading.is_outside(self) -> Bool { @distance > 2 * margin or min(@distance, @before) > margin }
+fn Reading.is_outside(self) -> Bool { @distance > 2 * margin or @is_outside_twice() }
 
 fn Reading.progress(self) -> Int { @distance - @before }
 
-// A band is out if most of the free horses that have a say are, and at least two. `companions` has
-// each horse's usual companions.
+// A band is out if most of the free horses that have a say are, and at least two. The bands come
+// first, and then the lone horses that aren't `strays`. `companions` has each horse's usual
+// companions.
 pub fn find_excursions(
   census: Census,
   companions: [List<Size>],
   camp: Place?,
   keeping: Keeping = Keeping {},
+  strays: [Size] = [],
 ) -> List<Excursion> {
   // It names the band's free horses, and no kept one.
   claim every excursion in result {
-    census.grouping.bands.get(excursion.band) is some(horses)
-      and excursion.horses == horses.filter(horse => not keeping.pastures.has(horse))
+    if excursion.band is some(band) {
+      census.grouping.bands.get(band) is some(horses)
+        and excursion.horses == horses.filter(horse => not keeping.pastures.has(horse))
+    }
   }
 
   halves = census.believable.map(fixes => older_half(fixes))
@@ -74,6 +80,17 @@ pub fn find_excursions(
 
     distance = outside.map(one => one.distance).sorted()[(outside.size - 1) / 2]
     excursions.push(Excursion { band, horses: free, distance, trend: trend_of(outside) })
+  }
+
+  for horse in census.grouping.alone {
+    if keeping.pastures.has(horse) or strays.has(horse) { continue }
+    usual = usual_fixes(halves, horse, companions[horse], census.ranking)
+    own = reading(census.believable[horse], usual, camp, days_needed_alone(usual)) else continue
+
+    // No other collar bears it out, so one fix isn't enough at any distance.
+    if not own.is_outside_twice() { continue }
+    trend = trend_of([own])
+    excursions.push(Excursion { band: none, horses: [horse], distance: own.distance, trend })
   }
 
   excursions
@@ -125,23 +142,30 @@ fn older_half(fixes: [Fix]) -> [Fix] {
 
 fn by_day(fixes: [Fix]) -> List<[Fix]> { fixes.chunks_by(fix => fix.at.round_down(day)) }
 
+// With no day to spare, a wild fix that's the only one of its day would leave no ground usual.
+fn days_needed_alone(usual: [Fix]) -> Int {
+  days = by_day(usual)
+  hangs_on_one_fix = days.size == min_days_visited and days.any(fixes => fixes.size == 1)
+  if hangs_on_one_fix { min_days_visited - 1 } else { min_days_visited }
+}
+
 // Returns none while the range is unknown.
-fn reading(fixes: [Fix], usual: [Fix], camp: Place?) -> Reading? {
+fn reading(fixes: [Fix], usual: [Fix], camp: Place?, days: Int = min_days_visited) -> Reading? {
   last = try fixes.last()
   previous = try fixes.last_where(fix => last.at - fix.at >= progress_time)
   Reading {
-    distance: try distance_to_usual(last.place, usual, camp),
-    before: try distance_to_usual(previous.place, usual, camp),
+    distance: try distance_to_usual(last.place, usual, camp, days),
+    before: try distance_to_usual(previous.place, usual, camp, days),
   }
 }
 
 // The camp is always usual ground, so the horses aren't out of range when the family moves them.
-fn distance_to_usual(place: Place, fixes: [Fix], camp: Place?) -> Meters? {
+fn distance_to_usual(place: Place, fixes: [Fix], camp: Place?, days: Int) -> Meters? {
   var nearest_each_day = List<Meters>()
   for one_day in by_day(fixes) {
     nearest_each_day.push(try one_day.map(fix => place.distance_to(fix.place)).min())
   }
 
-  to_pasture = try nearest_each_day.sorted().get(min_days_visited - 1)
+  to_pasture = try nearest_each_day.sorted().get(days - 1)
   if camp is some(home) { min(to_pasture, place.distance_to(home)) } else { to_pasture }
 }

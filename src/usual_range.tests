@@ -200,3 +200,30 @@ test "a wild position that brings a quiet companion into another band doesn't ma
   expect Census(tracks.map(fixes => named("Bor", fixes[..])), 1, now).grouping.bands.size == 1
   expect excursions_of(tracks) == []
 }
+
+fn trend_alone(fixes: [Fix]) -> Trend? { excursions_of([fixes]).first()?.trend }
+
+test "a lone horse is out if it's over 5 km from its usual ground, now and five hours before" {
+  expect trend_alone(walk(8, [4.9, 40.0])) is none
+  expect trend_alone(walk(8, [40.0, 4.9])) is none
+  expect trend_alone(walk(8, [40.0]) + [fix(-4, 40.0)]) is none
+  expect trend_alone(walk(8, [40.0]) + [fix(-5, 40.0)]) == :staying_out
+  expect trend_alone(walk(8, [5.1, 6.2])) == :heading_out
+  expect trend_alone(walk(8, [6.2, 5.1])) == :coming_back
+}
+
+test "a lone horse isn't out if it's kept, at the camp, or too new to have a range" {
+  expect excursions_of([walk(8, [20.0, 20.0])], kept: [0]) == []
+  expect excursions_of([walk(8, [20.0, 20.0])], camp: place(18.0)) == []
+  expect excursions_of([walk(5, [20.0, 20.0])]) == []
+}
+
+test "a lone horse with a new collar goes by its companions' ground" {
+  expect excursions_of([walk(5, [20.0, 20.0]), walk(10, [])]).map(one => one.horses) == [[0]]
+}
+
+test "a wild position that's the only one of its day doesn't take away a lone horse's ground" {
+  past = [fix(144, 30.0), fix(120, 0.0), fix(96, 0.0)]
+  expect trend_alone(past + [fix(6, 0.0), fix(0, 0.0)]) is none
+  expect trend_alone(past + [fix(6, -20.0), fix(0, -20.0)]) == :staying_out
+}
