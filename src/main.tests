@@ -1427,3 +1427,38 @@ test "one position far away leaves a lone horse just alone" {
     expect report.contains("\nAlone: Bor, at 47.3600,106.1000, 1 h ago.\n")
   })
 }
+
+const nine: List<Text> = five + ["Alag", "Sharga", "Khul", "Tsagaan"]
+
+// The last `count` of these horses were collared that many hours ago.
+fn with_new_collars(names: [Text], count: Int, hours_ago: Int) -> List<Grazer> {
+  var grazers = at_nuur(names)
+  for edit grazer in grazers[names.size - count..] { grazer.first = hours_ago }
+  grazers
+}
+
+// These horses are 5 km east of the others in the last few rounds.
+fn go_east(names: [Text], rounds: Int) -> List<Exception> {
+  names.flat_map(name => List.filled_by(rounds, i => {
+    Exception { name, hours_ago: 1 + 6 * i, place: "47 106.16" }
+  }))
+}
+
+test "horses that stay with newly collared ones aren't strays when no more have left" {
+  (size, new_collars, leavers) = each((7, 2, 3), (4, 1, 2))
+  with_server(() => {
+    graze_by_nuur(with_new_collars(nine[..size], new_collars, 43), go_east(nine[..leavers], 3))
+    expect ask("REPORT") == "{size} of {size} horses heard, 0 to fetch."
+  })
+}
+
+test "horses that join an unrelated band are strays, however large it is" {
+  var grazers = at_nuur(nine)
+  for edit grazer in grazers[5..] { grazer.latitude = "47.2" }
+  with_server(() => {
+    graze_by_nuur(grazers, pass_through(five[..2], ["47.2", "47.2", "47.2"]))
+    report = ask("REPORT")
+    expect report.starts_with("9 of 9 horses heard, 2 to fetch.\n")
+    expect report.contains("\nStray: Bor, Khar, 22 km north of band ")
+  })
+}
