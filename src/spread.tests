@@ -396,12 +396,16 @@ fn Split.has_really_strayed(self, horse: Size) -> Bool {
   own_side == 1 or @parts.any(other => @parts.count(part => part == other) > own_side)
 }
 
+fn Split.expect_only_real_strays(self) {
+  strays = report_on(@tracks).strays.flat_map(party => party.horses)
+  expect strays.filter(horse => not @has_really_strayed(horse)) == []
+}
+
 fn expect_only_real_strays(seed: u64, part_count: Int, schedule: Schedule, turning: Turning = 0) {
   var rng = random.new(seed)
   var split = draw_split(edit rng, part_count, schedule, turning: turning)
   split.spoil(edit rng)
-  strays = report_on(split.tracks).strays.flat_map(party => party.horses)
-  expect strays.filter(horse => not split.has_really_strayed(horse)) == []
+  split.expect_only_real_strays()
 }
 
 test "when a band splits in two, one wild or lost position makes no stray of the wrong side" (
@@ -544,8 +548,7 @@ test "a wild position from days ago doesn't teach the wrong companions" (
   error = [2_000, 6_000, 40_000][rng.below(3)]
   (east, north) = (rng.between(-error, error), rng.between(-error, error))
   displace(edit split.tracks[rng.below(split.parts.size)], ago, east, north)
-  strays = report_on(split.tracks).strays.flat_map(party => party.horses)
-  expect strays.filter(horse => not split.has_really_strayed(horse)) == []
+  split.expect_only_real_strays()
 }
 
 // README.md gives these shares, so change it if they change.
@@ -593,4 +596,23 @@ test "who is to be fetched doesn't depend on the order of the collars worn now" 
   shuffled = Census(ranks.map(horse => named("Bor", tracks[horse])), 1, now, Ranking { ranks })
   to_fetch = report.prepare(shuffled, none).to_fetch.map(horse => ranks[horse])
   expect Set.of(to_fetch) == report_on(tracks).to_fetch
+}
+
+// Up to half of the collars are put on later, but in time to send `least` positions.
+fn Split.collar_late(edit self, edit rng: Rng, least: Int) {
+  for _ in 0..rng.between(1, @parts.size / 2) {
+    edit fixes = @tracks[rng.below(@parts.size)]
+    fixes.remove_range(0, fixes.size - rng.between(least, fixes.size))
+  }
+}
+
+test "when a band splits in two, new collars make no stray of the wrong side" (
+  seed: u64,
+  schedule: Schedule,
+  turning: Turning,
+) {
+  var rng = random.new(seed)
+  var split = draw_split(edit rng, 2, schedule, turning: turning)
+  split.collar_late(edit rng, least: 2)
+  split.expect_only_real_strays()
 }
