@@ -2,6 +2,7 @@ import random
 import ./horse { Horse }
 import ./pasture { Pasture }
 import ./steppe { fix, named, now }
+import ./track { Fix }
 
 // Grazes at `home` for ten days, and then goes to each of `easts`, with a fix every six hours.
 fn grazer(home: F64, easts: [F64], lag: Int = 0) -> Horse {
@@ -135,5 +136,30 @@ test "one wild position never makes a lone horse out, however seldom its collar 
   for wild in ages {
     horse = named("Bor", ages.map(ago => fix(ago, if ago == wild { F64(way) } else { 0.0 })))
     expect report_on([horse]).excursions == []
+  }
+}
+
+// The days are noted at an hour that goes round the clock in eight days, in steps of three hours.
+test "in an even split, no wild position of a four-day-old collar makes a stray, at any hour" {
+  set_time_limit(120s)
+  new_collars = each(1, 4)
+  at = now + 3h * each(0..64) + 30m
+  tracks = List.filled_by(4, horse => {
+    rounds = if horse < 4 - new_collars { 42 } else { 17 }
+    List.filled_by(rounds, i => 1 + 6 * (rounds - 1 - i)).map(ago => {
+      Fix {
+        at: at - 1h * ago,
+        place: steppe.place(if horse < 2 and ago <= 7 { 4.55 } else { 0.0 }),
+      }
+    })
+  })
+
+  for horse in 4 - new_collars..4 {
+    for round in 0..17 {
+      var spoiled = copy tracks
+      spoiled[horse][round].place = steppe.place(0.0, 3.34)
+      found = prepare(Census(spoiled.map(fixes => named("Bor", fixes)), 1, at), none)
+      expect found.strays == [] and found.to_fetch.is_empty()
+    }
   }
 }
