@@ -616,3 +616,32 @@ test "when a band splits in two, new collars make no stray of the wrong side" (
   split.collar_late(edit rng, least: 2)
   split.expect_only_real_strays()
 }
+
+// Any position of any collar is wild. It may happen to be among other horses.
+fn Split.spoil_any(edit self, edit rng: Rng) {
+  (horse, other) = (rng.below(@parts.size), rng.below(@parts.size))
+  ago = rng.below(min(@tracks[horse].size, [3, rounds][rng.below(2)]))
+  if rng.chance(0.3) and ago < @tracks[other].size {
+    place = @tracks[other][@tracks[other].size - 1 - ago].place
+    @tracks[horse][@tracks[horse].size - 1 - ago].place = place
+  } else {
+    error = [2_000, 6_000, 40_000, 900_000][rng.below(4)]
+    displace(edit @tracks[horse], ago, rng.between(-error, error), rng.between(-error, error))
+  }
+}
+
+fn split_with_new_collars(seed: u64, schedule: Schedule, turning: Turning) -> Split {
+  var rng = random.new(seed)
+  var split = draw_split(edit rng, 2, schedule, turning: turning)
+  split.collar_late(edit rng, least: 2)
+  split.spoil_any(edit rng)
+  split
+}
+
+test "one wild position, however old, doesn't tip a split in two, however new the collars" (
+  seed: u64,
+  schedule: Schedule,
+  turning: Turning,
+) {
+  split_with_new_collars(seed, schedule, turning).expect_only_real_strays()
+}
