@@ -36,6 +36,8 @@ Families should set their collars to report together. Rules 1 and 7 hold within 
 16. Collars that have gone quiet never outvote two later ones on whether a band is out.
 17. A free, heard horse that stays outside its range isn't left as just "Alone". One wild position
     never makes a lone horse out.
+18. One wild position, however old, never makes a stray in an even split of a band that had kept
+    together. Nor does a new collar.
 
 ## Other rules
 - One server serves one family. The messages are in English, and names can be in any script.
@@ -70,9 +72,17 @@ Families should set their collars to report together. Rules 1 and 7 hold within 
   both were heard. The days since it was last in a band don't count. Here a horse links the two on
   each side of it even if its position is some hours older than theirs, allowing for the pace at
   which they've lately moved.
-- A stray has parted from all of its heard companions, or from a side that has more of them than its
-  own side has horses. So an even split has no strays, and when a pair parts both are. A horse
-  adds to a band's size from its second position there.
+- Two horses that aren't companions are unrelated if they were apart on three of those days.
+  Otherwise they're newcomers to each other, as when one has a new collar.
+- A stray has parted from a side that has more of its heard companions than its own side has horses,
+  or from all of them if it's by itself. So an even split has no strays, and when a pair parts both
+  are. A horse adds to a band's size from its second position there.
+- Its own side has its companions and newcomers, but no unrelated horse. A newcomer is never a
+  companion that it has left.
+- A heard newcomer counts for a side from its second position there: at all but one of its last
+  three, it was within 2 km of a horse of that side, plus the allowance between positions. By rule
+  18 the other one may be wild. So a collar that has sent just two counts if either is there, and so
+  does a newcomer that follows one round behind.
 - The side that it left may be several bands and lone horses, if companions link them. Such a link
   has to be within 2 km at both of the last two rounds, and to have changed by no more than 1 km.
 - A horse hasn't parted from a companion if, at either of its last two positions, a chain of horses

@@ -67,6 +67,9 @@ pub fn grazing_walk(time: Duration) -> Int {
 // How far from a fix a horse's grazing band may be found, this long before or after it.
 pub fn grazing_reach(time: Duration) -> Int { band_spread + grazing_walk(time) }
 
+// How far apart two fixes may be, this long apart in time, if the horses were in sight.
+pub fn sight_after(time: Duration) -> Int { sight + grazing_walk(time) }
+
 // By how many meters two fixes are too far apart to be of one grazing band, or 0 if they aren't.
 pub fn beyond_reach(a: Fix, b: Fix) -> Int {
   max(a.place.distance_to(b.place) - grazing_reach(a.at - b.at), 0)

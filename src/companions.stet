@@ -5,12 +5,17 @@ import ./horse { heard_for }
 import ./ranking { Ranking }
 import ./track { day, days_kept, Fix }
 
-const min_days_together = 3
+// It takes this many days to show that two horses are companions, or that they're unrelated.
+const days_to_show = 3
 
 // Each day's roll call is this much later in the day than the last, or bands that meet at a well at
 // that hour would seem to be always together. Eight days cover the clock, and no two in a row are
 // within eight hours of the same time.
 const roll_call_shift = 15h
+
+// Each list has an entry for each horse. Its newcomers are the horses that aren't its companions,
+// but aren't yet known to be unrelated either, as when one of the two has a new collar.
+pub data Learned { companions: List<List<Size>>, newcomers: List<List<Size>> }
 
 spec fn were_together(own: [Standing], other: [Standing], ago: Int) -> Bool {
   own.get(ago) is some(:in_band(_)) and own.get(ago) == other.get(ago)
@@ -30,11 +35,10 @@ spec fn have_kept_together(own: [Standing], other: [Standing]) -> Bool {
     and together > range_list(last_in_band, own.size).count(ago => were_apart(own, other, ago))
 }
 
-// Returns each horse's companions.
-pub fn learn(tracks: [List<Fix>], now: Moment, ranking: Ranking = Ranking {}) -> List<List<Size>> {
+pub fn learn(tracks: [List<Fix>], now: Moment, ranking: Ranking = Ranking {}) -> Learned {
   spec kept = keep_diaries(tracks, now, ranking)
-  claim result.size == tracks.size
-  claim every one, found in result {
+  claim result.companions.size == tracks.size
+  claim every one, found in result.companions {
     every other: Size {
       found.has(other)
         == (other != one and other < tracks.size and have_kept_together(kept[one], kept[other]))
@@ -42,7 +46,33 @@ pub fn learn(tracks: [List<Fix>], now: Moment, ranking: Ranking = Ranking {}) ->
   }
 
   diaries = keep_diaries(tracks, now, ranking)
-  List.filled_by(tracks.size, one => companions_of(one, diaries))
+  companions = List.filled_by(tracks.size, one => companions_of(one, diaries))
+  newcomers = List.filled_by(tracks.size, one => newcomers_of(one, diaries, companions[one]))
+  Learned { companions, newcomers }
+}
+
+fn newcomers_of(one: Size, diaries: [List<Standing>], companions: [Size]) -> List<Size> {
+  known = Set.of(companions)
+  var found = List<Size>()
+  for other, diary in diaries {
+    if other != one and not known.has(other) and not is_often_apart(diaries[one], diary) {
+      found.push(other)
+    }
+  }
+
+  found
+}
+
+// One wild fix can part two horses at two roll calls, but not at three.
+fn is_often_apart(own: [Standing], other: [Standing]) -> Bool {
+  var apart = 0
+  for ago, standing in own {
+    if standing is :unheard or other[ago] is :unheard or standing.is_with(other[ago]) { continue }
+    apart += 1
+    if apart == days_to_show { return true }
+  }
+
+  false
 }
 
 fn companions_of(one: Size, diaries: [List<Standing>]) -> List<Size> {
@@ -111,5 +141,5 @@ fn is_companion(own: [Standing], other: [Standing]) -> Bool {
     if own[ago].is_with(other[ago]) { together += 1 } else { apart += 1 }
   }
 
-  together >= min_days_together and together > apart
+  together >= days_to_show and together > apart
 }

@@ -13,7 +13,7 @@ fn days_at(pastures: Str) -> List<Fix> {
   fixes
 }
 
-fn learned(horses: [Str]) -> List<List<Size>> { learn(horses.map(days_at), now) }
+fn learned(horses: [Str]) -> List<List<Size>> { learn(horses.map(days_at), now).companions }
 
 test "it takes three days together to become companions" {
   expect learned(["11", "11"]) == [[], []]
@@ -28,14 +28,14 @@ test "the ends of a line are companions, though the horse between them reports a
   tracks = [(0, 0.0), (3, 0.8), (0, 1.6)].map(
     ((lag, east)) => List.filled_by(20, i => fix(lag + 6 * (19 - i), east))
   )
-  expect learn(tracks, now) == [[1, 2], [0, 2], [0, 1]]
+  expect learn(tracks, now).companions == [[1, 2], [0, 2], [0, 1]]
 }
 
 test "bands 2 km apart aren't companions, though their collars report at several hours" {
   tracks = [(0, 0.0), (3, 0.0), (0, 2.0), (3, 2.0)].map(
     ((lag, east)) => List.filled_by(20, i => fix(lag + 6 * (19 - i), east))
   )
-  expect learn(tracks, now) == [[1], [0], [3], [2]]
+  expect learn(tracks, now).companions == [[1], [0], [3], [2]]
 }
 
 test "silent days count neither way" {
@@ -54,8 +54,8 @@ test "a horse that settles in another band gets new companions" {
 test "a horse that has been alone for four weeks has no companions left" {
   // Its first day away is a leap, which leaves it in the band until the next.
   band = days_at("1".repeat(40))
-  expect learn([days_at("1".repeat(12) + "5".repeat(28)), band, band], now)[0] == [1, 2]
-  expect learn([days_at("1".repeat(11) + "5".repeat(29)), band, band], now)[0] == []
+  expect learn([days_at("1".repeat(12) + "5".repeat(28)), band, band], now).companions[0] == [1, 2]
+  expect learn([days_at("1".repeat(11) + "5".repeat(29)), band, band], now).companions[0] == []
 }
 
 type Hour = Int where 0 <= it <= 23
@@ -76,5 +76,14 @@ test "companions are those that spend most of the day together, whatever hours t
 ) {
   (west, east) = (commuter(0.0, 0.0, from, hours, days), commuter(2.0, 2.0, from, hours, days))
   visitor = commuter(0.0, 2.0, from, hours, days)
-  expect learn([visitor, west, west, east, east], now) == [[1, 2], [0, 2], [0, 1], [4], [3]]
+  expect learn([visitor, west, west, east, east], now).companions
+    == [[1, 2], [0, 2], [0, 1], [4], [3]]
+}
+
+fn newcomers_among(horses: [Str]) -> List<List<Size>> { learn(horses.map(days_at), now).newcomers }
+
+test "horses are newcomers to each other until they've been together or apart on three days" {
+  expect newcomers_among(["1111", "11", "55"]) == [[1, 2], [0, 2], [0, 1]]
+  expect newcomers_among(["1111", "111", "555"]) == [[], [], []]
+  expect newcomers_among(["1111", "2121"]) == [[1], [0]]
 }

@@ -117,6 +117,26 @@ fn gap_in_sight(a: [Fix], b: [Fix], ago: Size) -> Int? {
   if (one.at - other.at).abs() < half_spacing and gap <= closeness.sight { gap } else { none }
 }
 
+// Whether one of them was in sight of the other at all but one of its last three fixes, since that
+// one may be wild. A collar's first fix isn't enough.
+pub fn have_kept_near(a: [Fix], b: [Fix]) -> Bool {
+  a.size >= 2 and b.size >= 2 and (times_out_of_sight(a, b) <= 1 or times_out_of_sight(b, a) <= 1)
+}
+
+fn times_out_of_sight(fixes: [Fix], other_fixes: [Fix]) -> Int {
+  fixes.last_items(3).count(fix => not may_be_in_sight(fix, other_fixes))
+}
+
+fn may_be_in_sight(fix: Fix, other_fixes: [Fix]) -> Bool {
+  stretch = closeness.stretch_around(other_fixes, fix.at) else {
+    last = other_fixes[other_fixes.size - 1]
+    return fix.place.distance_to(last.place) <= closeness.sight_after(fix.at - last.at)
+  }
+
+  found = closeness.compare(fix, stretch)
+  found.is_together or found.distance <= closeness.sight_after(found.time_gap)
+}
+
 // This is why only the three fixes of the evidence have to be tried.
 proof fn other_fixes_do_not_matter(a: [Fix], b: [Fix], wild: Fix) {
   claim if evidence(a, b, none) is some(found)

@@ -57,7 +57,7 @@ pub fn prepare(census: Census, camp: Place?, keeping: Keeping = Keeping {}) -> R
   learned = companions.learn(census.believable, census.now, census.ranking)
   parties = into_parties(census, strays.find(census, learned, keeping))
   strayed = parties.flat_map(party => party.horses)
-  excursions = usual_range.find_excursions(census, learned, camp, keeping, strayed)
+  excursions = usual_range.find_excursions(census, learned.companions, camp, keeping, strayed)
   loose = keeping.find_loose(census)
 
   var errands = parties.map(party => Errand { horses: party.horses, is_heading_out: false })
@@ -84,7 +84,7 @@ pub fn prepare(census: Census, camp: Place?, keeping: Keeping = Keeping {}) -> R
     excursions,
     to_fetch: Set.of(errands.flat_map(errand => errand.horses)),
     begin_with: most_urgent(census, errands) else freshest_unheard(census),
-    knows_companions: learned.any(found => not found.is_empty()),
+    knows_companions: learned.companions.any(found => not found.is_empty()),
   }
 }
 

@@ -241,7 +241,7 @@ test "the horses of a band are all companions, whenever its collars report" (
   var rng = random.new(seed)
   size = rng.between(2, 24)
   tracks = draw_band(edit rng, size, schedule, top_pace: 1_000, turning: turning)
-  expect companions.learn(tracks, now).all(found => found.size == size - 1)
+  expect companions.learn(tracks, now).companions.all(found => found.size == size - 1)
 }
 
 // How far a horse has to be from its band for that to show, whenever the collars report. A band
@@ -598,12 +598,20 @@ test "who is to be fetched doesn't depend on the order of the collars worn now" 
   expect Set.of(to_fetch) == report_on(tracks).to_fetch
 }
 
-// Up to half of the collars are put on later, but in time to send `least` positions.
-fn Split.collar_late(edit self, edit rng: Rng, least: Int) {
-  for _ in 0..rng.between(1, @parts.size / 2) {
-    edit fixes = @tracks[rng.below(@parts.size)]
-    fixes.remove_range(0, fixes.size - rng.between(least, fixes.size))
-  }
+// The collars get newer toward each end of the line, down to two positions. A horse with no collar
+// in the middle would leave a gap, and the two pieces would have been two bands for all that's
+// known.
+fn Split.collar_late(edit self, edit rng: Rng) {
+  oldest = rng.below(@parts.size)
+  var sizes =
+    List.filled(@parts.size, if rng.chance(0.5) { rounds } else { rng.between(12, rounds) })
+  for horse in oldest + 1..@parts.size { sizes[horse] = newer_or_same(edit rng, sizes[horse - 1]) }
+  for horse in reverse 0..oldest { sizes[horse] = newer_or_same(edit rng, sizes[horse + 1]) }
+  for horse, size in sizes { @tracks[horse].remove_range(0, rounds - size) }
+}
+
+fn newer_or_same(edit rng: Rng, positions: Int) -> Int {
+  if rng.chance(0.3) { rng.between(2, positions) } else { positions }
 }
 
 test "when a band splits in two, new collars make no stray of the wrong side" (
@@ -613,7 +621,7 @@ test "when a band splits in two, new collars make no stray of the wrong side" (
 ) {
   var rng = random.new(seed)
   var split = draw_split(edit rng, 2, schedule, turning: turning)
-  split.collar_late(edit rng, least: 2)
+  split.collar_late(edit rng)
   split.expect_only_real_strays()
 }
 
@@ -633,7 +641,7 @@ fn Split.spoil_any(edit self, edit rng: Rng) {
 fn split_with_new_collars(seed: u64, schedule: Schedule, turning: Turning) -> Split {
   var rng = random.new(seed)
   var split = draw_split(edit rng, 2, schedule, turning: turning)
-  split.collar_late(edit rng, least: 2)
+  split.collar_late(edit rng)
   split.spoil_any(edit rng)
   split
 }
@@ -644,4 +652,24 @@ test "one wild position, however old, doesn't tip a split in two, however new th
   turning: Turning,
 ) {
   split_with_new_collars(seed, schedule, turning).expect_only_real_strays()
+}
+
+test "a wild position that draws new collars into the other band doesn't tip a split" {
+  (seed, turning) = each((7_094, 398), (18_844, 268))
+  split_with_new_collars(u64(seed), :any_time, Turning(turning)).expect_only_real_strays()
+}
+
+test "with new collars, a horse is named just if it left more companions than its side has horses" (
+  seed: u64,
+) {
+  var rng = random.new(seed)
+  var split = draw_split(edit rng, 2, :together, is_over: true)
+  split.collar_late(edit rng)
+  learned = companions.learn(split.tracks, now)
+  strays = report_on(split.tracks).strays.flat_map(party => party.horses)
+  for horse, part in split.parts {
+    own_side = split.parts.count(other => other == part)
+    left = learned.companions[horse].count(other => split.parts[other] != part)
+    expect strays.has(horse) == (left > own_side or (left > 0 and own_side == 1))
+  }
 }

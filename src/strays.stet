@@ -2,6 +2,7 @@
 import graph { UnionFind }
 import ./census { Census }
 import ./chains { Chains }
+import ./companions { Learned }
 import ./grouping { Standing }
 import ./keeping { Keeping }
 import ./parting
@@ -12,20 +13,15 @@ import ./track { half_spacing }
 pub data Stray { horse: Size, has_left: List<Size> }
 
 // A horse that would be a stray if all were free. `parted` has the companions that it has parted
-// from, and `own_side` counts the horse and its other heard ones.
+// from. `own_side` counts the horse and its other heard ones, and then the newcomers with them.
 data Leaver { horse: Size, own_side: Int, parted: List<Size> }
 
-// `companions` has each horse's usual companions.
-pub fn find(
-  census: Census,
-  companions: [List<Size>],
-  keeping: Keeping = Keeping {},
-) -> List<Stray> {
+pub fn find(census: Census, learned: Learned, keeping: Keeping = Keeping {}) -> List<Stray> {
   // A stray has left a companion, and has parted from each one that it's said to have left.
   claim every stray in result {
     stray.has_left.size > 0 and every other in stray.has_left {
-      stray.horse < companions.size
-        and companions[stray.horse].has(other)
+      stray.horse < learned.companions.size
+        and learned.companions[stray.horse].has(other)
         and census.is_heard(stray.horse)
         and census.is_heard(other)
         and have_parted(census, stray.horse, other)
@@ -43,16 +39,16 @@ pub fn find(
   // It hasn't left a companion that a chain of others linked it to, at either of its last two
   // fixes.
   claim every stray in result {
-    is_cut_off(census, stray.horse, stray.has_left, companions[stray.horse])
+    is_cut_off(census, stray.horse, stray.has_left, learned.companions[stray.horse])
   }
 
   // A horse that's in no band, and was by itself at its last two fixes, is named unless it's loose.
   // It has to have left a companion that's kept as it is, and that one fix can't make loose.
   claim every horse in census.grouping.alone {
-    if horse < companions.size
-        and has_left_everyone(census, horse, companions[horse])
+    if horse < learned.companions.size
+        and has_left_everyone(census, horse, learned.companions[horse])
         and not keeping.has_left_pasture(census, horse)
-        and companions[horse].any(
+        and learned.companions[horse].any(
           other => census.is_heard(other) and surely_counts(census, keeping, horse, other)
         ) {
       result.any(stray => stray.horse == horse)
@@ -63,20 +59,20 @@ pub fn find(
   claim every stray in result { is_kept_alike(census, keeping, stray) }
 
   // Only a leaver can be a stray, and each one is if all the horses are free.
-  spec leavers = find_leavers(census, companions, find_sides(census, companions))
+  spec leavers = find_leavers(census, learned.companions, find_sides(census, learned.companions))
   claim every stray in result { leavers.any(leaver => leaver.horse == stray.horse) }
   claim every leaver in leavers {
     if keeping.pastures.is_empty() { result.any(stray => stray.horse == leaver.horse) }
   }
 
   standings = census.grouping.standings()
-  sides = find_sides(census, companions)
-  found = find_leavers(census, companions, sides)
+  sides = find_sides(census, learned.companions)
+  found = with_newcomers(census, learned, sides, find_leavers(census, learned.companions, sides))
   var strays = List<Stray>()
   for done, leaver in found {
     invariant every stray in strays {
-      stray.horse < companions.size
-        and is_cut_off(census, stray.horse, stray.has_left, companions[stray.horse])
+      stray.horse < learned.companions.size
+        and is_cut_off(census, stray.horse, stray.has_left, learned.companions[stray.horse])
     }
 
     invariant every earlier in found[..done] {
@@ -86,7 +82,7 @@ pub fn find(
     }
 
     stray = as_stray(census, keeping, standings, sides, leaver) else continue
-    proof fewer_are_cut_off(census, leaver, stray, companions)
+    proof fewer_are_cut_off(census, leaver, stray, learned.companions)
     strays.push(stray)
   }
 
@@ -101,9 +97,9 @@ proof fn fewer_are_cut_off(census: Census, leaver: Leaver, stray: Stray, compani
   claim is_cut_off(census, stray.horse, stray.has_left, companions[stray.horse])
 }
 
-pub proof fn keeping_makes_no_stray(census: Census, companions: [List<Size>], keeping: Keeping) {
-  claim if find(census, companions, keeping) returns if_kept
-      and find(census, companions) returns if_free {
+pub proof fn keeping_makes_no_stray(census: Census, learned: Learned, keeping: Keeping) {
+  claim if find(census, learned, keeping) returns if_kept
+      and find(census, learned) returns if_free {
     every stray in if_kept { if_free.any(one => one.horse == stray.horse) }
   }
 }
@@ -350,6 +346,54 @@ fn as_leaver(
   own_side = 1 + heard.size - parted.size
   if larger_party(sides, own_side, parted) is none { return none }
   Leaver { horse, own_side, parted }
+}
+
+// Adds to each leaver's own side the newcomers that are with it, and keeps those that are still
+// outnumbered.
+fn with_newcomers(
+  census: Census,
+  learned: Learned,
+  sides: [Standing],
+  leavers: [Leaver],
+) -> List<Leaver> {
+  heard = census.grouping.standings().map(standing => standing is not :unheard)
+  if not leavers.any(leaver => learned.newcomers[leaver.horse].any(other => heard[other])) {
+    return leavers
+  }
+
+  groups = find_groups(census, learned, heard)
+  leavers.filter_map(leaver => {
+    horse = leaver.horse
+    left = Set.of(leaver.parted.map(other => sides[other]))
+    joined = learned.newcomers[horse].count(other => {
+      if groups[other] != groups[horse] { return false }
+
+      // A horse that's quiet, or is changing sides, can put both sides in one group.
+      seems_left = left.has(sides[other]) and is_up_to_date(census, other, [horse])
+      not seems_left or parting.have_kept_near(census.believable[horse], census.believable[other])
+    })
+
+    own_side = leaver.own_side + joined
+    _ = try larger_party(sides, own_side, leaver.parted)
+    Leaver { ..leaver, own_side }
+  })
+}
+
+// Heard horses have the same number if companions and newcomers that have kept near link them.
+fn find_groups(census: Census, learned: Learned, heard: [Bool]) -> List<Size> {
+  var groups = UnionFind()
+  for horse, fixes in census.believable {
+    if not heard[horse] { continue }
+    for other in learned.companions[horse] + learned.newcomers[horse] {
+      if heard[other]
+          and groups.find(horse) != groups.find(other)
+          and parting.have_kept_near(fixes, census.believable[other]) {
+        _ = groups.union(horse, other)
+      }
+    }
+  }
+
+  groups.labels(census.horses.size)
 }
 
 // For comparing the sides of a split. Bands and lone horses count as one band here if companions

@@ -2,11 +2,16 @@ import ./pasture { Pasture }
 import ./steppe { fix, named, now }
 import ./track { Fix }
 
+fn without_newcomers(companions: [List<Size>]) -> Learned {
+  Learned { companions, newcomers: companions.map(_ => List<Size>()) }
+}
+
 // All of these horses are each other's companions.
 fn strays_among(tracks: [List<Fix>], keeping: Keeping = Keeping {}) -> List<Stray> {
   everyone = List.filled_by(tracks.size, horse => Size(horse))
   census = Census(tracks.map(fixes => named("Bor", fixes)), 1, now)
-  find(census, everyone.map(horse => everyone.filter(other => other != horse)), keeping)
+  companions = everyone.map(horse => everyone.filter(other => other != horse))
+  find(census, without_newcomers(companions), keeping)
 }
 
 fn staying_at(east: F64) -> List<Fix> { [fix(12, east), fix(6, east), fix(0, east)] }
@@ -94,7 +99,8 @@ test "a horse links two others even if it isn't their companion yet" {
   var tracks = long_line()
   tracks[1][12] = fix(0, 1.4, 4.0)
   census = Census(tracks.map(fixes => named("Bor", fixes)), 1, now)
-  expect find(census, [[2, 3, 4], [], [0, 3, 4], [0, 2, 4], [0, 2, 3]]) == []
+  companions: List<List<Size>> = [[2, 3, 4], [], [0, 3, 4], [0, 2, 4], [0, 2, 3]]
+  expect find(census, without_newcomers(companions)) == []
 }
 
 test "another band between a stray and its own doesn't link them" {
@@ -104,7 +110,7 @@ test "another band between a stray and its own doesn't link them" {
 
   census = Census(tracks.map(fixes => named("Bor", fixes)), 1, now)
   companions: List<List<Size>> = [[1, 2], [0, 2], [0, 1], [4], [3], [0, 1, 2], []]
-  expect find(census, companions) == [Stray { horse: 5, has_left: [0, 1, 2] }]
+  expect find(census, without_newcomers(companions)) == [Stray { horse: 5, has_left: [0, 1, 2] }]
 }
 
 test "a collar that reports seldom makes no stray with one wild position" {
@@ -245,4 +251,67 @@ test "a companion with just one position outside still counts" {
   ago = each(0, 1, 2)
   tracks[1][2 - ago] = fix(6 * ago, 6.0)
   expect strays_among(tracks, kept([0, 1])).map(stray => stray.horse) == [0, 1]
+}
+
+// The first horses are each other's companions, and the others are newcomers to all.
+fn strays_with_newcomers(known: [List<Fix>], newcomers: [List<Fix>]) -> List<Size> {
+  tracks = known + newcomers
+  herd = List.filled_by(tracks.size, horse => Size(horse))
+  companions = herd.map(one => herd.filter(other => other != one and max(one, other) < known.size))
+  learned = Learned {
+    companions,
+    newcomers: herd.map(
+      one => herd.filter(other => other != one and max(one, other) >= known.size)
+    ),
+  }
+
+  find(Census(tracks.map(fixes => named("Bor", fixes)), 1, now), learned).map(stray => stray.horse)
+}
+
+// A fix every six hours, up to now.
+fn passing(easts: [F64]) -> List<Fix> {
+  List.filled_by(easts.size, i => fix(6 * (easts.size - 1 - i), easts[i]))
+}
+
+// The first horse has left the other two, and is 4 km east of them.
+fn is_named_beside(easts: [F64]) -> Bool {
+  strays_with_newcomers([4.0, 0.0, 0.0].map(staying_at), [passing(easts)]) == [0]
+}
+
+test "a newcomer counts for a side from its second position there" {
+  expect is_named_beside([4.0]) and not is_named_beside([4.0, 4.0])
+  expect is_named_beside([0.0, 0.0, 4.0]) and not is_named_beside([0.0, 4.0, 4.0])
+  expect is_named_beside([0.0, 4.0, 0.0]) and is_named_beside([4.0, 0.0, 0.0])
+  expect not is_named_beside([5.9, 5.9, 5.9]) and is_named_beside([6.1, 6.1, 6.1])
+}
+
+test "a newcomer still counts if one of its positions is wild, even one of just two" {
+  wild = each(0.0, 30.0)
+  expect not is_named_beside([4.0, 4.0, wild]) and not is_named_beside([4.0, wild, 4.0])
+  expect not is_named_beside([4.0, wild]) and not is_named_beside([wild, 4.0])
+}
+
+test "an unheard newcomer doesn't count for its side" {
+  known = List.filled_by(3, horse => passing(List.filled(8, if horse == 0 { 9.0 } else { 0.0 })))
+  expect strays_with_newcomers(known, [reporting(24h, 9.0)]) == []
+  expect strays_with_newcomers(known, [reporting(25h, 9.0)]) == [0]
+}
+
+test "a newcomer isn't a companion that anyone has left" {
+  known = [9.0, 9.0, 0.0, 0.0].map(staying_at)
+  expect strays_with_newcomers(known, List.filled(3, staying_at(0.0))) == []
+}
+
+test "newcomers in a line all count for their side, whichever position is wild" {
+  var tracks = [20.0, 20.0, 20.0, 20.0, 0.0, 1.9, 3.8, 5.7].map(staying_at)
+  ago = each(0, 1, 2)
+  tracks[each(4..8)][2 - ago] = fix(6 * ago, each(-9.0, 20.0))
+  expect strays_with_newcomers(tracks[..5], tracks[5..]) == []
+}
+
+test "newcomers that stayed don't count for a leaver, though a companion is quiet or follows it" {
+  between = each(reporting(12h, 0.0), passing([0.0, 0.0, 0.0, 0.0, 9.0]))
+  stayer = passing(List.filled(5, 0.0))
+  known = [passing([0.0, 0.0, 0.0, 9.0, 9.0]), between, stayer, stayer, stayer]
+  expect strays_with_newcomers(known, List.filled(2, stayer)) == [0]
 }

@@ -13,7 +13,7 @@ fn excursions_of(tracks: [List<Fix>], camp: Place? = none, kept: [Size] = []) ->
   circle = Pasture { name: "Nuur", middle: place(0.0), radius: 100 }
   keeping = Keeping { pastures: Map.of(kept, horse => (horse, circle)) }
   census = Census(tracks.map(fixes => named("Bor", fixes)), 1, now)
-  find_excursions(census, companions.learn(census.believable, now), camp, keeping)
+  find_excursions(census, companions.learn(census.believable, now).companions, camp, keeping)
 }
 
 fn trend_of_pair(fixes: [Fix], camp: Place? = none) -> Trend? {
