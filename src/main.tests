@@ -1462,3 +1462,28 @@ test "horses that join an unrelated band are strays, however large it is" {
     expect report.contains("\nStray: Bor, Khar, 22 km north of band ")
   })
 }
+
+test "a stray that's standing still isn't said to have come from its wild position" {
+  latitudes = List.filled<Str>(7, "47.2") + ["47.5", "47.2"]
+  with_server(() => {
+    graze_by_nuur(at_nuur(five), pass_through(["Bor"], latitudes))
+    expect ask("REPORT").lines()[1]
+      == "Begin with Bor, 23 km north of camp, at 47.2000,106.1000, 1 h ago. Search 4 km around."
+  })
+}
+
+test "a stray that's walking on is said to have come from its position before" {
+  with_server(() => {
+    graze_by_nuur(at_nuur(five), pass_through(["Bor"], ["47.1", "47.15", "47.2"]))
+    expect ask("REPORT").lines()[1].contains(" Had come 6 km north in 6 h. ")
+  })
+}
+
+test "a stray's way isn't measured from a wild position of the band that it left" {
+  with_server(() => {
+    exceptions = pass_through(["Saaral"], ["46.9", "46.9"]) + pass_through(["Bor"], ["47.36"])
+    graze_by_nuur(at_nuur(five[..3]), exceptions)
+    expect ask("REPORT")
+      .ends_with("\nStray: Saaral, 11 km south of band 1, at 46.9000,106.1000, 1 h ago.")
+  })
+}
