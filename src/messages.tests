@@ -178,3 +178,34 @@ test "lone horses that are out follow the bands, and a stray isn't named twice" 
     Stray: Saaral, 32 km west of band 1, at 47.0000,105.7363, 2 h ago.
     """
 }
+
+type BandSize = Int where 2 <= it <= 5
+type KmPerRound = Int where 0 <= it <= 10
+type WildKm = Int where 25 <= it <= 100
+
+test "a stray's course and its way from its band are the true ones, whichever position is wild" (
+  size: BandSize,
+  pace: KmPerRound,
+  error: WildKm,
+) {
+  // The band stays put. The stray walks east at a steady pace, and is now 50 km from it.
+  easts = List.filled_by(4, i => F64(50 - pace * (3 - i)))
+  truth = List.filled(size, grazer("Khar", 0.0, [0.0, 0.0, 0.0, 0.0])) + [grazer("Bor", 0.0, easts)]
+  for spoiled, horse in truth {
+    // The stray itself is shown at its latest position, even if that may be wild.
+    for ago in Int(spoiled == size)..4 {
+      var horses = copy truth, fixes = copy horse.track.fixes
+      edit wild = fixes[fixes.size - 1 - ago]
+      wild.place = steppe.place(0.0, F64(error))
+      horses[spoiled] = named(horse.name, fixes)
+
+      message = short_report(Census(horses, 1, now), none)
+      expect message.contains("\nStray: Bor, 50 km east of band 1, ")
+      if pace == 0 or (spoiled == size and ago == 1) {
+        expect not message.contains("Had come")
+      } else if pace > 1 {
+        expect message.contains(" Had come {pace} km east in 6 h. ")
+      }
+    }
+  }
+}
