@@ -160,6 +160,10 @@ The owner has accepted these limits, and README.md gives each.
 - Several horses are shown at the latest position of one of the three that reported last, the one
   nearest the others. Of two horses, it's the one that has leapt less, or else the fresher. A single
   horse is shown at its latest possible position, even if that may be wild.
+- "Had come" is the way from the position before the latest, if that's over 1 km. It's left out if
+  that position is further from both the one before it and the latest than those two are from each
+  other. So it's also left out for a horse that really has doubled back.
+- A stray's way is measured from where BANDS shows the band or the horse that its line names.
 - The report never leaves out a stray or an unheard horse to stay short.
 
 ### Names and collars

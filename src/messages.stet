@@ -167,8 +167,7 @@ fn begin_line(census: Census, horses: [Size], camp: Place?) -> Text {
   if camp is some(home) { line.add(", {way(home, fix.place)} of camp") }
   line.add(", {sighting(census, fix)}.")
 
-  if census.believable[guide].last_where(other => other.at < fix.at) is some(previous)
-      and previous.place.distance_to(fix.place) > closeness.band_spread {
+  if came_from(census.believable[guide]) is some(previous) {
     line.add(" Had come {way(previous.place, fix.place)} in {how_long(fix.at - previous.at)}.")
   }
 
@@ -178,6 +177,17 @@ fn begin_line(census: Census, horses: [Size], camp: Place?) -> Text {
   }
 
   line
+}
+
+// The fix before the latest, unless the horse has hardly moved since or that fix looks wild.
+fn came_from(fixes: [Fix]) -> Fix? {
+  [.., previous, latest] = fixes else return none
+  last_leg = previous.place.distance_to(latest.place)
+  if last_leg <= closeness.band_spread { return none }
+
+  [.., before, _, _] = fixes else return previous
+  straight = before.place.distance_to(latest.place)
+  if min(before.place.distance_to(previous.place), last_leg) > straight { none } else { previous }
 }
 
 fn excursion_line(census: Census, excursion: Excursion) -> Text {
@@ -206,11 +216,12 @@ fn loose_line(census: Census, party: LooseParty) -> Text {
 fn stray_line(census: Census, party: StrayParty) -> Text {
   fix = census.locate(party.horses)
   companion = party.has_left[0]
-  left = match census.grouping.bands.find_where(band => band.has(companion)) {
-    some(band) => "band {census.following.numbers[band]}"
-    none => census.horses[companion].name
+  (left, from) = match census.grouping.bands.find_where(band => band.has(companion)) {
+    some(band) =>
+      ("band {census.following.numbers[band]}", census.locate(census.grouping.bands[band]))
+    none => (census.horses[companion].name, census.locate([companion]))
   }
 
-  distance = "{way(census.locate(party.has_left).place, fix.place)} of {left}"
+  distance = "{way(from.place, fix.place)} of {left}"
   "Stray: {names(census, party.horses)}, {distance}, {sighting(census, fix)}."
 }

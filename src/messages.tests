@@ -209,3 +209,11 @@ test "a stray's course and its way from its band are the true ones, whichever po
     }
   }
 }
+
+test "a course isn't given from a position that's further from each neighbor than they're apart" {
+  expect came_from([fix(12, 0.0), fix(6, 9.0), fix(0, 4.0)]) is none
+  expect came_from([fix(12, 0.0), fix(6, 9.0), fix(0, 5.0)]) == fix(6, 9.0)
+  expect came_from([fix(12, 5.0), fix(6, 9.0), fix(0, 0.0)]) == fix(6, 9.0)
+  expect came_from([fix(12, 0.0), fix(6, 8.0), fix(0, 4.0)]) == fix(6, 8.0)
+  expect came_from([fix(6, 9.0), fix(0, 0.0)]) == fix(6, 9.0)
+}
