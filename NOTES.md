@@ -1,10 +1,7 @@
 # Notes
 
 ## Open questions
-- **Should a spare collar's positions from before the `REPLACE` ever count?** They may be from
-  another horse, or from the saddlebag, so by rule 9 they all get `ERR too_old`. That's so even for
-  a collar that's new, or that this horse wore before, which `ADD` would let send them. So the
-  positions between putting the spare on and sending `REPLACE` are lost.
+None.
 
 ## Rules that must always hold
 Families should set their collars to report together. Rules 1 and 7 hold within the limits under
@@ -23,7 +20,8 @@ Families should set their collars to report together. Rules 1 and 7 hold within 
 8. With collars that report together and lose nothing, a horse within 2 km of its band is no stray,
    and one that goes over 2 km from every other horse is named at its second position, if it has
    left a companion that counts (see "Pastures").
-9. A horse never gets positions from before a collar was moved to it.
+9. A horse never gets positions from before a collar was moved to it. A spare's positions from
+   before the `REPLACE` never count, even if it's new or this horse wore it before.
 10. A kept, heard horse whose last two possible positions are outside its pasture is named as loose,
     exactly once. No other horse is.
 11. One wild position never makes a horse that stays on its pasture loose.
