@@ -9,7 +9,7 @@ import ./pasture { Pasture }
 import ./report { StrayParty }
 import ./state { Event }
 import ./track { day, Fix }
-import ./usual_range { Excursion }
+import ./usual_range { Excursion, Trend }
 
 // Rounds down.
 fn how_long(time: Duration) -> Text {
@@ -87,6 +87,10 @@ fn wording(census: Census, line: Line) -> Text {
 
   claim if line is :loose(party) { result.starts_with("Loose: {names(census, party.horses)}, ") }
   claim if line is :stray(party) { result.starts_with("Stray: {names(census, party.horses)}, ") }
+  claim if line is :excursion(excursion) and excursion.band is none {
+    result.starts_with("{heading(excursion.trend)}: {names(census, excursion.horses)}, ")
+  }
+
   claim if line is :band(band) {
     result.starts_with(
       "Band {census.following.numbers[band]}: {names(census, census.grouping.bands[band])}, at "
@@ -190,13 +194,13 @@ fn came_from(fixes: [Fix]) -> Fix? {
   if min(before.place.distance_to(previous.place), last_leg) > straight { none } else { previous }
 }
 
-fn excursion_line(census: Census, excursion: Excursion) -> Text {
-  label = match excursion.trend {
-    :heading_out => "Heading out"
-    :staying_out => "Staying out"
-    :coming_back => "Coming back"
-  }
+table heading(trend: Trend) -> Str {
+  :heading_out => "Heading out"
+  :staying_out => "Staying out"
+  :coming_back => "Coming back"
+}
 
+fn excursion_line(census: Census, excursion: Excursion) -> Text {
   horses = excursion.horses
   who = match excursion.band {
     some(band) => "band {census.following.numbers[band]} ({names(census, horses)})"
@@ -204,7 +208,7 @@ fn excursion_line(census: Census, excursion: Excursion) -> Text {
   }
 
   distance = "{kilometers(excursion.distance)} from its usual ground"
-  "{label}: {who}, {distance}, {sighting(census, census.locate(horses))}."
+  "{heading(excursion.trend)}: {who}, {distance}, {sighting(census, census.locate(horses))}."
 }
 
 fn loose_line(census: Census, party: LooseParty) -> Text {

@@ -35,6 +35,12 @@ spec fn names_stray(lines: [Line], horse: Size) -> Bool {
   any line in lines { line is :stray(party) and party.horses.has(horse) }
 }
 
+spec fn names_out(lines: [Line], horse: Size) -> Bool {
+  any line in lines {
+    line is :excursion(excursion) and excursion.horses.has(horse)
+  }
+}
+
 spec fn Line.times_loose(self, horse: Size) -> Int {
   if self is :loose(party) { party.horses.count(one => one == horse) } else { 0 }
 }
@@ -110,9 +116,16 @@ pub fn short_report(census: Census, camp: Place?, keeping: Keeping) -> List<Line
     if result.has(:unheard(horse, true)) { keeping.is_outside(census, horse) }
   }
 
-  // A horse that's in no band is never left out.
+  // A horse that's in no band is never left out, and is named in just one way.
   claim every horse in census.grouping.alone {
-    result.has(:alone(horse)) != (names_stray(result, horse) or keeping.is_loose(census, horse))
+    result.has(:alone(horse))
+      != (names_stray(result, horse) or keeping.is_loose(census, horse) or names_out(result, horse))
+  }
+
+  claim every horse in census.grouping.alone {
+    if names_out(result, horse) {
+      not names_stray(result, horse) and not keeping.is_loose(census, horse)
+    }
   }
 
   found = report.prepare(census, camp, keeping)
@@ -143,16 +156,14 @@ pub fn short_report(census: Census, camp: Place?, keeping: Keeping) -> List<Line
   lines = opening + excursions + loose + parties + alone + unheard + closing
   prove every party in found.strays { lines.has(:stray(party)) }
 
-  prove every horse: Size {
-    lines.has(:alone(horse)) == (census.grouping.alone.has(horse) and not found.to_fetch.has(horse))
-  }
+  prove every one in found.excursions { lines.has(:excursion(one)) }
+  prove every horse: Size { names_out(lines, horse) == found.is_out(horse) }
 
-  // A lone horse is in no band, so it's to be fetched only as a stray or as loose.
-  prove every horse in census.grouping.alone {
-    found.to_fetch.has(horse)
-      == (report.has_horse(found.strays, horse) or keeping.is_loose(census, horse))
-  } by {
-    prove census.grouping.times_placed(horse) <= 1
+  prove every horse: Size {
+    lines.has(:alone(horse))
+      == (census.grouping.alone.has(horse)
+        and not found.to_fetch.has(horse)
+        and not found.is_out(horse))
   }
 
   lines

@@ -1,5 +1,6 @@
 // Whether two horses have parted, judged so that no one fix decides it.
 import ./closeness { Stretch }
+import ./rounds
 import ./track { Fix, half_spacing }
 
 // One horse's latest fix, which is too far from where the other was at the time.
@@ -15,6 +16,13 @@ pub spec fn are_far_twice(a: [Fix], b: [Fix]) -> Bool {
     and b.size >= 2
     and are_far_at_once(a[a.size - 1], b[b.size - 1])
     and are_far_at_once(a[a.size - 2], b[b.size - 2])
+}
+
+pub spec fn are_out_of_sight_twice(a: [Fix], b: [Fix]) -> Bool {
+  a.size >= 2
+    and b.size >= 2
+    and rounds.are_out_of_sight(a[a.size - 1], b[b.size - 1])
+    and rounds.are_out_of_sight(a[a.size - 2], b[b.size - 2])
 }
 
 // Whether a horse's latest fix is over 1 km from the other's fix just before or just after it.
@@ -120,14 +128,26 @@ fn gap_in_sight(a: [Fix], b: [Fix], ago: Size) -> Int? {
 // Whether one of them was in sight of the other at all but one of its last three fixes, since that
 // one may be wild. A collar's first fix isn't enough.
 pub fn have_kept_near(a: [Fix], b: [Fix]) -> Bool {
+  claim if track.are_spaced(a) and track.are_spaced(b) and are_out_of_sight_twice(a, b) {
+    not result
+  }
+
   a.size >= 2 and b.size >= 2 and (times_out_of_sight(a, b) <= 1 or times_out_of_sight(b, a) <= 1)
 }
 
 fn times_out_of_sight(fixes: [Fix], other_fixes: [Fix]) -> Int {
+  claim if track.are_spaced(other_fixes) and are_out_of_sight_twice(fixes, other_fixes) {
+    result >= 2
+  }
+
   fixes.last_items(3).count(fix => not may_be_in_sight(fix, other_fixes))
 }
 
 fn may_be_in_sight(fix: Fix, other_fixes: [Fix]) -> Bool {
+  claim every other in other_fixes {
+    if track.are_spaced(other_fixes) and rounds.are_out_of_sight(fix, other) { not result }
+  }
+
   stretch = closeness.stretch_around(other_fixes, fix.at) else {
     last = other_fixes[other_fixes.size - 1]
     return fix.place.distance_to(last.place) <= closeness.sight_after(fix.at - last.at)

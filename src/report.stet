@@ -28,6 +28,10 @@ pub spec fn has_horse(parties: [StrayParty], horse: Int) -> Bool {
   any party in parties { party.horses.any(one => one == horse) }
 }
 
+spec fn is_still_out(excursions: [Excursion], horse: Size) -> Bool {
+  any one in excursions { one.horses.has(horse) and one.trend is not :coming_back }
+}
+
 pub fn prepare(census: Census, camp: Place?, keeping: Keeping = Keeping {}) -> Report {
   // It has each stray that was found, and no other.
   spec found =
@@ -41,17 +45,19 @@ pub fn prepare(census: Census, camp: Place?, keeping: Keeping = Keeping {}) -> R
     times_named(result.loose, horse) == Int(keeping.is_loose(census, horse))
   }
 
-  // Every stray and loose horse is to be fetched, and any other only with its band.
+  // The horses to fetch are the strays, the loose ones, and those that are out and not coming back.
   claim every horse: Size {
-    if has_horse(result.strays, horse) or keeping.is_loose(census, horse) {
-      result.to_fetch.has(horse)
-    }
+    result.to_fetch.has(horse)
+      == (has_horse(result.strays, horse)
+        or keeping.is_loose(census, horse)
+        or is_still_out(result.excursions, horse))
   }
 
-  claim every horse in result.to_fetch {
-    has_horse(result.strays, horse)
-      or keeping.is_loose(census, horse)
-      or census.grouping.bands.any(band => band.has(horse))
+  // A horse that's in no band isn't out as well as a stray or loose.
+  claim every horse in census.grouping.alone {
+    if result.is_out(horse) {
+      not has_horse(result.strays, horse) and not keeping.is_loose(census, horse)
+    }
   }
 
   learned = companions.learn(census.believable, census.now, census.ranking)
@@ -59,24 +65,13 @@ pub fn prepare(census: Census, camp: Place?, keeping: Keeping = Keeping {}) -> R
   strayed = parties.flat_map(party => party.horses)
   excursions = usual_range.find_excursions(census, learned.companions, camp, keeping, strayed)
   loose = keeping.find_loose(census)
-
-  var errands = parties.map(party => Errand { horses: party.horses, is_heading_out: false })
-  for excursion in excursions {
-    invariant every party in parties { errands.any(errand => errand.horses == party.horses) }
-    invariant every errand in errands {
-      every horse in errand.horses {
-        has_horse(parties, horse) or census.grouping.bands.any(band => band.has(horse))
-      }
-    }
-
-    if excursion.trend is :coming_back { continue }
-    is_heading_out = excursion.trend is :heading_out
-    errands.push(Errand { horses: excursion.horses, is_heading_out })
+  errands = list_errands(parties, excursions, loose)
+  prove every horse: Size { strayed.has(horse) == has_horse(parties, horse) }
+  prove every horse in census.grouping.alone {
+    every band in census.grouping.bands { not band.has(horse) }
+  } by {
+    prove census.grouping.times_placed(horse) <= 1
   }
-
-  errands.extend(loose.map(party => Errand { horses: party.horses, is_heading_out: true }))
-  prove every party in parties { errands.any(errand => errand.horses == party.horses) }
-  prove every party in loose { errands.any(errand => errand.horses == party.horses) }
 
   Report {
     loose,
@@ -86,6 +81,25 @@ pub fn prepare(census: Census, camp: Place?, keeping: Keeping = Keeping {}) -> R
     begin_with: most_urgent(census, errands) else freshest_unheard(census),
     knows_companions: learned.companions.any(found => not found.is_empty()),
   }
+}
+
+fn list_errands(
+  parties: [StrayParty],
+  excursions: [Excursion],
+  loose: [LooseParty],
+) -> List<Errand> {
+  claim every horse: Size {
+    result.any(errand => errand.horses.has(horse))
+      == (has_horse(parties, horse)
+        or is_still_out(excursions, horse)
+        or loose.any(party => party.horses.has(horse)))
+  }
+
+  parties.map(party => Errand { horses: party.horses, is_heading_out: false })
+    + excursions
+      .filter(one => one.trend is not :coming_back)
+      .map(one => Errand { horses: one.horses, is_heading_out: one.trend is :heading_out })
+    + loose.map(party => Errand { horses: party.horses, is_heading_out: true })
 }
 
 fn into_parties(census: Census, found: [strays.Stray]) -> List<StrayParty> {

@@ -69,7 +69,7 @@ pub spec fn is_by_itself(census: Census, horse: Size, fix: Fix) -> Bool {
   }
 }
 
-spec fn are_out_of_sight(a: Fix, b: Fix) -> Bool {
+pub spec fn are_out_of_sight(a: Fix, b: Fix) -> Bool {
   a.at == b.at and a.place.distance_to(b.place) > 2_000 and b.place.distance_to(a.place) > 2_000
 }
 

@@ -59,7 +59,9 @@ pub fn find(census: Census, learned: Learned, keeping: Keeping = Keeping {}) -> 
   claim every stray in result { is_kept_alike(census, keeping, stray) }
 
   // Only a leaver can be a stray, and each one is if all the horses are free.
-  spec leavers = find_leavers(census, learned.companions, find_sides(census, learned.companions))
+  spec all_sides = find_sides(census, learned.companions)
+  spec leavers =
+    with_newcomers(census, learned, all_sides, find_leavers(census, learned.companions, all_sides))
   claim every stray in result { leavers.any(leaver => leaver.horse == stray.horse) }
   claim every leaver in leavers {
     if keeping.pastures.is_empty() { result.any(stray => stray.horse == leaver.horse) }
@@ -256,6 +258,7 @@ spec fn are_far_twice(census: Census, a: Size, b: Size) -> Bool {
 proof fn reported_together(census: Census, horse: Size, other: Size) {
   require rounds.has_gone_off(census, horse) and other != horse and census.is_heard(other)
   claim are_far_twice(census, horse, other)
+  claim parting.are_out_of_sight_twice(census.believable[horse], census.believable[other])
 
   spec own = census.believable[horse]
   spec others = census.believable[other]
@@ -356,6 +359,19 @@ fn with_newcomers(
   sides: [Standing],
   leavers: [Leaver],
 ) -> List<Leaver> {
+  proved require every leaver in leavers { is_outnumbered(sides, leaver) }
+  claim every leaver in result { is_outnumbered(sides, leaver) }
+
+  // Newcomers make no leaver, and aren't among those that anyone has left.
+  claim every leaver in result {
+    leavers.any(one => one.horse == leaver.horse and one.parted == leaver.parted)
+  }
+
+  // They don't count for a horse that has gone off by itself.
+  claim every leaver in leavers {
+    if rounds.has_gone_off(census, leaver.horse) { result.has(leaver) }
+  }
+
   heard = census.grouping.standings().map(standing => standing is not :unheard)
   if not leavers.any(leaver => learned.newcomers[leaver.horse].any(other => heard[other])) {
     return leavers
@@ -366,7 +382,7 @@ fn with_newcomers(
     horse = leaver.horse
     left = Set.of(leaver.parted.map(other => sides[other]))
     joined = learned.newcomers[horse].count(other => {
-      if groups[other] != groups[horse] { return false }
+      if other == horse or groups[other] != groups[horse] { return false }
 
       // A horse that's quiet, or is changing sides, can put both sides in one group.
       seems_left = left.has(sides[other]) and is_up_to_date(census, other, [horse])
@@ -381,19 +397,51 @@ fn with_newcomers(
 
 // Heard horses have the same number if companions and newcomers that have kept near link them.
 fn find_groups(census: Census, learned: Learned, heard: [Bool]) -> List<Size> {
+  proved require every horse, is_heard in heard {
+    if is_heard { census.is_heard(horse) }
+  }
+
+  claim every horse, own in result {
+    every other, group in result {
+      if rounds.has_gone_off(census, horse) and other != horse { group != own }
+    }
+  }
+
   var groups = UnionFind()
   for horse, fixes in census.believable {
+    invariant leaves_loners_out(census, groups)
+
     if not heard[horse] { continue }
     for other in learned.companions[horse] + learned.newcomers[horse] {
+      invariant leaves_loners_out(census, groups)
+
       if heard[other]
           and groups.find(horse) != groups.find(other)
           and parting.have_kept_near(fixes, census.believable[other]) {
+        prove not rounds.has_gone_off(census, horse) by {
+          if rounds.has_gone_off(census, horse) { reported_together(census, horse, other) }
+        }
+
+        prove not rounds.has_gone_off(census, other) by {
+          if rounds.has_gone_off(census, other) { reported_together(census, other, horse) }
+        }
+
         _ = groups.union(horse, other)
       }
     }
   }
 
   groups.labels(census.horses.size)
+}
+
+spec fn leaves_loners_out(census: Census, groups: UnionFind) -> Bool {
+  every horse: Size {
+    every other: Size {
+      if rounds.has_gone_off(census, horse) and other != horse {
+        groups.smallest_in_set(other) != groups.smallest_in_set(horse)
+      }
+    }
+  }
 }
 
 // For comparing the sides of a split. Bands and lone horses count as one band here if companions

@@ -59,6 +59,16 @@ pub fn find_excursions(
     }
   }
 
+  // A horse is named by itself only if it's free, in no band and no stray.
+  claim every excursion in result {
+    if excursion.band is none {
+      excursion.horses is [horse]
+        and census.grouping.alone.has(horse)
+        and not keeping.pastures.has(horse)
+        and not strays.has(horse)
+    }
+  }
+
   halves = census.believable.map(fixes => older_half(fixes))
   standings = census.grouping.standings()
   var excursions = List<Excursion>()
