@@ -1,7 +1,7 @@
 #!/usr/bin/env python3
 # Runs the built server with the largest herd: 1,000 horses in 50 bands, with a month of fixes. It
 # checks the report, with the horses free, on 100 pastures and then with spare collars, and that it
-# survives a kill.
+# survives a kill. Then a second herd, with some new collars, scatters far outside its range.
 #
 # FIXES_A_DAY may be up to 48, the most that a collar may send.
 import hashlib, hmac, os, socket, subprocess, time
@@ -15,9 +15,9 @@ SPARES = [f"s{horse}".ljust(32, "-") for horse in range(HORSES)]
 PASTURES = [f"p{number}".ljust(80, "-") for number in range(101)]
 
 
-def start():
+def start(*flags):
     server = subprocess.Popen(
-        [os.environ["PROGRAM"], "--listen", f"127.0.0.1:{PORT}"],
+        [os.environ["PROGRAM"], "--listen", f"127.0.0.1:{PORT}", *flags],
         env={**os.environ, "FAMILY_TOKEN": TOKEN, "GATEWAY_KEY": KEY},
         stdout=subprocess.PIPE,
     )
@@ -56,18 +56,29 @@ def send_fixes(gateway, fixes):
     raise AssertionError("the fixes were never acknowledged")
 
 
-def send_month():
+# A horse's place that many seconds ago, or None if its collar sent nothing.
+def in_bands(horse, age):
+    if horse == SILENT and age <= 3 * 86400:
+        return None
+    north = 47.2 if horse == STRAY and age < 2 * 86400 else 47 + horse % BAND_SIZE * 0.0002
+    return f"{north:.4f} {100 + horse // BAND_SIZE * 0.2:.4f}"
+
+
+# One band until a day ago, and then each horse is 1.2 km from the next. The last 100 collars are new.
+def scattered(horse, age):
+    if age > 86400:
+        return "47 100" if horse < 900 else None
+    return "46.6 100" if horse == STRAY else f"{47.4 + horse // 32 * 0.011:.4f} {100 + horse % 32 * 0.016:.4f}"
+
+
+def send_month(place_of):
     gateway = socket.socket(socket.AF_INET, socket.SOCK_DGRAM)
     gateway.connect(("127.0.0.1", PORT))
     gateway.settimeout(2)
     now = int(time.time())
     for turn in reversed(range(30 * FIXES_A_DAY - FIXES_A_DAY // 2)):
         age = 3600 + turn * 86400 // FIXES_A_DAY
-        fixes = []
-        for horse in range(HORSES):
-            north = 47.2 if horse == STRAY and age < 2 * 86400 else 47 + horse % BAND_SIZE * 0.0002
-            if horse != SILENT or age > 3 * 86400:
-                fixes.append((COLLARS[horse], now - age, f"{north:.4f} {100 + horse // BAND_SIZE * 0.2:.4f}"))
+        fixes = [(COLLARS[horse], now - age, place) for horse in range(HORSES) if (place := place_of(horse, age))]
         for first in range(0, len(fixes), 100):
             send_fixes(gateway, fixes[first : first + 100])
 
@@ -83,7 +94,7 @@ server = start()
 try:
     added = ask(*(f"ADD {COLLARS[horse]} horse {horse}" for horse in range(HORSES + 1)))
     assert added == [["OK"]] * HORSES + [["ERR herd_full"]]
-    timed("fixes", send_month)
+    timed("fixes", lambda: send_month(in_bands))
 
     [report] = timed("REPORT", lambda: ask("REPORT"))
     assert report[0] == "999 of 1,000 horses heard, 1 to fetch.", report
@@ -133,5 +144,13 @@ try:
 
     server.terminate()
     assert server.wait(30) == 0
+
+    server = start("--data", "scattered")
+    assert ask(*(f"ADD {COLLARS[horse]} horse {horse}" for horse in range(HORSES))) == [["OK"]] * HORSES
+    send_month(scattered)
+    [report] = timed("REPORT, scattered", lambda: ask("REPORT"))
+    assert report[0] == "1000 of 1,000 horses heard, 900 to fetch.", report[0]
+    headings = [line.split(":")[0] for line in report[2:]]
+    assert headings == ["Staying out"] * 899 + ["Stray"] + ["Alone"] * 100, headings
 finally:
     server.kill()
