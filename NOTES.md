@@ -1,11 +1,17 @@
 # Notes
 
 ## Open questions
-None.
+- **Should one wild position be able to call off the fetching of a horse that's out?** A lone horse
+  goes by two positions. If the earlier is wild and further out, it's "Coming back" for a round, and
+  if either falls on its usual ground, it's "Alone". One wild position can likewise hide a band in
+  which just two collars have a say. That's the rules as given, but it strains rule 17.
+- **Should collars that can't be judged yet take away the others' say?** They do. If two horses are
+  collared in a band that's out, and their first positions come five hours after the others' last,
+  the band isn't named until more positions arrive.
 
 ## Rules that must always hold
-Families should set their collars to report together. Rules 1 and 7 hold within the limits under
-"What the positions can't settle".
+Families should set their collars to report together. Rules 1, 7, 17 and 18 hold within the limits
+under "What the positions can't settle".
 
 1. One wild position never declares a stray, whichever horse's collar sent it. In a band that has
    kept together, however widely it's spread, nor does one lost position.
@@ -21,7 +27,7 @@ Families should set their collars to report together. Rules 1 and 7 hold within 
    and one that goes over 2 km from every other horse is named at its second position, if it has
    left a companion that counts (see "Pastures").
 9. A horse never gets positions from before a collar was moved to it. A spare's positions from
-   before the `REPLACE` never count, even if it's new or this horse wore it before.
+   before the `REPLACE` never count, even if no other horse has worn it.
 10. A kept, heard horse whose last two possible positions are outside its pasture is named as loose,
     exactly once. No other horse is.
 11. One wild position never makes a horse that stays on its pasture loose.
@@ -132,6 +138,10 @@ The owner has accepted these limits, and README.md gives each.
 - A collar that's stuck on one place is believed, so its horse may be a stray or loose there.
 - A collar that has sent only impossible positions for 30 days is heard again.
 - An unheard horse doesn't count for its side, so it can tip an even split.
+- New collars count for their own side but aren't companions, so they can keep leavers from being
+  named.
+- Where two horses have been together on about half of the days, a wild position may tip whether
+  they're companions, and so name horses that would otherwise have become normal.
 - A wide, fast band with collars on their own hours can, rarely, get a false stray.
 
 ### Range and report
@@ -150,6 +160,8 @@ The owner has accepted these limits, and README.md gives each.
   both at its last position and at the last one that's five hours or more before that. For its
   heading, for fetching and for where to begin, it's a band of one. Its line takes the place of its
   "Alone" line. Those lines follow the bands' lines, and go by collar.
+- One true position away and one wild one count as two there, as they do for a stray. A lone horse
+  with a new collar and no companions has no range yet, so it's only "Alone".
 - If a lone horse's ground is known from just three days, and one of them has a single position,
   two days make ground usual. That position may be wild.
 - The search begins with a band that's heading out or a line of loose horses, then with the most

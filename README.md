@@ -58,7 +58,7 @@ Nothing is encrypted, so use a private network or a tunnel to reach the server f
 | `FREE collar…` | Frees horses. Every horse starts free. |
 | `DROP pasture` | Forgets a pasture that has no horses. |
 | `PASTURES` | The camp and then the other pastures, oldest first, with their horses. |
-| `REPORT` | The short message: where to begin, bands outside their range, loose horses, strays, and horses that are alone or unheard. |
+| `REPORT` | The short message: where to begin, bands and lone horses [outside their range](#when-horses-are-out), loose horses, strays, and horses that are alone or unheard. |
 | `BANDS` | Every horse, in its band, alone or unheard. |
 | `HISTORY` | The last 100 times that a band formed, split or rejoined. |
 
@@ -131,6 +131,22 @@ With collars on their own hours, it takes longer and the horse has to go further
 
 If the band is traveling at 1 km/h, the horse may have to be 20 km from it.
 
+A horse with a new collar counts for its own side of a split from its second position there. Horses
+that have been apart from that side on three days, and aren't its companions, don't count.
+
+## When horses are out
+A band is out if most of its free horses, and at least two, are over 10 km from their usual ground,
+or over 5 km both now and five hours before. A horse has no say in that once two of the band's free
+horses have reported five hours or more after it, but it's still fetched with the band.
+
+A free horse that's in no band and is no stray is out if it's over 5 km from its usual ground, both
+now and five hours before. It's then named as a band would be, and not as alone:
+
+    Staying out: Bor, 40 km from its usual ground, at 47.3600,106.1000, 1 h ago.
+
+Usual ground isn't known until the horse's collar, or a companion's, has reported for six days. One
+wild position can hide a lone horse that's out for a round or two, or have it "Coming back".
+
 ## What the positions can't settle
 With collars on their own hours:
 - **A split in three.** Two parts can be taken for one larger band, and then an equal third part is
@@ -143,12 +159,18 @@ With collars on their own hours:
 
 With any collars:
 - **Lost positions can hide a near stray,** as above.
-- **One true position away and one wild one count as two,** so they can make a loose horse or a
-  stray, even of a companion that stayed.
+- **One true position away and one wild one count as two,** so they can make a horse loose, or out
+  by itself, or a stray, even a companion that stayed.
 - **A band that joins one at least as large,** on that one's usual ground, isn't named.
 - **A collar that's stuck on one place** is believed.
 - **A collar that has sent only impossible positions for 30 days** is heard again.
-- **An unheard horse can tip an even split,** since it doesn't count for its side.
+- **An unheard horse can tip an even split,** since it doesn't count for its side. So can a collar
+  that has sent only one position.
+- **New collars can keep leavers from being named.** For about three days their horses count for the
+  side that they're on, even in another band that the leavers join, but aren't companions that
+  anyone has left.
+- **A wild position may tip whether two horses are companions,** if they've been together on about
+  half of the days. That can name horses that left days ago, and would otherwise have become normal.
 
 ## How sure it is
 ### Proved
@@ -161,10 +183,11 @@ its positions count as possible.
 - BANDS lists every horse exactly once. It's unheard just if it has no possible position from the
   last 24 hours, and otherwise it's in a band or alone.
 - REPORT lists each of those unheard horses, and never as a stray. It names every stray that was
-  found, and no other. A heard horse that's in no band is named as a stray, as loose or as alone.
+  found, and no other. A heard horse that's in no band is named in just one way: as a stray, as
+  loose, as out or as alone. Whether it's out is only tested.
 - Those lines begin with the right heading and names. An unheard horse's has the last position that
-  it sent, and its age. How coordinates are written, the rest of each line, the other lines, and
-  sending the text are only tested.
+  it sent, and its age. The heading for a horse that's out, how coordinates are written, the rest of
+  each line, the other lines, and sending the text are only tested.
 
 **Loose horses**
 - REPORT names a horse as loose, once, just if it's kept and heard, and its last two possible
@@ -194,9 +217,9 @@ are even seconds apart, those rules are only tested.
   free, or on one pasture with at most one of the companion's last three positions outside it.
 - That still holds with collars that have been silent since over two days before both rounds. It
   isn't proved if a collar fell silent later, or has just come back, and a stray can then be missed.
-- In a split, the step that weighs the sides picks a horse just if it has parted from all its
-  companions, or from a side with more of them than its own has horses. Who is counted on each side
-  is only tested, and so is naming horses that leave together.
+- In a split, the step that weighs the sides picks a horse just if it has parted from a companion
+  and is by itself, or from a side with more of them than its own has horses. Who is counted on each
+  side is only tested, new collars included, and so is naming horses that leave together.
 - Companions follow from the bands on each of the last 30 days, by the rule in NOTES.md. Choosing
   each day's hour, and working out those bands, are only tested.
 
@@ -234,15 +257,19 @@ src/spread.tests draws bands up to 20 km wide, with collars on six kinds of sche
 them from the positions to the report:
 - One wild or lost position makes no stray in a band that keeps together, or on the wrong side of a
   split in two. For a split in three, that's tested only with collars that report together.
+- New collars make no stray on the wrong side of a split in two, even with one wild position of any
+  age. They're drawn toward the ends of a line, and have sent at least two positions.
 - A collar that sends impossible positions gives the same horses to fetch as a silent one.
 - With collars that report together, the strays are just those of a plain model with 2 km links,
   whichever horses have moved, and however they're kept.
 - A horse that goes far is named on every schedule. Horses that leave together are drawn only with
   collars that report within an hour of each other.
 
-Also only tested are which horses make a band, splits and reunions, which bands are outside their
-range, where to begin, that a band isn't placed at a wild position, and that a loose companion's
-wild position makes no stray of a horse that stayed. REVIEWS.md has cases that the tests miss.
+Also only tested are which horses make a band, splits and reunions, which bands and lone horses are
+outside their range, that quiet collars have no say in it, and where to begin. So is that one wild
+position doesn't place a band, make a lone horse out, start a "Had come" or skew a stray's way from
+its band, and that a loose companion's makes no stray of a horse that stayed. REVIEWS.md has cases
+that the tests miss.
 
 src/season.tests plays weeks of a made-up herd, with lost and wild positions. No real collars have
 been tried.
