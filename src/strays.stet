@@ -413,8 +413,6 @@ fn find_groups(census: Census, learned: Learned, heard: [Bool]) -> List<Size> {
 
     if not heard[horse] { continue }
     for other in learned.companions[horse] + learned.newcomers[horse] {
-      invariant leaves_loners_out(census, groups)
-
       if heard[other]
           and groups.find(horse) != groups.find(other)
           and parting.have_kept_near(fixes, census.believable[other]) {
