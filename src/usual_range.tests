@@ -170,8 +170,17 @@ test "a band is where its live collars show it, however many have gone quiet and
     :staying_out
   }
 
-  found = excursions_of(tracks).map(one => (one.horses.size, one.distance, one.trend))
-  expect found == if to == 0 { [] } else { [(live + quiet, 12_000 * to, trend)] }
+  // If it sets off faster than the allowance between positions, BANDS has the quiet ones apart.
+  bands = Census(tracks.map(fixes => named("Bor", fixes)), 1, now).grouping.bands
+  band = bands.first_where(horses => horses.any(horse => tracks[horse].last()?.at == now))
+    else panic("the live collars are together")
+  is_slow = 12 * (to - from).abs() <= 3 * quiet_for
+  expect band.size == live + quiet or (band.size == live and not is_slow)
+
+  found = excursions_of(tracks)
+    .filter(one => one.horses.any(horse => band.has(horse)))
+    .map(one => (one.horses, one.distance, one.trend))
+  expect found == if to == 0 { [] } else { [(copy band, 12_000 * to, trend)] }
 }
 
 test "a horse loses its say once two free horses have reported five hours after it" {
