@@ -153,8 +153,14 @@ pub fn short_report(census: Census, camp: Place?, keeping: Keeping) -> List<Line
     prove unheard.sum(line => line.times_loose(horse)) == 0
   }
 
+  spec silent = unheard
   lines = opening + excursions + loose + parties + alone + unheard + closing
   prove every party in found.strays { lines.has(:stray(party)) }
+
+  prove every horse: Size {
+    lines.has(:unheard(horse, true)) == silent.has(:unheard(horse, true))
+      and lines.has(:unheard(horse, false)) == silent.has(:unheard(horse, false))
+  }
 
   prove every one in found.excursions { lines.has(:excursion(one)) }
   prove every horse: Size { names_out(lines, horse) == found.is_out(horse) }
