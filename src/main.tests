@@ -1487,3 +1487,133 @@ test "a stray's way isn't measured from a wild position of the band that it left
       .ends_with("\nStray: Saaral, 11 km south of band 1, at 46.9000,106.1000, 1 h ago.")
   })
 }
+
+// Bor has been 40 km north for two days, and Khar's collar has been silent for four.
+fn graze_with_bor_out(exceptions: [Exception] = []) {
+  var grazers = at_nuur(five[..2])
+  grazers[1].last = 103
+  graze_by_nuur(grazers, exceptions + pass_through(["Bor"], List.filled<Str>(9, "47.36")))
+}
+
+test "a lone horse is out while it's free, and loose or just alone while it's kept" {
+  with_server(() => {
+    graze_with_bor_out()
+    begin = "Begin with Bor, 41 km north of camp, at 47.3600,106.1000, 1 h ago. Search 4 km around."
+    unheard = "Unheard: Khar, last at 47.0000,106.1000, 4 days ago."
+    when_free = """
+      1 of 2 horses heard, 1 to fetch.
+      {begin}
+      Staying out: Bor, 40 km from its usual ground, at 47.3600,106.1000, 1 h ago.
+      {unheard}
+      """
+    expect ask("REPORT") == when_free
+
+    tell("KEEP camp c1")
+    expect ask("REPORT") == """
+      1 of 2 horses heard, 1 to fetch.
+      {begin}
+      Loose: Bor, 41 km north of camp, at 47.3600,106.1000, 1 h ago.
+      {unheard}
+      """
+
+    tell("PASTURE Uul 47.36 106.10 5")
+    tell("KEEP Uul c1")
+    expect ask("REPORT") == """
+      1 of 2 horses heard, 0 to fetch.
+      Begin with Khar, 8 km east of camp, at 47.0000,106.1000, 4 days ago.
+      Alone: Bor, at 47.3600,106.1000, 1 h ago.
+      {unheard}
+      """
+
+    tell("FREE c1")
+    expect ask("REPORT") == when_free
+  })
+}
+
+test "one wild position calls off the fetching of a lone horse that's out" {
+  (wild, line) = each(
+    ("47.60", "Coming back: Bor, 40 km from its usual ground, at 47.3600,106.1000, 1 h ago."),
+    ("47.00", "Alone: Bor, at 47.3600,106.1000, 1 h ago."),
+  )
+
+  with_server(() => {
+    graze_with_bor_out([Exception { name: "Bor", hours_ago: 7, place: "{wild} 106.1" }])
+    lines = ask("REPORT").lines().map(one => copy one)
+    expect lines[0] == "1 of 2 horses heard, 0 to fetch." and lines[2] == line
+  })
+}
+
+test "two new collars hide a band that's out, until they've sent a second position" {
+  has_second = each(false, true)
+  var grazers = with_new_collars(five, 2, if has_second { 7 } else { 1 })
+  for edit grazer in grazers[..3] { grazer.last = 7 }
+  with_server(() => {
+    graze_by_nuur(grazers, pass_through(five, List.filled<Str>(9, "47.36")))
+    report = ask("REPORT")
+    if has_second {
+      expect report.starts_with("5 of 5 horses heard, 5 to fetch.\n")
+      expect report.ends_with(
+        "\nStaying out: band 1 (Bor, Khar, Saaral, Zeerd, Kheer), 40 km from its usual ground, "
+          + "at 47.3600,106.1000, 1 h ago."
+      )
+    } else {
+      expect report == "5 of 5 horses heard, 0 to fetch."
+    }
+  })
+}
+
+test "lone horses that are out go by the collars that they wear now" {
+  khar = List.filled_by(9, i => {
+    Exception { name: "Khar", hours_ago: 1 + 6 * i, place: "47.36 106.116" }
+  })
+
+  with_server(() => {
+    graze_by_nuur(at_nuur(five[..2]), khar + pass_through(["Bor"], List.filled<Str>(9, "47.36")))
+    tell("REPLACE c1 c9")
+    expect ask("REPORT") == """
+      2 of 2 horses heard, 2 to fetch.
+      Begin with Khar, 41 km north of camp, at 47.3600,106.1160, 1 h ago. Search 4 km around.
+      Staying out: Khar, 40 km from its usual ground, at 47.3600,106.1160, 1 h ago.
+      Staying out: Bor, 40 km from its usual ground, at 47.3600,106.1000, 1 h ago.
+      """
+  })
+}
+
+test "an unheard horse whose last position looks wrong is still said to have been loose" {
+  var grazers = at_nuur(five)
+  grazers[0].last = 25
+  away = [(37, "47.1 106.1"), (31, "47.1 106.1"), (25, "20 10")]
+  with_server(() => {
+    graze_by_nuur(grazers, away.map(((hours_ago, place)) => Exception {
+      name: "Bor",
+      hours_ago,
+      place,
+    }))
+
+    tell("KEEP Nuur c1")
+    expect ask("REPORT").ends_with(
+      "\nUnheard: Bor, last at 20.0000,10.0000, 25 h ago. That looks wrong. "
+        + "Before it, at 47.1000,106.1000, 31 h ago. It was loose."
+    )
+  })
+}
+
+test "a stray that's beside the camp is said to be under 1 km from it" {
+  with_server(() => {
+    graze_by_nuur(at_nuur(five), go_to(["Bor"], "47.005 106"))
+    expect ask("REPORT") == """
+      5 of 5 horses heard, 1 to fetch.
+      Begin with Bor, under 1 km north of camp, at 47.0050,106.0000, 1 h ago. Search 4 km around.
+      Stray: Bor, 8 km west of band 1, at 47.0050,106.0000, 1 h ago.
+      """
+  })
+}
+
+test "the circle to search is no wider for a band that's traveling" {
+  with_server(() => {
+    graze_by_nuur(at_nuur(five), pass_through(five, ["47.2", "47.4"]))
+    expect ask("REPORT").lines()[1]
+      == "Begin with Bor and 4 more, 45 km north of camp, at 47.4000,106.1000, 1 h ago. "
+        + "Had come 22 km north in 6 h. Search 4 km around."
+  })
+}
