@@ -5,9 +5,10 @@ import ./chains { Chains }
 import ./companions { Learned }
 import ./grouping { Standing }
 import ./keeping { Keeping }
+import ./parties { Parties }
 import ./parting
 import ./rounds
-import ./track { half_spacing }
+import ./sides { Sides, is_up_to_date }
 
 // `has_left` is the most companions that it has parted from and that are in one place.
 pub data Stray { horse: Size, has_left: List<Size> }
@@ -59,7 +60,7 @@ pub fn find(census: Census, learned: Learned, keeping: Keeping = Keeping {}) -> 
   claim every stray in result { is_kept_alike(census, keeping, stray) }
 
   // Only a leaver can be a stray, and each one is if all the horses are free.
-  spec all_sides = find_sides(census, learned.companions)
+  spec all_sides = Sides(census, learned.companions)
   spec leavers =
     with_newcomers(census, learned, all_sides, find_leavers(census, learned.companions, all_sides))
   claim every stray in result { leavers.any(leaver => leaver.horse == stray.horse) }
@@ -67,8 +68,8 @@ pub fn find(census: Census, learned: Learned, keeping: Keeping = Keeping {}) -> 
     if keeping.pastures.is_empty() { result.any(stray => stray.horse == leaver.horse) }
   }
 
-  standings = census.grouping.standings()
-  sides = find_sides(census, learned.companions)
+  bands = parties.by_band(census.grouping.standings())
+  sides = Sides(census, learned.companions)
   found = with_newcomers(census, learned, sides, find_leavers(census, learned.companions, sides))
   var strays = List<Stray>()
   for done, leaver in found {
@@ -83,7 +84,7 @@ pub fn find(census: Census, learned: Learned, keeping: Keeping = Keeping {}) -> 
       }
     }
 
-    stray = as_stray(census, keeping, standings, sides, leaver) else continue
+    stray = as_stray(census, keeping, bands, sides, leaver) else continue
     proof fewer_are_cut_off(census, leaver, stray, learned.companions)
     strays.push(stray)
   }
@@ -117,11 +118,11 @@ spec fn surely_counts(census: Census, keeping: Keeping, horse: Size, other: Size
   keeping.pastures.get(other) == keeping.pastures.get(horse) and keeping.has_stayed(census, other)
 }
 
-spec fn is_outnumbered(sides: [Standing], leaver: Leaver) -> Bool {
-  larger_party(sides, leaver.own_side, leaver.parted) is not none
+spec fn is_outnumbered(sides: Sides, leaver: Leaver) -> Bool {
+  sides.is_outnumbered(leaver.own_side, leaver.parted)
 }
 
-spec fn must_be_named(census: Census, keeping: Keeping, sides: [Standing], leaver: Leaver) -> Bool {
+spec fn must_be_named(census: Census, keeping: Keeping, sides: Sides, leaver: Leaver) -> Bool {
   (keeping.pastures.is_empty() and is_outnumbered(sides, leaver))
     or (leaver.own_side == 1
       and not keeping.has_left_pasture(census, leaver.horse)
@@ -132,8 +133,8 @@ spec fn must_be_named(census: Census, keeping: Keeping, sides: [Standing], leave
 fn as_stray(
   census: Census,
   keeping: Keeping,
-  standings: [Standing],
-  sides: [Standing],
+  bands: Parties,
+  sides: Sides,
   leaver: Leaver,
 ) -> Stray? {
   claim if result is some(stray) {
@@ -152,7 +153,7 @@ fn as_stray(
     if surely_counts(census, keeping, horse, other) { counted.has(other) }
   }
 
-  side = try larger_party(sides, leaver.own_side, counted)
+  side = try sides.outnumbering(leaver.own_side, counted)
 
   // A loose companion's wild fix on the pasture mustn't make a stray of a horse that stayed there.
   if side.first_where(other => keeping.may_be_outside(census, other)) is some(doubtful) {
@@ -161,15 +162,15 @@ fn as_stray(
       if surely_counts(census, keeping, horse, other) { rest.has(other) }
     }
 
-    if larger_party(sides, leaver.own_side, rest) is none { return none }
+    if sides.outnumbering(leaver.own_side, rest) is none { return none }
   }
 
-  Stray { horse, has_left: try largest_party(standings, side) }
+  Stray { horse, has_left: try bands.largest_among(side) }
 }
 
 // This isn't told how the horses are kept. They share chains, so skipping one could change the
 // answer for another. So could their order, which is why it goes by rank.
-fn find_leavers(census: Census, companions: [List<Size>], sides: [Standing]) -> List<Leaver> {
+fn find_leavers(census: Census, companions: [List<Size>], sides: Sides) -> List<Leaver> {
   claim every leaver in result { is_outnumbered(sides, leaver) }
   claim every leaver in result {
     leaver.horse < companions.size
@@ -281,13 +282,13 @@ fn have_parted(census: Census, a: Size, b: Size) -> Bool {
   parting.have_parted(census.believable[a], census.believable[b])
 }
 
-// A horse is a leaver if it has parted from all of its companions that are heard, or from a band
+// A horse is a leaver if it has parted from all of its companions that are heard, or from a side
 // with more of them than its own side has. So when a band splits, the smaller part is fetched. It
 // hasn't parted from a companion that other horses link it to, however far apart the two are.
 fn as_leaver(
   census: Census,
   standings: [Standing],
-  sides: [Standing],
+  sides: Sides,
   horse: Size,
   companions: [Size],
   edit traced: Chains,
@@ -337,7 +338,7 @@ fn as_leaver(
   }
 
   // Chains are costly, and can only clear a horse.
-  if larger_party(sides, 1 + heard.size - apart.size, apart) is none { return none }
+  if sides.outnumbering(1 + heard.size - apart.size, apart) is none { return none }
   linked = traced.linked_to(census, horse, heard)
   parted = apart.filter(other => not linked.has(other))
   prove if standings[horse] is :alone and has_left_everyone(census, horse, companions) {
@@ -347,7 +348,7 @@ fn as_leaver(
   }
 
   own_side = 1 + heard.size - parted.size
-  if larger_party(sides, own_side, parted) is none { return none }
+  if sides.outnumbering(own_side, parted) is none { return none }
   Leaver { horse, own_side, parted }
 }
 
@@ -356,7 +357,7 @@ fn as_leaver(
 fn with_newcomers(
   census: Census,
   learned: Learned,
-  sides: [Standing],
+  sides: Sides,
   leavers: [Leaver],
 ) -> List<Leaver> {
   proved require every leaver in leavers { is_outnumbered(sides, leaver) }
@@ -380,17 +381,17 @@ fn with_newcomers(
   groups = find_groups(census, learned, heard)
   leavers.filter_map(leaver => {
     horse = leaver.horse
-    left = Set.of(leaver.parted.map(other => sides[other]))
+    left = Set.of(leaver.parted.map(other => sides.label(other)))
     joined = learned.newcomers[horse].count(other => {
       if other == horse or groups[other] != groups[horse] { return false }
 
       // A horse that's quiet, or is changing sides, can put both sides in one group.
-      seems_left = left.has(sides[other]) and is_up_to_date(census, other, [horse])
+      seems_left = left.has(sides.label(other)) and is_up_to_date(census, other, [horse])
       not seems_left or parting.have_kept_near(census.believable[horse], census.believable[other])
     })
 
     own_side = leaver.own_side + joined
-    _ = try larger_party(sides, own_side, leaver.parted)
+    _ = try sides.outnumbering(own_side, leaver.parted)
     Leaver { ..leaver, own_side }
   })
 }
@@ -442,49 +443,6 @@ spec fn leaves_loners_out(census: Census, groups: UnionFind) -> Bool {
   }
 }
 
-// For comparing the sides of a split. Bands and lone horses count as one band here if companions
-// keep them in sight of each other. A horse is alone if one fix is all that puts it in its band.
-fn find_sides(census: Census, companions: [List<Size>]) -> List<Standing> {
-  var sides = UnionFind(), steady = Set.of(census.grouping.alone)
-  for horses in census.grouping.bands {
-    // Twice, since a wild fix can bring a neighbor along, which then seems to bear it out.
-    settled = with_company(census, with_company(census, horses))
-    for horse in settled { _ = sides.union(settled[0], horse) }
-    steady.extend(settled)
-  }
-
-  steady.retain(horse => is_up_to_date(census, horse, companions[horse]))
-  for horse in steady {
-    for other in companions[horse] {
-      if steady.has(other)
-          and sides.find(horse) != sides.find(other)
-          and parting.have_kept_in_sight(census.believable[horse], census.believable[other]) {
-        _ = sides.union(horse, other)
-      }
-    }
-  }
-
-  sides.labels(census.horses.size).map(side => Standing.in_band(side))
-}
-
-// Whether none of the others has reported in a later round. Old fixes would hide a fresh split.
-fn is_up_to_date(census: Census, horse: Size, others: [Size]) -> Bool {
-  own = census.believable[horse].last() else return false
-  not others.any(other => {
-    census.believable[other].last() is some(last) and last.at - own.at >= half_spacing
-  })
-}
-
-// Those that are with another of these horses, whichever of their last two fixes is ignored.
-fn with_company(census: Census, horses: [Size]) -> List<Size> {
-  horses.filter(horse => {
-    fixes = census.believable[horse]
-    fixes.last_items(2).all(wild => horses.any(other => {
-      other != horse and not parting.are_apart_without(fixes, census.believable[other], wild)
-    }))
-  })
-}
-
 // Those of the others that are out of the horse's band, and apart from it whichever fix is wild.
 fn apart_from(census: Census, standings: [Standing], horse: Size, others: [Size]) -> List<Size> {
   claim every other in result { others.has(other) and have_parted(census, horse, other) }
@@ -497,76 +455,4 @@ fn apart_from(census: Census, standings: [Standing], horse: Size, others: [Size]
   others.filter(other => {
     not standings[horse].is_with(standings[other]) and have_parted(census, horse, other)
   })
-}
-
-spec fn are_in_one_band(standings: [Standing], horses: [Size]) -> Bool {
-  every a in horses {
-    every b in horses {
-      a == b or (standings.get(a) is some(:in_band(_)) and standings.get(a) == standings.get(b))
-    }
-  }
-}
-
-spec fn count_in(standings: [Standing], horses: [Size], band: Size) -> Int {
-  horses.count(horse => standings.get(horse) == Standing.in_band(band))
-}
-
-// The largest party that a horse has parted from, if its own side is smaller or is just itself.
-fn larger_party(standings: [Standing], own_side: Int, parted: [Size]) -> List<Size>? {
-  claim if result is some(party) {
-    party.size > 0 and every horse in party { parted.has(horse) }
-  }
-
-  // A horse has strayed if it has parted from all of them, or from a band with more than are left.
-  claim if parted.size > 0 and own_side == 1 { result is not none }
-  claim every band: Size {
-    if count_in(standings, parted, band) > own_side >= 1 { result is not none }
-  }
-
-  // Otherwise it hasn't, so an even split has no strays.
-  claim if result is some(party) {
-    own_side == 1 or (party.size > own_side and are_in_one_band(standings, party))
-  }
-
-  party = try largest_party(standings, parted)
-  if own_side == 1 or party.size > own_side { party } else { none }
-}
-
-// The most of these horses that are in one band, or just the first if no two are.
-fn largest_party(standings: [Standing], horses: [Size]) -> List<Size>? {
-  claim if result is some(party) {
-    party.size > 0 and every horse in party { horses.has(horse) }
-  }
-
-  claim if result is some(party) { are_in_one_band(standings, party) }
-  claim (result is none) == horses.is_empty()
-  claim if result is some(party) {
-    every band: Size { count_in(standings, horses, band) <= party.size }
-  }
-
-  var band_sizes = List.filled(standings.size, 0), leader = try horses.first(), most = 1
-  for done, horse in horses {
-    invariant band_sizes.size == standings.size and most >= 1 and horses.has(leader)
-    invariant every band: Size {
-      count_in(standings, horses[..done], band) == (band_sizes.get(band) else 0)
-    }
-
-    invariant every size in band_sizes { size <= most }
-    invariant most == 1
-      or (standings.get(leader) is some(:in_band(band)) and band_sizes.get(band) == most)
-
-    :in_band(band) = standings[horse] else continue
-    band_sizes[band] += 1
-    if band_sizes[band] > most {
-      leader = horse
-      most = band_sizes[band]
-    }
-  }
-
-  party = horses.filter(horse => horse == leader or standings[horse].is_with(standings[leader]))
-  prove if standings.get(leader) is some(:in_band(band)) {
-    count_in(standings, horses, band) <= party.size
-  }
-
-  party
 }
