@@ -1,21 +1,25 @@
 // Finds the horses that have left their usual companions.
-import graph { UnionFind }
 import ./census { Census }
 import ./chains { Chains }
 import ./companions { Learned }
 import ./grouping { Standing }
 import ./keeping { Keeping }
+import ./newcomers
 import ./parties { Parties }
 import ./parting
+import ./proofs/gone_off { are_far_twice, reported_together }
 import ./rounds
-import ./sides { Sides, is_up_to_date }
+import ./sides { Sides }
 
 // `has_left` is the most companions that it has parted from and that are in one place.
 pub data Stray { horse: Size, has_left: List<Size> }
 
-// A horse that would be a stray if all were free. `parted` has the companions that it has parted
-// from. `own_side` counts the horse and its other heard ones, and then the newcomers with them.
-data Leaver { horse: Size, own_side: Int, parted: List<Size> }
+// A horse that has parted from some of its heard companions, and is still with this many.
+pub data Departure { horse: Size, parted: List<Size>, still_with: Int }
+
+// A horse that may be a stray. `parted` has the companions that it has parted from. `own_side`
+// counts the horse, its other heard companions and the newcomers that are with it.
+data Suspect { horse: Size, parted: List<Size>, own_side: Int }
 
 pub fn find(census: Census, learned: Learned, keeping: Keeping = Keeping {}) -> List<Stray> {
   // A stray has left a companion, and has parted from each one that it's said to have left.
@@ -59,20 +63,24 @@ pub fn find(census: Census, learned: Learned, keeping: Keeping = Keeping {}) -> 
   // A stray isn't loose, and is only said to have left companions that are kept as it is.
   claim every stray in result { is_kept_alike(census, keeping, stray) }
 
-  // Only a leaver can be a stray, and each one is if all the horses are free.
+  // Only a suspect that's outnumbered can be a stray, and each one is if all the horses are free.
   spec all_sides = Sides(census, learned.companions)
-  spec leavers =
-    with_newcomers(census, learned, all_sides, find_leavers(census, learned.companions, all_sides))
-  claim every stray in result { leavers.any(leaver => leaver.horse == stray.horse) }
-  claim every leaver in leavers {
-    if keeping.pastures.is_empty() { result.any(stray => stray.horse == leaver.horse) }
+  spec all_suspects = find_suspects(census, learned, all_sides)
+  claim every stray in result {
+    all_suspects.any(suspect => suspect.horse == stray.horse and is_outnumbered(all_sides, suspect))
+  }
+
+  claim every suspect in all_suspects {
+    if keeping.pastures.is_empty() and is_outnumbered(all_sides, suspect) {
+      result.any(stray => stray.horse == suspect.horse)
+    }
   }
 
   bands = parties.by_band(census.grouping.standings())
   sides = Sides(census, learned.companions)
-  found = with_newcomers(census, learned, sides, find_leavers(census, learned.companions, sides))
+  found = find_suspects(census, learned, sides)
   var strays = List<Stray>()
-  for done, leaver in found {
+  for done, suspect in found {
     invariant every stray in strays {
       stray.horse < learned.companions.size
         and is_cut_off(census, stray.horse, stray.has_left, learned.companions[stray.horse])
@@ -84,19 +92,24 @@ pub fn find(census: Census, learned: Learned, keeping: Keeping = Keeping {}) -> 
       }
     }
 
-    stray = as_stray(census, keeping, bands, sides, leaver) else continue
-    proof fewer_are_cut_off(census, leaver, stray, learned.companions)
+    stray = as_stray(census, keeping, bands, sides, suspect) else continue
+    proof fewer_are_cut_off(census, suspect, stray, learned.companions)
     strays.push(stray)
   }
 
   strays
 }
 
-proof fn fewer_are_cut_off(census: Census, leaver: Leaver, stray: Stray, companions: [List<Size>]) {
-  require stray.horse == leaver.horse
-  require every other in stray.has_left { leaver.parted.has(other) }
-  require leaver.horse < companions.size
-    and is_cut_off(census, leaver.horse, leaver.parted, companions[leaver.horse])
+proof fn fewer_are_cut_off(
+  census: Census,
+  suspect: Suspect,
+  stray: Stray,
+  companions: [List<Size>],
+) {
+  require stray.horse == suspect.horse
+  require every other in stray.has_left { suspect.parted.has(other) }
+  require suspect.horse < companions.size
+    and is_cut_off(census, suspect.horse, suspect.parted, companions[suspect.horse])
   claim is_cut_off(census, stray.horse, stray.has_left, companions[stray.horse])
 }
 
@@ -118,79 +131,111 @@ spec fn surely_counts(census: Census, keeping: Keeping, horse: Size, other: Size
   keeping.pastures.get(other) == keeping.pastures.get(horse) and keeping.has_stayed(census, other)
 }
 
-spec fn is_outnumbered(sides: Sides, leaver: Leaver) -> Bool {
-  sides.is_outnumbered(leaver.own_side, leaver.parted)
+spec fn is_outnumbered(sides: Sides, suspect: Suspect) -> Bool {
+  sides.is_outnumbered(suspect.own_side, suspect.parted)
 }
 
-spec fn must_be_named(census: Census, keeping: Keeping, sides: Sides, leaver: Leaver) -> Bool {
-  (keeping.pastures.is_empty() and is_outnumbered(sides, leaver))
-    or (leaver.own_side == 1
-      and not keeping.has_left_pasture(census, leaver.horse)
-      and leaver.parted.any(other => surely_counts(census, keeping, leaver.horse, other)))
+spec fn must_be_named(census: Census, keeping: Keeping, sides: Sides, suspect: Suspect) -> Bool {
+  (keeping.pastures.is_empty() and is_outnumbered(sides, suspect))
+    or (suspect.own_side == 1
+      and not keeping.has_left_pasture(census, suspect.horse)
+      and suspect.parted.any(other => surely_counts(census, keeping, suspect.horse, other)))
 }
 
-// A leaver is a stray unless it's loose, or too few of those that it left count.
+// A suspect is a stray if it isn't loose, and is outnumbered by those that it left and that count.
 fn as_stray(
   census: Census,
   keeping: Keeping,
   bands: Parties,
   sides: Sides,
-  leaver: Leaver,
+  suspect: Suspect,
 ) -> Stray? {
   claim if result is some(stray) {
-    stray.horse == leaver.horse
+    stray.horse == suspect.horse
       and stray.has_left.size > 0
-      and every other in stray.has_left { leaver.parted.has(other) }
+      and every other in stray.has_left { suspect.parted.has(other) }
   }
 
   claim if result is some(stray) { is_kept_alike(census, keeping, stray) }
-  claim if must_be_named(census, keeping, sides, leaver) { result is not none }
+  claim if result is not none { is_outnumbered(sides, suspect) }
+  claim if must_be_named(census, keeping, sides, suspect) { result is not none }
 
-  horse = leaver.horse
+  horse = suspect.horse
   if keeping.is_outside(census, horse) { return none }
-  counted = leaver.parted.filter(other => keeping.belongs_with(census, horse, other))
-  prove every other in leaver.parted {
+  counted = suspect.parted.filter(other => keeping.belongs_with(census, horse, other))
+  prove every other in suspect.parted {
     if surely_counts(census, keeping, horse, other) { counted.has(other) }
   }
 
-  side = try sides.outnumbering(leaver.own_side, counted)
+  side = try sides.outnumbering(suspect.own_side, counted)
 
   // A loose companion's wild fix on the pasture mustn't make a stray of a horse that stayed there.
   if side.first_where(other => keeping.may_be_outside(census, other)) is some(doubtful) {
     rest = counted.filter(other => other != doubtful)
-    prove every other in leaver.parted {
+    prove every other in suspect.parted {
       if surely_counts(census, keeping, horse, other) { rest.has(other) }
     }
 
-    if sides.outnumbering(leaver.own_side, rest) is none { return none }
+    if sides.outnumbering(suspect.own_side, rest) is none { return none }
   }
 
   Stray { horse, has_left: try bands.largest_among(side) }
 }
 
 // This isn't told how the horses are kept. They share chains, so skipping one could change the
-// answer for another. So could their order, which is why it goes by rank.
-fn find_leavers(census: Census, companions: [List<Size>], sides: Sides) -> List<Leaver> {
-  claim every leaver in result { is_outnumbered(sides, leaver) }
-  claim every leaver in result {
-    leaver.horse < companions.size
-      and census.is_heard(leaver.horse)
-      and every other in leaver.parted {
-        companions[leaver.horse].has(other)
+// answer for another.
+fn find_suspects(census: Census, learned: Learned, sides: Sides) -> List<Suspect> {
+  // Newcomers make no suspect, and aren't among those that anyone has left.
+  spec departed = find_departures(census, learned.companions, sides)
+  claim every suspect in result {
+    departed.any(one => one.horse == suspect.horse and one.parted == suspect.parted)
+  }
+
+  // They don't count for a horse that has gone off by itself.
+  claim every one in departed {
+    if rounds.has_gone_off(census, one.horse) {
+      result.any(
+        suspect => suspect.horse == one.horse
+          and suspect.parted == one.parted
+          and suspect.own_side == 1 + one.still_with
+      )
+    }
+  }
+
+  departures = find_departures(census, learned.companions, sides)
+  joined = newcomers.count_for_each(census, learned, sides, departures)
+  List.filled_by(departures.size, i => {
+    one = departures[i]
+    Suspect { horse: one.horse, parted: one.parted, own_side: 1 + one.still_with + joined[i] }
+  })
+}
+
+// The order in which horses trace their chains could change the answer, so it goes by rank.
+fn find_departures(census: Census, companions: [List<Size>], sides: Sides) -> List<Departure> {
+  claim every departure in result {
+    sides.is_outnumbered(1 + departure.still_with, departure.parted)
+  }
+
+  claim every departure in result {
+    departure.horse < companions.size
+      and census.is_heard(departure.horse)
+      and every other in departure.parted {
+        companions[departure.horse].has(other)
           and census.is_heard(other)
-          and have_parted(census, leaver.horse, other)
+          and have_parted(census, departure.horse, other)
       }
   }
 
-  claim every leaver in result {
-    leaver.horse < companions.size
-      and is_cut_off(census, leaver.horse, leaver.parted, companions[leaver.horse])
+  claim every departure in result {
+    departure.horse < companions.size
+      and is_cut_off(census, departure.horse, departure.parted, companions[departure.horse])
   }
 
   claim every horse in census.grouping.alone {
     if horse < companions.size and has_left_everyone(census, horse, companions[horse]) {
       result.any(
-        leaver => leaver.horse == horse and is_parted_from_all(census, leaver, companions[horse])
+        departure => departure.horse == horse
+          and is_parted_from_all(census, departure, companions[horse])
       )
     }
   }
@@ -200,38 +245,40 @@ fn find_leavers(census: Census, companions: [List<Size>], sides: Sides) -> List<
     horse >= standings.size or standings[horse] is :alone
   }
 
-  var leavers = List<Leaver>(), traced = Chains(census, companions)
+  var departures = List<Departure>(), traced = Chains(census, companions)
   in_order = census.ranking.in_order(census.horses.size)
   for done, horse in in_order {
-    invariant every leaver in leavers {
-      leaver.horse < companions.size
-        and is_cut_off(census, leaver.horse, leaver.parted, companions[leaver.horse])
+    invariant every departure in departures {
+      departure.horse < companions.size
+        and is_cut_off(census, departure.horse, departure.parted, companions[departure.horse])
     }
 
     invariant every earlier in census.grouping.alone {
       if in_order[..done].has(earlier)
           and earlier < companions.size
           and has_left_everyone(census, earlier, companions[earlier]) {
-        leavers.any(
-          leaver => leaver.horse == earlier
-            and is_parted_from_all(census, leaver, companions[earlier])
+        departures.any(
+          departure => departure.horse == earlier
+            and is_parted_from_all(census, departure, companions[earlier])
         )
       }
     }
 
-    if as_leaver(census, standings, sides, horse, companions[horse], edit traced) is some(leaver) {
-      leavers.push(leaver)
+    if departure_of(census, standings, sides, horse, companions[horse], edit traced)
+        is some(departure) {
+      departures.push(departure)
     }
   }
 
-  by_collar = leavers.sorted_by(leaver => leaver.horse)
+  by_collar = departures.sorted_by(departure => departure.horse)
   prove every horse in census.grouping.alone { in_order.has(horse) }
   by_collar
 }
 
-spec fn is_parted_from_all(census: Census, leaver: Leaver, companions: [Size]) -> Bool {
+spec fn is_parted_from_all(census: Census, departure: Departure, companions: [Size]) -> Bool {
   opaque
-  leaver.own_side == 1 and leaver.parted == companions.filter(other => census.is_heard(other))
+  departure.still_with == 0
+    and departure.parted == companions.filter(other => census.is_heard(other))
 }
 
 // Whether its heard companions linked the horse to the other, at either of its last two fixes.
@@ -250,26 +297,6 @@ spec fn has_left_everyone(census: Census, horse: Size, companions: [Size]) -> Bo
     and any other in companions { census.is_heard(other) }
 }
 
-spec fn are_far_twice(census: Census, a: Size, b: Size) -> Bool {
-  a < census.believable.size
-    and b < census.believable.size
-    and parting.are_far_twice(census.believable[a], census.believable[b])
-}
-
-proof fn reported_together(census: Census, horse: Size, other: Size) {
-  require rounds.has_gone_off(census, horse) and other != horse and census.is_heard(other)
-  claim are_far_twice(census, horse, other)
-  claim parting.are_out_of_sight_twice(census.believable[horse], census.believable[other])
-
-  spec own = census.believable[horse]
-  spec others = census.believable[other]
-  spec last = own[own.size - 1]
-  spec previous = own[own.size - 2]
-  prove rounds.is_on_round(census, horse, last) and rounds.is_by_itself(census, horse, last)
-  prove rounds.is_on_round(census, horse, previous) and rounds.is_by_itself(census, horse, previous)
-  prove every fix in others { fix.at <= previous.at or fix.at == last.at }
-}
-
 spec fn are_away(census: Census, a: Size, b: Size) -> Bool {
   a < census.believable.size
     and b < census.believable.size
@@ -282,38 +309,40 @@ fn have_parted(census: Census, a: Size, b: Size) -> Bool {
   parting.have_parted(census.believable[a], census.believable[b])
 }
 
-// A horse is a leaver if it has parted from all of its companions that are heard, or from a side
-// with more of them than its own side has. So when a band splits, the smaller part is fetched. It
-// hasn't parted from a companion that other horses link it to, however far apart the two are.
-fn as_leaver(
+// Returns none unless the horse is outnumbered among its heard companions. It hasn't parted from
+// one that other horses link it to, however far apart the two are.
+fn departure_of(
   census: Census,
   standings: [Standing],
   sides: Sides,
   horse: Size,
   companions: [Size],
   edit traced: Chains,
-) -> Leaver? {
+) -> Departure? {
   proved require traced.is_valid(census) and traced.are_in_circle(horse, companions)
   proved require every one, standing in standings {
     (standing is :unheard) == (census.grouping.times_placed(one) == 0)
   }
 
   claim traced.is_valid(census) and traced.has_circles_of(old traced)
-  claim if result is some(leaver) { is_cut_off(census, horse, leaver.parted, companions) }
-  claim if result is some(leaver) {
-    leaver.horse == horse and census.is_heard(horse) and every other in leaver.parted {
+  claim if result is some(departure) { is_cut_off(census, horse, departure.parted, companions) }
+  claim if result is some(departure) {
+    departure.horse == horse and census.is_heard(horse) and every other in departure.parted {
       companions.has(other) and census.is_heard(other) and have_parted(census, horse, other)
     }
   }
 
   claim if standings[horse] is :alone and has_left_everyone(census, horse, companions) {
-    result is some(leaver) and is_parted_from_all(census, leaver, companions)
+    result is some(departure) and is_parted_from_all(census, departure, companions)
   }
 
-  claim if result is some(leaver) { is_outnumbered(sides, leaver) }
-  claim if result is some(leaver) {
-    leaver.own_side
-      == 1 + companions.filter(other => census.is_heard(other)).size - leaver.parted.size
+  claim if result is some(departure) {
+    sides.is_outnumbered(1 + departure.still_with, departure.parted)
+  }
+
+  claim if result is some(departure) {
+    departure.still_with
+      == companions.filter(other => census.is_heard(other)).size - departure.parted.size
   }
 
   claim if standings[horse] is :unheard { result is none }
@@ -338,7 +367,7 @@ fn as_leaver(
   }
 
   // Chains are costly, and can only clear a horse.
-  if sides.outnumbering(1 + heard.size - apart.size, apart) is none { return none }
+  if not is_in_minority(sides, heard, apart) { return none }
   linked = traced.linked_to(census, horse, heard)
   parted = apart.filter(other => not linked.has(other))
   prove if standings[horse] is :alone and has_left_everyone(census, horse, companions) {
@@ -347,100 +376,13 @@ fn as_leaver(
     prove every other in apart { not linked.has(other) }
   }
 
-  own_side = 1 + heard.size - parted.size
-  if sides.outnumbering(own_side, parted) is none { return none }
-  Leaver { horse, own_side, parted }
+  if not is_in_minority(sides, heard, parted) { return none }
+  Departure { horse, parted, still_with: heard.size - parted.size }
 }
 
-// Adds to each leaver's own side the newcomers that are with it, and keeps those that are still
-// outnumbered.
-fn with_newcomers(
-  census: Census,
-  learned: Learned,
-  sides: Sides,
-  leavers: [Leaver],
-) -> List<Leaver> {
-  proved require every leaver in leavers { is_outnumbered(sides, leaver) }
-  claim every leaver in result { is_outnumbered(sides, leaver) }
-
-  // Newcomers make no leaver, and aren't among those that anyone has left.
-  claim every leaver in result {
-    leavers.any(one => one.horse == leaver.horse and one.parted == leaver.parted)
-  }
-
-  // They don't count for a horse that has gone off by itself.
-  claim every leaver in leavers {
-    if rounds.has_gone_off(census, leaver.horse) { result.has(leaver) }
-  }
-
-  heard = census.grouping.standings().map(standing => standing is not :unheard)
-  if not leavers.any(leaver => learned.newcomers[leaver.horse].any(other => heard[other])) {
-    return leavers
-  }
-
-  groups = find_groups(census, learned, heard)
-  leavers.filter_map(leaver => {
-    horse = leaver.horse
-    left = Set.of(leaver.parted.map(other => sides.label(other)))
-    joined = learned.newcomers[horse].count(other => {
-      if other == horse or groups[other] != groups[horse] { return false }
-
-      // A horse that's quiet, or is changing sides, can put both sides in one group.
-      seems_left = left.has(sides.label(other)) and is_up_to_date(census, other, [horse])
-      not seems_left or parting.have_kept_near(census.believable[horse], census.believable[other])
-    })
-
-    own_side = leaver.own_side + joined
-    _ = try sides.outnumbering(own_side, leaver.parted)
-    Leaver { ..leaver, own_side }
-  })
-}
-
-// Heard horses have the same number if companions and newcomers that have kept near link them.
-fn find_groups(census: Census, learned: Learned, heard: [Bool]) -> List<Size> {
-  proved require every horse, is_heard in heard {
-    if is_heard { census.is_heard(horse) }
-  }
-
-  claim every horse, own in result {
-    every other, group in result {
-      if rounds.has_gone_off(census, horse) and other != horse { group != own }
-    }
-  }
-
-  var groups = UnionFind()
-  for horse, fixes in census.believable {
-    invariant leaves_loners_out(census, groups)
-
-    if not heard[horse] { continue }
-    for other in learned.companions[horse] + learned.newcomers[horse] {
-      if heard[other]
-          and groups.find(horse) != groups.find(other)
-          and parting.have_kept_near(fixes, census.believable[other]) {
-        prove not rounds.has_gone_off(census, horse) by {
-          if rounds.has_gone_off(census, horse) { reported_together(census, horse, other) }
-        }
-
-        prove not rounds.has_gone_off(census, other) by {
-          if rounds.has_gone_off(census, other) { reported_together(census, other, horse) }
-        }
-
-        _ = groups.union(horse, other)
-      }
-    }
-  }
-
-  groups.labels(census.horses.size)
-}
-
-spec fn leaves_loners_out(census: Census, groups: UnionFind) -> Bool {
-  every horse: Size {
-    every other: Size {
-      if rounds.has_gone_off(census, horse) and other != horse {
-        groups.smallest_in_set(other) != groups.smallest_in_set(horse)
-      }
-    }
-  }
+// Whether a horse would be outnumbered if its own side were just the rest of its heard companions.
+fn is_in_minority(sides: Sides, heard: [Size], parted: [Size]) -> Bool {
+  sides.outnumbering(1 + heard.size - parted.size, parted) is not none
 }
 
 // Those of the others that are out of the horse's band, and apart from it whichever fix is wild.
