@@ -6,11 +6,11 @@
 import graph { UnionFind }
 import ./census { Census }
 import ./companions { Learned }
+import ./departures { Departure }
 import ./parting
 import ./proofs/gone_off { reported_together }
 import ./rounds
 import ./sides { Sides, is_up_to_date }
-import ./strays { Departure }
 
 // How many are with the horse of each departure.
 pub fn count_for_each(
