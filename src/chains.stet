@@ -19,7 +19,9 @@ import ./track { Fix, half_spacing }
 const max_silence = heard_for * 2
 
 pub type Chains {
-  circles: List<Size>,  // Horses have the same number if companions or bands connect them.
+  // Horses have the same label if companions or bands connect them, however far apart they are. So
+  // both sides of a split are in one network. It only limits which horses can be links.
+  networks: List<Size>,
 
   // Companions in one chain share it, or a large band would trace it again for every horse.
   traced: List<Set<Size>> = [],
@@ -44,41 +46,41 @@ data Bridge { horses: List<Size>, length: Int }
 // `companions` has each horse's usual companions.
 pub fn Chains.new(census: Census, companions: [List<Size>]) -> Chains {
   claim result.is_valid(census)
-  claim every horse, others in companions { result.are_in_circle(horse, others) }
+  claim every horse, others in companions { result.are_in_network(horse, others) }
 
-  var circles = UnionFind()
+  var networks = UnionFind()
   for horse, others in companions {
-    invariant every i in 0..horse { are_joined(circles, i, companions[i]) }
+    invariant every i in 0..horse { are_joined(networks, i, companions[i]) }
 
-    join(edit circles, horse, others)
+    join(edit networks, horse, others)
   }
 
   for done, band in census.grouping.bands {
-    invariant every horse, others in companions { are_joined(circles, horse, others) }
+    invariant every horse, others in companions { are_joined(networks, horse, others) }
     invariant every earlier in census.grouping.bands[..done] {
-      earlier.is_empty() or are_joined(circles, earlier[0], earlier)
+      earlier.is_empty() or are_joined(networks, earlier[0], earlier)
     }
 
-    join(edit circles, band[0], band)
+    join(edit networks, band[0], band)
   }
 
-  Chains { circles: circles.labels(census.horses.size) }
+  Chains { networks: networks.labels(census.horses.size) }
 }
 
-fn join(edit circles: UnionFind, horse: Size, others: [Size]) {
-  claim are_joined(circles, horse, others)
-  claim keeps_joined(old circles, circles)
+fn join(edit networks: UnionFind, horse: Size, others: [Size]) {
+  claim are_joined(networks, horse, others)
+  claim keeps_joined(old networks, networks)
 
-  for other in others { _ = circles.union(horse, other) }
+  for other in others { _ = networks.union(horse, other) }
 }
 
 // The horses that were in a chain with this one at either of its last two fixes. A fix that most of
 // its companions haven't caught up with doesn't count yet. They and the horse must all be heard.
 pub fn Chains.linked_to(edit self, census: Census, horse: Size, companions: [Size]) -> Set<Size> {
   proved require @is_valid(census)
-    and @are_in_circle(horse, companions)
+    and @are_in_network(horse, companions)
     and are_heard(census, companions)
-  claim @is_valid(census) and @circles == old @circles
+  claim @is_valid(census) and @networks == old @networks
 
   claim every other: Size {
     if have_caught_up(census, horse, companions) and is_linked(census, horse, other, companions) {
@@ -93,15 +95,15 @@ pub fn Chains.linked_to(edit self, census: Census, horse: Size, companions: [Siz
   judged = fixes_to_judge(census, horse, companions)
   var linked = Set<Size>()
   for done, fix in judged {
-    invariant @is_valid(census) and @circles == old @circles
+    invariant @is_valid(census) and @networks == old @networks
     invariant every earlier in judged[..done] {
       has_chains_from(census, Sighting { horse, fix: earlier }, companions, linked)
     }
 
     start = Sighting { horse, fix }
     index = @traced_through.get(start) else @trace_from(census, start, judged, companions)
-    prove is_chain_of(census, @circles, start, @traced[index])
-    proof has_whole_chains(census, @circles, start, companions, @traced[index])
+    prove is_chain_of(census, @networks, start, @traced[index])
+    proof has_whole_chains(census, @networks, start, companions, @traced[index])
     linked.add_all(@traced[index])
   }
 
@@ -135,16 +137,16 @@ fn Chains.trace_from(
   companions: [Size],
 ) -> Size {
   proved require @is_valid(census)
-    and @are_in_circle(start.horse, companions)
+    and @are_in_network(start.horse, companions)
     and is_real(census, start)
     and are_heard(census, companions)
-  claim @is_valid(census) and @circles == old @circles
-  claim result < @traced.size and is_chain_of(census, @circles, start, @traced[result])
+  claim @is_valid(census) and @networks == old @networks
+  claim result < @traced.size and is_chain_of(census, @networks, start, @traced[result])
 
   snapshot = @snapshot(census, start, judged, companions)
   chain = snapshot.chain_from(census, start)
   linked = snapshot.with_missing(census, chain)
-  proof is_whole(census, @circles, start, snapshot, chain, linked)
+  proof is_whole(census, @networks, start, snapshot, chain, linked)
 
   // A link through a missing horse may not hold the other way, so those beyond one trace their own.
   direct = Snapshot { ..snapshot, missing: [] }
@@ -153,13 +155,15 @@ fn Chains.trace_from(
 
   // A horse that's on the round shares only a chain that was traced at the time of its own fix.
   prove every one in sharers {
-    if @circles[one.horse] == @circles[start.horse] { is_chain_of(census, @circles, one, linked) }
+    if @networks[one.horse] == @networks[start.horse] {
+      is_chain_of(census, @networks, one, linked)
+    }
   }
 
   index = @traced.size
   @traced.push(linked)
   for one in sharers {
-    invariant @is_valid(census) and @circles == old @circles
+    invariant @is_valid(census) and @networks == old @networks
 
     if companions.has(one.horse) { @traced_through[one] = index }
   }
@@ -167,7 +171,7 @@ fn Chains.trace_from(
   index
 }
 
-// Leaves out other circles' bands, or on a crowded pasture a chain would go from band to band.
+// Leaves out other networks' bands, or on crowded ground a chain would go from band to band.
 fn Chains.possible_links(self, census: Census, horse: Size) -> List<Size> {
   proved require @is_valid(census) and horse < census.horses.size
   claim every other in result {
@@ -176,16 +180,16 @@ fn Chains.possible_links(self, census: Census, horse: Size) -> List<Size> {
 
   claim every other in 0..census.horses.size {
     if other != horse
-        and @circles[other] == @circles[horse]
+        and @networks[other] == @networks[horse]
         and not census.believable[other].is_empty() {
       result.has(other)
     }
   }
 
-  bands = census.grouping.bands.filter(band => @circles[band[0]] == @circles[horse])
+  bands = census.grouping.bands.filter(band => @networks[band[0]] == @networks[horse])
   horses = bands.flat_map(band => band) + census.grouping.alone + census.grouping.unheard
   prove every other in 0..census.horses.size {
-    if @circles[other] == @circles[horse] { horses.has(other) }
+    if @networks[other] == @networks[horse] { horses.has(other) }
   } by {
     if not census.grouping.bands.any(band => band.has(other)) {
       prove census.grouping.alone.has(other) or census.grouping.unheard.has(other)
@@ -205,7 +209,7 @@ fn Chains.snapshot(
   companions: [Size],
 ) -> Snapshot {
   proved require @is_valid(census) and is_real(census, start) and are_heard(census, companions)
-  claim result.is_taken_at(census, @circles, start)
+  claim result.is_taken_at(census, @networks, start)
 
   at = start.fix.at
   gaps = companions.map(other => (nearest(census.believable[other], at).at - at).abs())

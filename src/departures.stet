@@ -87,12 +87,12 @@ fn departure_of(
   companions: [Size],
   edit traced: Chains,
 ) -> Departure? {
-  proved require traced.is_valid(census) and traced.are_in_circle(horse, companions)
+  proved require traced.is_valid(census) and traced.are_in_network(horse, companions)
   proved require every one, standing in standings {
     (standing is :unheard) == (census.grouping.times_placed(one) == 0)
   }
 
-  claim traced.is_valid(census) and traced.has_circles_of(old traced)
+  claim traced.is_valid(census) and traced.has_networks_of(old traced)
   claim if result is some(departure) { is_cut_off(census, horse, departure.parted, companions) }
   claim if result is some(departure) {
     departure.horse == horse and census.is_heard(horse) and every other in departure.parted {

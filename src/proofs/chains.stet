@@ -1,9 +1,9 @@
 // Why a chain has every horse that it should, even when it was traced from another horse.
 part of chains
 
-spec fn are_joined(circles: UnionFind, horse: Int, others: [Size]) -> Bool {
+spec fn are_joined(networks: UnionFind, horse: Int, others: [Size]) -> Bool {
   every other in others {
-    circles.smallest_in_set(other) == circles.smallest_in_set(horse)
+    networks.smallest_in_set(other) == networks.smallest_in_set(horse)
   }
 }
 
@@ -17,20 +17,22 @@ spec fn keeps_joined(before: UnionFind, after: UnionFind) -> Bool {
   }
 }
 
-pub spec fn Chains.are_in_circle(self, horse: Int, others: [Size]) -> Bool {
+pub spec fn Chains.are_in_network(self, horse: Int, others: [Size]) -> Bool {
   every other in others {
-    if 0 <= horse < @circles.size and other < @circles.size { @circles[other] == @circles[horse] }
+    if 0 <= horse < @networks.size and other < @networks.size {
+      @networks[other] == @networks[horse]
+    }
   }
 }
 
-pub spec fn Chains.has_circles_of(self, other: Chains) -> Bool { @circles == other.circles }
+pub spec fn Chains.has_networks_of(self, other: Chains) -> Bool { @networks == other.networks }
 
-// No band is in two circles, and each chain that's kept is right for the horses that share it.
+// No band is in two networks, and each chain that's kept is right for the horses that share it.
 pub spec fn Chains.is_valid(self, census: Census) -> Bool {
-  @circles.size == census.horses.size
-    and (every band in census.grouping.bands { band.is_empty() or @are_in_circle(band[0], band) })
+  @networks.size == census.horses.size
+    and (every band in census.grouping.bands { band.is_empty() or @are_in_network(band[0], band) })
     and every one, index in @traced_through {
-      index < @traced.size and is_chain_of(census, @circles, one, @traced[index])
+      index < @traced.size and is_chain_of(census, @networks, one, @traced[index])
     }
 }
 
@@ -52,27 +54,27 @@ spec fn all_reported_at(census: Census, at: Moment) -> Bool {
   }
 }
 
-// Whether no horse of the first one's circle is left out, if it has a neighbor that's in.
+// Whether no horse of the first one's network is left out, if it has a neighbor that's in.
 spec fn has_neighbors(
   census: Census,
-  circles: [Size],
+  networks: [Size],
   first: Size,
   at: Moment,
   linked: Set<Size>,
 ) -> Bool {
   every a in linked {
-    every b in 0..circles.size {
-      if circles.get(b) == circles.get(first) and are_neighbors(census, a, Size(b), at) {
+    every b in 0..networks.size {
+      if networks.get(b) == networks.get(first) and are_neighbors(census, a, Size(b), at) {
         linked.has(Size(b))
       }
     }
   }
 }
 
-spec fn is_chain_of(census: Census, circles: [Size], one: Sighting, linked: Set<Size>) -> Bool {
+spec fn is_chain_of(census: Census, networks: [Size], one: Sighting, linked: Set<Size>) -> Bool {
   not is_on_round(census, one.horse, one.fix)
     or (linked.has(one.horse)
-      and has_neighbors(census, circles, one.horse, one.fix.at, linked)
+      and has_neighbors(census, networks, one.horse, one.fix.at, linked)
       and (not is_by_itself(census, one.horse, one.fix)
         or every horse in linked { horse == one.horse }))
 }
@@ -109,9 +111,9 @@ spec fn Snapshot.has_fix_of(self, census: Census, horse: Size, at: Moment) -> Bo
     or every fix in census.believable[horse] { fix.at != at or @seen.has(Sighting { horse, fix }) }
 }
 
-spec fn Snapshot.is_taken_at(self, census: Census, circles: [Size], start: Sighting) -> Bool {
-  @is_sound(census, start) and every horse in 0..circles.size {
-    if horse != start.horse and circles.get(horse) == circles.get(start.horse) {
+spec fn Snapshot.is_taken_at(self, census: Census, networks: [Size], start: Sighting) -> Bool {
+  @is_sound(census, start) and every horse in 0..networks.size {
+    if horse != start.horse and networks.get(horse) == networks.get(start.horse) {
       @has_fix_of(census, Size(horse), start.fix.at)
     }
   }
@@ -157,14 +159,16 @@ spec fn Snapshot.has_just(self, chain: [Sighting], linked: Set<Size>) -> Bool {
 
 proof fn has_whole_chains(
   census: Census,
-  circles: [Size],
+  networks: [Size],
   start: Sighting,
   companions: [Size],
   linked: Set<Size>,
 ) {
-  require circles.size == census.horses.size and is_chain_of(census, circles, start, linked)
+  require networks.size == census.horses.size and is_chain_of(census, networks, start, linked)
   require every other in companions {
-    other >= circles.size or start.horse >= circles.size or circles[other] == circles[start.horse]
+    other >= networks.size
+      or start.horse >= networks.size
+      or networks[other] == networks[start.horse]
   }
 
   claim has_chains_from(census, start, companions, linked)
@@ -181,18 +185,18 @@ proof fn has_whole_chains(
 
 proof fn is_whole(
   census: Census,
-  circles: [Size],
+  networks: [Size],
   start: Sighting,
   snapshot: Snapshot,
   chain: [Sighting],
   linked: Set<Size>,
 ) {
-  require circles.size == census.horses.size
+  require networks.size == census.horses.size
     and is_real(census, start)
-    and snapshot.is_taken_at(census, circles, start)
+    and snapshot.is_taken_at(census, networks, start)
   require snapshot.is_traced(start, chain) and snapshot.has_just(chain, linked)
-  claim has_neighbors(census, circles, start.horse, start.fix.at, linked)
-  claim is_chain_of(census, circles, start, linked)
+  claim has_neighbors(census, networks, start.horse, start.fix.at, linked)
+  claim is_chain_of(census, networks, start, linked)
 
   spec at = start.fix.at
   prove every link in chain {
@@ -201,8 +205,8 @@ proof fn is_whole(
   }
 
   prove every a in linked {
-    every b in 0..circles.size {
-      if circles.get(b) == circles.get(start.horse) and are_neighbors(census, a, Size(b), at) {
+    every b in 0..networks.size {
+      if networks.get(b) == networks.get(start.horse) and are_neighbors(census, a, Size(b), at) {
         linked.has(Size(b))
       }
     }
