@@ -48,15 +48,17 @@ fn report_fix(collar: Str, east: F64, age: Duration = 0s) {
   expect send_datagram(signed("FIX {collar} {at} {place}")) == "OK {collar} {at}"
 }
 
-const herd = ["Bor", "Khar", "Saaral", "Sharga", "Zeerd"]
+const names: List<Text> = [
+  "Bor", "Khar", "Saaral", "Zeerd", "Kheer", "Alag", "Sharga", "Khul", "Tsagaan",
+]
 
-// Each horse's collar has its name.
+// The first five horses, with collars c1 to c5.
 fn add_herd() {
-  for name in herd { expect ask("ADD {name} {name}") == "OK" }
+  for index, name in names[..5] { expect ask("ADD c{index + 1} {name}") == "OK" }
 }
 
 fn report_herd(easts: [F64], age: Duration = 0s) {
-  for index, east in easts { report_fix(herd[index], east, age) }
+  for index, east in easts { report_fix("c{index + 1}", east, age) }
 }
 
 test "each horse has its own collar and its own name" {
@@ -104,7 +106,7 @@ test "a stranger learns nothing and changes nothing, even while the family is si
     expect write_bytes("tablet", "HELLO {test_token}\n", 1s).bytes() == "OK\n\n"
 
     greeting = greetings_of_strangers[each(0..greetings_of_strangers.size)]
-    reply = write_bytes("thief", "{greeting}\nREPORT\nBANDS\nHISTORY\nREMOVE Bor\n", 5s)
+    reply = write_bytes("thief", "{greeting}\nREPORT\nBANDS\nHISTORY\nREMOVE c1\n", 5s)
     expect reply.bytes() == "ERR bad_token\n\n" and reply.is_closed()
     expect ask("BANDS") == bands
   })
@@ -277,9 +279,9 @@ test "fixes that arrive while the family asks and changes the herd are all kept"
     report_herd([0.0, 0.0, 0.0, 0.0, 0.0], age: 6h)
     at = seconds_ago(1h)
     _ = simulate(only: [], () => tasks.map_index(5, i => match i {
-      0 => ask("REMOVE Bor", "phone")
+      0 => ask("REMOVE c1", "phone")
       1 => ask("REPORT", "tablet")
-      else => send_datagram(signed("FIX {herd[i]} {at} 47.{i} 106"), "gateway-{i}")
+      else => send_datagram(signed("FIX c{i + 1} {at} 47.{i} 106"), "gateway-{i}")
     }))
 
     power_loss()
@@ -288,8 +290,8 @@ test "fixes that arrive while the family asks and changes the herd are all kept"
     expect ask("BANDS") == """
       Unheard: Khar, last at 47.0000,106.0000, 30 h ago.
       Unheard: Saaral, last at 47.2000,106.0000, 25 h ago.
-      Unheard: Sharga, last at 47.3000,106.0000, 25 h ago.
-      Unheard: Zeerd, last at 47.4000,106.0000, 25 h ago.
+      Unheard: Zeerd, last at 47.3000,106.0000, 25 h ago.
+      Unheard: Kheer, last at 47.4000,106.0000, 25 h ago.
       """
   })
 }
@@ -355,7 +357,7 @@ test "a split and a reunion are followed while nobody asks, and across a restart
     }
 
     expect ask("HISTORY") == """
-      Band 1 formed 18 h ago, beginning with Bor, Khar, Saaral, Sharga, Zeerd.
+      Band 1 formed 18 h ago, beginning with Bor, Khar, Saaral, Zeerd, Kheer.
       Band 2 split from band 1 12 h ago, beginning with Bor, Khar.
       Band 2 joined band 1 6 h ago.
       """
@@ -377,7 +379,7 @@ test "the family still gets an answer when the disk is full" {
     report_herd([0.0, 0.0, 0.0, 0.0, 0.0])
     scenarios.set_disk_fault(:full)
     expect ask("ADD c6 Ulaan") == "ERR try_again"
-    expect ask("BANDS") == "Band 1: {herd.join(", ")}, at 47.0000,106.0000, just now."
+    expect ask("BANDS") == "Band 1: {names[..5].join(", ")}, at 47.0000,106.0000, just now."
   })
 }
 
@@ -409,20 +411,20 @@ test "a horse is reported as a stray at its second position away, until it's bac
 // `last` hours ago.
 type Grazer { name: Text, latitude: Text, longitude: Text = "106", first: Int = 127, last: Int = 1 }
 
-const line_of_five: List<Grazer> = [
-  Grazer { name: "Bor", latitude: "47.0000" },
-  Grazer { name: "Khar", latitude: "47.0060" },
-  Grazer { name: "Saaral", latitude: "47.0120" },
-  Grazer { name: "Zeerd", latitude: "47.0130" },
-  Grazer { name: "Kheer", latitude: "47.0140" },
-]
+const line_of_five: List<Grazer> = List.filled_by(5, i => {
+  Grazer { name: names[i], latitude: ["47.0000", "47.0060", "47.0120", "47.0130", "47.0140"][i] }
+})
 
 // A position that isn't the horse's own place. It's none if it never arrives.
 type Exception { name: Text, hours_ago: Int, place: Text? }
 
+fn graze_near_camp(grazers: [Grazer], exceptions: [Exception] = []) {
+  tell("CAMP 47.00 105.95")
+  graze(grazers, exceptions)
+}
+
 // The collars are c1, c2 and so on, and they report at the same times.
-fn graze(grazers: [Grazer], exceptions: [Exception] = []) {
-  expect ask("CAMP 47.00 105.95") == "OK"
+fn graze(grazers: [Grazer], exceptions: [Exception]) {
   for index, grazer in grazers { expect ask("ADD c{index + 1} {grazer.name}") == "OK" }
 
   now = Clock.now()
@@ -448,7 +450,7 @@ fn expect_quiet_report(horses: Int) {
 
 test "horses that graze in a long line are one band" {
   with_server(() => {
-    graze(line_of_five)
+    graze_near_camp(line_of_five)
     expect ask("REPORT") == "5 of 5 horses heard, 0 to fetch."
     expect ask("BANDS") == "Band 1: Bor, Khar, Saaral, Zeerd, Kheer, at 47.0060,106.0000, 1 h ago."
   })
@@ -462,7 +464,7 @@ test "one position that's wild or lost makes no stray in a line of five" {
   )
 
   with_server(() => {
-    graze(line_of_five, [exception])
+    graze_near_camp(line_of_five, [exception])
     expect_quiet_report(5)
   })
 }
@@ -475,20 +477,16 @@ test "one wild position makes no stray in a line of eight, whichever collar send
   grazers = line_of_eight()
   wild = grazers[each(0..8)]
   with_server(() => {
-    place = "{wild.latitude} 106.0600"
-    graze(grazers, [Exception { name: wild.name, hours_ago: 1, place }])
+    graze_near_camp(grazers, go([wild.name], ["{wild.latitude} 106.0600"]))
     expect_quiet_report(8)
   })
 }
 
-const bor_leaves: List<Exception> = [
-  Exception { name: "Bor", hours_ago: 7, place: "46.9600 106.0000" },
-  Exception { name: "Bor", hours_ago: 1, place: "46.9500 106.0000" },
-]
+const bor_leaves = go(["Bor"], ["46.9600 106", "46.9500 106"])
 
 test "a horse that leaves a long line is a stray at its second position away" {
   with_server(() => {
-    graze(line_of_five, bor_leaves)
+    graze_near_camp(line_of_five, bor_leaves)
     expect ask("REPORT") == """
       5 of 5 horses heard, 1 to fetch.
       Begin with Bor, 7 km southeast of camp, at 46.9500,106.0000, 1 h ago. Had come 1 km south in 6 h. Search 4 km around.
@@ -499,14 +497,7 @@ test "a horse that leaves a long line is a stray at its second position away" {
 
 test "two horses that leave a long line together are one party of strays" {
   with_server(() => {
-    graze(
-      line_of_five,
-      bor_leaves + [
-        Exception { name: "Khar", hours_ago: 7, place: "46.9610 106.0000" },
-        Exception { name: "Khar", hours_ago: 1, place: "46.9510 106.0000" },
-      ],
-    )
-
+    graze_near_camp(line_of_five, bor_leaves + go(["Khar"], ["46.9610 106", "46.9510 106"]))
     expect ask("REPORT") == """
       5 of 5 horses heard, 2 to fetch.
       Begin with Bor and 1 more, 7 km southeast of camp, at 46.9500,106.0000, 1 h ago. Had come 1 km south in 6 h. Search 4 km around.
@@ -515,17 +506,11 @@ test "two horses that leave a long line together are one party of strays" {
   })
 }
 
-const kheer_breaks: List<Exception> = [
-  Exception { name: "Kheer", hours_ago: 25, place: "10 20" },
-  Exception { name: "Kheer", hours_ago: 19, place: "-30 60" },
-  Exception { name: "Kheer", hours_ago: 13, place: "60 -40" },
-  Exception { name: "Kheer", hours_ago: 7, place: "5 150" },
-  Exception { name: "Kheer", hours_ago: 1, place: "20 10" },
-]
+const kheer_breaks = go(["Kheer"], ["10 20", "-30 60", "60 -40", "5 150", "20 10"])
 
 test "a collar that has sent only impossible positions for over a day is unheard" {
   with_server(() => {
-    graze(line_of_five, kheer_breaks)
+    graze_near_camp(line_of_five, kheer_breaks)
     unheard = "Unheard: Kheer, last at 20.0000,10.0000, 1 h ago. That looks wrong. "
       + "Before it, at 47.0140,106.0000, 31 h ago."
     expect ask("REPORT") == """
@@ -543,19 +528,21 @@ test "a collar that has sent only impossible positions for over a day is unheard
 
 test "a collar is still heard while it has a possible position from the last day" {
   with_server(() => {
-    graze(line_of_five, kheer_breaks.last_items(3))
+    graze_near_camp(line_of_five, kheer_breaks.last_items(3))
     expect ask("REPORT") == "5 of 5 horses heard, 0 to fetch."
   })
 }
 
-// The horse is at these places at its last two positions.
-fn moves(name: Str, before: Str, latest: Str) -> List<Exception> {
-  [Exception { name, hours_ago: 7, place: before }, Exception { name, hours_ago: 1, place: latest }]
+// These horses are at these places in the last few rounds, of which the latest is an hour ago.
+fn go(horses: [Text], places: [Str]) -> List<Exception> {
+  horses.flat_map(name => List.filled_by(places.size, i => {
+    Exception { name, hours_ago: 1 + 6 * (places.size - 1 - i), place: places[i] }
+  }))
 }
 
 test "a horse that stays in sight of its band is no stray when the one between them leaves" {
   with_server(() => {
-    graze(line_of_five, moves("Khar", "47.0060 106.1000", "47.0060 106.1200"))
+    graze_near_camp(line_of_five, go(["Khar"], ["47.0060 106.1000", "47.0060 106.1200"]))
     expect ask("REPORT") == """
       5 of 5 horses heard, 1 to fetch.
       Begin with Khar, 13 km east of camp, at 47.0060,106.1200, 1 h ago. Had come 2 km east in 6 h. Search 4 km around.
@@ -566,15 +553,15 @@ test "a horse that stays in sight of its band is no stray when the one between t
 }
 
 // The collars have reported for ten days, but these fell silent 61 hours ago.
-fn line_with_silent(names: [Str]) -> List<Grazer> {
+fn line_with_silent(silent: [Str]) -> List<Grazer> {
   line_of_five.map(one => {
-    Grazer { ..one, first: 247, last: if names.has(one.name) { 61 } else { 1 } }
+    Grazer { ..one, first: 247, last: if silent.has(one.name) { 61 } else { 1 } }
   })
 }
 
 test "a horse that stays in sight of its band is no stray when the collar between them dies" {
   with_server(() => {
-    graze(line_with_silent(["Khar"]))
+    graze_near_camp(line_with_silent(["Khar"]))
     expect ask("REPORT") == """
       4 of 5 horses heard, 0 to fetch.
       Begin with Khar, 4 km east of camp, at 47.0060,106.0000, 61 h ago.
@@ -586,7 +573,7 @@ test "a horse that stays in sight of its band is no stray when the collar betwee
 
 test "two horses that stay in sight of their band are listed apart, but aren't strays" {
   with_server(() => {
-    graze(line_of_eight(), moves("H3", "47.0120 106.1000", "47.0120 106.1200"))
+    graze_near_camp(line_of_eight(), go(["H3"], ["47.0120 106.1000", "47.0120 106.1200"]))
     lines = ask("REPORT").lines().map(line => copy line)
     expect lines[0] == "8 of 8 horses heard, 1 to fetch."
     expect lines.size == 3 and lines[2].starts_with("Stray: H3, 9 km east of band 2, ")
@@ -600,7 +587,7 @@ test "two horses that stay in sight of their band are listed apart, but aren't s
 
 test "a horse that's 2.2 km from its band is a stray" {
   with_server(() => {
-    graze(line_of_five, moves("Bor", "46.9860 106", "46.9860 106"))
+    graze_near_camp(line_of_five, go(["Bor"], ["46.9860 106", "46.9860 106"]))
     expect ask("REPORT") == """
       5 of 5 horses heard, 1 to fetch.
       Begin with Bor, 4 km east of camp, at 46.9860,106.0000, 1 h ago. Search 4 km around.
@@ -611,9 +598,9 @@ test "a horse that's 2.2 km from its band is a stray" {
 
 test "a horse that was 1.8 km from its band at either of its last two positions is only alone" {
   latest = each("46.9900", "46.9500")
-  earlier = Exception { name: "Bor", hours_ago: 13, place: "{each("47.0000", "46.9900")} 106" }
+  earlier = each("47.0000", "46.9900")
   with_server(() => {
-    graze(line_of_five, moves("Bor", "46.9900 106", "{latest} 106") + [earlier])
+    graze_near_camp(line_of_five, go(["Bor"], ["{earlier} 106", "46.9900 106", "{latest} 106"]))
     expect ask("REPORT") == """
       5 of 5 horses heard, 0 to fetch.
       Alone: Bor, at {latest},106.0000, 1 h ago.
@@ -623,7 +610,7 @@ test "a horse that was 1.8 km from its band at either of its last two positions 
 
 test "a moved collar doesn't give its new horse the old one's positions" {
   with_server(() => {
-    graze(line_of_five)
+    graze_near_camp(line_of_five)
     at = seconds_ago(13h)
     replay = signed("FIX c5 {at} 47.0140 106")
     for _ in 0..2 {
@@ -642,7 +629,7 @@ test "a moved collar doesn't give its new horse the old one's positions" {
 
 test "a horse that was removed by mistake can be restored" {
   with_server(() => {
-    graze(line_of_five)
+    graze_near_camp(line_of_five)
     expect ask("REMOVE c5") == "OK" and ask("ADD c5 kheer") == "OK"
     for round in 0..22 {
       at = seconds_ago(1h + 6h * round)
@@ -728,7 +715,7 @@ test "a band that runs off is fetched, though only one of its collars knows its 
   })
 
   with_server(() => {
-    graze(grazers, grazers.flat_map(one => moves(one.name, "47.2000 106", "47.3000 106")))
+    graze_near_camp(grazers, go(grazers.map(one => one.name), ["47.2000 106", "47.3000 106"]))
     lines = ask("REPORT").lines().map(line => copy line)
     expect lines[0] == "9 of 9 horses heard, 9 to fetch."
     expect lines[2]
@@ -739,7 +726,7 @@ test "a band that runs off is fetched, though only one of its collars knows its 
 
 test "silent collars don't hide a stray" {
   with_server(() => {
-    graze(line_with_silent(["Zeerd", "Kheer"]), bor_leaves)
+    graze_near_camp(line_with_silent(["Zeerd", "Kheer"]), bor_leaves)
     expect ask("REPORT") == """
       3 of 5 horses heard, 1 to fetch.
       Begin with Bor, 7 km southeast of camp, at 46.9500,106.0000, 1 h ago. Had come 1 km south in 6 h. Search 4 km around.
@@ -807,24 +794,22 @@ test "a malformed line about pastures is refused" {
   })
 }
 
-const five: List<Text> = ["Bor", "Khar", "Saaral", "Zeerd", "Kheer"]
-
 // These have grazed in the middle of Nuur for ten days.
-fn at_nuur(names: [Text]) -> List<Grazer> {
-  names.map(name => Grazer { name, latitude: "47", longitude: "106.1", first: 247 })
+fn at_nuur(horses: [Text]) -> List<Grazer> {
+  horses.map(name => Grazer { name, latitude: "47", longitude: "106.1", first: 247 })
 }
 
 fn graze_by_nuur(grazers: [Grazer], exceptions: [Exception] = []) {
-  graze(grazers, exceptions)
   tell("CAMP 47.00 106.00")
   tell("PASTURE Nuur 47.00 106.10 5")
+  graze(grazers, exceptions)
 }
 
 fn tell(change: Str) { expect ask(change) == "OK" }
 
 test "horses are kept and freed all at once or not at all, and a pasture with horses stays" {
   with_server(() => {
-    graze_by_nuur(at_nuur(five))
+    graze_by_nuur(at_nuur(names[..5]))
     tell("KEEP nuur c2 c1")
     expect ask("KEEP Nuur c3 c9") == "ERR unknown_collar"
     expect ask("FREE c1 c9") == "ERR unknown_collar"
@@ -941,8 +926,8 @@ fn Ledger.forget(edit self, ground: Ground) -> Text {
 fn Ledger.listing(self) -> Text {
   if @listed.is_empty() { return "No pastures." }
   lines = @listed.map(((ground, line)) => {
-    names = SpareCollar.all.filter(one => @kept_on[Int(one)] == ground).map(one => one.name)
-    if names.is_empty() { "{line}: no horses." } else { "{line}: {names.join(", ")}." }
+    kept = SpareCollar.all.filter(one => @kept_on[Int(one)] == ground).map(one => one.name)
+    if kept.is_empty() { "{line}: no horses." } else { "{line}: {kept.join(", ")}." }
   })
 
   lines.join("\n")
@@ -978,15 +963,10 @@ test "KEEP and FREE may be longer than other lines" {
   })
 }
 
-// These horses are at that place at their last two positions.
-fn go_to(names: [Text], place: Str) -> List<Exception> {
-  names.flat_map(name => moves(name, place, place))
-}
-
 test "a horse with no companions is loose at its second position off its pasture" {
   with_server(() => {
     azarga = Grazer { name: "Azarga", latitude: "47", first: 7 }
-    graze_by_nuur([azarga], moves("Azarga", "47 106.2", "47 106.3"))
+    graze_by_nuur([azarga], go(["Azarga"], ["47 106.2", "47 106.3"]))
     tell("KEEP Nuur c1")
     expect ask("REPORT") == """
       1 of 1 horse heard, 1 to fetch.
@@ -1007,7 +987,7 @@ test "a horse that was on its pasture at either of its last two positions is onl
   (before, latest) = each(("106.1000", "106.3000"), ("106.2000", "106.1000"))
   with_server(() => {
     azarga = Grazer { name: "Azarga", latitude: "47", first: 7 }
-    graze_by_nuur([azarga], moves("Azarga", "47 {before}", "47 {latest}"))
+    graze_by_nuur([azarga], go(["Azarga"], ["47 {before}", "47 {latest}"]))
     tell("KEEP Nuur c1")
     expect ask("REPORT") == """
       1 of 1 horse heard, 0 to fetch.
@@ -1022,7 +1002,7 @@ const all_five_loose =
 
 test "being loose never becomes normal" {
   with_server(() => {
-    graze_by_nuur(at_nuur(five).map(one => Grazer { ..one, latitude: "47.3" }))
+    graze_by_nuur(at_nuur(names[..5]).map(one => Grazer { ..one, latitude: "47.3" }))
     tell("KEEP Nuur c1 c2 c3 c4 c5")
     lines = ask("REPORT").lines().map(line => copy line)
     expect lines[0] == "5 of 5 horses heard, 5 to fetch." and lines[2..] == [all_five_loose]
@@ -1031,7 +1011,7 @@ test "being loose never becomes normal" {
 
 test "an unheard horse isn't loose, but REPORT says that it was" {
   with_server(() => {
-    var grazers = at_nuur(five)
+    var grazers = at_nuur(names[..5])
     grazers[0].last = 31
     away = [37, 31].map(hours_ago => Exception { name: "Bor", hours_ago, place: "47.1 106.1" })
     graze_by_nuur(grazers, away[..])
@@ -1048,7 +1028,7 @@ test "an unheard horse isn't loose, but REPORT says that it was" {
 
 test "a horse that's kept at the camp is no stray, and is loose once the camp moves" {
   with_server(() => {
-    graze_by_nuur(at_nuur(five), go_to(["Bor"], "47 106"))
+    graze_by_nuur(at_nuur(names[..5]), go(["Bor"], ["47 106", "47 106"]))
     stray = "Stray: Bor, 8 km west of band 1, at 47.0000,106.0000, 1 h ago."
     expect ask("REPORT").ends_with(stray)
     unchanged = (ask("BANDS"), ask("HISTORY"))
@@ -1076,7 +1056,7 @@ test "a horse that's kept at the camp is no stray, and is loose once the camp mo
 
 test "free horses haven't strayed from companions that are kept at the camp" {
   with_server(() => {
-    graze_by_nuur(at_nuur(five), go_to(five[..3], "47 106"))
+    graze_by_nuur(at_nuur(names[..5]), go(names[..3], ["47 106", "47 106"]))
     expect ask("REPORT").contains("\nStray: Zeerd, Kheer, ")
     tell("KEEP camp c1 c2 c3")
     expect ask("REPORT") == "5 of 5 horses heard, 0 to fetch."
@@ -1085,7 +1065,7 @@ test "free horses haven't strayed from companions that are kept at the camp" {
 
 test "a kept horse can stray within its pasture" {
   with_server(() => {
-    graze_by_nuur(at_nuur(five), go_to(["Bor"], "47.03 106.1"))
+    graze_by_nuur(at_nuur(names[..5]), go(["Bor"], ["47.03 106.1", "47.03 106.1"]))
     tell("KEEP Nuur c1 c2 c3 c4 c5")
     expect ask("REPORT")
       .ends_with("\nStray: Bor, 3 km north of band 1, at 47.0300,106.1000, 1 h ago.")
@@ -1095,8 +1075,8 @@ test "a kept horse can stray within its pasture" {
 test "a kept horse doesn't count for the side that free ones have left" {
   has_alag = each(true, false)
   with_server(() => {
-    grazers = at_nuur(five) + if has_alag { at_nuur(["Alag"]) } else { [] }
-    graze_by_nuur(grazers, go_to(five[3..], "46.96 106.1"))
+    grazers = at_nuur(names[..5]) + if has_alag { at_nuur(["Alag"]) } else { [] }
+    graze_by_nuur(grazers, go(names[3..5], ["46.96 106.1", "46.96 106.1"]))
     tell("KEEP camp c1")
     lines = ask("REPORT").lines().map(line => copy line)
     expect lines[0].ends_with(if has_alag { ", 3 to fetch." } else { ", 1 to fetch." })
@@ -1109,7 +1089,7 @@ test "a kept horse doesn't count for the side that free ones have left" {
 
 test "a horse that stays on its pasture hasn't strayed from companions that are loose" {
   with_server(() => {
-    graze_by_nuur(at_nuur(five), go_to(five[..4], "47.1 106.1"))
+    graze_by_nuur(at_nuur(names[..5]), go(names[..4], ["47.1 106.1", "47.1 106.1"]))
     tell("KEEP Nuur c1 c2 c3 c4 c5")
     lines = ask("REPORT").lines().map(line => copy line)
     expect lines[0] == "5 of 5 horses heard, 4 to fetch."
@@ -1122,7 +1102,7 @@ test "a horse that stays on its pasture hasn't strayed from companions that are 
 
 test "a band that was moved on purpose needs no fetching, unless it's kept somewhere else" {
   with_server(() => {
-    graze_by_nuur(at_nuur(five), go_to(five, "47.3 106.1"))
+    graze_by_nuur(at_nuur(names[..5]), go(names[..5], ["47.3 106.1", "47.3 106.1"]))
     expect ask("REPORT").contains("\nStaying out: band 1 (Bor, Khar, Saaral, Zeerd, Kheer), ")
     tell("PASTURE Uul 47.30 106.10 5")
     tell("KEEP Uul c1 c2 c3 c4 c5")
@@ -1136,7 +1116,7 @@ test "a band that was moved on purpose needs no fetching, unless it's kept somew
 
 test "a band's line names only its free horses, and loose ones come after it" {
   with_server(() => {
-    graze_by_nuur(at_nuur(five), go_to(five, "47.3 106.1"))
+    graze_by_nuur(at_nuur(names[..5]), go(names[..5], ["47.3 106.1", "47.3 106.1"]))
     for change in ["PASTURE Uul 47.3 106.1 5", "KEEP Uul c1", "KEEP Nuur c5", "KEEP camp c3"] {
       tell(change)
     }
@@ -1159,7 +1139,7 @@ fn send_fresh(collar: Str, place: Str = "47.0000 106.1000") -> Text {
 
 test "an unheard horse stays unheard until its spare collar reports" {
   with_server(() => {
-    var grazers = at_nuur(five)
+    var grazers = at_nuur(names[..5])
     grazers[0].last = 31
     graze_by_nuur(grazers)
     report = ask("REPORT")
@@ -1174,7 +1154,7 @@ test "an unheard horse stays unheard until its spare collar reports" {
 
 test "a horse is a stray at its second position away, though another collar sent the first" {
   with_server(() => {
-    graze_by_nuur(at_nuur(five), [Exception { name: "Bor", hours_ago: 1, place: "47 106" }])
+    graze_by_nuur(at_nuur(names[..5]), go(["Bor"], ["47 106"]))
     tell("REPLACE c1 c9")
     expect ask("REPORT").starts_with("5 of 5 horses heard, 0 to fetch.\n")
 
@@ -1188,7 +1168,7 @@ test "a horse is a stray at its second position away, though another collar sent
 
 test "a horse with a spare collar stays on its pasture, and goes by that collar" {
   with_server(() => {
-    graze_by_nuur(at_nuur(five), [Exception { name: "Bor", hours_ago: 1, place: "47.1 106.1" }])
+    graze_by_nuur(at_nuur(names[..5]), go(["Bor"], ["47.1 106.1"]))
     tell("KEEP Nuur c1 c2")
     tell("REPLACE c1 c9")
     expect ask("PASTURES").ends_with("\nNuur, 5 km around 47.0000,106.1000: Khar, Bor.")
@@ -1203,7 +1183,7 @@ test "a horse with a spare collar stays on its pasture, and goes by that collar"
 
 test "a replaced collar adds no history, stays off through a crash, and can be used again" {
   with_server(() => {
-    graze_by_nuur(at_nuur(five))
+    graze_by_nuur(at_nuur(names[..5]))
     history = ask("HISTORY")
     tell("REPLACE c1 c9")
 
@@ -1218,7 +1198,7 @@ test "a replaced collar adds no history, stays off through a crash, and can be u
 
 test "a REPLACE that's refused changes nothing" {
   with_server(() => {
-    graze_by_nuur(at_nuur(five))
+    graze_by_nuur(at_nuur(names[..5]))
     for collars in ["c7 c9", "c7 c2", "c7 c7"] {
       expect ask("REPLACE {collars}") == "ERR unknown_collar"
     }
@@ -1234,7 +1214,7 @@ test "a REPLACE that's refused changes nothing" {
 
 test "a spare collar's position is too soon within 30 minutes of the old collar's" {
   with_server(() => {
-    graze_by_nuur(at_nuur(five))
+    graze_by_nuur(at_nuur(names[..5]))
     report_fix("c1", 7.6, age: 10m)
     tell("REPLACE c1 c9")
     expect send_fresh("c9") == "ERR too_soon"
@@ -1246,7 +1226,7 @@ test "a spare collar's position is too soon within 30 minutes of the old collar'
 test "a spare collar brings no positions with it, and the old one takes none away" {
   spare = each("c5", "c9")
   with_server(() => {
-    graze_by_nuur(at_nuur(five))
+    graze_by_nuur(at_nuur(names[..5]))
     at = seconds_ago(4h)
     for change in ["REMOVE c5", "REPLACE c1 {spare}", "ADD c1 Alag"] { tell(change) }
     for collar in [spare, "c1"] {
@@ -1257,7 +1237,7 @@ test "a spare collar brings no positions with it, and the old one takes none awa
 
 test "after a collar that sent impossible positions, a spare is believed from its second" {
   with_server(() => {
-    graze(line_of_five, kheer_breaks)
+    graze_near_camp(line_of_five, kheer_breaks)
     tell("REPLACE c5 c9")
     for heard in [4, 5] {
       expect send_fresh("c9", "47.0140 106") == "OK"
@@ -1287,8 +1267,8 @@ test "when two phones give out one spare at once, only one succeeds" {
     for change in ["ADD c0 Bor", "ADD c1 Khar"] { tell(change) }
     replies = simulate(only: [], () => tasks.map_index(2, i => ask("REPLACE c{i} a", "phone-{i}")))
     expect replies.sorted() == ["ERR collar_in_use", "OK"]
-    names = if replies[0] == "OK" { ["Bor", "Khar"] } else { ["Khar", "Bor"] }
-    expect ask("BANDS") == names.map(name => "Unheard: {name}, no position yet.").join("\n")
+    listed = if replies[0] == "OK" { ["Bor", "Khar"] } else { ["Khar", "Bor"] }
+    expect ask("BANDS") == listed.map(name => "Unheard: {name}, no position yet.").join("\n")
   })
 }
 
@@ -1314,15 +1294,8 @@ test "a position that arrives while its collar is being replaced is kept just if
 test "a replaced collar doesn't change which half of a split the silent horses are put with" {
   with_server(() => {
     silent = at_nuur(["Kheer", "Alag"]).map(one => Grazer { ..one, last: 7 })
-    split = five[..4].map(name => {
-      Exception {
-        name,
-        hours_ago: 1,
-        place: if name is "Bor" | "Zeerd" { "47.02 106.1" } else { "46.98 106.1" },
-      }
-    })
-
-    graze_by_nuur(at_nuur(five[..4]) + silent, split)
+    split = go(["Bor", "Zeerd"], ["47.02 106.1"]) + go(["Khar", "Saaral"], ["46.98 106.1"])
+    graze_by_nuur(at_nuur(names[..4]) + silent, split)
     history = ask("HISTORY")
     north = "at 47.0200,106.1000, 1 h ago."
     south = "Band 2: Khar, Saaral, at 46.9800,106.1000, 1 h ago."
@@ -1338,23 +1311,19 @@ test "a replaced collar doesn't change which half of a split the silent horses a
   })
 }
 
-// These horses are at these latitudes, north or south of Nuur, in the last few rounds.
-fn pass_through(names: [Text], latitudes: [Str]) -> List<Exception> {
-  names.flat_map(name => List.filled_by(latitudes.size, i => {
-    Exception { name, hours_ago: 1 + 6 * (latitudes.size - 1 - i), place: "{latitudes[i]} 106.1" }
-  }))
-}
-
 // All but Bor and Khar send nothing after 19 hours ago.
 fn five_with_three_quiet() -> List<Grazer> {
-  var grazers = at_nuur(five)
+  var grazers = at_nuur(names[..5])
   for edit grazer in grazers[2..] { grazer.last = 19 }
   grazers
 }
 
 test "a band that runs off is fetched, though most of its collars have gone quiet" {
   with_server(() => {
-    graze_by_nuur(five_with_three_quiet(), pass_through(five[..2], ["47.12", "47.24", "47.36"]))
+    graze_by_nuur(
+      five_with_three_quiet(),
+      go(names[..2], ["47.12 106.1", "47.24 106.1", "47.36 106.1"]),
+    )
     report = ask("REPORT")
     expect report.starts_with("5 of 5 horses heard, 5 to fetch.\n")
     expect report.ends_with(
@@ -1366,15 +1335,18 @@ test "a band that runs off is fetched, though most of its collars have gone quie
 
 test "one collar doesn't make a band out, though most of the others have gone quiet" {
   with_server(() => {
-    graze_by_nuur(five_with_three_quiet(), pass_through(["Bor"], ["47.36"]))
+    graze_by_nuur(five_with_three_quiet(), go(["Bor"], ["47.36 106.1"]))
     expect ask("REPORT") == "5 of 5 horses heard, 0 to fetch."
   })
 }
 
 test "a band that has come home isn't fetched, though most of its collars went quiet far out" {
-  away = List.filled<Str>(6, "47.36")
+  away = List.filled<Str>(6, "47.36 106.1")
   with_server(() => {
-    graze_by_nuur(five_with_three_quiet(), pass_through(five, away + ["47.18", "47", "47"]))
+    graze_by_nuur(
+      five_with_three_quiet(),
+      go(names[..5], away + ["47.18 106.1", "47 106.1", "47 106.1"]),
+    )
     expect ask("REPORT") == "5 of 5 horses heard, 0 to fetch."
   })
 }
@@ -1382,11 +1354,14 @@ test "a band that has come home isn't fetched, though most of its collars went q
 test "horses that stay out are fetched, though they graze too far apart to be a band" {
   longitudes = ["106.1000", "106.1160", "106.1320", "106.1480", "106.1640"]
   last_round = List.filled_by(5, i => {
-    Exception { name: five[i], hours_ago: 1, place: "47.36 {longitudes[i]}" }
+    Exception { name: names[i], hours_ago: 1, place: "47.36 {longitudes[i]}" }
   })
 
   with_server(() => {
-    graze_by_nuur(at_nuur(five), last_round + pass_through(five, List.filled<Str>(9, "47.36")))
+    graze_by_nuur(
+      at_nuur(names[..5]),
+      last_round + go(names[..5], List.filled<Str>(9, "47.36 106.1")),
+    )
     expect ask("REPORT") == """
       5 of 5 horses heard, 5 to fetch.
       Begin with Bor, 41 km north of camp, at 47.3600,106.1000, 1 h ago. Search 4 km around.
@@ -1402,14 +1377,17 @@ test "horses that stay out are fetched, though they graze too far apart to be a 
 }
 
 fn pair_with_khar_unheard() -> List<Grazer> {
-  var grazers = at_nuur(five[..2])
+  var grazers = at_nuur(names[..2])
   grazers[1].last = 31
   grazers
 }
 
 test "a horse that runs off is fetched, though its only companion is unheard" {
   with_server(() => {
-    graze_by_nuur(pair_with_khar_unheard(), pass_through(["Bor"], ["47.12", "47.24", "47.36"]))
+    graze_by_nuur(
+      pair_with_khar_unheard(),
+      go(["Bor"], ["47.12 106.1", "47.24 106.1", "47.36 106.1"]),
+    )
     expect ask("REPORT") == """
       1 of 2 horses heard, 1 to fetch.
       Begin with Bor, 41 km north of camp, at 47.3600,106.1000, 1 h ago. Had come 13 km north in 6 h. Search 4 km around.
@@ -1421,42 +1399,36 @@ test "a horse that runs off is fetched, though its only companion is unheard" {
 
 test "one position far away leaves a lone horse just alone" {
   with_server(() => {
-    graze_by_nuur(pair_with_khar_unheard(), pass_through(["Bor"], ["47.36"]))
+    graze_by_nuur(pair_with_khar_unheard(), go(["Bor"], ["47.36 106.1"]))
     report = ask("REPORT")
     expect report.starts_with("1 of 2 horses heard, 0 to fetch.\n")
     expect report.contains("\nAlone: Bor, at 47.3600,106.1000, 1 h ago.\n")
   })
 }
 
-const nine: List<Text> = five + ["Alag", "Sharga", "Khul", "Tsagaan"]
-
 // The last `count` of these horses were collared that many hours ago.
-fn with_new_collars(names: [Text], count: Int, hours_ago: Int) -> List<Grazer> {
-  var grazers = at_nuur(names)
-  for edit grazer in grazers[names.size - count..] { grazer.first = hours_ago }
+fn with_new_collars(horses: [Text], count: Int, hours_ago: Int) -> List<Grazer> {
+  var grazers = at_nuur(horses)
+  for edit grazer in grazers[horses.size - count..] { grazer.first = hours_ago }
   grazers
-}
-
-// These horses are 5 km east of the others in the last few rounds.
-fn go_east(names: [Text], rounds: Int) -> List<Exception> {
-  names.flat_map(name => List.filled_by(rounds, i => {
-    Exception { name, hours_ago: 1 + 6 * i, place: "47 106.16" }
-  }))
 }
 
 test "horses that stay with newly collared ones aren't strays when no more have left" {
   (size, new_collars, leavers) = each((7, 2, 3), (4, 1, 2))
   with_server(() => {
-    graze_by_nuur(with_new_collars(nine[..size], new_collars, 43), go_east(nine[..leavers], 3))
+    graze_by_nuur(
+      with_new_collars(names[..size], new_collars, 43),
+      go(names[..leavers], List.filled<Str>(3, "47 106.16")),
+    )
     expect ask("REPORT") == "{size} of {size} horses heard, 0 to fetch."
   })
 }
 
 test "horses that join an unrelated band are strays, however large it is" {
-  var grazers = at_nuur(nine)
+  var grazers = at_nuur(names)
   for edit grazer in grazers[5..] { grazer.latitude = "47.2" }
   with_server(() => {
-    graze_by_nuur(grazers, pass_through(five[..2], ["47.2", "47.2", "47.2"]))
+    graze_by_nuur(grazers, go(names[..2], ["47.2 106.1", "47.2 106.1", "47.2 106.1"]))
     report = ask("REPORT")
     expect report.starts_with("9 of 9 horses heard, 2 to fetch.\n")
     expect report.contains("\nStray: Bor, Khar, 22 km north of band ")
@@ -1464,9 +1436,9 @@ test "horses that join an unrelated band are strays, however large it is" {
 }
 
 test "a stray that's standing still isn't said to have come from its wild position" {
-  latitudes = List.filled<Str>(7, "47.2") + ["47.5", "47.2"]
+  places = List.filled<Str>(7, "47.2 106.1") + ["47.5 106.1", "47.2 106.1"]
   with_server(() => {
-    graze_by_nuur(at_nuur(five), pass_through(["Bor"], latitudes))
+    graze_by_nuur(at_nuur(names[..5]), go(["Bor"], places))
     expect ask("REPORT").lines()[1]
       == "Begin with Bor, 23 km north of camp, at 47.2000,106.1000, 1 h ago. Search 4 km around."
   })
@@ -1474,15 +1446,15 @@ test "a stray that's standing still isn't said to have come from its wild positi
 
 test "a stray that's walking on is said to have come from its position before" {
   with_server(() => {
-    graze_by_nuur(at_nuur(five), pass_through(["Bor"], ["47.1", "47.15", "47.2"]))
+    graze_by_nuur(at_nuur(names[..5]), go(["Bor"], ["47.1 106.1", "47.15 106.1", "47.2 106.1"]))
     expect ask("REPORT").lines()[1].contains(" Had come 6 km north in 6 h. ")
   })
 }
 
 test "a stray's way isn't measured from a wild position of the band that it left" {
   with_server(() => {
-    exceptions = pass_through(["Saaral"], ["46.9", "46.9"]) + pass_through(["Bor"], ["47.36"])
-    graze_by_nuur(at_nuur(five[..3]), exceptions)
+    exceptions = go(["Saaral"], ["46.9 106.1", "46.9 106.1"]) + go(["Bor"], ["47.36 106.1"])
+    graze_by_nuur(at_nuur(names[..3]), exceptions)
     expect ask("REPORT")
       .ends_with("\nStray: Saaral, 11 km south of band 1, at 46.9000,106.1000, 1 h ago.")
   })
@@ -1490,9 +1462,9 @@ test "a stray's way isn't measured from a wild position of the band that it left
 
 // Bor has been 40 km north for two days, and Khar's collar has been silent for four.
 fn graze_with_bor_out(exceptions: [Exception] = []) {
-  var grazers = at_nuur(five[..2])
+  var grazers = at_nuur(names[..2])
   grazers[1].last = 103
-  graze_by_nuur(grazers, exceptions + pass_through(["Bor"], List.filled<Str>(9, "47.36")))
+  graze_by_nuur(grazers, exceptions + go(["Bor"], List.filled<Str>(9, "47.36 106.1")))
 }
 
 test "a lone horse is out while it's free, and loose or just alone while it's kept" {
@@ -1545,10 +1517,10 @@ test "one wild position calls off the fetching of a lone horse that's out" {
 
 test "two new collars hide a band that's out, until they've sent a second position" {
   has_second = each(false, true)
-  var grazers = with_new_collars(five, 2, if has_second { 7 } else { 1 })
+  var grazers = with_new_collars(names[..5], 2, if has_second { 7 } else { 1 })
   for edit grazer in grazers[..3] { grazer.last = 7 }
   with_server(() => {
-    graze_by_nuur(grazers, pass_through(five, List.filled<Str>(9, "47.36")))
+    graze_by_nuur(grazers, go(names[..5], List.filled<Str>(9, "47.36 106.1")))
     report = ask("REPORT")
     if has_second {
       expect report.starts_with("5 of 5 horses heard, 5 to fetch.\n")
@@ -1563,12 +1535,9 @@ test "two new collars hide a band that's out, until they've sent a second positi
 }
 
 test "lone horses that are out go by the collars that they wear now" {
-  khar = List.filled_by(9, i => {
-    Exception { name: "Khar", hours_ago: 1 + 6 * i, place: "47.36 106.116" }
-  })
-
+  khar = go(["Khar"], List.filled<Str>(9, "47.36 106.116"))
   with_server(() => {
-    graze_by_nuur(at_nuur(five[..2]), khar + pass_through(["Bor"], List.filled<Str>(9, "47.36")))
+    graze_by_nuur(at_nuur(names[..2]), khar + go(["Bor"], List.filled<Str>(9, "47.36 106.1")))
     tell("REPLACE c1 c9")
     expect ask("REPORT") == """
       2 of 2 horses heard, 2 to fetch.
@@ -1580,7 +1549,7 @@ test "lone horses that are out go by the collars that they wear now" {
 }
 
 test "an unheard horse whose last position looks wrong is still said to have been loose" {
-  var grazers = at_nuur(five)
+  var grazers = at_nuur(names[..5])
   grazers[0].last = 25
   away = [(37, "47.1 106.1"), (31, "47.1 106.1"), (25, "20 10")]
   with_server(() => {
@@ -1600,7 +1569,7 @@ test "an unheard horse whose last position looks wrong is still said to have bee
 
 test "a stray that's beside the camp is said to be under 1 km from it" {
   with_server(() => {
-    graze_by_nuur(at_nuur(five), go_to(["Bor"], "47.005 106"))
+    graze_by_nuur(at_nuur(names[..5]), go(["Bor"], ["47.005 106", "47.005 106"]))
     expect ask("REPORT") == """
       5 of 5 horses heard, 1 to fetch.
       Begin with Bor, under 1 km north of camp, at 47.0050,106.0000, 1 h ago. Search 4 km around.
@@ -1611,7 +1580,7 @@ test "a stray that's beside the camp is said to be under 1 km from it" {
 
 test "the circle to search is no wider for a band that's traveling" {
   with_server(() => {
-    graze_by_nuur(at_nuur(five), pass_through(five, ["47.2", "47.4"]))
+    graze_by_nuur(at_nuur(names[..5]), go(names[..5], ["47.2 106.1", "47.4 106.1"]))
     expect ask("REPORT").lines()[1]
       == "Begin with Bor and 4 more, 45 km north of camp, at 47.4000,106.1000, 1 h ago. "
         + "Had come 22 km north in 6 h. Search 4 km around."
