@@ -29,6 +29,23 @@ fn ask(command: Str, client: Str = "phone") -> Text {
   reply.bytes().utf8_lossy().trim_prefix("OK\n\n").trim_end()
 }
 
+fn report_lines() -> List<Text> { ask("REPORT").lines().map(line => copy line) }
+
+// The power fails, so whatever wasn't synced is lost.
+fn crash_and_restart(down_for: Duration = 0s) {
+  power_loss()
+  if down_for > 0s { scenarios.move_clock(down_for) }
+  start([])
+}
+
+// Returns the new server's exit code, or no code if it's running.
+fn restart_with(setting: Text) -> List<Int> {
+  send_sigterm()
+  since = checkpoint()
+  start([setting])
+  since.exit_codes()
+}
+
 fn signed(message: Str, key: Str = test_key) -> Text {
   "{message} {codec.hex(sha256.hmac(key, message).to_send())}"
 }
@@ -54,7 +71,7 @@ const names: List<Text> = [
 
 // The first five horses, with collars c1 to c5.
 fn add_herd() {
-  for index, name in names[..5] { expect ask("ADD c{index + 1} {name}") == "OK" }
+  for index, name in names[..5] { tell("ADD c{index + 1} {name}") }
 }
 
 fn report_herd(easts: [F64], age: Duration = 0s) {
@@ -63,16 +80,15 @@ fn report_herd(easts: [F64], age: Duration = 0s) {
 
 test "each horse has its own collar and its own name" {
   with_server(() => {
-    expect ask("ADD c1 Хүрэн халзан") == "OK"
-    expect ask("ADD c1 Хүрэн халзан") == "OK"
+    tell("ADD c1 Хүрэн халзан")
+    tell("ADD c1 Хүрэн халзан")
     expect ask("ADD c1 Bor") == "ERR collar_in_use"
     expect ask("ADD c2 хүрэн  ХАЛЗАН") == "ERR name_in_use"
 
-    power_loss()
-    start([])
-    expect ask("REMOVE c1") == "OK"
+    crash_and_restart()
+    tell("REMOVE c1")
     expect ask("REMOVE c1") == "ERR unknown_collar"
-    expect ask("ADD c1 Bor") == "OK"
+    tell("ADD c1 Bor")
   })
 }
 
@@ -125,7 +141,7 @@ test "a stranger who keeps guessing doesn't lock the family out" {
 
 test "the gateway's key shows no horses, and the family's token reports no positions" {
   with_server(() => {
-    expect ask("ADD c1 Bor") == "OK"
+    tell("ADD c1 Bor")
     for command in ["REPORT", "BANDS", "HISTORY", "REMOVE c1"] {
       expect send_datagram(signed(command)) == "ERR bad_request"
       expect send_datagram("HELLO {test_token}\n{command}\n") == ""
@@ -169,7 +185,7 @@ test "a shutdown doesn't wait for an idle client" {
 
 test "the gateway is told what became of each fix" {
   with_server(() => {
-    expect ask("ADD c1 Bor") == "OK"
+    tell("ADD c1 Bor")
     at = seconds_ago(1h)
     for _ in 0..2 {
       expect send_datagram(signed("FIX c1 {at} 47 106")) == "OK c1 {at}"
@@ -187,7 +203,7 @@ test "the gateway is told what became of each fix" {
 
 test "a datagram that the gateway didn't sign is ignored" {
   with_server(() => {
-    expect ask("ADD c1 Bor") == "OK"
+    tell("ADD c1 Bor")
     at = seconds_ago(1h)
     forged = "FIX c1 {at} 48 106"
     real = signed("FIX c1 {at} 47 106")
@@ -207,7 +223,7 @@ test "a datagram that the gateway didn't sign is ignored" {
 
 test "a signed datagram is ignored if any one byte is changed, or if it's cut short anywhere" {
   with_server(() => {
-    expect ask("ADD c1 Bor") == "OK"
+    tell("ADD c1 Bor")
     real = signed("FIX c1 {seconds_ago(1h)} 47 106")
     for at in 0..real.size {
       other = if real[at] == '1' { "2" } else { "1" }
@@ -221,7 +237,7 @@ test "a signed datagram is ignored if any one byte is changed, or if it's cut sh
 
 test "of two fixes for one time that arrive at once, only one is kept" {
   with_server(() => {
-    expect ask("ADD c1 Bor") == "OK"
+    tell("ADD c1 Bor")
     at = seconds_ago(1h)
     replies = simulate(only: [], () => {
       tasks.map_index(2, i => send_datagram(signed("FIX c1 {at} 47 10{i}"), "gateway-{i}"))
@@ -233,11 +249,10 @@ test "of two fixes for one time that arrive at once, only one is kept" {
 
 test "whatever fails, a fix that was acknowledged is kept" {
   with_server(() => {
-    expect ask("ADD c1 Bor") == "OK"
+    tell("ADD c1 Bor")
     at = seconds_ago(1h)
     reply = simulate(() => send_datagram(signed("FIX c1 {at} 47 106")))
-    power_loss()
-    start([])
+    crash_and_restart()
 
     is_kept = send_datagram(signed("FIX c1 {at} 48 106"), "later") == "ERR too_soon c1 {at}"
     expect is_kept or reply != "OK c1 {at}"
@@ -246,7 +261,7 @@ test "whatever fails, a fix that was acknowledged is kept" {
 
 test "a fix that's sent again isn't acknowledged before the first copy is on disk" {
   with_server(() => {
-    expect ask("ADD c1 Bor") == "OK"
+    tell("ADD c1 Bor")
     at = seconds_ago(1h)
     scenarios.set_disk_fault(:slow(3s))
     scenarios.udp_connect_to("gateway", 8090)
@@ -264,7 +279,7 @@ test "a fix that's sent again isn't acknowledged before the first copy is on dis
 
 test "a fix isn't acknowledged while the disk is full" {
   with_server(() => {
-    expect ask("ADD c1 Bor") == "OK"
+    tell("ADD c1 Bor")
     at = seconds_ago(1h)
     scenarios.set_disk_fault(:full)
     for _ in 0..2 {
@@ -284,9 +299,7 @@ test "fixes that arrive while the family asks and changes the herd are all kept"
       else => send_datagram(signed("FIX c{i + 1} {at} 47.{i} 106"), "gateway-{i}")
     }))
 
-    power_loss()
-    scenarios.move_clock(24h)
-    start([])
+    crash_and_restart(down_for: 24h)
     expect ask("BANDS") == """
       Unheard: Khar, last at 47.0000,106.0000, 30 h ago.
       Unheard: Saaral, last at 47.2000,106.0000, 25 h ago.
@@ -297,46 +310,33 @@ test "fixes that arrive while the family asks and changes the herd are all kept"
 }
 
 test "the server doesn't start with a key that could be guessed" {
-  with_server(() => {
-    send_sigterm()
-    since = checkpoint()
-    start(["GATEWAY_KEY=short"])
-    expect since.exit_codes() == [2]
-  })
+  with_server(() => { expect restart_with("GATEWAY_KEY=short") == [2] })
 }
 
 test "the server doesn't start without a token, or with one that could be guessed" {
   with_server(() => {
-    send_sigterm()
-    since = checkpoint()
-    start(["FAMILY_TOKEN={each("", "fifteen-letters")}"])
-    expect since.exit_codes() == [2]
+    expect restart_with("FAMILY_TOKEN={each("", "fifteen-letters")}") == [2]
   })
 }
 
 test "the server doesn't start with a token that's too long to send" {
   with_server(() => {
-    send_sigterm()
-    since = checkpoint()
-    start(["FAMILY_TOKEN={"ab".repeat(128)}"])
-    expect since.exit_codes() == [2]
+    expect restart_with("FAMILY_TOKEN={"ab".repeat(128)}") == [2]
   })
 }
 
 test "the family can sign in with any token that the server starts with" {
   token = "x".repeat(each(16, 200, 248, 249, 250, 251, 256, 4_000))
   with_server(() => {
-    send_sigterm()
-    since = checkpoint()
-    start(["FAMILY_TOKEN={token}"])
-    if token.size > 200 and since.exit_codes() == [2] { return }
+    exit_codes = restart_with("FAMILY_TOKEN={token}")
+    if token.size > 200 and exit_codes == [2] { return }
     expect write_bytes("phone", "HELLO {token}{each("\n", "\r\n")}", 1s).bytes() == "OK\n\n"
   })
 }
 
 test "a horse is listed alone until its collar falls silent, and then as unheard" {
   with_server(() => {
-    expect ask("ADD c1 Bor") == "OK"
+    tell("ADD c1 Bor")
     report_fix("c1", 0.0, age: 3h)
     expect ask("BANDS") == "Alone: Bor, at 47.0000,106.0000, 3 h ago."
     scenarios.move_clock(22h)
@@ -351,9 +351,7 @@ test "a split and a reunion are followed while nobody asks, and across a restart
     for east in [0.0, 8.0, 0.0] {
       report_herd([east, east, 0.0, 0.0, 0.0])
       scenarios.wait(11m, jumps: 2)
-      power_loss()
-      scenarios.move_clock(6h)
-      start([])
+      crash_and_restart(down_for: 6h)
     }
 
     expect ask("HISTORY") == """
@@ -386,7 +384,7 @@ test "the family still gets an answer when the disk is full" {
 test "a horse is reported as a stray at its second position away, until it's back" {
   with_server(() => {
     add_herd()
-    expect ask("CAMP 47 106") == "OK"
+    tell("CAMP 47 106")
     for days in reverse 1..=5 { report_herd([0.0, 0.0, 0.0, 0.0, 0.0], age: 24h * days) }
 
     report_herd([9.0, 0.0, 0.0, 0.0, 0.0], age: 12h)
@@ -425,7 +423,7 @@ fn graze_near_camp(grazers: [Grazer], exceptions: [Exception] = []) {
 
 // The collars are c1, c2 and so on, and they report at the same times.
 fn graze(grazers: [Grazer], exceptions: [Exception]) {
-  for index, grazer in grazers { expect ask("ADD c{index + 1} {grazer.name}") == "OK" }
+  for index, grazer in grazers { tell("ADD c{index + 1} {grazer.name}") }
 
   now = Clock.now()
   for round in reverse 0..42 {
@@ -443,7 +441,7 @@ fn graze(grazers: [Grazer], exceptions: [Exception]) {
 }
 
 fn expect_quiet_report(horses: Int) {
-  lines = ask("REPORT").lines().map(line => copy line)
+  lines = report_lines()
   expect lines[0] == "{horses} of {horses} horses heard, 0 to fetch."
   expect not lines.any(line => line.starts_with("Stray") or line.starts_with("Begin"))
 }
@@ -574,7 +572,7 @@ test "a horse that stays in sight of its band is no stray when the collar betwee
 test "two horses that stay in sight of their band are listed apart, but aren't strays" {
   with_server(() => {
     graze_near_camp(line_of_eight(), go(["H3"], ["47.0120 106.1000", "47.0120 106.1200"]))
-    lines = ask("REPORT").lines().map(line => copy line)
+    lines = report_lines()
     expect lines[0] == "8 of 8 horses heard, 1 to fetch."
     expect lines.size == 3 and lines[2].starts_with("Stray: H3, 9 km east of band 2, ")
     expect ask("BANDS") == """
@@ -618,8 +616,7 @@ test "a moved collar doesn't give its new horse the old one's positions" {
       expect send_datagram(replay) == "ERR too_old c5 {at}"
       expect ask("BANDS").ends_with("\nUnheard: Alag, no position yet.")
 
-      power_loss()
-      start([])
+      crash_and_restart()
       expect send_datagram(replay) == "ERR too_old c5 {at}"
     }
 
@@ -640,9 +637,10 @@ test "a horse that was removed by mistake can be restored" {
   })
 }
 
-type SpareCollar = c1 | c2
+// With just two collars, drawn steps often name the same one.
+type DrawnCollar = c1 | c2
 type Wearer = kheer | alag
-type Handling = give(SpareCollar, Wearer, in_capitals: Bool) | take_off(SpareCollar) | restart
+type Handling = give(DrawnCollar, Wearer, in_capitals: Bool) | take_off(DrawnCollar) | restart
 type Handlings = List<Handling> where it.size <= 8
 
 // A plain model of a collar. `first_step` is the first step that began after it was last moved.
@@ -672,13 +670,10 @@ test "however collars change horses, each takes just the positions since it last
           _ = ask("REMOVE {collar.name}")
           stories[Int(collar)].wearer = none
         }
-        :restart => {
-          power_loss()
-          start([])
-        }
+        :restart => { crash_and_restart() }
       }
 
-      for collar in SpareCollar.all {
+      for collar in DrawnCollar.all {
         story = stories[Int(collar)]
         if story.wearer is none { continue }
         for index, at in times {
@@ -695,7 +690,7 @@ test "however collars change horses, each takes just the positions since it last
 
 test "a position that arrives while its collar is being moved doesn't go to the new horse" {
   with_server(() => {
-    expect ask("ADD c1 Kheer") == "OK"
+    tell("ADD c1 Kheer")
     at = seconds_ago(1h)
     _ = simulate(only: [], () => tasks.map_index(2, i => {
       if i == 0 {
@@ -716,7 +711,7 @@ test "a band that runs off is fetched, though only one of its collars knows its 
 
   with_server(() => {
     graze_near_camp(grazers, go(grazers.map(one => one.name), ["47.2000 106", "47.3000 106"]))
-    lines = ask("REPORT").lines().map(line => copy line)
+    lines = report_lines()
     expect lines[0] == "9 of 9 horses heard, 9 to fetch."
     expect lines[2]
       == "Heading out: band 1 (H1, H2, H3, H4, H5, H6, H7, H8, H9), 33 km from its usual ground, "
@@ -740,13 +735,12 @@ test "silent collars don't hide a stray" {
 test "pastures are listed after the camp, oldest first, and keep their place when they're replaced" {
   with_server(() => {
     expect ask("PASTURES") == "No pastures."
-    for name in ["Уул", "Gol", "Nuur"] { expect ask("PASTURE {name} 47 106.1 5") == "OK" }
+    for name in ["Уул", "Gol", "Nuur"] { tell("PASTURE {name} 47 106.1 5") }
     expect ask("PASTURE УУЛ 47.3 106.1 100") == "OK" and ask("CAMP 47 106") == "OK"
     expect ask("DROP gol") == "OK" and ask("DROP Gol") == "ERR unknown_pasture"
-    expect ask("PASTURE Gol 46 106 1") == "OK"
+    tell("PASTURE Gol 46 106 1")
 
-    power_loss()
-    start([])
+    crash_and_restart()
     expect ask("PASTURES") == """
       camp, 2 km around 47.0000,106.0000: no horses.
       УУЛ, 100 km around 47.3000,106.1000: no horses.
@@ -822,8 +816,7 @@ test "horses are kept and freed all at once or not at all, and a pasture with ho
         Nuur, 5 km around 47.0000,106.1000: Bor, Khar.
         """
 
-      power_loss()
-      start([])
+      crash_and_restart()
     }
 
     for change in ["REMOVE c1", "ADD c1 Bor", "FREE c2 c3", "DROP Nuur"] { tell(change) }
@@ -847,8 +840,7 @@ test "whatever fails, a KEEP is saved for all of its horses or none, and for all
   with_server(() => {
     for change in ["ADD c1 Bor", "ADD c2 Khar", "CAMP 47 106"] { tell(change) }
     reply = simulate(() => ask("KEEP camp c1 c2"))
-    power_loss()
-    start([])
+    crash_and_restart()
 
     kept = ask("PASTURES", "later").trim_prefix("camp, 2 km around 47.0000,106.0000: ")
     expect kept == "Bor, Khar." or (kept == "no horses." and reply != "OK")
@@ -858,11 +850,11 @@ test "whatever fails, a KEEP is saved for all of its horses or none, and for all
 type Ground = camp | gol | nuur
 
 type Chore =
-  | add(SpareCollar)
-  | remove(SpareCollar)
+  | add(DrawnCollar)
+  | remove(DrawnCollar)
   | mark(Ground, in_capitals: Bool)
-  | keep(Ground, SpareCollar, SpareCollar)
-  | free(SpareCollar, SpareCollar)
+  | keep(Ground, DrawnCollar, DrawnCollar)
+  | free(DrawnCollar, DrawnCollar)
   | drop(Ground)
   | restart
 
@@ -909,7 +901,7 @@ fn Ledger.note(edit self, chore: Chore, step: Int) -> (Text, Text) {
   }
 }
 
-fn Ledger.move(edit self, collars: [SpareCollar], to: Ground?) -> Text {
+fn Ledger.move(edit self, collars: [DrawnCollar], to: Ground?) -> Text {
   if to is not none and not @listed.any(one => one.0 == to) { return "ERR unknown_pasture" }
   if collars.any(collar => not @worn[Int(collar)]) { return "ERR unknown_collar" }
   for collar in collars { @kept_on[Int(collar)] = to }
@@ -926,7 +918,7 @@ fn Ledger.forget(edit self, ground: Ground) -> Text {
 fn Ledger.listing(self) -> Text {
   if @listed.is_empty() { return "No pastures." }
   lines = @listed.map(((ground, line)) => {
-    kept = SpareCollar.all.filter(one => @kept_on[Int(one)] == ground).map(one => one.name)
+    kept = DrawnCollar.all.filter(one => @kept_on[Int(one)] == ground).map(one => one.name)
     if kept.is_empty() { "{line}: no horses." } else { "{line}: {kept.join(", ")}." }
   })
 
@@ -935,13 +927,10 @@ fn Ledger.listing(self) -> Text {
 
 test "whatever the family does, the replies and PASTURES match a plain model" (chores: Chores) {
   with_server(() => {
-    for collar in SpareCollar.all { tell("ADD {collar.name} {collar.name}") }
+    for collar in DrawnCollar.all { tell("ADD {collar.name} {collar.name}") }
     var ledger = Ledger {}
     for step, chore in chores {
-      if chore is :restart {
-        power_loss()
-        start([])
-      }
+      if chore is :restart { crash_and_restart() }
 
       (command, reply) = ledger.note(chore, step)
       expect ask(command) == reply
@@ -1004,7 +993,7 @@ test "being loose never becomes normal" {
   with_server(() => {
     graze_by_nuur(at_nuur(names[..5]).map(one => Grazer { ..one, latitude: "47.3" }))
     tell("KEEP Nuur c1 c2 c3 c4 c5")
-    lines = ask("REPORT").lines().map(line => copy line)
+    lines = report_lines()
     expect lines[0] == "5 of 5 horses heard, 5 to fetch." and lines[2..] == [all_five_loose]
   })
 }
@@ -1078,7 +1067,7 @@ test "a kept horse doesn't count for the side that free ones have left" {
     grazers = at_nuur(names[..5]) + if has_alag { at_nuur(["Alag"]) } else { [] }
     graze_by_nuur(grazers, go(names[3..5], ["46.96 106.1", "46.96 106.1"]))
     tell("KEEP camp c1")
-    lines = ask("REPORT").lines().map(line => copy line)
+    lines = report_lines()
     expect lines[0].ends_with(if has_alag { ", 3 to fetch." } else { ", 1 to fetch." })
     expect lines[1].starts_with("Begin with Bor, ")
     expect lines[2] == "Loose: Bor, 8 km east of camp, at 47.0000,106.1000, 1 h ago."
@@ -1091,7 +1080,7 @@ test "a horse that stays on its pasture hasn't strayed from companions that are 
   with_server(() => {
     graze_by_nuur(at_nuur(names[..5]), go(names[..4], ["47.1 106.1", "47.1 106.1"]))
     tell("KEEP Nuur c1 c2 c3 c4 c5")
-    lines = ask("REPORT").lines().map(line => copy line)
+    lines = report_lines()
     expect lines[0] == "5 of 5 horses heard, 4 to fetch."
     expect lines[2..].join("\n") == """
       Loose: Bor, Khar, Saaral, Zeerd, 11 km north of Nuur, at 47.1000,106.1000, 1 h ago.
@@ -1109,7 +1098,7 @@ test "a band that was moved on purpose needs no fetching, unless it's kept somew
     expect ask("REPORT") == "5 of 5 horses heard, 0 to fetch."
 
     tell("KEEP Nuur c1 c2 c3 c4 c5")
-    lines = ask("REPORT").lines().map(line => copy line)
+    lines = report_lines()
     expect lines[0] == "5 of 5 horses heard, 5 to fetch." and lines[2..] == [all_five_loose]
   })
 }
@@ -1174,9 +1163,7 @@ test "a horse with a spare collar stays on its pasture, and goes by that collar"
     expect ask("PASTURES").ends_with("\nNuur, 5 km around 47.0000,106.1000: Khar, Bor.")
 
     expect send_fresh("c9", "47.1 106.1") == "OK"
-    expect ask("REPORT")
-      .lines()
-      .has("Loose: Bor, 11 km north of Nuur, at 47.1000,106.1000, just now.")
+    expect report_lines().has("Loose: Bor, 11 km north of Nuur, at 47.1000,106.1000, just now.")
     expect ask("FREE c1") == "ERR unknown_collar" and ask("FREE c9") == "OK"
   })
 }
@@ -1187,8 +1174,7 @@ test "a replaced collar adds no history, stays off through a crash, and can be u
     history = ask("HISTORY")
     tell("REPLACE c1 c9")
 
-    power_loss()
-    start([])
+    crash_and_restart()
     expect ask("BANDS") == "Band 1: Khar, Saaral, Zeerd, Kheer, Bor, at 47.0000,106.1000, 1 h ago."
     expect ask("HISTORY") == history
     expect send_fresh("c1") == "ERR unknown_collar" and ask("REPLACE c1 c9") == "ERR unknown_collar"
@@ -1252,8 +1238,7 @@ test "whatever fails, a horse wears just one of the two collars, and the spare i
     for change in ["ADD c1 Bor", "CAMP 47 106", "KEEP camp c1"] { tell(change) }
     report_fix("c1", 0.0, age: 3h)
     reply = simulate(() => ask("REPLACE c1 c9"))
-    power_loss()
-    start([])
+    crash_and_restart()
 
     expect ask("BANDS", "later") == "Alone: Bor, at 47.0000,106.0000, 3 h ago."
     expect ask("PASTURES", "later") == "camp, 2 km around 47.0000,106.0000: Bor."
@@ -1282,8 +1267,7 @@ test "a position that arrives while its collar is being replaced is kept just if
       else => ask("REPORT", "tablet")
     }))
 
-    power_loss()
-    start([])
+    crash_and_restart()
     expect replies[1] == "OK" and replies[2].contains(" of 1 horse heard, 0 to fetch.")
     expect (replies[0], ask("BANDS")) == ("OK c1 {at}", "Alone: Bor, at 47.0000,106.0000, 1 h ago.")
       or (replies[0], ask("BANDS"))
@@ -1303,8 +1287,7 @@ test "a replaced collar doesn't change which half of a split the silent horses a
 
     for change in ["REPLACE c1 c8", "REPLACE c8 c9"] {
       tell(change)
-      power_loss()
-      start([])
+      crash_and_restart()
       expect ask("HISTORY") == history
       expect ask("BANDS") == "Band 1: Zeerd, Kheer, Alag, Bor, {north}\n{south}"
     }
@@ -1439,7 +1422,7 @@ test "a stray that's standing still isn't said to have come from its wild positi
   places = List.filled<Str>(7, "47.2 106.1") + ["47.5 106.1", "47.2 106.1"]
   with_server(() => {
     graze_by_nuur(at_nuur(names[..5]), go(["Bor"], places))
-    expect ask("REPORT").lines()[1]
+    expect report_lines()[1]
       == "Begin with Bor, 23 km north of camp, at 47.2000,106.1000, 1 h ago. Search 4 km around."
   })
 }
@@ -1447,7 +1430,7 @@ test "a stray that's standing still isn't said to have come from its wild positi
 test "a stray that's walking on is said to have come from its position before" {
   with_server(() => {
     graze_by_nuur(at_nuur(names[..5]), go(["Bor"], ["47.1 106.1", "47.15 106.1", "47.2 106.1"]))
-    expect ask("REPORT").lines()[1].contains(" Had come 6 km north in 6 h. ")
+    expect report_lines()[1].contains(" Had come 6 km north in 6 h. ")
   })
 }
 
@@ -1510,7 +1493,7 @@ test "one wild position calls off the fetching of a lone horse that's out" {
 
   with_server(() => {
     graze_with_bor_out([Exception { name: "Bor", hours_ago: 7, place: "{wild} 106.1" }])
-    lines = ask("REPORT").lines().map(one => copy one)
+    lines = report_lines()
     expect lines[0] == "1 of 2 horses heard, 0 to fetch." and lines[2] == line
   })
 }
@@ -1581,7 +1564,7 @@ test "a stray that's beside the camp is said to be under 1 km from it" {
 test "the circle to search is no wider for a band that's traveling" {
   with_server(() => {
     graze_by_nuur(at_nuur(names[..5]), go(names[..5], ["47.2 106.1", "47.4 106.1"]))
-    expect ask("REPORT").lines()[1]
+    expect report_lines()[1]
       == "Begin with Bor and 4 more, 45 km north of camp, at 47.4000,106.1000, 1 h ago. "
         + "Had come 22 km north in 6 h. Search 4 km around."
   })
