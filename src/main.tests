@@ -1,41 +1,27 @@
-// These tests run the real main on a simulated network, disk and clock.
-import codec
-import sha256
+// Runs the real main on a simulated network, disk and clock. These scenes are about starting and
+// stopping it, and scenes/ has a file for each other subject.
+import tasks
 import server/scenarios { checkpoint, power_loss, send_sigterm, start, write_bytes }
-import ./steppe
+import ./scenes/clients {
+  ask, crash_and_restart, report_fix, report_lines, seconds_ago, send_datagram, send_fresh, signed,
+  tell,
+}
+import ./scenes/herd {
+  DrawnCollar, Exception, Grazer, add_herd, at_nuur, go, graze_by_nuur, graze_near_camp,
+  kheer_breaks, line_of_eight, line_of_five, names, report_herd, with_new_collars,
+}
 
 with scenarios
 
-const test_token = "family-token-for-tests"
-const test_key = "gateway-key-for-tests"
+pub const test_token = "family-token-for-tests"
+pub const test_key = "gateway-key-for-tests"
 
-fn with_server(scenario: fn()) {
+pub fn with_server(scenario: fn()) {
   scenarios.run(
     main,
     settings: ["--listen", "127.0.0.1:8090", "FAMILY_TOKEN={test_token}", "GATEWAY_KEY={test_key}"],
     scenario,
   )
-}
-
-// Signs in on a new connection, and returns the reply to one command.
-fn ask(command: Str, client: Str = "phone") -> Text {
-  reply = scenarios.write_bytes_until(
-    client,
-    "HELLO {test_token}\n{command}\n",
-    10s,
-    so_far => so_far.bytes().utf8_lossy().count("\n\n") == 2,
-  )
-  scenarios.close(client)
-  reply.bytes().utf8_lossy().trim_prefix("OK\n\n").trim_end()
-}
-
-fn report_lines() -> List<Text> { ask("REPORT").lines().map(line => copy line) }
-
-// The power fails, so whatever wasn't synced is lost.
-fn crash_and_restart(down_for: Duration = 0s) {
-  power_loss()
-  if down_for > 0s { scenarios.move_clock(down_for) }
-  start([])
 }
 
 // Returns the new server's exit code, or no code if it's running.
@@ -44,38 +30,6 @@ fn restart_with(setting: Text) -> List<Int> {
   since = checkpoint()
   start([setting])
   since.exit_codes()
-}
-
-fn signed(message: Str, key: Str = test_key) -> Text {
-  "{message} {codec.hex(sha256.hmac(key, message).to_send())}"
-}
-
-// Returns the reply, which is empty if there wasn't one.
-fn send_datagram(datagram: Str, client: Str = "gateway") -> Text {
-  scenarios.udp_connect_to(client, 8090)
-  write_bytes(client, datagram, 5s).bytes().utf8_lossy().trim_end()
-}
-
-fn seconds_ago(age: Duration) -> Int { (Clock.now() - age).seconds() }
-
-// Reports that a collar is this many kilometers east of 47,106.
-fn report_fix(collar: Str, east: F64, age: Duration = 0s) {
-  at = seconds_ago(age)
-  place = steppe.place(east).coordinates().replace(",", " ")
-  expect send_datagram(signed("FIX {collar} {at} {place}")) == "OK {collar} {at}"
-}
-
-const names: List<Text> = [
-  "Bor", "Khar", "Saaral", "Zeerd", "Kheer", "Alag", "Sharga", "Khul", "Tsagaan",
-]
-
-// The first five horses, with collars c1 to c5.
-fn add_herd() {
-  for index, name in names[..5] { tell("ADD c{index + 1} {name}") }
-}
-
-fn report_herd(easts: [F64], age: Duration = 0s) {
-  for index, east in easts { report_fix("c{index + 1}", east, age) }
 }
 
 test "each horse has its own collar and its own name" {
@@ -405,41 +359,6 @@ test "a horse is reported as a stray at its second position away, until it's bac
   })
 }
 
-// A horse that grazes at this place. Its collar reports every six hours, from `first` hours ago to
-// `last` hours ago.
-type Grazer { name: Text, latitude: Text, longitude: Text = "106", first: Int = 127, last: Int = 1 }
-
-const line_of_five: List<Grazer> = List.filled_by(5, i => {
-  Grazer { name: names[i], latitude: ["47.0000", "47.0060", "47.0120", "47.0130", "47.0140"][i] }
-})
-
-// A position that isn't the horse's own place. It's none if it never arrives.
-type Exception { name: Text, hours_ago: Int, place: Text? }
-
-fn graze_near_camp(grazers: [Grazer], exceptions: [Exception] = []) {
-  tell("CAMP 47.00 105.95")
-  graze(grazers, exceptions)
-}
-
-// The collars are c1, c2 and so on, and they report at the same times.
-fn graze(grazers: [Grazer], exceptions: [Exception]) {
-  for index, grazer in grazers { tell("ADD c{index + 1} {grazer.name}") }
-
-  now = Clock.now()
-  for round in reverse 0..42 {
-    hours_ago = 1 + 6 * round
-    at = (now - 1h * hours_ago).seconds()
-    for index, grazer in grazers {
-      if not (grazer.last <= hours_ago <= grazer.first) { continue }
-      exception =
-        exceptions.first_where(one => one.name == grazer.name and one.hours_ago == hours_ago)
-      home = "{grazer.latitude} {grazer.longitude}"
-      place = if exception is some(one) { one.place else continue } else { home }
-      expect send_datagram(signed("FIX c{index + 1} {at} {place}")) == "OK c{index + 1} {at}"
-    }
-  }
-}
-
 fn expect_quiet_report(horses: Int) {
   lines = report_lines()
   expect lines[0] == "{horses} of {horses} horses heard, 0 to fetch."
@@ -465,10 +384,6 @@ test "one position that's wild or lost makes no stray in a line of five" {
     graze_near_camp(line_of_five, [exception])
     expect_quiet_report(5)
   })
-}
-
-fn line_of_eight() -> List<Grazer> {
-  List.filled_by(8, i => Grazer { name: "H{i + 1}", latitude: "47.{(60 * i).zero_pad(4)}" })
 }
 
 test "one wild position makes no stray in a line of eight, whichever collar sends it" {
@@ -504,8 +419,6 @@ test "two horses that leave a long line together are one party of strays" {
   })
 }
 
-const kheer_breaks = go(["Kheer"], ["10 20", "-30 60", "60 -40", "5 150", "20 10"])
-
 test "a collar that has sent only impossible positions for over a day is unheard" {
   with_server(() => {
     graze_near_camp(line_of_five, kheer_breaks)
@@ -529,13 +442,6 @@ test "a collar is still heard while it has a possible position from the last day
     graze_near_camp(line_of_five, kheer_breaks.last_items(3))
     expect ask("REPORT") == "5 of 5 horses heard, 0 to fetch."
   })
-}
-
-// These horses are at these places in the last few rounds, of which the latest is an hour ago.
-fn go(horses: [Text], places: [Str]) -> List<Exception> {
-  horses.flat_map(name => List.filled_by(places.size, i => {
-    Exception { name, hours_ago: 1 + 6 * (places.size - 1 - i), place: places[i] }
-  }))
 }
 
 test "a horse that stays in sight of its band is no stray when the one between them leaves" {
@@ -637,8 +543,6 @@ test "a horse that was removed by mistake can be restored" {
   })
 }
 
-// With just two collars, drawn steps often name the same one.
-type DrawnCollar = c1 | c2
 type Wearer = kheer | alag
 type Handling = give(DrawnCollar, Wearer, in_capitals: Bool) | take_off(DrawnCollar) | restart
 type Handlings = List<Handling> where it.size <= 8
@@ -787,19 +691,6 @@ test "a malformed line about pastures is refused" {
     expect ask("PASTURES") == "No pastures."
   })
 }
-
-// These have grazed in the middle of Nuur for ten days.
-fn at_nuur(horses: [Text]) -> List<Grazer> {
-  horses.map(name => Grazer { name, latitude: "47", longitude: "106.1", first: 247 })
-}
-
-fn graze_by_nuur(grazers: [Grazer], exceptions: [Exception] = []) {
-  tell("CAMP 47.00 106.00")
-  tell("PASTURE Nuur 47.00 106.10 5")
-  graze(grazers, exceptions)
-}
-
-fn tell(change: Str) { expect ask(change) == "OK" }
 
 test "horses are kept and freed all at once or not at all, and a pasture with horses stays" {
   with_server(() => {
@@ -1120,12 +1011,6 @@ test "a band's line names only its free horses, and loose ones come after it" {
   })
 }
 
-// Sends a position that's timed a minute from now, and returns the reply up to its collar.
-fn send_fresh(collar: Str, place: Str = "47.0000 106.1000") -> Text {
-  fix = "{collar} {seconds_ago(-1m)}"
-  send_datagram(signed("FIX {fix} {place}")).trim_suffix(" {fix}")
-}
-
 test "an unheard horse stays unheard until its spare collar reports" {
   with_server(() => {
     var grazers = at_nuur(names[..5])
@@ -1387,13 +1272,6 @@ test "one position far away leaves a lone horse just alone" {
     expect report.starts_with("1 of 2 horses heard, 0 to fetch.\n")
     expect report.contains("\nAlone: Bor, at 47.3600,106.1000, 1 h ago.\n")
   })
-}
-
-// The last `count` of these horses were collared that many hours ago.
-fn with_new_collars(horses: [Text], count: Int, hours_ago: Int) -> List<Grazer> {
-  var grazers = at_nuur(horses)
-  for edit grazer in grazers[horses.size - count..] { grazer.first = hours_ago }
-  grazers
 }
 
 test "horses that stay with newly collared ones aren't strays when no more have left" {
