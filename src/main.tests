@@ -1,7 +1,7 @@
 // Runs the real main on a simulated network, disk and clock. These scenes are about starting and
 // stopping it, and scenes/ has a file for each other subject.
 import tasks
-import server/scenarios { checkpoint, power_loss, send_sigterm, start, write_bytes }
+import server/scenarios { checkpoint, send_sigterm, start, write_bytes }
 import ./scenes/clients {
   ask, crash_and_restart, report_fix, report_lines, seconds_ago, send_datagram, send_fresh, signed,
   tell,
@@ -46,81 +46,6 @@ test "each horse has its own collar and its own name" {
   })
 }
 
-test "a client without the token can do nothing" {
-  with_server(() => {
-    reply = write_bytes("thief", "{each("HELLO guess", "HELLO ", "ADD c1 Bor")}\nADD c1 Bor\n", 5s)
-    expect reply.bytes() == "ERR bad_token\n\n" and reply.is_closed()
-    expect ask("REMOVE c1") == "ERR unknown_collar"
-  })
-}
-
-const greetings_of_strangers: List<Text> = [
-  "",
-  "HELLO",
-  test_token,
-  "HELLO {test_key}",
-  "HELLO {test_token}s",
-  "HELLO {test_token.first_bytes(test_token.size - 1)}",
-  "HELLO {test_token.upper_ascii()}",
-  "HELLO guess {test_token}",
-  "REPORT",
-  "BANDS",
-  "HISTORY",
-]
-
-test "a stranger learns nothing and changes nothing, even while the family is signed in" {
-  with_server(() => {
-    add_herd()
-    report_herd([0.0, 0.0, 0.0, 9.0, 9.0])
-    bands = ask("BANDS")
-    expect write_bytes("tablet", "HELLO {test_token}\n", 1s).bytes() == "OK\n\n"
-
-    greeting = greetings_of_strangers[each(0..greetings_of_strangers.size)]
-    reply = write_bytes("thief", "{greeting}\nREPORT\nBANDS\nHISTORY\nREMOVE c1\n", 5s)
-    expect reply.bytes() == "ERR bad_token\n\n" and reply.is_closed()
-    expect ask("BANDS") == bands
-  })
-}
-
-test "a stranger who keeps guessing doesn't lock the family out" {
-  with_server(() => {
-    for guess in 0..100 {
-      reply = write_bytes("thief-{guess}", "HELLO {guess}\nBANDS\n", 5s)
-      expect reply.bytes() == "ERR bad_token\n\n" and reply.is_closed()
-    }
-
-    expect ask("BANDS") == "No horses have been added."
-  })
-}
-
-test "the gateway's key shows no horses, and the family's token reports no positions" {
-  with_server(() => {
-    tell("ADD c1 Bor")
-    for command in ["REPORT", "BANDS", "HISTORY", "REMOVE c1"] {
-      expect send_datagram(signed(command)) == "ERR bad_request"
-      expect send_datagram("HELLO {test_token}\n{command}\n") == ""
-    }
-
-    expect ask(signed("FIX c1 {seconds_ago(1h)} 47 106")) == "ERR bad_request"
-    expect ask("BANDS") == "Unheard: Bor, no position yet."
-  })
-}
-
-test "a line that isn't a command is refused, and the lines after it aren't run" {
-  with_server(() => {
-    line = each("GALLOP", "ADD c1", "ADD c/1 Bor", "ADD c1 Bor, Khar", "ADD c1 B\u{1b}r")
-    expect ask("{line}\nADD c1 Bor") == "ERR bad_request"
-    expect ask("REMOVE c1") == "ERR unknown_collar"
-  })
-}
-
-test "a line that's too long is refused, even as a greeting" {
-  with_server(() => {
-    reply = write_bytes("thief", "HELLO {"x".repeat(300)}\nBANDS\n", 5s)
-    expect reply.bytes() == "ERR bad_request\n\n" and reply.is_closed()
-  })
-}
-
 test "when two phones give out one name at once, only one succeeds" {
   with_server(() => {
     replies = simulate(only: [], () => tasks.map_index(2, i => ask("ADD c{i} Bor", "phone-{i}")))
@@ -134,132 +59,6 @@ test "a shutdown doesn't wait for an idle client" {
     since = checkpoint()
     send_sigterm()
     expect since.exit_codes() == [0] and checkpoint().at - since.at < 1000
-  })
-}
-
-test "the gateway is told what became of each fix" {
-  with_server(() => {
-    tell("ADD c1 Bor")
-    at = seconds_ago(1h)
-    for _ in 0..2 {
-      expect send_datagram(signed("FIX c1 {at} 47 106")) == "OK c1 {at}"
-    }
-
-    expect send_datagram(signed("FIX c1 {at} 48 106")) == "ERR too_soon c1 {at}"
-    expect send_datagram(signed("FIX c2 {at} 47 106")) == "ERR unknown_collar c2 {at}"
-    expect send_datagram(signed("FIX c1 5 47 106")) == "ERR too_old c1 5"
-    expect send_datagram(signed("FIX c1 99999999999 47 106")) == "ERR in_future c1 99999999999"
-    for message in ["FIX c1 {at} 0 0", "FIX c1 {at} 47", "FIX c1 {Int.max_value()} 47 106", ""] {
-      expect send_datagram(signed(message)) == "ERR bad_request"
-    }
-  })
-}
-
-test "a datagram that the gateway didn't sign is ignored" {
-  with_server(() => {
-    tell("ADD c1 Bor")
-    at = seconds_ago(1h)
-    forged = "FIX c1 {at} 48 106"
-    real = signed("FIX c1 {at} 47 106")
-    for datagram in [
-      forged,
-      "{forged} ",
-      signed(forged, key: test_token),
-      real.replace(" 47 ", " 48 "),
-      signed(forged).first_bytes(forged.size + 33),
-    ] {
-      expect send_datagram(datagram) == ""
-    }
-
-    expect send_datagram(real) == "OK c1 {at}"
-  })
-}
-
-test "a signed datagram is ignored if any one byte is changed, or if it's cut short anywhere" {
-  with_server(() => {
-    tell("ADD c1 Bor")
-    real = signed("FIX c1 {seconds_ago(1h)} 47 106")
-    for at in 0..real.size {
-      other = if real[at] == '1' { "2" } else { "1" }
-      expect send_datagram("{real[..at]}{other}{real[at + 1..]}") == ""
-      expect send_datagram("{real[..at]}\n") == ""
-    }
-
-    expect ask("BANDS") == "Unheard: Bor, no position yet."
-  })
-}
-
-test "of two fixes for one time that arrive at once, only one is kept" {
-  with_server(() => {
-    tell("ADD c1 Bor")
-    at = seconds_ago(1h)
-    replies = simulate(only: [], () => {
-      tasks.map_index(2, i => send_datagram(signed("FIX c1 {at} 47 10{i}"), "gateway-{i}"))
-    })
-
-    expect replies.sorted() == ["ERR too_soon c1 {at}", "OK c1 {at}"]
-  })
-}
-
-test "whatever fails, a fix that was acknowledged is kept" {
-  with_server(() => {
-    tell("ADD c1 Bor")
-    at = seconds_ago(1h)
-    reply = simulate(() => send_datagram(signed("FIX c1 {at} 47 106")))
-    crash_and_restart()
-
-    is_kept = send_datagram(signed("FIX c1 {at} 48 106"), "later") == "ERR too_soon c1 {at}"
-    expect is_kept or reply != "OK c1 {at}"
-  })
-}
-
-test "a fix that's sent again isn't acknowledged before the first copy is on disk" {
-  with_server(() => {
-    tell("ADD c1 Bor")
-    at = seconds_ago(1h)
-    scenarios.set_disk_fault(:slow(3s))
-    scenarios.udp_connect_to("gateway", 8090)
-    for _ in 0..2 {
-      expect write_bytes("gateway", signed("FIX c1 {at} 47 106"), 1s).bytes() == ""
-    }
-
-    expect write_bytes("gateway", "", 30s).bytes().starts_with("OK c1 {at}\n")
-    power_loss()
-    scenarios.set_disk_fault(:ok)
-    start([])
-    expect ask("BANDS") == "Alone: Bor, at 47.0000,106.0000, 1 h ago."
-  })
-}
-
-test "a fix isn't acknowledged while the disk is full" {
-  with_server(() => {
-    tell("ADD c1 Bor")
-    at = seconds_ago(1h)
-    scenarios.set_disk_fault(:full)
-    for _ in 0..2 {
-      expect send_datagram(signed("FIX c1 {at} 47 106")) == "ERR try_again c1 {at}"
-    }
-  })
-}
-
-test "fixes that arrive while the family asks and changes the herd are all kept" {
-  with_server(() => {
-    add_herd()
-    report_herd([0.0, 0.0, 0.0, 0.0, 0.0], age: 6h)
-    at = seconds_ago(1h)
-    _ = simulate(only: [], () => tasks.map_index(5, i => match i {
-      0 => ask("REMOVE c1", "phone")
-      1 => ask("REPORT", "tablet")
-      else => send_datagram(signed("FIX c{i + 1} {at} 47.{i} 106"), "gateway-{i}")
-    }))
-
-    crash_and_restart(down_for: 24h)
-    expect ask("BANDS") == """
-      Unheard: Khar, last at 47.0000,106.0000, 30 h ago.
-      Unheard: Saaral, last at 47.2000,106.0000, 25 h ago.
-      Unheard: Zeerd, last at 47.3000,106.0000, 25 h ago.
-      Unheard: Kheer, last at 47.4000,106.0000, 25 h ago.
-      """
   })
 }
 
