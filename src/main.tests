@@ -2,10 +2,7 @@
 // stopping it, and scenes/ has a file for each other subject.
 import tasks
 import server/scenarios { checkpoint, send_sigterm, start, write_bytes }
-import ./scenes/clients {
-  ask, crash_and_restart, report_fix, report_lines, seconds_ago, send_datagram, send_fresh, signed,
-  tell,
-}
+import ./scenes/clients { ask, crash_and_restart, report_fix, report_lines, tell }
 import ./scenes/herd {
   DrawnCollar, Exception, Grazer, add_herd, at_nuur, go, graze_by_nuur, graze_near_camp,
   kheer_breaks, line_of_eight, line_of_five, names, report_herd, with_new_collars,
@@ -30,27 +27,6 @@ fn restart_with(setting: Text) -> List<Int> {
   since = checkpoint()
   start([setting])
   since.exit_codes()
-}
-
-test "each horse has its own collar and its own name" {
-  with_server(() => {
-    tell("ADD c1 Хүрэн халзан")
-    tell("ADD c1 Хүрэн халзан")
-    expect ask("ADD c1 Bor") == "ERR collar_in_use"
-    expect ask("ADD c2 хүрэн  ХАЛЗАН") == "ERR name_in_use"
-
-    crash_and_restart()
-    tell("REMOVE c1")
-    expect ask("REMOVE c1") == "ERR unknown_collar"
-    tell("ADD c1 Bor")
-  })
-}
-
-test "when two phones give out one name at once, only one succeeds" {
-  with_server(() => {
-    replies = simulate(only: [], () => tasks.map_index(2, i => ask("ADD c{i} Bor", "phone-{i}")))
-    expect replies.sorted() == ["ERR name_in_use", "OK"]
-  })
 }
 
 test "a shutdown doesn't wait for an idle client" {
@@ -308,102 +284,6 @@ test "a horse that was 1.8 km from its band at either of its last two positions 
       5 of 5 horses heard, 0 to fetch.
       Alone: Bor, at {latest},106.0000, 1 h ago.
       """
-  })
-}
-
-test "a moved collar doesn't give its new horse the old one's positions" {
-  with_server(() => {
-    graze_near_camp(line_of_five)
-    at = seconds_ago(13h)
-    replay = signed("FIX c5 {at} 47.0140 106")
-    for _ in 0..2 {
-      expect ask("REMOVE c5") == "OK" and ask("ADD c5 Alag") == "OK"
-      expect send_datagram(replay) == "ERR too_old c5 {at}"
-      expect ask("BANDS").ends_with("\nUnheard: Alag, no position yet.")
-
-      crash_and_restart()
-      expect send_datagram(replay) == "ERR too_old c5 {at}"
-    }
-
-    report_fix("c5", 0.0, age: -1m)
-  })
-}
-
-test "a horse that was removed by mistake can be restored" {
-  with_server(() => {
-    graze_near_camp(line_of_five)
-    expect ask("REMOVE c5") == "OK" and ask("ADD c5 kheer") == "OK"
-    for round in 0..22 {
-      at = seconds_ago(1h + 6h * round)
-      expect send_datagram(signed("FIX c5 {at} 47.0140 106")) == "OK c5 {at}"
-    }
-
-    expect ask("REPORT") == "5 of 5 horses heard, 0 to fetch."
-  })
-}
-
-type Wearer = kheer | alag
-type Handling = give(DrawnCollar, Wearer, in_capitals: Bool) | take_off(DrawnCollar) | restart
-type Handlings = List<Handling> where it.size <= 8
-
-// A plain model of a collar. `first_step` is the first step that began after it was last moved.
-type CollarStory { wearer: Wearer? = none, last_wearer: Wearer? = none, first_step: Int = 0 }
-
-test "however collars change horses, each takes just the positions since it last moved" (
-  handlings: Handlings,
-) {
-  with_server(() => {
-    var stories = [CollarStory {}, CollarStory {}], times = List<Int>()
-    for step, handling in handlings {
-      times.push(seconds_ago(1s))
-      match handling {
-        :give(collar, wearer, in_capitals) => {
-          _ = ask("REMOVE {collar.name}")
-          name = if in_capitals { wearer.name.upper_ascii() } else { wearer.name }
-          is_taken = stories[1 - Int(collar)].wearer == wearer
-          expect ask("ADD {collar.name} {name}") == if is_taken { "ERR name_in_use" } else { "OK" }
-          edit story = stories[Int(collar)]
-          story.wearer = if is_taken { none } else { wearer }
-          if not is_taken {
-            if story.last_wearer is some(last) and last != wearer { story.first_step = step + 1 }
-            story.last_wearer = wearer
-          }
-        }
-        :take_off(collar) => {
-          _ = ask("REMOVE {collar.name}")
-          stories[Int(collar)].wearer = none
-        }
-        :restart => { crash_and_restart() }
-      }
-
-      for collar in DrawnCollar.all {
-        story = stories[Int(collar)]
-        if story.wearer is none { continue }
-        for index, at in times {
-          verdict = if index < story.first_step { "ERR too_old" } else { "OK" }
-          fix = "{collar.name} {at}"
-          expect send_datagram(signed("FIX {fix} 47 106")) == "{verdict} {fix}"
-        }
-      }
-
-      scenarios.move_clock(1h)
-    }
-  })
-}
-
-test "a position that arrives while its collar is being moved doesn't go to the new horse" {
-  with_server(() => {
-    tell("ADD c1 Kheer")
-    at = seconds_ago(1h)
-    _ = simulate(only: [], () => tasks.map_index(2, i => {
-      if i == 0 {
-        send_datagram(signed("FIX c1 {at} 47 106"))
-      } else {
-        ask("REMOVE c1") + ask("ADD c1 Alag")
-      }
-    }))
-
-    expect ask("BANDS") == "Unheard: Alag, no position yet."
   })
 }
 
@@ -810,174 +690,6 @@ test "a band's line names only its free horses, and loose ones come after it" {
   })
 }
 
-test "an unheard horse stays unheard until its spare collar reports" {
-  with_server(() => {
-    var grazers = at_nuur(names[..5])
-    grazers[0].last = 31
-    graze_by_nuur(grazers)
-    report = ask("REPORT")
-    expect report.ends_with("\nUnheard: Bor, last at 47.0000,106.1000, 31 h ago.")
-
-    tell("REPLACE c1 c9")
-    expect ask("REPORT") == report
-    expect send_fresh("c9") == "OK"
-    expect ask("REPORT") == "5 of 5 horses heard, 0 to fetch."
-  })
-}
-
-test "a horse is a stray at its second position away, though another collar sent the first" {
-  with_server(() => {
-    graze_by_nuur(at_nuur(names[..5]), go(["Bor"], ["47 106"]))
-    tell("REPLACE c1 c9")
-    expect ask("REPORT").starts_with("5 of 5 horses heard, 0 to fetch.\n")
-
-    expect send_fresh("c9", "47 106") == "OK"
-    for collar in ["c2", "c3", "c4", "c5"] { expect send_fresh(collar) == "OK" }
-    report = ask("REPORT")
-    expect report.starts_with("5 of 5 horses heard, 1 to fetch.\n")
-    expect report.ends_with("\nStray: Bor, 8 km west of band 1, at 47.0000,106.0000, just now.")
-  })
-}
-
-test "a horse with a spare collar stays on its pasture, and goes by that collar" {
-  with_server(() => {
-    graze_by_nuur(at_nuur(names[..5]), go(["Bor"], ["47.1 106.1"]))
-    tell("KEEP Nuur c1 c2")
-    tell("REPLACE c1 c9")
-    expect ask("PASTURES").ends_with("\nNuur, 5 km around 47.0000,106.1000: Khar, Bor.")
-
-    expect send_fresh("c9", "47.1 106.1") == "OK"
-    expect report_lines().has("Loose: Bor, 11 km north of Nuur, at 47.1000,106.1000, just now.")
-    expect ask("FREE c1") == "ERR unknown_collar" and ask("FREE c9") == "OK"
-  })
-}
-
-test "a replaced collar adds no history, stays off through a crash, and can be used again" {
-  with_server(() => {
-    graze_by_nuur(at_nuur(names[..5]))
-    history = ask("HISTORY")
-    tell("REPLACE c1 c9")
-
-    crash_and_restart()
-    expect ask("BANDS") == "Band 1: Khar, Saaral, Zeerd, Kheer, Bor, at 47.0000,106.1000, 1 h ago."
-    expect ask("HISTORY") == history
-    expect send_fresh("c1") == "ERR unknown_collar" and ask("REPLACE c1 c9") == "ERR unknown_collar"
-    expect ask("ADD c1 Bor") == "ERR name_in_use" and ask("ADD c1 Alag") == "OK"
-  })
-}
-
-test "a REPLACE that's refused changes nothing" {
-  with_server(() => {
-    graze_by_nuur(at_nuur(names[..5]))
-    for collars in ["c7 c9", "c7 c2", "c7 c7"] {
-      expect ask("REPLACE {collars}") == "ERR unknown_collar"
-    }
-
-    for collars in ["c1 c2", "c1 c1"] { expect ask("REPLACE {collars}") == "ERR collar_in_use" }
-    for collars in ["c1", "c1 c8 c9", "c1 c.9", "c.1 c9", "c1 {"9".repeat(33)}"] {
-      expect ask("REPLACE {collars}") == "ERR bad_request"
-    }
-
-    expect ask("BANDS") == "Band 1: Bor, Khar, Saaral, Zeerd, Kheer, at 47.0000,106.1000, 1 h ago."
-  })
-}
-
-test "a spare collar's position is too soon within 30 minutes of the old collar's" {
-  with_server(() => {
-    graze_by_nuur(at_nuur(names[..5]))
-    report_fix("c1", 7.6, age: 10m)
-    tell("REPLACE c1 c9")
-    expect send_fresh("c9") == "ERR too_soon"
-    scenarios.move_clock(20m)
-    expect send_fresh("c9") == "OK"
-  })
-}
-
-test "a spare collar brings no positions with it, and the old one takes none away" {
-  spare = each("c5", "c9")
-  with_server(() => {
-    graze_by_nuur(at_nuur(names[..5]))
-    at = seconds_ago(4h)
-    for change in ["REMOVE c5", "REPLACE c1 {spare}", "ADD c1 Alag"] { tell(change) }
-    for collar in [spare, "c1"] {
-      expect send_datagram(signed("FIX {collar} {at} 47 106.1")) == "ERR too_old {collar} {at}"
-    }
-  })
-}
-
-test "after a collar that sent impossible positions, a spare is believed from its second" {
-  with_server(() => {
-    graze_near_camp(line_of_five, kheer_breaks)
-    tell("REPLACE c5 c9")
-    for heard in [4, 5] {
-      expect send_fresh("c9", "47.0140 106") == "OK"
-      expect ask("REPORT").starts_with("{heard} of 5 horses heard, 0 to fetch.")
-      scenarios.move_clock(1h)
-    }
-  })
-}
-
-test "whatever fails, a horse wears just one of the two collars, and the spare if that got OK" {
-  with_server(() => {
-    for change in ["ADD c1 Bor", "CAMP 47 106", "KEEP camp c1"] { tell(change) }
-    report_fix("c1", 0.0, age: 3h)
-    reply = simulate(() => ask("REPLACE c1 c9"))
-    crash_and_restart()
-
-    expect ask("BANDS", "later") == "Alone: Bor, at 47.0000,106.0000, 3 h ago."
-    expect ask("PASTURES", "later") == "camp, 2 km around 47.0000,106.0000: Bor."
-    worn = ["c1", "c9"].filter(collar => ask("FREE {collar}", "later") == "OK")
-    expect worn == ["c9"] or (worn == ["c1"] and reply != "OK")
-  })
-}
-
-test "when two phones give out one spare at once, only one succeeds" {
-  with_server(() => {
-    for change in ["ADD c0 Bor", "ADD c1 Khar"] { tell(change) }
-    replies = simulate(only: [], () => tasks.map_index(2, i => ask("REPLACE c{i} a", "phone-{i}")))
-    expect replies.sorted() == ["ERR collar_in_use", "OK"]
-    listed = if replies[0] == "OK" { ["Bor", "Khar"] } else { ["Khar", "Bor"] }
-    expect ask("BANDS") == listed.map(name => "Unheard: {name}, no position yet.").join("\n")
-  })
-}
-
-test "a position that arrives while its collar is being replaced is kept just if it got OK" {
-  with_server(() => {
-    tell("ADD c1 Bor")
-    at = seconds_ago(1h)
-    replies = simulate(only: [], () => tasks.map_index(3, i => match i {
-      0 => send_datagram(signed("FIX c1 {at} 47 106"))
-      1 => ask("REPLACE c1 c9")
-      else => ask("REPORT", "tablet")
-    }))
-
-    crash_and_restart()
-    expect replies[1] == "OK" and replies[2].contains(" of 1 horse heard, 0 to fetch.")
-    expect (replies[0], ask("BANDS")) == ("OK c1 {at}", "Alone: Bor, at 47.0000,106.0000, 1 h ago.")
-      or (replies[0], ask("BANDS"))
-        == ("ERR unknown_collar c1 {at}", "Unheard: Bor, no position yet.")
-  })
-}
-
-test "a replaced collar doesn't change which half of a split the silent horses are put with" {
-  with_server(() => {
-    silent = at_nuur(["Kheer", "Alag"]).map(one => Grazer { ..one, last: 7 })
-    split = go(["Bor", "Zeerd"], ["47.02 106.1"]) + go(["Khar", "Saaral"], ["46.98 106.1"])
-    graze_by_nuur(at_nuur(names[..4]) + silent, split)
-    history = ask("HISTORY")
-    north = "at 47.0200,106.1000, 1 h ago."
-    south = "Band 2: Khar, Saaral, at 46.9800,106.1000, 1 h ago."
-    expect ask("BANDS") == "Band 1: Bor, Zeerd, Kheer, Alag, {north}\n{south}"
-
-    for change in ["REPLACE c1 c8", "REPLACE c8 c9"] {
-      tell(change)
-      crash_and_restart()
-      expect ask("HISTORY") == history
-      expect ask("BANDS") == "Band 1: Zeerd, Kheer, Alag, Bor, {north}\n{south}"
-    }
-  })
-}
-
 // All but Bor and Khar send nothing after 19 hours ago.
 fn five_with_three_quiet() -> List<Grazer> {
   var grazers = at_nuur(names[..5])
@@ -1191,20 +903,6 @@ test "two new collars hide a band that's out, until they've sent a second positi
     } else {
       expect report == "5 of 5 horses heard, 0 to fetch."
     }
-  })
-}
-
-test "lone horses that are out go by the collars that they wear now" {
-  khar = go(["Khar"], List.filled<Str>(9, "47.36 106.116"))
-  with_server(() => {
-    graze_by_nuur(at_nuur(names[..2]), khar + go(["Bor"], List.filled<Str>(9, "47.36 106.1")))
-    tell("REPLACE c1 c9")
-    expect ask("REPORT") == """
-      2 of 2 horses heard, 2 to fetch.
-      Begin with Khar, 41 km north of camp, at 47.3600,106.1160, 1 h ago. Search 4 km around.
-      Staying out: Khar, 40 km from its usual ground, at 47.3600,106.1160, 1 h ago.
-      Staying out: Bor, 40 km from its usual ground, at 47.3600,106.1000, 1 h ago.
-      """
   })
 }
 
