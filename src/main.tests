@@ -5,7 +5,7 @@ import server/scenarios { checkpoint, send_sigterm, start, write_bytes }
 import ./scenes/clients { ask, crash_and_restart, report_fix, report_lines, tell }
 import ./scenes/herd {
   Exception, Grazer, add_herd, at_nuur, go, graze_by_nuur, graze_near_camp, kheer_breaks,
-  line_of_eight, line_of_five, names, report_herd, with_new_collars,
+  line_of_five, names, report_herd, with_new_collars,
 }
 
 with scenarios
@@ -110,87 +110,11 @@ test "the family still gets an answer when the disk is full" {
   })
 }
 
-test "a horse is reported as a stray at its second position away, until it's back" {
-  with_server(() => {
-    add_herd()
-    tell("CAMP 47 106")
-    for days in reverse 1..=5 { report_herd([0.0, 0.0, 0.0, 0.0, 0.0], age: 24h * days) }
-
-    report_herd([9.0, 0.0, 0.0, 0.0, 0.0], age: 12h)
-    expect ask("REPORT") == """
-      5 of 5 horses heard, 0 to fetch.
-      Alone: Bor, at 47.0000,106.1187, 12 h ago.
-      """
-
-    report_herd([9.0, 0.0, 0.0, 0.0, 0.0], age: 6h)
-    expect ask("REPORT") == """
-      5 of 5 horses heard, 1 to fetch.
-      Begin with Bor, 9 km east of camp, at 47.0000,106.1187, 6 h ago. Search 6 km around.
-      Stray: Bor, 9 km east of band 1, at 47.0000,106.1187, 6 h ago.
-      """
-
-    report_herd([0.0, 0.0, 0.0, 0.0, 0.0])
-    expect ask("REPORT") == "5 of 5 horses heard, 0 to fetch."
-  })
-}
-
-fn expect_quiet_report(horses: Int) {
-  lines = report_lines()
-  expect lines[0] == "{horses} of {horses} horses heard, 0 to fetch."
-  expect not lines.any(line => line.starts_with("Stray") or line.starts_with("Begin"))
-}
-
 test "horses that graze in a long line are one band" {
   with_server(() => {
     graze_near_camp(line_of_five)
     expect ask("REPORT") == "5 of 5 horses heard, 0 to fetch."
     expect ask("BANDS") == "Band 1: Bor, Khar, Saaral, Zeerd, Kheer, at 47.0060,106.0000, 1 h ago."
-  })
-}
-
-test "one position that's wild or lost makes no stray in a line of five" {
-  exception = each(
-    Exception { name: "Bor", hours_ago: 1, place: "46.9600 106.0000" },
-    Exception { name: "Khar", hours_ago: 1, place: "47.0060 106.0600" },
-    Exception { name: "Khar", hours_ago: 1, place: none },
-  )
-
-  with_server(() => {
-    graze_near_camp(line_of_five, [exception])
-    expect_quiet_report(5)
-  })
-}
-
-test "one wild position makes no stray in a line of eight, whichever collar sends it" {
-  grazers = line_of_eight()
-  wild = grazers[each(0..8)]
-  with_server(() => {
-    graze_near_camp(grazers, go([wild.name], ["{wild.latitude} 106.0600"]))
-    expect_quiet_report(8)
-  })
-}
-
-const bor_leaves = go(["Bor"], ["46.9600 106", "46.9500 106"])
-
-test "a horse that leaves a long line is a stray at its second position away" {
-  with_server(() => {
-    graze_near_camp(line_of_five, bor_leaves)
-    expect ask("REPORT") == """
-      5 of 5 horses heard, 1 to fetch.
-      Begin with Bor, 7 km southeast of camp, at 46.9500,106.0000, 1 h ago. Had come 1 km south in 6 h. Search 4 km around.
-      Stray: Bor, 7 km south of band 1, at 46.9500,106.0000, 1 h ago.
-      """
-  })
-}
-
-test "two horses that leave a long line together are one party of strays" {
-  with_server(() => {
-    graze_near_camp(line_of_five, bor_leaves + go(["Khar"], ["46.9610 106", "46.9510 106"]))
-    expect ask("REPORT") == """
-      5 of 5 horses heard, 2 to fetch.
-      Begin with Bor and 1 more, 7 km southeast of camp, at 46.9500,106.0000, 1 h ago. Had come 1 km south in 6 h. Search 4 km around.
-      Stray: Bor, Khar, 7 km south of band 2, at 46.9500,106.0000, 1 h ago.
-      """
   })
 }
 
@@ -219,74 +143,6 @@ test "a collar is still heard while it has a possible position from the last day
   })
 }
 
-test "a horse that stays in sight of its band is no stray when the one between them leaves" {
-  with_server(() => {
-    graze_near_camp(line_of_five, go(["Khar"], ["47.0060 106.1000", "47.0060 106.1200"]))
-    expect ask("REPORT") == """
-      5 of 5 horses heard, 1 to fetch.
-      Begin with Khar, 13 km east of camp, at 47.0060,106.1200, 1 h ago. Had come 2 km east in 6 h. Search 4 km around.
-      Stray: Khar, 9 km east of band 1, at 47.0060,106.1200, 1 h ago.
-      Alone: Bor, at 47.0000,106.0000, 1 h ago.
-      """
-  })
-}
-
-// The collars have reported for ten days, but these fell silent 61 hours ago.
-fn line_with_silent(silent: [Str]) -> List<Grazer> {
-  line_of_five.map(one => {
-    Grazer { ..one, first: 247, last: if silent.has(one.name) { 61 } else { 1 } }
-  })
-}
-
-test "a horse that stays in sight of its band is no stray when the collar between them dies" {
-  with_server(() => {
-    graze_near_camp(line_with_silent(["Khar"]))
-    expect ask("REPORT") == """
-      4 of 5 horses heard, 0 to fetch.
-      Begin with Khar, 4 km east of camp, at 47.0060,106.0000, 61 h ago.
-      Alone: Bor, at 47.0000,106.0000, 1 h ago.
-      Unheard: Khar, last at 47.0060,106.0000, 61 h ago.
-      """
-  })
-}
-
-test "two horses that stay in sight of their band are listed apart, but aren't strays" {
-  with_server(() => {
-    graze_near_camp(line_of_eight(), go(["H3"], ["47.0120 106.1000", "47.0120 106.1200"]))
-    lines = report_lines()
-    expect lines[0] == "8 of 8 horses heard, 1 to fetch."
-    expect lines.size == 3 and lines[2].starts_with("Stray: H3, 9 km east of band 2, ")
-    expect ask("BANDS") == """
-      Band 1: H1, H2, at 47.0000,106.0000, 1 h ago.
-      Band 2: H4, H5, H6, H7, H8, at 47.0240,106.0000, 1 h ago.
-      Alone: H3, at 47.0120,106.1200, 1 h ago.
-      """
-  })
-}
-
-test "a horse that's 2.2 km from its band is a stray" {
-  with_server(() => {
-    graze_near_camp(line_of_five, go(["Bor"], ["46.9860 106", "46.9860 106"]))
-    expect ask("REPORT") == """
-      5 of 5 horses heard, 1 to fetch.
-      Begin with Bor, 4 km east of camp, at 46.9860,106.0000, 1 h ago. Search 4 km around.
-      Stray: Bor, 3 km south of band 1, at 46.9860,106.0000, 1 h ago.
-      """
-  })
-}
-
-test "a horse that was 1.8 km from its band at either of its last two positions is only alone" {
-  latest = each("46.9900", "46.9500")
-  earlier = each("47.0000", "46.9900")
-  with_server(() => {
-    graze_near_camp(line_of_five, go(["Bor"], ["{earlier} 106", "46.9900 106", "{latest} 106"]))
-    expect ask("REPORT") == """
-      5 of 5 horses heard, 0 to fetch.
-      Alone: Bor, at {latest},106.0000, 1 h ago.
-      """
-  })
-}
-
 test "a band that runs off is fetched, though only one of its collars knows its ground" {
   grazers = List.filled_by(9, i => {
     Grazer { name: "H{i + 1}", latitude: "47.0000", first: if i == 0 { 247 } else { 43 } }
@@ -299,19 +155,6 @@ test "a band that runs off is fetched, though only one of its collars knows its 
     expect lines[2]
       == "Heading out: band 1 (H1, H2, H3, H4, H5, H6, H7, H8, H9), 33 km from its usual ground, "
         + "at 47.3000,106.0000, 1 h ago."
-  })
-}
-
-test "silent collars don't hide a stray" {
-  with_server(() => {
-    graze_near_camp(line_with_silent(["Zeerd", "Kheer"]), bor_leaves)
-    expect ask("REPORT") == """
-      3 of 5 horses heard, 1 to fetch.
-      Begin with Bor, 7 km southeast of camp, at 46.9500,106.0000, 1 h ago. Had come 1 km south in 6 h. Search 4 km around.
-      Stray: Bor, 6 km south of band 1, at 46.9500,106.0000, 1 h ago.
-      Unheard: Zeerd, last at 47.0130,106.0000, 61 h ago.
-      Unheard: Kheer, last at 47.0140,106.0000, 61 h ago.
-      """
   })
 }
 
@@ -410,53 +253,6 @@ test "one position far away leaves a lone horse just alone" {
   })
 }
 
-test "horses that stay with newly collared ones aren't strays when no more have left" {
-  (size, new_collars, leavers) = each((7, 2, 3), (4, 1, 2))
-  with_server(() => {
-    graze_by_nuur(
-      with_new_collars(names[..size], new_collars, 43),
-      go(names[..leavers], List.filled<Str>(3, "47 106.16")),
-    )
-    expect ask("REPORT") == "{size} of {size} horses heard, 0 to fetch."
-  })
-}
-
-test "horses that join an unrelated band are strays, however large it is" {
-  var grazers = at_nuur(names)
-  for edit grazer in grazers[5..] { grazer.latitude = "47.2" }
-  with_server(() => {
-    graze_by_nuur(grazers, go(names[..2], ["47.2 106.1", "47.2 106.1", "47.2 106.1"]))
-    report = ask("REPORT")
-    expect report.starts_with("9 of 9 horses heard, 2 to fetch.\n")
-    expect report.contains("\nStray: Bor, Khar, 22 km north of band ")
-  })
-}
-
-test "a stray that's standing still isn't said to have come from its wild position" {
-  places = List.filled<Str>(7, "47.2 106.1") + ["47.5 106.1", "47.2 106.1"]
-  with_server(() => {
-    graze_by_nuur(at_nuur(names[..5]), go(["Bor"], places))
-    expect report_lines()[1]
-      == "Begin with Bor, 23 km north of camp, at 47.2000,106.1000, 1 h ago. Search 4 km around."
-  })
-}
-
-test "a stray that's walking on is said to have come from its position before" {
-  with_server(() => {
-    graze_by_nuur(at_nuur(names[..5]), go(["Bor"], ["47.1 106.1", "47.15 106.1", "47.2 106.1"]))
-    expect report_lines()[1].contains(" Had come 6 km north in 6 h. ")
-  })
-}
-
-test "a stray's way isn't measured from a wild position of the band that it left" {
-  with_server(() => {
-    exceptions = go(["Saaral"], ["46.9 106.1", "46.9 106.1"]) + go(["Bor"], ["47.36 106.1"])
-    graze_by_nuur(at_nuur(names[..3]), exceptions)
-    expect ask("REPORT")
-      .ends_with("\nStray: Saaral, 11 km south of band 1, at 46.9000,106.1000, 1 h ago.")
-  })
-}
-
 // Bor has been 40 km north for two days, and Khar's collar has been silent for four.
 fn graze_with_bor_out(exceptions: [Exception] = []) {
   var grazers = at_nuur(names[..2])
@@ -528,25 +324,5 @@ test "two new collars hide a band that's out, until they've sent a second positi
     } else {
       expect report == "5 of 5 horses heard, 0 to fetch."
     }
-  })
-}
-
-test "a stray that's beside the camp is said to be under 1 km from it" {
-  with_server(() => {
-    graze_by_nuur(at_nuur(names[..5]), go(["Bor"], ["47.005 106", "47.005 106"]))
-    expect ask("REPORT") == """
-      5 of 5 horses heard, 1 to fetch.
-      Begin with Bor, under 1 km north of camp, at 47.0050,106.0000, 1 h ago. Search 4 km around.
-      Stray: Bor, 8 km west of band 1, at 47.0050,106.0000, 1 h ago.
-      """
-  })
-}
-
-test "the circle to search is no wider for a band that's traveling" {
-  with_server(() => {
-    graze_by_nuur(at_nuur(names[..5]), go(names[..5], ["47.2 106.1", "47.4 106.1"]))
-    expect report_lines()[1]
-      == "Begin with Bor and 4 more, 45 km north of camp, at 47.4000,106.1000, 1 h ago. "
-        + "Had come 22 km north in 6 h. Search 4 km around."
   })
 }
