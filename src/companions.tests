@@ -1,4 +1,4 @@
-import ./steppe { fix, now }
+import ./steppe { fix, now, passing }
 
 // One letter a day, ending yesterday. A digit is a pasture, 10 km from the next, and - is silence.
 // Each fix is at the start of its day, so it's the one that the day's roll call sees.
@@ -25,15 +25,13 @@ test "bands that meet now and then aren't companions" {
 }
 
 test "the ends of a line are companions, though the horse between them reports at other hours" {
-  tracks = [(0, 0.0), (3, 0.8), (0, 1.6)].map(
-    ((lag, east)) => List.filled_by(20, i => fix(lag + 6 * (19 - i), east))
-  )
+  tracks = [(0, 0.0), (3, 0.8), (0, 1.6)].map(((lag, east)) => passing(List.filled(20, east), lag))
   expect learn(tracks, now).companions == [[1, 2], [0, 2], [0, 1]]
 }
 
 test "bands 2 km apart aren't companions, though their collars report at several hours" {
   tracks = [(0, 0.0), (3, 0.0), (0, 2.0), (3, 2.0)].map(
-    ((lag, east)) => List.filled_by(20, i => fix(lag + 6 * (19 - i), east))
+    ((lag, east)) => passing(List.filled(20, east), lag)
   )
   expect learn(tracks, now).companions == [[1], [0], [3], [2]]
 }

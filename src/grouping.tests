@@ -1,4 +1,4 @@
-import ./steppe { fix }
+import ./steppe { fix, passing }
 
 fn group_of(tracks: [List<Fix>]) -> Grouping { group(tracks.map(fixes => fixes[..])) }
 
@@ -32,9 +32,7 @@ test "a stale position doesn't hide a split, and goes with the larger part" {
 }
 
 test "bands 2 km apart are told apart by the collars that reported nearest in time" {
-  tracks = [(0, 0.0), (3, 0.0), (0, 2.0), (3, 2.0)].map(
-    ((lag, east)) => List.filled_by(2, i => fix(lag + 6 - 6 * i, east))
-  )
+  tracks = [(0, 0.0), (3, 0.0), (0, 2.0), (3, 2.0)].map(((lag, east)) => passing([east, east], lag))
   expect group_of(tracks).bands == [[0, 1], [2, 3]]
 }
 

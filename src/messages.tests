@@ -1,5 +1,5 @@
 import ./horse { Horse }
-import ./steppe { fix, named, now }
+import ./steppe { census_of_named, fix, named, now, walk }
 
 test "ages are rounded down" {
   ages = [-4m, 59s, 1m, 59m, 1h, 71h, 72h].map(age => how_long_ago(now - age, now))
@@ -8,17 +8,13 @@ test "ages are rounded down" {
 }
 
 test "the list of bands has every horse" {
-  census = Census(
-    [
-      named("Bor", [fix(2, 0.0)]),
-      named("Khar", [fix(24, 40.0)]),
-      named("Saaral", [fix(1, 0.5)]),
-      named("Sharga", [fix(50, 9.0), fix(25, 0.0)]),
-      named("Zeerd", []),
-    ],
-    1,
-    now,
-  )
+  census = census_of_named([
+    named("Bor", [fix(2, 0.0)]),
+    named("Khar", [fix(24, 40.0)]),
+    named("Saaral", [fix(1, 0.5)]),
+    named("Sharga", [fix(50, 9.0), fix(25, 0.0)]),
+    named("Zeerd", []),
+  ])
 
   expect bands(census) == """
     Band 1: Bor, Saaral, at 47.0000,106.0066, 1 h ago.
@@ -30,18 +26,18 @@ test "the list of bands has every horse" {
 
 test "an impossible position doesn't take a horse out of its band" {
   grazing = [fix(12, 0.0), fix(6, 0.0)]
-  census = Census([named("Bor", grazing), named("Khar", grazing + [fix(0, 900.0)])], 1, now)
+  census = census_of_named([named("Bor", grazing), named("Khar", grazing + [fix(0, 900.0)])])
   expect bands(census) == "Band 1: Bor, Khar, at 47.0000,106.0000, 6 h ago."
 }
 
 test "a band isn't placed by its freshest fix if the others disagree" {
   grazing = [fix(6, 0.0)]
   horses = [named("Bor", grazing), named("Khar", grazing + [fix(0, 20.0)]), named("Sul", grazing)]
-  expect bands(Census(horses, 1, now)) == "Band 1: Bor, Khar, Sul, at 47.0000,106.0000, 6 h ago."
+  expect bands(census_of_named(horses)) == "Band 1: Bor, Khar, Sul, at 47.0000,106.0000, 6 h ago."
 }
 
 test "a collar whose last position was impossible is shown with the one before it too" {
-  census = Census([named("Bor", [fix(42, 0.0), fix(36, 0.0), fix(30, 0.0, 1111.95)])], 1, now)
+  census = census_of_named([named("Bor", [fix(42, 0.0), fix(36, 0.0), fix(30, 0.0, 1111.95)])])
   expect bands(census)
     == "Unheard: Bor, last at 57.0000,106.0000, 30 h ago. That looks wrong. "
       + "Before it, at 47.0000,106.0000, 36 h ago."
@@ -49,8 +45,7 @@ test "a collar whose last position was impossible is shown with the one before i
 
 // Grazes at `home` for ten days, and then goes to each of `easts`. Its last fix is two hours old.
 fn grazer(name: Str, home: F64, easts: [F64]) -> Horse {
-  path = List.filled(40, home) + easts
-  named(name, List.filled_by(path.size, i => fix(2 + 6 * (path.size - 1 - i), path[i])))
+  named(name, walk(10, easts, home, lag: 2))
 }
 
 test "the report names what needs attention, and where to begin" {
@@ -64,7 +59,7 @@ test "the report names what needs attention, and where to begin" {
     named("Zeerd", [fix(31, 0.0)]),
   ]
 
-  expect short_report(Census(horses, 1, now), steppe.place(8.0, -32.0)) == """
+  expect short_report(census_of_named(horses), steppe.place(8.0, -32.0)) == """
     6 of 7 horses heard, 3 to fetch.
     Begin with Khar and 1 more, 40 km northeast of camp, at 47.0000,106.4220, 2 h ago. Had come 4 km east in 6 h. Search 5 km around.
     Heading out: band 2 (Khar, Khul), 12 km from its usual ground, at 47.0000,106.4220, 2 h ago.
@@ -77,7 +72,7 @@ test "the report names what needs attention, and where to begin" {
 test "a band that's out of its range is said to be staying out or coming back" {
   (before, label, to_fetch) = each((12.0, "Staying out", 2), (20.0, "Coming back", 0))
   horses = ["Bor", "Khar"].map(name => grazer(name, 0.0, [before, 12.0]))
-  lines = short_report(Census(horses[..], 1, now), none).lines().map(line => copy line)
+  lines = short_report(census_of_named(horses[..]), none).lines().map(line => copy line)
   expect lines.first() == "2 of 2 horses heard, {to_fetch} to fetch."
   expect lines.last()
     == "{label}: band 1 (Bor, Khar), 12 km from its usual ground, at 47.0000,106.1582, 2 h ago."
@@ -85,7 +80,7 @@ test "a band that's out of its range is said to be staying out or coming back" {
 
 test "when a pair parts, each is placed by the other" {
   horses = [grazer("Bor", 0.0, [0.0, 0.0]), grazer("Khar", 0.0, [4.0, 4.0])]
-  expect short_report(Census(horses, 1, now), none) == """
+  expect short_report(census_of_named(horses), none) == """
     2 of 2 horses heard, 2 to fetch.
     Begin with Bor, at 47.0000,106.0000, 2 h ago. Search 5 km around.
     Stray: Bor, 4 km west of Khar, at 47.0000,106.0000, 2 h ago.
@@ -95,11 +90,11 @@ test "when a pair parts, each is placed by the other" {
 
 test "a quiet day takes one line" {
   horses = [grazer("Bor", 0.0, []), grazer("Khar", 0.0, [])]
-  expect short_report(Census(horses, 1, now), none) == "2 of 2 horses heard, 0 to fetch."
+  expect short_report(census_of_named(horses), none) == "2 of 2 horses heard, 0 to fetch."
 }
 
 test "a new server says that it can't know of strays yet" {
-  expect short_report(Census([named("Bor", [fix(30, 0.0)])], 1, now), none) == """
+  expect short_report(census_of_named([named("Bor", [fix(30, 0.0)])]), none) == """
     0 of 1 horse heard, 0 to fetch.
     Begin with Bor, at 47.0000,106.0000, 30 h ago.
     Unheard: Bor, last at 47.0000,106.0000, 30 h ago.
@@ -128,7 +123,7 @@ fn wanderer(name: Str, visits: [(Slot, Spot)]) -> Horse {
 test "whatever the collars send, each horse is listed once, and no silent one goes unreported" (
   herd: List<List<(Slot, Spot)>>,
 ) {
-  census = Census(List.filled_by(herd.size, i => wanderer("<{i}>", herd[i])), 1, now)
+  census = census_of_named(List.filled_by(herd.size, i => wanderer("<{i}>", herd[i])))
   listing = bands(census)
   message = short_report(census, steppe.place(0.0))
   for i, horse in census.horses {
@@ -145,7 +140,7 @@ test "whatever the collars send, each horse is listed once, and no silent one go
 test "the family isn't sent to a wild position of one of two strays" {
   band = ["Alag", "Khaliun", "Saaral"].map(name => grazer(name, 0.0, [0.0, 0.0, 0.0]))
   pair: List<Horse> = [grazer("Bor", 0.0, [4.0, 4.0, 80.0]), grazer("Khar", 0.0, [4.0, 4.0, 4.0])]
-  expect short_report(Census(band + pair, 1, now), none) == """
+  expect short_report(census_of_named(band + pair), none) == """
     5 of 5 horses heard, 2 to fetch.
     Begin with Khar and 1 more, at 47.0000,106.0527, 2 h ago. Search 5 km around.
     Stray: Bor, Khar, 4 km east of band 1, at 47.0000,106.0527, 2 h ago.
@@ -157,7 +152,7 @@ test "a pair that's traveling is placed by its fresher position" {
     ((name, lag)) => named(name, [lag + 12, lag + 6, lag].map(ago => fix(ago, -3.0 * F64(ago))))
   )
 
-  expect bands(Census(pair, 1, now)) == "Band 1: Bor, Khar, at 47.0000,106.0000, just now."
+  expect bands(census_of_named(pair)) == "Band 1: Bor, Khar, at 47.0000,106.0000, just now."
 }
 
 test "lone horses that are out follow the bands, and a stray isn't named twice" {
@@ -169,7 +164,7 @@ test "lone horses that are out follow the bands, and a stray isn't named twice" 
     grazer("Saaral", 0.0, [-20.0, -20.0]),
   ]
 
-  expect short_report(Census(horses, 1, now), none) == """
+  expect short_report(census_of_named(horses), none) == """
     5 of 5 horses heard, 4 to fetch.
     Begin with Bor, at 47.0000,106.8176, 2 h ago. Had come 4 km east in 6 h. Search 5 km around.
     Staying out: band 1 (Khar, Khul), 12 km from its usual ground, at 47.0000,106.1582, 2 h ago.
@@ -199,7 +194,7 @@ test "a stray's course and its way from its band are the true ones, whichever po
       wild.place = steppe.place(0.0, F64(error))
       horses[spoiled] = named(horse.name, fixes)
 
-      message = short_report(Census(horses, 1, now), none)
+      message = short_report(census_of_named(horses), none)
       expect message.contains("\nStray: Bor, 50 km east of band 1, ")
       if pace == 0 or (spoiled == size and ago == 1) {
         expect not message.contains("Had come")

@@ -1,15 +1,10 @@
-import ./steppe { fix }
-
-// A fix every six hours, ending `lag` hours ago.
-fn walk(easts: [F64], lag: Int = 0) -> List<Fix> {
-  List.filled_by(easts.size, i => fix(lag + 6 * (easts.size - 1 - i), easts[i]))
-}
+import ./steppe { fix, passing }
 
 test "it takes two fixes to part, and one to be together again" {
-  band = walk([0.0, 0.0, 0.0, 0.0], lag: each(0, -1, -3, -5))
-  expect not have_parted(walk([0.0, 0.0, 0.0, 9.0]), band)
-  expect have_parted(walk([0.0, 0.0, 9.0, 9.0]), band)
-  expect not have_parted(walk([9.0, 9.0, 9.0, 0.0]), band)
+  band = passing([0.0, 0.0, 0.0, 0.0], lag: each(0, -1, -3, -5))
+  expect not have_parted(passing([0.0, 0.0, 0.0, 9.0]), band)
+  expect have_parted(passing([0.0, 0.0, 9.0, 9.0]), band)
+  expect not have_parted(passing([9.0, 9.0, 9.0, 0.0]), band)
 }
 
 test "two fixes don't part a horse from a companion's one wild fix" {
@@ -17,7 +12,7 @@ test "two fixes don't part a horse from a companion's one wild fix" {
 }
 
 test "a horse that has sent one fix or none hasn't parted" {
-  band = walk([0.0, 0.0, 0.0])
+  band = passing([0.0, 0.0, 0.0])
   expect not have_parted([fix(3, 50.0)], band) and not have_parted([], band)
 }
 

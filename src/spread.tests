@@ -6,8 +6,8 @@ import ./geo { Place }
 import ./keeping { Keeping }
 import ./pasture { Pasture }
 import ./ranking { Ranking }
-import ./report { Report }
-import ./steppe { named, now }
+import ./report
+import ./steppe { census_of, named, now, report_on }
 import ./track { Fix }
 
 const rounds = 22
@@ -86,12 +86,6 @@ fn spoil_one(edit rng: Rng, edit tracks: [List<Fix>]) {
   error = [2_000, 6_000, 40_000, 900_000][rng.below(4)]
   displace(edit fixes, ago, rng.between(-error, error), rng.between(-error, error))
 }
-
-fn census_of(tracks: [List<Fix>]) -> Census {
-  Census(tracks.map(fixes => named("Bor", fixes)), 1, now)
-}
-
-fn report_on(tracks: [List<Fix>]) -> Report { report.prepare(census_of(tracks), none) }
 
 fn expect_quiet(tracks: [List<Fix>]) {
   found = report_on(tracks)
@@ -505,7 +499,7 @@ test "however horses are kept, the loose ones and the strays are those of a plai
       and circle.middle.distance_to(places[horse]) > 1_000 * circle.radius
   })
 
-  found = report.prepare(census_of(tracks), none, keeping)
+  found = report_on(tracks, keeping)
   expect found.loose.flat_map(party => party.horses).sorted() == loose
   for horse in herd {
     own_side = parts.count(part => part == parts[horse])
@@ -534,7 +528,7 @@ test "keeping horses makes no new stray, whenever the collars report and whateve
   spoil_one(edit rng, edit tracks)
   keeping = draw_keeping(edit rng, tracks)
   if_free = report_on(tracks).strays.flat_map(party => party.horses)
-  if_kept = report.prepare(census_of(tracks), none, keeping).strays.flat_map(party => party.horses)
+  if_kept = report_on(tracks, keeping).strays.flat_map(party => party.horses)
   expect if_kept.all(horse => if_free.has(horse))
 }
 

@@ -1,5 +1,4 @@
-import ./pasture { Pasture }
-import ./steppe { fix, named, now }
+import ./steppe { all_free, census_of, fix, kept, now, passing }
 import ./track { Fix }
 
 fn without_newcomers(companions: [List<Size>]) -> Learned {
@@ -7,14 +6,14 @@ fn without_newcomers(companions: [List<Size>]) -> Learned {
 }
 
 // All of these horses are each other's companions.
-fn strays_among(tracks: [List<Fix>], keeping: Keeping = Keeping {}) -> List<Stray> {
+fn strays_among(tracks: [List<Fix>], keeping: Keeping = all_free) -> List<Stray> {
   everyone = List.filled_by(tracks.size, horse => Size(horse))
-  census = Census(tracks.map(fixes => named("Bor", fixes)), 1, now)
+  census = census_of(tracks)
   companions = everyone.map(horse => everyone.filter(other => other != horse))
   find(census, without_newcomers(companions), keeping)
 }
 
-fn staying_at(east: F64) -> List<Fix> { [fix(12, east), fix(6, east), fix(0, east)] }
+fn staying_at(east: F64) -> List<Fix> { passing([east, east, east]) }
 
 fn strays_at(easts: [F64]) -> List<Size> {
   strays_among(easts.map(staying_at)).map(stray => stray.horse)
@@ -40,8 +39,7 @@ test "a silent horse isn't a stray, and isn't a companion to stray from" {
 }
 
 test "one wild position makes nobody a stray, whoever sends it and whenever" {
-  var tracks =
-    List.filled_by(each(2, 3, 5), lag => { List.filled_by(3, i => fix(18 - 6 * i - lag, 0.0)) })
+  var tracks = List.filled_by(each(2, 3, 5), lag => passing([0.0, 0.0, 0.0], 6 - lag))
   tracks[0].push(fix(each(0, 3, 9, 15, 21), each(1.5, 8.0, 60.0, 4_000.0)))
   expect strays_among(tracks) == []
 }
@@ -54,7 +52,7 @@ test "one wild position doesn't tip an even split" {
 
 // Five horses in a line, with three days of fixes. Only the second links the first to the others.
 fn long_line() -> List<List<Fix>> {
-  [0.0, 1.4, 2.8, 2.9, 3.0].map(east => List.filled_by(13, i => fix(72 - 6 * i, east)))
+  [0.0, 1.4, 2.8, 2.9, 3.0].map(east => passing(List.filled(13, east)))
 }
 
 fn stray_horses(tracks: [List<Fix>]) -> List<Size> { strays_among(tracks).map(one => one.horse) }
@@ -77,8 +75,8 @@ test "a horse that's just out of reach of a line is a stray, though a position i
 }
 
 test "a stray is still named when its band's collars have been silent for hours" {
-  band = List.filled(3, List.filled_by(3, i => fix(30 - 6 * i, 0.0)))
-  expect stray_horses(band + [List.filled_by(6, i => fix(30 - 6 * i, 8.0))]) == [3]
+  band = List.filled(3, passing([0.0, 0.0, 0.0], lag: 18))
+  expect stray_horses(band + [passing(List.filled(6, 8.0))]) == [3]
 }
 
 test "a missing horse links its neighbors though it reported some minutes before them" {
@@ -98,17 +96,17 @@ test "a missing horse links neighbors that reported some minutes apart as the ba
 test "a horse links two others even if it isn't their companion yet" {
   var tracks = long_line()
   tracks[1][12] = fix(0, 1.4, 4.0)
-  census = Census(tracks.map(fixes => named("Bor", fixes)), 1, now)
+  census = census_of(tracks)
   companions: List<List<Size>> = [[2, 3, 4], [], [0, 3, 4], [0, 2, 4], [0, 2, 3]]
   expect find(census, without_newcomers(companions)) == []
 }
 
 test "another band between a stray and its own doesn't link them" {
   tracks = [(0, 0.0), (1, 0.0), (2, 0.0), (0, 4.5), (1, 4.5), (0, 9.0), (1, 9.0)].map(
-    ((lag, east)) => List.filled_by(3, i => fix(12 + lag - 6 * i, east))
+    ((lag, east)) => passing([east, east, east], lag)
   )
 
-  census = Census(tracks.map(fixes => named("Bor", fixes)), 1, now)
+  census = census_of(tracks)
   companions: List<List<Size>> = [[1, 2], [0, 2], [0, 1], [4], [3], [0, 1, 2], []]
   expect find(census, without_newcomers(companions)) == [Stray { horse: 5, has_left: [0, 1, 2] }]
 }
@@ -218,12 +216,6 @@ test "two parts aren't one side because of one wild position, or of two collars 
   expect stray_horses(tracks) == []
 }
 
-// These horses are kept within 5 km of the camp.
-fn kept(horses: [Size]) -> Keeping {
-  circle = Pasture { name: "Nuur", middle: steppe.place(0.0), radius: 5 }
-  Keeping { pastures: Map.of(horses, horse => (horse, circle)) }
-}
-
 test "a horse that's kept otherwise still counts for a leaver's own side, and still links" {
   expect strays_among([0.0, 0.0, 9.0, 9.0].map(staying_at), kept([3])) == []
   expect strays_among([0.0, 1.9, 3.8, 3.9, 4.0].map(staying_at), kept([1])) == []
@@ -265,12 +257,7 @@ fn strays_with_newcomers(known: [List<Fix>], newcomers: [List<Fix>]) -> List<Siz
     ),
   }
 
-  find(Census(tracks.map(fixes => named("Bor", fixes)), 1, now), learned).map(stray => stray.horse)
-}
-
-// A fix every six hours, up to now.
-fn passing(easts: [F64]) -> List<Fix> {
-  List.filled_by(easts.size, i => fix(6 * (easts.size - 1 - i), easts[i]))
+  find(census_of(tracks), learned).map(stray => stray.horse)
 }
 
 // The first horse has left the other two, and is 4 km east of them.

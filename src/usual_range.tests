@@ -1,18 +1,10 @@
 import random
 import ./companions
-import ./pasture { Pasture }
-import ./steppe { fix, named, now, place }
-
-// A fix every six hours: at the camp for some days, and then at each of `easts`.
-fn walk(days_at_home: Size, easts: [F64]) -> List<Fix> {
-  path = List.filled(4 * days_at_home, 0.0) + easts
-  List.filled_by(path.size, i => fix(6 * (path.size - 1 - i), path[i]))
-}
+import ./steppe { census_of, fix, now, passing, place, walk }
 
 fn excursions_of(tracks: [List<Fix>], camp: Place? = none, kept: [Size] = []) -> List<Excursion> {
-  circle = Pasture { name: "Nuur", middle: place(0.0), radius: 100 }
-  keeping = Keeping { pastures: Map.of(kept, horse => (horse, circle)) }
-  census = Census(tracks.map(fixes => named("Bor", fixes)), 1, now)
+  keeping = steppe.kept(kept, radius: 100)
+  census = census_of(tracks)
   find_excursions(census, companions.learn(census.believable, now).companions, camp, keeping)
 }
 
@@ -52,7 +44,7 @@ test "one wild position doesn't put a band out of range" {
 
 test "ground is usual for a band even if only one of its collars reports while it's there" {
   at_water = List.filled_by(40, i => if i % 4 == 0 { 12.0 } else { 0.0 })
-  tracks = [walk(0, at_water + [12.0]), walk(10, [12.0]), walk(10, [12.0])]
+  tracks = [passing(at_water + [12.0]), walk(10, [12.0]), walk(10, [12.0])]
   expect excursions_of(tracks) == []
 }
 
@@ -171,7 +163,7 @@ test "a band is where its live collars show it, however many have gone quiet and
   }
 
   // If it sets off faster than the allowance between positions, BANDS has the quiet ones apart.
-  bands = Census(tracks.map(fixes => named("Bor", fixes)), 1, now).grouping.bands
+  bands = census_of(tracks).grouping.bands
   band = bands.first_where(horses => horses.any(horse => tracks[horse].last()?.at == now))
     else panic("the live collars are together")
   is_slow = 12 * (to - from).abs() <= 3 * quiet_for
@@ -198,7 +190,7 @@ test "a horse loses its say once two free horses have reported five hours after 
 }
 
 test "a wild position that brings a quiet companion into another band doesn't make that out" {
-  west = walk(0, List.filled(40, -20.0))
+  west = passing(List.filled(40, -20.0))
   east = walk(10, [])
   tracks: List<List<Fix>> = [
     west[..38],
@@ -206,7 +198,7 @@ test "a wild position that brings a quiet companion into another band doesn't ma
     east[..39] + [fix(0, 0.0, 18.0)],
     east,
   ]
-  expect Census(tracks.map(fixes => named("Bor", fixes[..])), 1, now).grouping.bands.size == 1
+  expect census_of(tracks).grouping.bands.size == 1
   expect excursions_of(tracks) == []
 }
 
