@@ -35,7 +35,7 @@ pub fn Census.new(
   take horses: List<Horse>,
   next_band: BandNumber,
   now: Moment,
-  ranking: Ranking = Ranking {},
+  ranking: Ranking,
 ) -> Census {
   claim result.horses == old horses and result.now == now
   claim result.believable == result.horses.map(one => one.track.believable())

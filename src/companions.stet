@@ -35,7 +35,7 @@ spec fn have_kept_together(own: [Standing], other: [Standing]) -> Bool {
     and together > range_list(last_in_band, own.size).count(ago => were_apart(own, other, ago))
 }
 
-pub fn learn(tracks: [List<Fix>], now: Moment, ranking: Ranking = Ranking {}) -> Learned {
+pub fn learn(tracks: [List<Fix>], now: Moment, ranking: Ranking) -> Learned {
   spec kept = keep_diaries(tracks, now, ranking)
   claim result.companions.size == tracks.size
   claim every one, found in result.companions {

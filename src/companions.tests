@@ -1,4 +1,4 @@
-import ./steppe { fix, now, passing }
+import ./steppe { fix, learn_from, passing }
 
 // One letter a day, ending yesterday. A digit is a pasture, 10 km from the next, and - is silence.
 // Each fix is at the start of its day, so it's the one that the day's roll call sees.
@@ -13,7 +13,7 @@ fn days_at(pastures: Str) -> List<Fix> {
   fixes
 }
 
-fn learned(horses: [Str]) -> List<List<Size>> { learn(horses.map(days_at), now).companions }
+fn learned(horses: [Str]) -> List<List<Size>> { learn_from(horses.map(days_at)).companions }
 
 test "it takes three days together to become companions" {
   expect learned(["11", "11"]) == [[], []]
@@ -26,14 +26,14 @@ test "bands that meet now and then aren't companions" {
 
 test "the ends of a line are companions, though the horse between them reports at other hours" {
   tracks = [(0, 0.0), (3, 0.8), (0, 1.6)].map(((lag, east)) => passing(List.filled(20, east), lag))
-  expect learn(tracks, now).companions == [[1, 2], [0, 2], [0, 1]]
+  expect learn_from(tracks).companions == [[1, 2], [0, 2], [0, 1]]
 }
 
 test "bands 2 km apart aren't companions, though their collars report at several hours" {
   tracks = [(0, 0.0), (3, 0.0), (0, 2.0), (3, 2.0)].map(
     ((lag, east)) => passing(List.filled(20, east), lag)
   )
-  expect learn(tracks, now).companions == [[1], [0], [3], [2]]
+  expect learn_from(tracks).companions == [[1], [0], [3], [2]]
 }
 
 test "silent days count neither way" {
@@ -52,8 +52,8 @@ test "a horse that settles in another band gets new companions" {
 test "a horse that has been alone for four weeks has no companions left" {
   // Its first day away is a leap, which leaves it in the band until the next.
   band = days_at("1".repeat(40))
-  expect learn([days_at("1".repeat(12) + "5".repeat(28)), band, band], now).companions[0] == [1, 2]
-  expect learn([days_at("1".repeat(11) + "5".repeat(29)), band, band], now).companions[0] == []
+  expect learn_from([days_at("1".repeat(12) + "5".repeat(28)), band, band]).companions[0] == [1, 2]
+  expect learn_from([days_at("1".repeat(11) + "5".repeat(29)), band, band]).companions[0] == []
 }
 
 type Hour = Int where 0 <= it <= 23
@@ -74,11 +74,11 @@ test "companions are those that spend most of the day together, whatever hours t
 ) {
   (west, east) = (commuter(0.0, 0.0, from, hours, days), commuter(2.0, 2.0, from, hours, days))
   visitor = commuter(0.0, 2.0, from, hours, days)
-  expect learn([visitor, west, west, east, east], now).companions
+  expect learn_from([visitor, west, west, east, east]).companions
     == [[1, 2], [0, 2], [0, 1], [4], [3]]
 }
 
-fn newcomers_among(horses: [Str]) -> List<List<Size>> { learn(horses.map(days_at), now).newcomers }
+fn newcomers_among(horses: [Str]) -> List<List<Size>> { learn_from(horses.map(days_at)).newcomers }
 
 test "horses are newcomers to each other until they've been together or apart on three days" {
   expect newcomers_among(["1111", "11", "55"]) == [[1, 2], [0, 2], [0, 1]]

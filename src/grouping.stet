@@ -53,11 +53,7 @@ pub fn Grouping.standings(self) -> List<Standing> {
 }
 
 // Give an empty track for a horse that is unheard.
-pub fn group(
-  tracks: [[Fix]],
-  ranking: Ranking = Ranking {},
-  linking: Linking = :at_one_moment,
-) -> Grouping {
+pub fn group(tracks: [[Fix]], ranking: Ranking, linking: Linking = :at_one_moment) -> Grouping {
   claim every band in result.bands { band.size >= 2 }
   claim result.has_only(tracks.size)
   claim every horse in 0..tracks.size {

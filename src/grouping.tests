@@ -1,6 +1,8 @@
-import ./steppe { fix, passing }
+import ./steppe { fix, passing, ranked_as_listed }
 
-fn group_of(tracks: [List<Fix>]) -> Grouping { group(tracks.map(fixes => fixes[..])) }
+fn group_of(tracks: [List<Fix>]) -> Grouping {
+  group(tracks.map(fixes => fixes[..]), ranked_as_listed(tracks.size))
+}
 
 test "horses are in a band, alone or unheard" {
   found = group_of([[fix(0, 0.0)], [], [fix(0, 5.0)], [fix(0, 0.9)]])

@@ -4,7 +4,7 @@ import ./pasture { Pasture }
 import ./track { Fix }
 
 // A free horse has no entry. It isn't part of the census, so bands and learning can't depend on it.
-pub data Keeping { pastures: Map<Size, Pasture> = Map() }
+pub data Keeping { pastures: Map<Size, Pasture> }
 
 // Loose horses from one pasture that are together.
 pub data LooseParty { horses: List<Size>, pasture: Pasture }

@@ -150,7 +150,7 @@ pub fn pastures(listed: [(Pasture, List<Name>)]) -> Text {
     .join("\n")
 }
 
-pub fn short_report(census: Census, camp: Place?, keeping: Keeping = Keeping {}) -> Text {
+pub fn short_report(census: Census, camp: Place?, keeping: Keeping) -> Text {
   claim result
     == outline.short_report(census, camp, keeping).map(line => wording(census, line)).join("\n")
 

@@ -1,5 +1,5 @@
 import ./horse { Horse }
-import ./steppe { census_of_named, fix, named, now, walk }
+import ./steppe { all_free, census_of_named, fix, named, now, walk }
 
 test "ages are rounded down" {
   ages = [-4m, 59s, 1m, 59m, 1h, 71h, 72h].map(age => how_long_ago(now - age, now))
@@ -48,6 +48,10 @@ fn grazer(name: Str, home: F64, easts: [F64]) -> Horse {
   named(name, walk(10, easts, home, lag: 2))
 }
 
+fn report_text(horses: [Horse], camp: Place? = none) -> Text {
+  short_report(census_of_named(horses), camp, all_free)
+}
+
 test "the report names what needs attention, and where to begin" {
   horses = [
     grazer("Alag", 0.0, [0.0, 0.0]),
@@ -59,7 +63,7 @@ test "the report names what needs attention, and where to begin" {
     named("Zeerd", [fix(31, 0.0)]),
   ]
 
-  expect short_report(census_of_named(horses), steppe.place(8.0, -32.0)) == """
+  expect report_text(horses, camp: steppe.place(8.0, -32.0)) == """
     6 of 7 horses heard, 3 to fetch.
     Begin with Khar and 1 more, 40 km northeast of camp, at 47.0000,106.4220, 2 h ago. Had come 4 km east in 6 h. Search 5 km around.
     Heading out: band 2 (Khar, Khul), 12 km from its usual ground, at 47.0000,106.4220, 2 h ago.
@@ -72,7 +76,7 @@ test "the report names what needs attention, and where to begin" {
 test "a band that's out of its range is said to be staying out or coming back" {
   (before, label, to_fetch) = each((12.0, "Staying out", 2), (20.0, "Coming back", 0))
   horses = ["Bor", "Khar"].map(name => grazer(name, 0.0, [before, 12.0]))
-  lines = short_report(census_of_named(horses[..]), none).lines().map(line => copy line)
+  lines = report_text(horses[..]).lines().map(line => copy line)
   expect lines.first() == "2 of 2 horses heard, {to_fetch} to fetch."
   expect lines.last()
     == "{label}: band 1 (Bor, Khar), 12 km from its usual ground, at 47.0000,106.1582, 2 h ago."
@@ -80,7 +84,7 @@ test "a band that's out of its range is said to be staying out or coming back" {
 
 test "when a pair parts, each is placed by the other" {
   horses = [grazer("Bor", 0.0, [0.0, 0.0]), grazer("Khar", 0.0, [4.0, 4.0])]
-  expect short_report(census_of_named(horses), none) == """
+  expect report_text(horses) == """
     2 of 2 horses heard, 2 to fetch.
     Begin with Bor, at 47.0000,106.0000, 2 h ago. Search 5 km around.
     Stray: Bor, 4 km west of Khar, at 47.0000,106.0000, 2 h ago.
@@ -90,11 +94,11 @@ test "when a pair parts, each is placed by the other" {
 
 test "a quiet day takes one line" {
   horses = [grazer("Bor", 0.0, []), grazer("Khar", 0.0, [])]
-  expect short_report(census_of_named(horses), none) == "2 of 2 horses heard, 0 to fetch."
+  expect report_text(horses) == "2 of 2 horses heard, 0 to fetch."
 }
 
 test "a new server says that it can't know of strays yet" {
-  expect short_report(census_of_named([named("Bor", [fix(30, 0.0)])]), none) == """
+  expect report_text([named("Bor", [fix(30, 0.0)])]) == """
     0 of 1 horse heard, 0 to fetch.
     Begin with Bor, at 47.0000,106.0000, 30 h ago.
     Unheard: Bor, last at 47.0000,106.0000, 30 h ago.
@@ -125,7 +129,7 @@ test "whatever the collars send, each horse is listed once, and no silent one go
 ) {
   census = census_of_named(List.filled_by(herd.size, i => wanderer("<{i}>", herd[i])))
   listing = bands(census)
-  message = short_report(census, steppe.place(0.0))
+  message = short_report(census, steppe.place(0.0), all_free)
   for i, horse in census.horses {
     expect listing.count("<{i}>") == 1
     is_silent = horse.track.believable().all(fix => now - fix.at > 24h)
@@ -140,7 +144,7 @@ test "whatever the collars send, each horse is listed once, and no silent one go
 test "the family isn't sent to a wild position of one of two strays" {
   band = ["Alag", "Khaliun", "Saaral"].map(name => grazer(name, 0.0, [0.0, 0.0, 0.0]))
   pair: List<Horse> = [grazer("Bor", 0.0, [4.0, 4.0, 80.0]), grazer("Khar", 0.0, [4.0, 4.0, 4.0])]
-  expect short_report(census_of_named(band + pair), none) == """
+  expect report_text(band + pair) == """
     5 of 5 horses heard, 2 to fetch.
     Begin with Khar and 1 more, at 47.0000,106.0527, 2 h ago. Search 5 km around.
     Stray: Bor, Khar, 4 km east of band 1, at 47.0000,106.0527, 2 h ago.
@@ -164,7 +168,7 @@ test "lone horses that are out follow the bands, and a stray isn't named twice" 
     grazer("Saaral", 0.0, [-20.0, -20.0]),
   ]
 
-  expect short_report(census_of_named(horses), none) == """
+  expect report_text(horses) == """
     5 of 5 horses heard, 4 to fetch.
     Begin with Bor, at 47.0000,106.8176, 2 h ago. Had come 4 km east in 6 h. Search 5 km around.
     Staying out: band 1 (Khar, Khul), 12 km from its usual ground, at 47.0000,106.1582, 2 h ago.
@@ -194,7 +198,7 @@ test "a stray's course and its way from its band are the true ones, whichever po
       wild.place = steppe.place(0.0, F64(error))
       horses[spoiled] = named(horse.name, fixes)
 
-      message = short_report(census_of_named(horses), none)
+      message = report_text(horses)
       expect message.contains("\nStray: Bor, 50 km east of band 1, ")
       if pace == 0 or (spoiled == size and ago == 1) {
         expect not message.contains("Had come")

@@ -2,8 +2,8 @@
 // is in the order of the collars that are worn now, so going by that could split a band.
 import ./horse { Collar, Horse }
 
-// Has the rank of each horse of a census. Without ranks, ties go by position.
-pub data Ranking { ranks: List<Size>? = none }
+// Has the rank of each horse of a census.
+pub data Ranking { ranks: List<Size> }
 
 // Two horses can have been added with one collar, and then it goes by their names.
 pub fn by_first_collar(collars: [Collar], horses: [Horse]) -> Ranking {
@@ -17,10 +17,7 @@ pub fn by_first_collar(collars: [Collar], horses: [Horse]) -> Ranking {
 }
 
 // The lower rank comes first.
-pub fn Ranking.rank(self, index: Size) -> Size {
-  ranks = @ranks else return index
-  ranks[index]
-}
+pub fn Ranking.rank(self, index: Size) -> Size { @ranks[index] }
 
 // The horses of a census that has this many, by rank.
 pub fn Ranking.in_order(self, count: Size) -> List<Size> {

@@ -32,7 +32,7 @@ spec fn is_still_out(excursions: [Excursion], horse: Size) -> Bool {
   any one in excursions { one.horses.has(horse) and one.trend is not :coming_back }
 }
 
-pub fn prepare(census: Census, camp: Place?, keeping: Keeping = Keeping {}) -> Report {
+pub fn prepare(census: Census, camp: Place?, keeping: Keeping) -> Report {
   // It has each stray that was found, and no other.
   spec found =
     strays.find(census, companions.learn(census.believable, census.now, census.ranking), keeping)

@@ -92,7 +92,7 @@ fn Season.send_off(edit self, horses: [Size], home: F64) {
 fn Season.turns(self) -> List<Turn> { @herd.history().map(event => event.turn) }
 
 fn Season.to_fetch(self) -> List<Size> {
-  report.prepare(@herd.census(@time()), none).to_fetch.keys().sorted()
+  report.prepare(@herd.census(@time()), none, @herd.keeping()).to_fetch.keys().sorted()
 }
 
 test "in two ordinary weeks, nothing ever needs fetching" {

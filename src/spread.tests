@@ -1,13 +1,12 @@
 // Draws bands up to 20 km wide, plays five days of them, and checks who the report says to fetch.
 import random { Rng }
 import ./census { Census }
-import ./companions
 import ./geo { Place }
 import ./keeping { Keeping }
 import ./pasture { Pasture }
 import ./ranking { Ranking }
 import ./report
-import ./steppe { census_of, named, now, report_on }
+import ./steppe { all_free, census_of, learn_from, named, now, report_on }
 import ./track { Fix }
 
 const rounds = 22
@@ -235,7 +234,7 @@ test "the horses of a band are all companions, whenever its collars report" (
   var rng = random.new(seed)
   size = rng.between(2, 24)
   tracks = draw_band(edit rng, size, schedule, top_pace: 1_000, turning: turning)
-  expect companions.learn(tracks, now).companions.all(found => found.size == size - 1)
+  expect learn_from(tracks).companions.all(found => found.size == size - 1)
 }
 
 // How far a horse has to be from its band for that to show, whenever the collars report. A band
@@ -588,7 +587,7 @@ test "who is to be fetched doesn't depend on the order of the collars worn now" 
   var ranks = List.filled_by(size, horse => Size(horse))
   rng.shuffle(edit ranks)
   shuffled = Census(ranks.map(horse => named("Bor", tracks[horse])), 1, now, Ranking { ranks })
-  to_fetch = report.prepare(shuffled, none).to_fetch.map(horse => ranks[horse])
+  to_fetch = report.prepare(shuffled, none, all_free).to_fetch.map(horse => ranks[horse])
   expect Set.of(to_fetch) == report_on(tracks).to_fetch
 }
 
@@ -659,7 +658,7 @@ test "with new collars, a horse is named just if it left more companions than it
   var rng = random.new(seed)
   var split = draw_split(edit rng, 2, :together, is_over: true)
   split.collar_late(edit rng)
-  learned = companions.learn(split.tracks, now)
+  learned = learn_from(split.tracks)
   strays = report_on(split.tracks).strays.flat_map(party => party.horses)
   for horse, part in split.parts {
     own_side = split.parts.count(other => other == part)

@@ -1,9 +1,11 @@
 // Made-up places, tracks and herds for the tests, in kilometers from a camp and hours before `now`.
 import ./census { Census }
+import ./companions { Learned }
 import ./geo { Place }
 import ./horse { Horse, Name }
 import ./keeping { Keeping }
 import ./pasture { Pasture }
+import ./ranking { Ranking }
 import ./report { Report }
 import ./track { Fix, Track }
 
@@ -36,10 +38,21 @@ pub fn named(name: Str, fixes: [Fix]) -> Horse {
   Horse { name: Name.of(name) else panic("not a name"), track }
 }
 
-pub fn census_of_named(horses: [Horse], at: Moment = now) -> Census { Census(horses, 1, at) }
+// Ties go to the horse that's listed first.
+pub fn ranked_as_listed(count: Size) -> Ranking {
+  Ranking { ranks: List.filled_by(count, horse => Size(horse)) }
+}
+
+pub fn census_of_named(horses: [Horse], at: Moment = now) -> Census {
+  Census(horses, 1, at, ranked_as_listed(horses.size))
+}
 
 pub fn census_of(tracks: [List<Fix>], at: Moment = now) -> Census {
   census_of_named(tracks.map(fixes => named("Bor", fixes)), at)
+}
+
+pub fn learn_from(tracks: [List<Fix>]) -> Learned {
+  companions.learn(tracks, now, ranked_as_listed(tracks.size))
 }
 
 pub const all_free = Keeping { pastures: Map() }

@@ -20,7 +20,7 @@ pub data Stray { horse: Size, has_left: List<Size> }
 // counts the horse, its other heard companions and the newcomers that are with it.
 data Suspect { horse: Size, parted: List<Size>, own_side: Int }
 
-pub fn find(census: Census, learned: Learned, keeping: Keeping = Keeping {}) -> List<Stray> {
+pub fn find(census: Census, learned: Learned, keeping: Keeping) -> List<Stray> {
   // A stray has left a companion, and has parted from each one that it's said to have left.
   claim every stray in result {
     stray.has_left.size > 0 and every other in stray.has_left {

@@ -98,7 +98,7 @@ test "a horse links two others even if it isn't their companion yet" {
   tracks[1][12] = fix(0, 1.4, 4.0)
   census = census_of(tracks)
   companions: List<List<Size>> = [[2, 3, 4], [], [0, 3, 4], [0, 2, 4], [0, 2, 3]]
-  expect find(census, without_newcomers(companions)) == []
+  expect find(census, without_newcomers(companions), all_free) == []
 }
 
 test "another band between a stray and its own doesn't link them" {
@@ -108,7 +108,8 @@ test "another band between a stray and its own doesn't link them" {
 
   census = census_of(tracks)
   companions: List<List<Size>> = [[1, 2], [0, 2], [0, 1], [4], [3], [0, 1, 2], []]
-  expect find(census, without_newcomers(companions)) == [Stray { horse: 5, has_left: [0, 1, 2] }]
+  expect find(census, without_newcomers(companions), all_free)
+    == [Stray { horse: 5, has_left: [0, 1, 2] }]
 }
 
 test "a collar that reports seldom makes no stray with one wild position" {
@@ -257,7 +258,7 @@ fn strays_with_newcomers(known: [List<Fix>], newcomers: [List<Fix>]) -> List<Siz
     ),
   }
 
-  find(census_of(tracks), learned).map(stray => stray.horse)
+  find(census_of(tracks), learned, all_free).map(stray => stray.horse)
 }
 
 // The first horse has left the other two, and is 4 km east of them.

@@ -48,8 +48,8 @@ pub fn find_excursions(
   census: Census,
   companions: [List<Size>],
   camp: Place?,
-  keeping: Keeping = Keeping {},
-  strays: [Size] = [],
+  keeping: Keeping,
+  strays: [Size],
 ) -> List<Excursion> {
   // It names the band's free horses, and no kept one.
   claim every excursion in result {

@@ -1,11 +1,10 @@
 import random
-import ./companions
-import ./steppe { census_of, fix, now, passing, place, walk }
+import ./steppe { census_of, fix, learn_from, now, passing, place, walk }
 
 fn excursions_of(tracks: [List<Fix>], camp: Place? = none, kept: [Size] = []) -> List<Excursion> {
   keeping = steppe.kept(kept, radius: 100)
   census = census_of(tracks)
-  find_excursions(census, companions.learn(census.believable, now).companions, camp, keeping)
+  find_excursions(census, learn_from(census.believable).companions, camp, keeping, strays: [])
 }
 
 fn trend_of_pair(fixes: [Fix], camp: Place? = none) -> Trend? {

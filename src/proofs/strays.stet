@@ -38,7 +38,7 @@ proof fn fewer_are_cut_off(
 
 pub proof fn keeping_makes_no_stray(census: Census, learned: Learned, keeping: Keeping) {
   claim if find(census, learned, keeping) returns if_kept
-      and find(census, learned) returns if_free {
+      and find(census, learned, Keeping { pastures: Map() }) returns if_free {
     every stray in if_kept { if_free.any(one => one.horse == stray.horse) }
   }
 }
