@@ -1,5 +1,6 @@
 import random
 import ./steppe { census_of, fix, learn_from, now, passing, place, walk }
+import ./track { day }
 
 fn excursions_of(tracks: [List<Fix>], camp: Place? = none, kept: [Size] = []) -> List<Excursion> {
   keeping = steppe.kept(kept, radius: 100)
