@@ -134,9 +134,7 @@ pub fn short_report(census: Census, camp: Place?, keeping: Keeping) -> List<Line
   excursions = found.excursions.map(excursion => Line.excursion(excursion))
   loose = found.loose.map(party => Line.loose(party))
   parties = found.strays.map(party => Line.stray(party))
-  alone = census.grouping.alone
-    .filter(horse => not found.to_fetch.has(horse) and not found.is_out(horse))
-    .map(horse => Line.alone(horse))
+  alone = found.alone.map(horse => Line.alone(horse))
   unheard =
     census.grouping.unheard.map(horse => Line.unheard(horse, keeping.is_outside(census, horse)))
   closing: List<Line> = if found.knows_companions { [] } else { [:still_learning] }
@@ -165,12 +163,7 @@ pub fn short_report(census: Census, camp: Place?, keeping: Keeping) -> List<Line
   prove every one in found.excursions { lines.has(:excursion(one)) }
   prove every horse: Size { names_out(lines, horse) == found.is_out(horse) }
 
-  prove every horse: Size {
-    lines.has(:alone(horse))
-      == (census.grouping.alone.has(horse)
-        and not found.to_fetch.has(horse)
-        and not found.is_out(horse))
-  }
+  prove every horse: Size { lines.has(:alone(horse)) == found.alone.has(horse) }
 
   lines
 }

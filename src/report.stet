@@ -13,13 +13,16 @@ pub data Report {
   loose: List<LooseParty>,
   strays: List<StrayParty>,
   excursions: List<Excursion>,
+  alone: List<Size>,  // The heard horses that are in no band, and in none of the lists above.
   to_fetch: Set<Size>,
   begin_with: List<Size>?,
   knows_companions: Bool,
 }
 
 // Whether it's named as outside its range, even if it's coming back.
-pub fn Report.is_out(self, horse: Size) -> Bool { @excursions.any(one => one.horses.has(horse)) }
+pub spec fn Report.is_out(self, horse: Size) -> Bool {
+  @excursions.any(one => one.horses.has(horse))
+}
 
 // Horses that can be fetched in one ride.
 data Errand { horses: List<Size>, is_heading_out: Bool }
@@ -60,6 +63,15 @@ pub fn prepare(census: Census, camp: Place?, keeping: Keeping) -> Report {
     }
   }
 
+  // It's just alone if it's none of those.
+  claim every horse: Size {
+    result.alone.has(horse)
+      == (census.grouping.alone.has(horse)
+        and not has_horse(result.strays, horse)
+        and not keeping.is_loose(census, horse)
+        and not result.is_out(horse))
+  }
+
   learned = companions.learn(census.believable, census.now, census.ranking)
   parties = into_parties(census, strays.find(census, learned, keeping))
   strayed = parties.flat_map(party => party.horses)
@@ -73,14 +85,41 @@ pub fn prepare(census: Census, camp: Place?, keeping: Keeping) -> Report {
     prove census.grouping.times_placed(horse) <= 1
   }
 
+  to_fetch = Set.of(errands.flat_map(errand => errand.horses))
+  prove every horse: Size {
+    to_fetch.has(horse) == errands.any(errand => errand.horses.has(horse))
+  }
+
+  alone = just_alone(census, strayed, excursions, loose)
   Report {
     loose,
     strays: parties,
     excursions,
-    to_fetch: Set.of(errands.flat_map(errand => errand.horses)),
+    alone,
+    to_fetch,
     begin_with: most_urgent(census, errands) else freshest_unheard(census),
     knows_companions: learned.companions.any(found => not found.is_empty()),
   }
+}
+
+fn just_alone(
+  census: Census,
+  strayed: [Size],
+  excursions: [Excursion],
+  loose: [LooseParty],
+) -> List<Size> {
+  claim every horse: Size {
+    result.has(horse)
+      == (census.grouping.alone.has(horse)
+        and not strayed.has(horse)
+        and not excursions.any(one => one.horses.has(horse))
+        and not loose.any(party => party.horses.has(horse)))
+  }
+
+  var named = Set.of(strayed)
+  named.extend(excursions.flat_map(one => one.horses))
+  named.extend(loose.flat_map(party => party.horses))
+  census.grouping.alone.filter(horse => not named.has(horse))
 }
 
 fn list_errands(
