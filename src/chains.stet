@@ -18,6 +18,12 @@ import ./track { Fix, half_spacing }
 // One lost fix can keep a collar silent for this long, though it's otherwise always heard.
 const max_silence = heard_for * 2
 
+// A horse is seen at a moment if its nearest fix is within this many usual gaps of it. The usual
+// gap is a median, so with collars on their own hours the widest is about twice that, and three
+// allows for hours that are unevenly spread. With collars that report together, the usual gap is
+// about 0.
+const usual_gaps_to_be_seen = 3
+
 pub type Chains {
   // Horses have the same label if companions or bands connect them, however far apart they are. So
   // both sides of a split are in one network. It only limits which horses can be links.
@@ -223,7 +229,7 @@ fn Chains.snapshot(
     fix = nearest(census.believable[horse], at)
     gap = (fix.at - at).abs()
 
-    is_seen = gap < half_spacing or gap <= found.usual_gap * 3
+    is_seen = gap < half_spacing or gap <= found.usual_gap * usual_gaps_to_be_seen
     if is_seen { found.seen.push(Sighting { horse, fix }) }
     if gap > max_silence { continue }
 
@@ -300,7 +306,7 @@ fn Snapshot.chain_from(self, census: Census, start: Sighting) -> List<Sighting> 
 
 fn Snapshot.are_beside(self, a: Fix, b: Fix, slack: Int) -> Bool {
   time = max((a.at - b.at).abs(), @usual_gap)
-  a.place.distance_to(b.place) <= sight + closeness.grazing_walk(time) + slack
+  a.place.distance_to(b.place) <= closeness.sight_after(time) + slack
 }
 
 // Missing horses are taken to have kept their distances from this one, wherever the band has gone.

@@ -41,12 +41,14 @@ pub fn count_for_each(
 
       // A horse that's quiet, or is changing sides, can put both sides in one cluster.
       seems_left = left.has(sides.label(other)) and is_up_to_date(census, other, [horse])
-      not seems_left or parting.have_kept_near(census.believable[horse], census.believable[other])
+      not seems_left
+        or parting.were_mostly_in_sight(census.believable[horse], census.believable[other])
     })
   })
 }
 
-// Heard horses have the same label if companions and newcomers that have kept near link them.
+// Heard horses have the same label if companions and newcomers link them, each mostly in sight of
+// the next.
 fn find_clusters(census: Census, learned: Learned, heard: [Bool]) -> List<Size> {
   proved require every horse, is_heard in heard {
     if is_heard { census.is_heard(horse) }
@@ -66,7 +68,7 @@ fn find_clusters(census: Census, learned: Learned, heard: [Bool]) -> List<Size> 
     for other in learned.companions[horse] + learned.newcomers[horse] {
       if heard[other]
           and clusters.find(horse) != clusters.find(other)
-          and parting.have_kept_near(fixes, census.believable[other]) {
+          and parting.were_mostly_in_sight(fixes, census.believable[other]) {
         prove not rounds.has_gone_off(census, horse) by {
           if rounds.has_gone_off(census, horse) { reported_together(census, horse, other) }
         }

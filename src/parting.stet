@@ -111,9 +111,10 @@ pub fn have_parted(a: [Fix], b: [Fix]) -> Bool {
   is_confirmed
 }
 
-// Whether they reported together from within sight of each other, at both of their last two fixes.
-// A gap that has changed much doesn't count, as it may be a wild fix or a split that's under way.
-pub fn have_kept_in_sight(a: [Fix], b: [Fix]) -> Bool {
+// The strict test, which joins the parts of a side. They reported together from within sight of
+// each other at both of their last two fixes, and the gap has hardly changed. One that has may be a
+// wild fix, or a split that's under way.
+pub fn have_held_a_steady_gap(a: [Fix], b: [Fix]) -> Bool {
   gap = gap_in_sight(a, b, 0) else return false
   gap_in_sight(a, b, 1) is some(before) and (gap - before).abs() <= closeness.band_spread
 }
@@ -125,9 +126,10 @@ fn gap_in_sight(a: [Fix], b: [Fix], ago: Size) -> Int? {
   if (one.at - other.at).abs() < half_spacing and gap <= closeness.sight { gap } else { none }
 }
 
-// Whether one of them was in sight of the other at all but one of its last three fixes, since that
-// one may be wild. A collar's first fix isn't enough.
-pub fn have_kept_near(a: [Fix], b: [Fix]) -> Bool {
+// The lenient test, which counts a newcomer for its side. One of them may have been in sight of the
+// other at all but one of its last three fixes, since that one may be wild. They needn't report
+// together, but a collar's first fix isn't enough.
+pub fn were_mostly_in_sight(a: [Fix], b: [Fix]) -> Bool {
   claim if track.are_spaced(a) and track.are_spaced(b) and are_out_of_sight_twice(a, b) {
     not result
   }

@@ -25,7 +25,7 @@ pub fn Sides.new(census: Census, companions: [List<Size>]) -> Sides {
     for other in companions[horse] {
       if steady.has(other)
           and sides.find(horse) != sides.find(other)
-          and parting.have_kept_in_sight(census.believable[horse], census.believable[other]) {
+          and parting.have_held_a_steady_gap(census.believable[horse], census.believable[other]) {
         _ = sides.union(horse, other)
       }
     }
