@@ -11,20 +11,18 @@ pub type Census {
   pub readonly now: Moment,
   pub readonly horses: List<Horse>,
   pub readonly ranking: Ranking,
-  pub readonly believable: List<List<Fix>>,
+  pub readonly possible: List<List<Fix>>,  // Each horse's track, without its impossible fixes.
   pub readonly grouping: Grouping,
   pub readonly following: Following,
 }
-  claim @believable.size == @horses.size and @grouping.has_only(@horses.size)
+  claim @possible.size == @horses.size and @grouping.has_only(@horses.size)
   claim @following.numbers.size == @grouping.bands.size
-  claim every fixes in @believable { track.are_spaced(fixes) }
+  claim every fixes in @possible { track.are_spaced(fixes) }
   // No position is made up.
   claim every i in 0..@horses.size {
-    every fix in @believable[i] { @horses[i].track.fixes.has(fix) }
+    every fix in @possible[i] { @horses[i].track.fixes.has(fix) }
   }
-  claim every i in 0..@horses.size {
-    @believable[i].is_empty() == @horses[i].track.fixes.is_empty()
-  }
+  claim every i in 0..@horses.size { @possible[i].is_empty() == @horses[i].track.fixes.is_empty() }
   // Every recently heard horse is in exactly one band or is alone, and every other is unheard.
   claim every i in 0..@horses.size {
     (@grouping.times_placed(i), @grouping.unheard.count(one => one == i))
@@ -38,26 +36,26 @@ pub fn Census.new(
   ranking: Ranking,
 ) -> Census {
   claim result.horses == old horses and result.now == now
-  claim result.believable == result.horses.map(one => one.track.believable())
+  claim result.possible == result.horses.map(one => one.track.possible())
   claim every i, one in result.horses { result.is_heard(i) == one.track.is_heard(now) }
 
-  believable = horses.map(one => one.track.believable())
+  possible = horses.map(one => one.track.possible())
   heard = List.filled_by(horses.size, i => {
-    is_heard = believable[i].any(fix => now - fix.at <= heard_for)
-    if is_heard { believable[i][..] } else { believable[i][..0] }
+    is_heard = possible[i].any(fix => now - fix.at <= heard_for)
+    if is_heard { possible[i][..] } else { possible[i][..0] }
   })
 
   found = grouping.group(heard, ranking)
   followed = following.follow(found, horses.map(one => one.last_band), next_band)
-  Census { now, horses, ranking, believable, grouping: found, following: followed }
+  Census { now, horses, ranking, possible, grouping: found, following: followed }
 }
 
 pub spec fn Census.is_heard(self, horse: Int) -> Bool {
-  0 <= horse < @believable.size and any fix in @believable[horse] { @now - fix.at <= 24h }
+  0 <= horse < @possible.size and any fix in @possible[horse] { @now - fix.at <= 24h }
 }
 
 pub fn Census.latest(self, horse: Size) -> Fix {
-  @believable[horse].last() else panic("the horse has sent a fix")
+  @possible[horse].last() else panic("the horse has sent a fix")
 }
 
 // The one to ride toward, among horses that have all sent a fix. Of the three freshest it's the one
@@ -78,16 +76,14 @@ pub fn Census.guide(self, horses: [Size]) -> Size {
 // each other horse in its party.
 fn Census.leap(self, horse: Size, party: [Size]) -> Int {
   latest = @latest(horse)
-  witnesses = @believable[horse].last_items(3).filter(fix => fix != latest)
+  witnesses = @possible[horse].last_items(3).filter(fix => fix != latest)
     + party.filter(other => other != horse).map(other => @latest(other))
   witnesses.map(fix => closeness.beyond_reach(fix, latest)).min() else 0
 }
 
 pub fn Census.locate(self, horses: [Size]) -> Fix {
-  // The family is sent to the latest believable position of one of these horses.
-  claim any horse in horses {
-    horse < @believable.size and @believable[horse].last() == result
-  }
+  // The family is sent to the latest possible position of one of these horses.
+  claim any horse in horses { horse < @possible.size and @possible[horse].last() == result }
 
   @latest(@guide(horses))
 }

@@ -117,12 +117,12 @@ pub fn Chains.linked_to(edit self, census: Census, horse: Size, companions: [Siz
 }
 
 fn fixes_to_judge(census: Census, horse: Size, companions: [Size]) -> [Fix] {
-  claim horse < census.horses.size and every fix in result { census.believable[horse].has(fix) }
+  claim horse < census.horses.size and every fix in result { census.possible[horse].has(fix) }
   claim if have_caught_up(census, horse, companions) {
-    result == census.believable[horse].last_items(2)
+    result == census.possible[horse].last_items(2)
   }
 
-  fixes = census.believable[horse]
+  fixes = census.possible[horse]
   ages = companions.map(other => census.now - census.locate([other]).at)
   prove if fixes.last() is some(last) {
     ages.count(age => age <= census.now - last.at)
@@ -181,13 +181,13 @@ fn Chains.trace_from(
 fn Chains.possible_links(self, census: Census, horse: Size) -> List<Size> {
   proved require @is_valid(census) and horse < census.horses.size
   claim every other in result {
-    other != horse and other < census.horses.size and not census.believable[other].is_empty()
+    other != horse and other < census.horses.size and not census.possible[other].is_empty()
   }
 
   claim every other in 0..census.horses.size {
     if other != horse
         and @networks[other] == @networks[horse]
-        and not census.believable[other].is_empty() {
+        and not census.possible[other].is_empty() {
       result.has(other)
     }
   }
@@ -202,7 +202,7 @@ fn Chains.possible_links(self, census: Census, horse: Size) -> List<Size> {
     }
   }
 
-  horses.filter(other => other != horse and not census.believable[other].is_empty())
+  horses.filter(other => other != horse and not census.possible[other].is_empty())
 }
 
 // Collars that report at their own times are all seen, but among collars that report together, one
@@ -218,7 +218,7 @@ fn Chains.snapshot(
   claim result.is_taken_at(census, @networks, start)
 
   at = start.fix.at
-  gaps = companions.map(other => (nearest(census.believable[other], at).at - at).abs())
+  gaps = companions.map(other => (nearest(census.possible[other], at).at - at).abs())
   var found = Snapshot { usual_gap: median(gaps), seen: [], missing: [] }
   links = @possible_links(census, start.horse)
   prove if all_reported_at(census, at) { found.usual_gap == 0s }
@@ -226,7 +226,7 @@ fn Chains.snapshot(
     invariant found.is_sound(census, start)
     invariant every earlier in links[..done] { found.has_fix_of(census, earlier, at) }
 
-    fix = nearest(census.believable[horse], at)
+    fix = nearest(census.possible[horse], at)
     gap = (fix.at - at).abs()
 
     is_seen = gap < half_spacing or gap <= found.usual_gap * usual_gaps_to_be_seen
@@ -234,13 +234,13 @@ fn Chains.snapshot(
     if gap > max_silence { continue }
 
     // A fix that's in both of the first horse's chains would break both if it were wild.
-    is_in_both = judged.all(own => nearest(census.believable[horse], own.at) == fix)
+    is_in_both = judged.all(own => nearest(census.possible[horse], own.at) == fix)
     if is_seen and not is_in_both { continue }
 
     // If the fix belongs more to another time, the horse's next nearest one can stand in for it.
-    is_from_another_time = nearest(census.believable[start.horse], fix.at) != start.fix
+    is_from_another_time = nearest(census.possible[start.horse], fix.at) != start.fix
     if is_from_another_time or not is_seen {
-      by_gap = around(census.believable[horse], at).sorted_by(one => (one.at - at).abs())
+      by_gap = around(census.possible[horse], at).sorted_by(one => (one.at - at).abs())
       fixes = by_gap.first_items(if is_from_another_time { 2 } else { 1 })
       found.missing.push(Missing { horse, fixes, meters_per_hour: pace(by_gap) })
     }
@@ -256,7 +256,7 @@ fn Snapshot.with_missing(self, census: Census, chain: [Sighting]) -> Set<Size> {
   var linked = Set.of(chain.map(one => one.horse))
   for link in chain {
     if @missing.all(one => linked.has(one.horse)) { break }
-    linked.extend(@bridge_from(census.believable[link.horse]).horses)
+    linked.extend(@bridge_from(census.possible[link.horse]).horses)
   }
 
   linked
@@ -295,7 +295,7 @@ fn Snapshot.chain_from(self, census: Census, start: Sighting) -> List<Sighting> 
     }
 
     link = chain[done]
-    slack = @bridge_from(census.believable[link.horse]).length
+    slack = @bridge_from(census.possible[link.horse]).length
     chain.extend(waiting.filter(other => @are_beside(link.fix, other.fix, slack)))
     waiting.retain(other => not @are_beside(link.fix, other.fix, slack))
     done += 1

@@ -127,7 +127,7 @@ fn departure_of(
       rounds.has_reported_since(
         census,
         other,
-        census.believable[horse][census.believable[horse].size - 1].at,
+        census.possible[horse][census.possible[horse].size - 1].at,
       ) and are_far_twice(census, horse, other)
     } by {
       reported_together(census, horse, other)
@@ -170,5 +170,5 @@ fn apart_from(census: Census, standings: [Standing], horse: Size, others: [Size]
 pub fn have_parted(census: Census, a: Size, b: Size) -> Bool {
   claim if result { are_away(census, a, b) }
 
-  parting.have_parted(census.believable[a], census.believable[b])
+  parting.have_parted(census.possible[a], census.possible[b])
 }

@@ -12,7 +12,7 @@ pub data LooseParty { horses: List<Size>, pasture: Pasture }
 // Whether it's kept, and its last two possible fixes are both beyond the edge of its pasture.
 pub spec fn Keeping.has_left_pasture(self, census: Census, horse: Size) -> Bool {
   @pastures.get(horse) is some(circle)
-    and census.believable.get(horse) is some(fixes)
+    and census.possible.get(horse) is some(fixes)
     and fixes.size >= 2
     and is_beyond(circle, fixes[fixes.size - 1])
     and is_beyond(circle, fixes[fixes.size - 2])
@@ -29,7 +29,7 @@ pub spec fn Keeping.is_loose(self, census: Census, horse: Size) -> Bool {
 // Whether it's free, or at most one of its last three possible fixes is beyond that edge.
 pub spec fn Keeping.has_stayed(self, census: Census, horse: Size) -> Bool {
   circle = @pastures.get(horse) else return true
-  census.believable.get(horse) is some(fixes)
+  census.possible.get(horse) is some(fixes)
     and fixes.last_items(3).count(fix => is_beyond(circle, fix)) <= 1
 }
 
@@ -48,7 +48,7 @@ pub proof fn one_wild_fix_is_harmless(keeping: Keeping, census: Census, horse: S
 // How many of a horse's latest few fixes are outside its pasture.
 fn Keeping.times_outside(self, census: Census, horse: Size, latest: Size) -> Int {
   circle = @pastures.get(horse) else return 0
-  census.believable[horse].last_items(latest).count(fix => not circle.has(fix.place))
+  census.possible[horse].last_items(latest).count(fix => not circle.has(fix.place))
 }
 
 // Whether it's loose, or would be if it were heard. It takes two fixes, as one may be wild.

@@ -54,9 +54,9 @@ fn unheard_line(census: Census, horse: Size) -> Text {
   name = census.horses[horse].name
   last = census.horses[horse].track.fixes.last() else return "Unheard: {name}, no position yet."
   line = "Unheard: {name}, last {sighting(census, last)}."
-  believed = census.locate([horse])
-  if believed == last { return line }
-  "{line} That looks wrong. Before it, {sighting(census, believed)}."
+  possible = census.locate([horse])
+  if possible == last { return line }
+  "{line} That looks wrong. Before it, {sighting(census, possible)}."
 }
 
 fn band_line(census: Census, band: Size) -> Text {
@@ -171,7 +171,7 @@ fn begin_line(census: Census, horses: [Size], camp: Place?) -> Text {
   if camp is some(home) { line.add(", {way(home, fix.place)} of camp") }
   line.add(", {sighting(census, fix)}.")
 
-  if came_from(census.believable[guide]) is some(previous) {
+  if came_from(census.possible[guide]) is some(previous) {
     line.add(" Had come {way(previous.place, fix.place)} in {how_long(fix.at - previous.at)}.")
   }
 

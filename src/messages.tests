@@ -132,7 +132,7 @@ test "whatever the collars send, each horse is listed once, and no silent one go
   message = short_report(census, steppe.place(0.0), all_free)
   for i, horse in census.horses {
     expect listing.count("<{i}>") == 1
-    is_silent = horse.track.believable().all(fix => now - fix.at > 24h)
+    is_silent = horse.track.possible().all(fix => now - fix.at > 24h)
     expect listing.contains("Unheard: <{i}>") == is_silent
     expect message.contains("Unheard: <{i}>") == is_silent
     expect not (is_silent and message.lines().any(line => {

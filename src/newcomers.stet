@@ -41,8 +41,7 @@ pub fn count_for_each(
 
       // A horse that's quiet, or is changing sides, can put both sides in one cluster.
       seems_left = left.has(sides.label(other)) and is_up_to_date(census, other, [horse])
-      not seems_left
-        or parting.were_mostly_in_sight(census.believable[horse], census.believable[other])
+      not seems_left or parting.were_mostly_in_sight(census.possible[horse], census.possible[other])
     })
   })
 }
@@ -61,14 +60,14 @@ fn find_clusters(census: Census, learned: Learned, heard: [Bool]) -> List<Size> 
   }
 
   var clusters = UnionFind()
-  for horse, fixes in census.believable {
+  for horse, fixes in census.possible {
     invariant leaves_loners_out(census, clusters)
 
     if not heard[horse] { continue }
     for other in learned.companions[horse] + learned.newcomers[horse] {
       if heard[other]
           and clusters.find(horse) != clusters.find(other)
-          and parting.were_mostly_in_sight(fixes, census.believable[other]) {
+          and parting.were_mostly_in_sight(fixes, census.possible[other]) {
         prove not rounds.has_gone_off(census, horse) by {
           if rounds.has_gone_off(census, horse) { reported_together(census, horse, other) }
         }

@@ -88,7 +88,7 @@ pub fn bands(census: Census) -> List<Line> {
 pub fn short_report(census: Census, camp: Place?, keeping: Keeping) -> List<Line> {
   // It names each stray that was found, and no other horse as one.
   spec strays_found =
-    strays.find(census, companions.learn(census.believable, census.now, census.ranking), keeping)
+    strays.find(census, companions.learn(census.possible, census.now, census.ranking), keeping)
   claim every horse: Size {
     names_stray(result, horse) == strays_found.any(one => one.horse == horse)
   }

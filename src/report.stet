@@ -38,7 +38,7 @@ spec fn is_still_out(excursions: [Excursion], horse: Size) -> Bool {
 pub fn prepare(census: Census, camp: Place?, keeping: Keeping) -> Report {
   // It has each stray that was found, and no other.
   spec found =
-    strays.find(census, companions.learn(census.believable, census.now, census.ranking), keeping)
+    strays.find(census, companions.learn(census.possible, census.now, census.ranking), keeping)
   claim every horse: Size {
     has_horse(result.strays, horse) == found.any(one => one.horse == horse)
   }
@@ -72,7 +72,7 @@ pub fn prepare(census: Census, camp: Place?, keeping: Keeping) -> Report {
         and not result.is_out(horse))
   }
 
-  learned = companions.learn(census.believable, census.now, census.ranking)
+  learned = companions.learn(census.possible, census.now, census.ranking)
   parties = into_parties(census, strays.find(census, learned, keeping))
   strayed = parties.flat_map(party => party.horses)
   excursions = usual_range.find_excursions(census, learned.companions, camp, keeping, strayed)
@@ -167,6 +167,6 @@ fn most_urgent(census: Census, errands: [Errand]) -> List<Size>? {
 }
 
 fn freshest_unheard(census: Census) -> List<Size>? {
-  located = census.grouping.unheard.filter(horse => not census.believable[horse].is_empty())
+  located = census.grouping.unheard.filter(horse => not census.possible[horse].is_empty())
   [try located.min_by(horse => census.now - census.locate([horse]).at)]
 }

@@ -5,27 +5,27 @@ import ./track { Fix }
 
 // Whether the other collars report when this one sent this fix, and at no other time near it.
 pub spec fn is_on_round(census: Census, horse: Size, fix: Fix) -> Bool {
-  horse < census.believable.size and every fixes in census.believable {
+  horse < census.possible.size and every fixes in census.possible {
     every other in fixes {
-      other.at == fix.at or not is_nearest(census.believable[horse], other.at, fix)
+      other.at == fix.at or not is_nearest(census.possible[horse], other.at, fix)
     }
   }
 }
 
 // Whether at least half of its companions have reported since the horse did, or at the same time.
 pub spec fn have_caught_up(census: Census, horse: Size, companions: [Size]) -> Bool {
-  census.believable.get(horse)?.last() is some(last)
+  census.possible.get(horse)?.last() is some(last)
     and 2 * companions.count(other => has_reported_since(census, other, last.at)) >= companions.size
 }
 
 pub spec fn has_reported_since(census: Census, horse: Size, at: Moment) -> Bool {
-  census.believable.get(horse)?.last() is some(last) and last.at >= at
+  census.possible.get(horse)?.last() is some(last) and last.at >= at
 }
 
 // Whether both reported at that time, within 2 km of each other.
 pub spec fn are_neighbors(census: Census, a: Size, b: Size, at: Moment) -> Bool {
-  a < census.believable.size and b < census.believable.size and any one in census.believable[a] {
-    any other in census.believable[b] {
+  a < census.possible.size and b < census.possible.size and any one in census.possible[a] {
+    any other in census.possible[b] {
       one.at == at and other.at == at and one.place.distance_to(other.place) <= 2_000
     }
   }
@@ -46,7 +46,7 @@ pub spec fn is_chain(
 
 // Whether a chain led from one to the other at either of the horse's last two fixes.
 pub spec fn is_linked(census: Census, horse: Size, other: Size, companions: [Size]) -> Bool {
-  horse < census.believable.size and any fix in census.believable[horse].last_items(2) {
+  horse < census.possible.size and any fix in census.possible[horse].last_items(2) {
     is_on_round(census, horse, fix) and any path: List<Size> {
       is_chain(census, horse, path, companions, fix.at) and path.last() == other
     }
@@ -55,14 +55,14 @@ pub spec fn is_linked(census: Census, horse: Size, other: Size, companions: [Siz
 
 // Whether it's unheard, and has no fix within two days of that time.
 pub spec fn is_long_silent(census: Census, horse: Int, at: Moment) -> Bool {
-  0 <= horse < census.believable.size
+  0 <= horse < census.possible.size
     and not census.is_heard(horse)
-    and every fix in census.believable[horse] { (fix.at - at).abs() > 48h }
+    and every fix in census.possible[horse] { (fix.at - at).abs() > 48h }
 }
 
 // Whether every other horse reported at that time too, from over 2 km away, or is long silent.
 pub spec fn is_by_itself(census: Census, horse: Size, fix: Fix) -> Bool {
-  every other, fixes in census.believable {
+  every other, fixes in census.possible {
     other == horse
       or is_long_silent(census, other, fix.at)
       or any one in fixes { are_out_of_sight(fix, one) }
@@ -75,9 +75,9 @@ pub spec fn are_out_of_sight(a: Fix, b: Fix) -> Bool {
 
 // Whether it was by itself at both of its last two fixes.
 pub spec fn has_gone_off(census: Census, horse: Size) -> Bool {
-  horse < census.believable.size
-    and census.believable[horse].size >= 2
-    and every fix in census.believable[horse].last_items(2) {
+  horse < census.possible.size
+    and census.possible[horse].size >= 2
+    and every fix in census.possible[horse].last_items(2) {
       is_on_round(census, horse, fix) and is_by_itself(census, horse, fix)
     }
 }

@@ -18,8 +18,8 @@ test "a line is a chain at one of its last two rounds, whichever has a wild posi
   var middle = [0.9, 0.9, 0.9]
   middle[wild] = 30.0
   census = census_of([passing([0.0, 0.0, 0.0]), passing(middle), passing([1.8, 1.8, 1.8])])
-  sound = census.believable[0][3 - wild]
+  sound = census.possible[0][3 - wild]
   claim have_caught_up(census, 0, [1, 2]) and is_on_round(census, 0, sound)
   claim is_chain(census, 0, [0, 1, 2], [1, 2], sound.at)
-  claim not is_chain(census, 0, [0, 1, 2], [1, 2], census.believable[0][wild].at)
+  claim not is_chain(census, 0, [0, 1, 2], [1, 2], census.possible[0][wild].at)
 }

@@ -25,7 +25,7 @@ pub fn Sides.new(census: Census, companions: [List<Size>]) -> Sides {
     for other in companions[horse] {
       if steady.has(other)
           and sides.find(horse) != sides.find(other)
-          and parting.have_held_a_steady_gap(census.believable[horse], census.believable[other]) {
+          and parting.have_held_a_steady_gap(census.possible[horse], census.possible[other]) {
         _ = sides.union(horse, other)
       }
     }
@@ -36,18 +36,18 @@ pub fn Sides.new(census: Census, companions: [List<Size>]) -> Sides {
 
 // Whether none of the others has reported in a later round. Old fixes would hide a fresh split.
 pub fn is_up_to_date(census: Census, horse: Size, others: [Size]) -> Bool {
-  own = census.believable[horse].last() else return false
+  own = census.possible[horse].last() else return false
   not others.any(other => {
-    census.believable[other].last() is some(last) and last.at - own.at >= half_spacing
+    census.possible[other].last() is some(last) and last.at - own.at >= half_spacing
   })
 }
 
 // Those that are with another of these horses, whichever of their last two fixes is ignored.
 fn with_company(census: Census, horses: [Size]) -> List<Size> {
   horses.filter(horse => {
-    fixes = census.believable[horse]
+    fixes = census.possible[horse]
     fixes.last_items(2).all(wild => horses.any(other => {
-      other != horse and not parting.are_apart_without(fixes, census.believable[other], wild)
+      other != horse and not parting.are_apart_without(fixes, census.possible[other], wild)
     }))
   })
 }

@@ -209,7 +209,7 @@ data Facts { band: BandNumber?, companions: List<Name>, meters_out: Int?, is_to_
 
 fn State.facts(self) -> Map<Name, Facts> {
   current = @census(now)
-  learned = companions.learn(current.believable, now, current.ranking).companions
+  learned = companions.learn(current.possible, now, current.ranking).companions
   found = report.prepare(current, none, @keeping())
   Map.of_pairs(List.filled_by(current.horses.size, i => {
     band = current.grouping.bands.find_where(horses => horses.has(i))

@@ -88,7 +88,7 @@ pub spec fn Track.is_heard(self, now: Moment) -> Bool {
 
 // Leaves out each fix that no horse could have reached from the two before it or the two after it.
 // If that's all of them, nothing says which are wrong, and they all stay.
-pub fn Track.believable(self) -> List<Fix> {
+pub fn Track.possible(self) -> List<Fix> {
   claim result.is_empty() == @fixes.is_empty()
   claim every fix in result { @fixes.has(fix) }
   claim are_spaced(result)
@@ -102,7 +102,7 @@ pub fn Track.believable(self) -> List<Fix> {
     @is_heard(now) == any fix in result { now - fix.at <= 24h }
   }
 
-  // A horse that moves less than 10 km between two fixes is never disbelieved.
+  // A fix that's within 10 km of the one before it is always possible.
   claim every i in 1..@fixes.size {
     if @fixes[i - 1].place.distance_to(@fixes[i].place) <= 10_000 { result.has(@fixes[i]) }
   }

@@ -41,11 +41,11 @@ test "a fix that no horse could have reached isn't believed, wherever it comes" 
     track.add(fix(6 * i, if i == wild { 400.0 } else { 30.0 * F64(i) }), now)
   }
 
-  expect track.believable() == track.fixes.filter(one => one != fix(6 * wild, 400.0))
+  expect track.possible() == track.fixes.filter(one => one != fix(6 * wild, 400.0))
 }
 
 test "of two fixes that disagree, neither can be ruled out" {
   var track = Track()
   for one in [fix(6, 0.0), fix(0, 400.0)] { track.add(one, now) }
-  expect track.believable() == track.fixes
+  expect track.possible() == track.fixes
 }

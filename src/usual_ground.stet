@@ -20,7 +20,7 @@ pub type Past { halves: List<[Fix]>, ranking: read Ranking, camp: Place? }
 pub type Ground { fixes: List<Fix>, days_needed: Int, camp: Place? }
 
 pub fn Past.new(census: Census, camp: Place?) -> Past {
-  Past { halves: census.believable.map(fixes => older_half(fixes)), ranking: census.ranking, camp }
+  Past { halves: census.possible.map(fixes => older_half(fixes)), ranking: census.ranking, camp }
 }
 
 pub fn Past.ground_in_band(self, horse: Size, mates: [Size]) -> Ground {

@@ -71,8 +71,7 @@ pub fn find_excursions(
 
   for horse in census.grouping.alone {
     if keeping.pastures.has(horse) or strays.has(horse) { continue }
-    own = reading(census.believable[horse], past.ground_alone(horse, companions[horse]))
-      else continue
+    own = reading(census.possible[horse], past.ground_alone(horse, companions[horse])) else continue
     if lone_excursion(horse, own) is some(found) { excursions.push(found) }
   }
 
@@ -116,7 +115,7 @@ fn read_band(
     has_companion_here =
       companions[horse].any(other => standings[other] == :in_band(band) and not quiet.has(other))
     mates = if has_companion_here { companions[horse][..] } else { horses[..] }
-    reading(census.believable[horse], past.ground_in_band(horse, mates))
+    reading(census.possible[horse], past.ground_in_band(horse, mates))
   })
 }
 

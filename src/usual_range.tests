@@ -5,7 +5,7 @@ import ./track { day }
 fn excursions_of(tracks: [List<Fix>], camp: Place? = none, kept: [Size] = []) -> List<Excursion> {
   keeping = steppe.kept(kept, radius: 100)
   census = census_of(tracks)
-  find_excursions(census, learn_from(census.believable).companions, camp, keeping, strays: [])
+  find_excursions(census, learn_from(census.possible).companions, camp, keeping, strays: [])
 }
 
 fn trend_of_pair(fixes: [Fix], camp: Place? = none) -> Trend? {

@@ -37,11 +37,11 @@ pub spec fn Chains.is_valid(self, census: Census) -> Bool {
 }
 
 spec fn is_real(census: Census, one: Sighting) -> Bool {
-  one.horse < census.believable.size and census.believable[one.horse].has(one.fix)
+  one.horse < census.possible.size and census.possible[one.horse].has(one.fix)
 }
 
 spec fn has_reported_at(census: Census, horse: Size, at: Moment) -> Bool {
-  horse < census.believable.size and any fix in census.believable[horse] { fix.at == at }
+  horse < census.possible.size and any fix in census.possible[horse] { fix.at == at }
 }
 
 spec fn are_heard(census: Census, horses: [Size]) -> Bool {
@@ -49,7 +49,7 @@ spec fn are_heard(census: Census, horses: [Size]) -> Bool {
 }
 
 spec fn all_reported_at(census: Census, at: Moment) -> Bool {
-  every horse, fixes in census.believable {
+  every horse, fixes in census.possible {
     is_long_silent(census, horse, at) or any fix in fixes { fix.at == at }
   }
 }
@@ -97,7 +97,7 @@ spec fn Snapshot.is_sound(self, census: Census, start: Sighting) -> Bool {
   (every one in @seen {
     one.horse != start.horse
       and is_real(census, one)
-      and is_nearest(census.believable[one.horse], start.fix.at, one.fix)
+      and is_nearest(census.possible[one.horse], start.fix.at, one.fix)
   })
     and (every one in @missing { not has_reported_at(census, one.horse, start.fix.at) })
     and (not all_reported_at(census, start.fix.at)
@@ -107,8 +107,8 @@ spec fn Snapshot.is_sound(self, census: Census, start: Sighting) -> Bool {
 }
 
 spec fn Snapshot.has_fix_of(self, census: Census, horse: Size, at: Moment) -> Bool {
-  horse >= census.believable.size
-    or every fix in census.believable[horse] { fix.at != at or @seen.has(Sighting { horse, fix }) }
+  horse >= census.possible.size
+    or every fix in census.possible[horse] { fix.at != at or @seen.has(Sighting { horse, fix }) }
 }
 
 spec fn Snapshot.is_taken_at(self, census: Census, networks: [Size], start: Sighting) -> Bool {
@@ -201,7 +201,7 @@ proof fn is_whole(
   spec at = start.fix.at
   prove every link in chain {
     is_real(census, link)
-      and every fix in census.believable[link.horse] { fix.at != at or fix == link.fix }
+      and every fix in census.possible[link.horse] { fix.at != at or fix == link.fix }
   }
 
   prove every a in linked {

@@ -24,7 +24,7 @@ pub spec fn has_left_everyone(census: Census, horse: Size, companions: [Size]) -
 }
 
 pub spec fn are_away(census: Census, a: Size, b: Size) -> Bool {
-  a < census.believable.size
-    and b < census.believable.size
-    and parting.are_away_whichever_is_wild(census.believable[a], census.believable[b])
+  a < census.possible.size
+    and b < census.possible.size
+    and parting.are_away_whichever_is_wild(census.possible[a], census.possible[b])
 }
