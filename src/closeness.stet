@@ -1,4 +1,4 @@
-// Whether two horses were together, when their collars never report at the same time.
+// Whether two horses were together, whether or not their collars report at the same time.
 //
 // A fix is compared with where the other horse was at that time, which is somewhere between the
 // other's fixes before and after it. The further in time those are, the more room there is.

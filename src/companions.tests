@@ -1,12 +1,12 @@
 import ./steppe { fix, learn_from, passing }
 
-// One letter a day, ending yesterday. A digit is a pasture, 10 km from the next, and - is silence.
+// One letter a day, ending yesterday. A digit is a spot, 10 km from the next, and - is silence.
 // Each fix is at the start of its day, so it's the one that the day's roll call sees.
-fn days_at(pastures: Str) -> List<Fix> {
+fn days_at(spots: Str) -> List<Fix> {
   var fixes = List<Fix>()
-  for index, pasture in pastures.bytes {
-    if pasture.to_digit(10) is some(digit) {
-      fixes.push(fix(12 + 24 * (pastures.size - index), 10.0 * F64(digit)))
+  for index, spot in spots.bytes {
+    if spot.to_digit(10) is some(digit) {
+      fixes.push(fix(12 + 24 * (spots.size - index), 10.0 * F64(digit)))
     }
   }
 

@@ -11,7 +11,7 @@ pub type Collar = Text where 1 <= it.size <= 32 and it.bytes.all(c => collar_let
 pub type Name = Text
   where 1 <= it.size <= 80 and not it.has(',') and not it.chars.any(c => c.is_unsafe_to_print())
 
-// A collar is unheard once its latest possible fix is older than this.
+// A horse is unheard once its latest possible fix is older than this.
 pub const heard_for = 24h
 
 pub data Horse {

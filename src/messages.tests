@@ -107,14 +107,14 @@ test "a new server says that it can't know of strays yet" {
 }
 
 type Slot = Int where 0 <= it <= 16
-type Spot = pasture(Slot) | anywhere(Place)
+type Spot = nearby(Slot) | anywhere(Place)
 
 // Slots are 12 hours apart.
 fn wanderer(name: Str, visits: [(Slot, Spot)]) -> Horse {
   var fixes = List<Fix>()
   for slot, spot in Map.of_pairs(visits) {
     place = match spot {
-      :pasture(east) => steppe.place(F64(east))
+      :nearby(east) => steppe.place(F64(east))
       :anywhere(place) => place
     }
 

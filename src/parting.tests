@@ -16,13 +16,13 @@ test "a horse that has sent one fix or none hasn't parted" {
   expect not have_parted([fix(3, 50.0)], band) and not have_parted([], band)
 }
 
-type Pasture = Int where 0 <= it <= 2
+type Spot = Int where 0 <= it <= 2
 
 // A horse may report every three hours. `offset` keeps two horses' fixes from being equal.
-fn track_of(pastures: [Pasture?], offset: F64) -> List<Fix> {
+fn track_of(spots: [Spot?], offset: F64) -> List<Fix> {
   var fixes = List<Fix>()
-  for index, pasture in pastures {
-    if pasture is some(number) { fixes.push(fix(-3 * index, 6.0 * F64(number), offset)) }
+  for index, spot in spots {
+    if spot is some(number) { fixes.push(fix(-3 * index, 6.0 * F64(number), offset)) }
   }
 
   fixes
@@ -34,7 +34,7 @@ fn look_apart(a: [Fix], b: [Fix]) -> Bool {
 }
 
 test "horses have parted exactly if they look apart with any one fix taken out" (
-  days: List<(Pasture?, Pasture?)>,
+  days: List<(Spot?, Spot?)>,
 ) {
   a = track_of(days.map(pair => pair.0), 0.0)
   b = track_of(days.map(pair => pair.1), 0.1)

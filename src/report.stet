@@ -24,8 +24,8 @@ pub spec fn Report.is_out(self, horse: Size) -> Bool {
   @excursions.any(one => one.horses.has(horse))
 }
 
-// Horses that can be fetched in one ride.
-data Errand { horses: List<Size>, is_heading_out: Bool }
+// Horses that can be fetched in one ride. It's urgent if they're heading out, or loose.
+data Errand { horses: List<Size>, is_urgent: Bool }
 
 pub spec fn has_horse(parties: [StrayParty], horse: Int) -> Bool {
   any party in parties { party.horses.any(one => one == horse) }
@@ -134,11 +134,11 @@ fn list_errands(
         or loose.any(party => party.horses.has(horse)))
   }
 
-  parties.map(party => Errand { horses: party.horses, is_heading_out: false })
+  parties.map(party => Errand { horses: party.horses, is_urgent: false })
     + excursions
       .filter(one => one.trend is not :coming_back)
-      .map(one => Errand { horses: one.horses, is_heading_out: one.trend is :heading_out })
-    + loose.map(party => Errand { horses: party.horses, is_heading_out: true })
+      .map(one => Errand { horses: one.horses, is_urgent: one.trend is :heading_out })
+    + loose.map(party => Errand { horses: party.horses, is_urgent: true })
 }
 
 fn into_parties(census: Census, found: [strays.Stray]) -> List<StrayParty> {
@@ -158,11 +158,11 @@ fn into_parties(census: Census, found: [strays.Stray]) -> List<StrayParty> {
   parties
 }
 
-// A band that's heading out gets harder to catch by the hour, so it comes first. After that it's
-// the most horses, and then the freshest trail.
+// A band that's heading out gets harder to catch by the hour, and loose horses count as one even if
+// they stand still. Those come first, then the most horses, and then the freshest trail.
 fn most_urgent(census: Census, errands: [Errand]) -> List<Size>? {
   errands.min_by(errand => {
-    (not errand.is_heading_out, -errand.horses.size, census.now - census.locate(errand.horses).at)
+    (not errand.is_urgent, -errand.horses.size, census.now - census.locate(errand.horses).at)
   })?.horses
 }
 

@@ -1,4 +1,4 @@
-// The positions that one collar has sent.
+// The positions of one horse, whichever collars sent them.
 import bytes { Bytes }
 import json { Json }
 import ./geo { Place }
@@ -11,7 +11,7 @@ pub const days_kept = 30
 // evidence.
 const min_spacing = 30m
 
-// No time is less than this from two fixes of one collar.
+// No time is less than this from two fixes of one horse.
 pub const half_spacing = min_spacing / 2
 
 // How far a collar's clock may run ahead of ours.
@@ -20,7 +20,7 @@ const max_clock_error = 5m
 // Horses can't keep up this pace from one fix to the next.
 const gallop_meters_per_hour = 20_000
 
-// A fix is where a collar was at one time.
+// A fix is a position: where a horse was at one time.
 pub data Fix { at: Moment, place: Place }
 
 pub type Track { pub readonly fixes: List<Fix> = [] }
