@@ -1,20 +1,44 @@
 # Which Herd Has Split
-A server that collects sparse positions from horses' collars, follows the bands as they part and
-rejoin, and tells the family which horses need fetching. It learns which horses stay together, and
-where they usually graze, from the positions alone. The family can also
-[keep horses on pastures](#pastures), and is told when they get loose.
+This server tells a family which of its horses need fetching, and where to begin looking. The horses
+graze far out of sight, and wear collars that send a few positions a day through a gateway. The
+server learns from those positions which horses stay together and where they graze, and the family
+asks it for a short report.
 
 **Set the collars to report together,** at the same times each day. With collars on their own hours,
-strays are named later, and [some things can't be settled](#what-the-positions-cant-settle).
+horses that leave are noticed later, and there are more [limits](#limits).
+
+## The words that it uses
+- A **band** is two or more horses that are together now, each within about 1 km of another. A horse
+  that's in no band is **alone**.
+- A horse's **companions** are the horses that have usually been in its band over the last 30 days.
+  It takes at least three days to learn them.
+- A **stray** is a horse that has left its companions, by itself or with the smaller **side** of a
+  band that has split. An even split has no strays, except that when a pair parts, both are strays.
+- A horse's **usual ground** is the family's camp, and the places where it and its companions have
+  grazed on several days. Horses that are far from it are **out**, or outside their range.
+- A horse is **free** unless the family has said that it's **kept** on a pasture. A kept horse that
+  has left its pasture is **loose**.
+- A **wild position** is one that the collar got wrong. It may look just like a true one, so the
+  server waits for a second position before it names a stray.
+- A position is **possible** if a horse could reach it, at 20 km/h, from one of the two before it or
+  the two after it. The others are saved but not used. If a horse has no possible position at all,
+  they all count as possible.
+- A horse is **unheard** if it has no possible position from the last 24 hours.
+- A **round** is one position from each collar, when they report together.
 
 ## Running it
+You need `stet`, bash and openssl. Paste this into bash, in the project's folder. It builds the
+server, starts it with an empty herd, and waits until it's listening.
+
     stet build
     export FAMILY_TOKEN=$(openssl rand -hex 16) GATEWAY_KEY=$(openssl rand -hex 16)
-    tmp/main --listen 127.0.0.1:7700 --data data &
+    tmp/main --listen 127.0.0.1:7700 --data "$(mktemp -d)" &
+    server=$!
+    while kill -0 $server && ! (: < /dev/tcp/127.0.0.1/7700) 2> /dev/null; do sleep 0.2; done
 
-Each secret needs at least 16 bytes, and the token can have up to 250. The gateway uses that port
-over UDP, and the family uses it over TCP. To try both in the same bash, add four horses and send
-five days of positions, in which Bor wanders off:
+The family uses that port over TCP, and the gateway uses it over UDP. The next lines play both. They
+add four horses, send five days of positions in which Bor wanders off, ask for the report and stop
+the server.
 
     ask() (
       exec 3<> /dev/tcp/127.0.0.1/7700
@@ -22,11 +46,13 @@ five days of positions, in which Bor wanders off:
       read -r greeting <&3 && read -r blank <&3
       while read -r line <&3 && [ -n "$line" ]; do echo "$line"; done
     )
-    fix() {  # collar, hours ago, latitude, longitude
+    fix() (  # collar, hours ago, latitude, longitude
       message="FIX $1 $(($(date +%s) - $2 * 3600)) $3 $4"
       signature=$(printf %s "$message" | openssl dgst -r -sha256 -hmac "$GATEWAY_KEY")
-      echo "$message ${signature%% *}" > /dev/udp/127.0.0.1/7700
-    }
+      exec 3<> /dev/udp/127.0.0.1/7700
+      echo "$message ${signature%% *}" >&3
+      read -r -n 1 -t 5 reply <&3  # Waits for the server's answer.
+    )
 
     ask CAMP 47.00 106.00; ask ADD c1 Bor; ask ADD c2 Khar; ask ADD c3 Saaral; ask ADD c4 Zeerd
     for hours in $(seq 120 -6 12); do
@@ -34,14 +60,19 @@ five days of positions, in which Bor wanders off:
     done
     fix c1 8 47.08 106.10; fix c1 2 47.10 106.13; fix c4 31 47.01 106.00
     for collar in c2 c3; do fix $collar 7 47.01 106.00; fix $collar 1 47.01 106.00; done
-    sleep 1; ask REPORT
+    ask REPORT
+    kill $server
 
-After an `OK` for each change, that prints:
+The server logs a few lines as it starts, and each change prints `OK`. Then comes the report:
 
     3 of 4 horses heard, 1 to fetch.
     Begin with Bor, 15 km northeast of camp, at 47.1000,106.1300, 2 h ago. Had come 3 km northeast in 6 h. Search 5 km around.
     Stray: Bor, 14 km northeast of band 1, at 47.1000,106.1300, 2 h ago.
     Unheard: Zeerd, last at 47.0100,106.0000, 31 h ago.
+
+For a real herd, give `--data` a folder that you'll keep, and use the same two secrets each time.
+The family signs in with `FAMILY_TOKEN`, and the gateway signs its positions with `GATEWAY_KEY`.
+Each needs at least 16 bytes, and the token can have up to 250. One server serves one family.
 
 ## The family's commands
 A connection begins with `HELLO token`. Each request is a line, and an empty line ends each reply.
@@ -57,10 +88,10 @@ Nothing is encrypted, so use a private network or a tunnel to reach the server f
 | `KEEP pasture collar…` | Keeps horses on that pasture, in place of any other. |
 | `FREE collar…` | Frees horses. Every horse starts free. |
 | `DROP pasture` | Forgets a pasture that has no horses. |
-| `PASTURES` | The camp and then the other pastures, oldest first, with their horses. |
-| `REPORT` | The short message: where to begin, bands and lone horses [outside their range](#when-horses-are-out), loose horses, strays, and horses that are alone or unheard. |
-| `BANDS` | Every horse, in its band, alone or unheard. |
-| `HISTORY` | The last 100 times that a band formed, split or rejoined. |
+| `PASTURES` | Lists the camp and then the other pastures, oldest first, with their horses. |
+| `REPORT` | Says where to begin, and names the horses that are [out](#when-horses-are-out), [loose](#pastures), [strays](#when-a-stray-is-named), alone or unheard. |
+| `BANDS` | Lists every horse, in its band, alone or unheard. |
+| `HISTORY` | Lists the last 100 times that a band formed, split or rejoined. |
 
 A collar is up to 32 letters, digits, `-` and `_`. A name is up to 80 bytes, with no comma, and a
 pasture's is one word. A line is up to 256 bytes, but `KEEP` and `FREE` have room for the whole
@@ -98,9 +129,10 @@ companions that are kept as it is and aren't loose, and only free horses can be 
 range. BANDS and HISTORY take no notice of pastures.
 
 ## The gateway's datagrams
-Each is `FIX collar time latitude longitude signature`, with the time in Unix seconds and the place
-in decimal degrees. The signature is the HMAC-SHA-256 of the text before its space, in hex. A
-datagram without a good one gets no reply. Send each fix until it's answered, in any order.
+The gateway sends each position, or *fix*, as `FIX collar time latitude longitude signature`. The
+time is in Unix seconds, and the place is in decimal degrees. The signature is the HMAC-SHA-256 of
+the text before its space, in hex. A datagram without a good one gets no reply. Send each fix until
+it's answered, in any order.
 
 | Reply | Meaning |
 |-|-|
