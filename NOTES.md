@@ -1,17 +1,8 @@
 # Notes
 
-## Open questions
-- **Should one wild position be able to call off the fetching of a horse that's out?** A lone horse
-  goes by two positions. If the earlier is wild and further out, it's "Coming back" for a round, and
-  if either falls on its usual ground, it's "Alone". One wild position can likewise hide a band in
-  which just two collars have a say. That's the rules as given, but it strains rule 17.
-- **Should collars that can't be judged yet take away the others' say?** They do. If two horses are
-  collared in a band that's out, and their first positions come five hours after the others' last,
-  the band isn't named until more positions arrive.
-
 ## Rules that must always hold
 Families should set their collars to report together. Rules 1, 7, 17 and 18 hold within the limits
-under "What the positions can't settle".
+that README.md gives.
 
 1. One wild position never declares a stray, whichever horse's collar sent it. In a band that has
    kept together, however widely it's spread, nor does one lost position.
@@ -123,26 +114,6 @@ under "What the positions can't settle".
 - On a tie for where to begin, a band that's heading out comes before a line of loose horses.
 - `ADD` for a horse that's already there leaves it on its pasture.
 - Before the first `CAMP`, `KEEP camp` and `DROP camp` get `ERR unknown_pasture`.
-
-### What the positions can't settle
-The owner has accepted these limits, and README.md gives each.
-- With collars on their own hours, two parts of a split in three may be taken for one larger band,
-  and an equal third part is then named.
-- With those collars, BANDS may list a wide band in pieces, and HISTORY may have false splits and
-  reunions. A party that has left isn't named if no piece is larger than it.
-- With those collars, bands that live close together may be learned as companions.
-- Lost positions can hide a near stray.
-- One true position away and one wild one count as two, so they can make a loose horse or a stray,
-  even of a companion that stayed.
-- A band that joins one at least as large, on that one's usual ground, isn't named.
-- A collar that's stuck on one place is believed, so its horse may be a stray or loose there.
-- A collar that has sent only impossible positions for 30 days is heard again.
-- An unheard horse doesn't count for its side, so it can tip an even split.
-- New collars count for their own side but aren't companions, so they can keep leavers from being
-  named.
-- Where two horses have been together on about half of the days, a wild position may tip whether
-  they're companions, and so name horses that would otherwise have become normal.
-- A wide, fast band with collars on their own hours can, rarely, get a false stray.
 
 ### Range and report
 - A horse's usual ground is the camp, and wherever it or its companions were on three days in the

@@ -110,9 +110,9 @@ wearing will do, even in a full herd. It's the same horse, with its name, positi
 companions, usual ground and pasture, and it goes by the new collar from then on. If it was unheard,
 it stays so until that collar reports. The old collar is unknown, and can be used again.
 
-Send it soon, since the spare's positions from before the `REPLACE` are refused. It gets
-`ERR unknown_collar` if no horse wears `old`, which is also the answer to sending it twice, and
-otherwise `ERR collar_in_use` if one wears `new`.
+Send it soon, since the spare's positions from before the `REPLACE` are refused. So are the old
+collar's that arrive after it. The command gets `ERR unknown_collar` if no horse wears `old`, which
+is also the answer to sending it twice, and otherwise `ERR collar_in_use` if one wears `new`.
 
 ## Pastures
 Once `CAMP` has been sent, `camp` is a pasture too, 2 km around the latest camp. It can't be
@@ -176,33 +176,89 @@ now and five hours before. It's then named as a band would be, and not as alone:
 
     Staying out: Bor, 40 km from its usual ground, at 47.3600,106.1000, 1 h ago.
 
-Usual ground isn't known until the horse's collar, or a companion's, has reported for six days. One
-wild position can hide a lone horse that's out for a round or two, or have it "Coming back".
+Usual ground isn't known until the horse's collar, or a companion's, has reported for six days.
 
-## What the positions can't settle
-With collars on their own hours:
+## Limits
+"0 to fetch" doesn't always mean that all is well, and a horse that's named may be where it should
+be. These are the ways that we know of.
+
+### What the server learns
+- **A change becomes normal after about two weeks.** A band that stays out then has new usual
+  ground, and strays that keep together or join another band have new companions. They're no longer
+  named. With new collars it's sooner: about as long as they had reported before the change.
+- **Nothing says that usual ground isn't known yet.** For the first six days, a band can run off
+  without being named.
+- **A band that runs to a place where it has been isn't named.** That may be the old camp after a
+  move, or where it ran off to for two days some weeks ago. To be told, `KEEP` it on a pasture.
+- **A band that joins one at least as large,** on that one's usual ground, isn't named.
+- **Weeks away from its band cost a horse its companions,** even if it was kept at the camp for
+  riding, or if its collar had fallen off and went on reporting. It's then named only if it's out or
+  loose. Two horses that spent those weeks together are both strays once each is back with its band.
+- **A long-standing stray can become just "Alone",** after a day with another band.
+
+### Wild positions
+- **One true position away and one wild one count as two,** so they can make a horse loose, or out
+  by itself, or a stray, even a companion that stayed.
+- **One wild position can call off the fetching of a horse that's out,** for a round or two. A lone
+  horse is "Coming back" if the earlier of its two positions is wild and further out, and "Alone" if
+  either falls on its usual ground. It can likewise hide a band in which just two collars have a say.
+- **One wild position at its band can hide a long-standing stray for days,** as just "Alone".
+- **A wild position may tip whether two horses are companions,** if they've been together on about
+  half of the days. That can name horses that left days ago, and would otherwise have become normal.
+- **A collar that's stuck on one place** is believed, so its horse may be a stray or loose there.
+- **A collar that has sent only impossible positions for 30 days** is heard again.
+
+### Lost positions and silent collars
+- **Lost positions can hide a near stray,** as [above](#when-a-stray-is-named).
+- **An unheard horse can tip an even split,** since it doesn't count for its side.
+- **Two dead collars in a line of horses** leave a gap, and a horse beyond it can be a stray though
+  it hasn't moved.
+- **One good collar can't speak for its band.** If a band runs off while its other collars are
+  quiet, it isn't named until they report or become unheard, and BANDS may show it where it was.
+- **An unheard horse that sends one position from far away drops out of REPORT.** BANDS has it in
+  its old band until the next position.
+- **A collar that comes back after days can hide strays for a round.** They're still fetched if
+  they're out, but not if they're near.
+
+### New and spare collars
+- **New collars can keep leavers from being named.** For about three days their horses count for the
+  side that they're on, even in another band that the leavers join, but aren't companions that
+  anyone has left. A collar that has sent only one position doesn't count, so it can tip an even split.
+- **Two new collars can hide a band that's out.** If their first positions come five hours or more
+  after the others' last, the others lose their say before the new ones can be judged. The band is
+  named once more positions arrive.
+- **A collar that's put on just before its band runs off** can make the new place usual ground for
+  the whole band after six days.
+- **A horse with no collar leaves a gap in a line of horses,** so the band can be learned as two.
+  An even split can then name a horse, even once the gap has a new collar.
+- **A spare that's put on after 30 days of silence starts afresh.** Its horse has no companions or
+  usual ground for some days, and if it runs off it's only "Alone".
+- **A spare's first true position can be said to look wrong,** if the old collar ended with
+  impossible ones. The horse stays unheard until the second.
+- **An old collar that's added back under the same name** can give the horse positions from while it
+  was off.
+
+### Collars on their own hours
 - **A split in three.** Two parts can be taken for one larger band, and then an equal third part is
   named. That happened in about 0.5% of drawn splits with a wild or lost position.
-- **A wide band** can be listed in pieces, which puts false splits and reunions in HISTORY. If no
-  piece is larger than a party that has left, that party isn't named.
+- **A wide band** can be listed in pieces. If no piece is larger than a party that has left, that
+  party isn't named.
 - **Bands that live within about 4 km of each other** are often learned as companions, and the
   smaller can be named when they part.
 - **A wide band that moves fast** can, rarely, get a false stray.
 
-With any collars:
-- **Lost positions can hide a near stray,** as above.
-- **One true position away and one wild one count as two,** so they can make a horse loose, or out
-  by itself, or a stray, even a companion that stayed.
-- **A band that joins one at least as large,** on that one's usual ground, isn't named.
-- **A collar that's stuck on one place** is believed.
-- **A collar that has sent only impossible positions for 30 days** is heard again.
-- **An unheard horse can tip an even split,** since it doesn't count for its side. So can a collar
-  that has sent only one position.
-- **New collars can keep leavers from being named.** For about three days their horses count for the
-  side that they're on, even in another band that the leavers join, but aren't companions that
-  anyone has left.
-- **A wild position may tip whether two horses are companions,** if they've been together on about
-  half of the days. That can name horses that left days ago, and would otherwise have become normal.
+### Reading the messages
+- **A band that's "Coming back" isn't counted as needing fetching,** though it may only have grazed
+  1 km toward home from 40 km out.
+- **The circle to search doesn't widen for a band that's traveling.** Go by "Had come" as well.
+- **HISTORY can have splits and reunions that never happened,** and a band can get a new number from
+  one. They come from wide bands with collars on their own hours, positions that are lost, late or a
+  few kilometers wrong, bands that pass close by, and asking while a round is still arriving.
+- **`REPLACE` can change which half of an even split keeps the band's number.**
+
+### The saved data
+- **A data file that's cut short loses positions that got `OK`.** The server starts with what's
+  left, and says so only in its log.
 
 ## How sure it is
 ### Proved
@@ -300,8 +356,7 @@ them from the positions to the report:
 Also only tested are which horses make a band, splits and reunions, which bands and lone horses are
 outside their range, that quiet collars have no say in it, and where to begin. So is that one wild
 position doesn't place a band, make a lone horse out, start a "Had come" or skew a stray's way from
-its band, and that a loose companion's makes no stray of a horse that stayed. REVIEWS.md has cases
-that the tests miss.
+its band, and that a loose companion's makes no stray of a horse that stayed.
 
 src/season.tests plays weeks of a made-up herd, with lost and wild positions. No real collars have
 been tried.
