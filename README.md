@@ -261,119 +261,149 @@ be. These are the ways that we know of.
   left, and says so only in its log.
 
 ## How sure it is
-### Proved
-These hold for calls that return. They take the libraries on trust, and measure distance with the
-server's own function, which is only tested. A position is *possible* if a horse could reach it, at
-20 km/h, from one of the two before it or the two after it. If a horse has no such position, all of
-its positions count as possible.
+A rule that's *proved* holds for every input, so long as the call returns. One that's *only tested*
+held for the cases that were tried. No real collars have been tried.
 
-**The messages**
+The proofs take the libraries on trust. They measure distance with the server's own function, which
+is only tested. To check it all, run `stet prove --thorough` and `stet test --thorough --scripts`.
+
+### The messages
+Proved:
 - BANDS lists every horse exactly once. It's unheard just if it has no possible position from the
   last 24 hours, and otherwise it's in a band or alone.
-- REPORT lists each of those unheard horses, and never as a stray. It names every stray that was
-  found, and no other. A heard horse that's in no band is named in just one way: as a stray, as
-  loose, as out or as alone. Whether it's out is only tested.
-- Those lines begin with the right heading and names. An unheard horse's has the last position that
-  it sent, and its age. The heading for a horse that's out, how coordinates are written, the rest of
-  each line, the other lines, and sending the text are only tested.
+- REPORT lists each unheard horse, and never as a stray.
+- REPORT names every stray that was found, and no other.
+- A heard horse that's in no band is named in just one way: as a stray, loose, out or alone.
+- The lines for bands, strays, and loose, alone and unheard horses begin with the right heading and
+  names. An unheard horse's line has the last position that it sent, and its age.
 
-**Loose horses**
+Only tested:
+- Which horses make a band, and its splits and reunions.
+- Which bands and lone horses are out, their headings, and that quiet collars have no say in it.
+- Where to begin.
+- That one wild position doesn't place a band, make a lone horse out, start a "Had come" or skew a
+  stray's way from its band.
+- How coordinates are written, the rest of each line, the other lines, and sending the text.
+
+### Strays
+The proofs go by the possible positions, and just the impossible ones are set aside. Some need an
+*exact round*: the collars report at the very same second, and none in the herd reports at a nearby
+time. (A time is nearby if none of the horse's other positions is closer to it.) If collars are even
+seconds apart, those rules are only tested.
+
+Proved:
+- **One wild position isn't enough.** A stray has a heard companion that it was over 1 km from,
+  whichever one position is ignored. That compares the latest position of one with the other's just
+  before or just after it. Horses that travel together can be that far apart too, and so can the
+  ends of a wide band.
+- **A chain of companions clears a horse.** It isn't said to have left a companion if its heard
+  companions linked the two, each within 2 km of the next, at either of its last two positions. That
+  position must be in an exact round, and at least half of its heard companions must have reported
+  as lately as it did.
+- **A horse that goes off by itself is named,** if all of these hold:
+  - It's in no band, and isn't loose.
+  - Its last two positions were in exact rounds.
+  - Every other horse reported in both from over 2 km away, or has been silent since over two days
+    before both. If a collar fell silent later, or has just come back, a stray can be missed.
+  - It has a heard companion, and both are free. Or both are on one pasture, and at most one of the
+    companion's last three positions is outside it.
+- **The sides of a split are weighed correctly.** That step picks a horse just if it has parted from
+  a companion and is by itself, or from a side with more of them than its own has horses.
+- **Companions follow from the bands** on each of the last 30 days, by the rule in NOTES.md.
+
+Only tested:
+- Who is counted on each side, new collars included, and naming horses that leave together.
+- Choosing each day's hour for learning companions, and working out the bands at that hour.
+- That a loose companion's wild position makes no stray of a horse that stayed.
+- The rest of this list, which src/spread.tests checks from the positions to the report. It draws
+  bands up to 20 km wide, with collars on six kinds of schedule.
+  - One wild or lost position makes no stray in a band that keeps together, or on the wrong side of
+    a split in two. For a split in three, that's tested only with collars that report together.
+  - New collars make no stray on the wrong side of a split in two, even with one wild position of
+    any age. They're drawn toward the ends of a line, and have sent at least two positions.
+  - A collar that sends impossible positions gives the same horses to fetch as a silent one.
+  - With collars that report together, the strays are just those of a plain model with 2 km links,
+    whichever horses have moved, and however they're kept.
+  - A horse that goes far is named on every schedule. Horses that leave together are drawn only with
+    collars that report within an hour of each other.
+
+### Kept and loose horses
+Proved:
 - REPORT names a horse as loose, once, just if it's kept and heard, and its last two possible
   positions are outside its pasture. It isn't then a stray.
 - A horse with at most one position outside its pasture isn't loose.
-- Keeping horses never makes a stray of one that wouldn't be if all were free. A stray is only said
-  to have left companions that are kept as it is, and aren't loose.
+- Keeping horses never makes a stray of one that wouldn't be if all were free.
+- A stray is only said to have left companions that are kept as it is, and aren't loose.
 - `KEEP` and `FREE` change all of their horses or none, and no other. `REMOVE` frees a horse.
-- When `KEEP` and `FREE` are refused is only tested. So are `PASTURE`, `DROP`, `PASTURES`, finding a
-  pasture by its name, giving the report each horse's pasture, and which loose horses share a line.
 
-**Strays**
+Only tested:
+- When `KEEP` and `FREE` are refused, and all of `PASTURE`, `DROP` and `PASTURES`.
+- Finding a pasture by its name, and giving the report each horse's pasture.
+- Which loose horses share a line.
 
-Just the impossible positions are set aside, and these rules are about the rest. Some need a
-*round*, in which the collars report at the very same second, and none in the herd reports at a
-nearby time. (A time is nearby if none of the horse's other positions is closer to it.) If collars
-are even seconds apart, those rules are only tested.
-
-- A stray has a heard companion that it was over 1 km from, whichever one position is ignored. That
-  compares the latest position of one with the other's just before or just after it. Horses that
-  travel together can be that far apart too, and so can the ends of a wide band.
-- A horse isn't said to have left a companion if a chain of its heard companions, each within 2 km
-  of the next, linked them at either of its last two positions. That position must be in a round,
-  and at least half of its heard companions must have reported as lately as it did.
-- A horse that's in no band and isn't loose is named if its last two positions were in rounds, and
-  every other horse reported in both from over 2 km away. It needs a heard companion. Both must be
-  free, or on one pasture with at most one of the companion's last three positions outside it.
-- That still holds with collars that have been silent since over two days before both rounds. It
-  isn't proved if a collar fell silent later, or has just come back, and a stray can then be missed.
-- In a split, the step that weighs the sides picks a horse just if it has parted from a companion
-  and is by itself, or from a side with more of them than its own has horses. Who is counted on each
-  side is only tested, new collars included, and so is naming horses that leave together.
-- Companions follow from the bands on each of the last 30 days, by the rule in NOTES.md. Choosing
-  each day's hour, and working out those bands, are only tested.
-
-**Positions**
-- A track takes a fix unless it's over 5 minutes ahead, over 30 days old or too soon. Its positions
-  stay in order of time, a repeat changes nothing, and none is lost to another until it's 30 days
-  old.
+### Saving positions
+Proved:
+- A horse's track takes a fix unless it's over 5 minutes ahead, over 30 days old or too soon.
+- Positions stay in order of time, a repeat changes nothing, and none is lost to another until it's
+  30 days old.
 - A horse takes no fix from before its collar was moved to it, even after being removed and added
   back. `REPLACE` always moves the spare. `ADD` moves a collar just if the server remembers it on a
-  horse of another name. Reading the time of the move, taking later fixes, and remembering the last
-  1,000 removals are only tested.
+  horse of another name.
 - Adding a horse, removing another and following the bands lose no position.
-- A fix gets `OK` only after the store has saved it. That the store's changes survive a
-  crash or a power failure is tested.
+- A fix gets `OK` only after the store has saved it.
 
-**Spare collars**
+Only tested:
+- That the store's changes survive a crash or a power failure.
+- Reading the time of a collar's move, taking its later fixes, and remembering the last 1,000
+  removals.
+
+### Replacing a collar
+Proved:
 - Unless saving it fails, `REPLACE` is refused just if no horse wears the old collar or a horse
   wears the new one, and then nothing changes. After `ERR try_again`, it may or may not be saved.
 - Once it's done, the horse wears only the new collar, and keeps its name, every position and its
   pasture. No other horse is changed.
-- Reading the command, and saving the change whole or not at all, are only tested. So is keeping the
-  same bands, companions, usual ground, horses to fetch and HISTORY.
 
-**Who gets in**
+Only tested:
+- Reading the command, and saving the change whole or not at all.
+- That it changes no horse's band, companions or usual ground, nor who is fetched, nor HISTORY so far.
+
+### Who gets in
+Proved:
 - Until its `HELLO` has the family's token, a connection runs no command, and its handler sends it
   nothing but `ERR bad_token` or `ERR try_again`.
 - A datagram is acted on or answered only if it's signed with the gateway's key. The reply has just
   `OK` or a refusal, and that datagram's collar and time.
-- The compiler checks that positions come only that way, and that nothing reaches the saved herd but
-  those two and the ten-minute survey. Reading a datagram's fields, reading the secrets and refusing
-  unfit ones are only tested.
+- Positions come only that way, and nothing reaches the saved herd but the family, the gateway and
+  the survey that follows the bands every ten minutes. The compiler checks this one.
 
-### Only tested
-src/spread.tests draws bands up to 20 km wide, with collars on six kinds of schedule, and checks
-them from the positions to the report:
-- One wild or lost position makes no stray in a band that keeps together, or on the wrong side of a
-  split in two. For a split in three, that's tested only with collars that report together.
-- New collars make no stray on the wrong side of a split in two, even with one wild position of any
-  age. They're drawn toward the ends of a line, and have sent at least two positions.
-- A collar that sends impossible positions gives the same horses to fetch as a silent one.
-- With collars that report together, the strays are just those of a plain model with 2 km links,
-  whichever horses have moved, and however they're kept.
-- A horse that goes far is named on every schedule. Horses that leave together are drawn only with
-  collars that report within an hour of each other.
+Only tested:
+- Reading a datagram's fields, reading the secrets, and refusing unfit secrets.
 
-Also only tested are which horses make a band, splits and reunions, which bands and lone horses are
-outside their range, that quiet collars have no say in it, and where to begin. So is that one wild
-position doesn't place a band, make a lone horse out, start a "Had come" or skew a stray's way from
-its band, and that a loose companion's makes no stray of a horse that stayed.
-
-src/season.tests plays weeks of a made-up herd, with lost and wild positions. No real collars have
-been tried.
-
+### Long runs and large herds
+These are only tested. src/season.tests plays weeks of a made-up herd, with lost and wild positions.
 test/real_size.py runs the built server with 1,000 horses and 100 pastures. With the most positions
 that it keeps, 1.4 million, a report took one to four seconds. The server used about 90 MB, and over
 400 MB with four reports at once.
 
 ## The code
+The modules are in src/. The code calls a position a fix.
+
 - **gateway** and **family** speak the two protocols, **state** saves the herd, and **survey** keeps
   the saved bands up to date.
-- **track** holds a collar's positions, and **closeness** compares positions of different ages.
+- **track** holds a horse's positions, and **closeness** compares positions of different ages.
 - **grouping** finds the bands, **following** numbers them, and **census** puts the two together.
-- **companions** and **usual_range** learn the habits, and **ranking** settles ties between horses.
+  **ranking** settles ties between horses.
+- **companions** and **usual_ground** learn the habits, and **usual_range** says who is out.
 - **pasture** is a circle, and **keeping** says which kept horses are loose.
-- **parting** says whether two horses are apart, **chains** whether others link them, and **strays**
-  who left.
+- **strays** decides who is one. **departures** finds who has left companions, and **newcomers**
+  counts the newly collared horses that are with them.
+- For those, **parting** says whether two horses are apart, **chains** whether others link them, and
+  **sides** and **parties** which part of a split is the larger.
 - **report** decides what to fetch, **outline** chooses each message's lines, and **messages** words
   them.
-- **rounds** defines the terms of the claims about strays, and src/proofs/ has the chains' lemmas.
+- **rounds** and src/proofs/ have the terms and lemmas of the claims about strays.
+
+A module's tests are beside it, and share the made-up tracks and herds of src/steppe.tests. The
+tests in src/scenes/ run the whole server on a simulated network, disk and clock, with a file for
+each subject.
