@@ -168,8 +168,9 @@ that have been apart from that side on three days, and aren't its companions, do
 
 ## When horses are out
 A band is out if most of its free horses, and at least two, are over 10 km from their usual ground,
-or over 5 km both now and five hours before. A horse has no say in that once two of the band's free
-horses have reported five hours or more after it, but it's still fetched with the band.
+or over 5 km both now and five hours before. A collar is *quiet* once two of the band's free horses
+have reported five hours or more after it. Its horse then has no say in whether the band is out, but
+it's still fetched with the band.
 
 A free horse that's in no band and is no stray is out if it's over 5 km from its usual ground, both
 now and five hours before. It's then named as a band would be, and not as alone:
@@ -192,8 +193,9 @@ be. These are the ways that we know of.
   move, or where it ran off to for two days some weeks ago. To be told, `KEEP` it on a pasture.
 - **A band that joins one at least as large,** on that one's usual ground, isn't named.
 - **Weeks away from its band cost a horse its companions,** even if it was kept at the camp for
-  riding, or if its collar had fallen off and went on reporting. It's then named only if it's out or
-  loose. Two horses that spent those weeks together are both strays once each is back with its band.
+  riding, or if its collar had fallen off and went on reporting. Until it has them again, it's named
+  only if it's out or loose. Two horses that spent those weeks together are both strays once each is
+  back with its band.
 - **A long-standing stray can become just "Alone",** after a day with another band.
 
 ### Wild positions
@@ -201,7 +203,8 @@ be. These are the ways that we know of.
   by itself, or a stray, even a companion that stayed.
 - **One wild position can call off the fetching of a horse that's out,** for a round or two. A lone
   horse is "Coming back" if the earlier of its two positions is wild and further out, and "Alone" if
-  either falls on its usual ground. It can likewise hide a band in which just two collars have a say.
+  either falls on its usual ground. It can likewise hide a band in which just two collars have a
+  say.
 - **One wild position at its band can hide a long-standing stray for days,** as just "Alone".
 - **A wild position may tip whether two horses are companions,** if they've been together on about
   half of the days. That can name horses that left days ago, and would otherwise have become normal.
@@ -214,7 +217,7 @@ be. These are the ways that we know of.
 - **Two dead collars in a line of horses** leave a gap, and a horse beyond it can be a stray though
   it hasn't moved.
 - **One good collar can't speak for its band.** If a band runs off while its other collars are
-  quiet, it isn't named until they report or become unheard, and BANDS may show it where it was.
+  silent, it isn't named until they report or become unheard, and BANDS may show it where it was.
 - **An unheard horse that sends one position from far away drops out of REPORT.** BANDS has it in
   its old band until the next position.
 - **A collar that comes back after days can hide strays for a round.** They're still fetched if
@@ -223,7 +226,8 @@ be. These are the ways that we know of.
 ### New and spare collars
 - **New collars can keep leavers from being named.** For about three days their horses count for the
   side that they're on, even in another band that the leavers join, but aren't companions that
-  anyone has left. A collar that has sent only one position doesn't count, so it can tip an even split.
+  anyone has left. A collar that has sent only one position doesn't count, so it can tip an even
+  split.
 - **Two new collars can hide a band that's out.** If their first positions come five hours or more
   after the others' last, the others lose their say before the new ones can be judged. The band is
   named once more positions arrive.
@@ -274,8 +278,8 @@ Proved:
 - REPORT lists each unheard horse, and never as a stray.
 - REPORT names every stray that was found, and no other.
 - A heard horse that's in no band is named in just one way: as a stray, loose, out or alone.
-- The lines for bands, strays, and loose, alone and unheard horses begin with the right heading and
-  names. An unheard horse's line has the last position that it sent, and its age.
+- BANDS's lines, and REPORT's for strays and for loose, alone and unheard horses, begin with the
+  right heading and names. An unheard horse's line has the last position that it sent, and its age.
 
 Only tested:
 - Which horses make a band, and its splits and reunions.
@@ -292,11 +296,11 @@ time. (A time is nearby if none of the horse's other positions is closer to it.)
 seconds apart, those rules are only tested.
 
 Proved:
-- **One wild position isn't enough.** A stray has a heard companion that it was over 1 km from,
+- **A stray is apart from a companion.** It has a heard companion that it was over 1 km from,
   whichever one position is ignored. That compares the latest position of one with the other's just
   before or just after it. Horses that travel together can be that far apart too, and so can the
   ends of a wide band.
-- **A chain of companions clears a horse.** It isn't said to have left a companion if its heard
+- **A chain counts as being together.** A horse isn't said to have left a companion if its heard
   companions linked the two, each within 2 km of the next, at either of its last two positions. That
   position must be in an exact round, and at least half of its heard companions must have reported
   as lately as it did.
@@ -307,7 +311,7 @@ Proved:
     before both. If a collar fell silent later, or has just come back, a stray can be missed.
   - It has a heard companion, and both are free. Or both are on one pasture, and at most one of the
     companion's last three positions is outside it.
-- **The sides of a split are weighed correctly.** That step picks a horse just if it has parted from
+- **In a split, the step that weighs the sides** picks a horse just if it has parted from
   a companion and is by itself, or from a side with more of them than its own has horses.
 - **Companions follow from the bands** on each of the last 30 days, by the rule in NOTES.md.
 
@@ -366,7 +370,8 @@ Proved:
 
 Only tested:
 - Reading the command, and saving the change whole or not at all.
-- That it changes no horse's band, companions or usual ground, nor who is fetched, nor HISTORY so far.
+- That it changes no horse's band, companions or usual ground, nor who is fetched, nor HISTORY so
+  far.
 
 ### Who gets in
 Proved:
