@@ -140,8 +140,6 @@ fn departure_of(
   parted = apart.filter(other => not linked.has(other))
   prove if standings[horse] is :alone and has_left_everyone(census, horse, companions) {
     parted == heard and heard.size > 0
-  } by {
-    prove every other in apart { not linked.has(other) }
   }
 
   if not is_in_minority(sides, heard, parted) { return none }

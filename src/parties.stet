@@ -48,8 +48,6 @@ pub fn Parties.largest_among(self, horses: [Size]) -> List<Size>? {
 
   var sizes = List.filled(@labels.size, 0), largest = @labels[try horses.first()]
   for done, horse in horses {
-    invariant sizes.size == @labels.size
-    invariant horses.any(one => @labels.get(one) == largest)
     invariant every label: Size {
       @count_in(horses[..done], label) == (sizes.get(label) else 0)
     }
