@@ -160,6 +160,9 @@ pub fn short_report(census: Census, camp: Place?, keeping: Keeping) -> List<Line
       and lines.has(:unheard(horse, false)) == silent.has(:unheard(horse, false))
   }
 
+  // It steadies the proof that a heard horse has no such line.
+  prove every horse in census.grouping.unheard { not census.is_heard(horse) }
+
   prove every one in found.excursions { lines.has(:excursion(one)) }
   prove every horse: Size { names_out(lines, horse) == found.is_out(horse) }
 
